@@ -1,0 +1,125 @@
+// Finds the words, sentences and paragraphs of a text. None of them starts or ends with a space.
+import masks
+
+const block = 64
+
+// A range of positions, which leaves out its end.
+pub data Span { start: Size, end: Size } where start <= end
+
+pub fn Span.size(self) -> Size { @end - @start }
+
+pub fn Span.of(self, text: [u8]) -> [u8] { text[@start..@end] }
+
+// Bytes outside ASCII always belong to a word, so a UTF-8 character is never cut in two.
+pub inline fn is_space(byte: u8) -> Bool { (byte == ' ') | ((byte -% '\t') <= '\r' - '\t') }
+
+pub fn is_mid_word(text: [u8], at: Size) -> Bool {
+  0 < at < text.size and not is_space(text[at - 1]) and not is_space(text[at])
+}
+
+// Returns the first position from `start` on that has no space, or else the text's size.
+fn skip_spaces(text: [u8], start: Size) -> Size {
+  var at = start
+  while at < text.size and is_space(text[at]) { at += 1 }
+  at
+}
+
+// Returns where the spaces that come just before `end` start.
+fn skip_spaces_back(text: [u8], end: Size) -> Size {
+  var at = end
+  while at > 0 and is_space(text[at - 1]) { at -= 1 }
+  at
+}
+
+// Takes the spaces between two words.
+fn has_blank_line(spaces: [u8]) -> Bool { spaces.count(byte => byte == '\n') >= 2 }
+
+// Takes the position of a byte of a word.
+pub fn starts_paragraph(text: [u8], at: Size) -> Bool {
+  spaces_start = skip_spaces_back(text, at)
+  spaces_start == 0 or has_blank_line(text[spaces_start..at])
+}
+
+// Takes the position that follows a byte of a word.
+pub fn ends_paragraph(text: [u8], at: Size) -> Bool {
+  spaces_end = skip_spaces(text, at)
+  spaces_end == text.size or has_blank_line(text[at..spaces_end])
+}
+
+// Adds the words of one part of a text, as if that part were all of it.
+pub simd fn add_words(text: [u8], part: Span, edit words: List<Span>) {
+  var at = part.start, word_start = part.start, is_in_word = false
+  while at < part.end {
+    word_bytes = word_mask(text, at, part.end)
+
+    // A word starts or ends wherever a bit differs from the one before it.
+    var edges = word_bytes ^ ((word_bytes <<% 1) | u64(Int(is_in_word)))
+    while edges != 0 {
+      edge = at + masks.first_set_bit(edges)
+      if is_in_word { words.push(Span { start: word_start, end: edge }) }
+      word_start = edge
+      is_in_word = not is_in_word
+      edges = masks.clear_first_set_bit(edges)
+    }
+
+    at += block
+  }
+
+  if is_in_word { words.push(Span { start: word_start, end: part.end }) }
+}
+
+// Returns a bit for each byte of the block at `at` that belongs to a word and comes before `end`.
+inline fn word_mask(text: [u8], at: Size, end: Size) -> u64 {
+  if at + block > text.size {
+    return masks.bitmask_x64(k => at + k < end and not is_space(text[at + k]))
+  }
+
+  mask = masks.bitmask_x64(k => not is_space(text[at + k]))
+  if end - at >= block { mask } else { mask & ((u64(1) << (end - at)) - 1) }
+}
+
+// Like `add_words`. A sentence ends with its line, or with a word that ends with . or ! or ?.
+pub simd fn add_sentences(text: [u8], part: Span, edit sentences: List<Span>) {
+  head = text[..part.end]
+  var start = skip_spaces(head, part.start)
+  while start < head.size {
+    end = find_pair(head, start, (byte, next) => {
+      (next == '\n') | (((byte == '.') | (byte == '!') | (byte == '?')) & is_space(next))
+    })
+
+    sentences.push(Span { start, end: skip_spaces_back(head, end) })
+    start = skip_spaces(head, end)
+  }
+}
+
+// Like `add_words`. Paragraphs have a blank line between them.
+pub simd fn add_paragraphs(text: [u8], part: Span, edit paragraphs: List<Span>) {
+  head = text[..part.end]
+  var start = skip_spaces(head, part.start), at = start
+  while at < head.size {
+    // In wrapped text, most lines start with a word, and this search doesn't stop at those.
+    candidate = find_pair(head, at, (byte, next) => (byte == '\n') & is_space(next))
+    end = skip_spaces_back(head, candidate)
+    at = skip_spaces(head, candidate)
+    if at == head.size or has_blank_line(head[end..at]) {
+      paragraphs.push(Span { start, end })
+      start = at
+    }
+  }
+}
+
+// Returns the position between the first two adjacent bytes that match, or else the text's size.
+inline fn find_pair(text: [u8], start: Size, matches: fn(u8, u8) -> Bool) -> Size {
+  var at = start
+  while at + block < text.size {
+    found = masks.bitmask_x64(k => matches(text[at + k], text[at + k + 1]))
+    if found != 0 { return at + masks.first_set_bit(found) + 1 }
+    at += block
+  }
+
+  for i in at + 1..text.size {
+    if matches(text[i - 1], text[i]) { return i }
+  }
+
+  text.size
+}

@@ -1,0 +1,57 @@
+import ./plain_prose as plain
+
+fn texts(text: Str, add: fn([u8], Span, edit List<Span>)) -> List<Text> {
+  var spans = List<Span>()
+  add(text, plain.whole(text), edit spans)
+  spans.map(span => span.of(text).utf8_lossy())
+}
+
+expect texts(" don't\tpay 3.14,\r\nZoë ", add_words) == ["don't", "pay", "3.14,", "Zoë"]
+expect texts("Is it 3.14? Yes \nit is.", add_sentences) == ["Is it 3.14?", "Yes", "it is."]
+expect texts("\n a\n b \r\n \r\n  c\n\n\nd\n", add_paragraphs) == ["a\n b", "c", "d"]
+
+test "only ASCII white space separates words" {
+  for byte in 0..256 { expect is_space(u8(byte)) == plain.is_blank(u8(byte)) }
+}
+
+table Piece | text: Str {
+  letter    | "a"
+  long_word | "abcdefghijklmnopqrstuvwxyzé0123456789abcdefghijklmnopqrstuvwx"
+  space     | " "
+  newline   | "\n"
+  crlf      | "\r\n"
+  stop      | "."
+  question  | "?"
+}
+
+test "vectors find what a plain loop does, in any part" (pieces: List<Piece>, head: u8, tail: u8) {
+  joined = pieces.map(piece => piece.text).join("")
+  text = joined.bytes
+  start = min(Int(head), text.size)
+  for part in [plain.whole(text), Span { start, end: max(start, text.size - tail) }] {
+    var words = List<Span>(), sentences = List<Span>(), paragraphs = List<Span>()
+    add_words(text, part, edit words)
+    add_sentences(text, part, edit sentences)
+    add_paragraphs(text, part, edit paragraphs)
+    expect words == plain.words(text, part)
+    expect sentences == plain.sentences(text, part)
+    expect paragraphs == plain.paragraphs(text, part)
+  }
+
+  expected = plain.paragraphs(text, plain.whole(text))
+  for at, byte in text {
+    if plain.is_blank(byte) { continue }
+    expect starts_paragraph(text, at) == expected.any(paragraph => paragraph.start == at)
+    expect ends_paragraph(text, at + 1) == expected.any(paragraph => paragraph.end == at + 1)
+  }
+}
+
+test "a boundary is found wherever it is in a block" {
+  for size in 1..140 {
+    word = "a".repeat(size)
+    expect texts(word, add_words) == [word]
+    expect texts("{word} {word}", add_words) == [word, word]
+    expect texts("{word}! {word}", add_sentences) == ["{word}!", word]
+    expect texts("{word}\n\n{word}", add_paragraphs) == [word, word]
+  }
+}
