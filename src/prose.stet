@@ -46,6 +46,29 @@ pub fn ends_paragraph(text: [u8], at: Size) -> Bool {
   spaces_end == text.size or has_blank_line(text[at..spaces_end])
 }
 
+// Returns the position after the text's last blank line, or else 0.
+pub fn after_last_blank_line(text: [u8]) -> Size {
+  var end = text.size
+  while text[..end].find_last('\n') is some(newline) {
+    end = skip_spaces_back(text, newline)
+    if has_blank_line(text[end..newline + 1]) { return newline + 1 }
+  }
+
+  0
+}
+
+// Returns the position of the newline before the text's first blank line, or else the text's size.
+pub fn before_first_blank_line(text: [u8]) -> Size {
+  var start: Size = 0
+  while text[start..].find('\n') is some(offset) {
+    newline = start + offset
+    start = skip_spaces(text, newline)
+    if has_blank_line(text[newline..start]) { return newline }
+  }
+
+  text.size
+}
+
 // Adds the words of one part of a text, as if that part were all of it.
 pub simd fn add_words(text: [u8], part: Span, edit words: List<Span>) {
   var at = part.start, word_start = part.start, is_in_word = false

@@ -1,0 +1,76 @@
+// Makes pairs of drafts for tests. Their words, sentences and paragraphs often repeat.
+import random
+
+const common_words: List<Text> = ["the", "a", "of", "cat", "cats", "end.", "Zoë,", "nevertheless"]
+const word_spaces: List<Text> = [" ", " ", " ", " ", " ", " ", " ", " ", "  ", "\n", "\t", "\r\n"]
+const paragraph_spaces: List<Text> = ["\n\n", "\n\n", "\n\n", "\n\n\n", " \n \n  ", "\r\n\r\n"]
+
+// Each word has the spaces that follow it.
+data Word { text: Text, spaces: Text }
+data Paragraph { words: List<Word>, spaces: Text }
+type Writer { rng: random.Rng, rare_percent: Int, max_words: Int }
+
+pub fn pair(seed: Int) -> (List<u8>, List<u8>) {
+  var rng = random.new(seed)
+  rare_percent = 30 * rng.below(4)
+  max_words = 1 + rng.below(30)
+  var writer = Writer { rng, rare_percent, max_words }
+
+  var draft = List.filled_by(writer.below(9), _ => writer.paragraph())
+  for _ in 0..writer.below(4) { writer.revise(edit draft) }
+  first = writer.text(draft)
+  for _ in 0..writer.below(7) { writer.revise(edit draft) }
+  (first, writer.text(draft))
+}
+
+fn Writer.below(edit self, limit: Int) -> Int { @rng.below(limit) }
+
+fn Writer.pick(edit self, choices: [Text]) -> Text { choices[@below(choices.size)] }
+
+fn Writer.word(edit self) -> Word {
+  text = if @below(100) < @rare_percent { "word{@below(300)}" } else { @pick(common_words) }
+  Word { text, spaces: @pick(word_spaces) }
+}
+
+fn Writer.paragraph(edit self) -> Paragraph {
+  words = List.filled_by(1 + @below(@max_words), _ => @word())
+  Paragraph { words, spaces: @pick(paragraph_spaces) }
+}
+
+fn Writer.revise(edit self, edit draft: List<Paragraph>) {
+  if draft.is_empty() {
+    draft.push(@paragraph())
+    return
+  }
+
+  at = @below(draft.size)
+  word_at = @below(draft[at].words.size)
+  match @below(12) {
+    0 => draft.insert(at, @paragraph())
+    1 => draft.remove(at)
+    2 => draft.insert(@below(draft.size + 1), copy draft[at])
+    3 | 4 => {
+      moved = draft.remove(at)
+      draft.insert(@below(draft.size + 1), moved)
+    }
+    5 => draft.rotate_left(at)
+    6 => draft[at] = @paragraph()
+    7 => draft[at].spaces = @pick(word_spaces)
+    8 => draft[at].words[word_at].spaces = @pick(paragraph_spaces)
+    9 => draft[at].words[word_at].text += "s"
+    10 => draft[at].words.insert(word_at, @word())
+    else => draft[at].words[word_at] = @word()
+  }
+}
+
+fn Writer.text(edit self, draft: [Paragraph]) -> List<u8> {
+  var text = if @below(8) == 0 { "\n" } else { "" }
+  for paragraph in draft {
+    for i, word in paragraph.words {
+      text += word.text
+      text += if i + 1 < paragraph.words.size { word.spaces } else { paragraph.spaces }
+    }
+  }
+
+  if @below(4) == 0 { copy text.bytes.trim_end() } else { text.into_bytes() }
+}
