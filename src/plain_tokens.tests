@@ -1,7 +1,7 @@
 // Tokens and phrases, found by searching lists. This calls none of the program's code.
+import ./gap { Gap }
 import ./plain_prose as plain
 import ./prose { Span }
-import ./tokens { Gap }
 
 pub data Token { span: Span, text: List<u8>, grain: Int }
 

@@ -1,5 +1,6 @@
 // Cuts two drafts into tokens, which are as large as they can be. A paragraph that both drafts have
 // equally often is one token. Any other is cut into sentences, and those in turn into words.
+import ./gap { Gap }
 import ./numbering
 import ./prose { Span }
 import ./stretches
@@ -11,12 +12,9 @@ pub const phrase_size = 24
 pub type Tokens {
   pub readonly spans: List<Span>,
   pub readonly ids: List<u32>,  // These are equal for tokens of the same grain and text.
-  pub readonly id_count: Size,  // Every id is below this.
+  pub readonly id_count: Size,  // Every id is below this, and so is every phrase's.
   pub readonly first_count: Size,
 }
-
-// A part of the first draft, and the part of the second that stands in its place.
-pub data Gap { first: Span, second: Span }
 
 type Grain = paragraph | sentence | word
 data Token { span: Span, id: u32 }

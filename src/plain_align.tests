@@ -1,0 +1,136 @@
+// The tokens that stay, found by trying every pair. This calls none of the program's code.
+import ./plain_prose
+import ./plain_tokens { Token }
+
+// A token of the first draft and one of the second, by their indexes.
+pub type Pair = (Int, Int)
+
+data Keys { first: List<List<u8>>, second: List<List<u8>> }
+
+fn Keys.match_at(self, pair: Pair) -> Bool { @first[pair.0] == @second[pair.1] }
+
+// `pairs` is in order. It starts with one before both drafts, and ends with one after them.
+data Alignment { first: [Token], second: [Token], words: read Keys, pairs: List<Pair> }
+
+pub fn kept_pairs(text: [u8], first: [Token], second: [Token]) -> List<Pair> {
+  words = Keys { first: plain_tokens.token_keys(first), second: plain_tokens.token_keys(second) }
+  phrases = Keys { first: plain_tokens.phrase_keys(first), second: plain_tokens.phrase_keys(second) }
+  var best = Alignment { first, second, words, pairs: [(-1, -1), (first.size, second.size)] }
+  best.extend()
+
+  var unanchored = copy best
+  unanchored.add_nearest(phrases)
+  best.add_unique(phrases)
+  best.add_nearest(phrases)
+  if unanchored.kept_size() > best.kept_size() { best = unanchored }
+
+  best.add_unique(words)
+  best.add_nearest(words)
+  paragraph_starts = plain_prose.paragraphs(text, plain_prose.whole(text)).map(span => span.start)
+  best.inner_pairs().filter(pair => not best.is_coincidence(pair, paragraph_starts))
+}
+
+fn Alignment.inner_pairs(self) -> [Pair] { @pairs[1..@pairs.size - 1] }
+
+fn Alignment.kept_size(self) -> Int { @inner_pairs().sum(pair => @first[pair.0].text.size) }
+
+// Matches the equal tokens that follow a match, and then those that come before one.
+fn Alignment.extend(edit self) {
+  for step in [1, -1] {
+    var at = 0
+    while at + 1 < @pairs.size {
+      (low, high) = (@pairs[at], @pairs[at + 1])
+      next = if step == 1 { (low.0 + 1, low.1 + 1) } else { (high.0 - 1, high.1 - 1) }
+      if low.0 < next.0 < high.0 and low.1 < next.1 < high.1 and @words.match_at(next) {
+        @pairs.insert(at + 1, next)
+      } else {
+        at += 1
+      }
+    }
+  }
+}
+
+fn matches_between(keys: Keys, low: Pair, high: Pair) -> List<Pair> {
+  var found = List<Pair>()
+  for i in low.0 + 1..high.0 {
+    for j in low.1 + 1..high.1 {
+      if keys.match_at((i, j)) { found.push((i, j)) }
+    }
+  }
+
+  found
+}
+
+fn Alignment.add_unique(edit self, keys: Keys) {
+  var anchors = List<Pair>()
+  for at in 1..@pairs.size {
+    matches = matches_between(keys, @pairs[at - 1], @pairs[at])
+    unique = matches.filter(pair => matches.count(other => other.0 == pair.0 or other.1 == pair.1) == 1)
+    anchors.append(@heaviest_chain(unique))
+  }
+
+  @pairs = (@pairs + anchors).sorted()
+  @extend()
+}
+
+fn Alignment.heaviest_chain(self, candidates: [Pair]) -> List<Pair> {
+  var chains: List<(Int, List<Pair>)> = [(0, [])]
+  for pair in candidates {
+    var best = 0
+    for at, (weight, pairs) in chains {
+      if pairs.all(earlier => earlier.1 < pair.1) and weight > chains[best].0 { best = at }
+    }
+
+    chains.push((chains[best].0 + @first[pair.0].text.size, chains[best].1 + [pair]))
+  }
+
+  var heaviest = 0
+  for at, (weight, _) in chains {
+    if weight > chains[heaviest].0 { heaviest = at }
+  }
+
+  chains[heaviest].1
+}
+
+fn Alignment.add_nearest(edit self, keys: Keys) {
+  var at = 0
+  while at + 1 < @pairs.size {
+    low = @pairs[at]
+    matches = matches_between(keys, low, @pairs[at + 1])
+    if matches.min_by(pair => remoteness(pair.0 - low.0, pair.1 - low.1)) is some(nearest) {
+      @pairs.insert(at + 1, nearest)
+      @extend()
+    }
+
+    at += 1
+  }
+}
+
+// The side that skips more counts. A tie goes to a deletion, and then to the smaller change.
+fn remoteness(first_skip: Int, second_skip: Int) -> (Int, Bool, Int) {
+  (max(first_skip, second_skip), first_skip < second_skip, first_skip + second_skip)
+}
+
+fn Alignment.is_coincidence(self, pair: Pair, paragraph_starts: [Int]) -> Bool {
+  var low = @pairs.find(pair) else panic("only matched pairs are asked about")
+  var high = low
+  while low > 0 and are_adjacent(@pairs[low - 1], @pairs[low]) { low -= 1 }
+  while high + 1 < @pairs.size and are_adjacent(@pairs[high], @pairs[high + 1]) { high += 1 }
+  if low == 0 or high + 1 == @pairs.size { return false }
+
+  run = @first[@pairs[low].0..@pairs[high].0 + 1]
+  size_of(run) <= 8
+    and not run.any(token => paragraph_starts.has(token.span.start))
+    and @is_rewrite(@pairs[low - 1], @pairs[low])
+    and @is_rewrite(@pairs[high], @pairs[high + 1])
+}
+
+fn are_adjacent(low: Pair, high: Pair) -> Bool { high == (low.0 + 1, low.1 + 1) }
+
+fn Alignment.is_rewrite(self, low: Pair, high: Pair) -> Bool {
+  deleted = size_of(@first[low.0 + 1..high.0])
+  inserted = size_of(@second[low.1 + 1..high.1])
+  deleted > 0 and inserted > 0 and (deleted >= 24 or inserted >= 24)
+}
+
+fn size_of(tokens: [Token]) -> Int { tokens.sum(token => token.text.size) }
