@@ -2,6 +2,7 @@
 import ./align
 import ./edits { Edit }
 import ./gap { Gap }
+import ./moves { Move }
 import ./prose { Span }
 import ./stretches
 import ./tokens { Tokens }
@@ -20,12 +21,17 @@ fn propose(first: [u8], second: [u8]) -> List<Edit> {
   cut = tokens.cut(first, second, middle)
   changes = find_changes(first, second, middle, cut, align.find_gaps(cut, first))
 
+  all_moves = moves.find(first, second, changes)
+  all_sources = all_moves.map(move => move.source).sorted_by(source => source.start)
+
   var list = List<Edit>(), at: Size = 0
   for wide in changes {
-    change = narrowed(first, second, wide)
+    sources = within(wide.first, all_sources, source => source.start)
+    arrivals = within(wide.second, all_moves, move => move.target.start)
+    change = narrowed(first, second, wide, sources, arrivals)
     if change.first.start > at { list.push(:keep(change.first.start - at)) }
-    if change.first.size() > 0 { list.push(:delete(copy change.first.of(first))) }
-    if change.second.size() > 0 { list.push(:insert(copy change.second.of(second))) }
+    add_removals(first, change.first, sources, edit list)
+    add_additions(second, change.second, arrivals, edit list)
     at = change.first.end
   }
 
@@ -57,20 +63,60 @@ fn find_changes(first: [u8], second: [u8], middle: Gap, cut: Tokens, skipped: [G
   changes
 }
 
-// Leaves out what the two sides of a change start and end with, short of cutting a word.
-fn narrowed(first: [u8], second: [u8], change: Gap) -> Gap {
-  var prefix = stretches.common_prefix(change.first.of(first), change.second.of(second))
-  while prose.is_mid_word(first, change.first.start + prefix)
-      or prose.is_mid_word(second, change.second.start + prefix) {
+// Returns the items that start inside a span. They have to be in order.
+fn within<T>(span: Span, items: [T], start_of: fn(T) -> Size) -> [T] {
+  later = items[items.partition_point(item => start_of(item) < span.start)..]
+  later[..later.partition_point(item => start_of(item) < span.end)]
+}
+
+// Leaves out what the two sides of a change start and end with, short of cutting into a word or a
+// moved paragraph.
+fn narrowed(first: [u8], second: [u8], change: Gap, sources: [Span], arrivals: [Move]) -> Gap {
+  head = change.up_to(
+    sources.first()?.start else change.first.end,
+    arrivals.first()?.target.start else change.second.end,
+  )
+
+  var prefix = stretches.common_prefix(head.first.of(first), head.second.of(second))
+  while splits_word(first, second, head.first.start + prefix, head.second.start + prefix) {
     prefix -= 1
   }
 
-  rest = change.without(prefix, 0)
-  var suffix = stretches.common_suffix(rest.first.of(first), rest.second.of(second))
-  while prose.is_mid_word(first, rest.first.end - suffix)
-      or prose.is_mid_word(second, rest.second.end - suffix) {
+  tail = change.starting_at(
+    sources.last()?.end else (change.first.start + prefix),
+    arrivals.last()?.target.end else (change.second.start + prefix),
+  )
+
+  var suffix = stretches.common_suffix(tail.first.of(first), tail.second.of(second))
+  while splits_word(first, second, tail.first.end - suffix, tail.second.end - suffix) {
     suffix -= 1
   }
 
-  rest.without(0, suffix)
+  change.without(prefix, suffix)
+}
+
+fn splits_word(first: [u8], second: [u8], first_at: Size, second_at: Size) -> Bool {
+  prose.is_mid_word(first, first_at) or prose.is_mid_word(second, second_at)
+}
+
+fn add_removals(first: [u8], part: Span, sources: [Span], edit list: List<Edit>) {
+  var at = part.start
+  for source in sources {
+    if source.start > at { list.push(:delete(copy first[at..source.start])) }
+    list.push(:cut(source.size()))
+    at = source.end
+  }
+
+  if part.end > at { list.push(:delete(copy first[at..part.end])) }
+}
+
+fn add_additions(second: [u8], part: Span, arrivals: [Move], edit list: List<Edit>) {
+  var at = part.start
+  for move in arrivals {
+    if move.target.start > at { list.push(:insert(copy second[at..move.target.start])) }
+    list.push(:paste(move.source))
+    at = move.target.end
+  }
+
+  if part.end > at { list.push(:insert(copy second[at..part.end])) }
 }

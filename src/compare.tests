@@ -1,5 +1,6 @@
 import ./drafts
 import ./plain_compare
+import ./plain_prose
 
 // Returns the whole comparison in one string.
 fn shown(first: Str, second: Str) -> Text {
@@ -50,10 +51,94 @@ test "changes are found in text that has no unique phrase" {
     == "[a](x) {filler}[b](y z) {filler}[c](w)"
 }
 
+test "a paragraph moves only if its text is identical" {
+  stays = "The long paragraph that stays."
+  expect shown("The ox.\n\n{stays}", "{stays}\n\nThe ox.")
+    == "[~The ox.][\n\n]{stays}(\n\n)(~The ox.)"
+  expect shown("The ox.\n\n{stays}", "{stays}\n\nThe  ox.") == "[The ox.\n\n]{stays}(\n\nThe  ox.)"
+  expect shown("The ox.\n\n{stays}", "{stays} The ox.") == "[The ox.\n\n]{stays}( The ox.)"
+}
+
+test "neighbors move together" {
+  stays = "The long paragraph that stays."
+  expect shown("A\n\nB\n\n{stays}\n", "{stays}\n\nA\n\nB\n")
+    == "[~A\n\nB][\n\n]{stays}\n(\n)(~A\n\nB)(\n)"
+}
+
+test "a paragraph that's moved and copied counts as one move" {
+  stays = "The long paragraph that stays."
+  expect shown("A\n\n{stays}", "{stays}\n\nA\n\nA") == "[~A][\n\n]{stays}(\n\n)(~A)(\n\nA)"
+}
+
+test "a paragraph that passes an edited one doesn't hide the edit" {
+  (start, end) = ("It was a bright cold day in", "and the clocks were all striking.")
+  expect shown("Title\n\n{start} April {end}", "{start} May {end}\n\nTitle")
+    == "[~Title][\n\n]{start} [April](May) {end}(\n\n)(~Title)"
+}
+
+test "a paragraph that passes many copies of another is the one that moved" {
+  filler = "Nothing to see.\n\n".repeat(20)
+  lone = "The only paragraph that's different."
+  expect shown("{lone}\n\n{filler}End", "{filler}{lone}\n\nEnd")
+    == "[~{lone}][\n\n]{filler.trim_end()}(\n\n)(~{lone})\n\nEnd"
+}
+
+// The places of the edits in one draft.
+data Places { edges: List<Int> = [], changed: List<Span> = [], moved: List<Span> = [] }
+
+fn Places.add(edit self, size: Size, is_changed: Bool = false, is_moved: Bool = false) {
+  start = @edges.last() else 0
+  @edges.push(start + size)
+  if is_changed { @changed.push(Span { start, end: start + size }) }
+  if is_moved { @moved.push(Span { start, end: start + size }) }
+}
+
+fn Places.check(self, text: [u8], other: [u8]) {
+  for word in plain_prose.words(text, plain_prose.whole(text)) {
+    expect not @edges.any(edge => word.start < edge < word.end)
+  }
+
+  paragraphs = plain_prose.paragraphs(text, plain_prose.whole(text))
+  for span in @moved {
+    expect paragraphs.any(paragraph => paragraph.start == span.start)
+    expect paragraphs.any(paragraph => paragraph.end == span.end)
+  }
+
+  others = plain_prose.paragraphs(other, plain_prose.whole(other))
+  for paragraph in paragraphs {
+    here = paragraphs.count(span => span.of(text) == paragraph.of(text))
+    there = others.count(span => span.of(other) == paragraph.of(text))
+    if here == 1 and there == 1 {
+      expect not @changed.any(span => span.start < paragraph.end and paragraph.start < span.end)
+    }
+  }
+}
+
 fn check_rules(first: [u8], second: [u8]) {
   list = compare(first, second)
   expect edits.apply(first, list) == second
   expect list == plain_compare.compare(first, second)
+
+  var in_first = Places {}, in_second = Places {}, pasted = List<Span>()
+  for step in list {
+    match step {
+      :keep(size) => {
+        in_first.add(size)
+        in_second.add(size)
+      }
+      :delete(text) => in_first.add(text.size, is_changed: true)
+      :insert(text) => in_second.add(text.size, is_changed: true)
+      :cut(size) => in_first.add(size, is_moved: true)
+      :paste(source) => {
+        in_second.add(source.size(), is_moved: true)
+        pasted.push(source)
+      }
+    }
+  }
+
+  in_first.check(first, second)
+  in_second.check(second, first)
+  expect pasted.sorted_by(source => source.start) == in_first.moved
 }
 
 test "the rules hold for revised drafts" (seed: u32) {

@@ -4,8 +4,10 @@ import ./edits { Edit }
 import ./plain_align
 import ./plain_prose { is_blank }
 import ./plain_tokens
+import ./prose { Span }
 
-type Fate = kept | changed
+// A moved byte has the place, in the first draft, of all that moved with it.
+type Fate = kept | changed | moved(Span)
 
 pub fn compare(first: [u8], second: [u8]) -> List<Edit> {
   middle = plain_tokens.changed_middle(first, second)
@@ -24,19 +26,21 @@ pub fn compare(first: [u8], second: [u8]) -> List<Edit> {
     second_fates[start.1..ends[i].1].fill(:changed)
   }
 
+  mark_moves(first, edit first_fates, second, edit second_fates)
+
   for i, start in starts {
     (first_end, second_end) = ends[i]
     var prefix = 0, suffix = 0
     room = min(first_end - start.0, second_end - start.1)
     for size in 1..=room {
       (a, b) = (start.0 + size, start.1 + size)
-      if first[a - 1] != second[b - 1] { break }
+      if first[a - 1] != second[b - 1] or is_moved(first_fates[a - 1], second_fates[b - 1]) { break }
       if can_cut(first, a) and can_cut(second, b) { prefix = size }
     }
 
     for size in 1..=room - prefix {
       (a, b) = (first_end - size, second_end - size)
-      if first[a] != second[b] { break }
+      if first[a] != second[b] or is_moved(first_fates[a], second_fates[b]) { break }
       if can_cut(first, a) and can_cut(second, b) { suffix = size }
     }
 
@@ -49,6 +53,33 @@ pub fn compare(first: [u8], second: [u8]) -> List<Edit> {
   list_edits(first, first_fates, second, second_fates)
 }
 
+fn mark_moves(first: [u8], edit first_fates: [Fate], second: [u8], edit second_fates: [Fate]) {
+  var sources = changed_paragraphs(first, first_fates), last: (Span, Span)? = none
+  for paragraph in changed_paragraphs(second, second_fates) {
+    text = second[paragraph.start..paragraph.end]
+    index = sources.find_where(span => first[span.start..span.end] == text) else continue
+    var source = sources.remove(index), target = paragraph
+    if last is some((last_source, last_target)) and last_source.end <= source.start {
+      between = first[last_source.end..source.start]
+      if between.all(is_blank) and between == second[last_target.end..target.start] {
+        (source.start, target.start) = (last_source.start, last_target.start)
+      }
+    }
+
+    first_fates[source.start..source.end].fill(:moved(source))
+    second_fates[target.start..target.end].fill(:moved(source))
+    last = (source, target)
+  }
+}
+
+fn changed_paragraphs(text: [u8], fates: [Fate]) -> List<Span> {
+  plain_prose.paragraphs(text, plain_prose.whole(text)).filter(span => {
+    fates[span.start..span.end].all(fate => fate is :changed)
+  })
+}
+
+fn is_moved(first: Fate, second: Fate) -> Bool { first is :moved(_) or second is :moved(_) }
+
 fn can_cut(text: [u8], at: Int) -> Bool {
   at == 0 or at == text.size or is_blank(text[at - 1]) or is_blank(text[at])
 }
@@ -60,6 +91,12 @@ fn list_edits(first: [u8], first_fates: [Fate], second: [u8], second_fates: [Fat
     if first_fates.get(a) is some(:changed) {
       list.push(:delete(copy first[a..a + first_run]))
       a += first_run
+    } else if first_fates.get(a) is some(:moved(_)) {
+      list.push(:cut(first_run))
+      a += first_run
+    } else if second_fates.get(b) is some(:moved(source)) {
+      list.push(:paste(source))
+      b += second_run
     } else if second_fates.get(b) is some(:changed) {
       list.push(:insert(copy second[b..b + second_run]))
       b += second_run
