@@ -1,0 +1,137 @@
+// The saved form of an edit list. README.md describes it.
+import codec
+import xxh
+import ./edits { Edit }
+import ./prose { Span }
+
+const header = "worddiff edits 1"
+
+// The bytes that are escaped inside quotes.
+const escaped = ascii_set_where(c => c < ' ' or c is '"' | '\\' | 127)
+
+pub type Problem = not_an_edit_list | bad_line(Int) | wrong_draft | damaged
+
+pub fn Problem.message(self) -> Text {
+  match self {
+    :not_an_edit_list => "it isn't an edit list"
+    :bad_line(number) => "line {number} is damaged"
+    :wrong_draft => "it was made from a different draft"
+    :damaged => "it's damaged or incomplete, and doesn't give the draft that it was made for"
+  }
+}
+
+pub fn encode(first: [u8], list: [Edit], second: [u8]) -> List<u8> {
+  var out = List<u8>()
+  out.extend("{header}\nfirst {fingerprint(first)}\nsecond {fingerprint(second)}\n")
+  for step in list {
+    match step {
+      :keep(size) => out.extend("keep {size}")
+      :delete(text) => add_quoted("delete", text, edit out)
+      :insert(text) => add_quoted("insert", text, edit out)
+      :cut(size) => out.extend("cut {size}")
+      :paste(source) => out.extend("paste {source.start} {source.size()}")
+    }
+
+    out.push('\n')
+  }
+
+  out
+}
+
+// Returns the second draft, or fails with a Problem.
+pub fn apply(first: [u8], file: [u8]) -> List<u8> {
+  lines = file.lines()
+  if lines.first() != header.bytes { fail Problem.not_an_edit_list }
+  first_print = lines.get(1)?.strip_prefix("first ") else fail Problem.bad_line(2)
+  second_print = lines.get(2)?.strip_prefix("second ") else fail Problem.bad_line(3)
+
+  var list = List<Edit>()
+  for i in 3..lines.size {
+    list.push(parse_edit(lines[i]) else fail Problem.bad_line(i + 1))
+  }
+
+  if first_print != fingerprint(first).bytes { fail Problem.wrong_draft }
+  if not pastes_what_it_cuts(list, first.size) { fail Problem.damaged }
+  second = edits.apply(first, list) catch _ { fail Problem.damaged }
+  if second_print != fingerprint(second).bytes { fail Problem.damaged }
+  second
+}
+
+// This catches accidents, and is no defense against someone who forges a list.
+fn fingerprint(draft: [u8]) -> Text { "{draft.size} {codec.hex(xxh.xxh64(draft).be_bytes())}" }
+
+// Without this, a short list could paste a long draft over and over, and use up the memory.
+fn pastes_what_it_cuts(list: [Edit], first_size: Size) -> Bool {
+  var cuts = List<Span>(), pastes = List<Span>(), at: Size = 0
+  for step in list {
+    if step.read_size() > first_size - at { return false }
+    if step is :cut(size) { cuts.push(Span { start: at, end: at + size }) }
+    if step is :paste(source) { pastes.push(source) }
+    at += step.read_size()
+  }
+
+  pastes.sorted_by(source => source.start) == cuts
+}
+
+fn parse_edit(line: [u8]) -> Edit? {
+  (name, some(operand)) = line.cut(' ') else return none
+  match try name.utf8() {
+    "keep" => :keep(try parse_size(operand))
+    "delete" => :delete(try unquote(operand))
+    "insert" => :insert(try unquote(operand))
+    "cut" => :cut(try parse_size(operand))
+    "paste" => :paste(try parse_span(operand))
+    else => none
+  }
+}
+
+fn parse_size(digits: [u8]) -> Size? { Size.of(try digits.parse_digits(10)) }
+
+fn parse_span(text: [u8]) -> Span? {
+  (start_digits, some(size_digits)) = text.cut(' ') else return none
+  start = try parse_size(start_digits)
+  Span { start, end: try Size.of(start + try parse_size(size_digits)) }
+}
+
+fn add_quoted(name: Str, text: [u8], edit out: List<u8>) {
+  out.extend("{name} \"")
+  var rest = text
+  while rest.find_in(escaped) is some(at) {
+    out.extend(rest[..at])
+    match rest[at] {
+      '\n' => out.extend(`\n`)
+      '\r' => out.extend(`\r`)
+      '\t' => out.extend(`\t`)
+      '"' | '\\' => out.extend(['\\', rest[at]])
+      else => out.extend("\\x{Int(rest[at]).hex(2)}")
+    }
+
+    rest = rest[at + 1..]
+  }
+
+  out.extend(rest)
+  out.push('"')
+}
+
+fn unquote(quoted: [u8]) -> List<u8>? {
+  var rest = try quoted.strip_prefix("\"")?.strip_suffix("\"")
+  var text = List<u8>()
+  while rest.find_in(escaped) is some(at) {
+    if rest[at] != '\\' { return none }
+    letter = try rest.get(at + 1)
+    text.extend(rest[..at])
+    text.push(match letter {
+      'n' => '\n'
+      'r' => '\r'
+      't' => '\t'
+      '"' | '\\' => letter
+      'x' => try u8.of(try rest.slice(at + 2, at + 4)?.parse_digits(16))
+      else => return none
+    })
+
+    rest = rest[at + if letter == 'x' { 4 } else { 2 }..]
+  }
+
+  text.extend(rest)
+  text
+}
