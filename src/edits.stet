@@ -21,6 +21,15 @@ pub fn Edit.read_size(self) -> Size {
   }
 }
 
+pub fn Edit.written_size(self) -> Size {
+  match self {
+    :keep(size) => size
+    :insert(text) => text.size
+    :paste(source) => source.size()
+    :delete(_) | :cut(_) => 0
+  }
+}
+
 // Returns what this writes at position `at` of the first draft, or none if it doesn't fit there.
 fn Edit.output(self, first: [u8], at: Size) -> [u8]? {
   require at <= first.size

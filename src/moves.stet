@@ -41,6 +41,5 @@ fn whole_paragraphs(text: [u8], parts: [Span]) -> List<Span> {
 // Paragraphs moved together if they're neighbors in both drafts, with the same spaces between them.
 fn Move.is_continued_by(self, next: Move, first: [u8], second: [u8]) -> Bool {
   between = second[@target.end..next.target.start]
-  between.all(byte => prose.is_space(byte))
-    and first.slice(@source.end, next.source.start) == between
+  not prose.has_words(between) and first.slice(@source.end, next.source.start) == between
 }

@@ -14,7 +14,11 @@ data Alignment { first: [Token], second: [Token], words: read Keys, pairs: List<
 
 pub fn kept_pairs(text: [u8], first: [Token], second: [Token]) -> List<Pair> {
   words = Keys { first: plain_tokens.token_keys(first), second: plain_tokens.token_keys(second) }
-  phrases = Keys { first: plain_tokens.phrase_keys(first), second: plain_tokens.phrase_keys(second) }
+  phrases = Keys {
+    first: plain_tokens.phrase_keys(first),
+    second: plain_tokens.phrase_keys(second),
+  }
+
   var best = Alignment { first, second, words, pairs: [(-1, -1), (first.size, second.size)] }
   best.extend()
 
@@ -65,7 +69,8 @@ fn Alignment.add_unique(edit self, keys: Keys) {
   var anchors = List<Pair>()
   for at in 1..@pairs.size {
     matches = matches_between(keys, @pairs[at - 1], @pairs[at])
-    unique = matches.filter(pair => matches.count(other => other.0 == pair.0 or other.1 == pair.1) == 1)
+    unique =
+      matches.filter(pair => matches.count(other => other.0 == pair.0 or other.1 == pair.1) == 1)
     anchors.append(@heaviest_chain(unique))
   }
 

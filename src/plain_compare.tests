@@ -34,7 +34,10 @@ pub fn compare(first: [u8], second: [u8]) -> List<Edit> {
     room = min(first_end - start.0, second_end - start.1)
     for size in 1..=room {
       (a, b) = (start.0 + size, start.1 + size)
-      if first[a - 1] != second[b - 1] or is_moved(first_fates[a - 1], second_fates[b - 1]) { break }
+      if first[a - 1] != second[b - 1] or is_moved(first_fates[a - 1], second_fates[b - 1]) {
+        break
+      }
+
       if can_cut(first, a) and can_cut(second, b) { prefix = size }
     }
 
@@ -73,9 +76,8 @@ fn mark_moves(first: [u8], edit first_fates: [Fate], second: [u8], edit second_f
 }
 
 fn changed_paragraphs(text: [u8], fates: [Fate]) -> List<Span> {
-  plain_prose.paragraphs(text, plain_prose.whole(text)).filter(span => {
-    fates[span.start..span.end].all(fate => fate is :changed)
-  })
+  plain_prose.paragraphs(text, plain_prose.whole(text))
+    .filter(span => { fates[span.start..span.end].all(fate => fate is :changed) })
 }
 
 fn is_moved(first: Fate, second: Fate) -> Bool { first is :moved(_) or second is :moved(_) }

@@ -34,7 +34,7 @@ fn group_words(text: [u8], part: Span, is_break: fn(u8, Int) -> Bool) -> List<Sp
   var groups = List<Span>()
   for word in words(text, part) {
     if groups.last() is some(group)
-      and not is_break(text[group.end - 1], text[group.end..word.start].count(b => b == '\n')) {
+        and not is_break(text[group.end - 1], text[group.end..word.start].count(b => b == '\n')) {
       groups[groups.size - 1] = Span { start: group.start, end: word.end }
     } else {
       groups.push(word)

@@ -48,7 +48,12 @@ fn cut_finer(text: [u8], own: [Token], other: [Token], grain: Int) -> List<Token
     is_balanced = occurrences(own, token) == occurrences(other, token)
     if is_balanced and (grain == 0 or token.text.size >= 24) { return [token] }
 
-    spans = if grain == 0 { plain.sentences(text, token.span) } else { plain.words(text, token.span) }
+    spans = if grain == 0 {
+      plain.sentences(text, token.span)
+    } else {
+      plain.words(text, token.span)
+    }
+
     tokens_at(text, spans, grain + 1)
   })
 }

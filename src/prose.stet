@@ -46,6 +46,49 @@ pub fn ends_paragraph(text: [u8], at: Size) -> Bool {
   spaces_end == text.size or has_blank_line(text[at..spaces_end])
 }
 
+// Returns true if the spaces on the two sides of a position have a blank line.
+pub fn is_at_blank_line(text: [u8], at: Size) -> Bool {
+  has_blank_line(text[skip_spaces_back(text, at)..skip_spaces(text, at)])
+}
+
+// Returns the start of a text, up to the end of its first `count` words.
+pub fn first_words(text: [u8], count: Size) -> [u8] {
+  var end: Size = 0
+  for _ in 0..count {
+    start = skip_spaces(text, end)
+    if start == text.size { break }
+    end = start
+    while end < text.size and not is_space(text[end]) { end += 1 }
+  }
+
+  text[..end]
+}
+
+// Returns the end of a text, from the start of its last `count` words.
+pub fn last_words(text: [u8], count: Size) -> [u8] {
+  var start = text.size
+  for _ in 0..count {
+    end = skip_spaces_back(text, start)
+    if end == 0 { break }
+    start = end
+    while start > 0 and not is_space(text[start - 1]) { start -= 1 }
+  }
+
+  text[start..]
+}
+
+pub fn has_words(text: [u8]) -> Bool { skip_spaces(text, 0) < text.size }
+
+pub simd fn count_newlines(text: [u8]) -> Size {
+  var count: Size = 0, at: Size = 0
+  while at + block <= text.size {
+    count += masks.bitmask_x64(k => text[at + k] == '\n').count_ones()
+    at += block
+  }
+
+  count + text[at..].count(byte => byte == '\n')
+}
+
 // Returns the position after the text's last blank line, or else 0.
 pub fn after_last_blank_line(text: [u8]) -> Size {
   var end = text.size

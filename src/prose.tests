@@ -10,6 +10,10 @@ expect texts(" don't\tpay 3.14,\r\nZoë ", add_words) == ["don't", "pay", "3.14,
 expect texts("Is it 3.14? Yes \nit is.", add_sentences) == ["Is it 3.14?", "Yes", "it is."]
 expect texts("\n a\n b \r\n \r\n  c\n\n\nd\n", add_paragraphs) == ["a\n b", "c", "d"]
 
+expect first_words(" a bb c ", 2) == " a bb".bytes and last_words(" a bb c ", 2) == "bb c ".bytes
+expect first_words(" a ", 9) == " a".bytes and last_words(" a ", 9) == "a ".bytes
+expect count_newlines("line\n".repeat(99)) == 99
+
 test "only ASCII white space separates words" {
   for byte in 0..256 { expect is_space(u8(byte)) == plain.is_blank(u8(byte)) }
 }

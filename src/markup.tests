@@ -1,0 +1,97 @@
+import ./compare
+import ./drafts
+import ./plain_prose
+
+fn marked(first: [u8], second: [u8], style: Style = Style { context_words: 2 }) -> Text {
+  render(first, compare.compare(first, second), second, style)
+}
+
+expect marked("a", "a") == "The drafts are identical.\n"
+
+test "changes share a passage if their contexts meet" {
+  expect marked("a b c d e f g h i\nj k l m n o p q", "a b c D e f g h I\nj k l m\nn O p q") == """
+    @@ line 1 → 1 @@
+    … b c [-d-]\{+D+} e f g h [-i-]\{+I+}
+    j k …
+
+    @@ line 2 → 3 @@
+    … m
+    n [-o-]\{+O+} p q
+
+    3 words deleted, 3 words inserted, 0 paragraphs moved.
+    Only the spacing changed in 1 place. To see where, add --spaces.
+
+    """
+}
+
+test "each end of a move names the other" {
+  (moved, stays) = ("One two three four five.", "This longer paragraph stays where it was.")
+  expect marked("{moved}\n\n{stays}\n\nEnd\n", "{stays}\n\n{moved}\n\nEnd\n") == """
+    @@ line 1 → 1 @@
+    [~moved to line 3: One two … four five.~]
+
+    This longer …
+
+    @@ line 3 → 1 @@
+    … it was.
+
+    \{~moved from line 1: One two … four five.~}
+
+    End
+
+    0 words deleted, 0 words inserted, 1 paragraph moved.
+
+    """
+}
+
+test "spacing is shown if it's asked for, or if it joins or splits paragraphs" {
+  expect not marked("a b\n", "a\nb\r\n").contains("@@")
+  expect marked("a b\n", "a\nb\r\n", Style { context_words: 2, shows_spaces: true })
+    .contains("a[-␣-]\{+↵+}\nb\{+␍+}\n")
+  expect marked("a\n\nb", "a b").contains("a[-↵↵-]\{+␣+}b\n")
+  expect marked("a\nb", "a\n\nb").contains("a\n\{+↵+}\nb\n")
+}
+
+expect marked("a b c", "a x c", Style { context_words: 0 }).contains("\n… [-b-]\{+x+} …\n")
+
+expect marked("a", "", Style { context_words: 0, has_color: true })
+  .contains("\u{1b}[31m[-a-]\u{1b}[0m")
+
+test "no draft can send a control character to the terminal" (first: List<u8>, second: List<u8>) {
+  text = marked(first + [27, '[', 0xc2, 0x9b], second)
+  expect text.chars.all(char => char is '\n' | '\t' or not char.is_unsafe_to_print())
+}
+
+// Drops the marks, and the text inside the ones that start with `dropped`.
+fn words_without(dropped: u8, page: Str) -> List<List<u8>> {
+  var rest = page.bytes[page.bytes.find_or_end('\n')..page.find_last_bytes("\n\n") else 0]
+  var text = List<u8>()
+  while rest.find_in(ascii_set("[\{")) is some(start) {
+    end = rest.find_in_or_end(ascii_set("]}"))
+    inside = rest[start + 2..end - 1]
+    text.extend(rest[..start])
+    text.push(' ')
+    if rest[start] != dropped { text.extend(inside.cut(':').1 else inside) }
+    text.push(' ')
+    rest = rest[end + 1..]
+  }
+
+  text.extend(rest)
+  for picture in ["↵", "␍", "⇥", "␣"] { text = text.replace(picture, " ") }
+  words_of(text)
+}
+
+fn words_of(text: [u8]) -> List<List<u8>> {
+  plain_prose.words(text, plain_prose.whole(text)).map(word => copy word.of(text))
+}
+
+test "with enough context, the copy has every word of both drafts" (seed: u32, spaces: Bool) {
+  (first, second) = drafts.pair(seed)
+  page = marked(first, second, Style { context_words: 1_000_000, shows_spaces: spaces })
+  if page.starts_with("@@") {
+    expect words_without('\{', page) == words_of(first)
+    expect words_without('[', page) == words_of(second)
+  } else {
+    expect words_of(first) == words_of(second)
+  }
+}
