@@ -11,12 +11,14 @@ const escaped = ascii_set_where(c => c < ' ' or c is '"' | '\\' | 127)
 
 pub type Problem = not_an_edit_list | bad_line(Int) | wrong_draft | damaged
 
-pub fn Problem.message(self) -> Text {
-  match self {
-    :not_an_edit_list => "it isn't an edit list"
-    :bad_line(number) => "line {number} is damaged"
-    :wrong_draft => "it was made from a different draft"
-    :damaged => "it's damaged or incomplete, and doesn't give the draft that it was made for"
+pub Problem is Shown {
+  fn text(self) -> LogLine {
+    match self {
+      :not_an_edit_list => "that isn't an edit list"
+      :bad_line(number) => "line {number} of the edit list is damaged"
+      :wrong_draft => "the edit list was made from a different draft"
+      :damaged => "the edit list is damaged or incomplete"
+    }
   }
 }
 
