@@ -45,6 +45,7 @@ pub fn cut(first: [u8], second: [u8], middle: Gap) -> Tokens {
     numbers = numbering.first_equal(
       units.size,
       i => units[i].of(if i < first_count { first } else { second }),
+      numbering.hash_text,
     )
 
     var surplus = List.filled(units.size, i32(0))
@@ -120,7 +121,7 @@ pub fn Tokens.phrase_ids(self) -> List<u32> {
   var lengths = List<u8>()
   add_phrase_lengths(@spans[..@first_count], edit lengths)
   add_phrase_lengths(@spans[@first_count..], edit lengths)
-  numbering.first_equal(@ids.size, i => @ids[i..i + lengths[i]])
+  numbering.first_equal(@ids.size, i => @ids[i..i + lengths[i]], numbering.hash_ids)
 }
 
 fn add_phrase_lengths(spans: [Span], edit lengths: List<u8>) {
