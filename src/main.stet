@@ -1,5 +1,6 @@
 // The command line. This is the only module that reads or writes anything.
 import cli
+import cores
 import io
 import terminal
 import ./compare
@@ -41,8 +42,10 @@ fn refuse_to_overwrite(output: Path?, first_input: Path, second_input: Path) {
 
 fn run_compare(first_path: Path, second_path: Path, options: CompareOptions) -> u8 {
   refuse_to_overwrite(options.edits?.path(), first_path, second_path)
-  first = io.read(first_path)
-  second = io.read(second_path)
+
+  // Reading takes about as long as comparing does, so each draft gets a core.
+  drafts = cores.map([first_path, second_path], path => io.read(path))
+  (first, second) = (drafts[0][..], drafts[1][..])
   list = compare.compare(first, second)
   if options.edits is some(file) {
     io.save_or_print(file.path(), add => add(edit_file.encode(first, list, second)))

@@ -58,13 +58,19 @@ pub fn cut(first: [u8], second: [u8], middle: Gap) -> Tokens {
     id_count += units.size
   }
 
-  both = of_first.tokens + of_second.tokens
-  Tokens {
-    spans: both.map(token => token.span),
-    ids: both.map(token => token.id),
-    id_count,
-    first_count: of_first.tokens.size,
+  first_count = of_first.tokens.size
+  count = first_count + of_second.tokens.size
+  var spans = List<Span>(), ids = List<u32>()
+  spans.reserve(count)
+  ids.reserve(count)
+  for tokens in [of_first.tokens[..], of_second.tokens[..]] {
+    for token in tokens {
+      spans.push(token.span)
+      ids.push(token.id)
+    }
   }
+
+  Tokens { spans, ids, id_count, first_count }
 }
 
 fn Grain.add_units(self, text: [u8], parts: [Span], edit units: List<Span>) {
