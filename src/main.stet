@@ -57,7 +57,7 @@ fn run_compare(first_path: Path, second_path: Path, options: CompareOptions) -> 
     has_color: terminal.palette(:output) is not :plain | :no_color,
   }
 
-  io.write_stdout(markup.render(first, list, second, style))
+  io.with_stdout(add => add(markup.render(first, list, second, style)))
   if list.all(step => step is :keep(_)) { success } else { drafts_differ }
 }
 

@@ -36,6 +36,14 @@ test "there's color on a terminal, unless it's turned off" with scenarios {
   })
 }
 
+test "a reader that goes away ends the command quietly" with scenarios {
+  with_drafts(() => {
+    process = scenarios.start_command("compare a b")
+    process.close_output()
+    expect process.wait_for_exit(1m) == 141
+  })
+}
+
 test "apply rebuilds the second draft from a saved list" with scenarios {
   with_drafts(() => {
     expect run_command("compare a b --edits list").exit_code == 1
