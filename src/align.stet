@@ -101,24 +101,27 @@ fn Search.split_at_nearest(edit self, keys: [u32], gaps: [Gap]) -> List<Gap> {
 }
 
 // Reads both sides in step until one has a key that the other has had. The time that this takes is
-// in proportion to the distance to the match.
+// in proportion to the distance to the match. That's measured in bytes, since one token may be a
+// word and another a paragraph.
 fn Search.nearest_match(edit self, keys: [u32], gap: Gap) -> (Size, Size)? {
   if gap.is_one_sided() { return none }
 
+  spans = @tokens.spans[..]
+  offset = spans[gap.second.start].start - spans[gap.first.start].start
   var found: (Size, Size)? = none, first = gap.first.start, second = gap.second.start
   while found is none and (first < gap.first.end or second < gap.second.end) {
-    if second < gap.second.end {
-      edit places = @places[keys[second]]
-      places.second = min(places.second, u32(second))
-      if places.first != unseen { found = (Int(places.first), second) }
-      second += 1
-    }
-
-    if first < gap.first.end {
+    is_first_behind = second == gap.second.end
+      or (first < gap.first.end and spans[first].start + offset <= spans[second].start)
+    if is_first_behind {
       edit places = @places[keys[first]]
       places.first = min(places.first, u32(first))
       if places.second != unseen { found = (first, Int(places.second)) }
       first += 1
+    } else {
+      edit places = @places[keys[second]]
+      places.second = min(places.second, u32(second))
+      if places.first != unseen { found = (Int(places.first), second) }
+      second += 1
     }
   }
 

@@ -83,6 +83,17 @@ test "a paragraph that passes many copies of another is the one that moved" {
     == "[~{lone}][\n\n]{filler.trim_end()}(\n\n)(~{lone})\n\nEnd"
 }
 
+test "in text that repeats, a word and a paragraph aren't equally far to skip" {
+  cycle = "One two three four five six seven.\n\nThe second paragraph is this.\n\n"
+    + "The third paragraph is this.\n\nThe fourth paragraph is this.\n\n"
+    + "The fifth paragraph is this.\n\nThe sixth paragraph is this.\n\n"
+  added = "One two three four five six seven.\n\n"
+  (head, tail) = (cycle[..cycle.find_bytes("The fourth") else 0], cycle.repeat(3))
+  rest = cycle[head.size..]
+  expect shown("A\n\n{cycle}{tail}B", "X\n\n{head}{added}{rest}{tail}Y")
+    == "[A](X)\n\n{head}({added}){rest}{tail}[B](Y)"
+}
+
 // The places of the edits in one draft.
 data Places { edges: List<Int> = [], changed: List<Span> = [], moved: List<Span> = [] }
 

@@ -102,7 +102,7 @@ fn Alignment.add_nearest(edit self, keys: Keys) {
   while at + 1 < @pairs.size {
     low = @pairs[at]
     matches = matches_between(keys, low, @pairs[at + 1])
-    if matches.min_by(pair => remoteness(pair.0 - low.0, pair.1 - low.1)) is some(nearest) {
+    if matches.min_by(pair => @remoteness(low, pair)) is some(nearest) {
       @pairs.insert(at + 1, nearest)
       @extend()
     }
@@ -111,9 +111,11 @@ fn Alignment.add_nearest(edit self, keys: Keys) {
   }
 }
 
-// The side that skips more counts. A tie goes to a deletion, and then to the smaller change.
-fn remoteness(first_skip: Int, second_skip: Int) -> (Int, Bool, Int) {
-  (max(first_skip, second_skip), first_skip < second_skip, first_skip + second_skip)
+// The side that skips more bytes counts. A tie goes to a deletion, and then to the smaller change.
+fn Alignment.remoteness(self, low: Pair, pair: Pair) -> (Int, Bool, Int) {
+  first_skip = @first[pair.0].span.start - @first[low.0 + 1].span.start
+  second_skip = @second[pair.1].span.start - @second[low.1 + 1].span.start
+  (max(first_skip, second_skip), first_skip <= second_skip, first_skip + second_skip)
 }
 
 fn Alignment.is_coincidence(self, pair: Pair, paragraph_starts: [Int]) -> Bool {

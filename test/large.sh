@@ -1,0 +1,64 @@
+#!/bin/sh
+# Compares drafts of about 20 MB, in ordinary and awkward shapes, and applies each edit list.
+set -e
+
+# Takes two drafts, and the start of the summary that they should get.
+check() {
+  code=0
+  timeout 60 "$PROGRAM" compare "$1" "$2" --edits list > page || code=$?
+  if [ "$code" != 1 ] || ! tail -n 2 page | grep -q "^$3"; then
+    echo "$1 and $2: expected '$3', but got exit code $code and: $(tail -n 2 page | cut -c -200)"
+    exit 1
+  fi
+  "$PROGRAM" apply "$1" list | cmp - "$2"
+}
+
+# Prints 40,000 paragraphs. Takes a seed, the size of the vocabulary, and how many paragraphs come
+# before they start to repeat.
+write() {
+  awk -v seed="$1" -v words="$2" -v period="$3" 'BEGIN {
+    for (p = 0; p < 40000; p++) {
+      if (p % period == 0) srand(seed)
+      for (w = 1; w <= 80; w++) printf "w%d%s", rand() * words, w == 80 ? ".\n\n" : w % 16 ? " " : ". "
+    }
+  }'
+}
+
+# Replaces a word in each of 40 paragraphs.
+revise() { awk 'NR % 2000 == 501 { $7 = "CHANGED" } 1' "$1"; }
+
+# Moves 4 paragraphs a long way down.
+move() {
+  awk 'NR % 20000 == 1001 { held = $0; getline; next } NR % 20000 == 9015 { print held "\n" } 1' "$1"
+}
+
+write 1 50000 40000 > prose
+write 2 4 40000 > few-words
+write 3 50000 10 > repeats
+for draft in prose few-words repeats; do
+  revise $draft > revised
+  move revised > moved
+  check $draft moved '40 words deleted, 40 words inserted, 4 paragraphs moved'
+
+  # The same words, with no paragraphs, lines or sentences to go by.
+  tr -s '.\n' '  ' < $draft > flat
+  tr -s '.\n' '  ' < revised > flat-revised
+  check flat flat-revised '40 words deleted, 40 words inserted, 0 paragraphs moved'
+done
+
+awk 'NF { p[n++] = $0 } END { while (n) print p[--n] "\n" }' prose > reversed
+check prose reversed '0 words deleted, 0 words inserted, 39,999 paragraphs moved'
+
+fold -s -w 70 prose > wrapped
+check prose wrapped '0 words deleted, 0 words inserted, 0 paragraphs moved'
+
+write 4 50000 40000 | tr w v > unrelated
+check prose unrelated '3,200,000 words deleted, 3,200,000 words inserted, 0 paragraphs moved'
+
+head -c 20000000 /dev/zero | tr '\0' a > one-word
+{ cat one-word; printf b; } > longer-word
+check one-word longer-word '1 word deleted, 1 word inserted'
+
+tr a '\n' < one-word > blank
+{ cat blank; echo word; cat blank; } > nearly-blank
+check blank nearly-blank '0 words deleted, 1 word inserted'
