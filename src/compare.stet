@@ -11,6 +11,7 @@ pub fn compare(first: [u8], second: [u8]) -> List<Edit> {
   claim edits.fits(first, result) and edits.written(first, result) == second
   claim edits.keeps_words_whole(first, result, second)
 
+  // The search isn't proved, so its answer goes through a check that is.
   list = propose(first, second)
   if not edits.is_sound(first, list, second) { panic("the comparison made a wrong edit list") }
   list

@@ -30,6 +30,9 @@ type Page {
 
 // `list` has to turn `first` into `second`.
 pub fn render(first: [u8], list: [Edit], second: [u8], style: Style) -> Text {
+  require list.sum(step => step.read_size()) == first.size
+  require list.sum(step => step.written_size()) == second.size
+
   (changes, moves) = locate(first, list, second)
   if changes.is_empty() { return "The drafts are identical.\n" }
 

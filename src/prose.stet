@@ -8,7 +8,11 @@ pub data Span { start: Size, end: Size } where start <= end
 
 pub fn Span.size(self) -> Size { @end - @start }
 
-pub fn Span.of(self, text: [u8]) -> [u8] { text[@start..@end] }
+pub fn Span.of(self, text: [u8]) -> [u8] {
+  require @end <= text.size
+
+  text[@start..@end]
+}
 
 // Bytes outside ASCII always belong to a word, so a UTF-8 character is never cut in two.
 pub inline fn is_space(byte: u8) -> Bool { (byte == ' ') | ((byte -% '\t') <= '\r' - '\t') }
@@ -114,6 +118,8 @@ pub fn before_first_blank_line(text: [u8]) -> Size {
 
 // Adds the words of one part of a text, as if that part were all of it.
 pub simd fn add_words(text: [u8], part: Span, edit words: List<Span>) {
+  require part.end <= text.size
+
   var at = part.start, word_start = part.start, is_in_word = false
   while at < part.end {
     word_bytes = word_mask(text, at, part.end)
@@ -146,6 +152,8 @@ inline fn word_mask(text: [u8], at: Size, end: Size) -> u64 {
 
 // Like `add_words`. A sentence ends with its line, or with a word that ends with . or ! or ?.
 pub simd fn add_sentences(text: [u8], part: Span, edit sentences: List<Span>) {
+  require part.end <= text.size
+
   head = text[..part.end]
   var start = skip_spaces(head, part.start)
   while start < head.size {
@@ -160,6 +168,8 @@ pub simd fn add_sentences(text: [u8], part: Span, edit sentences: List<Span>) {
 
 // Like `add_words`. Paragraphs have a blank line between them.
 pub simd fn add_paragraphs(text: [u8], part: Span, edit paragraphs: List<Span>) {
+  require part.end <= text.size
+
   head = text[..part.end]
   var start = skip_spaces(head, part.start), at = start
   while at < head.size {

@@ -34,6 +34,8 @@ pub fn changed_middle(first: [u8], second: [u8]) -> Gap {
 }
 
 pub fn cut(first: [u8], second: [u8], middle: Gap) -> Tokens {
+  require middle.first.end <= first.size, middle.second.end <= second.size
+
   var of_first = Cutting { uncut: [middle.first] }, of_second = Cutting { uncut: [middle.second] }
   var id_count: Size = 0
   for grain in Grain.all {
