@@ -5,6 +5,8 @@
   `end.` are one word each. In a script that's written without spaces, a whole run is one word.
 - **What is a paragraph?** Here it's the text between blank lines, from its first word to its last.
   A draft with one paragraph on each line and no blank lines is a single paragraph.
+- **Where does a phrase have to occur just once?** Here it's in the text that's still in question.
+  A copy inside a paragraph or a long sentence that didn't change doesn't count against it.
 - **What is "a plain comparison"?** Here it's the same rules, followed a byte at a time with no
   vectors or hashing. It's kept in the tests, and isn't an option of the command.
 
@@ -16,3 +18,18 @@
 5. A plain comparison gives the same edit list as the fast one.
 6. A damaged edit list, or one for another draft, is refused and nothing is written.
 7. No command overwrites a file that it was given to read.
+
+## Other rules
+- Drafts may have any bytes. They're compared exactly, with no regard for case or Unicode's
+  equivalent forms, and a line ends with LF or CR LF.
+- The indentation of a paragraph's first line isn't part of its text, so it may change in a move.
+- A paragraph that was both moved and edited is a deletion and an insertion. So is a moved sentence.
+- Paragraphs that moved together are one move. If two passages swap, the shorter one usually moves.
+- Copies of a paragraph are paired in order, and any that are left over are deleted or inserted.
+- A short word or two that match in the middle of a rewritten passage count as part of the rewrite.
+- A change of spacing is always in the edit list, and makes the drafts differ. The marked-up copy
+  only counts it, unless it joins or splits paragraphs. With `--spaces` it's shown as ␣, ⇥, ↵ or ␍.
+- A passage's heading gives the line of its first change in each draft. Its context comes from the
+  second draft, and a long moved passage is shown by its first and last words.
+- The marked-up copy shows control characters and invalid UTF-8 as U+FFFD. It doesn't escape text
+  that looks like its own marks, so a program should read the edit list.
