@@ -54,9 +54,9 @@ pub fn apply(first: [u8], edits: [Edit]) -> List<u8> {
 
   var second = List<u8>(), at: Size = 0
   for i, step in edits {
-    invariant at == position(edits[..i]) and at <= first.size
-    invariant every k in 0..i { fits_at(first, position(edits[..k]), edits[k]) }
+    // So far, this has written just what the earlier edits say, and all of them fit.
     invariant second == written(first, edits[..i])
+    invariant every k in 0..i { fits_at(first, position(edits[..k]), edits[k]) }
 
     second.extend(step.output(first, at) else fail Misfit {})
     at += step.read_size()

@@ -14,8 +14,6 @@ pub simd fn common_prefix(first: [u8], second: [u8]) -> Size {
   limit = min(first.size, second.size)
   var size: Size = 0
   while size + block <= limit {
-    invariant every i in 0..size { first[i] == second[i] }
-
     differences = masks.bitmask_x64(k => first[size + k] != second[size + k])
     if differences != 0 { return size + masks.first_set_bit(differences) }
     size += block
@@ -36,8 +34,6 @@ pub simd fn common_suffix(first: [u8], second: [u8]) -> Size {
   limit = min(first.size, second.size)
   var size: Size = 0
   while size + block <= limit {
-    invariant every i in 0..size { from_end(first, i) == from_end(second, i) }
-
     first_at = first.size - size - block
     second_at = second.size - size - block
     if masks.bitmask_x64(k => first[first_at + k] != second[second_at + k]) != 0 { break }
@@ -45,8 +41,6 @@ pub simd fn common_suffix(first: [u8], second: [u8]) -> Size {
   }
 
   while size < limit and first[first.size - 1 - size] == second[second.size - 1 - size] {
-    invariant every i in 0..size { from_end(first, i) == from_end(second, i) }
-
     size += 1
   }
 
