@@ -1,7 +1,6 @@
 // The saved form of an edit list. README.md describes it.
-import codec
-import xxh
 import ./edits { Edit }
+import ./fingerprint { Fingerprints }
 import ./prose { Span }
 
 const header = "worddiff edits 1"
@@ -22,9 +21,11 @@ pub Problem is Shown {
   }
 }
 
-pub fn encode(first: [u8], list: [Edit], second: [u8]) -> List<u8> {
+pub data Saved { prints: Fingerprints, list: List<Edit> }
+
+pub fn encode(prints: Fingerprints, list: [Edit]) -> List<u8> {
   var out = List<u8>()
-  out.extend("{header}\nfirst {fingerprint(first)}\nsecond {fingerprint(second)}\n")
+  out.extend("{header}\nfirst {prints.first}\nsecond {prints.second}\n")
   for step in list {
     match step {
       :keep(size) => out.extend("keep {size}")
@@ -40,39 +41,19 @@ pub fn encode(first: [u8], list: [Edit], second: [u8]) -> List<u8> {
   out
 }
 
-// Returns the second draft, or fails with a Problem.
-pub fn apply(first: [u8], file: [u8]) -> List<u8> {
+// Fails with a Problem if a line can't be read. Whether the edits fit a draft is left to rebuild.
+pub fn decode(file: [u8]) -> Saved {
   lines = file.lines()
   if lines.first() != header.bytes { fail Problem.not_an_edit_list }
-  first_print = lines.get(1)?.strip_prefix("first ") else fail Problem.bad_line(2)
-  second_print = lines.get(2)?.strip_prefix("second ") else fail Problem.bad_line(3)
+  first = lines.get(1)?.strip_prefix("first ") else fail Problem.bad_line(2)
+  second = lines.get(2)?.strip_prefix("second ") else fail Problem.bad_line(3)
 
   var list = List<Edit>()
   for i in 3..lines.size {
     list.push(parse_edit(lines[i]) else fail Problem.bad_line(i + 1))
   }
 
-  if first_print != fingerprint(first).bytes { fail Problem.wrong_draft }
-  if not pastes_what_it_cuts(list, first.size) { fail Problem.damaged }
-  second = edits.apply(first, list) catch _ { fail Problem.damaged }
-  if second_print != fingerprint(second).bytes { fail Problem.damaged }
-  second
-}
-
-// This catches accidents, and is no defense against someone who forges a list.
-fn fingerprint(draft: [u8]) -> Text { "{draft.size} {codec.hex(xxh.xxh64(draft).be_bytes())}" }
-
-// Without this, a short list could paste a long draft over and over, and use up the memory.
-fn pastes_what_it_cuts(list: [Edit], first_size: Size) -> Bool {
-  var cuts = List<Span>(), pastes = List<Span>(), at: Size = 0
-  for step in list {
-    if step.read_size() > first_size - at { return false }
-    if step is :cut(size) { cuts.push(Span { start: at, end: at + size }) }
-    if step is :paste(source) { pastes.push(source) }
-    at += step.read_size()
-  }
-
-  pastes.sorted_by(source => source.start) == cuts
+  Saved { prints: Fingerprints { first: first.utf8_lossy(), second: second.utf8_lossy() }, list }
 }
 
 fn parse_edit(line: [u8]) -> Edit? {

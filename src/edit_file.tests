@@ -1,8 +1,21 @@
 import ./compare
 import ./drafts
+import ./input { Input }
+import ./rebuild
+
+fn encoded(first: [u8], list: [Edit], second: [u8]) -> List<u8> {
+  encode(Fingerprints { first: fingerprint.of(first), second: fingerprint.of(second) }, list)
+}
 
 fn saved(first: [u8], second: [u8]) -> List<u8> {
-  encode(first, compare.compare(first, second), second)
+  encoded(first, compare.compare(first, second), second)
+}
+
+fn apply(first: [u8], file: [u8]) -> List<u8> {
+  draft = Input.of(first)
+  decoded = decode(file)
+  checked = rebuild.check(draft, decoded)
+  checked.block_numbers().flat_map(number => checked.block(draft, number))
 }
 
 const before = "Title\n\nShe said that the \"red\" hat was hers.\n"
@@ -50,7 +63,10 @@ test "each problem is named" {
 }
 
 test "a list can't paste what it hasn't cut" {
-  expect apply("a", encode("a", [:keep(1), :paste(Span { start: 0, end: 1 })], "aa")) fails :damaged
+  expect apply(
+    "a",
+    encoded("a", [:keep(1), :paste(Span { start: 0, end: 1 })], "aa"),
+  ) fails :damaged
 }
 
 fn is_refused_or_harmless(file: [u8]) -> Bool {

@@ -1,11 +1,14 @@
-// The command line. This is the only module that reads or writes anything.
+// The command line. This is the only module that writes anything.
 import cli
 import cores
 import io
 import terminal
 import ./compare
 import ./edit_file
+import ./fingerprint { Fingerprints }
+import ./input { Input }
 import ./markup
+import ./rebuild
 
 // Shows which words changed between two drafts, and which paragraphs moved.
 type Command =
@@ -31,6 +34,8 @@ const success: u8 = 0
 const drafts_differ: u8 = 1
 const trouble: u8 = 2
 
+const blocks_at_once = 8
+
 data OutputIsInput {}
 
 fn refuse_to_overwrite(output: Path?, first_input: Path, second_input: Path) {
@@ -48,7 +53,8 @@ fn run_compare(first_path: Path, second_path: Path, options: CompareOptions) -> 
   (first, second) = (drafts[0][..], drafts[1][..])
   list = compare.compare(first, second)
   if options.edits is some(file) {
-    io.save_or_print(file.path(), add => add(edit_file.encode(first, list, second)))
+    prints = Fingerprints { first: fingerprint.of(first), second: fingerprint.of(second) }
+    io.save_or_print(file.path(), add => add(edit_file.encode(prints, list)))
   }
 
   style = markup.Style {
@@ -63,8 +69,34 @@ fn run_compare(first_path: Path, second_path: Path, options: CompareOptions) -> 
 
 fn run_apply(first_path: Path, edits_path: Path, options: ApplyOptions) -> u8 {
   refuse_to_overwrite(options.out?.path(), first_path, edits_path)
-  second = edit_file.apply(io.read(first_path), io.read(edits_path))
-  io.save_or_print(options.out?.path(), add => add(second))
+  var first = input.open(first_path)
+  saved = edit_file.decode(io.read(edits_path))
+  checked = rebuild.check(first, saved) catch io.Error { reason: :changed, .. } {
+    first = :in_memory(io.read(first_path))
+    rebuild.check(first, saved)
+  }
+
+  blocks = checked.block_numbers()
+  if options.out is some(file) {
+    io.save_or_print(
+      file.path(),
+      add => for batch in blocks.chunks(blocks_at_once) {
+        for block in cores.map(batch, number => checked.block(first, number)) { add(block) }
+      },
+    )
+  } else {
+    // A fold writes one block while it builds the next, but it can't call `add`.
+    io.with_stdout(_ => {
+      _ = cores.fold(
+        blocks,
+        :in_order,
+        0,
+        number => checked.block(first, number),
+        (edit _, take block) => Stdout.write(block),
+      )
+    })
+  }
+
   success
 }
 
