@@ -95,4 +95,4 @@ pub inline fn hash_ids(ids: [u32], seed: u64) -> u32 {
   u32(state >> 32)
 }
 
-inline fn mix(a: u64, b: u64) -> u64 { (a *% b) ^ a.mul_high(b) }
+pub inline fn mix(a: u64, b: u64) -> u64 { (a *% b) ^ a.mul_high(b) }

@@ -83,14 +83,16 @@ pub fn last_words(text: [u8], count: Size) -> [u8] {
 
 pub fn has_words(text: [u8]) -> Bool { skip_spaces(text, 0) < text.size }
 
-pub simd fn count_newlines(text: [u8]) -> Size {
+pub fn count_newlines(text: [u8]) -> Size { count_byte(text, '\n') }
+
+pub simd fn count_byte(text: [u8], wanted: u8) -> Size {
   var count: Size = 0, at: Size = 0
   while at + block <= text.size {
-    count += masks.bitmask_x64(k => text[at + k] == '\n').count_ones()
+    count += masks.bitmask_x64(k => text[at + k] == wanted).count_ones()
     at += block
   }
 
-  count + text[at..].count(byte => byte == '\n')
+  count + text[at..].count(byte => byte == wanted)
 }
 
 // Returns the position after the text's last blank line, or else 0.
@@ -114,6 +116,45 @@ pub fn before_first_blank_line(text: [u8]) -> Size {
   }
 
   text.size
+}
+
+pub type Grain = paragraph | sentence
+
+// Adds the units of one part of a text, as if that part were all of it.
+pub simd fn Grain.add_units(self, text: [u8], part: Span, edit units: List<Span>) {
+  require part.end <= text.size
+
+  var at = part.start
+  while @next_unit(text[..part.end], at) is some(unit) {
+    units.push(unit)
+    at = unit.end
+  }
+}
+
+// Returns the unit that starts with the first word from `at` on.
+pub simd fn Grain.unit_from(self, text: [u8], at: Size) -> Span? { @next_unit(text, at) }
+
+// A sentence ends with its line, or with a word that ends with . or ! or ?. Paragraphs have a blank
+// line between them.
+inline fn Grain.next_unit(self, text: [u8], from: Size) -> Span? {
+  start = skip_spaces(text, from)
+  if start >= text.size { return none }
+  if self is :sentence {
+    end = find_pair(text, start, (byte, next) => {
+      (next == '\n') | (((byte == '.') | (byte == '!') | (byte == '?')) & is_space(next))
+    })
+
+    return Span { start, end: skip_spaces_back(text, end) }
+  }
+
+  var at = start
+  loop {
+    // In wrapped text, most lines start with a word, and this search doesn't stop at those.
+    candidate = find_pair(text, at, (byte, next) => (byte == '\n') & is_space(next))
+    end = skip_spaces_back(text, candidate)
+    at = skip_spaces(text, candidate)
+    if at == text.size or has_blank_line(text[end..at]) { return Span { start, end } }
+  }
 }
 
 // Adds the words of one part of a text, as if that part were all of it.
@@ -150,38 +191,12 @@ inline fn word_mask(text: [u8], at: Size, end: Size) -> u64 {
   if end - at >= block { mask } else { mask & ((u64(1) << (end - at)) - 1) }
 }
 
-// Like `add_words`. A sentence ends with its line, or with a word that ends with . or ! or ?.
-pub simd fn add_sentences(text: [u8], part: Span, edit sentences: List<Span>) {
-  require part.end <= text.size
-
-  head = text[..part.end]
-  var start = skip_spaces(head, part.start)
-  while start < head.size {
-    end = find_pair(head, start, (byte, next) => {
-      (next == '\n') | (((byte == '.') | (byte == '!') | (byte == '?')) & is_space(next))
-    })
-
-    sentences.push(Span { start, end: skip_spaces_back(head, end) })
-    start = skip_spaces(head, end)
-  }
+pub fn add_sentences(text: [u8], part: Span, edit sentences: List<Span>) {
+  Grain.sentence.add_units(text, part, edit sentences)
 }
 
-// Like `add_words`. Paragraphs have a blank line between them.
-pub simd fn add_paragraphs(text: [u8], part: Span, edit paragraphs: List<Span>) {
-  require part.end <= text.size
-
-  head = text[..part.end]
-  var start = skip_spaces(head, part.start), at = start
-  while at < head.size {
-    // In wrapped text, most lines start with a word, and this search doesn't stop at those.
-    candidate = find_pair(head, at, (byte, next) => (byte == '\n') & is_space(next))
-    end = skip_spaces_back(head, candidate)
-    at = skip_spaces(head, candidate)
-    if at == head.size or has_blank_line(head[end..at]) {
-      paragraphs.push(Span { start, end })
-      start = at
-    }
-  }
+pub fn add_paragraphs(text: [u8], part: Span, edit paragraphs: List<Span>) {
+  Grain.paragraph.add_units(text, part, edit paragraphs)
 }
 
 // Returns the position between the first two adjacent bytes that match, or else the text's size.
