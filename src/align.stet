@@ -1,6 +1,7 @@
 // Decides which tokens of the first draft stay in the second. Here, a Gap's spans count tokens.
 import ./chain { Run }
 import ./gap { Gap }
+import ./omissions { Needed, Omitted }
 import ./prose { Span }
 import ./tokens { Tokens, phrase_size }
 
@@ -14,12 +15,12 @@ const unseen = u32.max_value()
 const repeated = unseen - 1
 
 // Every search leaves `places` as it found it, so that it only takes time for its own gap.
-type Search { tokens: read Tokens, places: List<Places> }
+type Search { tokens: read Tokens, omitted: read Omitted, places: List<Places> }
 
-// Returns the gaps between the tokens that stay, in order.
-pub fn find_gaps(tokens: Tokens, first: [u8]) -> List<Gap> {
+// Returns the gaps between the tokens that stay, in order. Fails if a marker doesn't stay.
+pub fn find_gaps(tokens: Tokens, first: [u8], omitted: Omitted = Omitted {}) -> List<Gap> {
   phrases = tokens.phrase_ids()
-  var search = Search { tokens, places: List.filled(tokens.id_count, Places {}) }
+  var search = Search { tokens, omitted, places: List.filled(tokens.id_count, Places {}) }
   everything = Gap {
     first: Span { start: 0, end: tokens.first_count },
     second: Span { start: tokens.first_count, end: tokens.ids.size },
@@ -31,8 +32,12 @@ pub fn find_gaps(tokens: Tokens, first: [u8]) -> List<Gap> {
   // A unique phrase can mislead, if it has moved across a lot of text that repeats.
   anchored = search.split_at_nearest(phrases, search.split_at_unique(phrases, whole))
   unanchored = search.split_at_nearest(phrases, whole)
-  is_misled = changed_size(tokens, unanchored) < changed_size(tokens, anchored)
+  is_misled = search.changed_weight(unanchored) < search.changed_weight(anchored)
   coarse = if is_misled { unanchored } else { anchored }
+
+  // A marker's weight may be too low, which only matters to a choice that leaves it in a gap.
+  search.fail_if_markers_in(anchored)
+  search.fail_if_markers_in(coarse)
 
   fine = search.split_at_nearest(tokens.ids, search.split_at_unique(tokens.ids, coarse))
   without_coincidences(tokens, first, fine)
@@ -64,7 +69,7 @@ fn Search.unique_runs(edit self, keys: [u32], gap: Gap) -> List<Run> {
     if places.first >= repeated or places.second >= repeated { continue }
 
     second = Int(places.second)
-    weight = @tokens.spans[first].size()
+    weight = @tokens.spans[first].size() + @omitted.first.weight_in(@tokens.spans[first])
     if edit runs.last() is some(run)
         and run.first + run.length == first
         and run.second + run.length == second {
@@ -106,12 +111,11 @@ fn Search.split_at_nearest(edit self, keys: [u32], gaps: [Gap]) -> List<Gap> {
 fn Search.nearest_match(edit self, keys: [u32], gap: Gap) -> (Size, Size)? {
   if gap.is_one_sided() { return none }
 
-  spans = @tokens.spans[..]
-  offset = spans[gap.second.start].start - spans[gap.first.start].start
+  offset = @position(gap.second.start) - @position(gap.first.start)
   var found: (Size, Size)? = none, first = gap.first.start, second = gap.second.start
   while found is none and (first < gap.first.end or second < gap.second.end) {
     is_first_behind = second == gap.second.end
-      or (first < gap.first.end and spans[first].start + offset <= spans[second].start)
+      or (first < gap.first.end and @position(first) + offset <= @position(second))
     if is_first_behind {
       edit places = @places[keys[first]]
       places.first = min(places.first, u32(first))
@@ -127,6 +131,12 @@ fn Search.nearest_match(edit self, keys: [u32], gap: Gap) -> (Size, Size)? {
 
   @forget(keys, gap.up_to(first, second))
   found
+}
+
+// Returns where a token starts in its full draft.
+fn Search.position(self, token: Size) -> Size {
+  omissions = if token < @tokens.first_count { @omitted.first } else { @omitted.second }
+  omissions.full_position(@tokens.spans[token].start)
 }
 
 fn Search.forget(edit self, keys: [u32], gap: Gap) {
@@ -151,8 +161,28 @@ fn text_size(tokens: Tokens, part: Span) -> Int {
   tokens.spans[part.start..part.end].sum(span => span.size())
 }
 
-fn changed_size(tokens: Tokens, gaps: [Gap]) -> Int {
-  gaps.sum(gap => text_size(tokens, gap.first) + text_size(tokens, gap.second))
+// Returns the bytes from the start of the first token to the end of the last.
+fn covered(tokens: Tokens, part: Span) -> Span {
+  if part.size() == 0 { return Span { start: 0, end: 0 } }
+  Span { start: tokens.spans[part.start].start, end: tokens.spans[part.end - 1].end }
+}
+
+fn Search.changed_weight(self, gaps: [Gap]) -> Int {
+  gaps.sum(gap => {
+    text_size(@tokens, gap.first)
+      + @omitted.first.weight_in(covered(@tokens, gap.first))
+      + text_size(@tokens, gap.second)
+      + @omitted.second.weight_in(covered(@tokens, gap.second))
+  })
+}
+
+fn Search.fail_if_markers_in(self, gaps: [Gap]) {
+  var markers = List<Size>()
+  for gap in gaps {
+    markers.extend(@omitted.first.markers_in(covered(@tokens, gap.first)))
+  }
+
+  if not markers.is_empty() { fail Needed { markers } }
 }
 
 // Joins two rewritten passages that have only a short word or two between them.

@@ -3,24 +3,29 @@ import ./align
 import ./edits { Edit }
 import ./gap { Gap }
 import ./moves { Move }
+import ./omissions { Omitted }
 import ./prose { Span }
 import ./stretches
 import ./tokens { Tokens }
 
-pub fn compare(first: [u8], second: [u8]) -> List<Edit> {
-  claim edits.fits(first, result) and edits.written(first, result) == second
-  claim edits.keeps_words_whole(first, result, second)
+// If the drafts are abridged, this keeps every marker, or else fails with `omissions.Needed`.
+pub fn compare(first: [u8], second: [u8], omitted: Omitted = Omitted {}) -> List<Edit> {
+  claim if succeeds {
+    edits.fits(first, result) and edits.written(first, result) == second
+  }
+
+  claim if succeeds { edits.keeps_words_whole(first, result, second) }
 
   // The search isn't proved, so its answer goes through a check that is.
-  list = propose(first, second)
+  list = propose(first, second, omitted)
   if not edits.is_sound(first, list, second) { panic("the comparison made a wrong edit list") }
   list
 }
 
-fn propose(first: [u8], second: [u8]) -> List<Edit> {
+fn propose(first: [u8], second: [u8], omitted: Omitted) -> List<Edit> {
   middle = tokens.changed_middle(first, second)
   cut = tokens.cut(first, second, middle)
-  changes = find_changes(first, second, middle, cut, align.find_gaps(cut, first))
+  changes = find_changes(first, second, middle, cut, align.find_gaps(cut, first, omitted))
 
   all_moves = moves.find(first, second, changes)
   all_sources = all_moves.map(move => move.source).sorted_by(source => source.start)

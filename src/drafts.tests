@@ -10,13 +10,14 @@ data Word { text: Text, spaces: Text }
 data Paragraph { words: List<Word>, spaces: Text }
 type Writer { rng: random.Rng, rare_percent: Int, max_words: Int }
 
-pub fn pair(seed: Int) -> (List<u8>, List<u8>) {
+// `scale` multiplies the number of paragraphs.
+pub fn pair(seed: Int, scale: Int = 1) -> (List<u8>, List<u8>) {
   var rng = random.new(seed)
   rare_percent = 30 * rng.below(4)
   max_words = 1 + rng.below(30)
   var writer = Writer { rng, rare_percent, max_words }
 
-  var draft = List.filled_by(writer.below(9), _ => writer.paragraph())
+  var draft = List.filled_by(scale * writer.below(9), _ => writer.paragraph())
   for _ in 0..writer.below(4) { writer.revise(edit draft) }
   first = writer.text(draft)
   for _ in 0..writer.below(7) { writer.revise(edit draft) }

@@ -1,6 +1,7 @@
 // The saved form of an edit list. README.md describes it.
 import ./edits { Edit }
 import ./fingerprint { Fingerprints }
+import ./omissions { Omitted }
 import ./prose { Span }
 
 const header = "worddiff edits 1"
@@ -23,19 +24,24 @@ pub Problem is Shown {
 
 pub data Saved { prints: Fingerprints, list: List<Edit> }
 
-pub fn encode(prints: Fingerprints, list: [Edit]) -> List<u8> {
-  var out = List<u8>()
+// If the list is for an abridged draft, this saves the one for the full draft.
+pub fn encode(prints: Fingerprints, list: [Edit], omitted: Omitted = Omitted {}) -> List<u8> {
+  var out = List<u8>(), at: Size = 0
   out.extend("{header}\nfirst {prints.first}\nsecond {prints.second}\n")
   for step in list {
     match step {
-      :keep(size) => out.extend("keep {size}")
+      :keep(size) => out.extend(
+        "keep {omitted.first.full_position(at + size) - omitted.first.full_position(at)}"
+      )
       :delete(text) => add_quoted("delete", text, edit out)
       :insert(text) => add_quoted("insert", text, edit out)
       :cut(size) => out.extend("cut {size}")
-      :paste(source) => out.extend("paste {source.start} {source.size()}")
+      :paste(source) =>
+        out.extend("paste {omitted.first.full_position(source.start)} {source.size()}")
     }
 
     out.push('\n')
+    at += step.read_size()
   }
 
   out

@@ -1,22 +1,41 @@
 // A draft that's read a piece at a time, so that a long one never has to be in memory.
+import cores
 import io
 import ./prose { Span }
 
 // A shorter file is read whole, and so is one in /proc or /sys, whose size is wrong.
 const min_open_size = 1 << 20
 
+const search_size = 1 << 17
+
 pub type Input = in_memory(List<u8>) | in_file(io.File, io.Stat)
 
 pub fn Input.of(text: [u8]) -> Input { :in_memory(copy text) }
 
 // Returns false for a pipe, which can only be read once, and in order.
-pub fn is_long_file(path: Path) -> Bool {
+fn is_long_file(path: Path) -> Bool {
   stat = io.stat(path) catch _ { return false }  // Reading the file will say what's wrong.
   stat is some(found) and found.kind is :file and found.size >= min_open_size
 }
 
 pub fn open(path: Path) -> Input {
   if not is_long_file(path) { return :in_memory(io.read(path)) }
+  open_file(path)
+}
+
+// Drafts that are read whole are read side by side, since one writer may be filling two pipes.
+pub fn open_all(paths: [Path], may_stay_open: Bool) -> List<Input> {
+  var texts: List<List<u8>?> = cores.map(paths, path => {
+    if may_stay_open and is_long_file(path) { none } else { some(io.read(path)) }
+  })
+
+  List.filled_by(paths.size, i => match texts[i].take() {
+    some(text) => Input.in_memory(text)
+    none => open_file(paths[i])
+  })
+}
+
+fn open_file(path: Path) -> Input {
   file = io.open(path)
   stat = file.stat()
   :in_file(file, stat)
@@ -36,6 +55,16 @@ pub fn Input.read(self, span: Span) -> List<u8> {
     :in_memory(text) => copy span.of(text)
     :in_file(file, _) => file.read_exact(span.start, span.size()) else fail @changed_error()
   }
+}
+
+// Returns where a part of the draft first has a phrase.
+pub fn Input.find(self, phrase: [u8], part: Span) -> Size? {
+  for start in part.start..part.end by search_size {
+    piece = @read(Span { start, end: min(start + search_size + phrase.size, part.end) })
+    if piece.find_bytes(phrase) is some(at) { return start + at }
+  }
+
+  none
 }
 
 // Fails if the pieces that have been read may come from different versions of the file.

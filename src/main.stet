@@ -3,9 +3,9 @@ import cli
 import cores
 import io
 import terminal
-import ./compare
+import ./abridge
+import ./comparison { Comparison }
 import ./edit_file
-import ./fingerprint { Fingerprints }
 import ./input { Input }
 import ./markup
 import ./rebuild
@@ -45,16 +45,28 @@ fn refuse_to_overwrite(output: Path?, first_input: Path, second_input: Path) {
   }
 }
 
+// A file that changes while it's open has to be read whole, which `io.read` tries until it holds
+// still.
+fn compare_files(paths: [Path], settings: abridge.Settings, may_stay_open: Bool) -> Comparison {
+  drafts = input.open_all(paths, may_stay_open)
+  Comparison.of(drafts[0], drafts[1], settings)
+}
+
 fn run_compare(first_path: Path, second_path: Path, options: CompareOptions) -> u8 {
   refuse_to_overwrite(options.edits?.path(), first_path, second_path)
 
-  // Reading takes about as long as comparing does, so each draft gets a core.
-  drafts = cores.map([first_path, second_path], path => io.read(path))
-  (first, second) = (drafts[0][..], drafts[1][..])
-  list = compare.compare(first, second)
+  paths = [first_path, second_path]
+  settings = abridge.Settings { context_words: options.context }
+  compared = compare_files(
+    paths,
+    settings,
+    may_stay_open: true,
+  ) catch io.Error { reason: :changed, .. } {
+    compare_files(paths, settings, may_stay_open: false)
+  }
+
   if options.edits is some(file) {
-    prints = Fingerprints { first: fingerprint.of(first), second: fingerprint.of(second) }
-    io.save_or_print(file.path(), add => add(edit_file.encode(prints, list)))
+    io.save_or_print(file.path(), add => add(compared.saved_list()))
   }
 
   style = markup.Style {
@@ -63,8 +75,8 @@ fn run_compare(first_path: Path, second_path: Path, options: CompareOptions) -> 
     has_color: terminal.palette(:output) is not :plain | :no_color,
   }
 
-  io.with_stdout(add => add(markup.render(first, list, second, style)))
-  if list.all(step => step is :keep(_)) { success } else { drafts_differ }
+  io.with_stdout(add => add(compared.marked_up(style)))
+  if compared.are_identical() { success } else { drafts_differ }
 }
 
 fn run_apply(first_path: Path, edits_path: Path, options: ApplyOptions) -> u8 {

@@ -1,6 +1,7 @@
 // Writes the marked-up copy: each change, with a few words of the second draft around it.
 import ./edits { Edit }
 import ./gap { Gap }
+import ./omissions { Omitted }
 import ./prose { Span }
 
 pub data Style { context_words: Size, shows_spaces: Bool = false, has_color: Bool = false }
@@ -29,11 +30,17 @@ type Page {
 }
 
 // `list` has to turn `first` into `second`.
-pub fn render(first: [u8], list: [Edit], second: [u8], style: Style) -> Text {
+pub fn render(
+  first: [u8],
+  list: [Edit],
+  second: [u8],
+  style: Style,
+  omitted: Omitted = Omitted {},
+) -> Text {
   require list.sum(step => step.read_size()) == first.size
   require list.sum(step => step.written_size()) == second.size
 
-  (changes, moves) = locate(first, list, second)
+  (changes, moves) = locate(first, list, second, omitted)
   if changes.is_empty() { return "The drafts are identical.\n" }
 
   shown = changes.filter(change => style.shows_spaces or not change.is_spacing(first, second))
@@ -56,7 +63,12 @@ pub fn render(first: [u8], list: [Edit], second: [u8], style: Style) -> Text {
   page.text
 }
 
-fn locate(first: [u8], list: [Edit], second: [u8]) -> (List<Change>, Map<Size, MoveLines>) {
+fn locate(
+  first: [u8],
+  list: [Edit],
+  second: [u8],
+  omitted: Omitted,
+) -> (List<Change>, Map<Size, MoveLines>) {
   var changes = List<Change>(), moves = Map<Size, MoveLines>()
   var first_at: Size = 0, second_at: Size = 0, first_line = 1, second_line = 1
   for group in list.chunks_by(step => step is :keep(_)) {
@@ -79,6 +91,8 @@ fn locate(first: [u8], list: [Edit], second: [u8]) -> (List<Change>, Map<Size, M
       }
 
       newlines_read = prose.count_newlines(first[first_at..first_at + step.read_size()])
+        + omitted.first.before(first_at + step.read_size()).newlines
+        - omitted.first.before(first_at).newlines
       first_line += newlines_read
       second_line += if step is :keep(_) {
         newlines_read

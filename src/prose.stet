@@ -2,6 +2,7 @@
 import masks
 
 const block = 64
+const section_size = 1 << 17
 
 // A range of positions, which leaves out its end.
 pub data Span { start: Size, end: Size } where start <= end
@@ -129,6 +130,20 @@ pub simd fn Grain.add_units(self, text: [u8], part: Span, edit units: List<Span>
     units.push(unit)
     at = unit.end
   }
+}
+
+// Divides a part of a text between units, into sections that cores can work on side by side.
+pub fn Grain.sections(self, text: [u8], part: Span, size: Size = section_size) -> List<Span> {
+  require part.end <= text.size, size > 0
+
+  var sections = List<Span>(), start = part.start
+  while start < part.end {
+    end = @unit_from(text[..part.end], start + size)?.end else part.end
+    sections.push(Span { start, end })
+    start = end
+  }
+
+  sections
 }
 
 // Returns the unit that starts with the first word from `at` on.

@@ -1,0 +1,244 @@
+// Reads two drafts a chunk at a time, on all cores, and keeps only what a comparison needs of them.
+// skim.stet says what's left out, and why that doesn't change the answer.
+import cores
+import parallel
+import ./buckets { Buckets }
+import ./chunks { Chunks }
+import ./fingerprint { Fingerprints, Hashes }
+import ./gap { Gap }
+import ./input { Input }
+import ./omissions { Omitted }
+import ./prose { Grain, Span }
+import ./skim { Marker, Rules, Skimmed }
+
+const bucket_bits = 6
+
+// A draft is skimmed by sentences if a sample of this size has only a few paragraphs.
+const sample_size = 1 << 16
+const few_paragraphs = 8
+
+// Only `context_words` has to be right. Tests change the others, to abridge short drafts.
+pub data Settings {
+  context_words: Size,
+  chunk_size: Size = 1 << 18,  // A pair of chunks fits in a core's cache.
+  min_size: Size = 512,
+  grain: Grain? = none,
+} where chunk_size > 0
+
+// A pair of chunks, with its place in the full drafts and in the abridged ones.
+data Chunk {
+  place: Gap,
+  kept: Gap,
+  markers: List<Marker>,
+  sketches: Buckets<u64>,
+  has_false_marker: Bool,
+  is_needed_whole: Bool = false,
+}
+
+// A chunk that's yet to be added to the others.
+data Piece { chunk: Chunk, first: List<u8>, second: List<u8> }
+
+pub type Drafts {
+  pub readonly first: List<u8> = [],
+  pub readonly second: List<u8> = [],
+  pub readonly omitted: Omitted = Omitted {},
+  chunks: List<Chunk> = [],
+}
+
+// The abridged drafts, and what it takes to put text back in them.
+pub type Abridged { pub readonly drafts: Drafts, pub readonly prints: Fingerprints, rules: Rules }
+
+pub fn read(first: Input, second: Input, settings: Settings) -> Abridged {
+  rules = Rules {
+    grain: settings.grain else suitable_grain(first),
+    margin_words: max(settings.context_words, 1),
+    min_size: settings.min_size,
+    seed: u64(Random.below(Int.max_value())),
+  }
+
+  var hashers = fingerprint.new_hashers()
+  with Hashes = edit hashers {
+    (drafts, _) = cores.fold_stream(
+      Chunks.new(settings.chunk_size),
+      (edit chunks) => chunks.next(first, second),
+      :in_order,
+      Drafts.with_room_for(first, second),
+      (take job) => {
+        (number, place) = job
+        (of_first, of_second) = (first.read(place.first), second.read(place.second))
+        piece = Piece.of(place, skim.skim(of_first, of_second, place.first.start, rules))
+        fingerprint.add_pieces(number, of_first, of_second)
+        piece
+      },
+      (edit drafts, take piece) => drafts.add(piece),
+    )
+
+    var abridged = Abridged { drafts, prints: fingerprint.finish(), rules }
+    abridged.settle(first, second)
+    abridged
+  }
+}
+
+fn suitable_grain(draft: Input) -> Grain {
+  start = max(draft.size() - sample_size, 0) / 2
+  sample = draft.read(Span { start, end: min(start + sample_size, draft.size()) })
+  var paragraphs = List<Span>()
+  prose.add_paragraphs(sample, Span { start: 0, end: sample.size }, edit paragraphs)
+  if paragraphs.size <= few_paragraphs { :sentence } else { :paragraph }
+}
+
+// Puts back the chunks that have these markers of the first draft, which have to be in order.
+pub fn Abridged.restore(edit self, first: Input, second: Input, markers: [Size]) {
+  for edit chunk in @drafts.chunks {
+    later = markers[markers.partition_point(marker => marker < chunk.kept.first.start)..]
+    if later.first() is some(marker) and marker < chunk.kept.first.end {
+      chunk.is_needed_whole = true
+    }
+  }
+
+  @read_again(first, second)
+  @settle(first, second)
+}
+
+// Puts text back until no marker can be mistaken, and each draft has what's left out just once.
+fn Abridged.settle(edit self, first: Input, second: Input) {
+  loop {
+    first.fail_if_changed()
+    second.fail_if_changed()
+    if @drafts.omitted.first.markers.is_empty() { return }
+    if @drafts.chunks.any(chunk => chunk.has_false_marker) {
+      for edit chunk in @drafts.chunks { chunk.is_needed_whole = true }
+    } else {
+      repeated = @drafts.repeated_sketches(@rules)
+      if repeated.is_empty() { return }
+      @rules.repeated.extend(repeated)
+    }
+
+    @read_again(first, second)
+  }
+}
+
+fn Abridged.read_again(edit self, first: Input, second: Input) {
+  (earlier, rules) = (@drafts, @rules)
+  @drafts = cores.fold(
+    earlier.chunks,
+    :in_order,
+    Drafts.with_room_for(first, second),
+    chunk => {
+      if chunk.markers.is_empty() or not (chunk.is_needed_whole or chunk.has_any(rules.repeated)) {
+        return Piece {
+          chunk,
+          first: chunk.kept.first.of(earlier.first),
+          second: chunk.kept.second.of(earlier.second),
+        }
+      }
+
+      (of_first, of_second) = (first.read(chunk.place.first), second.read(chunk.place.second))
+      Piece.of(
+        chunk.place,
+        if chunk.is_needed_whole {
+          Skimmed { first: of_first, second: of_second }
+        } else {
+          skim.skim(of_first, of_second, chunk.place.first.start, rules)
+        },
+      )
+    },
+    (edit drafts, take piece) => drafts.add(piece),
+  )
+}
+
+fn Chunk.has_any(self, sketches: Set<u64>) -> Bool {
+  @sketches.items.any(sketch => sketches.has(sketch))
+}
+
+fn Piece.of(place: Gap, take skimmed: Skimmed) -> Piece {
+  chunk = Chunk {
+    place,
+    kept: place,
+    has_false_marker: skimmed.has_false_marker(),
+    sketches: in_buckets(skimmed.sketches),
+    markers: take skimmed.markers,
+  }
+
+  Piece { chunk, first: take skimmed.first, second: take skimmed.second }
+}
+
+// Room that isn't used takes no memory, and the text never has to move.
+fn Drafts.with_room_for(first: Input, second: Input) -> Drafts {
+  var drafts = Drafts {}
+  drafts.first.reserve(first.size())
+  drafts.second.reserve(second.size())
+  drafts
+}
+
+fn Drafts.add(edit self, take piece: Piece) {
+  (first_at, second_at) = (@first.size, @second.size)
+  @first.extend(piece.first)
+  @second.extend(piece.second)
+  for marker in piece.chunk.markers {
+    @omitted.first.add(first_at + marker.first, marker.extra)
+    @omitted.second.add(second_at + marker.second, marker.extra)
+  }
+
+  var chunk = take piece.chunk
+  chunk.kept = Gap {
+    first: Span { start: first_at, end: @first.size },
+    second: Span { start: second_at, end: @second.size },
+  }
+
+  @chunks.push(chunk)
+}
+
+fn in_buckets(sketches: [u64]) -> Buckets<u64> {
+  Buckets.of(sketches, 1 << bucket_bits, sketch => Int(sketch >> (64 - bucket_bits)))
+}
+
+// Returns the sketches of the units that were left out, and that come again anywhere.
+fn Drafts.repeated_sketches(self, rules: Rules) -> List<u64> {
+  var kept = List<Buckets<u64>>()
+  for text in [@first[..], @second[..]] {
+    kept.append(
+      parallel.map(rules.grain.sections(text, Span { start: 0, end: text.size }), section => {
+        var units = List<Span>()
+        rules.grain.add_units(text, section, edit units)
+        in_buckets(units.map(unit => skim.sketch(text, unit, rules.seed)))
+      })
+    )
+  }
+
+  parallel
+    .filled_by(1 << bucket_bits, bucket => {
+      var seen = Seen.with_room_for(@chunks.sum(chunk => chunk.sketches.at(bucket).size))
+      var repeated = List<u64>()
+      for chunk in @chunks {
+        for sketch in chunk.sketches.at(bucket) {
+          edit slot = seen.slot_of(sketch)
+          if slot != 0 { repeated.push(sketch) }
+          slot = sketch
+        }
+      }
+
+      for section in kept {
+        for sketch in section.at(bucket) {
+          if seen.slot_of(sketch) != 0 { repeated.push(sketch) }
+        }
+      }
+
+      repeated
+    })
+    .flatten()
+}
+
+// A set of sketches, with linear probing. Its size is a power of two, and an empty slot has 0.
+type Seen { slots: List<u64> }
+
+fn Seen.with_room_for(count: Size) -> Seen {
+  Seen { slots: List.filled(4 << count.bit_width(), 0) }
+}
+
+// Returns the slot that has the sketch, or else the empty one where it belongs.
+inline fn Seen.slot_of(self, sketch: u64) -> edit u64 {
+  var at = Int(sketch >> 16) & (@slots.size - 1)
+  while (@slots[at] != 0) & (@slots[at] != sketch) { at = (at + 1) & (@slots.size - 1) }
+  @slots[at]
+}

@@ -1,0 +1,90 @@
+import random
+import ./drafts
+import ./omissions { Needed }
+import ./plain_compare
+import ./prose { Grain }
+
+// Checks that abridging changes nothing, and returns how many markers were left in the end.
+fn check_same(first: [u8], second: [u8], settings: Settings) -> Size {
+  comparison = Comparison.of(Input.of(first), Input.of(second), settings)
+  list = compare.compare(first, second)
+  prints = Fingerprints { first: fingerprint.of(first), second: fingerprint.of(second) }
+  expect comparison.saved_list().utf8_lossy() == edit_file.encode(prints, list).utf8_lossy()
+  for shows_spaces in [false, true] {
+    style = Style { context_words: settings.context_words, shows_spaces }
+    expect comparison.marked_up(style) == markup.render(first, list, second, style)
+  }
+
+  comparison.abridged.drafts.omitted.first.markers.size
+}
+
+fn any_settings(seed: Int) -> Settings {
+  var rng = random.new(seed + 1)
+  Settings {
+    context_words: rng.below(4),
+    chunk_size: 100 << rng.below(8),
+    min_size: 1 + 30 * rng.below(3),
+    grain: rng.choice(Grain.all),
+  }
+}
+
+test "abridged drafts give the same list and the same copy" (seed: u32) {
+  (first, second) = drafts.pair(seed, scale: 4)
+  _ = check_same(first, second, any_settings(seed))
+}
+
+test "most of the generated drafts do get abridged" {
+  abridged = List.filled_by(60, seed => {
+    (first, second) = drafts.pair(seed, scale: 4)
+    check_same(first, second, any_settings(seed)) > 0
+  })
+
+  expect abridged.count(it => it) >= 25
+}
+
+test "abridged drafts give the plain comparison's list" (seed: u32) {
+  (first, second) = drafts.pair(seed)
+  comparison = Comparison.of(Input.of(first), Input.of(second), any_settings(seed))
+  saved = edit_file.decode(comparison.saved_list())
+  expect saved.list == plain_compare.compare(first, second)
+}
+
+fn paragraphs(from: Int, to: Int) -> Text {
+  List
+    .filled_by(
+      to - from,
+      i => "Paragraph {from + i} is like the others, and too long to be a heading.\n\n",
+    )
+    .join("")
+}
+
+const tiny = Settings { context_words: 2, min_size: 1, grain: :paragraph }
+
+test "a paragraph is kept if there's a copy of it anywhere" {
+  first = "A\n\n{paragraphs(0, 9)}B"
+  expect check_same(first, "X\n\n{paragraphs(0, 9)}Y", tiny) == 1
+  expect check_same(first, "X\n\n{paragraphs(0, 9)}{paragraphs(4, 5)}Y", tiny) == 2
+  expect check_same("A\n\n{first}\n\n{first}", "X\n\n{first}\n\n{first}", tiny) == 0
+}
+
+test "a stretch is put back if it turns out to have moved" {
+  // The stretch is at the same place in both drafts, but a longer passage has gone past it.
+  (stretch, passage) = (paragraphs(0, 5), List.filled_by(200, i => "w{i}").join(" "))
+  first = "A\n\n{"b ".repeat(445)}\n\n{stretch}{passage} end\n\nB"
+  second = "X\n\n{passage} END\n\n{stretch}Y"
+  short = abridge.read(Input.of(first), Input.of(second), tiny).drafts
+  expect compare.compare(short.first, short.second, short.omitted) fails Needed { .. }
+  expect check_same(first, second, tiny) == 0
+}
+
+test "drafts that have a marker's byte aren't abridged" {
+  first = "A\n\n{paragraphs(0, 9)}B"
+  expect check_same(first, first.bytes + [0xff], tiny) == 0
+}
+
+test "the answer is the same in whatever order the cores finish their chunks" {
+  (first, second) = ("A\n\n{paragraphs(0, 30)}B", "X\n\n{paragraphs(0, 30)}{paragraphs(4, 5)}Y")
+  simulate(() => {
+    expect check_same(first, second, Settings { ..tiny, chunk_size: 400 }) > 0
+  })
+}
