@@ -190,7 +190,12 @@ fn Drafts.add(edit self, take piece: Piece) {
 }
 
 fn in_buckets(sketches: [u64]) -> Buckets<u64> {
-  Buckets.of(sketches, 1 << bucket_bits, sketch => Int(sketch >> (64 - bucket_bits)))
+  Buckets.of(
+    sketches.size,
+    i => sketches[i],
+    1 << bucket_bits,
+    sketch => Int(sketch >> (64 - bucket_bits)),
+  )
 }
 
 // Returns the sketches of the units that were left out, and that come again anywhere.

@@ -1,29 +1,32 @@
 // Items that are grouped by their hashes, so that each core can take some groups for itself, and
 // search them with a table that fits in its cache.
 
-pub type Buckets<T> { pub readonly items: List<T>, ends: List<Size> }
+pub type Buckets<T> { pub readonly items: List<T>, ends: List<u32> }
 
 // Keeps the items of each bucket in their order.
 pub inline fn Buckets.of<T: Plain + Copy>(
-  items: [T],
-  count: Size,
+  item_count: Size,
+  item: fn(Size) -> T,
+  bucket_count: Size,
   bucket_of: fn(T) -> Size,
 ) -> Buckets<T> {
-  var ends = List<Size>.filled(count, 0)
-  for item in items { ends[bucket_of(item)] += 1 }
+  var ends = List.filled(bucket_count, u32(0))
+  var items = List.filled_by(item_count, i => {
+    ends[bucket_of(item(i))] += 1
+    item(i)
+  })
 
   // Each bucket starts out empty, so it ends where it starts.
-  var total: Size = 0
+  var total: u32 = 0
   for edit end in ends { (end, total) = (total, total + end) }
 
-  var grouped = copy items
-  for item in items {
-    edit end = ends[bucket_of(item)]
-    grouped[end] = item
+  for i in 0..item_count {
+    edit end = ends[bucket_of(item(i))]
+    items[end] = item(i)
     end += 1
   }
 
-  Buckets { items: grouped, ends }
+  Buckets { items, ends }
 }
 
 pub fn Buckets.at<T>(self, bucket: Size) -> [T] {

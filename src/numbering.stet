@@ -1,80 +1,125 @@
 // Gives equal items the same number, so that later steps compare numbers and not text. A hash only
 // says where to look, so the numbers don't depend on it.
+import parallel
+import ./buckets { Buckets }
 
-// Items are hashed this many at a time, so that their slots arrive from memory together.
-const batch = 32
+// A core hashes this many items at a time, and later checks as many.
+const usual_batch_size = 1 << 14
+
+const max_bucket_bits = 8
 
 // An odd number whose bits look random: 2^64 divided by the golden ratio.
 const multiplier: u64 = 0x9e37_79b9_7f4a_7c15
 
+// `end` is an item's index plus one, and 0 in a slot that's empty.
+data Entry { hash: u32 = 0, end: u32 = 0 }
+
+// An item, and the first one that has the same hash.
+data Match { later: u32, earlier: u32 }
+
 // Returns, for each of `count` items, the index of the first item that equals it.
-pub inline fn first_equal<T: Equal>(
+// - `hash` takes an index and a seed, and fills in the hashes of the items from there on.
+// - `agreeing` takes two indexes and a limit, and counts the items from there on that are equal.
+//   It may stop early, but not before the first.
+pub inline fn first_equal(
   count: Size,
-  item: fn(Size) -> [T],
-  hash: fn([T], u64) -> u32,
+  seed: u64,
+  hash: pure fn(Size, u64, edit [u32]),
+  agreeing: pure fn(Size, Size, Size) -> Size,
+  batch_size: Size = usual_batch_size,
 ) -> List<u32> {
-  // With a seed that's known, a draft could be written so that all its words collide.
-  seed = u64(Random.below(Int.max_value()))
-  var numbers = List.filled(count, u32(0)), seen = Table.new(), guess: Size = 0
-  var hashes = [u32(0); batch], hashed_until: Size = 0
-  for i in 0..count {
-    current = item(i)
+  require batch_size > 0
 
-    // In an identical stretch, an item equals the one after the last match, and needs no hash.
-    if guess < i and item(guess) == current {
-      numbers[i] = numbers[guess]
-      guess += 1
-      continue
-    }
+  batch_count = count.ceil_div(batch_size)
+  bucket_bits = min(batch_count.bit_width(), max_bucket_bits)
+  batches = parallel.filled_by(batch_count, batch => {
+    start = batch * batch_size
+    var hashes = List.filled(min(batch_size, count - start), u32(0))
+    hash(start, seed, edit hashes)
+    in_buckets(start, hashes, bucket_bits)
+  })
 
-    if i >= hashed_until {
-      hashed_until = min(i + batch, count)
-      for ahead in i..hashed_until {
-        hashes[ahead % batch] = hash(item(ahead), seed)
-        seen.slots.prefetch(seen.home_of(hashes[ahead % batch]))
+  matches = find_matches(batches, bucket_bits)
+  var numbers = List.filled(count, u32(0)), collisions = List.filled(batch_count, List<Size>())
+  parallel.each_index(batch_count, batch => {
+    start = batch * batch_size
+    edit part = numbers.chunk_up_to(batch, batch_size)
+    fill_in(start, matches, edit part)
+
+    // In an identical stretch, one comparison confirms many matches in a row.
+    var distance = 0, confirmed_until = 0
+    for i, number in part {
+      later = start + i
+      if number == later or (later < confirmed_until and later - number == distance) { continue }
+      is_in_stretch = later < confirmed_until
+      length = agreeing(number, later, if is_in_stretch { 1 } else { part.size - i })
+      if length == 0 { collisions[batch].push(later) }
+      if not is_in_stretch {
+        (distance, confirmed_until) = (later - number, later + length)
       }
     }
+  })
 
-    numbers[i] = seen.find_or_add(hashes[i % batch], i, earlier => item(earlier) == current)
-    guess = Int(numbers[i]) + 1
+  // An item that differs from the first with its hash can only equal another such item.
+  var seen = Map<u32, List<Size>>()
+  for later in collisions.flatten() {
+    var second_hash = [u32(0)]
+    hash(later, mix(seed, multiplier), edit second_hash)
+    edit alike = seen.get_or_insert(second_hash[0], [])
+    number = alike.first_where(earlier => agreeing(earlier, later, 1) > 0) else later
+    numbers[later] = u32(number)
+    if number == later { alike.push(later) }
   }
 
   numbers
 }
 
-// `end` is an item's index plus one, and 0 in a slot that's empty.
-data Slot { hash: u32 = 0, end: u32 = 0 }
+fn in_buckets(start: Size, hashes: [u32], bucket_bits: Int) -> Buckets<Entry> {
+  require 0 <= bucket_bits <= max_bucket_bits
 
-// A hash table with linear probing. Its size is a power of two, and it's at most half full.
-type Table { slots: List<Slot>, used: Size = 0 }
-
-fn Table.new() -> Table { Table { slots: List.filled(256, Slot {}) } }
-
-// The high bits choose the slot, so that growing the table goes through memory in order.
-inline fn Table.home_of(self, hash: u32) -> Size { (Int(hash) * @slots.size) >> 32 }
-
-inline fn Table.slot_after(self, at: Size) -> Size { (at + 1) & (@slots.size - 1) }
-
-inline fn Table.find_or_add(edit self, hash: u32, index: Size, is_equal: fn(Size) -> Bool) -> u32 {
-  var at = @home_of(hash)
-  while @slots[at].end != 0 {
-    slot = @slots[at]
-    if slot.hash == hash and is_equal(slot.end - 1) { return slot.end - 1 }
-    at = @slot_after(at)
-  }
-
-  @slots[at] = Slot { hash, end: u32(index + 1) }
-  @used += 1
-  if 2 * @used > @slots.size { @grow() }
-  u32(index)
+  Buckets.of(
+    hashes.size,
+    i => Entry { hash: hashes[i], end: u32(start + i + 1) },
+    1 << bucket_bits,
+    entry => Int(entry.hash) >> (32 - bucket_bits),
+  )
 }
 
-fn Table.grow(edit self) {
-  for slot in replace(edit @slots, List.filled(2 * @slots.size, Slot {})) {
-    if slot.end == 0 { continue }
-    var at = @home_of(slot.hash)
-    while @slots[at].end != 0 { at = @slot_after(at) }
-    @slots[at] = slot
+// Returns each bucket's matches, in the order of their later items.
+fn find_matches(take batches: List<Buckets<Entry>>, bucket_bits: Int) -> List<List<Match>> {
+  parallel.filled_by(1 << bucket_bits, bucket => {
+    count = batches.sum(batch => batch.at(bucket).size)
+
+    // A hash table with linear probing, which is never half full.
+    var slots = List.filled(2 << count.bit_width(), Entry {}), matches = List<Match>()
+    matches.reserve(count / 2)
+    for batch in batches {
+      for entry in batch.at(bucket) {
+        var at = Int(mix(entry.hash, multiplier) & u64(slots.size - 1))
+        while (slots[at].end != 0) & (slots[at].hash != entry.hash) {
+          at = (at + 1) & (slots.size - 1)
+        }
+
+        if slots[at].end == 0 {
+          slots[at] = entry
+        } else {
+          matches.push(Match { later: entry.end - 1, earlier: slots[at].end - 1 })
+        }
+      }
+    }
+
+    matches
+  })
+}
+
+// Numbers the items from `start` on, as if equal hashes meant equal items.
+fn fill_in(start: Size, matches: [List<Match>], edit numbers: [u32]) {
+  for i in 0..numbers.size { numbers[i] = u32(start + i) }
+  for bucket in matches {
+    for found in bucket[bucket.partition_point(found => found.later < start)..] {
+      if found.later - start >= numbers.size { break }
+      numbers[found.later - start] = found.earlier
+    }
   }
 }
 

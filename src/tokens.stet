@@ -44,7 +44,7 @@ pub fn cut(first: [u8], second: [u8], middle: Gap) -> Tokens {
     first_count = units.size
     grain.add_units(second, of_second.uncut, edit units)
 
-    numbers = numbering.first_equal(
+    numbers = number_items(
       units.size,
       i => units[i].of(if i < first_count { first } else { second }),
       numbering.hash_text,
@@ -73,6 +73,22 @@ pub fn cut(first: [u8], second: [u8], middle: Gap) -> Tokens {
   }
 
   Tokens { spans, ids, id_count, first_count }
+}
+
+inline fn number_items<T: Equal>(
+  count: Size,
+  item: pure fn(Size) -> [T],
+  hash: pure fn([T], u64) -> u32,
+) -> List<u32> {
+  // With a seed that's known, a draft could be written so that all its words collide.
+  numbering.first_equal(
+    count,
+    u64(Random.below(Int.max_value())),
+    (start, seed, edit hashes) => for i in 0..hashes.size {
+      hashes[i] = hash(item(start + i), seed)
+    },
+    (earlier, later, _) => Int(item(earlier) == item(later)),
+  )
 }
 
 fn Grain.add_units(self, text: [u8], parts: [Span], edit units: List<Span>) {
@@ -129,7 +145,7 @@ pub fn Tokens.phrase_ids(self) -> List<u32> {
   var lengths = List<u8>()
   add_phrase_lengths(@spans[..@first_count], edit lengths)
   add_phrase_lengths(@spans[@first_count..], edit lengths)
-  numbering.first_equal(@ids.size, i => @ids[i..i + lengths[i]], numbering.hash_ids)
+  number_items(@ids.size, i => @ids[i..i + lengths[i]], numbering.hash_ids)
 }
 
 fn add_phrase_lengths(spans: [Span], edit lengths: List<u8>) {
