@@ -15,17 +15,13 @@ const unseen = u32.max_value()
 const repeated = unseen - 1
 
 // Every search leaves `places` as it found it, so that it only takes time for its own gap.
-type Search { tokens: read Tokens, omitted: read Omitted, places: List<Places> }
+type Search { tokens: read Tokens, ids: [u32], omitted: read Omitted, places: List<Places> }
 
 // Returns the gaps between the tokens that stay, in order. Fails if a marker doesn't stay.
 pub fn find_gaps(tokens: Tokens, first: [u8], omitted: Omitted = Omitted {}) -> List<Gap> {
-  phrases = tokens.phrase_ids()
-  var search = Search { tokens, omitted, places: List.filled(tokens.id_count, Places {}) }
-  everything = Gap {
-    first: Span { start: 0, end: tokens.first_count },
-    second: Span { start: tokens.first_count, end: tokens.ids.size },
-  }
-
+  everything = tokens.everything()
+  (phrases, ids) = (tokens.phrase_numbers(everything), tokens.token_numbers(everything))
+  var search = Search { tokens, ids, omitted, places: List.filled(ids.size, Places {}) }
   var whole = List<Gap>()
   search.add_gap(everything, edit whole)
 
@@ -39,7 +35,7 @@ pub fn find_gaps(tokens: Tokens, first: [u8], omitted: Omitted = Omitted {}) -> 
   search.fail_if_markers_in(anchored)
   search.fail_if_markers_in(coarse)
 
-  fine = search.split_at_nearest(tokens.ids, search.split_at_unique(tokens.ids, coarse))
+  fine = search.split_at_nearest(ids, search.split_at_unique(ids, coarse))
   without_coincidences(tokens, first, fine)
 }
 
@@ -69,7 +65,7 @@ fn Search.unique_runs(edit self, keys: [u32], gap: Gap) -> List<Run> {
     if places.first >= repeated or places.second >= repeated { continue }
 
     second = Int(places.second)
-    weight = @tokens.spans[first].size() + @omitted.first.weight_in(@tokens.spans[first])
+    weight = @tokens.span(first).size() + @omitted.first.weight_in(@tokens.span(first))
     if edit runs.last() is some(run)
         and run.first + run.length == first
         and run.second + run.length == second {
@@ -136,7 +132,7 @@ fn Search.nearest_match(edit self, keys: [u32], gap: Gap) -> (Size, Size)? {
 // Returns where a token starts in its full draft.
 fn Search.position(self, token: Size) -> Size {
   omissions = if token < @tokens.first_count { @omitted.first } else { @omitted.second }
-  omissions.full_position(@tokens.spans[token].start)
+  omissions.full_position(@tokens.span(token).start)
 }
 
 fn Search.forget(edit self, keys: [u32], gap: Gap) {
@@ -151,35 +147,25 @@ fn Search.add_gap(self, gap: Gap, edit gaps: List<Gap>) {
 
 // Leaves out the tokens that the two sides have in common at their starts, and then at their ends.
 fn Search.trimmed(self, gap: Gap) -> Gap {
-  first = @tokens.ids[gap.first.start..gap.first.end]
-  second = @tokens.ids[gap.second.start..gap.second.end]
+  first = @ids[gap.first.start..gap.first.end]
+  second = @ids[gap.second.start..gap.second.end]
   prefix = first.common_prefix(second).size
   gap.without(prefix, first[prefix..].common_suffix(second[prefix..]).size)
 }
 
-fn text_size(tokens: Tokens, part: Span) -> Int {
-  tokens.spans[part.start..part.end].sum(span => span.size())
-}
-
-// Returns the bytes from the start of the first token to the end of the last.
-fn covered(tokens: Tokens, part: Span) -> Span {
-  if part.size() == 0 { return Span { start: 0, end: 0 } }
-  Span { start: tokens.spans[part.start].start, end: tokens.spans[part.end - 1].end }
-}
-
 fn Search.changed_weight(self, gaps: [Gap]) -> Int {
   gaps.sum(gap => {
-    text_size(@tokens, gap.first)
-      + @omitted.first.weight_in(covered(@tokens, gap.first))
-      + text_size(@tokens, gap.second)
-      + @omitted.second.weight_in(covered(@tokens, gap.second))
+    @tokens.text_size(gap.first)
+      + @omitted.first.weight_in(@tokens.covered(gap.first))
+      + @tokens.text_size(gap.second)
+      + @omitted.second.weight_in(@tokens.covered(gap.second))
   })
 }
 
 fn Search.fail_if_markers_in(self, gaps: [Gap]) {
   var markers = List<Size>()
   for gap in gaps {
-    markers.extend(@omitted.first.markers_in(covered(@tokens, gap.first)))
+    markers.extend(@omitted.first.markers_in(@tokens.covered(gap.first)))
   }
 
   if not markers.is_empty() { fail Needed { markers } }
@@ -204,13 +190,13 @@ fn without_coincidences(tokens: Tokens, first: [u8], gaps: [Gap]) -> List<Gap> {
 
 fn is_rewrite(tokens: Tokens, gap: Gap) -> Bool {
   not gap.is_one_sided()
-    and max(text_size(tokens, gap.first), text_size(tokens, gap.second)) >= phrase_size
+    and max(tokens.text_size(gap.first), tokens.text_size(gap.second)) >= phrase_size
 }
 
 // A paragraph that stayed is never a coincidence, however short it is.
 fn is_coincidence(tokens: Tokens, first: [u8], kept: Span) -> Bool {
-  text_size(tokens, kept) <= max_coincidence_size
-    and not tokens.spans[kept.start..kept.end].any(
-      span => prose.starts_paragraph(first, span.start)
-    )
+  tokens.text_size(kept) <= max_coincidence_size
+    and not List
+      .filled_by(kept.size(), i => tokens.start(kept.start + i))
+      .any(start => prose.starts_paragraph(first, start))
 }

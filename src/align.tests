@@ -7,7 +7,7 @@ test "the same tokens stay as in the plain version" (seed: u32) {
   middle = tokens.changed_middle(first, second)
   cut = tokens.cut(first, second, middle)
   gaps = find_gaps(cut, first)
-  kept = List.filled_by(cut.ids.size, i => i).filter(i => {
+  kept = List.filled_by(cut.everything().second.end, i => i).filter(i => {
     gaps.all(
       gap => not (gap.first.start <= i < gap.first.end or gap.second.start <= i < gap.second.end)
     )

@@ -57,7 +57,7 @@ fn find_changes(first: [u8], second: [u8], middle: Gap, cut: Tokens, skipped: [G
     }
 
     if first_token == cut.first_count { break }
-    (in_first, in_second) = (cut.spans[first_token], cut.spans[second_token])
+    (in_first, in_second) = (cut.span(first_token), cut.span(second_token))
     between = rest.up_to(in_first.start, in_second.start)
     if between.first.of(first) != between.second.of(second) { changes.push(between) }
     rest = rest.starting_at(in_first.end, in_second.end)

@@ -5,6 +5,11 @@ pub data Gap { first: Span, second: Span }
 
 pub fn Gap.is_one_sided(self) -> Bool { @first.size() == 0 or @second.size() == 0 }
 
+// Returns the position that has this place, if those of the first side come before the second's.
+pub inline fn Gap.item(self, place: Size) -> Size {
+  if place < @first.size() { @first.start + place } else { @second.start + place - @first.size() }
+}
+
 pub fn Gap.starting_at(self, first: Size, second: Size) -> Gap {
   Gap { first: Span { ..@first, start: first }, second: Span { ..@second, start: second } }
 }

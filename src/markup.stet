@@ -144,11 +144,11 @@ fn Page.add_change(edit self, change: Change) {
     match step {
       :keep(_) => panic("a change has no kept stretch")
       :delete(text) => {
-        @totals.deleted_words += count_words(text)
+        @totals.deleted_words += prose.count_words(text)
         @add_marked(:deleted, text, has_move)
       }
       :insert(text) => {
-        @totals.inserted_words += count_words(text)
+        @totals.inserted_words += prose.count_words(text)
         @add_marked(:inserted, text, has_move)
       }
       :cut(size) => {
@@ -160,12 +160,6 @@ fn Page.add_change(edit self, change: Change) {
 
     at += step.read_size()
   }
-}
-
-fn count_words(text: [u8]) -> Size {
-  var words = List<Span>()
-  prose.add_words(text, Span { start: 0, end: text.size }, edit words)
-  words.size
 }
 
 fn count_paragraphs(text: [u8]) -> Size {

@@ -134,10 +134,4 @@ pub inline fn hash_text(text: [u8], seed: u64) -> u32 {
   u32(mix(mix(text[at..].load_le64_padded() ^ seed, high_half ^ state), multiplier) >> 32)
 }
 
-pub inline fn hash_ids(ids: [u32], seed: u64) -> u32 {
-  var state = seed
-  for id in ids { state = mix(state ^ id, multiplier) }
-  u32(state >> 32)
-}
-
 pub inline fn mix(a: u64, b: u64) -> u64 { (a *% b) ^ a.mul_high(b) }

@@ -30,7 +30,7 @@ fn skip_spaces(text: [u8], start: Size) -> Size {
 }
 
 // Returns where the spaces that come just before `end` start.
-fn skip_spaces_back(text: [u8], end: Size) -> Size {
+pub fn skip_spaces_back(text: [u8], end: Size) -> Size {
   var at = end
   while at > 0 and is_space(text[at - 1]) { at -= 1 }
   at
@@ -125,9 +125,15 @@ pub type Grain = paragraph | sentence
 pub simd fn Grain.add_units(self, text: [u8], part: Span, edit units: List<Span>) {
   require part.end <= text.size
 
+  @each_unit(text, part, unit => units.push(unit))
+}
+
+pub inline fn Grain.each_unit(self, text: [u8], part: Span, visit: fn(Span)) {
+  require part.end <= text.size
+
   var at = part.start
   while @next_unit(text[..part.end], at) is some(unit) {
-    units.push(unit)
+    visit(unit)
     at = unit.end
   }
 }
@@ -172,28 +178,34 @@ inline fn Grain.next_unit(self, text: [u8], from: Size) -> Span? {
   }
 }
 
-// Adds the words of one part of a text, as if that part were all of it.
-pub simd fn add_words(text: [u8], part: Span, edit words: List<Span>) {
+// Visits the words of one part of a text, as if that part were all of it.
+pub inline fn each_word(text: [u8], part: Span, visit: fn(Span)) {
   require part.end <= text.size
 
-  var at = part.start, word_start = part.start, is_in_word = false
-  while at < part.end {
+  var word_start = part.start, carry: u64 = 0
+  for at in part.start..=part.end by block {
     word_bytes = word_mask(text, at, part.end)
-
-    // A word starts or ends wherever a bit differs from the one before it.
-    var edges = word_bytes ^ ((word_bytes <<% 1) | u64(Int(is_in_word)))
-    while edges != 0 {
-      edge = at + masks.first_set_bit(edges)
-      if is_in_word { words.push(Span { start: word_start, end: edge }) }
-      word_start = edge
-      is_in_word = not is_in_word
-      edges = masks.clear_first_set_bit(edges)
+    after_word_bytes = (word_bytes <<% 1) | carry
+    var starts = word_bytes & ~after_word_bytes, ends = after_word_bytes & ~word_bytes
+    if (carry != 0) & (ends != 0) {
+      visit(Span { start: word_start, end: at + masks.first_set_bit(ends) })
+      ends = masks.clear_first_set_bit(ends)
     }
 
-    at += block
-  }
+    while ends != 0 {
+      visit(Span { start: at + masks.first_set_bit(starts), end: at + masks.first_set_bit(ends) })
+      (starts, ends) = (masks.clear_first_set_bit(starts), masks.clear_first_set_bit(ends))
+    }
 
-  if is_in_word { words.push(Span { start: word_start, end: part.end }) }
+    word_start = if starts != 0 { at + masks.first_set_bit(starts) } else { word_start }
+    carry = word_bytes >> 63
+  }
+}
+
+pub simd fn count_words(text: [u8]) -> Size {
+  var count: Size = 0
+  each_word(text, Span { start: 0, end: text.size }, _ => { count += 1 })
+  count
 }
 
 // Returns a bit for each byte of the block at `at` that belongs to a word and comes before `end`.
@@ -204,10 +216,6 @@ inline fn word_mask(text: [u8], at: Size, end: Size) -> u64 {
 
   mask = masks.bitmask_x64(k => not is_space(text[at + k]))
   if end - at >= block { mask } else { mask & ((u64(1) << (end - at)) - 1) }
-}
-
-pub fn add_sentences(text: [u8], part: Span, edit sentences: List<Span>) {
-  Grain.sentence.add_units(text, part, edit sentences)
 }
 
 pub fn add_paragraphs(text: [u8], part: Span, edit paragraphs: List<Span>) {

@@ -1,5 +1,13 @@
 import ./plain_prose as plain
 
+fn add_words(text: [u8], part: Span, edit words: List<Span>) {
+  each_word(text, part, word => words.push(word))
+}
+
+fn add_sentences(text: [u8], part: Span, edit sentences: List<Span>) {
+  Grain.sentence.add_units(text, part, edit sentences)
+}
+
 fn texts(text: Str, add: fn([u8], Span, edit List<Span>)) -> List<Text> {
   var spans = List<Span>()
   add(text, plain.whole(text), edit spans)
@@ -40,6 +48,7 @@ test "vectors find what a plain loop does, in any part" (pieces: List<Piece>, he
     expect words == plain.words(text, part)
     expect sentences == plain.sentences(text, part)
     expect paragraphs == plain.paragraphs(text, part)
+    expect count_words(part.of(text)) == words.size
   }
 
   expected = plain.paragraphs(text, plain.whole(text))

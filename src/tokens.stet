@@ -1,26 +1,47 @@
 // Cuts two drafts into tokens, which are as large as they can be. A paragraph that both drafts have
 // equally often is one token. Any other is cut into sentences, and those in turn into words.
+import hint
+import masks
+import parallel
 import ./gap { Gap }
 import ./numbering
-import ./prose { Span }
+import ./prose { Grain, Span }
 import ./stretches
 
 // A phrase needs this many bytes before a match is taken to be more than chance.
 pub const phrase_size = 24
 
-// The first draft's tokens, followed by the second's. Each span is a place in its own draft.
-pub type Tokens {
-  pub readonly spans: List<Span>,
-  pub readonly ids: List<u32>,  // These are equal for tokens of the same grain and text.
-  pub readonly id_count: Size,  // Every id is below this, and so is every phrase's.
-  pub readonly first_count: Size,
+// A core cuts about this many bytes at a time.
+const usual_batch_size = 1 << 17
+
+type Kind = word | sentence | paragraph
+
+// There can be a token for every word, so it's packed: its start in 48 bits, its size in 14 and its
+// kind in 2. One of `long_size` bytes or more is stored as that long.
+data Token { bits: u64 }
+
+const long_size = (1 << 14) - 1
+
+inline fn Token.new(span: Span, kind: Kind) -> Token {
+  Token { bits: (u64(span.start) << 16) | u64((min(span.size(), long_size) << 2) | Int(kind)) }
 }
 
-type Grain = paragraph | sentence | word
-data Token { span: Span, id: u32 }
+inline fn Token.start(self) -> Size { Int(@bits >> 16) }
 
-// One draft, partway through being cut.
-data Cutting { tokens: List<Token> = [], uncut: List<Span> }
+inline fn Token.stored_size(self) -> Size { Int(@shape() >> 2) }
+
+inline fn Token.shape(self) -> u16 { u16.wrap(@bits) }
+
+inline fn Token.is_a(self, kind: Kind) -> Bool { Int(@bits & 3) == Int(kind) }
+
+// The first draft's tokens, followed by the second's. Two are equal if their kinds and texts are.
+pub type Tokens {
+  first: [u8],
+  second: [u8],
+  seed: u64,
+  list: List<Token> = [],
+  pub readonly first_count: Size = 0,
+}
 
 // Returns what's left of the drafts without the identical paragraphs at their starts and ends.
 pub fn changed_middle(first: [u8], second: [u8]) -> Gap {
@@ -33,130 +54,304 @@ pub fn changed_middle(first: [u8], second: [u8]) -> Gap {
   }
 }
 
-pub fn cut(first: [u8], second: [u8], middle: Gap) -> Tokens {
-  require middle.first.end <= first.size, middle.second.end <= second.size
+pub fn cut(first: [u8], second: [u8], middle: Gap, batch_size: Size = usual_batch_size) -> Tokens {
+  require middle.first.end <= first.size, middle.second.end <= second.size, batch_size > 0
 
-  var of_first = Cutting { uncut: [middle.first] }, of_second = Cutting { uncut: [middle.second] }
-  var id_count: Size = 0
-  for grain in Grain.all {
-    var units = List<Span>()
-    grain.add_units(first, of_first.uncut, edit units)
-    first_count = units.size
-    grain.add_units(second, of_second.uncut, edit units)
-
-    numbers = number_items(
-      units.size,
-      i => units[i].of(if i < first_count { first } else { second }),
-      numbering.hash_text,
-    )
-
-    var surplus = List.filled(units.size, i32(0))
-    for i, number in numbers {
-      surplus[number] += if i < first_count { 1 } else { -1 }
-    }
-
-    of_first.settle(grain, units[..first_count], numbers[..first_count], surplus, id_count)
-    of_second.settle(grain, units[first_count..], numbers[first_count..], surplus, id_count)
-    id_count += units.size
+  // With a seed that's known, a draft could be written so that all its words collide.
+  seed = u64(Random.below(Int.max_value()))
+  var tokens = Tokens {
+    first: first[..middle.first.end],
+    second: second[..middle.second.end],
+    seed,
   }
 
-  first_count = of_first.tokens.size
-  count = first_count + of_second.tokens.size
-  var spans = List<Span>(), ids = List<u32>()
-  spans.reserve(count)
-  ids.reserve(count)
-  for tokens in [of_first.tokens[..], of_second.tokens[..]] {
-    for token in tokens {
-      spans.push(token.span)
-      ids.push(token.id)
-    }
-  }
-
-  Tokens { spans, ids, id_count, first_count }
+  tokens.set(
+    paragraphs(first, middle.first, batch_size),
+    paragraphs(second, middle.second, batch_size),
+  )
+  tokens.cut_finer(:paragraph, batch_size)
+  tokens.cut_finer(:sentence, batch_size)
+  tokens
 }
 
-inline fn number_items<T: Equal>(
-  count: Size,
-  item: pure fn(Size) -> [T],
-  hash: pure fn([T], u64) -> u32,
-) -> List<u32> {
-  // With a seed that's known, a draft could be written so that all its words collide.
-  numbering.first_equal(
-    count,
-    u64(Random.below(Int.max_value())),
-    (start, seed, edit hashes) => for i in 0..hashes.size {
-      hashes[i] = hash(item(start + i), seed)
-    },
-    (earlier, later, _) => Int(item(earlier) == item(later)),
+fn paragraphs(text: [u8], part: Span, batch_size: Size) -> List<List<Token>> {
+  require batch_size > 0
+
+  parallel.map(Grain.paragraph.sections(text, part, batch_size), section => {
+    var spans = List<Span>()
+    prose.add_paragraphs(text, section, edit spans)
+    spans.map(span => Token.new(span, :paragraph))
+  })
+}
+
+fn Tokens.set(edit self, take of_first: List<List<Token>>, take of_second: List<List<Token>>) {
+  @first_count = of_first.sum(batch => batch.size)
+  var batches = of_first
+  batches.append(of_second)
+  var bounds: List<Int> = [0]
+  for i, batch in batches { bounds.push(bounds[i] + batch.size) }
+  @list = []
+  @list = List.filled(bounds[batches.size], Token { bits: 0 })
+  parallel.parts(edit @list, bounds, (i, edit part) => part.copy_from(batches[i]))
+}
+
+// Cuts up each paragraph, or each sentence, that doesn't stay whole.
+fn Tokens.cut_finer(edit self, kind: Kind, batch_size: Size) {
+  all = @everything()
+  numbers = @token_numbers(all)
+
+  // This is how many more times the first draft has each text than the second.
+  var surplus = List.filled(numbers.size, i32(0))
+  for number in numbers[..@first_count] { surplus[number] += 1 }
+  for number in numbers[@first_count..] { surplus[number] -= 1 }
+
+  min_size = if kind is :sentence { phrase_size } else { 0 }
+  var drafts = [all.first, all.second].map(
+    draft => parallel.map(@batches(draft, batch_size), batch => {
+      var finer = List<Token>(), from = batch.start
+      for i in batch.start..batch.end {
+        token = @list[i]
+        if token.is_a(kind) & ((surplus[numbers[i]] != 0) | (token.stored_size() < min_size)) {
+          continue
+        }
+
+        if from < i { @add_pieces(Span { start: from, end: i }, kind, edit finer) }
+        finer.push(token)
+        from = i + 1
+      }
+
+      if from < batch.end {
+        @add_pieces(Span { start: from, end: batch.end }, kind, edit finer)
+      }
+
+      finer
+    })
+  )
+
+  @set(drafts[0].take(), drafts[1].take())
+}
+
+// Divides one draft's tokens into batches of about `size` bytes.
+fn Tokens.batches(self, draft: Span, size: Size) -> List<Span> {
+  var batches = List<Span>(), start = draft.start
+  while start < draft.end {
+    limit = @start(start) + size
+    end = start + @list[start..draft.end].partition_point(token => token.start() < limit)
+    batches.push(Span { start, end })
+    start = end
+  }
+
+  batches
+}
+
+// Adds the sentences of some paragraphs in a row, or the words of some sentences.
+simd fn Tokens.add_pieces(self, run: Span, kind: Kind, edit finer: List<Token>) {
+  (text, part) = (@text_of(run.start), @covered(run))
+  if kind is :paragraph {
+    Grain.sentence.each_unit(text, part, span => finer.push(Token.new(span, :sentence)))
+  } else {
+    prose.each_word(text, part, span => finer.push(Token.new(span, :word)))
+  }
+}
+
+pub fn Tokens.everything(self) -> Gap {
+  Gap {
+    first: Span { start: 0, end: @first_count },
+    second: Span { start: @first_count, end: @list.size },
+  }
+}
+
+inline fn Tokens.text_of(self, i: Size) -> [u8] {
+  if i < @first_count { @first } else { @second }
+}
+
+inline fn Tokens.draft_end(self, i: Size) -> Size {
+  if i < @first_count { @first_count } else { @list.size }
+}
+
+// Returns where a token starts in its own draft.
+pub inline fn Tokens.start(self, i: Size) -> Size { @list[i].start() }
+
+pub inline fn Tokens.size(self, i: Size) -> Size {
+  size = @list[i].stored_size()
+  if size < long_size { size } else { @measure(i) }
+}
+
+// Only spaces come between one token and the next.
+fn Tokens.measure(self, i: Size) -> Size {
+  hint.no_inline()
+  text = @text_of(i)
+  next = if i + 1 < @draft_end(i) { @start(i + 1) } else { text.size }
+  prose.skip_spaces_back(text, next) - @start(i)
+}
+
+pub inline fn Tokens.span(self, i: Size) -> Span {
+  Span { start: @start(i), end: @start(i) + @size(i) }
+}
+
+// Returns the bytes from the start of the first of these tokens to the end of the last.
+pub inline fn Tokens.covered(self, part: Span) -> Span {
+  if part.size() == 0 { return Span { start: 0, end: 0 } }
+  Span { start: @start(part.start), end: @span(part.end - 1).end }
+}
+
+// Leaves out the spaces between the tokens.
+pub fn Tokens.text_size(self, part: Span) -> Size {
+  var total: Size = 0
+  for i in part.start..part.end { total += @size(i) }
+  total
+}
+
+pub inline fn Tokens.are_equal(self, i: Size, j: Size) -> Bool {
+  (ours, theirs) = (@list[i], @list[j])
+  if ours.shape() != theirs.shape() { return false }
+  if ours.stored_size() > short_size { return @span(i).of(@text_of(i)) == @span(j).of(@text_of(j)) }
+  short_text(@text_of(i), ours) == short_text(@text_of(j), theirs)
+}
+
+// Nearly all words fit in two numbers, which takes no branch on their size.
+const short_size = 16
+
+const byte_masks: List<(u64, u64)> =
+  List.filled_by(short_size + 1, size => { (low_bytes(min(size, 8)), low_bytes(max(size - 8, 0))) })
+
+fn low_bytes(count: Int) -> u64 {
+  if count == 8 { u64.max_value() } else { (u64(1) << (8 * count)) - 1 }
+}
+
+inline fn short_text(text: [u8], token: Token) -> (u64, u64) {
+  at = token.start()
+  (low, high) = if at + short_size <= text.size {
+    (text.load_le64(at), text.load_le64(at + 8))
+  } else {
+    (text[at..].load_le64_padded(), text[min(at + 8, text.size)..].load_le64_padded())
+  }
+
+  masks = byte_masks[token.stored_size()]
+  (low & masks.0, high & masks.1)
+}
+
+// Fills in the hashes of one draft's tokens from `start` on.
+fn Tokens.hash_tokens(self, start: Size, seed: u64, edit hashes: [u32]) {
+  text = @text_of(start)
+  for i, token in @list[start..start + hashes.size] {
+    hashes[i] = if token.stored_size() <= short_size {
+      (low, high) = short_text(text, token)
+      u32(numbering.mix(low ^ seed, high ^ ~seed.rotate_left(32)) >> 32) +% token.shape()
+    } else {
+      numbering.hash_text(@span(start + i).of(text), seed) +% token.shape()
+    }
+  }
+}
+
+// Returns a number for each token of a gap, with the first draft's before the second's. It's the
+// place in that list of the first equal token.
+pub fn Tokens.token_numbers(self, gap: Gap) -> List<u32> {
+  @numbers(
+    gap,
+    (start, seed, edit hashes) => @hash_tokens(start, seed, edit hashes),
+    (earlier, later, _) => Int(@are_equal(earlier, later)),
   )
 }
 
-fn Grain.add_units(self, text: [u8], parts: [Span], edit units: List<Span>) {
-  for part in parts {
-    match self {
-      :paragraph => prose.add_paragraphs(text, part, edit units)
-      :sentence => prose.add_sentences(text, part, edit units)
-      :word => prose.add_words(text, part, edit units)
+// The same for the phrase that starts at each token: the fewest tokens that have `phrase_size`
+// bytes, or else the rest of that draft's. Phrases are equal if their tokens are, however they're
+// spaced.
+pub fn Tokens.phrase_numbers(self, gap: Gap) -> List<u32> {
+  @numbers(
+    gap,
+    (start, seed, edit hashes) => @hash_phrases(start, seed, edit hashes),
+    (earlier, later, limit) => @count_equal_phrases(earlier, later, limit),
+  )
+}
+
+// The functions are those of `numbering.first_equal`, but each call stays within one draft.
+inline fn Tokens.numbers(
+  self,
+  gap: Gap,
+  hash: pure fn(Size, u64, edit [u32]),
+  agreeing: pure fn(Size, Size, Size) -> Size,
+) -> List<u32> {
+  split = gap.first.size()
+  count = split + gap.second.size()
+  numbering.first_equal(
+    count,
+    @seed,
+    (start, seed, edit hashes) => {
+      in_first = (split - start).clamp(0, hashes.size)
+      if in_first > 0 { hash(gap.item(start), seed, edit hashes[..in_first]) }
+      if in_first < hashes.size {
+        hash(gap.item(start + in_first), seed, edit hashes[in_first..])
+      }
+    },
+    (earlier, later, limit) => {
+      room = if later < split {
+        split - later
+      } else if earlier < split {
+        split - earlier
+      } else {
+        limit
+      }
+
+      agreeing(gap.item(earlier), gap.item(later), min(limit, room))
+    },
+  )
+}
+
+const lanes = 16
+
+// Fills in the hashes of the phrases that start at one draft's tokens from `start` on.
+simd fn Tokens.hash_phrases(self, start: Size, seed: u64, edit hashes: [u32]) {
+  // Past the end of the draft, there are tokens that end every phrase.
+  room = hashes.size + lanes + phrase_size
+  var of_tokens = List.filled(room, u32(0)), sizes = List.filled(room, u32(phrase_size))
+  count = min(room, @draft_end(start) - start)
+  @hash_tokens(start, seed, edit of_tokens[..count])
+  for i, token in @list[start..start + count] { sizes[i] = u32(token.stored_size()) }
+
+  for at in 0..hashes.size by lanes {
+    var states = [u32(0); lanes], totals = [u32(0); lanes]
+    for step in at..at + phrase_size {
+      (next_hashes, next_sizes) = (of_tokens[step..step + lanes], sizes[step..step + lanes])
+      for k in 0..lanes {
+        states[k] = if totals[k] < phrase_size {
+          states[k] *% 0x9e37_79b1 +% next_hashes[k]
+        } else {
+          states[k]
+        }
+
+        totals[k] = totals[k] +% next_sizes[k]
+      }
+
+      if masks.bitmask_x16(k => totals[k] < phrase_size) == 0 { break }
+    }
+
+    if at + lanes <= hashes.size {
+      hashes[at..at + lanes].copy_from(states)
+    } else {
+      hashes[at..].copy_from(states[..hashes.size - at])
     }
   }
 }
 
-// `surplus` is how many more times the first draft has the unit than the second.
-fn Grain.stays_whole(self, unit: Span, surplus: Int) -> Bool {
-  match self {
-    :paragraph => surplus == 0
-    :sentence => surplus == 0 and unit.size() >= phrase_size
-    :word => true
-  }
-}
-
-// Merges the units that stay whole into the tokens, and leaves the others for the next grain.
-fn Cutting.settle(
-  edit self,
-  grain: Grain,
-  units: [Span],
-  numbers: [u32],
-  surplus: [i32],
-  first_id: Size,
-) {
-  earlier = @tokens.take()
-  @uncut.clear()
-  var next: Size = 0
-  for i, span in units {
-    if not grain.stays_whole(span, surplus[numbers[i]]) {
-      @uncut.push(span)
-      continue
-    }
-
-    while next < earlier.size and earlier[next].span.start < span.start {
-      @tokens.push(earlier[next])
-      next += 1
-    }
-
-    @tokens.push(Token { span, id: u32(first_id + numbers[i]) })
+// Counts the phrases from these two tokens on that are equal, up to a limit.
+fn Tokens.count_equal_phrases(self, i: Size, j: Size, limit: Size) -> Size {
+  (ours, theirs) = (@draft_end(i) - i, @draft_end(j) - j)
+  room = min(ours, theirs)
+  var length: Size = 0, last_size = 0  // the bytes so far of the last phrase that's asked about
+  while length < room and last_size < phrase_size and @are_equal(i + length, j + length) {
+    if length + 1 >= limit { last_size += @list[i + length].stored_size() }
+    length += 1
   }
 
-  @tokens.extend(earlier[next..])
-}
+  if length == ours and length == theirs { return min(length, limit) }
 
-// Numbers the phrase that starts at each token: the fewest tokens that have `phrase_size` bytes, or
-// else the rest of that draft's. Phrases are equal if their tokens are, however they're spaced.
-pub fn Tokens.phrase_ids(self) -> List<u32> {
-  var lengths = List<u8>()
-  add_phrase_lengths(@spans[..@first_count], edit lengths)
-  add_phrase_lengths(@spans[@first_count..], edit lengths)
-  number_items(@ids.size, i => @ids[i..i + lengths[i]], numbering.hash_ids)
-}
-
-fn add_phrase_lengths(spans: [Span], edit lengths: List<u8>) {
-  var end: Size = 0, size = 0
-  for start, span in spans {
-    while size < phrase_size and end < spans.size {
-      size += spans[end].size()
-      end += 1
-    }
-
-    lengths.push(u8(end - start))
-    size -= span.size()
+  // A phrase is equal if it has enough bytes before the tokens differ.
+  var size = 0
+  for count in reverse 1..=length {
+    size += @list[i + count - 1].stored_size()
+    if size >= phrase_size { return min(count, limit) }
   }
+
+  0
 }

@@ -1,12 +1,14 @@
 import ./drafts
 import ./plain_tokens as plain
 
+fn Tokens.spans(self) -> List<Span> { List.filled_by(@list.size, i => @span(i)) }
+
 test "only what changed is cut into words" {
   same = "This sentence is in both drafts."
   first = "Start.\n\nMoved on.\n\n{same} Old words.\n\nEnd."
   second = "Start.\n\n{same} New words.\n\nMoved on.\n\nEnd."
   tokens = cut(first, second, changed_middle(first, second))
-  texts = tokens.spans[..tokens.first_count].map(span => span.of(first).utf8_lossy())
+  texts = tokens.spans()[..tokens.first_count].map(span => span.of(first).utf8_lossy())
   expect texts == ["Moved on.", same, "Old", "words."]
 }
 
@@ -15,18 +17,52 @@ fn are_numbered(keys: [List<u8>], numbers: [u32]) -> Bool {
   keys.map(key => keys.find(key)) == numbers.map(number => numbers.find(number))
 }
 
-test "tokens and phrases match the plain version's" (seed: u32) {
-  (first, second) = drafts.pair(seed)
+fn check_against_plain(first: [u8], second: [u8], batch_size: Size) {
   middle = changed_middle(first, second)
   expect middle == plain.changed_middle(first, second)
 
-  tokens = cut(first, second, middle)
+  tokens = cut(first, second, middle, batch_size)
   (of_first, of_second) = plain.cut(first, second, middle)
   expect tokens.first_count == of_first.size
-  expect tokens.spans == (of_first + of_second).map(token => token.span)
-  expect are_numbered(plain.token_keys(of_first + of_second), tokens.ids)
-  expect are_numbered(
+  expect tokens.spans() == (of_first + of_second).map(token => token.span)
+
+  // A phrase may go on past the end of its gap.
+  all = tokens.everything()
+  inner =
+    all.without(min(of_first.size, of_second.size) / 3, min(of_first.size, of_second.size) / 4)
+  (words, phrases) = (
+    plain.token_keys(of_first + of_second),
     plain.phrase_keys(of_first) + plain.phrase_keys(of_second),
-    tokens.phrase_ids(),
   )
+  for gap in [all, inner] {
+    items = List.filled_by(gap.first.size() + gap.second.size(), place => gap.item(place))
+    expect are_numbered(items.map(i => words[i]), tokens.token_numbers(gap))
+    expect are_numbered(items.map(i => phrases[i]), tokens.phrase_numbers(gap))
+  }
+}
+
+test "tokens and phrases match the plain version's" (seed: u32, batch_size: u8) {
+  (first, second) = drafts.pair(seed)
+  check_against_plain(first, second, 1 + Int(batch_size))
+}
+
+test "a token may be too long for its size to be stored" {
+  long = "a".repeat(long_size + each(-1, 0, 1))
+  check_against_plain("x {long}b  {long}c\n\n{long}", "{long}\n\ny {long}c {long}b \n", 100)
+}
+
+// The hashes of different phrases are seldom equal, so nothing else would notice a mistake here.
+test "phrases are counted as equal just if they are" (seed: u32, limit: u8) {
+  (first, second) = drafts.pair(seed)
+  middle = changed_middle(first, second)
+  tokens = cut(first, second, middle)
+  (of_first, of_second) = plain.cut(first, second, middle)
+  keys = plain.phrase_keys(of_first) + plain.phrase_keys(of_second)
+  for j in 0..keys.size {
+    for i in 0..j {
+      most = min(1 + Int(limit), min(tokens.draft_end(i) - i, tokens.draft_end(j) - j))
+      count = tokens.count_equal_phrases(i, j, most)
+      expect (count > 0) == (keys[i] == keys[j]) and keys[i..i + count] == keys[j..j + count]
+    }
+  }
 }
