@@ -1,4 +1,5 @@
 // Decides which tokens of the first draft stay in the second. Here, a Gap's spans count tokens.
+import parallel
 import ./chain { Run }
 import ./gap { Gap }
 import ./omissions { Needed, Omitted }
@@ -8,166 +9,304 @@ import ./tokens { Tokens, phrase_size }
 // A match of up to this many bytes, such as "of the", means nothing in the middle of a rewrite.
 const max_coincidence_size = 8
 
-// Where a search has met a key in each draft: a token's index, `unseen` or `repeated`.
-data Places { first: u32 = unseen, second: u32 = unseen }
+// A core takes this many gaps at a time, or `tokens_per_gap` times as many tokens.
+const usual_batch_size = 256
+const tokens_per_gap = 64
 
-const unseen = u32.max_value()
-const repeated = unseen - 1
+// In a gap with more pairs of tokens than this, it's quicker to number them than to try each pair.
+const max_pairs = 256
 
-// Every search leaves `places` as it found it, so that it only takes time for its own gap.
-type Search { tokens: read Tokens, ids: [u32], omitted: read Omitted, places: List<Places> }
+// What the second side has of a key, if it isn't the index of just one token.
+const unseen: u32 = 0
+const repeated = u32.max_value()
+
+// A search of one gap, by a key for each of its tokens. Tokens whose keys are equal are too.
+type Search {
+  tokens: read Tokens,
+  omitted: read Omitted,
+  whole: Gap,
+  keys: List<u32>,      // the first side's, and then the second's
+  partners: List<u32>,  // for each of the first side's keys
+  batch_size: Size,
+} where batch_size > 0
 
 // Returns the gaps between the tokens that stay, in order. Fails if a marker doesn't stay.
-pub fn find_gaps(tokens: Tokens, first: [u8], omitted: Omitted = Omitted {}) -> List<Gap> {
-  everything = tokens.everything()
-  (phrases, ids) = (tokens.phrase_numbers(everything), tokens.token_numbers(everything))
-  var search = Search { tokens, ids, omitted, places: List.filled(ids.size, Places {}) }
-  var whole = List<Gap>()
-  search.add_gap(everything, edit whole)
+pub fn find_gaps(
+  tokens: Tokens,
+  first: [u8],
+  omitted: Omitted = Omitted {},
+  batch_size: Size = usual_batch_size,
+) -> List<Gap> {
+  require batch_size > 0
 
-  // A unique phrase can mislead, if it has moved across a lot of text that repeats.
-  anchored = search.split_at_nearest(phrases, search.split_at_unique(phrases, whole))
-  unanchored = search.split_at_nearest(phrases, whole)
-  is_misled = search.changed_weight(unanchored) < search.changed_weight(anchored)
-  coarse = if is_misled { unanchored } else { anchored }
+  coarse = coarse_gaps(tokens, omitted, batch_size)
+  fine = split_each(coarse, batch_size, (gap, edit smaller) => {
+    if not may_have_match(tokens, gap) { return smaller.push(gap) }
+    search = Search.new(tokens, omitted, gap, tokens.token_numbers(gap), batch_size)
+    smaller.append(search.split_around(chain.heaviest(search.unique_runs())))
+  })
 
-  // A marker's weight may be too low, which only matters to a choice that leaves it in a gap.
-  search.fail_if_markers_in(anchored)
-  search.fail_if_markers_in(coarse)
-
-  fine = search.split_at_nearest(ids, search.split_at_unique(ids, coarse))
   without_coincidences(tokens, first, fine)
 }
 
-// Splits each gap at keys that both of its sides have just once. `keys` has one for each token.
-fn Search.split_at_unique(edit self, keys: [u32], gaps: [Gap]) -> List<Gap> {
-  var smaller = List<Gap>()
-  for gap in gaps {
-    var rest = gap
-    for run in chain.heaviest(@unique_runs(keys, gap)) {
-      @add_gap(rest.up_to(run.first, run.second), edit smaller)
-      rest = rest.starting_at(run.first + run.length, run.second + run.length)
-    }
+// Returns the gaps that are left once phrases have been matched.
+fn coarse_gaps(tokens: Tokens, omitted: Omitted, batch_size: Size) -> List<Gap> {
+  require batch_size > 0
 
-    @add_gap(rest, edit smaller)
-  }
+  whole = trimmed(tokens.everything(), (i, j) => tokens.are_equal(i, j))
+  if whole.is_empty() { return [] }
+  search = Search.new(tokens, omitted, whole, tokens.phrase_numbers(whole), batch_size)
 
-  smaller
+  // A unique phrase can mislead, if it has moved across a lot of text that repeats.
+  anchors = chain.heaviest(search.unique_runs())
+  anchored = search.split_around(anchors)
+  unanchored = search.split_without(anchors)
+
+  // A marker's weight may be too low, which only matters to a choice that leaves it in a gap.
+  search.fail_if_markers_in(anchored)
+  if search.weight_of(unanchored) >= search.weight_of(anchored) { return anchored }
+  search.fail_if_markers_in(unanchored)
+  unanchored
 }
 
-fn Search.unique_runs(edit self, keys: [u32], gap: Gap) -> List<Run> {
-  for i in gap.first.start..gap.first.end { note_place(edit @places[keys[i]].first, i) }
-  for i in gap.second.start..gap.second.end { note_place(edit @places[keys[i]].second, i) }
+inline fn split_each(
+  gaps: [Gap],
+  batch_size: Size,
+  split: pure fn(Gap, edit List<Gap>),
+) -> List<Gap> {
+  require batch_size > 0
 
-  var runs = List<Run>()
-  for first in gap.first.start..gap.first.end {
-    places = @places[keys[first]]
-    if places.first >= repeated or places.second >= repeated { continue }
+  parallel
+    .map(gaps.chunks(batch_size).list(), batch => {
+      var smaller = List<Gap>()
+      for gap in batch { split(gap, edit smaller) }
+      smaller
+    })
+    .flatten()
+}
 
-    second = Int(places.second)
-    weight = @tokens.span(first).size() + @omitted.first.weight_in(@tokens.span(first))
-    if edit runs.last() is some(run)
-        and run.first + run.length == first
-        and run.second + run.length == second {
-      run.length += 1
-      run.weight += weight
+fn may_have_match(tokens: Tokens, gap: Gap) -> Bool {
+  if gap.is_one_sided() { return false }
+  if gap.first.size() > max_pairs / gap.second.size() { return true }
+  for i in gap.first.start..gap.first.end {
+    for j in gap.second.start..gap.second.end {
+      if tokens.are_equal(i, j) { return true }
+    }
+  }
+
+  false
+}
+
+// Each key has to be the place of the first key that equals it.
+fn Search.new(
+  tokens: Tokens,
+  omitted: Omitted,
+  whole: Gap,
+  take keys: List<u32>,
+  batch_size: Size,
+) -> Search {
+  require batch_size > 0
+
+  split = whole.first.size()
+  var partners = List.filled(split, unseen)
+  for i, key in keys[..split] {
+    if key != i { partners[key] = repeated }
+  }
+
+  for i, key in keys[split..] {
+    if edit partners.get(key) is some(partner) {
+      partner = if partner == unseen { u32(whole.second.start + i) } else { repeated }
+    }
+  }
+
+  Search { tokens, omitted, whole, keys, partners, batch_size }
+}
+
+inline fn Search.first_key(self, token: Size) -> u32 { @keys[token - @whole.first.start] }
+
+inline fn Search.second_key(self, token: Size) -> u32 {
+  @keys[token - @whole.second.start + @whole.first.size()]
+}
+
+// Returns false for most of the keys that only one side has.
+inline fn Search.may_be_shared(self, key: u32) -> Bool {
+  @partners.get(key) is some(partner) and partner != unseen
+}
+
+// Returns the tokens whose keys both sides have just once, in the first draft's order.
+fn Search.unique_runs(self) -> List<Run> {
+  size = @batch_size * tokens_per_gap
+  parallel
+    .filled_by(@partners.size.ceil_div(size), batch => {
+      partners = @partners.chunk_up_to(batch, size)
+      var runs = List<Run>(), at: Size = 0
+      while at < partners.size {
+        second = partners[at]
+        var length: Size = 1
+        if second != unseen and second != repeated {
+          while at + length < partners.size and partners[at + length] == Int(second) + length {
+            length += 1
+          }
+
+          first = @whole.first.start + batch * size + at
+          runs.push(Run {
+            first,
+            second,
+            length,
+            weight: @weight(Span { start: first, end: first + length }),
+          })
+        }
+
+        at += length
+      }
+
+      runs
+    })
+    .flatten()
+}
+
+// Matches the anchors, and then the nearest keys between them.
+fn Search.split_around(self, anchors: [Run]) -> List<Gap> {
+  var between = List<Gap>(), rest = @whole
+  for run in anchors {
+    between.push(rest.up_to(run.first, run.second))
+    rest = rest.starting_at(run.first + run.length, run.second + run.length)
+  }
+
+  between.push(rest)
+  split_each(between, @batch_size, (gap, edit smaller) => {
+    rest_of_gap = @walk(@trimmed(gap), gap.first.end, edit smaller)
+    if not rest_of_gap.is_empty() { smaller.push(rest_of_gap) }
+  })
+}
+
+// Matches only the nearest keys. That's one walk from start to end, but it's likely to pass through
+// the anchors. So cores walk on from some of those, and each walk is used if it joins up.
+fn Search.split_without(self, anchors: [Run]) -> List<Gap> {
+  var starts: List<Gap> = [@whole]
+  for i in @batch_size..anchors.size by @batch_size {
+    starts.push(@trimmed(@whole.starting_at(anchors[i].first, anchors[i].second)))
+  }
+
+  ends = starts[1..].map(start => start.first.start) + [@whole.first.end]
+  walks = parallel.filled_by(starts.size, i => {
+    var gaps = List<Gap>()
+    rest = @walk(starts[i], ends[i], edit gaps)
+    (gaps, rest)
+  })
+
+  var gaps = List<Gap>(), rest = @whole
+  for i, (gaps_of_walk, rest_of_walk) in walks {
+    if rest == starts[i] {
+      gaps.extend(gaps_of_walk)
+      rest = rest_of_walk
     } else {
-      runs.push(Run { first, second, length: 1, weight })
+      rest = @walk(rest, ends[i], edit gaps)
     }
   }
 
-  @forget(keys, gap)
-  runs
+  if not rest.is_empty() { gaps.push(rest) }
+  gaps
 }
 
-fn note_place(edit place: u32, index: Size) {
-  place = if place == unseen { u32(index) } else { repeated }
-}
-
-// Splits each gap at the nearest key that both sides have, again and again. This finds the way
-// through text that repeats itself, where no key is unique.
-fn Search.split_at_nearest(edit self, keys: [u32], gaps: [Gap]) -> List<Gap> {
-  var smaller = List<Gap>()
-  for gap in gaps {
-    var rest = gap
-    while @nearest_match(keys, rest) is some((first, second)) {
-      @add_gap(rest.up_to(first, second), edit smaller)
-      rest = @trimmed(rest.starting_at(first + 1, second + 1))
-    }
-
-    @add_gap(rest, edit smaller)
+// Splits a trimmed gap at the nearest key that both sides have, again and again, until it gets to
+// the token `end` of the first draft. This finds the way through text that repeats itself, where no
+// key is unique. Returns what's left of the gap.
+fn Search.walk(self, gap: Gap, end: Size, edit gaps: List<Gap>) -> Gap {
+  var rest = gap, seen = Map<u32, u32>()
+  while rest.first.start < min(end, rest.first.end) {
+    (first, second) = @nearest_match(rest, edit seen) else (rest.first.end, rest.second.end)
+    skipped = @trimmed(rest.up_to(first, second))
+    if not skipped.is_empty() { gaps.push(skipped) }
+    rest = @trimmed(rest.starting_at(first, second))
   }
 
-  smaller
+  rest
 }
 
 // Reads both sides in step until one has a key that the other has had. The time that this takes is
 // in proportion to the distance to the match. That's measured in bytes, since one token may be a
-// word and another a paragraph.
-fn Search.nearest_match(edit self, keys: [u32], gap: Gap) -> (Size, Size)? {
+// word and another a paragraph. `seen` is scratch space, for the first token with each key.
+fn Search.nearest_match(self, gap: Gap, edit seen: Map<u32, u32>) -> (Size, Size)? {
   if gap.is_one_sided() { return none }
 
-  offset = @position(gap.second.start) - @position(gap.first.start)
-  var found: (Size, Size)? = none, first = gap.first.start, second = gap.second.start
-  while found is none and (first < gap.first.end or second < gap.second.end) {
-    is_first_behind = second == gap.second.end
-      or (first < gap.first.end and @position(first) + offset <= @position(second))
-    if is_first_behind {
-      edit places = @places[keys[first]]
-      places.first = min(places.first, u32(first))
-      if places.second != unseen { found = (first, Int(places.second)) }
+  // Clearing a map takes as long as it has ever been.
+  if seen.size > 64 { seen = Map() } else { seen.clear() }
+
+  var first = gap.first.start, second = gap.second.start, first_skip = 0, second_skip = 0
+  (first_origin, second_origin) = (@first_position(first), @second_position(second))
+  while first < gap.first.end or second < gap.second.end {
+    if second == gap.second.end or (first < gap.first.end and first_skip <= second_skip) {
+      if @may_be_shared(@first_key(first)) {
+        earliest = Int(seen.get_or_insert(@first_key(first), u32(first)))
+        if earliest >= gap.second.start { return (first, earliest) }
+      }
+
       first += 1
+      if first < gap.first.end { first_skip = @first_position(first) - first_origin }
     } else {
-      edit places = @places[keys[second]]
-      places.second = min(places.second, u32(second))
-      if places.first != unseen { found = (Int(places.first), second) }
+      if @may_be_shared(@second_key(second)) {
+        earliest = Int(seen.get_or_insert(@second_key(second), u32(second)))
+        if earliest < gap.first.end { return (earliest, second) }
+      }
+
       second += 1
+      if second < gap.second.end { second_skip = @second_position(second) - second_origin }
     }
   }
 
-  @forget(keys, gap.up_to(first, second))
-  found
+  none
 }
 
-// Returns where a token starts in its full draft.
-fn Search.position(self, token: Size) -> Size {
-  omissions = if token < @tokens.first_count { @omitted.first } else { @omitted.second }
-  omissions.full_position(@tokens.span(token).start)
+// These return where a token starts in its full draft.
+inline fn Search.first_position(self, token: Size) -> Size {
+  @omitted.first.full_position(@tokens.start(token))
 }
 
-fn Search.forget(edit self, keys: [u32], gap: Gap) {
-  for key in keys[gap.first.start..gap.first.end] { @places[key] = Places {} }
-  for key in keys[gap.second.start..gap.second.end] { @places[key] = Places {} }
+inline fn Search.second_position(self, token: Size) -> Size {
+  @omitted.second.full_position(@tokens.start(token))
 }
 
-fn Search.add_gap(self, gap: Gap, edit gaps: List<Gap>) {
-  rest = @trimmed(gap)
-  if rest.first.size() > 0 or rest.second.size() > 0 { gaps.push(rest) }
+fn Search.trimmed(self, gap: Gap) -> Gap {
+  trimmed(gap, (i, j) => @first_key(i) == @second_key(j) or @tokens.are_equal(i, j))
 }
 
 // Leaves out the tokens that the two sides have in common at their starts, and then at their ends.
-fn Search.trimmed(self, gap: Gap) -> Gap {
-  first = @ids[gap.first.start..gap.first.end]
-  second = @ids[gap.second.start..gap.second.end]
-  prefix = first.common_prefix(second).size
-  gap.without(prefix, first[prefix..].common_suffix(second[prefix..]).size)
+inline fn trimmed(gap: Gap, are_equal: fn(Size, Size) -> Bool) -> Gap {
+  room = min(gap.first.size(), gap.second.size())
+  var prefix: Size = 0, suffix: Size = 0
+  while prefix < room and are_equal(gap.first.start + prefix, gap.second.start + prefix) {
+    prefix += 1
+  }
+
+  while prefix + suffix < room
+      and are_equal(gap.first.end - 1 - suffix, gap.second.end - 1 - suffix) {
+    suffix += 1
+  }
+
+  gap.without(prefix, suffix)
 }
 
-fn Search.changed_weight(self, gaps: [Gap]) -> Int {
-  gaps.sum(gap => {
-    @tokens.text_size(gap.first)
-      + @omitted.first.weight_in(@tokens.covered(gap.first))
-      + @tokens.text_size(gap.second)
-      + @omitted.second.weight_in(@tokens.covered(gap.second))
-  })
+// Takes some tokens of either draft.
+fn Search.weight(self, part: Span) -> Int {
+  omissions = if part.start < @tokens.first_count { @omitted.first } else { @omitted.second }
+  @tokens.text_size(part) + omissions.weight_in(@tokens.covered(part))
+}
+
+fn Search.weight_of(self, gaps: [Gap]) -> Int {
+  parallel
+    .map(gaps.chunks(@batch_size).list(), batch => {
+      batch.sum(gap => @weight(gap.first) + @weight(gap.second))
+    })
+    .sum()
 }
 
 fn Search.fail_if_markers_in(self, gaps: [Gap]) {
-  var markers = List<Size>()
-  for gap in gaps {
-    markers.extend(@omitted.first.markers_in(@tokens.covered(gap.first)))
-  }
-
+  markers = parallel
+    .map(gaps.chunks(@batch_size).list(), batch => {
+      batch.flat_map(gap => copy @omitted.first.markers_in(@tokens.covered(gap.first)))
+    })
+    .flatten()
   if not markers.is_empty() { fail Needed { markers } }
 }
 
@@ -176,9 +315,9 @@ fn without_coincidences(tokens: Tokens, first: [u8], gaps: [Gap]) -> List<Gap> {
   var joined = List<Gap>()
   for i, gap in gaps {
     if edit joined.last() is some(last)
+        and is_coincidence(tokens, first, Span { start: last.first.end, end: gap.first.start })
         and is_rewrite(tokens, gaps[i - 1])
-        and is_rewrite(tokens, gap)
-        and is_coincidence(tokens, first, Span { start: last.first.end, end: gap.first.start }) {
+        and is_rewrite(tokens, gap) {
       last = last.up_to(gap.first.end, gap.second.end)
     } else {
       joined.push(gap)
@@ -195,8 +334,13 @@ fn is_rewrite(tokens: Tokens, gap: Gap) -> Bool {
 
 // A paragraph that stayed is never a coincidence, however short it is.
 fn is_coincidence(tokens: Tokens, first: [u8], kept: Span) -> Bool {
-  tokens.text_size(kept) <= max_coincidence_size
-    and not List
-      .filled_by(kept.size(), i => tokens.start(kept.start + i))
-      .any(start => prose.starts_paragraph(first, start))
+  if kept.size() > max_coincidence_size or tokens.text_size(kept) > max_coincidence_size {
+    return false
+  }
+
+  for i in kept.start..kept.end {
+    if prose.starts_paragraph(first, tokens.start(i)) { return false }
+  }
+
+  true
 }

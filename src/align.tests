@@ -2,11 +2,11 @@ import ./drafts
 import ./plain_align
 import ./plain_tokens
 
-test "the same tokens stay as in the plain version" (seed: u32) {
+test "the same tokens stay as in the plain version" (seed: u32, batch_size: u8) {
   (first, second) = drafts.pair(seed)
   middle = tokens.changed_middle(first, second)
   cut = tokens.cut(first, second, middle)
-  gaps = find_gaps(cut, first)
+  gaps = find_gaps(cut, first, batch_size: 1 + batch_size % 4)
   kept = List.filled_by(cut.everything().second.end, i => i).filter(i => {
     gaps.all(
       gap => not (gap.first.start <= i < gap.first.end or gap.second.start <= i < gap.second.end)

@@ -3,6 +3,8 @@ import ./prose { Span }
 // A part of the first draft, and the part of the second that stands in its place.
 pub data Gap { first: Span, second: Span }
 
+pub fn Gap.is_empty(self) -> Bool { @first.size() == 0 and @second.size() == 0 }
+
 pub fn Gap.is_one_sided(self) -> Bool { @first.size() == 0 or @second.size() == 0 }
 
 // Returns the position that has this place, if those of the first side come before the second's.
