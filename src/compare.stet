@@ -1,4 +1,5 @@
 // Works out the edit list that turns one draft into another. Here, a Gap's spans count bytes.
+import parallel
 import ./align
 import ./edits { Edit }
 import ./gap { Gap }
@@ -6,10 +7,19 @@ import ./moves { Move }
 import ./omissions { Omitted }
 import ./prose { Span }
 import ./stretches
-import ./tokens { Tokens }
+import ./tokens
+
+// A core takes this many gaps at a time.
+const usual_batch_size = 256
 
 // If the drafts are abridged, this keeps every marker, or else fails with `omissions.Needed`.
-pub fn compare(first: [u8], second: [u8], omitted: Omitted = Omitted {}) -> List<Edit> {
+pub fn compare(
+  first: [u8],
+  second: [u8],
+  omitted: Omitted = Omitted {},
+  batch_size: Size = usual_batch_size,
+) -> List<Edit> {
+  require batch_size > 0
   claim if succeeds {
     edits.fits(first, result) and edits.written(first, result) == second
   }
@@ -17,56 +27,83 @@ pub fn compare(first: [u8], second: [u8], omitted: Omitted = Omitted {}) -> List
   claim if succeeds { edits.keeps_words_whole(first, result, second) }
 
   // The search isn't proved, so its answer goes through a check that is.
-  list = propose(first, second, omitted)
+  list = propose(first, second, omitted, batch_size)
   if not edits.is_sound(first, list, second) { panic("the comparison made a wrong edit list") }
   list
 }
 
-fn propose(first: [u8], second: [u8], omitted: Omitted) -> List<Edit> {
-  middle = tokens.changed_middle(first, second)
-  cut = tokens.cut(first, second, middle)
-  changes = find_changes(first, second, middle, cut, align.find_gaps(cut, first, omitted))
+fn propose(first: [u8], second: [u8], omitted: Omitted, batch_size: Size) -> List<Edit> {
+  require batch_size > 0
 
-  all_moves = moves.find(first, second, changes)
+  batches = find_changes(first, second, omitted, batch_size)
+  all_moves = moves.find(first, second, batches)
   all_sources = all_moves.map(move => move.source).sorted_by(source => source.start)
 
+  // Each batch gives its edits, and the part of the first draft that they pass over.
+  parts = parallel.map(batches, changes => {
+    var list = List<Edit>(), passed: Span? = none
+    last = changes.last() else return (list, passed)
+    all = changes[0].up_to(last.first.end, last.second.end)
+    near_sources = within(all.first, all_sources, source => source.start)
+    near_moves = within(all.second, all_moves, move => move.target.start)
+    list.reserve(3 * changes.size)
+    for wide in changes {
+      sources = within(wide.first, near_sources, source => source.start)
+      arrivals = within(wide.second, near_moves, move => move.target.start)
+      change = narrowed(first, second, wide, sources, arrivals)
+      if passed is some(earlier) { add_kept(change.first.start - earlier.end, edit list) }
+      add_removals(first, change.first, sources, edit list)
+      add_additions(second, change.second, arrivals, edit list)
+      passed = Span { start: passed?.start else change.first.start, end: change.first.end }
+    }
+
+    (list, passed)
+  })
+
   var list = List<Edit>(), at: Size = 0
-  for wide in changes {
-    sources = within(wide.first, all_sources, source => source.start)
-    arrivals = within(wide.second, all_moves, move => move.target.start)
-    change = narrowed(first, second, wide, sources, arrivals)
-    if change.first.start > at { list.push(:keep(change.first.start - at)) }
-    add_removals(first, change.first, sources, edit list)
-    add_additions(second, change.second, arrivals, edit list)
-    at = change.first.end
+  list.reserve(parts.sum(part => part.0.size + 1) + 1)
+  for (part, span) in take parts {
+    passed = span else continue
+    add_kept(passed.start - at, edit list)
+    list.append(part)
+    at = passed.end
   }
 
-  if first.size > at { list.push(:keep(first.size - at)) }
+  add_kept(first.size - at, edit list)
   list
 }
 
-// Returns the places where the text differs between one token that stays and the next. Some of them
-// differ only in their spaces.
-fn find_changes(first: [u8], second: [u8], middle: Gap, cut: Tokens, skipped: [Gap]) -> List<Gap> {
-  var changes = List<Gap>(), rest = middle
-  var first_token: Size = 0, second_token = cut.first_count, next_skip: Size = 0
-  loop {
-    if skipped.get(next_skip) is some(skip) and skip.first.start == first_token {
-      (first_token, second_token) = (skip.first.end, skip.second.end)
-      next_skip += 1
-    }
+// Returns the places where the text differs between one token that stays and the next, in batches.
+// Some of them differ only in their spaces.
+fn find_changes(first: [u8], second: [u8], omitted: Omitted, batch_size: Size) -> List<List<Gap>> {
+  require batch_size > 0
 
-    if first_token == cut.first_count { break }
-    (in_first, in_second) = (cut.span(first_token), cut.span(second_token))
-    between = rest.up_to(in_first.start, in_second.start)
-    if between.first.of(first) != between.second.of(second) { changes.push(between) }
-    rest = rest.starting_at(in_first.end, in_second.end)
-    first_token += 1
-    second_token += 1
+  cut = tokens.cut(first, second, tokens.changed_middle(first, second))
+  var gaps = align.find_gaps(cut, first, omitted)
+
+  // The spaces before the first token and after the last may differ too.
+  all = cut.everything()
+  if gaps.first()?.first.start != 0 { gaps.insert(0, all.up_to(all.first.start, all.second.start)) }
+  if gaps.last()?.first.end != all.first.end {
+    gaps.push(all.starting_at(all.first.end, all.second.end))
   }
 
-  if rest.first.of(first) != rest.second.of(second) { changes.push(rest) }
-  changes
+  parallel.filled_by(gaps.size.ceil_div(batch_size), batch => {
+    var changes = List<Gap>()
+    for i, gap in gaps.chunk_up_to(batch, batch_size) {
+      around = cut.around(gap)
+      if around.first.of(first) != around.second.of(second) { changes.push(around) }
+      next = gaps.get(batch * batch_size + i + 1) else break
+      cut.add_changed_spaces(
+        gap.first.end,
+        gap.second.end,
+        next.first.start - gap.first.end,
+        edit changes,
+      )
+    }
+
+    changes
+  })
 }
 
 // Returns the items that start inside a span. They have to be in order.
@@ -103,6 +140,10 @@ fn narrowed(first: [u8], second: [u8], change: Gap, sources: [Span], arrivals: [
 
 fn splits_word(first: [u8], second: [u8], first_at: Size, second_at: Size) -> Bool {
   prose.is_mid_word(first, first_at) or prose.is_mid_word(second, second_at)
+}
+
+fn add_kept(size: Size, edit list: List<Edit>) {
+  if size > 0 { list.push(:keep(size)) }
 }
 
 fn add_removals(first: [u8], part: Span, sources: [Span], edit list: List<Edit>) {

@@ -129,6 +129,7 @@ fn check_rules(first: [u8], second: [u8]) {
   list = compare(first, second)
   expect edits.apply(first, list) == second
   expect list == plain_compare.compare(first, second)
+  expect list == compare(first, second, batch_size: 1)
 
   var in_first = Places {}, in_second = Places {}, pasted = List<Span>()
   for step in list {

@@ -1,20 +1,21 @@
 // Recognizes paragraphs that were taken out in one place and put in, unchanged, at another.
+import parallel
 import ./gap { Gap }
 import ./prose { Span }
 
 // One or more whole paragraphs, and their place in each draft.
 pub data Move { source: Span, target: Span }
 
-// Returns the moves among the changes, in the second draft's order. Copies of one paragraph are
-// paired in order.
-pub fn find(first: [u8], second: [u8], changes: [Gap]) -> List<Move> {
+// Returns the moves among some batches of changes, in the second draft's order. Copies of one
+// paragraph are paired in order.
+pub fn find(first: [u8], second: [u8], batches: [List<Gap>]) -> List<Move> {
   var removed = Map<[u8], Deque<Span>>()
-  for source in whole_paragraphs(first, changes.map(change => change.first)) {
+  for source in whole_paragraphs(first, batches, change => change.first) {
     removed.get_or_insert(source.of(first), Deque()).push_back(source)
   }
 
   var moves = List<Move>()
-  for target in whole_paragraphs(second, changes.map(change => change.second)) {
+  for target in whole_paragraphs(second, batches, change => change.second) {
     edit sources = removed.get(target.of(second)) else continue
     next = Move { source: sources.pop_front() else continue, target }
     if edit moves.last() is some(last) and last.is_continued_by(next, first, second) {
@@ -28,14 +29,27 @@ pub fn find(first: [u8], second: [u8], changes: [Gap]) -> List<Move> {
   moves
 }
 
-fn whole_paragraphs(text: [u8], parts: [Span]) -> List<Span> {
-  var found = List<Span>()
-  for part in parts { prose.add_paragraphs(text, part, edit found) }
-  found.retain(span => {
-    prose.starts_paragraph(text, span.start) and prose.ends_paragraph(text, span.end)
-  })
+inline fn whole_paragraphs(
+  text: [u8],
+  batches: [List<Gap>],
+  side: pure fn(Gap) -> Span,
+) -> List<Span> {
+  parallel
+    .map(batches, changes => {
+      var found = List<Span>()
+      for change in changes {
+        if prose.has_words(side(change).of(text)) {
+          prose.add_paragraphs(text, side(change), edit found)
+        }
+      }
 
-  found
+      found.retain(span => {
+        prose.starts_paragraph(text, span.start) and prose.ends_paragraph(text, span.end)
+      })
+
+      found
+    })
+    .flatten()
 }
 
 // Paragraphs moved together if they're neighbors in both drafts, with the same spaces between them.

@@ -38,6 +38,7 @@ inline fn Token.is_a(self, kind: Kind) -> Bool { Int(@bits & 3) == Int(kind) }
 pub type Tokens {
   first: [u8],
   second: [u8],
+  middle_start: Size,
   seed: u64,
   list: List<Token> = [],
   pub readonly first_count: Size = 0,
@@ -56,12 +57,14 @@ pub fn changed_middle(first: [u8], second: [u8]) -> Gap {
 
 pub fn cut(first: [u8], second: [u8], middle: Gap, batch_size: Size = usual_batch_size) -> Tokens {
   require middle.first.end <= first.size, middle.second.end <= second.size, batch_size > 0
+  require middle.first.start == middle.second.start
 
   // With a seed that's known, a draft could be written so that all its words collide.
   seed = u64(Random.below(Int.max_value()))
   var tokens = Tokens {
     first: first[..middle.first.end],
     second: second[..middle.second.end],
+    middle_start: middle.first.start,
     seed,
   }
 
@@ -193,6 +196,43 @@ pub inline fn Tokens.span(self, i: Size) -> Span {
 pub inline fn Tokens.covered(self, part: Span) -> Span {
   if part.size() == 0 { return Span { start: 0, end: 0 } }
   Span { start: @start(part.start), end: @span(part.end - 1).end }
+}
+
+// Returns the bytes between the tokens before a gap and those after it.
+pub fn Tokens.around(self, gap: Gap) -> Gap {
+  (first, second) = (gap.first, gap.second)
+  Gap {
+    first: Span {
+      start: if first.start > 0 { @span(first.start - 1).end } else { @middle_start },
+      end: if first.end < @first_count { @start(first.end) } else { @first.size },
+    },
+    second: Span {
+      start: if second.start > @first_count { @span(second.start - 1).end } else { @middle_start },
+      end: if second.end < @list.size { @start(second.end) } else { @second.size },
+    },
+  }
+}
+
+// Takes `count` equal tokens of each draft, and adds the spaces between them that differ.
+pub fn Tokens.add_changed_spaces(
+  self,
+  first: Size,
+  second: Size,
+  count: Size,
+  edit changes: List<Gap>,
+) {
+  for i in 1..count {
+    size = @size(first + i - 1)
+    ours = Span { start: @start(first + i - 1) + size, end: @start(first + i) }
+    theirs = Span { start: @start(second + i - 1) + size, end: @start(second + i) }
+    are_same = if (ours.size() == 1) & (theirs.size() == 1) {
+      @first[ours.start] == @second[theirs.start]
+    } else {
+      ours.of(@first) == theirs.of(@second)
+    }
+
+    if not are_same { changes.push(Gap { first: ours, second: theirs }) }
+  }
 }
 
 // Leaves out the spaces between the tokens.
