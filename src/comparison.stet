@@ -35,7 +35,7 @@ pub fn Comparison.saved_list(self) -> List<u8> {
 }
 
 // The style can't have more context than the settings did.
-pub fn Comparison.marked_up(self, style: Style) -> Text {
+pub fn Comparison.marked_up(self, style: Style) -> List<List<u8>> {
   drafts = @abridged.drafts
   markup.render(drafts.first, @list, drafts.second, style, drafts.omitted)
 }

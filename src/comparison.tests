@@ -12,7 +12,8 @@ fn check_same(first: [u8], second: [u8], settings: Settings) -> Size {
   expect comparison.saved_list().utf8_lossy() == edit_file.encode(prints, list).utf8_lossy()
   for shows_spaces in [false, true] {
     style = Style { context_words: settings.context_words, shows_spaces }
-    expect comparison.marked_up(style) == markup.render(first, list, second, style)
+    expect comparison.marked_up(style).flatten()
+      == markup.render(first, list, second, style).flatten()
   }
 
   comparison.abridged.drafts.omitted.first.markers.size

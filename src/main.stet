@@ -75,7 +75,7 @@ fn run_compare(first_path: Path, second_path: Path, options: CompareOptions) -> 
     has_color: terminal.palette(:output) is not :plain | :no_color,
   }
 
-  io.with_stdout(add => add(compared.marked_up(style)))
+  io.with_stdout(add => for piece in compared.marked_up(style) { add(piece) })
   if compared.are_identical() { success } else { drafts_differ }
 }
 

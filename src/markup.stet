@@ -1,8 +1,11 @@
 // Writes the marked-up copy: each change, with a few words of the second draft around it.
+import parallel
 import ./edits { Edit }
 import ./gap { Gap }
+import ./lines { Lines }
 import ./omissions { Omitted }
 import ./prose { Span }
+import ./sections { Section }
 
 pub data Style { context_words: Size, shows_spaces: Bool = false, has_color: Bool = false }
 
@@ -15,97 +18,112 @@ table Mark   | open: Str | close: Str | color: Str {
 
 const no_color = "\u{1b}[0m"
 
-// The edits between two kept stretches, the bytes that they cover and the lines that they start on.
-data Change { edits: [Edit], place: Gap, first_line: Int, second_line: Int }
+// These bytes are shown as they are.
+const printable = ascii_set_where(c => c is ' '..='~' | '\n' | '\t')
 
-data MoveLines { from: Int = 0, to: Int = 0 }
+// A core writes the passages that start at this many changes at a time.
+const usual_batch_size = 256
+
+// The edits between two kept stretches, and the bytes that they cover.
+data Change { edits: [Edit], place: Gap }
+
 data Totals { deleted_words: Size = 0, inserted_words: Size = 0, moved_paragraphs: Size = 0 }
 
-type Page {
+// What all the cores read.
+type Layout {
   first: [u8],
+  second: [u8],
+  first_lines: Lines,
+  second_lines: Lines,
   style: Style,
-  moves: Map<Size, MoveLines>,  // by where the move starts in the first draft
-  totals: Totals = Totals {},
-  text: Text = "",
+  shown: List<Change>,
+  arrivals: Map<Size, Size>,  // from where a move starts in the first draft, to where in the second
 }
 
-// `list` has to turn `first` into `second`.
+// A part of the copy.
+type Page { layout: read Layout, totals: Totals = Totals {}, text: List<u8> = [] }
+
+// Returns the copy in pieces, which are UTF-8. `list` has to turn `first` into `second`.
 pub fn render(
   first: [u8],
   list: [Edit],
   second: [u8],
   style: Style,
   omitted: Omitted = Omitted {},
-) -> Text {
-  require list.sum(step => step.read_size()) == first.size
-  require list.sum(step => step.written_size()) == second.size
+  batch_size: Size = usual_batch_size,
+) -> List<List<u8>> {
+  require batch_size > 0
 
-  (changes, moves) = locate(first, list, second, omitted)
-  if changes.is_empty() { return "The drafts are identical.\n" }
-
-  shown = changes.filter(change => style.shows_spaces or not change.is_spacing(first, second))
-  var page = Page { first, style, moves }
-  for i, change in shown {
-    previous = shown.get(i - 1)
-    between = second[(previous?.place.second.end else 0)..change.place.second.start]
-    if previous is not none and style.fits_whole(between) {
-      page.add_text(between)
-    } else {
-      if previous is not none { page.end_passage(between) }
-      page.start_passage(change, between)
-    }
-
-    page.add_change(change)
+  parts = sections.of(list, 8 * batch_size)
+  if (parts.last()?.place.first.end else 0, parts.last()?.place.second.end else 0)
+      != (first.size, second.size) {
+    panic("the edit list doesn't cover the drafts")
   }
 
-  if shown.last() is some(last) { page.end_passage(second[last.place.second.end..]) }
-  page.add_summary(changes.size - shown.size)
-  page.text
+  var shown = List<Change>(), hidden_count: Size = 0, arrivals = Map<Size, Size>()
+  for found in parallel.map(parts, section => { locate(first, section, second, style) }) {
+    shown.extend(found.shown)
+    hidden_count += found.hidden_count
+    for (source, target) in found.arrivals { arrivals[source] = target }
+  }
+
+  if shown.is_empty() and hidden_count == 0 { return [copy "The drafts are identical.\n".bytes] }
+
+  (first_lines, second_lines) = (Lines.of(first, omitted.first), Lines.of(second, omitted.second))
+  layout = Layout { first, second, first_lines, second_lines, style, shown, arrivals }
+  pages = parallel.filled_by(layout.shown.size.ceil_div(batch_size), batch => {
+    var page = Page { layout }
+    page.add_passages(batch * batch_size, min((batch + 1) * batch_size, layout.shown.size))
+    (take page.text, page.totals)
+  })
+
+  var pieces = List<List<u8>>(), totals = Totals {}
+  for (text, of_page) in take pages {
+    pieces.push(text)
+    totals.deleted_words += of_page.deleted_words
+    totals.inserted_words += of_page.inserted_words
+    totals.moved_paragraphs += of_page.moved_paragraphs
+  }
+
+  pieces.push(totals.summary(hidden_count).into_bytes())
+  pieces
 }
 
-fn locate(
-  first: [u8],
-  list: [Edit],
-  second: [u8],
-  omitted: Omitted,
-) -> (List<Change>, Map<Size, MoveLines>) {
-  var changes = List<Change>(), moves = Map<Size, MoveLines>()
-  var first_at: Size = 0, second_at: Size = 0, first_line = 1, second_line = 1
-  for group in list.chunks_by(step => step is :keep(_)) {
-    place = Gap {
-      first: Span { start: first_at, end: first_at + group.sum(step => step.read_size()) },
-      second: Span { start: second_at, end: second_at + group.sum(step => step.written_size()) },
+data Located { shown: List<Change> = [], hidden_count: Size = 0, arrivals: List<(Size, Size)> = [] }
+
+fn locate(first: [u8], section: Section, second: [u8], style: Style) -> Located {
+  var found = Located {}
+  var first_at = section.place.first.start
+  var second_at = section.place.second.start
+  var next: Size = 0
+  while section.edits.get(next) is some(opening) {
+    if opening is :keep(size) {
+      (first_at, second_at, next) = (first_at + size, second_at + size, next + 1)
+      continue
     }
 
-    if group[0] is not :keep(_) {
-      changes.push(Change { edits: group, place, first_line, second_line })
-    }
-
-    for step in group {
-      if step is :cut(_) {
-        moves.get_or_insert(first_at, MoveLines {}).from = first_line
-      }
-
-      if step is :paste(source) {
-        moves.get_or_insert(source.start, MoveLines {}).to = second_line
-      }
-
-      newlines_read = prose.count_newlines(first[first_at..first_at + step.read_size()])
-        + omitted.first.before(first_at + step.read_size()).newlines
-        - omitted.first.before(first_at).newlines
-      first_line += newlines_read
-      second_line += if step is :keep(_) {
-        newlines_read
-      } else {
-        prose.count_newlines(second[second_at..second_at + step.written_size()])
-      }
-
+    (start, first_start, second_start) = (next, first_at, second_at)
+    while section.edits.get(next) is some(step) and step is not :keep(_) {
+      if step is :paste(source) { found.arrivals.push((source.start, second_at)) }
       first_at += step.read_size()
       second_at += step.written_size()
+      next += 1
+    }
+
+    place = Gap {
+      first: Span { start: first_start, end: first_at },
+      second: Span { start: second_start, end: second_at },
+    }
+
+    change = Change { edits: section.edits[start..next], place }
+    if style.shows_spaces or not change.is_spacing(first, second) {
+      found.shown.push(change)
+    } else {
+      found.hidden_count += 1
     }
   }
 
-  (changes, moves)
+  found
 }
 
 // Such a change leaves the words and the paragraphs as they were, as when lines are wrapped anew.
@@ -122,19 +140,51 @@ fn Style.fits_whole(self, text: [u8]) -> Bool {
   not prose.has_words(rest[prose.first_words(rest, @context_words).size..])
 }
 
+// Returns the second draft's text between a change and the one before. There may be only one of
+// them.
+fn Layout.text_before(self, i: Size) -> [u8] {
+  @second[
+    (@shown.get(i - 1)?.place.second.end else 0)..(@shown.get(i)?.place.second.start
+      else @second.size)
+  ]
+}
+
+fn Layout.continues_passage(self, i: Size) -> Bool {
+  0 < i < @shown.size and @style.fits_whole(@text_before(i))
+}
+
+// Adds each passage whose first change is in this range, however far it goes on.
+fn Page.add_passages(edit self, from: Size, to: Size) {
+  var next = from
+  while next < to and @layout.continues_passage(next) { next += 1 }
+  while next < to {
+    @start_passage(@layout.shown[next], @layout.text_before(next))
+    loop {
+      @add_change(@layout.shown[next])
+      next += 1
+      if not @layout.continues_passage(next) { break }
+      @add_text(@layout.text_before(next))
+    }
+
+    @end_passage(@layout.text_before(next))
+  }
+}
+
 fn Page.start_passage(edit self, change: Change, before: [u8]) {
-  context = prose.last_words(before, @style.context_words)
-  @text.add("@@ line {change.first_line} → {change.second_line} @@\n")
-  if prose.has_words(before[..before.size - context.size]) { @text.add("… ") }
+  context = prose.last_words(before, @layout.style.context_words)
+  first_line = @layout.first_lines.number_at(change.place.first.start)
+  second_line = @layout.second_lines.number_at(change.place.second.start)
+  @text.extend("@@ line {first_line} → {second_line} @@\n")
+  if prose.has_words(before[..before.size - context.size]) { @text.extend("… ") }
   @add_text(context)
 }
 
 fn Page.end_passage(edit self, after: [u8]) {
-  context = prose.first_words(after, @style.context_words)
+  context = prose.first_words(after, @layout.style.context_words)
   @add_text(context)
-  if prose.has_words(after[context.size..]) { @text.add(" …") }
-  while @text.ends_with("\n") { _ = @text.pop() }
-  @text.add("\n\n")
+  if prose.has_words(after[context.size..]) { @text.extend(" …") }
+  while @text.last() == '\n' { _ = @text.pop() }
+  @text.extend("\n\n")
 }
 
 fn Page.add_change(edit self, change: Change) {
@@ -152,10 +202,15 @@ fn Page.add_change(edit self, change: Change) {
         @add_marked(:inserted, text, has_move)
       }
       :cut(size) => {
-        @totals.moved_paragraphs += count_paragraphs(@first[at..at + size])
-        @add_move(:moved_away, "to line {@moves[at].to}", Span { start: at, end: at + size })
+        @totals.moved_paragraphs += count_paragraphs(@layout.first[at..at + size])
+        @add_move(
+          :moved_away,
+          "to line {@layout.second_lines.number_at(@layout.arrivals[at])}",
+          Span { start: at, end: at + size },
+        )
       }
-      :paste(source) => @add_move(:moved_here, "from line {@moves[source.start].from}", source)
+      :paste(source) =>
+        @add_move(:moved_here, "from line {@layout.first_lines.number_at(source.start)}", source)
     }
 
     at += step.read_size()
@@ -172,15 +227,15 @@ fn Page.add_marked(edit self, mark: Mark, text: [u8], is_beside_move: Bool) {
   has_words = prose.has_words(text)
 
   // The blank lines that go with a moved paragraph aren't worth a mark of their own.
-  if is_beside_move and not has_words and not @style.shows_spaces {
+  if is_beside_move and not has_words and not @layout.style.shows_spaces {
     @add_text(text)
     return
   }
 
   @open(mark)
-  if has_words { @add_text(text) } else { @text.add(text.map(picture_of).join("")) }
+  if has_words { @add_text(text) } else { @text.extend(text.map(picture_of).join("")) }
   @close(mark)
-  if not has_words and mark is :inserted { @text.add("\n".repeat(prose.count_newlines(text))) }
+  if not has_words and mark is :inserted { @text.extend("\n".repeat(prose.count_newlines(text))) }
 }
 
 table picture_of(space: u8) -> Text {
@@ -191,47 +246,55 @@ table picture_of(space: u8) -> Text {
 }
 
 fn Page.add_move(edit self, mark: Mark, direction: Str, source: Span) {
-  text = source.of(@first)
+  text = source.of(@layout.first)
   @open(mark)
-  @text.add("moved {direction}: ")
-  if @style.fits_whole(text) {
+  @text.extend("moved {direction}: ")
+  if @layout.style.fits_whole(text) {
     @add_text(text)
   } else {
-    @add_text(prose.first_words(text, @style.context_words))
-    @text.add(if @style.context_words > 0 { " … " } else { "…" })
-    @add_text(prose.last_words(text, @style.context_words))
+    @add_text(prose.first_words(text, @layout.style.context_words))
+    @text.extend(if @layout.style.context_words > 0 { " … " } else { "…" })
+    @add_text(prose.last_words(text, @layout.style.context_words))
   }
 
   @close(mark)
 }
 
 fn Page.open(edit self, mark: Mark) {
-  if @style.has_color { @text.add(mark.color) }
-  @text.add(mark.open)
+  if @layout.style.has_color { @text.extend(mark.color) }
+  @text.extend(mark.open)
 }
 
 fn Page.close(edit self, mark: Mark) {
-  @text.add(mark.close)
-  if @style.has_color { @text.add(no_color) }
+  @text.extend(mark.close)
+  if @layout.style.has_color { @text.extend(no_color) }
 }
 
 // A draft mustn't be able to send commands to the reader's terminal.
 fn Page.add_text(edit self, text: [u8]) {
-  for char in text.replace("\r\n", "\n").into_text_lossy().chars {
-    @text.push_char(match char {
-      '\n' | '\t' => char
-      '\r' | '\u{b}' | '\u{c}' => ' '
-      else => if char.is_unsafe_to_print() { '\u{fffd}' } else { char }
-    })
+  var at: Size = 0
+  loop {
+    end = text.skip(at, printable)
+    @text.extend(text[at..end])
+    if end == text.size { return }
+    (char, size) = text.decode_char(end) else return @add_text(text[end..].utf8_lossy())
+    at = end + size
+    match char {
+      '\r' if text.get(at) == '\n' => {}
+      '\r' | '\u{b}' | '\u{c}' => @text.push(' ')
+      else => @text.extend(if char.is_unsafe_to_print() { "\u{fffd}".bytes } else { text[end..at] })
+    }
   }
 }
 
-fn Page.add_summary(edit self, hidden_changes: Size) {
-  @text.add("{@totals.deleted_words.with_noun("word", "words")} deleted, ")
-  @text.add("{@totals.inserted_words.with_noun("word", "words")} inserted, ")
-  @text.add("{@totals.moved_paragraphs.with_noun("paragraph", "paragraphs")} moved.\n")
+fn Totals.summary(self, hidden_changes: Size) -> Text {
+  var text = "{@deleted_words.with_noun("word", "words")} deleted, "
+  text += "{@inserted_words.with_noun("word", "words")} inserted, "
+  text += "{@moved_paragraphs.with_noun("paragraph", "paragraphs")} moved.\n"
   if hidden_changes > 0 {
-    @text.add("Only the spacing changed in {hidden_changes.with_noun("place", "places")}. ")
-    @text.add("To see where, add --spaces.\n")
+    text += "Only the spacing changed in {hidden_changes.with_noun("place", "places")}. "
+    text += "To see where, add --spaces.\n"
   }
+
+  text
 }

@@ -3,7 +3,10 @@ import ./drafts
 import ./plain_prose
 
 fn marked(first: [u8], second: [u8], style: Style = Style { context_words: 2 }) -> Text {
-  render(first, compare.compare(first, second), second, style)
+  list = compare.compare(first, second)
+  page = render(first, list, second, style).flatten()
+  expect render(first, list, second, style, batch_size: 1).flatten() == page
+  page.into_text() else panic("the copy isn't UTF-8")
 }
 
 expect marked("a", "a") == "The drafts are identical.\n"
@@ -60,6 +63,22 @@ expect marked("a", "", Style { context_words: 0, has_color: true })
 test "no draft can send a control character to the terminal" (first: List<u8>, second: List<u8>) {
   text = marked(first + [27, '[', 0xc2, 0x9b], second)
   expect text.chars.all(char => char is '\n' | '\t' or not char.is_unsafe_to_print())
+}
+
+test "text is cleaned as it would be a character at a time" (pieces: List<(u8, Bool)>) {
+  choices: [u8; 12] = ['a', '\r', '\n', '\t', 11, 27, 127, 0xc2, 0x9b, 0xe2, 0x80, 0xa8]
+  text =
+    concat(["x", pieces.map(((byte, is_any)) => if is_any { byte } else { choices[byte % 12] })])
+  var expected = ""
+  for char in text.replace("\r\n", "\n").into_text_lossy().chars {
+    expected.push_char(match char {
+      '\n' | '\t' => char
+      '\r' | '\u{b}' | '\u{c}' => ' '
+      else => if char.is_unsafe_to_print() { '\u{fffd}' } else { char }
+    })
+  }
+
+  expect marked("", text).contains("\{+{expected}+}")
 }
 
 // Drops the marks, and the text inside the ones that start with `dropped`.

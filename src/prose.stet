@@ -57,29 +57,41 @@ pub fn is_at_blank_line(text: [u8], at: Size) -> Bool {
 }
 
 // Returns the start of a text, up to the end of its first `count` words.
-pub fn first_words(text: [u8], count: Size) -> [u8] {
-  var end: Size = 0
-  for _ in 0..count {
-    start = skip_spaces(text, end)
-    if start == text.size { break }
-    end = start
-    while end < text.size and not is_space(text[end]) { end += 1 }
+pub simd fn first_words(text: [u8], count: Size) -> [u8] {
+  if count == 0 { return text[..0] }
+  var left = count, carry: u64 = 0
+  for at in 0..=text.size by block {
+    word_bytes = word_mask(text, at, text.size)
+    var ends = ((word_bytes <<% 1) | carry) & ~word_bytes
+    if ends.count_ones() >= left {
+      for _ in 1..left { ends = masks.clear_first_set_bit(ends) }
+      return text[..at + masks.first_set_bit(ends)]
+    }
+
+    (left, carry) = (left - ends.count_ones(), word_bytes >> 63)
   }
 
-  text[..end]
+  text[..skip_spaces_back(text, text.size)]
 }
 
 // Returns the end of a text, from the start of its last `count` words.
-pub fn last_words(text: [u8], count: Size) -> [u8] {
-  var start = text.size
-  for _ in 0..count {
-    end = skip_spaces_back(text, start)
-    if end == 0 { break }
-    start = end
-    while start > 0 and not is_space(text[start - 1]) { start -= 1 }
+pub simd fn last_words(text: [u8], count: Size) -> [u8] {
+  var left = count, end = text.size
+  if count == 0 { return text[end..] }
+  while end > 0 {
+    at = max(end - block, 0)
+    word_bytes = word_mask(text, at, end)
+    carry = u64(Int(at > 0 and not is_space(text[at - 1])))
+    var starts = word_bytes & ~((word_bytes <<% 1) | carry)
+    if starts.count_ones() >= left {
+      for _ in left..starts.count_ones() { starts = masks.clear_first_set_bit(starts) }
+      return text[at + masks.first_set_bit(starts)..]
+    }
+
+    (left, end) = (left - starts.count_ones(), at)
   }
 
-  text[start..]
+  text[skip_spaces(text, 0)..]
 }
 
 pub fn has_words(text: [u8]) -> Bool { skip_spaces(text, 0) < text.size }
@@ -211,7 +223,9 @@ pub simd fn count_words(text: [u8]) -> Size {
 // Returns a bit for each byte of the block at `at` that belongs to a word and comes before `end`.
 inline fn word_mask(text: [u8], at: Size, end: Size) -> u64 {
   if at + block > text.size {
-    return masks.bitmask_x64(k => at + k < end and not is_space(text[at + k]))
+    var bits: u64 = 0
+    for i in reverse at..end { bits = (bits <<% 1) | u64(Int(not is_space(text[i]))) }
+    return bits
   }
 
   mask = masks.bitmask_x64(k => not is_space(text[at + k]))

@@ -51,6 +51,13 @@ test "vectors find what a plain loop does, in any part" (pieces: List<Piece>, he
     expect count_words(part.of(text)) == words.size
   }
 
+  all_words = plain.words(text, plain.whole(text))
+  for count in 0..all_words.size + 2 {
+    expect first_words(text, count) == text[..all_words.first_items(count).last()?.end else 0]
+    expect last_words(text, count)
+      == text[(all_words.last_items(count).first()?.start else text.size)..]
+  }
+
   expected = plain.paragraphs(text, plain.whole(text))
   for at, byte in text {
     if plain.is_blank(byte) { continue }
