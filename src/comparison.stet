@@ -30,7 +30,7 @@ pub fn Comparison.of(first: Input, second: Input, settings: Settings) -> Compari
 
 pub fn Comparison.are_identical(self) -> Bool { @list.all(step => step is :keep(_)) }
 
-pub fn Comparison.saved_list(self) -> List<u8> {
+pub fn Comparison.saved_list(self) -> List<List<u8>> {
   edit_file.encode(@abridged.prints, @list, @abridged.drafts.omitted)
 }
 

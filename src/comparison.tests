@@ -9,7 +9,8 @@ fn check_same(first: [u8], second: [u8], settings: Settings) -> Size {
   comparison = Comparison.of(Input.of(first), Input.of(second), settings)
   list = compare.compare(first, second)
   prints = Fingerprints { first: fingerprint.of(first), second: fingerprint.of(second) }
-  expect comparison.saved_list().utf8_lossy() == edit_file.encode(prints, list).utf8_lossy()
+  expect comparison.saved_list().flatten().utf8_lossy()
+    == edit_file.encode(prints, list).flatten().utf8_lossy()
   for shows_spaces in [false, true] {
     style = Style { context_words: settings.context_words, shows_spaces }
     expect comparison.marked_up(style).flatten()
@@ -46,7 +47,7 @@ test "most of the generated drafts do get abridged" {
 test "abridged drafts give the plain comparison's list" (seed: u32) {
   (first, second) = drafts.pair(seed)
   comparison = Comparison.of(Input.of(first), Input.of(second), any_settings(seed))
-  saved = edit_file.decode(comparison.saved_list())
+  saved = edit_file.decode(comparison.saved_list().flatten())
   expect saved.list == plain_compare.compare(first, second)
 }
 

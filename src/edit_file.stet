@@ -1,13 +1,18 @@
 // The saved form of an edit list. README.md describes it.
+import parallel
 import ./edits { Edit }
 import ./fingerprint { Fingerprints }
-import ./omissions { Omitted }
+import ./omissions { Omissions, Omitted }
 import ./prose { Span }
+import ./sections { Section }
 
 const header = "worddiff edits 1"
 
 // The bytes that are escaped inside quotes.
 const escaped = ascii_set_where(c => c < ' ' or c is '"' | '\\' | 127)
+
+// A core reads about this many bytes of lines at a time.
+const usual_batch_size = 1 << 15
 
 pub type Problem = not_an_edit_list | bad_line(Int) | wrong_draft | damaged
 
@@ -24,20 +29,33 @@ pub Problem is Shown {
 
 pub data Saved { prints: Fingerprints, list: List<Edit> }
 
-// If the list is for an abridged draft, this saves the one for the full draft.
-pub fn encode(prints: Fingerprints, list: [Edit], omitted: Omitted = Omitted {}) -> List<u8> {
-  var out = List<u8>(), at: Size = 0
-  out.extend("{header}\nfirst {prints.first}\nsecond {prints.second}\n")
-  for step in list {
+// Returns the file in pieces. If the list is for an abridged draft, it's saved for the full one.
+pub fn encode(
+  prints: Fingerprints,
+  list: [Edit],
+  omitted: Omitted = Omitted {},
+  section_size: Size = sections.usual_size,
+) -> List<List<u8>> {
+  require section_size > 0
+
+  var pieces =
+    parallel.map(sections.of(list, section_size), section => encode_lines(section, omitted.first))
+  pieces.insert(0, "{header}\nfirst {prints.first}\nsecond {prints.second}\n".into_bytes())
+  pieces
+}
+
+fn encode_lines(section: Section, omissions: Omissions) -> List<u8> {
+  var out = List<u8>(), at = section.place.first.start
+  for step in section.edits {
     match step {
-      :keep(size) => out.extend(
-        "keep {omitted.first.full_position(at + size) - omitted.first.full_position(at)}"
-      )
-      :delete(text) => add_quoted("delete", text, edit out)
-      :insert(text) => add_quoted("insert", text, edit out)
+      :keep(size) => {
+        out.extend("keep ")
+        out.extend_number(omissions.full_position(at + size) - omissions.full_position(at), 10)
+      }
+      :delete(text) => add_quoted("delete \"", text, edit out)
+      :insert(text) => add_quoted("insert \"", text, edit out)
       :cut(size) => out.extend("cut {size}")
-      :paste(source) =>
-        out.extend("paste {omitted.first.full_position(source.start)} {source.size()}")
+      :paste(source) => out.extend("paste {omissions.full_position(source.start)} {source.size()}")
     }
 
     out.push('\n')
@@ -48,30 +66,48 @@ pub fn encode(prints: Fingerprints, list: [Edit], omitted: Omitted = Omitted {})
 }
 
 // Fails with a Problem if a line can't be read. Whether the edits fit a draft is left to rebuild.
-pub fn decode(file: [u8]) -> Saved {
-  lines = file.lines()
-  if lines.first() != header.bytes { fail Problem.not_an_edit_list }
-  first = lines.get(1)?.strip_prefix("first ") else fail Problem.bad_line(2)
-  second = lines.get(2)?.strip_prefix("second ") else fail Problem.bad_line(3)
+pub fn decode(file: [u8], batch_size: Size = usual_batch_size) -> Saved {
+  var at: Size = 0
+  if next_line(file, edit at) != header.bytes { fail Problem.not_an_edit_list }
+  first = next_line(file, edit at)?.strip_prefix("first ") else fail Problem.bad_line(2)
+  second = next_line(file, edit at)?.strip_prefix("second ") else fail Problem.bad_line(3)
 
-  var list = List<Edit>()
-  for i in 3..lines.size {
-    list.push(parse_edit(lines[i]) else fail Problem.bad_line(i + 1))
+  // `bounds` counts the edits before each batch.
+  var batches = List<[u8]>(), bounds: List<Int> = [0], rest = file[at..]
+  while not rest.is_empty() {
+    start = min(batch_size, rest.size)
+    batch = rest.first_items(start + rest[start..].find_or_end('\n') + 1)
+    bounds.push(bounds[batches.size] + prose.count_newlines(batch) + Int(not batch.ends_with("\n")))
+    batches.push(batch)
+    rest = rest[batch.size..]
   }
+
+  var list = List.filled(bounds[batches.size], Edit.keep(0))
+  parallel.parts(edit list, bounds, (batch, edit part) => {
+    var line_at: Size = 0
+    for i in 0..part.size {
+      line = next_line(batches[batch], edit line_at) else panic("the lines were counted")
+      part[i] = parse_edit(line) else fail Problem.bad_line(4 + bounds[batch] + i)
+    }
+  })
 
   Saved { prints: Fingerprints { first: first.utf8_lossy(), second: second.utf8_lossy() }, list }
 }
 
-fn parse_edit(line: [u8]) -> Edit? {
-  (name, some(operand)) = line.cut(' ') else return none
-  match try name.utf8() {
-    "keep" => :keep(try parse_size(operand))
-    "delete" => :delete(try unquote(operand))
-    "insert" => :insert(try unquote(operand))
-    "cut" => :cut(try parse_size(operand))
-    "paste" => :paste(try parse_span(operand))
-    else => none
-  }
+// A line ends with LF or CR LF, or with the file.
+inline fn next_line(text: [u8], edit at: Size) -> [u8]? {
+  if at == text.size { return none }
+  (line, later) = text[at..].cut('\n')
+  at = text.size - (later?.size else 0)
+  if later is not none and line.last() == '\r' { line[..line.size - 1] } else { line }
+}
+
+inline fn parse_edit(line: [u8]) -> Edit? {
+  if line.strip_prefix("keep ") is some(size) { return :keep(try parse_size(size)) }
+  if line.strip_prefix("delete ") is some(text) { return :delete(try unquote(text)) }
+  if line.strip_prefix("insert ") is some(text) { return :insert(try unquote(text)) }
+  if line.strip_prefix("cut ") is some(size) { return :cut(try parse_size(size)) }
+  :paste(try parse_span(try line.strip_prefix("paste ")))
 }
 
 fn parse_size(digits: [u8]) -> Size? { Size.of(try digits.parse_digits(10)) }
@@ -82,8 +118,8 @@ fn parse_span(text: [u8]) -> Span? {
   Span { start, end: try Size.of(start + try parse_size(size_digits)) }
 }
 
-fn add_quoted(name: Str, text: [u8], edit out: List<u8>) {
-  out.extend("{name} \"")
+inline fn add_quoted(opening: Str, text: [u8], edit out: List<u8>) {
+  out.extend(opening)
   var rest = text
   while rest.find_in(escaped) is some(at) {
     out.extend(rest[..at])

@@ -4,7 +4,10 @@ import ./input { Input }
 import ./rebuild
 
 fn encoded(first: [u8], list: [Edit], second: [u8]) -> List<u8> {
-  encode(Fingerprints { first: fingerprint.of(first), second: fingerprint.of(second) }, list)
+  prints = Fingerprints { first: fingerprint.of(first), second: fingerprint.of(second) }
+  file = encode(prints, list).flatten()
+  expect encode(prints, list, section_size: 1).flatten() == file
+  file
 }
 
 fn saved(first: [u8], second: [u8]) -> List<u8> {
@@ -13,7 +16,7 @@ fn saved(first: [u8], second: [u8]) -> List<u8> {
 
 fn apply(first: [u8], file: [u8]) -> List<u8> {
   draft = Input.of(first)
-  decoded = decode(file)
+  decoded = decode(file, batch_size: 20)
   checked = rebuild.check(draft, decoded)
   checked.block_numbers().flat_map(number => checked.block(draft, number))
 }
@@ -52,6 +55,13 @@ test "every byte can be saved, even if the list's lines are given CR LF" {
   expect apply("", saved("", second).replace("\n", "\r\n")) == second
 }
 
+test "lines end where the library says that they do" (choices: List<u8>) {
+  file = choices.map(choice => "a\r\n".bytes[choice % 3])
+  var at: Size = 0, lines = List<[u8]>()
+  while next_line(file, edit at) is some(line) { lines.push(line) }
+  expect lines == file.lines()
+}
+
 test "each problem is named" {
   file = saved(before, after)
   expect apply(before, before) fails :not_an_edit_list
@@ -59,6 +69,8 @@ test "each problem is named" {
   expect apply(before, file.replace("keep 18", "keep -1")) fails :bad_line(6)
   expect apply(before, file.replace("keep 18", "keep 99999999999999999999")) fails :bad_line(6)
   expect apply(before, file.replace("keep 18", "keep 72057594037927936")) fails :damaged
+  expect apply(before, file.replace("paste 0 5", "paste 0 72057594037927936")) fails :damaged
+  expect apply(before.replace("hers", "theirs"), file) fails :wrong_draft
   expect apply(before, file.replace("blue", "pink")) fails :damaged
 }
 

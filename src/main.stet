@@ -66,7 +66,7 @@ fn run_compare(first_path: Path, second_path: Path, options: CompareOptions) -> 
   }
 
   if options.edits is some(file) {
-    io.save_or_print(file.path(), add => add(compared.saved_list()))
+    io.save_or_print(file.path(), add => for piece in compared.saved_list() { add(piece) })
   }
 
   style = markup.Style {

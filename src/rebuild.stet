@@ -27,13 +27,13 @@ pub type Checked { plan: Plan, checksums: List<u32> }
 pub fn check(first: Input, saved: Saved, block_size: Size = usual_block_size) -> Checked {
   require block_size > 0
 
-  if not has_right_sizes(saved.list, first.size()) {
+  plan = Plan.new(saved.list, first.size(), block_size) else {
     unchanged: [Edit; 1] = [:keep(first.size())]
-    (prints, _) = Plan.new(unchanged, block_size).try_out(first)
+    (prints, _) =
+      (Plan.new(unchanged, first.size(), block_size) else panic("it fits")).try_out(first)
     fail if prints.first == saved.prints.first { Problem.damaged } else { Problem.wrong_draft }
   }
 
-  plan = Plan.new(saved.list, block_size)
   (prints, checksums) = plan.try_out(first)
   if prints.first != saved.prints.first { fail Problem.wrong_draft }
   if prints.second != saved.prints.second { fail Problem.damaged }
@@ -49,34 +49,33 @@ pub fn Checked.block(self, first: Input, number: Size) -> List<u8> {
   block.second
 }
 
-// The edits have to pass over all of the first draft, and paste just what they cut. Otherwise a
-// short list could paste a long draft over and over, and fill the disk.
-fn has_right_sizes(list: [Edit], first_size: Size) -> Bool {
-  var cuts = List<Span>(), pastes = List<Span>(), at: Size = 0
-  for step in list {
-    if step.read_size() > first_size - at { return false }
-    if step is :cut(size) { cuts.push(Span { start: at, end: at + size }) }
-    if step is :paste(source) { pastes.push(source) }
-    at += step.read_size()
-  }
-
-  at == first_size and pastes.sorted_by(source => source.start) == cuts
-}
-
-fn Plan.new(list: [Edit], block_size: Size) -> Plan {
+// Returns none unless the edits pass over all of the first draft, and paste just what they cut.
+// Otherwise a short list could paste a long draft over and over, and fill the disk.
+fn Plan.new(list: [Edit], first_size: Size, block_size: Size) -> Plan? {
   var cursors: List<Cursor> = [Cursor { step: 0, written: 0, first_at: 0 }]
+  var cuts = List<Span>(), pastes = List<Span>(), pasted_size: Size = 0
   var first_at: Size = 0, next_block: Size = block_size  // from the start of this edit's output
   for i, step in list {
-    while next_block < step.written_size() {
-      passed = min(next_block, step.read_size())
+    (read_size, written_size) = (step.read_size(), step.written_size())
+    if read_size > first_size - first_at { return none }
+    if step is :cut(size) { cuts.push(Span { start: first_at, end: first_at + size }) }
+    if step is :paste(source) {
+      if written_size > first_size - pasted_size { return none }
+      pasted_size += written_size
+      pastes.push(source)
+    }
+
+    while next_block < written_size {
+      passed = min(next_block, read_size)
       cursors.push(Cursor { step: i, written: next_block, first_at: first_at + passed })
       next_block += block_size
     }
 
-    next_block -= step.written_size()
-    first_at += step.read_size()
+    next_block -= written_size
+    first_at += read_size
   }
 
+  if first_at != first_size or pastes.sorted_by(source => source.start) != cuts { return none }
   cursors.push(Cursor { step: list.size, written: 0, first_at })
   Plan { list, cursors }
 }
