@@ -10,7 +10,7 @@ import statistics
 import sys
 import time
 
-ROUNDS = 11
+ROUNDS = 21
 
 
 def run(command, output):

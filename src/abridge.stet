@@ -30,19 +30,19 @@ data Chunk {
   place: Gap,
   kept: Gap,
   markers: List<Marker>,
-  sketches: Buckets<u64>,
   has_false_marker: Bool,
   is_needed_whole: Bool = false,
 }
 
 // A chunk that's yet to be added to the others.
-data Piece { chunk: Chunk, first: List<u8>, second: List<u8> }
+data Piece { chunk: Chunk, sketches: Buckets<u64>, first: List<u8>, second: List<u8> }
 
 pub type Drafts {
   pub readonly first: List<u8> = [],
   pub readonly second: List<u8> = [],
   pub readonly omitted: Omitted = Omitted {},
   chunks: List<Chunk> = [],
+  sketches: List<Buckets<u64>> = [],  // for each chunk
 }
 
 // The abridged drafts, and what it takes to put text back in them.
@@ -121,13 +121,16 @@ fn Abridged.settle(edit self, first: Input, second: Input) {
 fn Abridged.read_again(edit self, first: Input, second: Input) {
   (earlier, rules) = (@drafts, @rules)
   @drafts = cores.fold(
-    earlier.chunks,
+    List.filled_by(earlier.chunks.size, number => number),
     :in_order,
     Drafts.with_room_for(first, second),
-    chunk => {
-      if chunk.markers.is_empty() or not (chunk.is_needed_whole or chunk.has_any(rules.repeated)) {
+    number => {
+      (chunk, sketches) = (earlier.chunks[number], earlier.sketches[number])
+      has_repeat = sketches.items.any(sketch => rules.repeated.has(sketch))
+      if chunk.markers.is_empty() or not (chunk.is_needed_whole or has_repeat) {
         return Piece {
           chunk,
+          sketches,
           first: chunk.kept.first.of(earlier.first),
           second: chunk.kept.second.of(earlier.second),
         }
@@ -147,20 +150,20 @@ fn Abridged.read_again(edit self, first: Input, second: Input) {
   )
 }
 
-fn Chunk.has_any(self, sketches: Set<u64>) -> Bool {
-  @sketches.items.any(sketch => sketches.has(sketch))
-}
-
 fn Piece.of(place: Gap, take skimmed: Skimmed) -> Piece {
   chunk = Chunk {
     place,
     kept: place,
     has_false_marker: skimmed.has_false_marker(),
-    sketches: in_buckets(skimmed.sketches),
     markers: take skimmed.markers,
   }
 
-  Piece { chunk, first: take skimmed.first, second: take skimmed.second }
+  Piece {
+    chunk,
+    sketches: in_buckets(skimmed.sketches),
+    first: take skimmed.first,
+    second: take skimmed.second,
+  }
 }
 
 // Room that isn't used takes no memory, and the text never has to move.
@@ -187,6 +190,7 @@ fn Drafts.add(edit self, take piece: Piece) {
   }
 
   @chunks.push(chunk)
+  @sketches.push(take piece.sketches)
 }
 
 fn in_buckets(sketches: [u64]) -> Buckets<u64> {
@@ -213,18 +217,18 @@ fn Drafts.repeated_sketches(self, rules: Rules) -> List<u64> {
 
   parallel
     .filled_by(1 << bucket_bits, bucket => {
-      var seen = Seen.with_room_for(@chunks.sum(chunk => chunk.sketches.at(bucket).size))
+      var seen = Seen.with_room_for(@sketches.sum(chunk => chunk.at(bucket).size))
       var repeated = List<u64>()
-      for chunk in @chunks {
-        for sketch in chunk.sketches.at(bucket) {
+      for i in 0..@sketches.size {
+        for sketch in buckets.read_ahead(@sketches, i, bucket) {
           edit slot = seen.slot_of(sketch)
           if slot != 0 { repeated.push(sketch) }
           slot = sketch
         }
       }
 
-      for section in kept {
-        for sketch in section.at(bucket) {
+      for i in 0..kept.size {
+        for sketch in buckets.read_ahead(kept, i, bucket) {
           if seen.slot_of(sketch) != 0 { repeated.push(sketch) }
         }
       }

@@ -32,3 +32,15 @@ pub inline fn Buckets.of<T: Plain + Copy>(
 pub fn Buckets.at<T>(self, bucket: Size) -> [T] {
   @items[(@ends.get(bucket - 1) else 0)..@ends[bucket]]
 }
+
+// Returns a bucket of one of these, and fetches ahead for a later one. Each is short, and was
+// written by another core.
+pub inline fn read_ahead<T>(all: [Buckets<T>], i: Size, bucket: Size) -> [T] {
+  if all.get(i + 6) is some(later) { later.ends.prefetch(bucket) }
+  if all.get(i + 3) is some(later) {
+    items = later.at(bucket)
+    for at in 0..items.size by 8 { items.prefetch(at) }
+  }
+
+  all[i].at(bucket)
+}

@@ -1,7 +1,6 @@
 // Gives equal items the same number, so that later steps compare numbers and not text. A hash only
 // says where to look, so the numbers don't depend on it.
 import parallel
-import ./buckets { Buckets }
 
 // A core hashes this many items at a time, and later checks as many.
 const usual_batch_size = 1 << 14
@@ -32,14 +31,12 @@ pub inline fn first_equal(
 
   batch_count = count.ceil_div(batch_size)
   bucket_bits = min(batch_count.bit_width(), max_bucket_bits)
-  batches = parallel.filled_by(batch_count, batch => {
-    start = batch * batch_size
-    var hashes = List.filled(min(batch_size, count - start), u32(0))
-    hash(start, seed, edit hashes)
-    in_buckets(start, hashes, bucket_bits)
-  })
-
-  matches = find_matches(batches, bucket_bits)
+  matches = find_matches(
+    count,
+    batch_size,
+    bucket_bits,
+    (start, edit hashes) => hash(start, seed, edit hashes),
+  )
   var numbers = List.filled(count, u32(0)), collisions = List.filled(batch_count, List<Size>())
   parallel.each_index(batch_count, batch => {
     start = batch * batch_size
@@ -74,42 +71,79 @@ pub inline fn first_equal(
   numbers
 }
 
-fn in_buckets(start: Size, hashes: [u32], bucket_bits: Int) -> Buckets<Entry> {
-  require 0 <= bucket_bits <= max_bucket_bits
+// Returns each bucket's matches, in the order of their later items.
+inline fn find_matches(
+  count: Size,
+  batch_size: Size,
+  bucket_bits: Int,
+  hash: pure fn(Size, edit [u32]),
+) -> List<List<Match>> {
+  require batch_size > 0, 0 <= bucket_bits <= max_bucket_bits
 
-  Buckets.of(
-    hashes.size,
-    i => Entry { hash: hashes[i], end: u32(start + i + 1) },
-    1 << bucket_bits,
-    entry => Int(entry.hash) >> (32 - bucket_bits),
-  )
+  // Each batch's entries are grouped by bucket, and `bounds` says where those start and end.
+  (batch_count, bucket_count) = (count.ceil_div(batch_size), 1 << bucket_bits)
+  var entries = List.filled(count, Entry {})
+  var bounds = List.filled(batch_count * (bucket_count + 1), u32(0))
+  parallel.each_index(batch_count, batch => {
+    start = batch * batch_size
+    var hashes = List.filled(min(batch_size, count - start), u32(0))
+    hash(start, edit hashes)
+    edit own_entries = entries.chunk_up_to(batch, batch_size)
+    edit own_bounds = bounds.chunk(batch, bucket_count + 1)
+    group(start, hashes, bucket_bits, edit own_entries, edit own_bounds)
+  })
+
+  parallel.filled_by(bucket_count, bucket => {
+    matches_among(List.filled_by(batch_count, batch => {
+      at = batch * (bucket_count + 1) + bucket
+      entries[batch * batch_size..][bounds[at]..bounds[at + 1]]
+    }))
+  })
 }
 
-// Returns each bucket's matches, in the order of their later items.
-fn find_matches(take batches: List<Buckets<Entry>>, bucket_bits: Int) -> List<List<Match>> {
-  parallel.filled_by(1 << bucket_bits, bucket => {
-    count = batches.sum(batch => batch.at(bucket).size)
+fn group(start: Size, hashes: [u32], bucket_bits: Int, edit entries: [Entry], edit bounds: [u32]) {
+  require 0 <= bucket_bits <= max_bucket_bits
 
-    // A hash table with linear probing, which is never half full.
-    var slots = List.filled(2 << count.bit_width(), Entry {}), matches = List<Match>()
-    matches.reserve(count / 2)
-    for batch in batches {
-      for entry in batch.at(bucket) {
-        var at = Int(mix(entry.hash, multiplier) & u64(slots.size - 1))
-        while (slots[at].end != 0) & (slots[at].hash != entry.hash) {
-          at = (at + 1) & (slots.size - 1)
-        }
+  var next = [u32(0); 1 << max_bucket_bits]
+  for hash in hashes { next[Int(hash) >> (32 - bucket_bits)] += 1 }
+  for bucket in 0..1 << bucket_bits {
+    bounds[bucket + 1] = bounds[bucket] + next[bucket]
+    next[bucket] = bounds[bucket]
+  }
 
-        if slots[at].end == 0 {
-          slots[at] = entry
-        } else {
-          matches.push(Match { later: entry.end - 1, earlier: slots[at].end - 1 })
-        }
-      }
+  for i, hash in hashes {
+    edit at = next[Int(hash) >> (32 - bucket_bits)]
+    entries[at] = Entry { hash, end: u32(start + i + 1) }
+    at += 1
+  }
+}
+
+fn matches_among(groups: [[Entry]]) -> List<Match> {
+  count = groups.sum(entries => entries.size)
+
+  // A hash table with linear probing, which is never half full.
+  var slots = List.filled(2 << count.bit_width(), Entry {}), matches = List<Match>()
+  matches.reserve(count / 2)
+  for i, entries in groups {
+    if groups.get(i + 3) is some(later) {
+      for at in 0..later.size by 8 { later.prefetch(at) }
     }
 
-    matches
-  })
+    for entry in entries {
+      var at = Int(mix(entry.hash, multiplier) & u64(slots.size - 1))
+      while (slots[at].end != 0) & (slots[at].hash != entry.hash) {
+        at = (at + 1) & (slots.size - 1)
+      }
+
+      if slots[at].end == 0 {
+        slots[at] = entry
+      } else {
+        matches.push(Match { later: entry.end - 1, earlier: slots[at].end - 1 })
+      }
+    }
+  }
+
+  matches
 }
 
 // Numbers the items from `start` on, as if equal hashes meant equal items.
@@ -123,15 +157,23 @@ fn fill_in(start: Size, matches: [List<Match>], edit numbers: [u32]) {
   }
 }
 
+// Takes at least 16 bytes. A branch on their number would be mispredicted, so most sentences take
+// just one round, which reads the last bytes again and again.
 pub inline fn hash_text(text: [u8], seed: u64) -> u32 {
-  var state = mix(seed ^ u64(text.size), multiplier), at: Size = 0
-  while at + 16 <= text.size {
-    state = mix(text.load_le64(at) ^ seed, text.load_le64(at + 8) ^ state)
-    at += 16
+  require text.size >= 16
+
+  var state = mix(seed ^ u64(text.size), multiplier)
+  for start in 0..text.size by 128 {
+    var sum = state
+    for k in 0..8 {
+      at = min(start + 16 * k, text.size - 16)
+      sum = sum +% mix(text.load_le64(at) ^ seed, text.load_le64(at + 8) ^ state.rotate_left(7 * k))
+    }
+
+    state = sum
   }
 
-  high_half = if at + 8 < text.size { text.load_le64(text.size - 8) } else { 0 }
-  u32(mix(mix(text[at..].load_le64_padded() ^ seed, high_half ^ state), multiplier) >> 32)
+  u32(state >> 32)
 }
 
 pub inline fn mix(a: u64, b: u64) -> u64 { (a *% b) ^ a.mul_high(b) }

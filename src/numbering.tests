@@ -6,7 +6,7 @@ fn numbered(items: [Text], mask: u32, batch_size: Size) -> List<u32> {
     items.size,
     12_345,
     (start, seed, edit hashes) => for i in 0..hashes.size {
-      hashes[i] = hash_text(items[start + i], seed) & mask
+      hashes[i] = hash_text(items[start + i].pad_end(16), seed) & mask
     },
     (earlier, later, limit) => items[earlier..].common_prefix(items[later..later + limit]).size,
     batch_size,
@@ -25,7 +25,7 @@ test "the numbers are right, even if hashes collide" (seed: u32) {
 }
 
 test "every byte of a text counts toward its hash" {
-  for size in 1..50 {
+  for size in 16..300 {
     text = List.filled(size, u8('a'))
     for at in 0..size {
       var changed = copy text

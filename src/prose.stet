@@ -2,6 +2,8 @@
 import masks
 
 const block = 64
+const window = 16 * block
+pub const prefetch_distance = 2048
 const section_size = 1 << 17
 
 // A range of positions, which leaves out its end.
@@ -22,22 +24,27 @@ pub fn is_mid_word(text: [u8], at: Size) -> Bool {
   0 < at < text.size and not is_space(text[at - 1]) and not is_space(text[at])
 }
 
+// This is quicker than `is_space` for one byte at a time.
+const space_bytes = ascii_set_where(c => is_space(c))
+
 // Returns the first position from `start` on that has no space, or else the text's size.
 fn skip_spaces(text: [u8], start: Size) -> Size {
   var at = start
-  while at < text.size and is_space(text[at]) { at += 1 }
+  while at < text.size and space_bytes.has(text[at]) { at += 1 }
   at
 }
 
 // Returns where the spaces that come just before `end` start.
 pub fn skip_spaces_back(text: [u8], end: Size) -> Size {
   var at = end
-  while at > 0 and is_space(text[at - 1]) { at -= 1 }
+  while at > 0 and space_bytes.has(text[at - 1]) { at -= 1 }
   at
 }
 
 // Takes the spaces between two words.
-fn has_blank_line(spaces: [u8]) -> Bool { spaces.count(byte => byte == '\n') >= 2 }
+inline fn has_blank_line(spaces: [u8]) -> Bool {
+  spaces.size >= 2 and (spaces.starts_with("\n\n") or spaces.count(byte => byte == '\n') >= 2)
+}
 
 // Takes the position of a byte of a word.
 pub fn starts_paragraph(text: [u8], at: Size) -> Bool {
@@ -101,6 +108,7 @@ pub fn count_newlines(text: [u8]) -> Size { count_byte(text, '\n') }
 pub simd fn count_byte(text: [u8], wanted: u8) -> Size {
   var count: Size = 0, at: Size = 0
   while at + block <= text.size {
+    text.prefetch(at + prefetch_distance)
     count += masks.bitmask_x64(k => text[at + k] == wanted).count_ones()
     at += block
   }
@@ -143,11 +151,67 @@ pub simd fn Grain.add_units(self, text: [u8], part: Span, edit units: List<Span>
 pub inline fn Grain.each_unit(self, text: [u8], part: Span, visit: fn(Span)) {
   require part.end <= text.size
 
-  var at = part.start
-  while @next_unit(text[..part.end], at) is some(unit) {
-    visit(unit)
-    at = unit.end
+  // Each grain gets a loop of its own.
+  match self {
+    :sentence => each_unit_of(:sentence, text, part, visit)
+    :paragraph => each_unit_of(:paragraph, text, part, visit)
   }
+}
+
+// Where a unit ends is hard to predict. So this notes the likely ends in a whole window, with
+// hardly a branch, and only then looks at them.
+inline fn each_unit_of(grain: Grain, text: [u8], part: Span, visit: fn(Span)) {
+  require part.end <= text.size
+
+  head = text[..part.end]
+  var start = skip_spaces(head, part.start), offsets = [u16(0); window + 2]
+  for origin in part.start..part.end by window {
+    var count: Size = 0
+    for offset in 0..min(window, part.end - origin) by block {
+      text.prefetch(origin + offset + prefetch_distance)
+      var found = grain.likely_ends(text, origin + offset, part.end)
+      next_count = count + found.count_ones()
+      loop {
+        for _ in 0..if grain is :sentence { 2 } else { 1 } {
+          offsets[count] = u16(offset + masks.first_set_bit(found))
+          found = masks.clear_first_set_bit(found)
+          count += 1
+        }
+
+        if found == 0 { break }
+      }
+
+      count = next_count
+    }
+
+    for offset in offsets[..count] {
+      if origin + offset >= start
+          and grain.ending_after(head, origin + offset) is some((end, next)) {
+        visit(Span { start, end })
+        start = next
+      }
+    }
+  }
+
+  if start < part.end { visit(Span { start, end: skip_spaces_back(head, part.end) }) }
+}
+
+// Returns a bit for each byte of the block at `at` that a unit may end at or just before.
+inline fn Grain.likely_ends(self, text: [u8], at: Size, end: Size) -> u64 {
+  newlines = block_mask(text, at, end, byte => byte == '\n')
+  before_spaces = (block_mask(text, at, end, byte => byte <= ' ') >> 1) | (u64(1) << 63)
+  if self is :paragraph { return newlines & before_spaces }
+  stops = block_mask(text, at, end, byte => (byte == '.') | (byte == '!') | (byte == '?'))
+  newlines | (stops & before_spaces)
+}
+
+// Takes a likely end. If a unit does end there, returns its end and the start of the next word.
+// A sentence ends with its line, or with a word that ends with . or ! or ?. Paragraphs have a blank
+// line between them.
+inline fn Grain.ending_after(self, text: [u8], at: Size) -> (Size, Size)? {
+  (end, next) = (skip_spaces_back(text, at + 1), skip_spaces(text, at + 1))
+  is_end = if self is :sentence { end < next } else { has_blank_line(text[end..next]) }
+  if is_end { (end, next) } else { none }
 }
 
 // Divides a part of a text between units, into sections that cores can work on side by side.
@@ -165,29 +229,21 @@ pub fn Grain.sections(self, text: [u8], part: Span, size: Size = section_size) -
 }
 
 // Returns the unit that starts with the first word from `at` on.
-pub simd fn Grain.unit_from(self, text: [u8], at: Size) -> Span? { @next_unit(text, at) }
-
-// A sentence ends with its line, or with a word that ends with . or ! or ?. Paragraphs have a blank
-// line between them.
-inline fn Grain.next_unit(self, text: [u8], from: Size) -> Span? {
+pub simd fn Grain.unit_from(self, text: [u8], from: Size) -> Span? {
   start = skip_spaces(text, from)
   if start >= text.size { return none }
-  if self is :sentence {
-    end = find_pair(text, start, (byte, next) => {
-      (next == '\n') | (((byte == '.') | (byte == '!') | (byte == '?')) & is_space(next))
-    })
+  for at in start..text.size by block {
+    var found = @likely_ends(text, at, text.size)
+    while found != 0 {
+      if @ending_after(text, at + masks.first_set_bit(found)) is some((end, _)) {
+        return Span { start, end }
+      }
 
-    return Span { start, end: skip_spaces_back(text, end) }
+      found = masks.clear_first_set_bit(found)
+    }
   }
 
-  var at = start
-  loop {
-    // In wrapped text, most lines start with a word, and this search doesn't stop at those.
-    candidate = find_pair(text, at, (byte, next) => (byte == '\n') & is_space(next))
-    end = skip_spaces_back(text, candidate)
-    at = skip_spaces(text, candidate)
-    if at == text.size or has_blank_line(text[end..at]) { return Span { start, end } }
-  }
+  Span { start, end: skip_spaces_back(text, text.size) }
 }
 
 // Visits the words of one part of a text, as if that part were all of it.
@@ -196,6 +252,7 @@ pub inline fn each_word(text: [u8], part: Span, visit: fn(Span)) {
 
   var word_start = part.start, carry: u64 = 0
   for at in part.start..=part.end by block {
+    text.prefetch(at + prefetch_distance)
     word_bytes = word_mask(text, at, part.end)
     after_word_bytes = (word_bytes <<% 1) | carry
     var starts = word_bytes & ~after_word_bytes, ends = after_word_bytes & ~word_bytes
@@ -214,40 +271,38 @@ pub inline fn each_word(text: [u8], part: Span, visit: fn(Span)) {
   }
 }
 
-pub simd fn count_words(text: [u8]) -> Size {
-  var count: Size = 0
-  each_word(text, Span { start: 0, end: text.size }, _ => { count += 1 })
+pub simd fn count_words(text: [u8]) -> Size { words_in(text, Span { start: 0, end: text.size }) }
+
+pub inline fn words_in(text: [u8], part: Span) -> Size {
+  require part.end <= text.size
+
+  var count: Size = 0, carry: u64 = 0
+  for at in part.start..part.end by block {
+    text.prefetch(at + prefetch_distance)
+    word_bytes = word_mask(text, at, part.end)
+    count += (word_bytes & ~((word_bytes <<% 1) | carry)).count_ones()
+    carry = word_bytes >> 63
+  }
+
   count
 }
 
-// Returns a bit for each byte of the block at `at` that belongs to a word and comes before `end`.
 inline fn word_mask(text: [u8], at: Size, end: Size) -> u64 {
-  if at + block > text.size {
-    var bits: u64 = 0
-    for i in reverse at..end { bits = (bits <<% 1) | u64(Int(not is_space(text[i]))) }
-    return bits
+  block_mask(text, at, end, byte => not is_space(byte))
+}
+
+// Returns a bit for each byte of the block at `at` that matches and comes before `end`.
+inline fn block_mask(text: [u8], at: Size, end: Size, matches: fn(u8) -> Bool) -> u64 {
+  if at + block <= end { return masks.bitmask_x64(k => matches(text[at + k])) }
+  if at + block <= text.size {
+    return masks.bitmask_x64(k => matches(text[at + k])) & ((u64(1) << (end - at)) - 1)
   }
 
-  mask = masks.bitmask_x64(k => not is_space(text[at + k]))
-  if end - at >= block { mask } else { mask & ((u64(1) << (end - at)) - 1) }
+  var bits: u64 = 0
+  for i in reverse at..end { bits = (bits <<% 1) | u64(Int(matches(text[i]))) }
+  bits
 }
 
 pub fn add_paragraphs(text: [u8], part: Span, edit paragraphs: List<Span>) {
   Grain.paragraph.add_units(text, part, edit paragraphs)
-}
-
-// Returns the position between the first two adjacent bytes that match, or else the text's size.
-inline fn find_pair(text: [u8], start: Size, matches: fn(u8, u8) -> Bool) -> Size {
-  var at = start
-  while at + block < text.size {
-    found = masks.bitmask_x64(k => matches(text[at + k], text[at + k + 1]))
-    if found != 0 { return at + masks.first_set_bit(found) + 1 }
-    at += block
-  }
-
-  for i in at + 1..text.size {
-    if matches(text[i - 1], text[i]) { return i }
-  }
-
-  text.size
 }

@@ -68,12 +68,12 @@ pub fn cut(first: [u8], second: [u8], middle: Gap, batch_size: Size = usual_batc
     seed,
   }
 
-  tokens.set(
+  tokens.join(
     paragraphs(first, middle.first, batch_size),
     paragraphs(second, middle.second, batch_size),
   )
-  tokens.cut_finer(:paragraph, batch_size)
-  tokens.cut_finer(:sentence, batch_size)
+  tokens.cut_into_sentences(batch_size)
+  tokens.cut_into_words(batch_size)
   tokens
 }
 
@@ -87,55 +87,113 @@ fn paragraphs(text: [u8], part: Span, batch_size: Size) -> List<List<Token>> {
   })
 }
 
-fn Tokens.set(edit self, take of_first: List<List<Token>>, take of_second: List<List<Token>>) {
+fn Tokens.join(edit self, take of_first: List<List<Token>>, take of_second: List<List<Token>>) {
   @first_count = of_first.sum(batch => batch.size)
   var batches = of_first
   batches.append(of_second)
-  var bounds: List<Int> = [0]
-  for i, batch in batches { bounds.push(bounds[i] + batch.size) }
-  @list = []
-  @list = List.filled(bounds[batches.size], Token { bits: 0 })
-  parallel.parts(edit @list, bounds, (i, edit part) => part.copy_from(batches[i]))
+  @list =
+    filled_in_parts(batches.map(batch => batch.size), (i, edit part) => part.copy_from(batches[i]))
 }
 
-// Cuts up each paragraph, or each sentence, that doesn't stay whole.
-fn Tokens.cut_finer(edit self, kind: Kind, batch_size: Size) {
-  all = @everything()
-  numbers = @token_numbers(all)
+inline fn filled_in_parts(sizes: [Size], fill: pure fn(Int, edit [Token])) -> List<Token> {
+  var bounds: List<Int> = [0]
+  for i, size in sizes { bounds.push(bounds[i] + size) }
+  var list = List.filled(bounds[sizes.size], Token { bits: 0 })
+  parallel.parts(edit list, bounds, fill)
+  list
+}
 
-  // This is how many more times the first draft has each text than the second.
-  var surplus = List.filled(numbers.size, i32(0))
-  for number in numbers[..@first_count] { surplus[number] += 1 }
-  for number in numbers[@first_count..] { surplus[number] -= 1 }
+fn Tokens.cut_into_sentences(edit self, batch_size: Size) {
+  stays_whole = @balanced()
+  (of_first, of_second) = @batches(batch_size)
+  var batches = parallel.map(of_first + of_second, batch => @sentences_of(batch, stays_whole))
+  later = batches.split_off(of_first.size)
+  @join(batches, later)
+}
 
-  min_size = if kind is :sentence { phrase_size } else { 0 }
-  var drafts = [all.first, all.second].map(
-    draft => parallel.map(@batches(draft, batch_size), batch => {
-      var finer = List<Token>(), from = batch.start
-      for i in batch.start..batch.end {
-        token = @list[i]
-        if token.is_a(kind) & ((surplus[numbers[i]] != 0) | (token.stored_size() < min_size)) {
-          continue
-        }
+simd fn Tokens.sentences_of(self, batch: Span, stays_whole: [Bool]) -> List<Token> {
+  var finer = List<Token>(), text = @text_of(batch.start)
+  @go_through(batch, stays_whole, (uncut, whole) => {
+    if uncut is some(part) {
+      Grain.sentence.each_unit(text, part, span => finer.push(Token.new(span, :sentence)))
+    }
 
-        if from < i { @add_pieces(Span { start: from, end: i }, kind, edit finer) }
-        finer.push(token)
-        from = i + 1
-      }
+    if whole is some(token) { finer.push(token) }
+  })
 
-      if from < batch.end {
-        @add_pieces(Span { start: from, end: batch.end }, kind, edit finer)
-      }
+  finer
+}
 
-      finer
-    })
+// There are many words, so they're counted first, and then written just once.
+fn Tokens.cut_into_words(edit self, batch_size: Size) {
+  var stays_whole = @balanced()
+  stays_whole.parallel_chunks(
+    batch_size,
+    (start, edit part) => for i in 0..part.size {
+      token = @list[start + i]
+      part[i] = token.is_a(:paragraph) | (part[i] & (token.stored_size() >= phrase_size))
+    },
   )
 
-  @set(drafts[0].take(), drafts[1].take())
+  (of_first, of_second) = @batches(batch_size)
+  batches = of_first + of_second
+  counts = parallel.map(batches, batch => @count_with_words(batch, stays_whole))
+  @list =
+    filled_in_parts(counts, (i, edit part) => @fill_with_words(batches[i], stays_whole, edit part))
+  @first_count = counts[..of_first.size].sum()
 }
 
-// Divides one draft's tokens into batches of about `size` bytes.
-fn Tokens.batches(self, draft: Span, size: Size) -> List<Span> {
+simd fn Tokens.count_with_words(self, batch: Span, stays_whole: [Bool]) -> Size {
+  var count: Size = 0, text = @text_of(batch.start)
+  @go_through(batch, stays_whole, (uncut, whole) => {
+    if uncut is some(part) { count += prose.words_in(text, part) }
+    if whole is not none { count += 1 }
+  })
+
+  count
+}
+
+simd fn Tokens.fill_with_words(self, batch: Span, stays_whole: [Bool], edit finer: [Token]) {
+  var count: Size = 0, text = @text_of(batch.start)
+  @go_through(batch, stays_whole, (uncut, whole) => {
+    if uncut is some(part) {
+      prose.each_word(text, part, span => {
+        finer[count] = Token.new(span, :word)
+        count += 1
+      })
+    }
+
+    if whole is some(token) {
+      finer[count] = token
+      count += 1
+    }
+  })
+}
+
+// Returns true for each token that both drafts have equally often.
+fn Tokens.balanced(self) -> List<Bool> {
+  numbers = @token_numbers(@everything())
+  var surplus = List.filled(@first_count, i32(0))
+  for number in numbers[..@first_count] { surplus[number] += 1 }
+  for number in numbers[@first_count..] {
+    if number < @first_count { surplus[number] -= 1 }
+  }
+
+  var are_balanced = List.filled(numbers.size, false)
+  are_balanced.parallel_chunks(
+    usual_batch_size,
+    (start, edit part) => for i in 0..part.size { part[i] = surplus.get(numbers[start + i]) == 0 },
+  )
+
+  are_balanced
+}
+
+// Divides each draft's tokens into batches of about `size` bytes.
+fn Tokens.batches(self, size: Size) -> (List<Span>, List<Span>) {
+  (@batches_of(@everything().first, size), @batches_of(@everything().second, size))
+}
+
+fn Tokens.batches_of(self, draft: Span, size: Size) -> List<Span> {
   var batches = List<Span>(), start = draft.start
   while start < draft.end {
     limit = @start(start) + size
@@ -147,13 +205,14 @@ fn Tokens.batches(self, draft: Span, size: Size) -> List<Span> {
   batches
 }
 
-// Adds the sentences of some paragraphs in a row, or the words of some sentences.
-simd fn Tokens.add_pieces(self, run: Span, kind: Kind, edit finer: List<Token>) {
-  (text, part) = (@text_of(run.start), @covered(run))
-  if kind is :paragraph {
-    Grain.sentence.each_unit(text, part, span => finer.push(Token.new(span, :sentence)))
-  } else {
-    prose.each_word(text, part, span => finer.push(Token.new(span, :word)))
+// Visits each token that stays whole, along with the bytes of the others just before it.
+inline fn Tokens.go_through(self, batch: Span, stays_whole: [Bool], visit: fn(Span?, Token?)) {
+  var from = batch.start
+  for i in batch.start..=batch.end {
+    if i < batch.end and not stays_whole[i] { continue }
+    uncut: Span? = if from < i { @covered(Span { start: from, end: i }) } else { none }
+    visit(uncut, if i < batch.end { @list[i] } else { none })
+    from = i + 1
   }
 }
 
@@ -275,6 +334,7 @@ inline fn short_text(text: [u8], token: Token) -> (u64, u64) {
 fn Tokens.hash_tokens(self, start: Size, seed: u64, edit hashes: [u32]) {
   text = @text_of(start)
   for i, token in @list[start..start + hashes.size] {
+    text.prefetch(token.start() + prose.prefetch_distance)
     hashes[i] = if token.stored_size() <= short_size {
       (low, high) = short_text(text, token)
       u32(numbering.mix(low ^ seed, high ^ ~seed.rotate_left(32)) >> 32) +% token.shape()
