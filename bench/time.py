@@ -2,7 +2,8 @@
 
     python3 bench/time.py FOLDER PROGRAM...
 
-It prints the median time and the peak memory of `compare`, and then of `apply`.
+It prints the median time and the peak memory of `compare`, of `apply` to standard output, and of
+`apply --out`.
 """
 import filecmp
 import os
@@ -31,14 +32,16 @@ def main(folder, *programs):
     page, edits, rebuilt = (f"{folder}/{name}" for name in ["page", "edits", "rebuilt"])
     for name in ["light", "edited", "wrapped", "lines"]:
         first, second = f"{folder}/{name}.1", f"{folder}/{name}.2"
-        compares, applies = {p: [] for p in programs}, {p: [] for p in programs}
+        compares, applies, saves = ({p: [] for p in programs} for _ in range(3))
         for turn in range(ROUNDS):
             for program in programs:
                 compares[program].append(run([program, "compare", first, second, "-e", edits], page))
                 applies[program].append(run([program, "apply", first, edits], rebuilt))
                 assert turn > 0 or filecmp.cmp(second, rebuilt, shallow=False)
+                os.remove(rebuilt)
+                saves[program].append(run([program, "apply", first, edits, "-o", rebuilt], page))
         for program in programs:
-            print(f"{name:8} {summary(compares[program])}  {summary(applies[program])}  {program}")
+            print(f"{name:8}", *(summary(runs[program]) for runs in [compares, applies, saves]), program)
 
 
 main(*sys.argv[1:])

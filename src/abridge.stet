@@ -56,7 +56,7 @@ pub fn read(first: Input, second: Input, settings: Settings) -> Abridged {
     seed: u64(Random.below(Int.max_value())),
   }
 
-  var hashers = fingerprint.new_hashers()
+  var hashers = fingerprint.new_hashers(keeps_spares: true)
   with Hashes = edit hashers {
     (drafts, _) = cores.fold_stream(
       Chunks.new(settings.chunk_size),
@@ -65,7 +65,9 @@ pub fn read(first: Input, second: Input, settings: Settings) -> Abridged {
       Drafts.with_room_for(first, second),
       (take job) => {
         (number, place) = job
-        (of_first, of_second) = (first.read(place.first), second.read(place.second))
+        var (of_first, of_second) = fingerprint.spare_pieces()
+        first.read_over(place.first, edit of_first)
+        second.read_over(place.second, edit of_second)
         piece = Piece.of(place, skim.skim(of_first, of_second, place.first.start, rules))
         fingerprint.add_pieces(number, of_first, of_second)
         piece

@@ -10,39 +10,66 @@ pub fn of(draft: [u8]) -> Text { text_of(draft.size, xxh.xxh64(draft)) }
 fn text_of(size: Size, hash: u64) -> Text { "{size} {codec.hex(hash.be_bytes())}" }
 
 // A hash has to take a draft's pieces in order, which takes longer than all the cores take to read
-// them. So each draft has a lock of its own, and the two are hashed side by side.
+// them. So each draft has a Hasher of its own, and a core whose piece is early just leaves it
+// there.
 pub port Hashes {
-  add(draft: Int, number: Size, take piece: List<u8>)
+  offer(draft: Int, number: Size, take piece: List<u8>) -> Turn?
+  pass_on(draft: Int, take turn: Turn) -> Turn?
+  spare(draft: Int) -> List<u8>
   finish(draft: Int) -> Text
 }
+
+// The core that has this hashes the piece, without holding a lock.
+pub data Turn { hash: xxh.Xxh64, piece: List<u8> }
 
 pub locked type Hasher {
   hash: xxh.Xxh64 = xxh.Xxh64.new(),
   size: Size = 0,
   next: Size = 0,
   early: Map<Size, List<u8>> = Map(),  // the pieces that came before their turn
+  keeps_spares: Bool,
+  spares: List<List<u8>> = [],
 }
 
 pub Hasher is Hashes {
-  fn add(edit self, _draft: Int, number: Size, take piece: List<u8>) {
+  fn offer(edit self, _draft: Int, number: Size, take piece: List<u8>) -> Turn? {
+    if number == @next { return Turn { hash: @hash, piece } }
     @early[number] = piece
-    while @early.swap_remove(@next) is some(ready) {
-      @hash.add(ready)
-      @size += ready.size
-      @next += 1
-    }
+    none
   }
+
+  fn pass_on(edit self, _draft: Int, take turn: Turn) -> Turn? {
+    (@hash, @size, @next) = (turn.hash, @size + turn.piece.size, @next + 1)
+    if @keeps_spares { @spares.push(take turn.piece) }
+    Turn { hash: @hash, piece: try @early.swap_remove(@next) }
+  }
+
+  fn spare(edit self, _draft: Int) -> List<u8> { @spares.pop() else [] }
 
   fn finish(self, _draft: Int) -> Text { text_of(@size, @hash.digest()) }
 }
 
-// Provide these as `Hashes`, around the work that calls `add_pieces`.
-pub fn new_hashers() -> List<Hasher> { List.filled_by(2, _ => Hasher {}) }
+// Provide these as `Hashes`, around the work that calls the functions below.
+pub fn new_hashers(keeps_spares: Bool) -> List<Hasher> {
+  List.filled_by(2, _ => Hasher { keeps_spares })
+}
+
+// Returns a piece of each draft that has been hashed, to be written over. That saves clearing it.
+pub fn spare_pieces() -> (List<u8>, List<u8>) { (Hashes.spare(0), Hashes.spare(1)) }
 
 // The pieces are numbered from 0, and may come from any core, in any order.
 pub fn add_pieces(number: Size, take first: List<u8>, take second: List<u8>) {
-  Hashes.add(0, number, first)
-  Hashes.add(1, number, second)
+  add_piece(0, number, first)
+  add_piece(1, number, second)
+}
+
+fn add_piece(draft: Int, number: Size, take piece: List<u8>) {
+  var next = Hashes.offer(draft, number, piece)
+  loop {
+    var turn = next.take() else return
+    turn.hash.add(turn.piece)
+    next = Hashes.pass_on(draft, turn)
+  }
 }
 
 pub fn finish() -> Fingerprints {

@@ -57,6 +57,20 @@ pub fn Input.read(self, span: Span) -> List<u8> {
   }
 }
 
+// Like `read`, but uses a list's memory again.
+pub fn Input.read_over(self, span: Span, edit piece: List<u8>) {
+  require span.end <= @size()
+
+  piece.truncate(span.size())
+  piece.grow_to(span.size(), 0)
+  match self {
+    :in_memory(text) => piece.copy_from(span.of(text))
+    :in_file(file, _) => if file.read_at(span.start, edit piece) < piece.size {
+      fail @changed_error()
+    }
+  }
+}
+
 // Returns where a part of the draft first has a phrase.
 pub fn Input.find(self, phrase: [u8], part: Span) -> Size? {
   for start in part.start..part.end by search_size {

@@ -84,7 +84,7 @@ fn Plan.block_numbers(self) -> List<Size> { List.filled_by(@cursors.size - 1, nu
 
 // Returns the drafts' fingerprints, and the checksum of each block whose edits fit.
 fn Plan.try_out(self, first: Input) -> (Fingerprints, List<u32?>) {
-  var hashers = fingerprint.new_hashers()
+  var hashers = fingerprint.new_hashers(keeps_spares: false)
   with Hashes = edit hashers {
     checksums = cores.fold(
       @block_numbers(),
