@@ -1,7 +1,7 @@
 // Works out the edit list that turns one draft into another. Here, a Gap's spans count bytes.
 import parallel
 import ./align
-import ./edits { Edit }
+import ./edits { Edit, Mark }
 import ./gap { Gap }
 import ./moves { Move }
 import ./omissions { Omitted }
@@ -27,22 +27,31 @@ pub fn compare(
   claim if succeeds { edits.keeps_words_whole(first, result, second) }
 
   // The search isn't proved, so its answer goes through a check that is.
-  list = propose(first, second, omitted, batch_size)
-  if not edits.is_sound(first, list, second) { panic("the comparison made a wrong edit list") }
+  (list, marks) = propose(first, second, omitted, batch_size)
+  if not edits.is_sound(first, list, second, marks) {
+    panic("the comparison made a wrong edit list")
+  }
+
   list
 }
 
-fn propose(first: [u8], second: [u8], omitted: Omitted, batch_size: Size) -> List<Edit> {
+// Returns the edit list, and the places in it where each batch of changes starts.
+fn propose(
+  first: [u8],
+  second: [u8],
+  omitted: Omitted,
+  batch_size: Size,
+) -> (List<Edit>, List<Mark>) {
   require batch_size > 0
 
   batches = find_changes(first, second, omitted, batch_size)
   all_moves = moves.find(first, second, batches)
   all_sources = all_moves.map(move => move.source).sorted_by(source => source.start)
 
-  // Each batch gives its edits, and the part of the first draft that they pass over.
+  // Each batch gives its edits, and the bytes that they cover.
   parts = parallel.map(batches, changes => {
-    var list = List<Edit>(), passed: Span? = none
-    last = changes.last() else return (list, passed)
+    var list = List<Edit>(), covered: Gap? = none
+    last = changes.last() else return (list, covered)
     all = changes[0].up_to(last.first.end, last.second.end)
     near_sources = within(all.first, all_sources, source => source.start)
     near_moves = within(all.second, all_moves, move => move.target.start)
@@ -51,26 +60,32 @@ fn propose(first: [u8], second: [u8], omitted: Omitted, batch_size: Size) -> Lis
       sources = within(wide.first, near_sources, source => source.start)
       arrivals = within(wide.second, near_moves, move => move.target.start)
       change = narrowed(first, second, wide, sources, arrivals)
-      if passed is some(earlier) { add_kept(change.first.start - earlier.end, edit list) }
+      if covered is some(earlier) { add_kept(change.first.start - earlier.first.end, edit list) }
       add_removals(first, change.first, sources, edit list)
       add_additions(second, change.second, arrivals, edit list)
-      passed = Span { start: passed?.start else change.first.start, end: change.first.end }
+      covered = (covered else change).up_to(change.first.end, change.second.end)
     }
 
-    (list, passed)
+    (list, covered)
   })
 
-  var list = List<Edit>(), at: Size = 0
+  var list = List<Edit>(), marks = List<Mark>(), at: Size = 0
   list.reserve(parts.sum(part => part.0.size + 1) + 1)
-  for (part, span) in take parts {
-    passed = span else continue
-    add_kept(passed.start - at, edit list)
+  for (part, covered) in take parts {
+    place = covered else continue
+    add_kept(place.first.start - at, edit list)
+    marks.push(Mark {
+      count: list.size,
+      first_at: place.first.start,
+      second_at: place.second.start,
+    })
+
     list.append(part)
-    at = passed.end
+    at = place.first.end
   }
 
   add_kept(first.size - at, edit list)
-  list
+  (list, marks)
 }
 
 // Returns the places where the text differs between one token that stays and the next, in batches.

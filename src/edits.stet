@@ -1,4 +1,5 @@
 // An edit list, what it means, and how to apply one.
+import parallel
 import ./prose { Span }
 
 // The edits of a list go through the first draft in order, and write the second.
@@ -66,26 +67,71 @@ pub fn apply(first: [u8], edits: [Edit]) -> List<u8> {
   second
 }
 
+// A place in a list: how many edits come before it, and how much they read and write.
+pub data Mark { count: Size, first_at: Size, second_at: Size }
+
 // Tests that the edits turn one draft into the other, and that none starts or ends inside a word.
-pub fn is_sound(first: [u8], edits: [Edit], second: [u8]) -> Bool {
+// Cores share the work at the `marks`, which it also tests.
+pub fn is_sound(first: [u8], edits: [Edit], second: [u8], marks: [Mark] = []) -> Bool {
   claim if result { fits(first, edits) and written(first, edits) == second }
   claim if result { keeps_words_whole(first, edits, second) }
 
-  var first_at: Size = 0, second_at: Size = 0
-  for i, step in edits {
-    invariant first_at == position(edits[..i]) and first_at <= first.size
-    invariant every k in 0..i { fits_at(first, position(edits[..k]), edits[k]) }
-    invariant second_at <= second.size and second[..second_at] == written(first, edits[..i])
-    invariant keeps_words_whole(first, edits[..i], second)
+  start = Mark { count: 0, first_at: 0, second_at: 0 }
+  end = Mark { count: edits.size, first_at: first.size, second_at: second.size }
+  verdicts = parallel.filled_by(marks.size + 1, i => {
+    leads_to(first, edits, second, marks.get(i - 1) else start, marks.get(i) else end)
+  })
 
-    output = step.output(first, first_at) else return false
+  for i, verdict in verdicts {
+    invariant is_sound_up_to(
+      first,
+      edits,
+      second,
+      if i > marks.size { end } else { marks.get(i - 1) else start },
+    )
+
+    if not verdict { return false }
+  }
+
+  true
+}
+
+// Tests the edits between two marks.
+fn leads_to(first: [u8], edits: [Edit], second: [u8], from: Mark, to: Mark) -> Bool {
+  claim if result and is_sound_up_to(first, edits, second, from) {
+    is_sound_up_to(first, edits, second, to)
+  }
+
+  if not (from.count <= to.count <= edits.size
+      and from.first_at <= first.size
+      and from.second_at <= second.size) {
+    return false
+  }
+
+  var first_at = from.first_at, second_at = from.second_at
+  for i in from.count..to.count {
+    invariant first_at <= first.size and second_at <= second.size
+    invariant if is_sound_up_to(first, edits, second, from) {
+      is_sound_up_to(first, edits, second, Mark { count: i, first_at, second_at })
+    }
+
+    output = edits[i].output(first, first_at) else return false
     if not second[second_at..].starts_with(output) { return false }
-    first_at += step.read_size()
+    first_at += edits[i].read_size()
     second_at += output.size
     if prose.is_mid_word(first, first_at) or prose.is_mid_word(second, second_at) { return false }
   }
 
-  first_at == first.size and second_at == second.size
+  first_at == to.first_at and second_at == to.second_at
+}
+
+spec fn is_sound_up_to(first: [u8], edits: [Edit], second: [u8], mark: Mark) -> Bool {
+  mark.count <= edits.size
+    and mark.first_at == position(edits[..mark.count])
+    and (every k in 0..mark.count { fits_at(first, position(edits[..k]), edits[k]) })
+    and mark.second_at <= second.size
+    and second[..mark.second_at] == written(first, edits[..mark.count])
+    and keeps_words_whole(first, edits[..mark.count], second)
 }
 
 // The edits pass over all of the draft, and each one finds there what it names.

@@ -23,3 +23,12 @@ test "a sound list gives the second draft, and splits no word of either" {
   expect not is_sound("a cat", [:keep(5), insert("s")], "a cats")
   expect not is_sound("a cats", [:keep(5), delete("s")], "a cat")
 }
+
+test "a wrong mark can't get a list through" {
+  list: List<Edit> = [:keep(2), delete("cat"), insert("car")]
+  mark = Mark { count: each(0..5), first_at: each(0..7), second_at: each(0..7) }
+  is_right =
+    (mark.count, mark.first_at, mark.second_at) is (0, 0, 0) | (1, 2, 2) | (2, 5, 2) | (3, 5, 5)
+  expect is_sound("a cat", list, "a car", [mark]) == is_right
+  expect not is_sound("a cat", list, "a cab", [mark])
+}
