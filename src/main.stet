@@ -2,6 +2,7 @@
 import cli
 import cores
 import io
+import tasks
 import terminal
 import ./abridge
 import ./comparison { Comparison }
@@ -65,17 +66,23 @@ fn run_compare(first_path: Path, second_path: Path, options: CompareOptions) -> 
     compare_files(paths, settings, may_stay_open: false)
   }
 
-  if options.edits is some(file) {
-    io.save_or_print(file.path(), add => for piece in compared.saved_list() { add(piece) })
-  }
-
   style = markup.Style {
     context_words: options.context,
     shows_spaces: options.spaces,
     has_color: terminal.palette(:output) is not :plain | :no_color,
   }
 
-  io.with_stdout(add => for piece in compared.marked_up(style) { add(piece) })
+  // The copy is marked up while the list is on its way to the disk.
+  page = if options.edits?.path() is some(path) {
+    tasks.all(
+      () => compared.marked_up(style),
+      () => io.save_or_print(path, add => for piece in compared.saved_list() { add(piece) }),
+    ).0
+  } else {
+    compared.marked_up(style)
+  }
+
+  io.with_stdout(add => for piece in page { add(piece) })
   if compared.are_identical() { success } else { drafts_differ }
 }
 

@@ -92,3 +92,10 @@ test "whatever fails, a rebuilt draft is saved whole or not at all" with scenari
     check_all_or_nothing("apply a list -o c")
   })
 }
+
+test "whatever fails, an edit list is saved whole or not at all" with scenarios {
+  with_drafts(() => {
+    write_file("list", "an earlier file")
+    check_all_or_nothing("compare a a -e list")
+  })
+}
