@@ -1,17 +1,14 @@
 // Reads two drafts a chunk at a time, on all cores, and keeps only what a comparison needs of them.
 // skim.stet says what's left out, and why that doesn't change the answer.
 import cores
-import parallel
-import ./buckets { Buckets }
 import ./chunks { Chunks }
 import ./fingerprint { Fingerprints, Hashes }
 import ./gap { Gap }
 import ./input { Input }
 import ./omissions { Omitted }
 import ./prose { Grain, Span }
+import ./sketches { Sketches }
 import ./skim { Marker, Rules, Skimmed }
-
-const bucket_bits = 6
 
 // A draft is skimmed by sentences if a sample of this size has only a few paragraphs.
 const sample_size = 1 << 16
@@ -35,14 +32,14 @@ data Chunk {
 }
 
 // A chunk that's yet to be added to the others.
-data Piece { chunk: Chunk, sketches: Buckets<u64>, first: List<u8>, second: List<u8> }
+data Piece { chunk: Chunk, left_out: Sketches, first: List<u8>, second: List<u8> }
 
 pub type Drafts {
   pub readonly first: List<u8> = [],
   pub readonly second: List<u8> = [],
   pub readonly omitted: Omitted = Omitted {},
   chunks: List<Chunk> = [],
-  sketches: List<Buckets<u64>> = [],  // for each chunk
+  left_out: List<Sketches> = [],  // for each chunk
 }
 
 // The abridged drafts, and what it takes to put text back in them.
@@ -127,12 +124,12 @@ fn Abridged.read_again(edit self, first: Input, second: Input) {
     :in_order,
     Drafts.with_room_for(first, second),
     number => {
-      (chunk, sketches) = (earlier.chunks[number], earlier.sketches[number])
-      has_repeat = sketches.items.any(sketch => rules.repeated.has(sketch))
+      (chunk, left_out) = (earlier.chunks[number], earlier.left_out[number])
+      has_repeat = left_out.all.any(sketch => rules.repeated.has(sketch))
       if chunk.markers.is_empty() or not (chunk.is_needed_whole or has_repeat) {
         return Piece {
           chunk,
-          sketches,
+          left_out,
           first: chunk.kept.first.of(earlier.first),
           second: chunk.kept.second.of(earlier.second),
         }
@@ -162,7 +159,7 @@ fn Piece.of(place: Gap, take skimmed: Skimmed) -> Piece {
 
   Piece {
     chunk,
-    sketches: in_buckets(skimmed.sketches),
+    left_out: Sketches.of(skimmed.sketches),
     first: take skimmed.first,
     second: take skimmed.second,
   }
@@ -192,64 +189,12 @@ fn Drafts.add(edit self, take piece: Piece) {
   }
 
   @chunks.push(chunk)
-  @sketches.push(take piece.sketches)
-}
-
-fn in_buckets(sketches: [u64]) -> Buckets<u64> {
-  Buckets.of(
-    sketches.size,
-    i => sketches[i],
-    1 << bucket_bits,
-    sketch => Int(sketch >> (64 - bucket_bits)),
-  )
+  @left_out.push(take piece.left_out)
 }
 
 // Returns the sketches of the units that were left out, and that come again anywhere.
 fn Drafts.repeated_sketches(self, rules: Rules) -> List<u64> {
-  var kept = List<Buckets<u64>>()
-  for text in [@first[..], @second[..]] {
-    kept.append(
-      parallel.map(rules.grain.sections(text, Span { start: 0, end: text.size }), section => {
-        var units = List<Span>()
-        rules.grain.add_units(text, section, edit units)
-        in_buckets(units.map(unit => skim.sketch(text, unit, rules.seed)))
-      })
-    )
-  }
-
-  parallel
-    .filled_by(1 << bucket_bits, bucket => {
-      var seen = Seen.with_room_for(@sketches.sum(chunk => chunk.at(bucket).size))
-      var repeated = List<u64>()
-      for i in 0..@sketches.size {
-        for sketch in buckets.read_ahead(@sketches, i, bucket) {
-          edit slot = seen.slot_of(sketch)
-          if slot != 0 { repeated.push(sketch) }
-          slot = sketch
-        }
-      }
-
-      for i in 0..kept.size {
-        for sketch in buckets.read_ahead(kept, i, bucket) {
-          if seen.slot_of(sketch) != 0 { repeated.push(sketch) }
-        }
-      }
-
-      repeated
-    })
-    .flatten()
-}
-
-// A set of sketches, with linear probing. Its size is a power of two, and an empty slot has 0.
-type Seen { slots: List<u64> }
-
-fn Seen.with_room_for(count: Size) -> Seen {
-  Seen { slots: List.filled(4 << count.bit_width(), 0) }
-}
-
-// Returns the slot that has the sketch, or else the empty one where it belongs.
-inline fn Seen.slot_of(self, sketch: u64) -> edit u64 {
-  var at = Int(sketch >> 16) & (@slots.size - 1)
-  while (@slots[at] != 0) & (@slots[at] != sketch) { at = (at + 1) & (@slots.size - 1) }
-  @slots[at]
+  var kept = sketches.of_text(@first, rules.grain, rules.seed)
+  kept.append(sketches.of_text(@second, rules.grain, rules.seed))
+  sketches.repeated(@left_out, kept)
 }

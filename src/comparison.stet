@@ -2,7 +2,6 @@
 import ./abridge { Abridged, Settings }
 import ./compare
 import ./edits { Edit }
-import ./fingerprint { Fingerprints }
 import ./input { Input }
 import ./markup { Style }
 import ./edit_file

@@ -1,14 +1,17 @@
+import io
 import random
+import system { FakeDisk }
 import ./drafts
 import ./omissions { Needed }
 import ./plain_compare
 import ./prose { Grain }
+import ./plain_fingerprint
 
 // Checks that abridging changes nothing, and returns how many markers were left in the end.
 fn check_same(first: [u8], second: [u8], settings: Settings) -> Size {
   comparison = Comparison.of(Input.of(first), Input.of(second), settings)
   list = compare.compare(first, second)
-  prints = Fingerprints { first: fingerprint.of(first), second: fingerprint.of(second) }
+  prints = plain_fingerprint.of(first, second)
   expect comparison.saved_list().flatten().utf8_lossy()
     == edit_file.encode(prints, list).flatten().utf8_lossy()
   for shows_spaces in [false, true] {
@@ -89,4 +92,12 @@ test "the answer is the same in whatever order the cores finish their chunks" {
   simulate(() => {
     expect check_same(first, second, Settings { ..tiny, chunk_size: 400 }) > 0
   })
+}
+
+test "drafts that change while they're open aren't compared"
+    with Fs, Disk, FileInfo, FileControl = FakeDisk.new() {
+  for name in ["first", "second"] { io.save("./{name}", "word ".repeat(300_000)) }
+  opened = input.open_all(["first", "second"], may_stay_open: true)
+  io.open_to_write(each<Path>("first", "second")).resize(each(10, 2_000_000))
+  expect Comparison.of(opened[0], opened[1], tiny) fails io.Error { reason: :changed, .. }
 }

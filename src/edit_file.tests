@@ -2,9 +2,10 @@ import ./compare
 import ./drafts
 import ./input { Input }
 import ./rebuild
+import ./plain_fingerprint
 
 fn encoded(first: [u8], list: [Edit], second: [u8]) -> List<u8> {
-  prints = Fingerprints { first: fingerprint.of(first), second: fingerprint.of(second) }
+  prints = plain_fingerprint.of(first, second)
   file = encode(prints, list).flatten()
   expect encode(prints, list, section_size: 1).flatten() == file
   file

@@ -48,6 +48,7 @@ fn Edit.output(self, first: [u8], at: Size) -> [u8]? {
   }
 }
 
+// This is the plain way, which the tests compare rebuild.stet with.
 pub fn apply(first: [u8], edits: [Edit]) -> List<u8> {
   claim never panics
   claim succeeds == fits(first, edits)

@@ -5,10 +5,6 @@ import xxh
 
 pub data Fingerprints { first: Text, second: Text }
 
-pub fn of(draft: [u8]) -> Text { text_of(draft.size, xxh.xxh64(draft)) }
-
-fn text_of(size: Size, hash: u64) -> Text { "{size} {codec.hex(hash.be_bytes())}" }
-
 // A hash has to take a draft's pieces in order, which takes longer than all the cores take to read
 // them. So each draft has a Hasher of its own, and a core whose piece is early just leaves it
 // there.
@@ -46,7 +42,7 @@ pub Hasher is Hashes {
 
   fn spare(edit self, _draft: Int) -> List<u8> { @spares.pop() else [] }
 
-  fn finish(self, _draft: Int) -> Text { text_of(@size, @hash.digest()) }
+  fn finish(self, _draft: Int) -> Text { "{@size} {codec.hex(@hash.digest().be_bytes())}" }
 }
 
 // Provide these as `Hashes`, around the work that calls the functions below.

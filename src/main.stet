@@ -35,6 +35,7 @@ const success: u8 = 0
 const drafts_differ: u8 = 1
 const trouble: u8 = 2
 
+// How many blocks of a draft are built before they're saved.
 const blocks_at_once = 8
 
 data OutputIsInput {}
@@ -46,8 +47,6 @@ fn refuse_to_overwrite(output: Path?, first_input: Path, second_input: Path) {
   }
 }
 
-// A file that changes while it's open has to be read whole, which `io.read` tries until it holds
-// still.
 fn compare_files(paths: [Path], settings: abridge.Settings, may_stay_open: Bool) -> Comparison {
   drafts = input.open_all(paths, may_stay_open)
   Comparison.of(drafts[0], drafts[1], settings)
@@ -56,6 +55,7 @@ fn compare_files(paths: [Path], settings: abridge.Settings, may_stay_open: Bool)
 fn run_compare(first_path: Path, second_path: Path, options: CompareOptions) -> u8 {
   refuse_to_overwrite(options.edits?.path(), first_path, second_path)
 
+  // If a file changes while it's open, `io.read` gets to try until it holds still.
   paths = [first_path, second_path]
   settings = abridge.Settings { context_words: options.context }
   compared = compare_files(

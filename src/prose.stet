@@ -2,8 +2,13 @@
 import masks
 
 const block = 64
+
+// How many bytes are searched for the ends of units, before those are looked at.
 const window = 16 * block
+
+// The processor doesn't fetch far enough ahead by itself.
 pub const prefetch_distance = 2048
+
 const section_size = 1 << 17
 
 // A range of positions, which leaves out its end.
@@ -148,6 +153,7 @@ pub simd fn Grain.add_units(self, text: [u8], part: Span, edit units: List<Span>
   @each_unit(text, part, unit => units.push(unit))
 }
 
+// The same, without storing them.
 pub inline fn Grain.each_unit(self, text: [u8], part: Span, visit: fn(Span)) {
   require part.end <= text.size
 

@@ -2,12 +2,10 @@ import io
 import system { FakeDisk }
 import ./compare
 import ./drafts
+import ./plain_fingerprint
 
 fn saved_of(first: [u8], list: [Edit], second: [u8]) -> Saved {
-  Saved {
-    prints: Fingerprints { first: fingerprint.of(first), second: fingerprint.of(second) },
-    list,
-  }
+  Saved { prints: plain_fingerprint.of(first, second), list }
 }
 
 fn rebuilt(first: Input, saved: Saved, block_size: Size) -> List<u8> {

@@ -7,9 +7,9 @@
 // - Every phrase that starts in the stretch reaches a long unit of it. That's ensured here.
 // - Each draft has those long units just once. abridge.stet checks that, by their sketches.
 // - The stretch turns out to stay where it is. align.stet checks that.
-import ./numbering
 import ./omissions { Extra }
 import ./prose { Grain, Span }
+import ./sketches { sketch }
 import ./stretches
 import ./tokens { phrase_size }
 
@@ -58,8 +58,8 @@ type Race {
 pub fn skim(first: [u8], second: [u8], position: Size, rules: Rules) -> Skimmed {
   var units = List<Span>()
   rules.grain.add_units(first, Span { start: 0, end: first.size }, edit units)
-  sketches = units.map(unit => sketch(first, unit, rules.seed))
-  var race = Race { first, second, rules, position, units, sketches }
+  of_units = units.map(unit => sketch(first, unit, rules.seed))
+  var race = Race { first, second, rules, position, units, sketches: of_units }
   race.run()
   race.copy_up_to(first.size, second.size)
   race.skimmed
@@ -68,19 +68,6 @@ pub fn skim(first: [u8], second: [u8], position: Size, rules: Rules) -> Skimmed 
 pub fn Skimmed.has_false_marker(self) -> Bool {
   prose.count_byte(@first, marker_byte) + prose.count_byte(@second, marker_byte)
     != 2 * @markers.size
-}
-
-// A hash of a long unit's size, start, middle and end, or 0 for a short one. Units that are alike
-// in those are merely kept, so it needn't read the rest.
-pub inline fn sketch(text: [u8], unit: Span, seed: u64) -> u64 {
-  if unit.size() < phrase_size { return 0 }
-  var state = u64(unit.size())
-  for at in [unit.start, unit.start + unit.size() / 2 - 8, unit.end - 16] {
-    state =
-      state +% numbering.mix(text.load_le64(at) ^ seed, text.load_le64(at + 8) ^ state ^ ~seed)
-  }
-
-  state | 1
 }
 
 fn Race.run(edit self) {

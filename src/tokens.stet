@@ -1,6 +1,5 @@
 // Cuts two drafts into tokens, which are as large as they can be. A paragraph that both drafts have
 // equally often is one token. Any other is cut into sentences, and those in turn into words.
-import hint
 import masks
 import parallel
 import ./gap { Gap }
@@ -241,7 +240,6 @@ pub inline fn Tokens.size(self, i: Size) -> Size {
 
 // Only spaces come between one token and the next.
 fn Tokens.measure(self, i: Size) -> Size {
-  hint.no_inline()
   text = @text_of(i)
   next = if i + 1 < @draft_end(i) { @start(i + 1) } else { text.size }
   prose.skip_spaces_back(text, next) - @start(i)
