@@ -38,6 +38,14 @@ test "abridged drafts give the same list and the same copy" (seed: u32) {
   _ = check_same(first, second, any_settings(seed))
 }
 
+// Few seeds are like these. The first needs distances to be measured in the full drafts, and in the
+// second, only the search without anchors leaves a marker in a gap.
+test "abridging changes nothing in two rare cases" {
+  seed = each(404_622_744, 1_940_800_721)
+  (first, second) = drafts.pair(seed, scale: 4)
+  _ = check_same(first, second, any_settings(seed))
+}
+
 test "most of the generated drafts do get abridged" {
   abridged = List.filled_by(60, seed => {
     (first, second) = drafts.pair(seed, scale: 4)

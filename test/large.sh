@@ -13,6 +13,12 @@ check() {
   "$PROGRAM" apply "$1" list | cmp - "$2"
 }
 
+# Takes the drafts of the last check. With so much context, nothing is left out of them.
+check_unabridged() {
+  "$PROGRAM" compare "$1" "$2" --edits full-list --context 99999999 > /dev/null || [ $? = 1 ]
+  cmp list full-list
+}
+
 # Prints 40,000 paragraphs. Takes a seed, the size of the vocabulary, and how many paragraphs come
 # before they start to repeat.
 write() {
@@ -39,12 +45,35 @@ for draft in prose few-words repeats; do
   revise $draft > revised
   move revised > moved
   check $draft moved '40 words deleted, 40 words inserted, 4 paragraphs moved'
+  check_unabridged $draft moved
+
+  # A paragraph on each line, with no blank lines.
+  grep . $draft > lines
+  grep . moved > lines-moved
+  check lines lines-moved '360 words deleted, 360 words inserted, 0 paragraphs moved'
+  check_unabridged lines lines-moved
 
   # The same words, with no paragraphs, lines or sentences to go by.
   tr -s '.\n' '  ' < $draft > flat
   tr -s '.\n' '  ' < revised > flat-revised
   check flat flat-revised '40 words deleted, 40 words inserted, 0 paragraphs moved'
 done
+
+# A word changes in one paragraph in ten, and those are wrapped anew.
+fold -s -w 72 prose > narrow
+awk 'NR % 20 == 1 { $7 = "CHANGED" } 1' prose | fold -s -w 72 > narrow-edited
+check narrow narrow-edited '4,000 words deleted, 4,000 words inserted, 0 paragraphs moved'
+check_unabridged narrow narrow-edited
+
+# A long draft can be saved, or come from a pipe. If it's the wrong one, nothing is written.
+"$PROGRAM" apply narrow list --out rebuilt
+cmp rebuilt narrow-edited
+cat narrow | "$PROGRAM" apply /dev/stdin list | cmp - narrow-edited
+sed '$s/^/ /' narrow > wrong
+if "$PROGRAM" apply wrong list > rebuilt 2> err || [ -s rebuilt ] || ! grep -q different err; then
+  echo "a list for another draft wasn't refused"
+  exit 1
+fi
 
 awk 'NF { p[n++] = $0 } END { while (n) print p[--n] "\n" }' prose > reversed
 check prose reversed '0 words deleted, 0 words inserted, 39,999 paragraphs moved'
