@@ -18,10 +18,15 @@
 5. A plain comparison gives the same edit list as the fast one.
 6. A damaged edit list, or one for another draft, is refused and nothing is written.
 7. No command overwrites a file that it was given to read.
+8. Leaving identical stretches out of memory never changes an answer, and neither does a hash or the
+   number of cores.
 
 ## Other rules
 - Drafts may have any bytes. They're compared exactly, with no regard for case or Unicode's
   equivalent forms, and a line ends with LF or CR LF.
+- A draft that changes while it's being compared or checked is read again. If the first draft changes
+  once `apply` has begun to write, it stops with exit code 2 before the first block that would be
+  wrong. `--out` then leaves its file as it was, but what has been printed stays printed.
 - The indentation of a paragraph's first line isn't part of its text, so it may change in a move.
 - A paragraph that was both moved and edited is a deletion and an insertion. So is a moved sentence.
 - Paragraphs that moved together are one move. If two passages swap, the shorter one usually moves.

@@ -52,37 +52,49 @@ counting bytes. `cut SIZE` passes over moved paragraphs, and `paste START SIZE` 
 new place. Quoted text has the escapes `\n`, `\r`, `\t`, `\"`, `\\` and `\xNN`.
 
 ## How it works
-1. Vector comparisons measure the common prefix and suffix (src/stretches.stet), and mark where
+1. All cores read the drafts a chunk at a time. Vector comparisons race through identical stretches
+   (src/skim.stet), and each long one is replaced by a marker, unless its paragraphs or sentences
+   come again elsewhere. The steps below only see these abridged drafts (src/abridge.stet), and give
+   the answer that they would for the full ones.
+2. Vector comparisons measure the common prefix and suffix (src/stretches.stet), and mark where
    paragraphs, sentences and words end (src/prose.stet).
-2. Only changed paragraphs are cut into sentences, and only changed sentences into words
-   (src/tokens.stet). In between, each piece is just compared with the one that's expected next
-   (src/numbering.stet).
-3. Phrases that both drafts have once tie them together, and the gaps between those are narrowed
+3. Only changed paragraphs are cut into sentences, and only changed sentences into words
+   (src/tokens.stet). Equal pieces get the same number (src/numbering.stet).
+4. Phrases that both drafts have once tie them together, and the gaps between those are narrowed
    down to words. Text that repeats itself is matched at the nearest phrase (src/align.stet).
-4. A whole paragraph that went in one place and came in another is a move (src/moves.stet).
+5. A whole paragraph that went in one place and came in another is a move (src/moves.stet).
 
-Two drafts of 120 MB each took about these times on one Xeon. Both are held in memory.
+`apply` goes through the first draft twice, to check the list and then to write (src/rebuild.stet).
 
-| The drafts | Time | Memory |
+Drafts of 105 MB each took about these times on four cores of a busy Xeon. The scripts in bench/
+write the first four pairs and time them. `apply --out` took 40 ms longer, as it waits for the disk.
+
+| The drafts | `compare` | `apply` |
 |-|-|-|
-| 100 words changed and 20 paragraphs moved | 0.2 s | 250 MB |
-| The same, with no blank lines | 0.5 s | 350 MB |
-| A word changed in every paragraph | 2 s | 670 MB |
-| The first case as one line, with no punctuation | 4 s | 1.8 GB |
-| Unrelated texts | 8 s | 2.6 GB |
+| 300 changes and 40 moved paragraphs | 40 ms, 20 MB | 65 ms, 20 MB |
+| The same, with no blank lines | 45 ms, 25 MB | 60 ms, 20 MB |
+| A change in one paragraph in ten, and 300 moved | 100 ms, 70 MB | 65 ms, 20 MB |
+| The same, wrapped anew at 72 columns | 135 ms, 80 MB | 80 ms, 40 MB |
+| A word changed in every paragraph | 0.5 s, 380 MB | 80 ms, 40 MB |
+| The first case as one line, with no punctuation | 0.8 s, 820 MB | 50 ms, 20 MB |
+| Unrelated texts | 3.4 s, 890 MB | 0.4 s, 600 MB |
+
+A draft that comes from a pipe is held in memory. So are both drafts if they repeat themselves, if
+either has the byte 0xFF, which UTF-8 never does, or if `--context` is longer than their paragraphs.
 
 ## What's proved, checked and tested
-**Proved:** The vector code measures common prefixes and suffixes exactly. Once an edit list has
-been read, applying it never crashes, succeeds just when it fits the draft, and writes exactly what
-its edits say.
+**Proved:** The vector code measures common prefixes and suffixes exactly.
 
 **Checked on every comparison,** by a check that's proved to let no wrong list through: the edit
-list gives exactly the second draft, and no edit starts or ends inside a word. If the search ever
-broke either rule, the command would stop before it wrote anything.
+list turns one abridged draft into exactly the other, and no edit starts or ends inside a word. If
+the search ever broke either rule, the command would stop before it wrote anything.
 
 **Only tested:**
+- Abridging changes neither the saved list nor the marked-up copy.
 - The search passes that check, and its changes are small. They aren't always the smallest possible.
 - Only whole, identical paragraphs move, and one that each draft has once either stays or moves.
 - A plain comparison with no vectors or hashing (src/plain_*.tests) gives the same list.
+- `apply` writes what the edits say. The tests compare it with a plain version, which is proved to
+  do that, never to crash, and to succeed just when the list fits the draft.
 - A saved list reads back the same, and one that's damaged or for another draft is refused.
 - The marked-up copy is right, and no input is overwritten.
