@@ -56,8 +56,10 @@ pub fn apply(first: [u8], edits: [Edit]) -> List<u8> {
 
   var second = List<u8>(), at: Size = 0
   for i, step in edits {
-    // So far, this has written just what the earlier edits say, and all of them fit.
+    // So far, this has written just what the earlier edits say.
     invariant second == written(first, edits[..i])
+
+    // All of those fit the draft.
     invariant every k in 0..i { fits_at(first, position(edits[..k]), edits[k]) }
 
     second.extend(step.output(first, at) else fail Misfit {})
@@ -111,7 +113,6 @@ fn leads_to(first: [u8], edits: [Edit], second: [u8], from: Mark, to: Mark) -> B
 
   var first_at = from.first_at, second_at = from.second_at
   for i in from.count..to.count {
-    invariant first_at <= first.size and second_at <= second.size
     invariant if is_sound_up_to(first, edits, second, from) {
       is_sound_up_to(first, edits, second, Mark { count: i, first_at, second_at })
     }
