@@ -20,11 +20,8 @@ pub fn compare(
   batch_size: Size = usual_batch_size,
 ) -> List<Edit> {
   require batch_size > 0
-  claim if succeeds {
-    edits.fits(first, result) and edits.written(first, result) == second
-  }
-
-  claim if succeeds { edits.keeps_words_whole(first, result, second) }
+  claim if succeeds { edits.is_right(first, result, second) }
+  claim if succeeds { edits.keeps_the_rules(first, result, second) }
 
   // The search isn't proved, so its answer goes through a check that is.
   (list, marks) = propose(first, second, omitted, batch_size)
@@ -32,6 +29,7 @@ pub fn compare(
     panic("the comparison made a wrong edit list")
   }
 
+  proof edits.right_edits_keep_the_rules(first, list, second)
   list
 }
 

@@ -1,5 +1,6 @@
 // An edit list, what it means, and how to apply one.
 import parallel
+import ./boundaries { are_whole_paragraphs, splits_word }
 import ./prose { Span }
 
 // The edits of a list go through the first draft in order, and write the second.
@@ -73,11 +74,9 @@ pub fn apply(first: [u8], edits: [Edit]) -> List<u8> {
 // A place in a list: how many edits come before it, and how much they read and write.
 pub data Mark { count: Size, first_at: Size, second_at: Size }
 
-// Tests that the edits turn one draft into the other, and that none starts or ends inside a word.
-// Cores share the work at the `marks`, which it also tests.
+// Tests rules 1 to 3 of NOTES.md. Cores share the work at the `marks`, which it also tests.
 pub fn is_sound(first: [u8], edits: [Edit], second: [u8], marks: [Mark] = []) -> Bool {
-  claim if result { fits(first, edits) and written(first, edits) == second }
-  claim if result { keeps_words_whole(first, edits, second) }
+  claim if result { is_right(first, edits, second) }
 
   start = Mark { count: 0, first_at: 0, second_at: 0 }
   end = Mark { count: edits.size, first_at: first.size, second_at: second.size }
@@ -96,7 +95,27 @@ pub fn is_sound(first: [u8], edits: [Edit], second: [u8], marks: [Mark] = []) ->
     if not verdict { return false }
   }
 
-  true
+  are_moves_paired(edits)
+}
+
+pub fn are_moves_paired(edits: [Edit]) -> Bool {
+  proved require position(edits) <= Size.largest()
+  claim result == pastes_what_it_cuts(edits)
+
+  var cut = List<(Int, Int)>(), pasted = List<(Int, Int)>(), at: Size = 0
+  for i, step in edits {
+    invariant at == position(edits[..i])
+    invariant cut == cuts(edits[..i]) and pasted == pastes(edits[..i])
+
+    proof positions_grow(edits, i + 1, edits.size)
+    if step is :cut(size) { cut.push((at, size)) }
+    if step is :paste(source) { pasted.push((source.start, source.size())) }
+    at += step.read_size()
+  }
+
+  cut.sort()
+  pasted.sort()
+  pasted == cut
 }
 
 // Tests the edits between two marks.
@@ -119,6 +138,15 @@ fn leads_to(first: [u8], edits: [Edit], second: [u8], from: Mark, to: Mark) -> B
 
     output = edits[i].output(first, first_at) else return false
     if not second[second_at..].starts_with(output) { return false }
+    if edits[i] is :cut(size) and not prose.are_whole_paragraphs(first, first_at, first_at + size) {
+      return false
+    }
+
+    if edits[i] is :paste(_)
+        and not prose.are_whole_paragraphs(second, second_at, second_at + output.size) {
+      return false
+    }
+
     first_at += edits[i].read_size()
     second_at += output.size
     if prose.is_mid_word(first, first_at) or prose.is_mid_word(second, second_at) { return false }
@@ -130,10 +158,17 @@ fn leads_to(first: [u8], edits: [Edit], second: [u8], from: Mark, to: Mark) -> B
 spec fn is_sound_up_to(first: [u8], edits: [Edit], second: [u8], mark: Mark) -> Bool {
   mark.count <= edits.size
     and mark.first_at == position(edits[..mark.count])
-    and (every k in 0..mark.count { fits_at(first, position(edits[..k]), edits[k]) })
-    and mark.second_at <= second.size
-    and second[..mark.second_at] == written(first, edits[..mark.count])
-    and keeps_words_whole(first, edits[..mark.count], second)
+    and mark.second_at == second_position(edits[..mark.count])
+    and are_right_up_to(first, edits, second, mark.count)
+}
+
+// Rules 1, 2 and 3 of NOTES.md.
+pub spec fn keeps_the_rules(first: [u8], edits: [Edit], second: [u8]) -> Bool {
+  fits(first, edits)
+    and written(first, edits) == second
+    and keeps_words_whole(first, edits, second)
+    and moves_whole_paragraphs(first, edits, second)
+    and pastes_what_it_cuts(edits)
 }
 
 // The edits pass over all of the draft, and each one finds there what it names.
@@ -156,23 +191,85 @@ pub spec fn keeps_words_whole(first: [u8], edits: [Edit], second: [u8]) -> Bool 
     and not splits_word(second, written(first, edits).size)
 }
 
-spec fn splits_word(text: [u8], at: Int) -> Bool {
-  0 < at < text.size and not (text[at - 1] is ' ' | 9..=13) and not (text[at] is ' ' | 9..=13)
+// What's cut is whole paragraphs of the first draft. What's pasted is whole paragraphs of the
+// second, and `written` says that they have their source's text.
+pub spec fn moves_whole_paragraphs(first: [u8], edits: [Edit], second: [u8]) -> Bool {
+  every i in 0..edits.size {
+    moves_whole_at(first, position(edits[..i]), edits[i], second, second_position(edits[..i]))
+  }
+}
+
+pub spec fn moves_whole_at(
+  first: [u8],
+  first_at: Int,
+  step: Edit,
+  second: [u8],
+  second_at: Int,
+) -> Bool {
+  match step {
+    :cut(size) => are_whole_paragraphs(first, first_at, first_at + size)
+    :paste(source) => are_whole_paragraphs(second, second_at, second_at + source.end - source.start)
+    :keep(_) | :delete(_) | :insert(_) => true
+  }
+}
+
+// Each cut is pasted just once, and nothing else is.
+pub spec fn pastes_what_it_cuts(edits: [Edit]) -> Bool {
+  is_permutation(pastes(edits), cuts(edits))
+}
+
+// The start and the size of each cut.
+pub spec fn cuts(edits: [Edit]) -> [(Int, Int)] {
+  last = edits.last() else return []
+  earlier = edits[..edits.size - 1]
+  if last is :cut(size) { cuts(earlier) + [(position(earlier), size)] } else { cuts(earlier) }
+}
+
+// The start and the size of each paste's source.
+pub spec fn pastes(edits: [Edit]) -> [(Int, Int)] {
+  last = edits.last() else return []
+  earlier = pastes(edits[..edits.size - 1])
+  if last is :paste(source) {
+    earlier + [(source.start, source.end - source.start)]
+  } else {
+    earlier
+  }
 }
 
 // Where in the first draft the edits end.
-spec fn position(edits: [Edit]) -> Int {
+pub spec fn position(edits: [Edit]) -> Int {
   claim result >= 0
 
   last = edits.last() else return 0
-  position(edits[..edits.size - 1]) + match last {
+  position(edits[..edits.size - 1]) + size_read(last)
+}
+
+// Where in the second draft they end.
+pub spec fn second_position(edits: [Edit]) -> Int {
+  claim result >= 0
+
+  last = edits.last() else return 0
+  second_position(edits[..edits.size - 1]) + size_written(last)
+}
+
+pub spec fn size_read(step: Edit) -> Int {
+  match step {
     :keep(size) | :cut(size) => size
     :delete(text) => text.size
     :insert(_) | :paste(_) => 0
   }
 }
 
-spec fn fits_at(first: [u8], at: Int, step: Edit) -> Bool {
+pub spec fn size_written(step: Edit) -> Int {
+  match step {
+    :keep(size) => size
+    :insert(text) => text.size
+    :paste(source) => source.end - source.start
+    :delete(_) | :cut(_) => 0
+  }
+}
+
+pub spec fn fits_at(first: [u8], at: Int, step: Edit) -> Bool {
   match step {
     :keep(size) | :cut(size) => at + size <= first.size
     :delete(text) => 0 <= at and at + text.size <= first.size and first[at..at + text.size] == text
@@ -181,11 +278,67 @@ spec fn fits_at(first: [u8], at: Int, step: Edit) -> Bool {
   }
 }
 
-spec fn written_by(first: [u8], at: Int, step: Edit) -> [u8] {
+pub spec fn written_by(first: [u8], at: Int, step: Edit) -> [u8] {
   match step {
     :keep(size) => if 0 <= at and at + size <= first.size { first[at..at + size] } else { [] }
     :insert(text) => text
     :paste(source) => if source.end <= first.size { first[source.start..source.end] } else { [] }
     :delete(_) | :cut(_) => []
   }
+}
+
+// The same rules an edit at a time, which is how they're tested.
+pub spec fn is_right(first: [u8], edits: [Edit], second: [u8]) -> Bool {
+  position(edits) == first.size
+    and second_position(edits) == second.size
+    and are_right_up_to(first, edits, second, edits.size)
+    and pastes_what_it_cuts(edits)
+}
+
+pub spec fn are_right_up_to(first: [u8], edits: [Edit], second: [u8], count: Int) -> Bool {
+  require count <= edits.size
+
+  every i in 0..count {
+    is_right_at(first, position(edits[..i]), edits[i], second, second_position(edits[..i]))
+  }
+}
+
+pub spec fn is_right_at(
+  first: [u8],
+  first_at: Int,
+  step: Edit,
+  second: [u8],
+  second_at: Int,
+) -> Bool {
+  second_end = second_at + size_written(step)
+  fits_at(first, first_at, step)
+    and 0 <= second_at <= second_end <= second.size
+    and second[second_at..second_end] == written_by(first, first_at, step)
+    and not splits_word(first, first_at + size_read(step))
+    and not splits_word(second, second_end)
+    and moves_whole_at(first, first_at, step, second, second_at)
+}
+
+pub proof fn right_edits_keep_the_rules(first: [u8], edits: [Edit], second: [u8]) {
+  require is_right(first, edits, second)
+  claim keeps_the_rules(first, edits, second)
+
+  right_edits_write_the_start(first, edits, second, edits.size)
+}
+
+proof fn right_edits_write_the_start(first: [u8], edits: [Edit], second: [u8], count: Int) {
+  require 0 <= count <= edits.size, are_right_up_to(first, edits, second, count)
+  claim second_position(edits[..count]) <= second.size
+  claim written(first, edits[..count]) == second[..second_position(edits[..count])]
+  claim keeps_words_whole(first, edits[..count], second)
+
+  if count > 0 { right_edits_write_the_start(first, edits, second, count - 1) }
+}
+
+pub proof fn positions_grow(edits: [Edit], from: Int, to: Int) {
+  require 0 <= from <= to <= edits.size
+  claim position(edits[..from]) <= position(edits[..to])
+  claim second_position(edits[..from]) <= second_position(edits[..to])
+
+  if from < to { positions_grow(edits, from, to - 1) }
 }

@@ -32,3 +32,44 @@ test "a wrong mark can't get a list through" {
   expect is_sound("a cat", list, "a car", [mark]) == is_right
   expect not is_sound("a cat", list, "a cab", [mark])
 }
+
+// The list gives this second draft, so only its moves can be at fault.
+fn has_sound_moves(first: Str, list: [Edit], second: Str) -> Bool {
+  expect apply(first, list) == second.bytes
+  is_sound(first, list, second)
+}
+
+test "a sound list moves only whole paragraphs" {
+  expect has_sound_moves(
+    "a b\n\nc",
+    [:cut(3), delete("\n\n"), :keep(1), insert("\n \n"), paste(0, 3)],
+    "c\n \na b",
+  )
+
+  // It's only the start or the end of a paragraph in the first draft.
+  expect not has_sound_moves(
+    "a b",
+    [:cut(1), delete(" "), :keep(1), insert("\n\n"), paste(0, 1)],
+    "b\n\na",
+  )
+  expect not has_sound_moves("a\nb", [paste(2, 3), insert("\n\n"), :keep(2), :cut(1)], "b\n\na\n")
+
+  // Or in the second.
+  expect not has_sound_moves("a\n\nb", [:cut(1), :keep(3), insert("\n"), paste(0, 1)], "\n\nb\na")
+  expect not has_sound_moves("a\n\nb", [paste(3, 4), insert(" "), :keep(3), :cut(1)], "b a\n\n")
+
+  // It takes spaces along, or is empty.
+  expect not has_sound_moves(
+    "a\n\nb",
+    [:cut(3), :keep(1), insert("\n\n"), paste(0, 3)],
+    "b\n\na\n\n",
+  )
+  expect not has_sound_moves("a", [:cut(0), :keep(1), paste(0, 0)], "a")
+}
+
+test "a sound list pastes each cut once, and nothing else" {
+  expect not has_sound_moves("a", [:cut(1)], "")
+  expect not has_sound_moves("a", [:keep(1), insert("\n\n"), paste(0, 1)], "a\n\na")
+  expect not has_sound_moves("a", [:cut(1), paste(0, 1), insert("\n\n"), paste(0, 1)], "a\n\na")
+  expect not has_sound_moves("a\n\nb", [:cut(1), paste(3, 4), :keep(3)], "b\n\nb")
+}

@@ -1,5 +1,6 @@
 // Finds the words, sentences and paragraphs of a text. None of them starts or ends with a space.
 import masks
+import ./boundaries
 
 const block = 64
 
@@ -26,6 +27,8 @@ pub fn Span.of(self, text: [u8]) -> [u8] {
 pub inline fn is_space(byte: u8) -> Bool { (byte == ' ') | ((byte -% '\t') <= '\r' - '\t') }
 
 pub fn is_mid_word(text: [u8], at: Size) -> Bool {
+  claim result == boundaries.splits_word(text, at)
+
   0 < at < text.size and not is_space(text[at - 1]) and not is_space(text[at])
 }
 
@@ -34,6 +37,8 @@ const space_bytes = ascii_set_where(c => is_space(c))
 
 // Returns the first position from `start` on that has no space, or else the text's size.
 fn skip_spaces(text: [u8], start: Size) -> Size {
+  claim result == if start <= text.size { boundaries.spaces_end(text, start) } else { start }
+
   var at = start
   while at < text.size and space_bytes.has(text[at]) { at += 1 }
   at
@@ -41,6 +46,9 @@ fn skip_spaces(text: [u8], start: Size) -> Size {
 
 // Returns where the spaces that come just before `end` start.
 pub fn skip_spaces_back(text: [u8], end: Size) -> Size {
+  require end <= text.size
+  claim result == boundaries.spaces_start(text, end)
+
   var at = end
   while at > 0 and space_bytes.has(text[at - 1]) { at -= 1 }
   at
@@ -48,19 +56,35 @@ pub fn skip_spaces_back(text: [u8], end: Size) -> Size {
 
 // Takes the spaces between two words.
 inline fn has_blank_line(spaces: [u8]) -> Bool {
+  claim result == (boundaries.newlines_in(spaces) >= 2)
+
   spaces.size >= 2 and (spaces.starts_with("\n\n") or spaces.count(byte => byte == '\n') >= 2)
 }
 
 // Takes the position of a byte of a word.
 pub fn starts_paragraph(text: [u8], at: Size) -> Bool {
+  claim if boundaries.is_in_word(text, at) { result == boundaries.starts_paragraph(text, at) }
+
   spaces_start = skip_spaces_back(text, at)
   spaces_start == 0 or has_blank_line(text[spaces_start..at])
 }
 
 // Takes the position that follows a byte of a word.
 pub fn ends_paragraph(text: [u8], at: Size) -> Bool {
+  claim if boundaries.is_in_word(text, at - 1) { result == boundaries.ends_paragraph(text, at) }
+
   spaces_end = skip_spaces(text, at)
   spaces_end == text.size or has_blank_line(text[at..spaces_end])
+}
+
+pub fn are_whole_paragraphs(text: [u8], start: Size, end: Size) -> Bool {
+  claim result == boundaries.are_whole_paragraphs(text, start, end)
+
+  start < end <= text.size
+    and not is_space(text[start])
+    and not is_space(text[end - 1])
+    and starts_paragraph(text, start)
+    and ends_paragraph(text, end)
 }
 
 // Returns true if the spaces on the two sides of a position have a blank line.
