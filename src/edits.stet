@@ -98,6 +98,21 @@ pub fn is_sound(first: [u8], edits: [Edit], second: [u8], marks: [Mark] = []) ->
   are_moves_paired(edits)
 }
 
+pub fn passes_over(edits: [Edit], size: Size) -> Bool {
+  claim result == (position(edits) == size)
+
+  var at: Size = 0
+  for i, step in edits {
+    invariant at == position(edits[..i])
+
+    proof positions_grow(edits, i + 1, edits.size)
+    if step.read_size() > size - at { return false }
+    at += step.read_size()
+  }
+
+  at == size
+}
+
 pub fn are_moves_paired(edits: [Edit]) -> Bool {
   proved require position(edits) <= Size.largest()
   claim result == pastes_what_it_cuts(edits)
@@ -341,4 +356,22 @@ pub proof fn positions_grow(edits: [Edit], from: Int, to: Int) {
   claim second_position(edits[..from]) <= second_position(edits[..to])
 
   if from < to { positions_grow(edits, from, to - 1) }
+}
+
+pub proof fn pastes_are_inside(edits: [Edit]) {
+  require pastes_what_it_cuts(edits)
+  claim every step in edits {
+    if step is :paste(source) { source.end <= position(edits) }
+  }
+
+  moves_are_listed(edits)
+}
+
+proof fn moves_are_listed(edits: [Edit]) {
+  claim every cut in cuts(edits) { cut.0 + cut.1 <= position(edits) }
+  claim every step in edits {
+    if step is :paste(source) { pastes(edits).has((source.start, source.end - source.start)) }
+  }
+
+  if edits.size > 0 { moves_are_listed(edits[..edits.size - 1]) }
 }

@@ -48,8 +48,22 @@ pub fn Input.size(self) -> Size {
   }
 }
 
+// The draft has these contents. For an open file, that means that every read has agreed with them.
+pub spec fn Input.holds(self, contents: [u8]) -> Bool {
+  match self {
+    :in_memory(text) => text == contents
+    :in_file(file, stat) => stat.size == contents.size and io.holds(file.name, contents)
+  }
+}
+
 pub fn Input.read(self, span: Span) -> List<u8> {
   require span.end <= @size()
+  claim if succeeds { result.size == span.end - span.start }
+  claim every contents: List<u8> {
+    if succeeds and @holds(contents) { result == contents[span.start..span.end] }
+  }
+
+  claim if self is :in_memory(_) { succeeds }
 
   match self {
     :in_memory(text) => copy span.of(text)

@@ -3,7 +3,7 @@
 import cores
 import crc
 import ./edit_file { Problem, Saved }
-import ./edits { Edit }
+import ./edits { Edit, fits_at, position, size_written }
 import ./fingerprint { Fingerprints, Hashes }
 import ./input { Input }
 import ./prose { Span }
@@ -15,7 +15,14 @@ const usual_block_size = 1 << 19
 data Cursor { step: Size, written: Size, first_at: Size }
 
 // An edit list, cut into blocks of the second draft. The last cursor is the end of the last block.
-type Plan { list: [Edit], cursors: List<Cursor> }
+type Plan { list: [Edit], first_size: Size, cursors: List<Cursor> }
+  claim position(@list) == @first_size and edits.pastes_what_it_cuts(@list)
+  claim every step in @list {
+    if step is :paste(source) { source.end <= @first_size }
+  }
+  claim @cursors.size >= 2
+    and are_in_order(@list, @cursors)
+    and @cursors[@cursors.size - 1].step == @list.size
 
 // A part of the first draft, and what the edits make of it.
 data Block { first: List<u8>, second: List<u8>, deletes_what_it_names: Bool }
@@ -52,20 +59,29 @@ pub fn Checked.block(self, first: Input, number: Size) -> List<u8> {
 // Returns none unless the edits pass over all of the first draft, and paste just what they cut.
 // Otherwise a short list could paste a long draft over and over, and fill the disk.
 fn Plan.new(list: [Edit], first_size: Size, block_size: Size) -> Plan? {
-  var cursors: List<Cursor> = [Cursor { step: 0, written: 0, first_at: 0 }]
-  var cuts = List<Span>(), pastes = List<Span>(), pasted_size: Size = 0
-  var first_at: Size = 0, next_block: Size = block_size  // from the start of this edit's output
-  for i, step in list {
-    (read_size, written_size) = (step.read_size(), step.written_size())
-    if read_size > first_size - first_at { return none }
-    if step is :cut(size) { cuts.push(Span { start: first_at, end: first_at + size }) }
-    if step is :paste(source) {
-      if written_size > first_size - pasted_size { return none }
-      pasted_size += written_size
-      pastes.push(source)
-    }
+  require block_size > 0
+  claim (result is not none) == (position(list) == first_size and edits.pastes_what_it_cuts(list))
+  claim if result is some(plan) { plan.list == list and plan.first_size == first_size }
+  claim never panics
 
+  if not edits.passes_over(list, first_size) or not edits.are_moves_paired(list) { return none }
+  proof edits.pastes_are_inside(list)
+
+  var cursors: List<Cursor> = [Cursor { step: 0, written: 0, first_at: 0 }]
+  var first_at: Size = 0, next_block = Int(block_size)  // from the start of this edit's output
+  for i, step in list {
+    invariant first_at == position(list[..i]) and 0 <= next_block <= block_size
+    invariant are_in_order(list, cursors)
+    invariant cursors.size == 1 or cursors[cursors.size - 1].step < i
+
+    proof edits.positions_grow(list, i + 1, list.size)
+    (read_size, written_size) = (step.read_size(), step.written_size())
     while next_block < written_size {
+      invariant 0 <= next_block <= written_size + block_size
+      invariant are_in_order(list, cursors)
+      invariant cursors[cursors.size - 1].step < i
+        or (cursors[cursors.size - 1].step == i and cursors[cursors.size - 1].written <= next_block)
+
       passed = min(next_block, read_size)
       cursors.push(Cursor { step: i, written: next_block, first_at: first_at + passed })
       next_block += block_size
@@ -75,9 +91,8 @@ fn Plan.new(list: [Edit], first_size: Size, block_size: Size) -> Plan? {
     first_at += read_size
   }
 
-  if first_at != first_size or pastes.sorted_by(source => source.start) != cuts { return none }
   cursors.push(Cursor { step: list.size, written: 0, first_at })
-  Plan { list, cursors }
+  Plan { list, first_size, cursors }
 }
 
 fn Plan.block_numbers(self) -> List<Size> { List.filled_by(@cursors.size - 1, number => number) }
@@ -110,11 +125,53 @@ fn Plan.try_out(self, first: Input) -> (Fingerprints, List<u32?>) {
 }
 
 fn Plan.build(self, first: Input, number: Size) -> Block {
+  require number + 1 < @cursors.size, first.size() == @first_size
+  claim every draft: List<u8> {
+    if succeeds and first.holds(draft) {
+      written_before(draft, @list, @cursors[number]) + result.second
+        == written_before(draft, @list, @cursors[number + 1])
+    }
+  }
+
+  claim every draft: List<u8> {
+    if succeeds and first.holds(draft) {
+      result.deletes_what_it_names
+        == fit_between(draft, @list, @cursors[number].step, @cursors[number + 1].step)
+    }
+  }
+
+  claim if first is :in_memory(_) { succeeds }
+  claim never panics
+
   (from, to) = (@cursors[number], @cursors[number + 1])
+  proof cursors_go_forward(@list, from, to)
   passed = first.read(Span { start: from.first_at, end: to.first_at })
   var second = List<u8>(), at: Size = 0, deletes_what_it_names = true
   second.reserve(usual_block_size)
   for i in from.step..min(to.step + 1, @list.size) {
+    spec done = if i > to.step { to.written } else if i == from.step { from.written } else { 0 }
+
+    invariant from.first_at + at == place_of(@list, min(i, to.step), done)
+    invariant every draft: List<u8> {
+      if first.holds(draft) { passed == draft[from.first_at..to.first_at] }
+    }
+
+    invariant every draft: List<u8> {
+      if first.holds(draft) {
+        written_before(draft, @list, from) + second
+          == written_up_to(draft, @list, min(i, to.step), done)
+      }
+    }
+
+    invariant every draft: List<u8> {
+      if first.holds(draft) {
+        deletes_what_it_names == fit_between(draft, @list, from.step, min(i, to.step))
+      }
+    }
+
+    proof edits.positions_grow(@list, i + 1, @list.size)
+    proof if i < to.step { edits.positions_grow(@list, i + 1, to.step) }
+
     // This is the part of the edit's output that's in the block.
     start = if i == from.step { from.written } else { 0 }
     end = if i == to.step { to.written } else { @list[i].written_size() }
@@ -136,4 +193,57 @@ fn Plan.build(self, first: Input, number: Size) -> Block {
   }
 
   Block { first: passed, second, deletes_what_it_names }
+}
+
+// The cursors start where the list does, and each later one is in an edit's output or at the end.
+spec fn are_in_order(list: [Edit], cursors: [Cursor]) -> Bool {
+  cursors.size > 0
+    and cursors[0] == Cursor { step: 0, written: 0, first_at: 0 }
+    and every i in 1..cursors.size { is_block(list, cursors[i - 1], cursors[i]) }
+}
+
+spec fn is_block(list: [Edit], from: Cursor, to: Cursor) -> Bool {
+  (from == Cursor { step: 0, written: 0, first_at: 0 } or can_end_block(list, from))
+    and can_end_block(list, to)
+    and (from.step < to.step or (from.step == to.step and from.written <= to.written))
+}
+
+spec fn can_end_block(list: [Edit], cursor: Cursor) -> Bool {
+  (if cursor.step < list.size {
+    cursor.written < size_written(list[cursor.step])
+  } else {
+    cursor.step == list.size and cursor.written == 0
+  }) and cursor.first_at == place_of(list, cursor.step, cursor.written)
+}
+
+// Where the list is in the first draft, after some edits and `done` bytes of the next one's output.
+spec fn place_of(list: [Edit], count: Int, done: Int) -> Int {
+  require 0 <= count <= list.size
+
+  position(list[..count]) + if count < list.size and list[count] is :keep(_) { done } else { 0 }
+}
+
+// What it has written by then.
+spec fn written_up_to(draft: [u8], list: [Edit], count: Int, done: Int) -> [u8] {
+  if not (0 <= count < list.size) { return edits.written(draft, list) }
+  output = edits.written_by(draft, position(list[..count]), list[count])
+  edits.written(draft, list[..count]) + output[..max(min(done, output.size), 0)]
+}
+
+spec fn written_before(draft: [u8], list: [Edit], cursor: Cursor) -> [u8] {
+  written_up_to(draft, list, cursor.step, cursor.written)
+}
+
+spec fn fit_between(draft: [u8], list: [Edit], from: Int, to: Int) -> Bool {
+  every i in 0..list.size {
+    if from <= i < to { fits_at(draft, position(list[..i]), list[i]) }
+  }
+}
+
+proof fn cursors_go_forward(list: [Edit], from: Cursor, to: Cursor) {
+  require is_block(list, from, to)
+  claim from.first_at <= to.first_at <= position(list)
+
+  if from.step < to.step { edits.positions_grow(list, from.step + 1, to.step) }
+  if to.step < list.size { edits.positions_grow(list, to.step + 1, list.size) }
 }
