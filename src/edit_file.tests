@@ -18,8 +18,9 @@ fn saved(first: [u8], second: [u8]) -> List<u8> {
 fn apply(first: [u8], file: [u8]) -> List<u8> {
   draft = Input.of(first)
   decoded = decode(file, batch_size: 20)
-  checked = rebuild.check(draft, decoded)
-  checked.block_numbers().flat_map(number => checked.block(draft, number))
+  var second = List<u8>()
+  _ = rebuild.check(draft, decoded).write(draft, block => second.extend(block))
+  second
 }
 
 const before = "Title\n\nShe said that the \"red\" hat was hers.\n"

@@ -35,7 +35,9 @@ pub Hasher is Hashes {
   }
 
   fn pass_on(edit self, _draft: Int, take turn: Turn) -> Turn? {
-    (@hash, @size, @next) = (turn.hash, @size + turn.piece.size, @next + 1)
+    @hash = turn.hash
+    @size = Size.of(@size + turn.piece.size) else count_overflows()
+    @next = Size.of(@next + 1) else count_overflows()
     if @keeps_spares { @spares.push(take turn.piece) }
     Turn { hash: @hash, piece: try @early.swap_remove(@next) }
   }
@@ -44,6 +46,8 @@ pub Hasher is Hashes {
 
   fn finish(self, _draft: Int) -> Text { "{@size} {codec.hex(@hash.digest().be_bytes())}" }
 }
+
+pub fn count_overflows() -> never { panic("a draft has over 2^56 bytes or pieces") }
 
 // Provide these as `Hashes`, around the work that calls the functions below.
 pub fn new_hashers(keeps_spares: Bool) -> List<Hasher> {

@@ -8,7 +8,9 @@ const min_open_size = 1 << 20
 
 const search_size = 1 << 17
 
-pub type Input = in_memory(List<u8>) | in_file(io.File, io.Stat)
+pub type Input = in_memory(List<u8>) | in_file(io.File, SizedStat)
+
+pub type SizedStat = io.Stat where 0 <= it.size <= Size.max_items()
 
 pub fn Input.of(text: [u8]) -> Input { :in_memory(copy text) }
 
@@ -100,7 +102,7 @@ pub fn Input.fail_if_changed(self) {
   if self is :in_file(file, stat) and file.stat() != stat { fail @changed_error() }
 }
 
-pub fn Input.changed_error(self) -> io.Error {
+fn Input.changed_error(self) -> io.Error {
   :in_file(file, _) = self else panic("a draft in memory can't change")
   file.error(:changed)
 }

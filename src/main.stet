@@ -1,6 +1,5 @@
 // The command line. This is the only module that writes anything.
 import cli
-import cores
 import io
 import tasks
 import terminal
@@ -35,10 +34,15 @@ const success: u8 = 0
 const drafts_differ: u8 = 1
 const trouble: u8 = 2
 
-// How many blocks of a draft are built before they're saved.
-const blocks_at_once = 8
+// Only these two commands change a file, and their claims say when.
+claim never uses files except [files.read, io.save_or_print]
+claim never uses io.save_or_print except [run_compare, run_apply]
 
 data OutputIsInput {}
+
+spec fn is_found_to_be_another_file(output: Path?, input_path: Path) -> Bool {
+  any io.is_same_file(one, other) returned false { output == one and other == input_path }
+}
 
 fn refuse_to_overwrite(output: Path?, first_input: Path, second_input: Path) {
   path = output else return
@@ -53,6 +57,11 @@ fn compare_files(paths: [Path], settings: abridge.Settings, may_stay_open: Bool)
 }
 
 fn run_compare(first_path: Path, second_path: Path, options: CompareOptions) -> u8 {
+  claim before io.save_or_print(output, _) {
+    is_found_to_be_another_file(output, first_path)
+      and is_found_to_be_another_file(output, second_path)
+  }
+
   refuse_to_overwrite(options.edits?.path(), first_path, second_path)
 
   // If a file changes while it's open, `io.read` gets to try until it holds still.
@@ -87,6 +96,21 @@ fn run_compare(first_path: Path, second_path: Path, options: CompareOptions) -> 
 }
 
 fn run_apply(first_path: Path, edits_path: Path, options: ApplyOptions) -> u8 {
+  claim before io.save_or_print(output, _) {
+    is_found_to_be_another_file(output, first_path)
+      and is_found_to_be_another_file(output, edits_path)
+  }
+
+  // Nothing is written until the whole list has passed its check.
+  claim before io.save_or_print(_, _) { rebuild.check returned _ }
+  claim before io.with_stdout(_) { rebuild.check returned _ }
+  claim before rebuild.Checked.print(_, _) { rebuild.check returned _ }
+  claim never uses Stdout except [io.save_or_print, io.with_stdout, rebuild.Checked.print]
+
+  claim if succeeds {
+    rebuild.Checked.print returned _ or rebuild.Checked.write returned _
+  }
+
   refuse_to_overwrite(options.out?.path(), first_path, edits_path)
   var first = input.open(first_path)
   saved = edit_file.decode(io.read(edits_path))
@@ -95,25 +119,10 @@ fn run_apply(first_path: Path, edits_path: Path, options: ApplyOptions) -> u8 {
     rebuild.check(first, saved)
   }
 
-  blocks = checked.block_numbers()
   if options.out is some(file) {
-    io.save_or_print(
-      file.path(),
-      add => for batch in blocks.chunks(blocks_at_once) {
-        for block in cores.map(batch, number => checked.block(first, number)) { add(block) }
-      },
-    )
+    io.save_or_print(file.path(), add => { _ = checked.write(first, add) })
   } else {
-    // A fold writes one block while it builds the next, but it can't call `add`.
-    io.with_stdout(_ => {
-      _ = cores.fold(
-        blocks,
-        :in_order,
-        0,
-        number => checked.block(first, number),
-        (edit _, take block) => Stdout.write(block),
-      )
-    })
+    io.with_stdout(_ => { _ = checked.print(first) })
   }
 
   success

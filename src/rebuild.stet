@@ -2,6 +2,7 @@
 // list has been checked, so each block is built twice, once to be hashed and once to be written.
 import cores
 import crc
+import io
 import ./edit_file { Problem, Saved }
 import ./edits { Edit, fits_at, position, size_written }
 import ./fingerprint { Fingerprints, Hashes }
@@ -10,6 +11,9 @@ import ./prose { Span }
 
 // The system writes fastest in large pieces that start at round offsets.
 const usual_block_size = 1 << 19
+
+// How many blocks of a draft are built before they're saved.
+const blocks_at_once = 8
 
 // Where a block starts: at which edit, after how much of its output, and where in the first draft.
 data Cursor { step: Size, written: Size, first_at: Size }
@@ -29,10 +33,28 @@ data Block { first: List<u8>, second: List<u8>, deletes_what_it_names: Bool }
 
 // An edit list that has been found to give the draft that it names.
 pub type Checked { plan: Plan, checksums: List<u32> }
+  claim @checksums.size == @plan.cursors.size - 1
+
+// The blocks that have been written. Only proofs can read them, so they take no memory.
+pub type Output = List<ProofOnly<List<u8>>>
 
 // Fails with a Problem if the list is damaged, or is for another draft.
 pub fn check(first: Input, saved: Saved, block_size: Size = usual_block_size) -> Checked {
   require block_size > 0
+  claim never uses files except [files.read]
+  claim if succeeds { result.is_for(first, saved.list) }
+
+  // Unless a read fails, a list is accepted just if it fits and has the right fingerprints.
+  claim every draft: List<u8> {
+    if first.holds(draft) and not fails io.Error(_) {
+      succeeds
+        == (edits.fits(draft, saved.list)
+          and edits.pastes_what_it_cuts(saved.list)
+          and any fingerprint.finish returned prints { prints == saved.prints })
+    }
+  }
+
+  claim never panics except [fingerprint.count_overflows]
 
   plan = Plan.new(saved.list, first.size(), block_size) else {
     unchanged: [Edit; 1] = [:keep(first.size())]
@@ -47,13 +69,116 @@ pub fn check(first: Input, saved: Saved, block_size: Size = usual_block_size) ->
   Checked { plan, checksums: checksums.map(sum => sum else fail Problem.damaged) }
 }
 
-pub fn Checked.block_numbers(self) -> List<Size> { @plan.block_numbers() }
+pub spec fn Checked.is_for(self, first: Input, list: [Edit]) -> Bool {
+  @plan.list == list and @plan.first_size == first.size()
+}
 
 // Returns a block of the second draft, or fails if the first has changed there since the check.
-pub fn Checked.block(self, first: Input, number: Size) -> List<u8> {
+fn Checked.block(self, first: Input, number: Size) -> List<u8> {
+  require number + 1 < @plan.cursors.size, first.size() == @plan.first_size
+  claim every draft: List<u8> {
+    if succeeds and first.holds(draft) { is_block_number(draft, @plan, number, result) }
+  }
+
+  claim if first is :in_memory(_) { succeeds }
+  claim never panics
+
   block = @plan.build(first, number)
-  if crc.crc32c(0, block.second) != @checksums[number] { fail first.changed_error() }
+  if first is :in_file(file, _) and crc.crc32c(0, block.second) != @checksums[number] {
+    fail file.error(:changed)
+  }
+
   block.second
+}
+
+// Prints the second draft.
+pub fn Checked.print(self, first: Input) -> Output {
+  require first.size() == @plan.first_size
+  claim never uses Stdout except [print_block]
+  claim never uses files except [files.read]
+  claim every draft: List<u8> {
+    if succeeds and first.holds(draft) { joined(result) == edits.written(draft, @plan.list) }
+  }
+
+  claim never panics
+
+  // A fold writes one block while it builds the next, but it can't call an `add`.
+  output = cores.fold(
+    @plan.block_numbers(),
+    :in_order,
+    Output(),
+    number => @block(first, number),
+    (edit printed, take block) => printed.push(print_block(block)),
+  )
+
+  prove every draft: List<u8> {
+    if first.holds(draft) {
+      every i in 0..output.size { is_block_number(draft, @plan, i, output[i]) }
+    }
+  }
+
+  proof all_blocks_make_the_draft(@plan, output)
+  output
+}
+
+fn print_block(block: [u8]) -> ProofOnly<List<u8>> {
+  claim io.printed() == block and result == block
+
+  Stdout.write(block)
+  proof_only(block)
+}
+
+// Passes the second draft to `add`.
+pub fn Checked.write(self, first: Input, add: fn([u8]) fails io.Error) -> Output {
+  require first.size() == @plan.first_size
+  claim never uses files except [files.read, add]
+  claim every draft: List<u8> {
+    if succeeds and first.holds(draft) { joined(result) == edits.written(draft, @plan.list) }
+  }
+
+  claim never panics
+
+  var output = Output()
+  while output.size + 1 < @plan.cursors.size {
+    invariant output.size < @plan.cursors.size
+    invariant every draft: List<u8> {
+      if first.holds(draft) { are_first_blocks(draft, @plan, output) }
+    }
+
+    add_blocks(@batch(first, output.size), add, edit output)
+  }
+
+  proof all_blocks_make_the_draft(@plan, output)
+  output
+}
+
+// Builds the next few blocks side by side.
+fn Checked.batch(self, first: Input, start: Size) -> List<List<u8>> {
+  require start + 1 < @plan.cursors.size, first.size() == @plan.first_size
+  claim if succeeds { start < start + result.size < @plan.cursors.size }
+  claim every draft: List<u8> {
+    if succeeds and first.holds(draft) {
+      every i in 0..result.size { is_block_number(draft, @plan, start + i, result[i]) }
+    }
+  }
+
+  claim never panics
+
+  numbers =
+    List<Size>.filled_by(min(blocks_at_once, @plan.cursors.size - 1 - start), i => start + i)
+  cores.map(numbers, number => @block(first, number))
+}
+
+fn add_blocks(blocks: [List<u8>], add: fn([u8]) fails io.Error, edit output: Output) {
+  require output.size + blocks.size <= Size.max_items()
+  claim if succeeds { output == old output + blocks }
+
+  for i, block in blocks {
+    invariant output == old output + blocks[..i]
+
+    add(block)
+    output.push(proof_only(block))
+  }
 }
 
 // Returns none unless the edits pass over all of the first draft, and paste just what they cut.
@@ -99,6 +224,16 @@ fn Plan.block_numbers(self) -> List<Size> { List.filled_by(@cursors.size - 1, nu
 
 // Returns the drafts' fingerprints, and the checksum of each block whose edits fit.
 fn Plan.try_out(self, first: Input) -> (Fingerprints, List<u32?>) {
+  require first.size() == @first_size
+  claim if succeeds { result.1.size == @cursors.size - 1 }
+  claim every draft: List<u8> {
+    if succeeds and first.holds(draft) {
+      every i, checksum in result.1 {
+        (checksum is not none) == fit_between(draft, @list, @cursors[i].step, @cursors[i + 1].step)
+      }
+    }
+  }
+
   var hashers = fingerprint.new_hashers(keeps_spares: false)
   with Hashes = edit hashers {
     checksums = cores.fold(
@@ -240,10 +375,41 @@ spec fn fit_between(draft: [u8], list: [Edit], from: Int, to: Int) -> Bool {
   }
 }
 
+pub spec fn joined(blocks: [[u8]]) -> [u8] { blocks.flat_map(block => block) }
+
+spec fn is_block_number(draft: [u8], plan: Plan, number: Int, block: [u8]) -> Bool {
+  opaque
+
+  0 <= number < plan.cursors.size - 1
+    and written_before(draft, plan.list, plan.cursors[number]) + block
+      == written_before(draft, plan.list, plan.cursors[number + 1])
+}
+
+spec fn are_first_blocks(draft: [u8], plan: Plan, blocks: [[u8]]) -> Bool {
+  blocks.size < plan.cursors.size
+    and every i in 0..blocks.size { is_block_number(draft, plan, i, blocks[i]) }
+}
+
 proof fn cursors_go_forward(list: [Edit], from: Cursor, to: Cursor) {
   require is_block(list, from, to)
   claim from.first_at <= to.first_at <= position(list)
 
   if from.step < to.step { edits.positions_grow(list, from.step + 1, to.step) }
   if to.step < list.size { edits.positions_grow(list, to.step + 1, list.size) }
+}
+
+proof fn all_blocks_make_the_draft(plan: Plan, blocks: [[u8]]) {
+  require blocks.size == plan.cursors.size - 1
+  claim every draft: List<u8> {
+    if are_first_blocks(draft, plan, blocks) { joined(blocks) == edits.written(draft, plan.list) }
+  } by {
+    blocks_join_up(draft, plan, blocks)
+  }
+}
+
+proof fn blocks_join_up(draft: [u8], plan: Plan, blocks: [[u8]]) {
+  require are_first_blocks(draft, plan, blocks)
+  claim joined(blocks) == written_before(draft, plan.list, plan.cursors[blocks.size])
+
+  if blocks.size > 0 { blocks_join_up(draft, plan, blocks[..blocks.size - 1]) }
 }

@@ -9,8 +9,9 @@ fn saved_of(first: [u8], list: [Edit], second: [u8]) -> Saved {
 }
 
 fn rebuilt(first: Input, saved: Saved, block_size: Size) -> List<u8> {
-  checked = check(first, saved, block_size)
-  checked.block_numbers().flat_map(number => checked.block(first, number))
+  var second = List<u8>()
+  _ = check(first, saved, block_size).write(first, block => second.extend(block))
+  second
 }
 
 test "blocks of any size make up the second draft" (seed: u32, size: u8) {
@@ -74,4 +75,11 @@ test "a draft that changes after the check gives no wrong block"
   file.resize(10)
   expect checked.block(draft, 0) fails io.Error { reason: :changed, .. }
   expect check(draft, saved) fails io.Error { reason: :changed, .. }
+}
+
+test "cuts can be pasted in any order, even if they start at the same place" {
+  (all, nothing) = (Edit.paste(Span { start: 0, end: 2 }), Edit.paste(Span { start: 0, end: 0 }))
+  (one, other) = each((all, nothing), (nothing, all))
+  expect rebuilt(Input.of("ab"), saved_of("ab", [:cut(0), :cut(2), one, other], "ab"), 1)
+    == "ab".bytes
 }
