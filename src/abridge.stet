@@ -2,13 +2,13 @@
 // skim.stet says what's left out, and why that doesn't change the answer.
 import cores
 import ./chunks { Chunks }
+import ./excerpts { Excerpts, Markers, Texts }
 import ./fingerprint { Fingerprints, Hashes }
 import ./gap { Gap }
 import ./input { Input }
-import ./omissions { Omitted }
 import ./prose { Grain, Span }
 import ./sketches { Sketches }
-import ./skim { Marker, Rules, Skimmed }
+import ./skim { Rules, Skimmed }
 
 // A draft is skimmed by sentences if a sample of this size has only a few paragraphs.
 const sample_size = 1 << 16
@@ -26,26 +26,33 @@ pub data Settings {
 data Chunk {
   place: Gap,
   kept: Gap,
-  markers: List<Marker>,
+  markers: Markers,
   has_false_marker: Bool,
   is_needed_whole: Bool = false,
 }
 
 // A chunk that's yet to be added to the others.
-data Piece { chunk: Chunk, left_out: Sketches, first: List<u8>, second: List<u8> }
+type Piece { chunk: Chunk, left_out: Sketches, first: List<u8>, second: List<u8> }
+  claim @chunk.markers.short == Texts { first: @first, second: @second }
 
 pub type Drafts {
-  pub readonly first: List<u8> = [],
-  pub readonly second: List<u8> = [],
-  pub readonly omitted: Omitted = Omitted {},
+  pub readonly text: Excerpts,
   chunks: List<Chunk> = [],
   left_out: List<Sketches> = [],  // for each chunk
 }
+  claim every chunk in @chunks { chunk.is_kept_in(@text) }
+  claim every full: (List<u8>, List<u8>) {
+    if every chunk in @chunks { chunk.is_from(full.0, full.1) } {
+      @text.full.first.is_prefix_of(full.0) and @text.full.second.is_prefix_of(full.1)
+    }
+  }
 
 // The abridged drafts, and what it takes to put text back in them.
 pub type Abridged { pub readonly drafts: Drafts, pub readonly prints: Fingerprints, rules: Rules }
 
 pub fn read(first: Input, second: Input, settings: Settings) -> Abridged {
+  claim if succeeds { result.drafts.were_read_from(first, second) }
+
   rules = Rules {
     grain: settings.grain else suitable_grain(first),
     margin_words: max(settings.context_words, 1),
@@ -65,12 +72,24 @@ pub fn read(first: Input, second: Input, settings: Settings) -> Abridged {
         var (of_first, of_second) = fingerprint.spare_pieces()
         first.read_over(place.first, edit of_first)
         second.read_over(place.second, edit of_second)
-        piece = Piece.of(place, skim.skim(of_first, of_second, place.first.start, rules))
+        piece = Piece.of(
+          place,
+          of_first,
+          of_second,
+          skim.skim(of_first, of_second, place.first.start, rules),
+        )
         fingerprint.add_pieces(number, of_first, of_second)
         piece
       },
       (edit drafts, take piece) => drafts.add(piece),
     )
+
+    drafts.panic_unless_complete(first, second)
+    prove every full: (List<u8>, List<u8>) {
+      if first.holds(full.0) and second.holds(full.1) {
+        every i in 0..drafts.chunks.size { drafts.chunks[i].is_from(full.0, full.1) }
+      }
+    }
 
     var abridged = Abridged { drafts, prints: fingerprint.finish(), rules }
     abridged.settle(first, second)
@@ -88,6 +107,8 @@ fn suitable_grain(draft: Input) -> Grain {
 
 // Puts back the chunks that have these markers of the first draft, which have to be in order.
 pub fn Abridged.restore(edit self, first: Input, second: Input, markers: [Size]) {
+  claim if succeeds { @drafts.stay_true_to(first, second, old @drafts) }
+
   for edit chunk in @drafts.chunks {
     later = markers[markers.partition_point(marker => marker < chunk.kept.first.start)..]
     if later.first() is some(marker) and marker < chunk.kept.first.end {
@@ -101,10 +122,14 @@ pub fn Abridged.restore(edit self, first: Input, second: Input, markers: [Size])
 
 // Puts text back until no marker can be mistaken, and each draft has what's left out just once.
 fn Abridged.settle(edit self, first: Input, second: Input) {
+  claim if succeeds { @drafts.stay_true_to(first, second, old @drafts) }
+
   loop {
+    invariant @drafts.stay_true_to(first, second, old @drafts)
+
     first.fail_if_changed()
     second.fail_if_changed()
-    if @drafts.omitted.first.markers.is_empty() { return }
+    if @drafts.text.omitted.first.markers.is_empty() { return }
     if @drafts.chunks.any(chunk => chunk.has_false_marker) {
       for edit chunk in @drafts.chunks { chunk.is_needed_whole = true }
     } else {
@@ -118,6 +143,8 @@ fn Abridged.settle(edit self, first: Input, second: Input) {
 }
 
 fn Abridged.read_again(edit self, first: Input, second: Input) {
+  claim if succeeds { @drafts.stay_true_to(first, second, old @drafts) }
+
   (earlier, rules) = (@drafts, @rules)
   @drafts = cores.fold(
     List.filled_by(earlier.chunks.size, number => number),
@@ -126,18 +153,20 @@ fn Abridged.read_again(edit self, first: Input, second: Input) {
     number => {
       (chunk, left_out) = (earlier.chunks[number], earlier.left_out[number])
       has_repeat = left_out.all.any(sketch => rules.repeated.has(sketch))
-      if chunk.markers.is_empty() or not (chunk.is_needed_whole or has_repeat) {
+      if chunk.markers.list.is_empty() or not (chunk.is_needed_whole or has_repeat) {
         return Piece {
           chunk,
           left_out,
-          first: chunk.kept.first.of(earlier.first),
-          second: chunk.kept.second.of(earlier.second),
+          first: chunk.kept.first.of(earlier.text.first),
+          second: chunk.kept.second.of(earlier.text.second),
         }
       }
 
       (of_first, of_second) = (first.read(chunk.place.first), second.read(chunk.place.second))
       Piece.of(
         chunk.place,
+        of_first,
+        of_second,
         if chunk.is_needed_whole {
           Skimmed { first: of_first, second: of_second }
         } else {
@@ -147,15 +176,24 @@ fn Abridged.read_again(edit self, first: Input, second: Input) {
     },
     (edit drafts, take piece) => drafts.add(piece),
   )
+
+  @drafts.panic_unless_complete(first, second)
+  prove every full: (List<u8>, List<u8>) {
+    if first.holds(full.0) and second.holds(full.1) and (old @drafts).are_from(full.0, full.1) {
+      every i in 0..@drafts.chunks.size { @drafts.chunks[i].is_from(full.0, full.1) }
+    }
+  }
 }
 
-fn Piece.of(place: Gap, take skimmed: Skimmed) -> Piece {
-  chunk = Chunk {
-    place,
-    kept: place,
-    has_false_marker: skimmed.has_false_marker(),
-    markers: take skimmed.markers,
-  }
+// Skimming isn't proved, so its answer goes through a check that is, while the full text is at
+// hand.
+fn Piece.of(place: Gap, first: [u8], second: [u8], take skimmed: Skimmed) -> Piece {
+  claim result.chunk.place == place and result.chunk.markers.full == Texts { first, second }
+
+  has_false_marker = skimmed.has_false_marker()
+  markers = Markers.check(take skimmed.markers, skimmed.first, skimmed.second, first, second)
+    else panic("abridging would hide or change some text")
+  chunk = Chunk { place, kept: place, has_false_marker, markers }
 
   Piece {
     chunk,
@@ -165,36 +203,75 @@ fn Piece.of(place: Gap, take skimmed: Skimmed) -> Piece {
   }
 }
 
-// Room that isn't used takes no memory, and the text never has to move.
 fn Drafts.with_room_for(first: Input, second: Input) -> Drafts {
-  var drafts = Drafts {}
-  drafts.first.reserve(first.size())
-  drafts.second.reserve(second.size())
-  drafts
+  Drafts { text: Excerpts.with_room_for(first.size(), second.size()) }
 }
 
 fn Drafts.add(edit self, take piece: Piece) {
-  (first_at, second_at) = (@first.size, @second.size)
-  @first.extend(piece.first)
-  @second.extend(piece.second)
-  for marker in piece.chunk.markers {
-    @omitted.first.add(first_at + marker.first, marker.extra)
-    @omitted.second.add(second_at + marker.second, marker.extra)
+  claim @chunks.size == old @chunks.size + 1
+    and @chunks == old @chunks + [Chunk { ..piece.chunk, kept: @chunks[@chunks.size - 1].kept }]
+
+  if @text.full_sizes() != (piece.chunk.place.first.start, piece.chunk.place.second.start) {
+    panic("a chunk doesn't start where the last one ended")
   }
+
+  (first_at, second_at) = (@text.first.size, @text.second.size)
+  @text.add(piece.first, piece.second, piece.chunk.markers)
 
   var chunk = take piece.chunk
   chunk.kept = Gap {
-    first: Span { start: first_at, end: @first.size },
-    second: Span { start: second_at, end: @second.size },
+    first: Span { start: first_at, end: @text.first.size },
+    second: Span { start: second_at, end: @text.second.size },
   }
 
   @chunks.push(chunk)
   @left_out.push(take piece.left_out)
 }
 
+fn Drafts.panic_unless_complete(self, first: Input, second: Input) {
+  if @text.full_sizes() != (first.size(), second.size()) {
+    panic("the chunks don't reach the drafts' ends")
+  }
+}
+
 // Returns the sketches of the units that were left out, and that come again anywhere.
 fn Drafts.repeated_sketches(self, rules: Rules) -> List<u64> {
-  var kept = sketches.of_text(@first, rules.grain, rules.seed)
-  kept.append(sketches.of_text(@second, rules.grain, rules.seed))
+  var kept = sketches.of_text(@text.first, rules.grain, rules.seed)
+  kept.append(sketches.of_text(@text.second, rules.grain, rules.seed))
   sketches.repeated(@left_out, kept)
+}
+
+// Whatever the inputs hold, that's the full text which these drafts abridge.
+pub spec fn Drafts.were_read_from(self, first: Input, second: Input) -> Bool {
+  every full: (List<u8>, List<u8>) {
+    if first.holds(full.0) and second.holds(full.1) { @are_from(full.0, full.1) }
+  }
+}
+
+// The same, if it was so of the earlier ones.
+pub spec fn Drafts.stay_true_to(self, first: Input, second: Input, earlier: Drafts) -> Bool {
+  every full: (List<u8>, List<u8>) {
+    if first.holds(full.0) and second.holds(full.1) and earlier.are_from(full.0, full.1) {
+      @are_from(full.0, full.1)
+    }
+  }
+}
+
+pub spec fn Drafts.are_from(self, first: [u8], second: [u8]) -> Bool {
+  @text.full == Texts { first, second } and every chunk in @chunks { chunk.is_from(first, second) }
+}
+
+spec fn Chunk.is_from(self, first: [u8], second: [u8]) -> Bool {
+  are_at(@place, Texts { first, second }, @markers.full)
+}
+
+spec fn Chunk.is_kept_in(self, text: Excerpts) -> Bool {
+  are_at(@kept, Texts { first: text.first, second: text.second }, @markers.short)
+}
+
+spec fn are_at(place: Gap, all: Texts, parts: Texts) -> Bool {
+  place.first.end <= all.first.size
+    and place.second.end <= all.second.size
+    and all.first[place.first.start..place.first.end] == parts.first
+    and all.second[place.second.start..place.second.end] == parts.second
 }

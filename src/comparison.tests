@@ -20,7 +20,7 @@ fn check_same(first: [u8], second: [u8], settings: Settings) -> Size {
       == markup.render(first, list, second, style).flatten()
   }
 
-  comparison.abridged.drafts.omitted.first.markers.size
+  comparison.abridged.drafts.text.omitted.first.markers.size
 }
 
 fn any_settings(seed: Int) -> Settings {
@@ -85,7 +85,7 @@ test "a stretch is put back if it turns out to have moved" {
   (stretch, passage) = (paragraphs(0, 5), List.filled_by(200, i => "w{i}").join(" "))
   first = "A\n\n{"b ".repeat(445)}\n\n{stretch}{passage} end\n\nB"
   second = "X\n\n{passage} END\n\n{stretch}Y"
-  short = abridge.read(Input.of(first), Input.of(second), tiny).drafts
+  short = abridge.read(Input.of(first), Input.of(second), tiny).drafts.text
   expect compare.compare(short.first, short.second, short.omitted) fails Needed { .. }
   expect check_same(first, second, tiny) == 0
 }

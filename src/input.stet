@@ -76,6 +76,9 @@ pub fn Input.read(self, span: Span) -> List<u8> {
 // Like `read`, but uses a list's memory again.
 pub fn Input.read_over(self, span: Span, edit piece: List<u8>) {
   require span.end <= @size()
+  claim every contents: List<u8> {
+    if succeeds and @holds(contents) { piece == contents[span.start..span.end] }
+  }
 
   piece.truncate(span.size())
   piece.grow_to(span.size(), 0)

@@ -10,6 +10,14 @@ pub type Omissions {
   totals: List<Extra> = [Extra {}],       // the sum of the first n
   counts: List<u32> = [],                 // how many markers come before each multiple of `stride`
 }
+  claim @totals.size == @markers.size + 1 and @totals[0].size == 0
+  claim every j in 0..@markers.size {
+    every i in 0..j { @markers[i] < @markers[j] }
+  }
+  claim every marker in @markers { marker < @counts.size * stride }
+  claim every i, count in @counts {
+    count <= @markers.size and (count == 0 or @markers[count - 1] < i * stride)
+  }
 
 const stride = 512
 
@@ -20,6 +28,11 @@ pub data Omitted { first: Omissions = Omissions {}, second: Omissions = Omission
 pub data Needed { markers: List<Size> }
 
 pub fn Omissions.add(edit self, at: Size, extra: Extra) {
+  require @markers.is_empty() or @markers[@markers.size - 1] < at
+  claim @markers == old @markers + [at]
+  claim every count in 0..@markers.size { @shift(count) == (old self).shift(count) }
+  claim @shift(@markers.size) == @shift(@markers.size - 1) + extra.size
+
   @counts.grow_to(at / stride + 1, u32(@markers.size))
   sum = @totals[@markers.size]
   @markers.push(at)
@@ -30,15 +43,26 @@ pub fn Omissions.add(edit self, at: Size, extra: Extra) {
   })
 }
 
-inline fn Omissions.count_before(self, at: Size) -> Size {
+pub inline fn Omissions.count_before(self, at: Size) -> Size {
+  claim result == @passed(at)
+
   var count: Size = @counts.get(at / stride) else return @markers.size
-  while count < @markers.size and @markers[count] < at { count += 1 }
+  while count < @markers.size and @markers[count] < at {
+    invariant count <= @passed(at)
+
+    count += 1
+  }
+
   count
 }
 
 pub inline fn Omissions.before(self, at: Size) -> Extra { @totals[@count_before(at)] }
 
-pub inline fn Omissions.full_position(self, at: Size) -> Size { at + @before(at).size }
+pub inline fn Omissions.full_position(self, at: Size) -> Size {
+  claim result == @traced(at)
+
+  at + @before(at).size
+}
 
 pub fn Omissions.weight_in(self, span: Span) -> Int {
   @before(span.end).weight - @before(span.start).weight
@@ -47,3 +71,23 @@ pub fn Omissions.weight_in(self, span: Span) -> Int {
 pub fn Omissions.markers_in(self, span: Span) -> [Size] {
   @markers[@count_before(span.start)..@count_before(span.end)]
 }
+
+// How many markers start before a place.
+pub spec fn Omissions.passed(self, at: Int) -> Int {
+  opaque
+
+  claim 0 <= result <= @markers.size
+  claim every i in 0..@markers.size { (i < result) == (@markers[i] < at) }
+
+  @markers.find_where(marker => marker >= at) else @markers.size
+}
+
+// How much later the full draft has the text that follows the first `count` markers.
+pub spec fn Omissions.shift(self, count: Int) -> Int {
+  claim count != 0 or result == 0
+
+  @totals.get(count)?.size else 0
+}
+
+// Where the full draft has a place of the abridged one.
+pub spec fn Omissions.traced(self, at: Int) -> Int { at + @shift(@passed(at)) }

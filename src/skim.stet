@@ -7,6 +7,7 @@
 // - Every phrase that starts in the stretch reaches a long unit of it. That's ensured here.
 // - Each draft has those long units just once. abridge.stet checks that, by their sketches.
 // - The stretch turns out to stay where it is. align.stet checks that.
+import ./excerpts { Marker }
 import ./omissions { Extra }
 import ./prose { Grain, Span }
 import ./sketches { sketch }
@@ -32,9 +33,6 @@ pub data Rules {
   seed: u64,
   repeated: Set<u64> = Set(),  // the sketches of units that mustn't be left out
 } where margin_words > 0
-
-// A marker's place in each abridged chunk.
-pub data Marker { first: Size, second: Size, extra: Extra }
 
 pub data Skimmed {
   first: List<u8> = [],
