@@ -34,13 +34,16 @@ data Chunk {
 // A chunk that's yet to be added to the others.
 type Piece { chunk: Chunk, left_out: Sketches, first: List<u8>, second: List<u8> }
   claim @chunk.markers.short == Texts { first: @first, second: @second }
+  claim @chunk.markers.full.first.size == @chunk.place.first.size()
 
 pub type Drafts {
   pub readonly text: Excerpts,
   chunks: List<Chunk> = [],
   left_out: List<Sketches> = [],  // for each chunk
 }
-  claim every chunk in @chunks { chunk.is_kept_in(@text) }
+  claim every chunk in @chunks {
+    chunk.is_kept_in(@text) and chunk.markers.full.first.size == chunk.place.first.size()
+  }
   claim every full: (List<u8>, List<u8>) {
     if every chunk in @chunks { chunk.is_from(full.0, full.1) } {
       @text.full.first.is_prefix_of(full.0) and @text.full.second.is_prefix_of(full.1)
@@ -188,6 +191,7 @@ fn Abridged.read_again(edit self, first: Input, second: Input) {
 // Skimming isn't proved, so its answer goes through a check that is, while the full text is at
 // hand.
 fn Piece.of(place: Gap, first: [u8], second: [u8], take skimmed: Skimmed) -> Piece {
+  require first.size == place.first.size()
   claim result.chunk.place == place and result.chunk.markers.full == Texts { first, second }
 
   has_false_marker = skimmed.has_false_marker()

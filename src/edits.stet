@@ -375,3 +375,12 @@ proof fn moves_are_listed(edits: [Edit]) {
 
   if edits.size > 0 { moves_are_listed(edits[..edits.size - 1]) }
 }
+
+pub proof fn keeping_changes_nothing(first: [u8], edits: [Edit]) {
+  require position(edits) <= first.size
+  claim if every step in edits { step is :keep(_) } {
+    written(first, edits) == first[..position(edits)]
+  }
+
+  if edits.size > 0 { keeping_changes_nothing(first, edits[..edits.size - 1]) }
+}

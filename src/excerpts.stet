@@ -82,6 +82,7 @@ pub type Excerpts {
   pub readonly full: ProofOnly<Texts> = proof_only(Texts { first: [], second: [] }),
 }
   claim abridges(Texts { first: @first, second: @second }, @full, @omitted)
+  claim @full.first.size <= Size.largest()
 
 // Room that isn't used takes no memory, and the text never has to move.
 pub fn Excerpts.with_room_for(first_size: Size, second_size: Size) -> Excerpts {
@@ -96,6 +97,7 @@ pub fn Excerpts.with_room_for(first_size: Size, second_size: Size) -> Excerpts {
 // Adds the next pair of abridged chunks.
 pub fn Excerpts.add(edit self, first: [u8], second: [u8], markers: Markers) {
   proved require markers.short == Texts { first, second }
+  proved require @full.first.size + markers.full.first.size <= Size.largest()
   claim @first == old @first + first and @second == old @second + second
   claim @full == joined(old @full, markers.full)
 

@@ -36,7 +36,7 @@ pub fn is_mid_word(text: [u8], at: Size) -> Bool {
 const space_bytes = ascii_set_where(c => is_space(c))
 
 // Returns the first position from `start` on that has no space, or else the text's size.
-fn skip_spaces(text: [u8], start: Size) -> Size {
+pub fn skip_spaces(text: [u8], start: Size) -> Size {
   claim result == if start <= text.size { boundaries.spaces_end(text, start) } else { start }
 
   var at = start
