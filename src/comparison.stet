@@ -4,6 +4,7 @@ import ./compare
 import ./edits { Edit }
 import ./excerpts { Texts }
 import ./input { Input }
+import ./list_format
 import ./markup { Style }
 import ./edit_file
 import ./tracing
@@ -63,6 +64,8 @@ pub fn Comparison.are_identical(self) -> Bool {
 }
 
 pub fn Comparison.saved_list(self) -> List<List<u8>> {
+  claim result.flat_map(piece => piece) == list_format.file_of(@abridged.prints, @full_list())
+
   edit_file.encode(@abridged.prints, @list, @abridged.drafts.text.omitted)
 }
 

@@ -1,15 +1,21 @@
 // The saved form of an edit list. README.md describes it.
+part proofs/edit_file
+
 import parallel
 import ./edits { Edit }
 import ./fingerprint { Fingerprints }
+import ./list_format { file_of, line_of, lines_of, with_escapes }
 import ./omissions { Omissions, Omitted }
 import ./prose { Span }
 import ./sections { Section }
+import ./tracing
 
 const header = "worddiff edits 1"
 
 // The bytes that are escaped inside quotes.
 const escaped = ascii_set_where(c => c < ' ' or c is '"' | '\\' | 127)
+
+const hex_digits = "0123456789abcdef"
 
 // A core reads about this many bytes of lines at a time.
 const usual_batch_size = 1 << 15
@@ -37,32 +43,49 @@ pub fn encode(
   section_size: Size = sections.usual_size,
 ) -> List<List<u8>> {
   require section_size > 0
+  claim result.flat_map(piece => piece) == file_of(prints, tracing.traced(list, omitted.first))
 
-  var pieces =
-    parallel.map(sections.of(list, section_size), section => encode_lines(section, omitted.first))
+  parts = sections.of(list, section_size)
+  var pieces = parallel.map(parts, section => encode_lines(section, omitted.first))
+  proof sections_join_up(list, omitted.first, parts, pieces, parts.size)
   pieces.insert(0, "{header}\nfirst {prints.first}\nsecond {prints.second}\n".into_bytes())
   pieces
 }
 
 fn encode_lines(section: Section, omissions: Omissions) -> List<u8> {
-  var out = List<u8>(), at = section.place.first.start
-  for step in section.edits {
-    match step {
-      :keep(size) => {
-        out.extend("keep ")
-        out.extend_number(omissions.full_position(at + size) - omissions.full_position(at), 10)
-      }
-      :delete(text) => add_quoted("delete \"", text, edit out)
-      :insert(text) => add_quoted("insert \"", text, edit out)
-      :cut(size) => out.extend("cut {size}")
-      :paste(source) => out.extend("paste {omissions.full_position(source.start)} {source.size()}")
-    }
+  claim result == traced_lines(section.edits, section.place.first.start, omissions)
 
+  var out = List<u8>(), at = section.place.first.start
+  for i, step in section.edits {
+    invariant at == section.place.first.start + edits.position(section.edits[..i])
+    invariant out == traced_lines(section.edits[..i], section.place.first.start, omissions)
+
+    add_line(step, at, omissions, edit out)
     out.push('\n')
     at += step.read_size()
   }
 
   out
+}
+
+inline fn add_line(step: Edit, at: Size, omissions: Omissions, edit out: List<u8>) {
+  claim out == old out + line_of(tracing.traced_edit(step, at, omissions))
+
+  proof unfold line_of(tracing.traced_edit(step, at, omissions))
+  match step {
+    :keep(size) => {
+      out.extend("keep ")
+      out.extend_number(Size(omissions.full_position(at + size) - omissions.full_position(at)), 10)
+    }
+    :delete(text) => add_quoted("delete \"", text, edit out)
+    :insert(text) => add_quoted("insert \"", text, edit out)
+    :cut(size) => out.extend("cut {size}")
+    :paste(source) => {
+      start = omissions.full_position(source.start)
+      full_source = Span { start, end: start + source.size() }
+      out.extend("paste {full_source.start} {full_source.size()}")
+    }
+  }
 }
 
 // Fails with a Problem if a line can't be read. Whether the edits fit a draft is left to rebuild.
@@ -119,23 +142,35 @@ fn parse_span(text: [u8]) -> Span? {
 }
 
 inline fn add_quoted(opening: Str, text: [u8], edit out: List<u8>) {
+  claim out == old out + opening.bytes + with_escapes(text) + ['"']
+
   out.extend(opening)
   var rest = text
   while rest.find_in(escaped) is some(at) {
-    out.extend(rest[..at])
-    match rest[at] {
-      '\n' => out.extend(`\n`)
-      '\r' => out.extend(`\r`)
-      '\t' => out.extend(`\t`)
-      '"' | '\\' => out.extend(['\\', rest[at]])
-      else => out.extend("\\x{Int(rest[at]).hex(2)}")
-    }
+    invariant out + with_escapes(rest) == old out + opening.bytes + with_escapes(text)
 
+    proof first_escape(rest, at)
+    out.extend(rest[..at])
+    add_escape(rest[at], edit out)
     rest = rest[at + 1..]
   }
 
+  proof nothing_to_escape(rest)
   out.extend(rest)
   out.push('"')
+}
+
+inline fn add_escape(byte: u8, edit out: List<u8>) {
+  proved require escaped.has(byte)
+  claim out == old out + list_format.spelling_of(byte)
+
+  match byte {
+    '\n' => out.extend(`\n`)
+    '\r' => out.extend(`\r`)
+    '\t' => out.extend(`\t`)
+    '"' | '\\' => out.extend(['\\', byte])
+    else => out.extend(['\\', 'x', hex_digits[byte / 16], hex_digits[byte % 16]])
+  }
 }
 
 fn unquote(quoted: [u8]) -> List<u8>? {

@@ -384,3 +384,10 @@ pub proof fn keeping_changes_nothing(first: [u8], edits: [Edit]) {
 
   if edits.size > 0 { keeping_changes_nothing(first, edits[..edits.size - 1]) }
 }
+
+pub proof fn positions_add_up(edits: [Edit], from: Int, to: Int) {
+  require 0 <= from <= to <= edits.size
+  claim position(edits[..from]) + position(edits[from..to]) == position(edits[..to])
+
+  if from < to { positions_add_up(edits, from, to - 1) }
+}
