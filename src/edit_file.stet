@@ -2,6 +2,7 @@
 part proofs/edit_file
 
 import parallel
+import ./boundaries
 import ./edits { Edit }
 import ./fingerprint { Fingerprints }
 import ./list_format { file_of, line_of, lines_of, with_escapes }
@@ -17,8 +18,11 @@ const escaped = ascii_set_where(c => c < ' ' or c is '"' | '\\' | 127)
 
 const hex_digits = "0123456789abcdef"
 
-// A core reads about this many bytes of lines at a time.
-const usual_batch_size = 1 << 15
+// A core reads this many lines at a time.
+const usual_batch_size = 2048
+
+// Lines are counted this many bytes at a time.
+const stride = 256
 
 pub type Problem = not_an_edit_list | bad_line(Int) | wrong_draft | damaged
 
@@ -90,35 +94,152 @@ inline fn add_line(step: Edit, at: Size, omissions: Omissions, edit out: List<u8
 
 // Fails with a Problem if a line can't be read. Whether the edits fit a draft is left to rebuild.
 pub fn decode(file: [u8], batch_size: Size = usual_batch_size) -> Saved {
+  require batch_size > 0
+
+  // A saved list reads back as the same edits.
+  claim every saved: Saved {
+    if file == file_of(saved.prints, saved.list) and list_format.take_one_line_each(saved.prints) {
+      succeeds and result == saved
+    }
+  }
+
+  claim never panics
+
+  proof heading_reads_back(file)
   var at: Size = 0
   if next_line(file, edit at) != header.bytes { fail Problem.not_an_edit_list }
   first = next_line(file, edit at)?.strip_prefix("first ") else fail Problem.bad_line(2)
   second = next_line(file, edit at)?.strip_prefix("second ") else fail Problem.bad_line(3)
+  list = decode_lines(file[at..], batch_size)
+  Saved { prints: Fingerprints { first: first.utf8_lossy(), second: second.utf8_lossy() }, list }
+}
 
-  // `bounds` counts the edits before each batch.
-  var batches = List<[u8]>(), bounds: List<Int> = [0], rest = file[at..]
+fn decode_lines(text: [u8], batch_size: Size) -> List<Edit> {
+  require batch_size > 0
+  claim every saved: List<Edit> {
+    if text == lines_of(saved) { succeeds and result == saved }
+  }
+
+  claim never panics
+
+  spec lines = lines_in(text)
+  prove every saved: List<Edit> {
+    if text == lines_of(saved) { are_lines_of(lines, saved) and are_readable(lines) }
+  } by {
+    lines_read_back(saved)
+  }
+
+  (batches, line_count) = batches_of(text, batch_size)
+  var list = List.filled(line_count, Edit.keep(0))
+  var bad_lines = List<Size?>.filled(batches.size, none)
+  parallel.each_index(batches.size, batch => {
+    invariant if are_readable(lines) {
+      (every i in 0..min(batch * batch_size, line_count) { reads_as(lines[i], list[i]) })
+        and every i in 0..batch { bad_lines[i] is none }
+    }
+
+    bad_lines[batch] = parse_lines(batches[batch], edit list.chunk_up_to(batch, batch_size))
+  })
+
+  for batch, bad_line in bad_lines {
+    if bad_line is some(line) { fail Problem.bad_line(4 + batch * batch_size + line) }
+  }
+
+  proof reads_as_one_list(lines, list)
+  list
+}
+
+// Divides a text into batches of `size` lines, and counts the lines.
+fn batches_of(text: [u8], size: Size) -> (List<[u8]>, Size) {
+  spec lines = lines_in(text)
+  require size > 0
+  claim are_batches_of(lines, result.0, size)
+    and result.1 == lines.size
+    and lines.size <= result.0.size * size
+  claim never panics
+
+  var batches = List<[u8]>(), count: Size = 0, rest = text
   while not rest.is_empty() {
-    start = min(batch_size, rest.size)
-    batch = rest.first_items(start + rest[start..].find_or_end('\n') + 1)
-    bounds.push(bounds[batches.size] + prose.count_newlines(batch) + Int(not batch.ends_with("\n")))
+    invariant are_batches_of(lines, batches, size)
+    invariant batches.size <= count
+      and count == min(batches.size * size, lines.size)
+      and lines[count..] == lines_in(rest)
+
+    (batch, newlines) = first_lines(rest, size)
+    proof {
+      lines_are_counted(batch)
+      lines_divide(rest, batch.size)
+    }
+
+    count += newlines + Int(not batch.ends_with("\n"))
     batches.push(batch)
     rest = rest[batch.size..]
   }
 
-  var list = List.filled(bounds[batches.size], Edit.keep(0))
-  parallel.parts(edit list, bounds, (batch, edit part) => {
-    var line_at: Size = 0
-    for i in 0..part.size {
-      line = next_line(batches[batch], edit line_at) else panic("the lines were counted")
-      part[i] = parse_edit(line) else fail Problem.bad_line(4 + bounds[batch] + i)
-    }
-  })
+  (batches, count)
+}
 
-  Saved { prints: Fingerprints { first: first.utf8_lossy(), second: second.utf8_lossy() }, list }
+// Returns up to `count` lines from the start of a text, and how many newlines they have.
+fn first_lines(text: [u8], count: Size) -> ([u8], Size) {
+  claim result.0.is_prefix_of(text) and result.1 == boundaries.newlines_in(result.0)
+  claim if result.1 < count {
+    result.0 == text
+  } else {
+    result.1 == count and (count == 0 or result.0.last() == '\n')
+  }
+
+  var at: Size = 0, newlines: Size = 0
+  while at + stride <= text.size {
+    invariant at <= text.size
+      and newlines == boundaries.newlines_in(text[..at])
+      and (newlines < count or at == 0)
+
+    with_next = newlines + prose.count_newlines(text[at..at + stride])
+    if with_next >= count { break }
+    (at, newlines) = (at + stride, with_next)
+  }
+
+  while at < text.size and newlines < count {
+    invariant at <= text.size and newlines == boundaries.newlines_in(text[..at])
+    invariant newlines < count or (newlines == count and (at == 0 or text[at - 1] == '\n'))
+
+    newlines += Int(text[at] == '\n')
+    at += 1
+  }
+
+  (text[..at], newlines)
+}
+
+// Fills in an edit for each line. Returns the index of the first that can't be read, if any.
+inline fn parse_lines(text: [u8], edit part: [Edit]) -> Size? {
+  spec lines = lines_in(text)
+  proved require part.size == lines.size
+  claim if are_readable(lines) {
+    result is none and every i in 0..part.size { reads_as(lines[i], part[i]) }
+  }
+
+  claim never panics
+
+  var at: Size = 0
+  for i in 0..part.size {
+    invariant at <= text.size and lines_in(text[at..]) == lines[i..]
+    invariant every k in 0..i { reads_as(lines[k], part[k]) }
+
+    line = next_line(text, edit at) else panic("the lines were counted")
+    prove line == lines[i]
+    part[i] = parse_edit(line) else return i
+  }
+
+  none
 }
 
 // A line ends with LF or CR LF, or with the file.
 inline fn next_line(text: [u8], edit at: Size) -> [u8]? {
+  require at <= text.size
+  claim (result is none) == (old at == text.size)
+  claim if result is some(line) { line == first_line(text[old at..]) }
+  claim at <= text.size and text[at..] == later_lines(text[old at..])
+
   if at == text.size { return none }
   (line, later) = text[at..].cut('\n')
   at = text.size - (later?.size else 0)
@@ -126,6 +247,13 @@ inline fn next_line(text: [u8], edit at: Size) -> [u8]? {
 }
 
 inline fn parse_edit(line: [u8]) -> Edit? {
+  claim every step: Edit {
+    if line == line_of(step) { result == step }
+  } by {
+    unfold line_of(step)
+    cases step
+  }
+
   if line.strip_prefix("keep ") is some(size) { return :keep(try parse_size(size)) }
   if line.strip_prefix("delete ") is some(text) { return :delete(try unquote(text)) }
   if line.strip_prefix("insert ") is some(text) { return :insert(try unquote(text)) }
@@ -133,9 +261,23 @@ inline fn parse_edit(line: [u8]) -> Edit? {
   :paste(try parse_span(try line.strip_prefix("paste ")))
 }
 
-fn parse_size(digits: [u8]) -> Size? { Size.of(try digits.parse_digits(10)) }
+fn parse_size(digits: [u8]) -> Size? {
+  claim every size: Size {
+    if digits == decimal(size) { result == size }
+  } by {
+    number_reads_back(size, 0)
+  }
+
+  Size.of(try digits.parse_digits(10))
+}
 
 fn parse_span(text: [u8]) -> Span? {
+  claim every span: Span {
+    if text == decimal(span.start) + [' '] + decimal(span.end - span.start) { result == span }
+  } by {
+    cuts_at_the_first(decimal(span.start), ' ', decimal(span.end - span.start))
+  }
+
   (start_digits, some(size_digits)) = text.cut(' ') else return none
   start = try parse_size(start_digits)
   Span { start, end: try Size.of(start + try parse_size(size_digits)) }
@@ -174,24 +316,57 @@ inline fn add_escape(byte: u8, edit out: List<u8>) {
 }
 
 fn unquote(quoted: [u8]) -> List<u8>? {
+  claim every saved: List<u8> {
+    if quoted == list_format.quoted(saved) { result == saved }
+  }
+
   var rest = try quoted.strip_prefix("\"")?.strip_suffix("\"")
   var text = List<u8>()
   while rest.find_in(escaped) is some(at) {
-    if rest[at] != '\\' { return none }
-    letter = try rest.get(at + 1)
-    text.extend(rest[..at])
-    text.push(match letter {
-      'n' => '\n'
-      'r' => '\r'
-      't' => '\t'
-      '"' | '\\' => letter
-      'x' => try u8.of(try rest.slice(at + 2, at + 4)?.parse_digits(16))
-      else => return none
-    })
+    invariant every saved: List<u8> {
+      if quoted == list_format.quoted(saved) { is_partly_read(saved, text, rest) }
+    }
 
-    rest = rest[at + if letter == 'x' { 4 } else { 2 }..]
+    prove every saved: List<u8> {
+      if is_partly_read(saved, text, rest) { is_next_escape(saved, text, rest, at) }
+    } by {
+      escape_is_found(saved, text, rest, at)
+    }
+
+    (byte, size) = try unescape(rest[at..])
+    text.extend(rest[..at])
+    text.push(byte)
+    rest = rest[at + size..]
+  }
+
+  prove every saved: List<u8> {
+    if is_partly_read(saved, text, rest) { text + rest == saved }
+  } by {
+    no_escape_is_left(saved[text.size..])
   }
 
   text.extend(rest)
   text
+}
+
+// Reads the escape at the start of a text. Returns the byte that it stands for, and its size.
+inline fn unescape(text: [u8]) -> (u8, Size)? {
+  require not text.is_empty()
+  claim if result is some((_, size)) { size <= text.size }
+  claim every byte: u8 {
+    if escaped.has(byte) and text.starts_with(list_format.spelling_of(byte)) {
+      result is some((found, size)) and found == byte and size == list_format.spelling_of(byte).size
+    }
+  }
+
+  if text[0] != '\\' { return none }
+  letter = try text.get(1)
+  match letter {
+    'n' => ('\n', 2)
+    'r' => ('\r', 2)
+    't' => ('\t', 2)
+    '"' | '\\' => (letter, 2)
+    'x' => (try u8.of(try text.slice(2, 4)?.parse_digits(16)), 4)
+    else => none
+  }
 }

@@ -17,7 +17,7 @@ fn saved(first: [u8], second: [u8]) -> List<u8> {
 
 fn apply(first: [u8], file: [u8]) -> List<u8> {
   draft = Input.of(first)
-  decoded = decode(file, batch_size: 20)
+  decoded = decode(file, batch_size: 2)
   var second = List<u8>()
   _ = rebuild.check(draft, decoded).write(draft, block => second.extend(block))
   second
@@ -97,5 +97,17 @@ test "damage to any byte never gives a wrong draft" {
       damaged[at] = byte
       expect is_refused_or_harmless(damaged)
     }
+  }
+}
+
+test "a long list reads back, and its first bad line is the one that's named" {
+  prints = plain_fingerprint.of("", "")
+  list = List.filled_by(5000, i => Edit.keep(i))
+  file = encode(prints, list).flatten()
+  expect decode(file) == Saved { prints, list }
+  for i in [0, 2047, 2048, 4998] {
+    expect decode(file.replace("keep {i}\n", "keep\n").replace("keep 4999", "?")) fails :bad_line(
+      number
+    ) and number == 4 + i
   }
 }

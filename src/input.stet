@@ -39,7 +39,7 @@ pub fn open_all(paths: [Path], may_stay_open: Bool) -> List<Input> {
 
 fn open_file(path: Path) -> Input {
   file = io.open(path)
-  stat = file.stat()
+  stat = SizedStat.of(file.stat()) else fail file.error(:too_large)
   :in_file(file, stat)
 }
 

@@ -14,6 +14,14 @@ pub spec fn heading_of(prints: Fingerprints) -> [u8] {
     + ['\n']
 }
 
+pub spec fn take_one_line_each(prints: Fingerprints) -> Bool {
+  is_one_line(prints.first.bytes) and is_one_line(prints.second.bytes)
+}
+
+pub spec fn is_one_line(text: [u8]) -> Bool {
+  every byte in text { byte != '\n' and byte != '\r' }
+}
+
 pub spec fn lines_of(list: [Edit]) -> [u8] { list.flat_map(step => line_of(step) + ['\n']) }
 
 pub spec fn line_of(step: Edit) -> [u8] {

@@ -6,6 +6,7 @@ import terminal
 import ./abridge
 import ./comparison { Comparison }
 import ./edit_file
+import ./fingerprint
 import ./input { Input }
 import ./markup
 import ./rebuild
@@ -107,6 +108,16 @@ fn run_apply(first_path: Path, edits_path: Path, options: ApplyOptions) -> u8 {
   claim before rebuild.Checked.print(_, _) { rebuild.check returned _ }
   claim never uses Stdout except [io.save_or_print, io.with_stdout, rebuild.Checked.print]
 
+  // The list that's checked is the one in the file.
+  claim before edit_file.decode(file, _) {
+    any io.read(from, _) returned contents { from == edits_path and contents == file }
+  }
+
+  claim before rebuild.check(_, list, _) {
+    any edit_file.decode returned decoded { decoded == list }
+  }
+
+  claim never panics except [fingerprint.count_overflows]
   claim if succeeds {
     rebuild.Checked.print returned _ or rebuild.Checked.write returned _
   }

@@ -1,4 +1,6 @@
 // Finds the words, sentences and paragraphs of a text. None of them starts or ends with a space.
+part proofs/prose
+
 import masks
 import ./boundaries
 
@@ -132,13 +134,27 @@ pub simd fn last_words(text: [u8], count: Size) -> [u8] {
 
 pub fn has_words(text: [u8]) -> Bool { skip_spaces(text, 0) < text.size }
 
-pub fn count_newlines(text: [u8]) -> Size { count_byte(text, '\n') }
+pub fn count_newlines(text: [u8]) -> Size {
+  claim result == boundaries.newlines_in(text)
+
+  count_byte(text, '\n')
+}
 
 pub simd fn count_byte(text: [u8], wanted: u8) -> Size {
+  claim result == text.count(byte => byte == wanted)
+
   var count: Size = 0, at: Size = 0
   while at + block <= text.size {
+    invariant at <= text.size and count == text[..at].count(byte => byte == wanted)
+
     text.prefetch(at + prefetch_distance)
-    count += masks.bitmask_x64(k => text[at + k] == wanted).count_ones()
+    found = masks.bitmask_x64(k => text[at + k] == wanted)
+    proof ones_are_counted(found)
+    prove every k in 0..=block {
+      text[..at + k].count(byte => byte == wanted) == count + ones_below(found, k)
+    }
+
+    count += found.count_ones()
     at += block
   }
 
