@@ -82,6 +82,7 @@ pub fn is_sound(first: [u8], edits: [Edit], second: [u8], marks: [Mark] = []) ->
   end = Mark { count: edits.size, first_at: first.size, second_at: second.size }
   verdicts = parallel.filled_by(marks.size + 1, i => {
     leads_to(first, edits, second, marks.get(i - 1) else start, marks.get(i) else end)
+      and (i > 0 or is_balanced(edits, first.size))
   })
 
   for i, verdict in verdicts {
@@ -92,30 +93,17 @@ pub fn is_sound(first: [u8], edits: [Edit], second: [u8], marks: [Mark] = []) ->
       if i > marks.size { end } else { marks.get(i - 1) else start },
     )
 
+    invariant i == 0 or pastes_what_it_cuts(edits)
+
     if not verdict { return false }
   }
 
-  are_moves_paired(edits)
+  true
 }
 
-pub fn passes_over(edits: [Edit], size: Size) -> Bool {
-  claim result == (position(edits) == size)
-
-  var at: Size = 0
-  for i, step in edits {
-    invariant at == position(edits[..i])
-
-    proof positions_grow(edits, i + 1, edits.size)
-    if step.read_size() > size - at { return false }
-    at += step.read_size()
-  }
-
-  at == size
-}
-
-pub fn are_moves_paired(edits: [Edit]) -> Bool {
-  proved require position(edits) <= Size.largest()
-  claim result == pastes_what_it_cuts(edits)
+// Tests that the edits pass over all of a draft of this size, and paste just what they cut.
+pub fn is_balanced(edits: [Edit], first_size: Size) -> Bool {
+  claim result == (position(edits) == first_size and pastes_what_it_cuts(edits))
 
   var cut = List<(Int, Int)>(), pasted = List<(Int, Int)>(), at: Size = 0
   for i, step in edits {
@@ -123,6 +111,7 @@ pub fn are_moves_paired(edits: [Edit]) -> Bool {
     invariant cut == cuts(edits[..i]) and pasted == pastes(edits[..i])
 
     proof positions_grow(edits, i + 1, edits.size)
+    if step.read_size() > first_size - at { return false }
     if step is :cut(size) { cut.push((at, size)) }
     if step is :paste(source) { pasted.push((source.start, source.size())) }
     at += step.read_size()
@@ -130,7 +119,7 @@ pub fn are_moves_paired(edits: [Edit]) -> Bool {
 
   cut.sort()
   pasted.sort()
-  pasted == cut
+  at == first_size and pasted == cut
 }
 
 // Tests the edits between two marks.

@@ -189,7 +189,7 @@ fn Plan.new(list: [Edit], first_size: Size, block_size: Size) -> Plan? {
   claim if result is some(plan) { plan.list == list and plan.first_size == first_size }
   claim never panics
 
-  if not edits.passes_over(list, first_size) or not edits.are_moves_paired(list) { return none }
+  if not edits.is_balanced(list, first_size) { return none }
   proof edits.pastes_are_inside(list)
 
   var cursors: List<Cursor> = [Cursor { step: 0, written: 0, first_at: 0 }]

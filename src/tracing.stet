@@ -15,6 +15,20 @@ pub fn carries_over(text: Excerpts, list: [Edit]) -> Bool {
     edits.keeps_the_rules(text.full.first, traced(list, text.omitted.first), text.full.second)
   }
 
+  if not are_clear(text, 0, 0, 0) or not all_avoid_markers(text, list) { return false }
+  proof traced_list_is_right(text, list)
+  true
+}
+
+fn all_avoid_markers(text: Excerpts, list: [Edit]) -> Bool {
+  proved require edits.is_right(text.first, list, text.second)
+  claim if result {
+    every i in 0..list.size {
+      avoids_markers(text, position(list[..i]), list[i], second_position(list[..i]))
+    }
+  }
+
+  if text.omitted.first.markers.is_empty() { return true }
   var first_at: Size = 0, second_at: Size = 0, count: Size = 0
   for i, step in list {
     invariant first_at == position(list[..i]) and second_at == second_position(list[..i])
@@ -27,8 +41,6 @@ pub fn carries_over(text: Excerpts, list: [Edit]) -> Bool {
     (first_at, second_at) = (first_at + step.read_size(), second_at + step.written_size())
   }
 
-  if not are_clear(text, 0, 0, 0) { return false }
-  proof traced_list_is_right(text, list)
   true
 }
 
