@@ -1,5 +1,6 @@
 // Says where words and paragraphs start and end, a byte at a time. Only claims use this, and it
 // calls none of the program's code.
+import ./prose { Span }
 
 pub spec fn is_blank(byte: u8) -> Bool { byte is ' ' | 9..=13 }
 
@@ -46,4 +47,39 @@ pub spec fn ends_paragraph(text: [u8], at: Int) -> Bool {
 
 pub spec fn are_whole_paragraphs(text: [u8], start: Int, end: Int) -> Bool {
   start < end and starts_paragraph(text, start) and ends_paragraph(text, end)
+}
+
+// One part of a text, taken as if it were all of it.
+pub spec data Part { text: List<u8>, span: Span }
+
+pub spec fn Part.is_in_word(self, at: Int) -> Bool {
+  @span.start <= at < @span.end and is_in_word(@text, at)
+}
+
+pub spec fn Part.starts_word(self, at: Int) -> Bool { @is_in_word(at) and not @is_in_word(at - 1) }
+
+pub spec fn Part.ends_word(self, at: Int) -> Bool { @is_in_word(at - 1) and not @is_in_word(at) }
+
+// Where the word that comes just before a position starts.
+pub spec fn Part.word_start(self, at: Int) -> Int {
+  decreases at
+  claim min(at, @span.start) <= result <= at and not @is_in_word(result - 1)
+  claim every i in result..at { @is_in_word(i) }
+
+  if @is_in_word(at - 1) { @word_start(at - 1) } else { at }
+}
+
+pub spec fn Part.words(self) -> [Span] { @words_before(@span.end + 1) }
+
+// The words whose ends are less than `limit`.
+pub spec fn Part.words_before(self, limit: Int) -> [Span] {
+  decreases limit
+
+  if limit <= @span.start { return [] }
+  end = limit - 1
+  if @ends_word(end) {
+    @words_before(end) + [Span { start: @word_start(end), end }]
+  } else {
+    @words_before(end)
+  }
 }

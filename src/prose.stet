@@ -2,7 +2,7 @@
 part proofs/prose
 
 import masks
-import ./boundaries
+import ./boundaries { Part }
 
 const block = 64
 
@@ -96,17 +96,30 @@ pub fn is_at_blank_line(text: [u8], at: Size) -> Bool {
 
 // Returns the start of a text, up to the end of its first `count` words.
 pub simd fn first_words(text: [u8], count: Size) -> [u8] {
+  spec words = all_words(text)
+  claim result == text[..words.get(min(count, words.size) - 1)?.end else 0]
+
   if count == 0 { return text[..0] }
-  var left = count, carry: u64 = 0
-  for at in 0..=text.size by block {
-    word_bytes = word_mask(text, at, text.size)
-    var ends = ((word_bytes <<% 1) | carry) & ~word_bytes
+  whole = Span { start: 0, end: text.size }
+  spec scan = Part { text, span: whole }
+  var left = count, carry: u64 = 0, at = 0
+  while at <= text.size {
+    invariant is_carry(scan, at, carry) and left > 0 and left == count - scan.words_before(at).size
+
+    (_, ends, next_carry) = word_edges(text, whole, at, carry)
+    proof ends_are_counted(scan, at, ends)
     if ends.count_ones() >= left {
-      for _ in 1..left { ends = masks.clear_first_set_bit(ends) }
-      return text[..at + masks.first_set_bit(ends)]
+      end = at + set_bit_after(ends, left - 1)
+      proof word_is_listed(scan, end, text.size + 1)
+      return text[..end]
     }
 
-    (left, carry) = (left - ends.count_ones(), word_bytes >> 63)
+    (left, at, carry) = (left - ends.count_ones(), at + block, next_carry)
+  }
+
+  proof {
+    no_word_ends(scan, text.size + 1, at)
+    last_word_ends_at_the_spaces(scan)
   }
 
   text[..skip_spaces_back(text, text.size)]
@@ -114,21 +127,31 @@ pub simd fn first_words(text: [u8], count: Size) -> [u8] {
 
 // Returns the end of a text, from the start of its last `count` words.
 pub simd fn last_words(text: [u8], count: Size) -> [u8] {
+  spec words = all_words(text)
+  claim result == text[(words.get(max(words.size - count, 0))?.start else text.size)..]
+
   var left = count, end = text.size
   if count == 0 { return text[end..] }
+  spec scan = Part { text, span: Span { start: 0, end: text.size } }
   while end > 0 {
+    invariant end <= text.size
+      and left > 0
+      and left == count - (words.size - words_begun(scan, end))
+
     at = max(end - block, 0)
-    word_bytes = word_mask(text, at, end)
     carry = u64(Int(at > 0 and not is_space(text[at - 1])))
-    var starts = word_bytes & ~((word_bytes <<% 1) | carry)
+    (starts, _, _) = word_edges(text, Span { start: 0, end }, at, carry)
+    proof starts_are_counted(scan, at, end, starts)
     if starts.count_ones() >= left {
-      for _ in left..starts.count_ones() { starts = masks.clear_first_set_bit(starts) }
-      return text[at + masks.first_set_bit(starts)..]
+      start = at + set_bit_after(starts, starts.count_ones() - left)
+      proof start_is_listed(scan, start)
+      return text[start..]
     }
 
     (left, end) = (left - starts.count_ones(), at)
   }
 
+  proof first_word_starts_after_the_spaces(scan)
   text[skip_spaces(text, 0)..]
 }
 
@@ -292,61 +315,170 @@ pub simd fn Grain.unit_from(self, text: [u8], from: Size) -> Span? {
   Span { start, end: skip_spaces_back(text, text.size) }
 }
 
-// Visits the words of one part of a text, as if that part were all of it.
-pub inline fn each_word(text: [u8], part: Span, visit: fn(Span)) {
+// Fills in a slot for each word of one part of a text, as if that part were all of it. Returns how
+// many there are.
+pub inline fn fill_with_words<T: Plain + Equal>(
+  text: [u8],
+  part: Span,
+  make: pure fn(Span) -> T,
+  edit slots: [T],
+) -> Size {
+  spec scan = Part { text, span: part }
   require part.end <= text.size
+  claim result == scan.words().size and result <= slots.size
+  claim every i, word in scan.words() { slots[i] == make(word) }
 
-  var word_start = part.start, carry: u64 = 0
-  for at in part.start..=part.end by block {
+  var count: Size = 0, word_start = part.start, carry: u64 = 0, at = Int(part.start)
+  while at <= part.end {
+    invariant part.start <= at
+      and is_carry(scan, at, carry)
+      and (carry == 0 or word_start == scan.word_start(at))
+    invariant count == scan.words_before(at).size and count <= slots.size
+    invariant every i, word in scan.words_before(at) { slots[i] == make(word) }
+
     text.prefetch(at + prefetch_distance)
-    word_bytes = word_mask(text, at, part.end)
-    after_word_bytes = (word_bytes <<% 1) | carry
-    var starts = word_bytes & ~after_word_bytes, ends = after_word_bytes & ~word_bytes
+    var (starts, ends, next_carry) = word_edges(text, part, at, carry)
+    spec var from = 0
     if (carry != 0) & (ends != 0) {
-      visit(Span { start: word_start, end: at + masks.first_set_bit(ends) })
-      ends = masks.clear_first_set_bit(ends)
+      proof first_word_end(scan, at, from, ends)
+      slots[count] = make(Span { start: word_start, end: at + masks.first_set_bit(ends) })
+      spec from = masks.first_set_bit(ends) + 1
+      (count, ends) = (count + 1, masks.clear_first_set_bit(ends))
     }
 
     while ends != 0 {
-      visit(Span { start: at + masks.first_set_bit(starts), end: at + masks.first_set_bit(ends) })
+      invariant are_starts(scan, at, from, starts) and are_ends(scan, at, from, ends)
+      invariant not scan.is_in_word(at + from - 1) or (from == 0 and ends == 0)
+      invariant count == scan.words_before(at + from).size and count <= slots.size
+      invariant every i, word in scan.words_before(at + from) { slots[i] == make(word) }
+
+      proof first_word_end(scan, at, from, ends)
+      proof first_word_start(scan, at, from, starts, ends)
+      slots[count] =
+        make(Span { start: at + masks.first_set_bit(starts), end: at + masks.first_set_bit(ends) })
+      spec from = masks.first_set_bit(ends) + 1
       (starts, ends) = (masks.clear_first_set_bit(starts), masks.clear_first_set_bit(ends))
+      count += 1
     }
 
+    proof last_word_start(scan, at, from, starts)
     word_start = if starts != 0 { at + masks.first_set_bit(starts) } else { word_start }
-    carry = word_bytes >> 63
-  }
-}
-
-pub simd fn count_words(text: [u8]) -> Size { words_in(text, Span { start: 0, end: text.size }) }
-
-pub inline fn words_in(text: [u8], part: Span) -> Size {
-  require part.end <= text.size
-
-  var count: Size = 0, carry: u64 = 0
-  for at in part.start..part.end by block {
-    text.prefetch(at + prefetch_distance)
-    word_bytes = word_mask(text, at, part.end)
-    count += (word_bytes & ~((word_bytes <<% 1) | carry)).count_ones()
-    carry = word_bytes >> 63
+    (at, carry) = (at + block, next_carry)
   }
 
+  proof no_word_ends(scan, part.end + 1, at)
   count
 }
 
-inline fn word_mask(text: [u8], at: Size, end: Size) -> u64 {
-  block_mask(text, at, end, byte => not is_space(byte))
+pub simd fn count_words(text: [u8]) -> Size {
+  claim result == all_words(text).size
+
+  words_in(text, Span { start: 0, end: text.size })
+}
+
+pub spec fn all_words(text: [u8]) -> [Span] {
+  Part { text, span: Span { start: 0, end: text.size } }.words()
+}
+
+pub inline fn words_in(text: [u8], part: Span) -> Size {
+  spec scan = Part { text, span: part }
+  require part.end <= text.size
+  claim result == scan.words().size
+
+  var count: Size = 0, carry: u64 = 0, at = Int(part.start)
+  while at <= part.end {
+    invariant part.start <= at and is_carry(scan, at, carry) and count == scan.words_before(at).size
+
+    text.prefetch(at + prefetch_distance)
+    (_, ends, next_carry) = word_edges(text, part, at, carry)
+    proof ends_are_counted(scan, at, ends)
+    (count, at, carry) = (count + ends.count_ones(), at + block, next_carry)
+  }
+
+  proof no_word_ends(scan, part.end + 1, at)
+  count
+}
+
+// Returns a bit for each start of a word in the block at `at`, one for each end, and the carry for
+// the next block. That's 1 if the byte before a block is in a word.
+inline fn word_edges(text: [u8], part: Span, at: Size, carry: u64) -> (u64, u64, u64) {
+  spec scan = Part { text, span: part }
+  proved require part.start <= at <= part.end <= text.size and is_carry(scan, at, carry)
+  claim are_starts(scan, at, 0, result.0) and are_ends(scan, at, 0, result.1)
+  claim is_carry(scan, at + block, result.2)
+
+  word_bytes = block_mask(text, at, part.end, byte => not is_space(byte))
+  prove every k in 0..block { has_bit(word_bytes, k) == scan.is_in_word(at + k) }
+  edges_of_runs(word_bytes, carry)
+}
+
+inline fn edges_of_runs(mask: u64, carry: u64) -> (u64, u64, u64) {
+  proved require carry <= 1
+  claim every k in 0..64 {
+    is_after_run = if k == 0 { carry == 1 } else { has_bit(mask, k - 1) }
+    has_bit(result.0, k) == (has_bit(mask, k) and not is_after_run)
+      and has_bit(result.1, k) == (is_after_run and not has_bit(mask, k))
+  } by bits
+
+  claim result.2 == Int(has_bit(mask, 63))
+
+  shifted = (mask <<% 1) | carry
+  (mask & ~shifted, shifted & ~mask, mask >> 63)
 }
 
 // Returns a bit for each byte of the block at `at` that matches and comes before `end`.
 inline fn block_mask(text: [u8], at: Size, end: Size, matches: fn(u8) -> Bool) -> u64 {
+  proved require at <= end <= text.size
+  claim every k in 0..block {
+    has_bit(result, k) == (at + k < end and matches(text[at + k]))
+  }
+
   if at + block <= end { return masks.bitmask_x64(k => matches(text[at + k])) }
   if at + block <= text.size {
-    return masks.bitmask_x64(k => matches(text[at + k])) & ((u64(1) << (end - at)) - 1)
+    return first_bits(masks.bitmask_x64(k => matches(text[at + k])), end - at)
   }
 
   var bits: u64 = 0
-  for i in reverse at..end { bits = (bits <<% 1) | u64(Int(matches(text[i]))) }
+  for i in reverse at..end {
+    invariant every k in 0..block { has_bit(bits, k) == (i + k < end and matches(text[i + k])) }
+
+    bits = with_bit_in_front(bits, matches(text[i]))
+  }
+
   bits
+}
+
+inline fn first_bits(mask: u64, count: masks.Lane64) -> u64 {
+  claim every k in 0..64 { has_bit(result, k) == (k < count and has_bit(mask, k)) } by bits
+
+  mask & ((u64(1) << count) - 1)
+}
+
+inline fn with_bit_in_front(mask: u64, is_set: Bool) -> u64 {
+  claim every k in 0..64 {
+    has_bit(result, k) == if k == 0 { is_set } else { has_bit(mask, k - 1) }
+  } by bits
+
+  (mask <<% 1) | u64(Int(is_set))
+}
+
+// Returns the position of the set bit that has `count` others below it.
+inline fn set_bit_after(mask: u64, count: Int) -> Int {
+  proved require 0 <= count < mask.count_ones()
+  claim has_bit(mask, result) and ones_below(mask, result) == count
+
+  var rest = mask
+  spec var from = 0
+  for i in 0..count {
+    invariant are_bits_from(mask, from, rest) and ones_below(mask, from) == i
+
+    proof next_bit(mask, from, rest)
+    spec from = masks.first_set_bit(rest) + 1
+    rest = masks.clear_first_set_bit(rest)
+  }
+
+  proof next_bit(mask, from, rest)
+  masks.first_set_bit(rest)
 }
 
 pub fn add_paragraphs(text: [u8], part: Span, edit paragraphs: List<Span>) {

@@ -1,7 +1,9 @@
 import ./plain_prose as plain
 
 fn add_words(text: [u8], part: Span, edit words: List<Span>) {
-  each_word(text, part, word => words.push(word))
+  var found = List.filled(words_in(text, part), part)
+  expect fill_with_words(text, part, word => word, edit found) == found.size
+  words.append(found)
 }
 
 fn add_sentences(text: [u8], part: Span, edit sentences: List<Span>) {

@@ -156,10 +156,12 @@ simd fn Tokens.fill_with_words(self, batch: Span, stays_whole: [Bool], edit fine
   var count: Size = 0, text = @text_of(batch.start)
   @go_through(batch, stays_whole, (uncut, whole) => {
     if uncut is some(part) {
-      prose.each_word(text, part, span => {
-        finer[count] = Token.new(span, :word)
-        count += 1
-      })
+      count += prose.fill_with_words(
+        text,
+        part,
+        span => Token.new(span, :word),
+        edit finer[count..],
+      )
     }
 
     if whole is some(token) {
