@@ -1,6 +1,6 @@
-// Says where words and paragraphs start and end, a byte at a time. Only claims use this, and it
-// calls none of the program's code.
-import ./prose { Span }
+// Says where words, sentences and paragraphs start and end, a byte at a time. Only claims use this,
+// and it calls none of the program's code.
+import ./prose { Grain, Span }
 
 pub spec fn is_blank(byte: u8) -> Bool { byte is ' ' | 9..=13 }
 
@@ -47,6 +47,44 @@ pub spec fn ends_paragraph(text: [u8], at: Int) -> Bool {
 
 pub spec fn are_whole_paragraphs(text: [u8], start: Int, end: Int) -> Bool {
   start < end and starts_paragraph(text, start) and ends_paragraph(text, end)
+}
+
+// A word ends here that's the last of the text or of its line, or that ends with . or ! or ?.
+pub spec fn ends_sentence(text: [u8], at: Int) -> Bool {
+  if not is_in_word(text, at - 1) or is_in_word(text, at) { return false }
+  next = spaces_end(text, at)
+  next == text.size or newlines_in(text[at..next]) >= 1 or text[at - 1] is '.' | '!' | '?'
+}
+
+pub spec fn ends_unit(grain: Grain, text: [u8], at: Int) -> Bool {
+  match grain {
+    :paragraph => ends_paragraph(text, at)
+    :sentence => ends_sentence(text, at)
+  }
+}
+
+// The first end of a unit after a position.
+pub spec fn unit_end(grain: Grain, text: [u8], at: Int) -> Int {
+  require 0 <= at < text.size
+  decreases text.size - at
+  claim at < result <= text.size
+
+  if at + 1 == text.size or ends_unit(grain, text, at + 1) {
+    at + 1
+  } else {
+    unit_end(grain, text, at + 1)
+  }
+}
+
+// The sentences or the paragraphs of a text, if it's taken to start at `from`.
+pub spec fn units_from(grain: Grain, text: [u8], from: Int) -> [Span] {
+  require 0 <= from <= text.size <= Size.largest()
+  decreases text.size - from
+
+  start = spaces_end(text, from)
+  if start == text.size { return [] }
+  end = unit_end(grain, text, start)
+  [Span { start, end }] + units_from(grain, text, end)
 }
 
 // One part of a text, taken as if it were all of it.

@@ -1,8 +1,8 @@
 // Finds the words, sentences and paragraphs of a text. None of them starts or ends with a space.
-part proofs/prose
+part proofs/words, proofs/units
 
 import masks
-import ./boundaries { Part }
+import ./boundaries { Part, units_from }
 
 const block = 64
 
@@ -212,72 +212,199 @@ pub type Grain = paragraph | sentence
 // Adds the units of one part of a text, as if that part were all of it.
 pub simd fn Grain.add_units(self, text: [u8], part: Span, edit units: List<Span>) {
   require part.end <= text.size
+  claim units == old units + units_from(self, text[..part.end], part.start)
 
-  @each_unit(text, part, unit => units.push(unit))
+  @add_for_each_unit(text, part, unit => unit, edit units)
 }
 
-// The same, without storing them.
-pub inline fn Grain.each_unit(self, text: [u8], part: Span, visit: fn(Span)) {
+// The same, but adds something that's made from each.
+pub inline fn Grain.add_for_each_unit<T: Plain + Equal>(
+  self,
+  text: [u8],
+  part: Span,
+  make: pure fn(Span) -> T,
+  edit list: List<T>,
+) {
+  spec units = units_from(self, text[..part.end], part.start)
   require part.end <= text.size
+  claim list.size == old list.size + units.size and list[..old list.size] == old list
+  claim every i, unit in units { list[old list.size + i] == make(unit) }
 
   // Each grain gets a loop of its own.
   match self {
-    :sentence => each_unit_of(:sentence, text, part, visit)
-    :paragraph => each_unit_of(:paragraph, text, part, visit)
+    :sentence => add_for_each(:sentence, text, part, make, edit list)
+    :paragraph => add_for_each(:paragraph, text, part, make, edit list)
   }
 }
 
 // Where a unit ends is hard to predict. So this notes the likely ends in a whole window, with
 // hardly a branch, and only then looks at them.
-inline fn each_unit_of(grain: Grain, text: [u8], part: Span, visit: fn(Span)) {
+inline fn add_for_each<T: Plain + Equal>(
+  grain: Grain,
+  text: [u8],
+  part: Span,
+  make: pure fn(Span) -> T,
+  edit list: List<T>,
+) {
+  spec units = units_from(grain, text[..part.end], part.start)
   require part.end <= text.size
+  claim list.size == old list.size + units.size and list[..old list.size] == old list
+  claim every i, unit in units { list[old list.size + i] == make(unit) }
 
   head = text[..part.end]
   var start = skip_spaces(head, part.start), offsets = [u16(0); window + 2]
   for origin in part.start..part.end by window {
-    var count: Size = 0
-    for offset in 0..min(window, part.end - origin) by block {
-      text.prefetch(origin + offset + prefetch_distance)
-      var found = grain.likely_ends(text, origin + offset, part.end)
-      next_count = count + found.count_ones()
-      loop {
-        for _ in 0..if grain is :sentence { 2 } else { 1 } {
-          offsets[count] = u16(offset + masks.first_set_bit(found))
-          found = masks.clear_first_set_bit(found)
-          count += 1
-        }
+    invariant is_unit_number(grain, head, units, list.size - old list.size, start)
+    invariant goes_on(grain, head, start, origin)
+    invariant list[..old list.size] == old list
+    invariant every i in 0..list.size - old list.size { list[old list.size + i] == make(units[i]) }
 
-        if found == 0 { break }
+    count = grain.note_likely_ends(text, origin, part.end, edit offsets)
+    for done, offset in offsets[..count] {
+      invariant is_unit_number(grain, head, units, list.size - old list.size, start)
+      invariant goes_on(grain, head, start, after_noted(origin, offsets[..count], done))
+      invariant list[..old list.size] == old list
+      invariant every i in 0..list.size - old list.size {
+        list[old list.size + i] == make(units[i])
       }
 
-      count = next_count
-    }
-
-    for offset in offsets[..count] {
+      prove goes_on(grain, head, start, origin + offset)
+        and may_be_end(grain, head, origin + offset)
       if origin + offset >= start
           and grain.ending_after(head, origin + offset) is some((end, next)) {
-        visit(Span { start, end })
+        proof unit_is_found(grain, head, start, origin + offset)
+        prove units[list.size - old list.size] == Span { start, end }
+        list.push(make(Span { start, end }))
         start = next
       }
     }
+
+    prove goes_on(grain, head, start, origin + window)
   }
 
-  if start < part.end { visit(Span { start, end: skip_spaces_back(head, part.end) }) }
+  if start < part.end {
+    proof last_unit_is_found(grain, head, start)
+    list.push(make(Span { start, end: skip_spaces_back(head, part.end) }))
+  }
+}
+
+// Writes the offsets of the likely ends in the window at `origin`, and returns how many there are.
+inline fn Grain.note_likely_ends(
+  self,
+  text: [u8],
+  origin: Size,
+  end: Size,
+  edit offsets: [u16; window + 2],
+) -> Size {
+  require origin <= end <= text.size
+  claim result <= window
+    and are_noted(self, text[..end], origin, offsets[..result], origin + window)
+
+  spec head = text[..end]
+  var count: Size = 0, offset = 0
+  while offset < min(window, end - origin) {
+    invariant offset % block == 0 and count <= offset <= window
+    invariant are_noted(self, head, origin, offsets[..count], origin + offset)
+
+    text.prefetch(origin + offset + prefetch_distance)
+    found = @likely_ends(text, origin + offset, end)
+    spec earlier = offsets[..count]
+    list_set_bits(found, offset, self is :sentence, count, edit offsets)
+    proof block_is_noted(
+      self,
+      head,
+      origin,
+      offset,
+      found,
+      earlier,
+      offsets[..count + found.count_ones()],
+    )
+    (count, offset) = (count + found.count_ones(), offset + block)
+  }
+
+  count
+}
+
+// Writes `base` plus the position of each set bit, from `start` on. To save branches, this may
+// write over two more places.
+inline fn list_set_bits(
+  mask: u64,
+  base: Int,
+  is_by_twos: Bool,
+  start: Size,
+  edit offsets: [u16; window + 2],
+) {
+  proved require start <= base <= window - block
+  claim offsets[..start] == old offsets[..start]
+  claim are_set_bits(mask, base, offsets[start..start + mask.count_ones()], block)
+
+  var rest = mask, count = start
+  proof next_bit(mask, 0, rest)
+  loop {
+    invariant offsets[..start] == old offsets[..start]
+      and is_listing(mask, base, start, offsets, count, rest)
+
+    list_next_bit(base, edit rest, edit count, edit offsets, proof_only(mask), proof_only(start))
+    if is_by_twos {
+      list_next_bit(base, edit rest, edit count, edit offsets, proof_only(mask), proof_only(start))
+    }
+
+    if rest == 0 { break }
+  }
+
+  proof ones_are_counted(mask)
+}
+
+inline fn list_next_bit(
+  base: Int,
+  edit rest: u64,
+  edit count: Size,
+  edit offsets: [u16; window + 2],
+  mask: ProofOnly<u64>,
+  start: ProofOnly<Size>,
+) {
+  proved require is_listing(mask, base, start, offsets, count, rest)
+  claim is_listing(mask, base, start, offsets, count, rest)
+    and offsets[..start] == (old offsets)[..start]
+
+  spec earlier = offsets
+  offsets[count] = u16(base + masks.first_set_bit(rest))
+  proof listing_goes_on(mask, base, start, earlier, count, rest, offsets)
+  (rest, count) = (masks.clear_first_set_bit(rest), count + 1)
 }
 
 // Returns a bit for each byte of the block at `at` that a unit may end at or just before.
 inline fn Grain.likely_ends(self, text: [u8], at: Size, end: Size) -> u64 {
+  proved require at <= end <= text.size
+  claim are_likely_ends(self, text[..end], at, result)
+
   newlines = block_mask(text, at, end, byte => byte == '\n')
-  before_spaces = (block_mask(text, at, end, byte => byte <= ' ') >> 1) | (u64(1) << 63)
-  if self is :paragraph { return newlines & before_spaces }
+  spaces = block_mask(text, at, end, byte => byte <= ' ')
+  if self is :paragraph { return just_before(newlines, spaces) }
   stops = block_mask(text, at, end, byte => (byte == '.') | (byte == '!') | (byte == '?'))
-  newlines | (stops & before_spaces)
+  proof either_has_the_bit(newlines, just_before(stops, spaces))
+  newlines | just_before(stops, spaces)
+}
+
+// Keeps the bits that are followed by one of `next`, and the last, which may be.
+inline fn just_before(mask: u64, next: u64) -> u64 {
+  claim every k in 0..64 {
+    has_bit(result, k) == (has_bit(mask, k) and (k == 63 or has_bit(next, k + 1)))
+  } by bits
+
+  mask & ((next >> 1) | (u64(1) << 63))
 }
 
 // Takes a likely end. If a unit does end there, returns its end and the start of the next word.
 // A sentence ends with its line, or with a word that ends with . or ! or ?. Paragraphs have a blank
 // line between them.
 inline fn Grain.ending_after(self, text: [u8], at: Size) -> (Size, Size)? {
+  require at < text.size
+  claim (result is not none) == shows_end(self, text, at)
+  claim if result is some((end, next)) {
+    end == boundaries.spaces_start(text, at + 1) and next == boundaries.spaces_end(text, at + 1)
+  }
+
   (end, next) = (skip_spaces_back(text, at + 1), skip_spaces(text, at + 1))
   is_end = if self is :sentence { end < next } else { has_blank_line(text[end..next]) }
   if is_end { (end, next) } else { none }
@@ -286,9 +413,14 @@ inline fn Grain.ending_after(self, text: [u8], at: Size) -> (Size, Size)? {
 // Divides a part of a text between units, into sections that cores can work on side by side.
 pub fn Grain.sections(self, text: [u8], part: Span, size: Size = section_size) -> List<Span> {
   require part.end <= text.size, size > 0
+  claim (result.last()?.end else part.start) == part.end
+  claim are_sections(self, text[..part.end], part.start, result)
 
   var sections = List<Span>(), start = part.start
   while start < part.end {
+    invariant (sections.last()?.end else part.start) == start and start <= part.end
+    invariant are_sections(self, text[..part.end], part.start, sections)
+
     end = @unit_from(text[..part.end], start + size)?.end else part.end
     sections.push(Span { start, end })
     start = end
@@ -297,21 +429,46 @@ pub fn Grain.sections(self, text: [u8], part: Span, size: Size = section_size) -
   sections
 }
 
+// They follow one another, and each ends where a unit or the text does.
+pub spec fn are_sections(grain: Grain, text: [u8], start: Int, spans: [Span]) -> Bool {
+  every i, span in spans {
+    span.start == (spans.get(i - 1)?.end else start)
+      and (span.end == text.size or boundaries.ends_unit(grain, text, span.end))
+  }
+}
+
 // Returns the unit that starts with the first word from `at` on.
 pub simd fn Grain.unit_from(self, text: [u8], from: Size) -> Span? {
+  claim result == if from <= text.size { units_from(self, text, from).first() } else { none }
+  claim if result is some(unit) {
+    unit.end <= text.size and boundaries.ends_unit(self, text, unit.end)
+  }
+
   start = skip_spaces(text, from)
   if start >= text.size { return none }
   for at in start..text.size by block {
+    invariant goes_on(self, text, start, at)
+
     var found = @likely_ends(text, at, text.size)
+    spec likely = found
+    spec var tried = 0
     while found != 0 {
+      invariant are_bits_from(likely, tried, found) and goes_on(self, text, start, at + tried)
+
+      proof unlikely_ends_are_passed(self, text, start, at, likely, tried, found)
       if @ending_after(text, at + masks.first_set_bit(found)) is some((end, _)) {
+        proof unit_is_found(self, text, start, at + masks.first_set_bit(found))
         return Span { start, end }
       }
 
+      spec tried = masks.first_set_bit(found) + 1
       found = masks.clear_first_set_bit(found)
     }
+
+    proof unlikely_ends_are_passed(self, text, start, at, likely, tried, found)
   }
 
+  proof last_unit_is_found(self, text, start)
   Span { start, end: skip_spaces_back(text, text.size) }
 }
 

@@ -114,7 +114,7 @@ simd fn Tokens.sentences_of(self, batch: Span, stays_whole: [Bool]) -> List<Toke
   var finer = List<Token>(), text = @text_of(batch.start)
   @go_through(batch, stays_whole, (uncut, whole) => {
     if uncut is some(part) {
-      Grain.sentence.each_unit(text, part, span => finer.push(Token.new(span, :sentence)))
+      Grain.sentence.add_for_each_unit(text, part, span => Token.new(span, :sentence), edit finer)
     }
 
     if whole is some(token) { finer.push(token) }

@@ -1,3 +1,4 @@
+// Why the pieces of a saved list make up its file, and why that reads back.
 part of edit_file
 
 // The lines for some edits that start at this place in the abridged draft.

@@ -1,3 +1,4 @@
+// Why a list that avoids the markers is right for the full drafts.
 part of tracing
 
 proof fn traced_list_is_right(text: Excerpts, list: [Edit]) {

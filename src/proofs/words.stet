@@ -1,3 +1,4 @@
+// Why the masks have just the words that a plain scan finds.
 part of prose
 
 spec fn ones_below(mask: u64, count: Int) -> Int {
