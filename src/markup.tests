@@ -114,3 +114,73 @@ test "with enough context, the copy has every word of both drafts" (seed: u32, s
     expect words_of(first) == words_of(second)
   }
 }
+
+// A mark with the words inside it, or the words between two marks.
+data Segment { mark: Text, words: List<List<u8>> }
+
+fn segments_of(page: Str) -> List<Segment> {
+  lines = page[..page.find_last_bytes("\n\n") else 0].lines()
+  body = lines.filter(line => not line.starts_with("@@")).join("\n")
+  var rest = body.bytes, segments = List<Segment>()
+  while rest.find_in(ascii_set("[\{")) is some(start) {
+    end = rest.find_in_or_end(ascii_set("]}"))
+    inside = (rest[..end].find(':') else (start + 1)) + 1
+    segments.push(Segment { mark: "", words: words_of(rest[..start]) })
+    segments.push(Segment {
+      mark: rest[start..inside].utf8_lossy(),
+      words: words_of(rest[inside..end - 1]),
+    })
+
+    rest = rest[end + 1..]
+  }
+
+  segments.push(Segment { mark: "", words: words_of(rest) })
+  segments
+}
+
+fn shortened(words: [List<u8>], head: Size, gap: Str, tail: Size) -> List<List<u8>> {
+  if words.size <= head + tail { return copy words }
+  words.first_items(head) + words_of(gap) + words.last_items(tail)
+}
+
+// The test above checks the whole copy. One in passages has to be the same, with a … in place of
+// each stretch that's beyond the context. Returns how many passages there are.
+fn check_passages(first: [u8], second: [u8], style: Style) -> Size {
+  context = style.context_words
+  var expected = segments_of(marked(first, second, Style { ..style, context_words: 1_000_000 }))
+  var passages = Int(expected.size > 1)
+  last = expected.size - 1
+  for i in 0..=last {
+    edit segment = expected[i]
+    if i == 0 {
+      segment.words = shortened(segment.words, 0, "…", context)
+    } else if i == last {
+      segment.words = shortened(segment.words, context, "…", 0)
+    } else if segment.mark.is_empty() {
+      passages += Int(segment.words.size > 2 * context)
+      segment.words = shortened(segment.words, context, "… …", context)
+    } else if segment.mark.contains("moved") {
+      segment.words = shortened(segment.words, context, "…", context)
+    }
+  }
+
+  page = marked(first, second, style)
+  expect segments_of(page) == expected
+  expect page.count("@@ line") == passages
+  passages
+}
+
+test "a copy in passages loses no change, and none of its context" (seed: u32, spaces: Bool) {
+  (first, second) = drafts.pair(seed, scale: 2)
+  for context_words in [0, 1, 3, 8] {
+    _ = check_passages(first, second, Style { context_words, shows_spaces: spaces })
+  }
+}
+
+test "passages lose nothing where one core's batch of changes ends" {
+  // Changes are 15 to 18 words apart, so half of the gaps are too long for the usual context.
+  first = List
+    .filled_by(801, i => "old{i} " + List.filled_by(15 + i % 4, k => "w{i}x{k} ").join(""))
+    .join("")
+  expect check_passages(first, first.replace("old", "new"), Style { context_words: 8 }) == 401
+}
