@@ -13,7 +13,8 @@
 ## Rules that must always hold
 1. Applying the edit list to the first draft gives exactly the second, byte for byte.
 2. A change never starts or ends in the middle of a word.
-3. Only whole paragraphs count as moved, and only if their text is identical.
+3. Only whole paragraphs count as moved, and only if their text is identical. Each cut is pasted
+   just once, and nothing else is.
 4. A paragraph that each draft has once is never shown as deleted or inserted. It stayed or it moved.
 5. A plain comparison gives the same edit list as the fast one.
 6. A damaged edit list, or one for another draft, is refused and nothing is written.

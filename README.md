@@ -83,18 +83,35 @@ A draft that comes from a pipe is held in memory. So are both drafts if they rep
 either has the byte 0xFF, which UTF-8 never does, or if `--context` is longer than their paragraphs.
 
 ## What's proved, checked and tested
-**Proved:** The vector code measures common prefixes and suffixes exactly.
+**Checked on every comparison,** for your full drafts, by checks that are proved to let no wrong list
+through. If the search or the abridging broke one of these, the command would stop before it wrote
+anything (src/comparison.stet).
+- The edit list turns the first draft into exactly the second, and drafts that differ never exit 0.
+- No edit starts or ends inside a word.
+- A move is whole, identical paragraphs, and each cut is pasted just once.
 
-**Checked on every comparison,** by a check that's proved to let no wrong list through: the edit
-list turns one abridged draft into exactly the other, and no edit starts or ends inside a word. If
-the search ever broke either rule, the command would stop before it wrote anything.
+**Proved:**
+- The saved text spells that checked list, and reads back as the same edits (src/edit_file.stet).
+  That takes each fingerprint to be one line, which is only tested.
+- `apply` writes just what the edits say, and nothing before it has accepted the list. Unless a read
+  fails, it accepts a list just when the edits fit the draft, the pastes are the cuts, and the
+  fingerprints that it works out are the list's (src/rebuild.stet).
+- `apply` never crashes, short of running out of memory or hashing 2^56 bytes.
+- The vector code finds the words, sentences and paragraphs that a plain scan does
+  (src/boundaries.stet), and measures common prefixes and suffixes exactly.
+- A file is only saved after the system has said that it's neither of the inputs.
+
+The proofs take a file to stay as it is while it's read. They stop where src/main.stet passes on the
+bytes and picks the exit code. `compare` isn't proved never to crash, and neither command is proved
+to finish.
 
 **Only tested:**
-- Abridging changes neither the saved list nor the marked-up copy.
-- The search passes that check, and its changes are small. They aren't always the smallest possible.
-- Only whole, identical paragraphs move, and one that each draft has once either stays or moves.
+- The search and the abridging pass those checks, and the changes are small. They aren't always the
+  smallest possible.
+- Abridging gives the same list and the same marked-up copy as the full drafts would.
+- A paragraph that each draft has once either stays or moves.
 - A plain comparison with no vectors or hashing (src/plain_*.tests) gives the same list.
-- `apply` writes what the edits say. The tests compare it with a plain version, which is proved to
-  do that, never to crash, and to succeed just when the list fits the draft.
-- A saved list reads back the same, and one that's damaged or for another draft is refused.
-- The marked-up copy is right, and no input is overwritten.
+- The fingerprints are right, so a list that's damaged or for another draft is refused even if its
+  edits fit.
+- A draft that changes while it's read is noticed, and a file is saved whole or not at all.
+- The marked-up copy is right. Whole or in passages, it has every change and its context.
