@@ -86,7 +86,7 @@ either has the byte 0xFF, which UTF-8 never does, or if `--context` is longer th
 **Checked on every comparison,** for your full drafts, by checks that are proved to let no wrong list
 through. If the search or the abridging broke one of these, the command would stop before it wrote
 anything (src/comparison.stet).
-- The edit list turns the first draft into exactly the second, and drafts that differ never exit 0.
+- The edit list turns the first draft into exactly the second.
 - No edit starts or ends inside a word.
 - A move is whole, identical paragraphs, and each cut is pasted just once.
 
