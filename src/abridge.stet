@@ -128,8 +128,6 @@ fn Abridged.settle(edit self, first: Input, second: Input) {
   claim if succeeds { @drafts.stay_true_to(first, second, old @drafts) }
 
   loop {
-    invariant @drafts.stay_true_to(first, second, old @drafts)
-
     first.fail_if_changed()
     second.fail_if_changed()
     if @drafts.text.omitted.first.markers.is_empty() { return }

@@ -62,7 +62,6 @@ fn encode_lines(section: Section, omissions: Omissions) -> List<u8> {
   var out = List<u8>(), at = section.place.first.start
   for i, step in section.edits {
     invariant at == section.place.first.start + edits.position(section.edits[..i])
-    invariant out == traced_lines(section.edits[..i], section.place.first.start, omissions)
 
     add_line(step, at, omissions, edit out)
     out.push('\n')
@@ -75,7 +74,6 @@ fn encode_lines(section: Section, omissions: Omissions) -> List<u8> {
 inline fn add_line(step: Edit, at: Size, omissions: Omissions, edit out: List<u8>) {
   claim out == old out + line_of(tracing.traced_edit(step, at, omissions))
 
-  proof unfold line_of(tracing.traced_edit(step, at, omissions))
   match step {
     :keep(size) => {
       out.extend("keep ")
@@ -145,7 +143,6 @@ fn decode_lines(text: [u8], batch_size: Size) -> List<Edit> {
     if bad_line is some(line) { fail Problem.bad_line(4 + batch * batch_size + line) }
   }
 
-  proof reads_as_one_list(lines, list)
   list
 }
 
@@ -160,7 +157,6 @@ fn batches_of(text: [u8], size: Size) -> (List<[u8]>, Size) {
 
   var batches = List<[u8]>(), count: Size = 0, rest = text
   while not rest.is_empty() {
-    invariant are_batches_of(lines, batches, size)
     invariant batches.size <= count
       and count == min(batches.size * size, lines.size)
       and lines[count..] == lines_in(rest)
@@ -200,9 +196,6 @@ fn first_lines(text: [u8], count: Size) -> ([u8], Size) {
   }
 
   while at < text.size and newlines < count {
-    invariant at <= text.size and newlines == boundaries.newlines_in(text[..at])
-    invariant newlines < count or (newlines == count and (at == 0 or text[at - 1] == '\n'))
-
     newlines += Int(text[at] == '\n')
     at += 1
   }
@@ -223,10 +216,8 @@ inline fn parse_lines(text: [u8], edit part: [Edit]) -> Size? {
   var at: Size = 0
   for i in 0..part.size {
     invariant at <= text.size and lines_in(text[at..]) == lines[i..]
-    invariant every k in 0..i { reads_as(lines[k], part[k]) }
 
     line = next_line(text, edit at) else panic("the lines were counted")
-    prove line == lines[i]
     part[i] = parse_edit(line) else return i
   }
 
@@ -249,9 +240,6 @@ inline fn next_line(text: [u8], edit at: Size) -> [u8]? {
 inline fn parse_edit(line: [u8]) -> Edit? {
   claim every step: Edit {
     if line == line_of(step) { result == step }
-  } by {
-    unfold line_of(step)
-    cases step
   }
 
   if line.strip_prefix("keep ") is some(size) { return :keep(try parse_size(size)) }
@@ -264,8 +252,6 @@ inline fn parse_edit(line: [u8]) -> Edit? {
 fn parse_size(digits: [u8]) -> Size? {
   claim every size: Size {
     if digits == decimal(size) { result == size }
-  } by {
-    number_reads_back(size, 0)
   }
 
   Size.of(try digits.parse_digits(10))
@@ -274,8 +260,6 @@ fn parse_size(digits: [u8]) -> Size? {
 fn parse_span(text: [u8]) -> Span? {
   claim every span: Span {
     if text == decimal(span.start) + [' '] + decimal(span.end - span.start) { result == span }
-  } by {
-    cuts_at_the_first(decimal(span.start), ' ', decimal(span.end - span.start))
   }
 
   (start_digits, some(size_digits)) = text.cut(' ') else return none

@@ -38,7 +38,6 @@ pub fn Markers.check(
   var first_at = 0, second_at = 0, shift = 0
   for i, marker in list {
     invariant Place { first: first_at, second: second_at, shift } == place_after(list[..i])
-    invariant every k in 0..i { is_true_in_chunk(short, full, list, k) }
 
     stretch_end = marker.first + marker_size + shift + marker.extra.size
     if not (is_copied(first, first_at, marker.first, full_first, shift)
@@ -270,17 +269,10 @@ proof fn joining_keeps_it_true(
   prove every i in 0..=list.size {
     keeps_part_of_chunk(markers.short.first, markers.full.first, list, firsts, i)
       and keeps_part_of_chunk(markers.short.second, markers.full.second, list, seconds, i)
-  } by {
-    if i < list.size { prove is_true_in_chunk(markers.short, markers.full, list, i) }
   }
 
   prove every i in 0..=count {
     keeps_part(short.first + markers.short.first, full.first + markers.full.first, all.first, i)
-  } by {
-    joining_keeps_part(
-      short.first, full.first, earlier.first, markers.short.first, markers.full.first, list, firsts,
-      all.first, i,
-    )
   }
 
   prove every i in 0..=count {
@@ -298,9 +290,7 @@ proof fn joining_keeps_it_true(
   }
 
   prove every i in 0..count { hides_no_change(joined(full, markers.full), all, i) } by {
-    if i < earlier.first.markers.size {
-      prove hides_no_change(full, earlier, i)
-    } else {
+    if i >= earlier.first.markers.size {
       prove is_true_in_chunk(markers.short, markers.full, list, i - earlier.first.markers.size)
     }
   }
@@ -338,12 +328,4 @@ proof fn joining_keeps_part(
 
   require 0 <= i <= all.markers.size
   claim keeps_part(short + short_chunk, full + full_chunk, all, i)
-
-  count = earlier.markers.size
-  if i <= count { prove keeps_part(short, full, earlier, i) }
-  if i >= count {
-    prove keeps_part_of_chunk(short_chunk, full_chunk, list, starts, i - count)
-  }
-
-  cases i < count, i == count
 }

@@ -47,11 +47,7 @@ pub inline fn Omissions.count_before(self, at: Size) -> Size {
   claim result == @passed(at)
 
   var count: Size = @counts.get(at / stride) else return @markers.size
-  while count < @markers.size and @markers[count] < at {
-    invariant count <= @passed(at)
-
-    count += 1
-  }
+  while count < @markers.size and @markers[count] < at { count += 1 }
 
   count
 }

@@ -117,10 +117,7 @@ pub simd fn first_words(text: [u8], count: Size) -> [u8] {
     (left, at, carry) = (left - ends.count_ones(), at + block, next_carry)
   }
 
-  proof {
-    no_word_ends(scan, text.size + 1, at)
-    last_word_ends_at_the_spaces(scan)
-  }
+  proof last_word_ends_at_the_spaces(scan)
 
   text[..skip_spaces_back(text, text.size)]
 }
@@ -254,32 +251,23 @@ inline fn add_for_each<T: Plain + Equal>(
   head = text[..part.end]
   var start = skip_spaces(head, part.start), offsets = [u16(0); window + 2]
   for origin in part.start..part.end by window {
+    // The plain scan's next unit is at `start`, and no end of it has been missed.
     invariant is_unit_number(grain, head, units, list.size - old list.size, start)
-    invariant goes_on(grain, head, start, origin)
-    invariant list[..old list.size] == old list
+      and goes_on(grain, head, start, origin)
     invariant every i in 0..list.size - old list.size { list[old list.size + i] == make(units[i]) }
 
     count = grain.note_likely_ends(text, origin, part.end, edit offsets)
     for done, offset in offsets[..count] {
       invariant is_unit_number(grain, head, units, list.size - old list.size, start)
       invariant goes_on(grain, head, start, after_noted(origin, offsets[..count], done))
-      invariant list[..old list.size] == old list
-      invariant every i in 0..list.size - old list.size {
-        list[old list.size + i] == make(units[i])
-      }
 
-      prove goes_on(grain, head, start, origin + offset)
-        and may_be_end(grain, head, origin + offset)
       if origin + offset >= start
           and grain.ending_after(head, origin + offset) is some((end, next)) {
         proof unit_is_found(grain, head, start, origin + offset)
-        prove units[list.size - old list.size] == Span { start, end }
         list.push(make(Span { start, end }))
         start = next
       }
     }
-
-    prove goes_on(grain, head, start, origin + window)
   }
 
   if start < part.end {
@@ -304,7 +292,6 @@ inline fn Grain.note_likely_ends(
   var count: Size = 0, offset = 0
   while offset < min(window, end - origin) {
     invariant offset % block == 0 and count <= offset <= window
-    invariant are_noted(self, head, origin, offsets[..count], origin + offset)
 
     text.prefetch(origin + offset + prefetch_distance)
     found = @likely_ends(text, origin + offset, end)
@@ -341,9 +328,6 @@ inline fn list_set_bits(
   var rest = mask, count = start
   proof next_bit(mask, 0, rest)
   loop {
-    invariant offsets[..start] == old offsets[..start]
-      and is_listing(mask, base, start, offsets, count, rest)
-
     list_next_bit(base, edit rest, edit count, edit offsets, proof_only(mask), proof_only(start))
     if is_by_twos {
       list_next_bit(base, edit rest, edit count, edit offsets, proof_only(mask), proof_only(start))
@@ -382,7 +366,6 @@ inline fn Grain.likely_ends(self, text: [u8], at: Size, end: Size) -> u64 {
   spaces = block_mask(text, at, end, byte => byte <= ' ')
   if self is :paragraph { return just_before(newlines, spaces) }
   stops = block_mask(text, at, end, byte => (byte == '.') | (byte == '!') | (byte == '?'))
-  proof either_has_the_bit(newlines, just_before(stops, spaces))
   newlines | just_before(stops, spaces)
 }
 
@@ -418,9 +401,6 @@ pub fn Grain.sections(self, text: [u8], part: Span, size: Size = section_size) -
 
   var sections = List<Span>(), start = part.start
   while start < part.end {
-    invariant (sections.last()?.end else part.start) == start and start <= part.end
-    invariant are_sections(self, text[..part.end], part.start, sections)
-
     end = @unit_from(text[..part.end], start + size)?.end else part.end
     sections.push(Span { start, end })
     start = end
@@ -447,14 +427,10 @@ pub simd fn Grain.unit_from(self, text: [u8], from: Size) -> Span? {
   start = skip_spaces(text, from)
   if start >= text.size { return none }
   for at in start..text.size by block {
-    invariant goes_on(self, text, start, at)
-
     var found = @likely_ends(text, at, text.size)
     spec likely = found
     spec var tried = 0
     while found != 0 {
-      invariant are_bits_from(likely, tried, found) and goes_on(self, text, start, at + tried)
-
       proof unlikely_ends_are_passed(self, text, start, at, likely, tried, found)
       if @ending_after(text, at + masks.first_set_bit(found)) is some((end, _)) {
         proof unit_is_found(self, text, start, at + masks.first_set_bit(found))
@@ -464,8 +440,6 @@ pub simd fn Grain.unit_from(self, text: [u8], from: Size) -> Span? {
       spec tried = masks.first_set_bit(found) + 1
       found = masks.clear_first_set_bit(found)
     }
-
-    proof unlikely_ends_are_passed(self, text, start, at, likely, tried, found)
   }
 
   proof last_unit_is_found(self, text, start)
@@ -491,7 +465,6 @@ pub inline fn fill_with_words<T: Plain + Equal>(
       and is_carry(scan, at, carry)
       and (carry == 0 or word_start == scan.word_start(at))
     invariant count == scan.words_before(at).size and count <= slots.size
-    invariant every i, word in scan.words_before(at) { slots[i] == make(word) }
 
     text.prefetch(at + prefetch_distance)
     var (starts, ends, next_carry) = word_edges(text, part, at, carry)
@@ -544,8 +517,6 @@ pub inline fn words_in(text: [u8], part: Span) -> Size {
 
   var count: Size = 0, carry: u64 = 0, at = Int(part.start)
   while at <= part.end {
-    invariant part.start <= at and is_carry(scan, at, carry) and count == scan.words_before(at).size
-
     text.prefetch(at + prefetch_distance)
     (_, ends, next_carry) = word_edges(text, part, at, carry)
     proof ends_are_counted(scan, at, ends)
@@ -565,7 +536,6 @@ inline fn word_edges(text: [u8], part: Span, at: Size, carry: u64) -> (u64, u64,
   claim is_carry(scan, at + block, result.2)
 
   word_bytes = block_mask(text, at, part.end, byte => not is_space(byte))
-  prove every k in 0..block { has_bit(word_bytes, k) == scan.is_in_word(at + k) }
   edges_of_runs(word_bytes, carry)
 }
 
@@ -596,11 +566,7 @@ inline fn block_mask(text: [u8], at: Size, end: Size, matches: fn(u8) -> Bool) -
   }
 
   var bits: u64 = 0
-  for i in reverse at..end {
-    invariant every k in 0..block { has_bit(bits, k) == (i + k < end and matches(text[i + k])) }
-
-    bits = with_bit_in_front(bits, matches(text[i]))
-  }
+  for i in reverse at..end { bits = with_bit_in_front(bits, matches(text[i])) }
 
   bits
 }

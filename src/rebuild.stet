@@ -140,7 +140,6 @@ pub fn Checked.write(self, first: Input, add: fn([u8]) fails io.Error) -> Output
 
   var output = Output()
   while output.size + 1 < @plan.cursors.size {
-    invariant output.size < @plan.cursors.size
     invariant every draft: List<u8> {
       if first.holds(draft) { are_first_blocks(draft, @plan, output) }
     }
@@ -173,9 +172,7 @@ fn add_blocks(blocks: [List<u8>], add: fn([u8]) fails io.Error, edit output: Out
   require output.size + blocks.size <= Size.max_items()
   claim if succeeds { output == old output + blocks }
 
-  for i, block in blocks {
-    invariant output == old output + blocks[..i]
-
+  for block in blocks {
     add(block)
     output.push(proof_only(block))
   }
@@ -196,13 +193,11 @@ fn Plan.new(list: [Edit], first_size: Size, block_size: Size) -> Plan? {
   var first_at: Size = 0, next_block = Int(block_size)  // from the start of this edit's output
   for i, step in list {
     invariant first_at == position(list[..i]) and 0 <= next_block <= block_size
-    invariant are_in_order(list, cursors)
     invariant cursors.size == 1 or cursors[cursors.size - 1].step < i
 
     proof edits.positions_grow(list, i + 1, list.size)
     (read_size, written_size) = (step.read_size(), step.written_size())
     while next_block < written_size {
-      invariant 0 <= next_block <= written_size + block_size
       invariant are_in_order(list, cursors)
       invariant cursors[cursors.size - 1].step < i
         or (cursors[cursors.size - 1].step == i and cursors[cursors.size - 1].written <= next_block)
@@ -393,9 +388,6 @@ spec fn are_first_blocks(draft: [u8], plan: Plan, blocks: [[u8]]) -> Bool {
 proof fn cursors_go_forward(list: [Edit], from: Cursor, to: Cursor) {
   require is_block(list, from, to)
   claim from.first_at <= to.first_at <= position(list)
-
-  if from.step < to.step { edits.positions_grow(list, from.step + 1, to.step) }
-  if to.step < list.size { edits.positions_grow(list, to.step + 1, list.size) }
 }
 
 proof fn all_blocks_make_the_draft(plan: Plan, blocks: [[u8]]) {

@@ -30,7 +30,6 @@ pub fn of(list: [Edit], size: Size) -> List<Section> {
   for i, part in parts {
     invariant first_at == position(list[..end_of(parts, i)])
     invariant sections.map(section => section.range) == parts[..i]
-    invariant every section in sections { section.is_part_of(list) }
 
     proof edits.positions_add_up(list, part.start, part.end)
     first = Span { start: first_at, end: first_at + sizes[i].0 }

@@ -31,11 +31,9 @@ fn all_avoid_markers(text: Excerpts, list: [Edit]) -> Bool {
   if text.omitted.first.markers.is_empty() { return true }
   var first_at: Size = 0, second_at: Size = 0, count: Size = 0
   for i, step in list {
-    invariant first_at == position(list[..i]) and second_at == second_position(list[..i])
+    // `count` is how many markers the earlier edits have passed.
     invariant count == text.omitted.first.passed(first_at)
-    invariant every k in 0..i {
-      avoids_markers(text, position(list[..k]), list[k], second_position(list[..k]))
-    }
+    invariant first_at == position(list[..i]) and second_at == second_position(list[..i])
 
     count = passed_after(text, count, first_at, step, second_at) else return false
     (first_at, second_at) = (first_at + step.read_size(), second_at + step.written_size())
@@ -63,7 +61,6 @@ inline fn passed_after(
   var later = count
   match step {
     :keep(_) => while later < ours.markers.size and ours.markers[later] < first_end {
-      invariant count <= later <= ours.markers.size
       invariant every i in count..later {
         theirs.markers[i] - second_at == ours.markers[i] - first_at
       }

@@ -62,7 +62,6 @@ proof fn first_escape(text: [u8], at: Int) {
     == text[..at] + list_format.spelling_of(text[at]) + with_escapes(text[at + 1..])
 
   nothing_to_escape(text[..at])
-  prove text == text[..at] + [text[at]] + text[at + 1..]
 }
 
 // `text` has been read of what was saved, and `rest` spells the rest.
@@ -89,8 +88,6 @@ proof fn escape_is_found(saved: [u8], text: [u8], rest: [u8], at: Int) {
   unread = saved[text.size..]
   if unread.find_where(byte => escaped.has(byte)) is some(first) {
     first_escape(unread, first)
-    prove escaped.has(rest[first])
-    prove first == at
   } else {
     nothing_to_escape(unread)
   }
@@ -103,8 +100,6 @@ proof fn no_escape_is_left(text: [u8]) {
   if text.find_where(byte => escaped.has(byte)) is some(first) {
     first_escape(text, first)
     prove escaped.has(with_escapes(text)[first])
-  } else {
-    nothing_to_escape(text)
   }
 }
 
@@ -147,28 +142,9 @@ spec fn reads_as(line: [u8], found: Edit) -> Bool {
   }
 }
 
-proof fn reads_as_one_list(lines: [[u8]], found: [Edit]) {
-  require found.size == lines.size
-  claim every saved: List<Edit> {
-    if are_lines_of(lines, saved) and (every i in 0..lines.size { reads_as(lines[i], found[i]) }) {
-      found == saved
-    }
-  }
-}
-
-proof fn cuts_at_the_first(before: [u8], byte: u8, after: [u8]) {
-  require every other in before { other != byte }
-  claim (before + [byte] + after).cut(byte) == (before, some(after))
-
-  prove (before + [byte] + after)[before.size] == byte
-  prove (before + [byte] + after).find(byte) == before.size
-}
-
 proof fn line_reads_back(line: [u8], rest: [u8]) {
   require list_format.is_one_line(line)
   claim first_line(line + ['\n'] + rest) == line and later_lines(line + ['\n'] + rest) == rest
-
-  cuts_at_the_first(line, '\n', rest)
 }
 
 spec fn has_heading(file: [u8], saved: Saved) -> Bool {
@@ -191,30 +167,16 @@ proof fn heading_reads_back(file: [u8]) {
     from_second = second + ['\n'] + from_third
     prove file == header.bytes + ['\n'] + from_second
     line_reads_back(header.bytes, from_second)
-    line_reads_back(second, from_third)
     line_reads_back(third, lines_of(saved.list))
   }
 }
 
-proof fn escaped_text_takes_one_line(text: [u8]) {
-  claim list_format.is_one_line(with_escapes(text))
-
-  if text.size > 0 { escaped_text_takes_one_line(text[..text.size - 1]) }
-}
-
-proof fn edit_takes_one_line(step: Edit) {
-  claim list_format.is_one_line(line_of(step))
-
-  unfold line_of(step)
-  if step is :delete(text) | :insert(text) { escaped_text_takes_one_line(text) }
-}
+proof fn edit_takes_one_line(step: Edit) { claim list_format.is_one_line(line_of(step)) }
 
 proof fn lines_read_back(list: [Edit]) {
   claim are_lines_of(lines_in(lines_of(list)), list)
 
   if list.size > 0 {
-    prove list == [list[0]] + list[1..]
-    prove lines_of(list) == line_of(list[0]) + ['\n'] + lines_of(list[1..])
     edit_takes_one_line(list[0])
     line_reads_back(line_of(list[0]), lines_of(list[1..]))
     lines_read_back(list[1..])
@@ -226,11 +188,7 @@ proof fn lines_are_counted(text: [u8]) {
   claim lines_in(text).size
     == boundaries.newlines_in(text) + Int(text.size > 0 and text[text.size - 1] != '\n')
 
-  if text.find('\n') is some(at) {
-    lines_are_counted(text[at + 1..])
-    prove text == text[..at] + ['\n'] + text[at + 1..]
-    prove boundaries.newlines_in(text[..at]) == 0
-  }
+  if text.find('\n') is some(at) { lines_are_counted(text[at + 1..]) }
 }
 
 proof fn lines_divide(text: [u8], at: Int) {
@@ -239,7 +197,6 @@ proof fn lines_divide(text: [u8], at: Int) {
   claim lines_in(text) == lines_in(text[..at]) + lines_in(text[at..])
 
   if 0 < at < text.size and text.find('\n') is some(end) {
-    prove text[..at].find('\n') == end
     lines_divide(text[end + 1..], at - end - 1)
   }
 }

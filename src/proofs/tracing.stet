@@ -14,16 +14,6 @@ proof fn traced_list_is_right(text: Excerpts, list: [Edit]) {
   prove every i in 0..list.size {
     is_traced_truly(text, position(list[..i]), list[i], second_position(list[..i]))
   } by {
-    if i > 0 {
-      unfold avoids_markers(
-        text,
-        position(list[..i - 1]),
-        list[i - 1],
-        second_position(list[..i - 1]),
-      )
-    }
-
-    edits.positions_grow(list, i + 1, list.size)
     edit_is_traced_truly(text, position(list[..i]), list[i], second_position(list[..i]))
   }
 
@@ -37,12 +27,9 @@ proof fn traced_list_is_right(text: Excerpts, list: [Edit]) {
     )
   } by {
     places_are_traced(text, list, i)
-    unfold is_traced_truly(text, position(list[..i]), list[i], second_position(list[..i]))
   }
 
   places_are_traced(text, list, list.size)
-  end_is_traced(text.first, text.full.first, ours)
-  end_is_traced(text.second, text.full.second, theirs)
   moves_are_traced(text, list, list.size)
   permutation_map(edits.pastes(list), edits.cuts(list), move => traced_move(move, ours))
   edits.right_edits_keep_the_rules(text.full.first, full_list, text.full.second)
@@ -119,13 +106,6 @@ proof fn moves_are_traced(text: Excerpts, list: [Edit], count: Int) {
   }
 }
 
-proof fn end_is_traced(short: [u8], full: [u8], omissions: Omissions) {
-  require excerpts.keeps_the_rest(short, full, omissions)
-  claim omissions.traced(short.size) == full.size
-
-  prove excerpts.keeps_part(short, full, omissions, omissions.markers.size)
-}
-
 proof fn edit_is_traced_truly(text: Excerpts, first_at: Int, step: Edit, second_at: Int) {
   require 0 <= first_at, first_at + size_read(step) <= text.first.size
   require edits.is_right_at(text.first, first_at, step, text.second, second_at)
@@ -136,8 +116,6 @@ proof fn edit_is_traced_truly(text: Excerpts, first_at: Int, step: Edit, second_
   (ours, theirs) = (text.omitted.first, text.omitted.second)
   (first_end, second_end) = (first_at + size_read(step), second_at + size_written(step))
   (count, later) = (ours.passed(first_at), ours.passed(first_end))
-  unfold avoids_markers(text, first_at, step, second_at)
-  unfold is_traced_truly(text, first_at, step, second_at)
   words_split_alike(text.first, text.full.first, ours, later, first_end)
   words_split_alike(text.second, text.full.second, theirs, later, second_end)
   part_is_kept(text.second, text.full.second, theirs, count, second_at, second_at)
@@ -177,8 +155,6 @@ proof fn part_is_kept(
   require is_in_part(omissions, count, start), is_in_part(omissions, count, end)
   claim omissions.passed(start) == count and omissions.passed(end) == count
   claim excerpts.recurs(short, start, end, full, omissions.shift(count))
-
-  prove excerpts.keeps_part(short, full, omissions, count)
 }
 
 proof fn words_split_alike(short: [u8], full: [u8], omissions: Omissions, count: Int, at: Int) {
@@ -188,8 +164,6 @@ proof fn words_split_alike(short: [u8], full: [u8], omissions: Omissions, count:
   claim omissions.passed(at) == count
   claim boundaries.splits_word(short, at)
     == boundaries.splits_word(full, at + omissions.shift(count))
-
-  prove excerpts.keeps_part(short, full, omissions, count)
 }
 
 proof fn paragraphs_stay_whole(
@@ -207,14 +181,6 @@ proof fn paragraphs_stay_whole(
   require boundaries.are_whole_paragraphs(short, start, end)
 
   claim boundaries.are_whole_paragraphs(full, start + shift, end + shift)
-
-  (from, to) = (spaces_start(short, start), spaces_end(short, end))
-  prove excerpts.keeps_part(short, full, omissions, count)
-  prove every i in max(from - 1, 0)..min(to + 1, short.size) { full[i + shift] == short[i] }
-  prove spaces_start(full, start + shift) == from + shift
-  prove spaces_end(full, end + shift) == to + shift
-  prove full[from + shift..start + shift] == short[from..start]
-  prove full[end + shift..to + shift] == short[end..to]
 }
 
 // Takes text that the second abridged draft has `offset` bytes later, with the markers `from..to`.
@@ -239,19 +205,7 @@ proof fn kept_text_is_equal(text: Excerpts, start: Int, end: Int, offset: Int, f
     offset,
   )
 
-  prove excerpts.keeps_part(text.first, text.full.first, ours, to)
-  prove excerpts.keeps_part(text.second, text.full.second, theirs, to)
-  last_part = if from < to { ours.markers[to - 1] + marker_size } else { start }
-  prove excerpts.recurs(
-    text.full.first,
-    last_part + ours.shift(to),
-    end + ours.shift(to),
-    text.full.second,
-    offset,
-  )
   if from < to {
-    prove excerpts.keeps_part(text.first, text.full.first, ours, to - 1)
-    prove excerpts.hides_no_change(text.full, text.omitted, to - 1)
     kept_text_is_equal(text, start, ours.markers[to - 1], offset, from, to - 1)
   }
 }

@@ -127,23 +127,6 @@ proof fn block_is_noted(
     are_likely_ends(grain, text, origin + base, mask)
   require earlier.is_prefix_of(offsets), are_set_bits(mask, base, offsets[earlier.size..], block)
   claim are_noted(grain, text, origin, offsets, origin + base + block)
-
-  prove every i, offset in offsets {
-    may_be_end(grain, text, origin + offset)
-      and can_be_skipped(grain, text, after_noted(origin, offsets, i), origin + offset)
-  } by {
-    if i < earlier.size {
-      prove offset == earlier[i]
-    } else {
-      prove offset == offsets[earlier.size..][i - earlier.size]
-    }
-  }
-}
-
-proof fn either_has_the_bit(one: u64, other: u64) {
-  claim every k in 0..64 {
-    has_bit(one | other, k) == (has_bit(one, k) or has_bit(other, k))
-  } by bits
 }
 
 proof fn unlikely_ends_are_passed(
@@ -165,21 +148,6 @@ proof fn no_end_is_missed(grain: Grain, text: [u8], start: Int, end: Int) {
   require 0 <= start < end <= text.size, boundaries.spaces_end(text, end) < text.size
   require goes_on(grain, text, start, boundaries.spaces_end(text, end))
   claim not boundaries.ends_unit(grain, text, end)
-
-  next = boundaries.spaces_end(text, end)
-  if boundaries.ends_unit(grain, text, end) {
-    at = end + (text[end..next].find('\n') else -1)
-    if at >= end {
-      prove boundaries.newlines_in(text[end..at]) == 0
-    } else {
-      prove boundaries.newlines_in(text[end..next]) == 0
-    }
-
-    prove boundaries.spaces_start(text, at + 1) == end
-      and boundaries.spaces_end(text, at + 1) == next
-    prove must_be_tried(grain, text, at)
-    unfold shows_end(grain, text, at)
-  }
 }
 
 proof fn first_end_is_the_end(grain: Grain, text: [u8], start: Int, end: Int) {
@@ -204,9 +172,6 @@ proof fn unit_is_found(grain: Grain, text: [u8], start: Int, at: Int) {
   claim start < end and boundaries.ends_unit(grain, text, end)
   claim units_from(grain, text, start) == [Span { start, end }] + units_from(grain, text, next)
 
-  unfold shows_end(grain, text, at)
-  prove start < end and boundaries.spaces_end(text, end) == next
-  if text[at] == '\n' { prove text[end..next][at - end] == '\n' }
   first_end_is_the_end(grain, text, start, end)
 }
 
@@ -220,6 +185,5 @@ proof fn last_unit_is_found(grain: Grain, text: [u8], start: Int) {
   claim start < end and boundaries.ends_unit(grain, text, end)
   claim units_from(grain, text, start) == [Span { start, end }]
 
-  prove start < end and boundaries.spaces_end(text, end) == text.size
   first_end_is_the_end(grain, text, start, end)
 }

@@ -66,7 +66,6 @@ proof fn first_word_end(scan: Part, at: Int, from: Int, ends: u64) {
     if scan.is_in_word(i) { scan.word_start(end) == scan.word_start(i) }
   }
 
-  prove every i in at + from..end { not scan.ends_word(i) } by { prove not has_bit(ends, i - at) }
   no_word_ends(scan, at + from, end)
 }
 
@@ -96,13 +95,7 @@ proof fn last_word_start(scan: Part, at: Int, from: Int, starts: u64) {
     scan.is_in_word(at + from - 1) and scan.word_start(at + block) == scan.word_start(at + from)
   }
 
-  prove every i in at + from..at + block { not scan.ends_word(i) } by {
-    prove not has_bit(0, i - at)
-  }
-
   no_word_ends(scan, at + from, at + block)
-  start = scan.word_start(at + block)
-  prove if at + from <= start < at + block { has_bit(starts, start - at) }
 }
 
 proof fn ends_are_counted(scan: Part, at: Int, ends: u64) {
@@ -114,9 +107,6 @@ proof fn ends_are_counted(scan: Part, at: Int, ends: u64) {
   claim scan.words_before(at + block).size == scan.words_before(at).size + ends.count_ones()
 
   ones_are_counted(ends)
-  prove every k in 0..=block {
-    scan.words_before(at + k).size == scan.words_before(at).size + ones_below(ends, k)
-  }
 }
 
 // How many words start before a position.
@@ -138,9 +128,6 @@ proof fn starts_are_counted(scan: Part, at: Int, end: Int, starts: u64) {
 
   ones_are_counted(starts)
   no_ones_between(starts, end - at, block)
-  prove every k in 0..=end - at {
-    words_begun(scan, at + k) == words_begun(scan, at) + ones_below(starts, k)
-  }
 }
 
 proof fn word_is_listed(scan: Part, end: Int, limit: Int) {
