@@ -75,6 +75,18 @@ if "$PROGRAM" apply wrong list > rebuilt 2> err || [ -s rebuilt ] || ! grep -q d
   exit 1
 fi
 
+# A pipe keeps its text if the other draft has to be read again, since it's still being written.
+cp prose growing
+timeout 60 sh -c 'while :; do printf " " >> growing; done' &
+writer=$!
+until [ "$(wc -c < growing)" -gt "$(wc -c < prose)" ]; do sleep 0.01; done
+revise prose | "$PROGRAM" compare growing /dev/stdin > page || true
+kill $writer
+if ! tail -n 2 page | grep -q '^40 words deleted, 40 words inserted'; then
+  echo "a growing draft and a pipe gave: $(tail -n 2 page | cut -c -200)"
+  exit 1
+fi
+
 awk 'NF { p[n++] = $0 } END { while (n) print p[--n] "\n" }' prose > reversed
 check prose reversed '0 words deleted, 0 words inserted, 39,999 paragraphs moved'
 

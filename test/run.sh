@@ -30,6 +30,9 @@ cmp second out
 cat second | expect_exit 1 "$PROGRAM" compare first /dev/stdin
 expect_text out '[-red-]{+blue+}'
 
+# A pipe that's named twice is both drafts.
+cat second | expect_exit 0 "$PROGRAM" compare /dev/stdin /dev/stdin
+
 # Another name for an input doesn't get it overwritten.
 ln -s first link
 expect_exit 2 "$PROGRAM" compare first second --edits link
