@@ -63,6 +63,11 @@ fn run_compare(first_path: Path, second_path: Path, options: CompareOptions) -> 
       and is_found_to_be_another_file(output, second_path)
   }
 
+  // A pipe only gives its text once, so nothing may go back to a draft's name.
+  claim input.open_all.calls.size <= 1
+  claim never uses io.read except [input.open_all]
+  claim never uses io.open except [input.open_all]
+
   refuse_to_overwrite(options.edits?.path(), first_path, second_path)
 
   // If a file changes while it's open, `io.read` gets to try until it holds still.
