@@ -105,7 +105,7 @@ test "the answer is the same in whatever order the cores finish their chunks" {
 test "drafts that change while they're open aren't compared"
     with Fs, Disk, FileInfo, FileControl = FakeDisk.new() {
   for name in ["first", "second"] { io.save("./{name}", "word ".repeat(300_000)) }
-  opened = input.open_all(["first", "second"], may_stay_open: true)
+  (first, second) = input.open_pair("first", "second")
   io.open_to_write(each<Path>("first", "second")).resize(each(10, 2_000_000))
-  expect Comparison.of(opened[0], opened[1], tiny) fails io.Error { reason: :changed, .. }
+  expect Comparison.of(first, second, tiny) fails io.Error { reason: :changed, .. }
 }

@@ -25,22 +25,32 @@ pub fn open(path: Path) -> Input {
   open_file(path)
 }
 
-// Drafts that are read whole are read side by side, since one writer may be filling two pipes.
-pub fn open_all(paths: [Path], may_stay_open: Bool) -> List<Input> {
-  var texts: List<List<u8>?> = cores.map(paths, path => {
-    if may_stay_open and is_long_file(path) { none } else { some(io.read(path)) }
-  })
+pub fn open_pair(first: Path, second: Path) -> (Input, Input) {
+  // Two readers of one pipe would each get only a part of its text.
+  if not is_long_file(first) and io.is_same_file(first, second) {
+    text = io.read(first)
+    return (Input.of(text), Input.of(text))
+  }
 
-  List.filled_by(paths.size, i => match texts[i].take() {
-    some(text) => Input.in_memory(text)
-    none => open_file(paths[i])
-  })
+  // Drafts that are read whole are read side by side, since one writer may be filling two pipes.
+  var texts: List<List<u8>?> =
+    cores.map([first, second], path => if is_long_file(path) { none } else { some(io.read(path)) })
+  (keep_or_open(texts[0].take(), first), keep_or_open(texts[1].take(), second))
+}
+
+fn keep_or_open(take text: List<u8>?, path: Path) -> Input {
+  :in_memory(text else return open_file(path))
 }
 
 fn open_file(path: Path) -> Input {
   file = io.open(path)
   stat = SizedStat.of(file.stat()) else fail file.error(:too_large)
   :in_file(file, stat)
+}
+
+// Reads an open file into memory, trying again until it holds still.
+pub fn Input.load(edit self) {
+  if self is :in_file(file, _) { self = :in_memory(file.read_all()) }
 }
 
 pub fn Input.size(self) -> Size {

@@ -52,11 +52,6 @@ fn refuse_to_overwrite(output: Path?, first_input: Path, second_input: Path) {
   }
 }
 
-fn compare_files(paths: [Path], settings: abridge.Settings, may_stay_open: Bool) -> Comparison {
-  drafts = input.open_all(paths, may_stay_open)
-  Comparison.of(drafts[0], drafts[1], settings)
-}
-
 fn run_compare(first_path: Path, second_path: Path, options: CompareOptions) -> u8 {
   claim before io.save_or_print(output, _) {
     is_found_to_be_another_file(output, first_path)
@@ -64,21 +59,18 @@ fn run_compare(first_path: Path, second_path: Path, options: CompareOptions) -> 
   }
 
   // A pipe only gives its text once, so nothing may go back to a draft's name.
-  claim input.open_all.calls.size <= 1
-  claim never uses io.read except [input.open_all]
-  claim never uses io.open except [input.open_all]
+  claim input.open_pair.calls.size <= 1
+  claim never uses io.read except [input.open_pair]
+  claim never uses io.open except [input.open_pair]
 
   refuse_to_overwrite(options.edits?.path(), first_path, second_path)
 
-  // If a file changes while it's open, `io.read` gets to try until it holds still.
-  paths = [first_path, second_path]
+  var (first, second) = input.open_pair(first_path, second_path)
   settings = abridge.Settings { context_words: options.context }
-  compared = compare_files(
-    paths,
-    settings,
-    may_stay_open: true,
-  ) catch io.Error { reason: :changed, .. } {
-    compare_files(paths, settings, may_stay_open: false)
+  compared = Comparison.of(first, second, settings) catch io.Error { reason: :changed, .. } {
+    first.load()
+    second.load()
+    Comparison.of(first, second, settings)
   }
 
   style = markup.Style {
@@ -131,7 +123,7 @@ fn run_apply(first_path: Path, edits_path: Path, options: ApplyOptions) -> u8 {
   var first = input.open(first_path)
   saved = edit_file.decode(io.read(edits_path))
   checked = rebuild.check(first, saved) catch io.Error { reason: :changed, .. } {
-    first = :in_memory(io.read(first_path))
+    first.load()
     rebuild.check(first, saved)
   }
 

@@ -1,4 +1,5 @@
 // These tests run the real main on a simulated machine.
+import sim
 import server/scenarios { CommandResult, check_all_or_nothing, read_file, run_command, write_file }
 
 const first = "She wore a red hat to the fair.\n"
@@ -97,5 +98,24 @@ test "whatever fails, an edit list is saved whole or not at all" with scenarios 
   with_drafts(() => {
     write_file("list", "an earlier file")
     check_all_or_nothing("compare a a -e list")
+  })
+}
+
+test "a long draft that's rewritten during a comparison is read again" with scenarios {
+  ending = "word ".repeat(220_000)
+  with_drafts(() => {
+    write_file("a", "earlier {ending}")
+    write_file("b", "other {ending}")
+    operation = each(1..=60)
+    (result, change) = sim.pause_at_file_operation(
+      operation,
+      1m,
+      () => run_command("compare a b -c 0"),
+      _ => write_file("a", "later {ending}"),
+    )
+
+    if operation == 60 { expect change is none }  // So no operation was left out.
+    expect result.exit_code == 1
+    expect ["earlier", "later"].any(word => result.stdout.contains("\n[-{word}-]\{+other+} …\n"))
   })
 }
