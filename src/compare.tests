@@ -94,6 +94,21 @@ test "in text that repeats, a word and a paragraph aren't equally far to skip" {
     == "[A](X)\n\n{head}({added}){rest}{tail}[B](Y)"
 }
 
+test "wrapping changes no word, even if a line of one draft is elsewhere in the other" {
+  expect shown(
+    "We grant you and your heirs\nthe right to copy this work\nand we grant all others the right\nto copy this work too.",
+    "We grant you and your heirs the right\nto copy this work and we grant all others\nthe right to copy this work\ntoo.",
+  )
+    == "We grant you and your heirs[\n]( )the right[ ](\n)to copy this work[\n]( )"
+      + "and we grant all others[ ](\n)the right[\n]( )to copy this work[ ](\n)too."
+}
+
+test "wrapping moves no paragraph, even one that's shorter than such a line" {
+  (line, wrapped) = ("the right to copy this work", "the right\nto copy this work")
+  expect shown("1.\n{line}\n\nAlso\n\n2.\n{wrapped}", "1.\n{wrapped}\n\nAlso\n\n2.\n{line}")
+    == "1.\nthe right[ ](\n)to copy this work\n\nAlso\n\n2.\nthe right[\n]( )to copy this work"
+}
+
 // The places of the edits in one draft.
 data Places { edges: List<Int> = [], changed: List<Span> = [], moved: List<Span> = [] }
 
