@@ -21,6 +21,8 @@
 7. No command overwrites a file that it was given to read.
 8. Leaving identical stretches out of memory never changes an answer, and neither does a hash or the
    number of cores.
+9. Spacing a passage anew, as by wrapping it, never makes its words count as changed. Rule 4 comes
+   first, if that makes a paragraph identical to one elsewhere in the other draft.
 
 ## Other rules
 - Drafts may have any bytes. They're compared exactly, with no regard for case or Unicode's

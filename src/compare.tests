@@ -173,6 +173,31 @@ test "the rules hold for revised drafts" (seed: u32) {
   check_rules(first, second)
 }
 
+// Returns the words that are deleted, inserted or moved.
+fn changed_words(first: Str, second: Str) -> List<Text> {
+  compare(first, second).flat_map(step => {
+    text = match step {
+      :delete(bytes) | :insert(bytes) => bytes.utf8_lossy()
+      :paste(source) => source.of(first).utf8_lossy()
+      :keep(_) | :cut(_) => ""
+    }
+
+    text.words().map(word => "{word}")
+  })
+}
+
+test "paragraphs that were only spaced anew have no changed words" (seed: u32) {
+  (first, second) = drafts.respaced_pair(seed)
+  expect changed_words(first, second).is_empty()
+  check_rules(first, second)
+
+  (opening, closing) = ("This paragraph comes before them.", "And this one comes after them.")
+  (before, after) =
+    ("Ann\n\n{opening}\n\n{first}{closing}\n\nMay", "Bob\n\n{opening}\n\n{second}{closing}\n\nJune")
+  expect changed_words(before, after) == ["Ann", "Bob", "May", "June"]
+  check_rules(before, after)
+}
+
 test "the rules hold for any bytes" (first: List<u8>, second: List<u8>) {
   check_rules(first, second)
 }

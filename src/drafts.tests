@@ -24,6 +24,37 @@ pub fn pair(seed: Int, scale: Int = 1) -> (List<u8>, List<u8>) {
   (first, writer.text(draft))
 }
 
+const stock_phrases: List<Text> = [
+  "notwithstanding",
+  "the aforementioned contributor",
+  "hereby grants a licence.",
+]
+
+// Two layouts of the same paragraphs. Those differ from each other but share phrases, so a line of
+// one draft is often somewhere else in the other.
+pub fn respaced_pair(seed: Int) -> (Text, Text) {
+  var rng = random.new(seed), first = "", second = ""
+  (phrase_count, line_words, respaced_percent) =
+    (1 + rng.below(3), 2 + rng.below(6), 5 + 30 * rng.below(3))
+  for number in 0..1 + rng.below(4) {
+    first += "§{number}"
+    second += "§{number}"
+    for _ in 0..rng.below(20) {
+      for word in stock_phrases[rng.below(phrase_count)].words() {
+        is_break = rng.below(line_words) == 0
+        is_respaced = rng.below(100) < respaced_percent
+        first += if is_break { "\n{word}" } else { " {word}" }
+        second += if is_break != is_respaced { "\n{word}" } else { " {word}" }
+      }
+    }
+
+    first += "\n\n"
+    second += "\n\n"
+  }
+
+  (first, second)
+}
+
 fn Writer.below(edit self, limit: Int) -> Int { @rng.below(limit) }
 
 fn Writer.pick(edit self, choices: [Text]) -> Text { choices[@below(choices.size)] }
