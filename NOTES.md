@@ -21,8 +21,8 @@
 7. No command overwrites a file that it was given to read.
 8. Leaving identical stretches out of memory never changes an answer, and neither does a hash or the
    number of cores.
-9. Spacing a passage anew, as by wrapping it, never makes its words count as changed. Rule 4 comes
-   first, if that makes a paragraph identical to one elsewhere in the other draft.
+9. If only the spacing differs, as when lines are wrapped anew, no word counts as changed. Rule 4
+   comes first, if the spacing makes a paragraph identical to one elsewhere in the other draft.
 
 ## Other rules
 - Drafts may have any bytes. They're compared exactly, with no regard for case or Unicode's
@@ -35,6 +35,8 @@
 - Paragraphs that moved together are one move. If two passages swap, the shorter one usually moves.
 - Copies of a paragraph are paired in order, and any that are left over are deleted or inserted.
 - A short word or two that match in the middle of a rewritten passage count as part of the rewrite.
+- Words that were only spaced anew may count as part of a real change that they touch, or that's
+  in the same stretch of text that repeats itself.
 - A change of spacing is always in the edit list, and makes the drafts differ. The marked-up copy
   only counts it, unless it joins or splits paragraphs. With `--spaces` it's shown as ␣, ⇥, ↵ or ␍.
 - A passage's heading gives the line of its first change in each draft. Its context comes from the

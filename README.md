@@ -62,7 +62,8 @@ new place. Quoted text has the escapes `\n`, `\r`, `\t`, `\"`, `\\` and `\xNN`.
    (src/tokens.stet). Equal pieces get the same number (src/numbering.stet).
 4. Phrases that both drafts have once tie them together, and the gaps between those are narrowed
    down to words. Text that repeats itself is matched at the nearest phrase (src/align.stet).
-5. A whole paragraph that went in one place and came in another is a move (src/moves.stet).
+5. Gaps that turn out to have the same words are only changes of spacing (src/respacing.stet).
+6. A whole paragraph that went in one place and came in another is a move (src/moves.stet).
 
 `apply` goes through the first draft twice, to check the list and then to write (src/rebuild.stet).
 

@@ -6,6 +6,7 @@ import ./gap { Gap }
 import ./moves { Move }
 import ./omissions { Omitted }
 import ./prose { Span }
+import ./respacing
 import ./stretches
 import ./tokens
 
@@ -101,12 +102,18 @@ fn find_changes(first: [u8], second: [u8], omitted: Omitted, batch_size: Size) -
     gaps.push(all.starting_at(all.first.end, all.second.end))
   }
 
-  parallel.filled_by(gaps.size.ceil_div(batch_size), batch => {
+  passages = respacing.passages(cut, first, second, gaps, omitted)
+  parallel.filled_by(passages.size.ceil_div(batch_size), batch => {
     var changes = List<Gap>()
-    for i, gap in gaps.chunk_up_to(batch, batch_size) {
-      around = cut.around(gap)
-      if around.first.of(first) != around.second.of(second) { changes.push(around) }
-      next = gaps.get(batch * batch_size + i + 1) else break
+    for i, passage in passages.chunk_up_to(batch, batch_size) {
+      (gap, around) = (passage.gap, cut.around(passage.gap))
+      if passage.has_same_words {
+        respacing.add_changed_spaces(first, second, around, edit changes)
+      } else if around.first.of(first) != around.second.of(second) {
+        changes.push(around)
+      }
+
+      next = passages.get(batch * batch_size + i + 1)?.gap else break
       cut.add_changed_spaces(
         gap.first.end,
         gap.second.end,

@@ -38,6 +38,17 @@ test "abridged drafts give the same list and the same copy" (seed: u32) {
   _ = check_same(first, second, any_settings(seed))
 }
 
+test "so do drafts that were only spaced anew" (seed: u32) {
+  (first, second) = drafts.respaced_pair(seed)
+  _ = check_same(first, second, any_settings(seed))
+}
+
+test "a stretch is put back if its words decide whether only the spacing changed" {
+  seed = 2_575_489_556
+  (first, second) = drafts.respaced_pair(seed)
+  _ = check_same(first, second, any_settings(seed))
+}
+
 // Few seeds are like these. The first needs distances to be measured in the full drafts, and in the
 // second, only the search without anchors leaves a marker in a gap.
 test "abridging changes nothing in two rare cases" {

@@ -3,6 +3,7 @@
 import ./edits { Edit }
 import ./plain_align
 import ./plain_prose { is_blank }
+import ./plain_respacing
 import ./plain_tokens
 import ./prose { Span }
 
@@ -11,10 +12,13 @@ type Fate = kept | changed | moved(Span)
 
 pub fn compare(first: [u8], second: [u8]) -> List<Edit> {
   middle = plain_tokens.changed_middle(first, second)
-  (of_first, of_second) = plain_tokens.cut(first, second, middle)
-  pairs = plain_align.kept_pairs(first, of_first, of_second)
+  tokens = plain_tokens.cut(first, second, middle)
+  kept_tokens = plain_align.kept_pairs(first, tokens.0, tokens.1)
+  (of_first, of_second) =
+    (plain_respacing.pieces(first, tokens.0), plain_respacing.pieces(second, tokens.1))
+  pairs = plain_respacing.kept_pairs(tokens.0, tokens.1, kept_tokens, of_first, of_second)
 
-  // Everything stays, apart from what lies between the matched tokens and isn't the same.
+  // Everything stays, apart from what lies between the matched pieces and isn't the same.
   var first_fates = List.filled(first.size, Fate.kept)
   var second_fates = List.filled(second.size, Fate.kept)
   starts = [(middle.first.start, middle.second.start)].list()

@@ -62,7 +62,7 @@ fn occurrences(among: [Token], token: Token) -> Int {
   among.count(other => other.grain == token.grain and other.text == token.text)
 }
 
-fn tokens_at(text: [u8], spans: [Span], grain: Int) -> List<Token> {
+pub fn tokens_at(text: [u8], spans: [Span], grain: Int) -> List<Token> {
   spans.map(span => Token { span, text: copy text[span.start..span.end], grain })
 }
 

@@ -7,6 +7,7 @@
 // - Every phrase that starts in the stretch reaches a long unit of it. That's ensured here.
 // - Each draft has those long units just once. abridge.stet checks that, by their sketches.
 // - The stretch turns out to stay where it is. align.stet checks that.
+// - Its words don't decide whether a gap is only a change of spacing. respacing.stet checks that.
 import ./excerpts { Marker }
 import ./omissions { Extra }
 import ./prose { Grain, Span }

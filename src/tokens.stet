@@ -235,6 +235,8 @@ inline fn Tokens.draft_end(self, i: Size) -> Size {
 // Returns where a token starts in its own draft.
 pub inline fn Tokens.start(self, i: Size) -> Size { @list[i].start() }
 
+pub inline fn Tokens.is_paragraph(self, i: Size) -> Bool { @list[i].is_a(:paragraph) }
+
 pub inline fn Tokens.size(self, i: Size) -> Size {
   size = @list[i].stored_size()
   if size < long_size { size } else { @measure(i) }

@@ -1,0 +1,106 @@
+// Finds the gaps in which only the spacing differs. Here, a Gap's spans count tokens.
+//
+// A sentence is one token if both drafts have it equally often, but they may have it in different
+// places, where the other draft has the same words wrapped in another way. The token doesn't match
+// those words, so the search leaves them in a gap, or in several.
+import ./gap { Gap }
+import ./omissions { Needed, Omissions, Omitted }
+import ./prose { Span }
+import ./tokens { Tokens }
+
+// Either one gap, or several along with the tokens between them, which then have the same words.
+pub data Passage { gap: Gap, has_same_words: Bool }
+
+// Goes through one draft's tokens a word at a time. A paragraph that's one token has to stay or
+// move as it is, so that's read in one piece.
+type Reader { text: [u8], omissions: read Omissions, token: Size, done: Size = 0 }
+
+// `marker` says which one this word is, if any.
+data Piece { text: [u8], is_paragraph: Bool, marker: Size? }
+
+// Fails if the answer depends on text that has been left out.
+pub fn passages(
+  tokens: Tokens,
+  first: [u8],
+  second: [u8],
+  gaps: [Gap],
+  omitted: Omitted,
+) -> List<Passage> {
+  var found = List<Passage>(), needed = List<Size>(), rest = gaps
+  while rest.first() is some(opening) {
+    var ours = Reader { text: first, omissions: omitted.first, token: opening.first.start }
+    var theirs = Reader { text: second, omissions: omitted.second, token: opening.second.start }
+    (passed, is_back_in_step) = follow(tokens, rest, edit ours, edit theirs, edit needed)
+
+    // Gaps that were passed aren't followed again, or text that repeats would take quadratic time.
+    count = max(passed, 1)
+    if is_back_in_step {
+      found.push(Passage { gap: opening.up_to(ours.token, theirs.token), has_same_words: true })
+    } else {
+      for gap in rest[..count] { found.push(Passage { gap, has_same_words: false }) }
+    }
+
+    rest = rest[count..]
+  }
+
+  if not needed.is_empty() {
+    fail Needed { markers: needed.sorted().map(number => omitted.first.markers[number]) }
+  }
+
+  found
+}
+
+// Reads both drafts for as long as they agree. Returns how many gaps either one got to the end of,
+// and whether they got to the end of the last of those together.
+fn follow(
+  tokens: Tokens,
+  gaps: [Gap],
+  edit ours: Reader,
+  edit theirs: Reader,
+  edit needed: List<Size>,
+) -> (Size, Bool) {
+  for i, gap in gaps {
+    while ours.token < gap.first.end and theirs.token < gap.second.end {
+      (one, other) = (ours.next(tokens), theirs.next(tokens))
+      if one != other {
+        if (one.marker else other.marker) is some(number) { needed.push(number) }
+        return (i, false)
+      }
+    }
+
+    if ours.token == gap.first.end and theirs.token == gap.second.end { return (i + 1, true) }
+  }
+
+  (gaps.size, false)
+}
+
+fn Reader.next(edit self, tokens: Tokens) -> Piece {
+  (whole, is_paragraph) = (tokens.span(@token), tokens.is_paragraph(@token))
+  start = whole.start + @done
+  var end = whole.end, marker: Size? = none
+  if not is_paragraph {
+    end = start + prose.first_words(@text[start..whole.end], 1).size
+    if not @omissions.markers_in(Span { start, end }).is_empty() {
+      marker = @omissions.count_before(start)
+    }
+  }
+
+  (@token, @done) = if end == whole.end { (@token + 1, 0) } else { (@token, end - whole.start) }
+  Piece { text: @text[prose.skip_spaces(@text, start)..end], is_paragraph, marker }
+}
+
+// Takes some bytes of each draft that have the same words, and adds the spaces that differ.
+pub fn add_changed_spaces(first: [u8], second: [u8], bytes: Gap, edit changes: List<Gap>) {
+  var rest = bytes
+  loop {
+    spaces = rest.up_to(
+      prose.skip_spaces(first[..rest.first.end], rest.first.start),
+      prose.skip_spaces(second[..rest.second.end], rest.second.start),
+    )
+
+    if spaces.first.of(first) != spaces.second.of(second) { changes.push(spaces) }
+    if spaces.first.end == rest.first.end { return }
+    size = prose.first_words(first[spaces.first.end..], 1).size
+    rest = rest.starting_at(spaces.first.end + size, spaces.second.end + size)
+  }
+}
