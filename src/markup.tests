@@ -55,6 +55,17 @@ test "spacing is shown if it's asked for, or if it joins or splits paragraphs" {
   expect marked("a\nb", "a\n\nb").contains("a\n\{+↵+}\nb\n")
 }
 
+test "a join or a split is shown even if a paragraph moved from there or to there" {
+  (apart, joined) = ("One two.\n\nMoved\n\nThree four.", "One two. Three four.\n\nMoved")
+  expect marked(apart, joined).contains("two.[-↵↵-][~moved to line 3: Moved~][-↵↵-]\{+␣+}Three")
+  expect marked(joined, apart)
+    .contains("two.[-␣-]\{+↵↵+}\n\n\{~moved from line 3: Moved~}\{+↵↵+}\n\nThree")
+}
+
+test "blank lines at a draft's start or end don't split a paragraph" {
+  expect marked("a b\n", each("\n\na b\n", "a b\n\n")).starts_with("0 words deleted")
+}
+
 expect marked("a b c", "a x c", Style { context_words: 0 }).contains("\n… [-b-]\{+x+} …\n")
 
 expect marked("a", "", Style { context_words: 0, has_color: true })
