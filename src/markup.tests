@@ -126,6 +126,31 @@ test "with enough context, the copy has every word of both drafts" (seed: u32, s
   }
 }
 
+fn paragraphs_of(text: [u8]) -> List<List<List<u8>>> {
+  plain_prose.paragraphs(text, plain_prose.whole(text)).map(span => words_of(span.of(text)))
+}
+
+// Returns every way to divide some words into paragraphs.
+fn layouts(words: [Str]) -> List<Text> {
+  if words.size == 1 { return [words[0]] }
+  layouts(words[1..]).flat_map(rest => ["{words[0]} {rest}", "{words[0]}\n\n{rest}"])
+}
+
+test "the copy has a mark if the paragraphs changed, and no passage if they didn't" {
+  var seconds = List<Text>()
+  for order in ["a b c d", "a c b d", "b a c d", "a c d b", "d a b c", "c d a b", "d c b a"] {
+    for text in layouts(order.words().list()) { seconds.extend([text, "\n\n{text}", "{text}\n\n"]) }
+  }
+
+  for first in layouts(["a", "b", "c", "d"]) {
+    for second in seconds {
+      (page, before, after) = (marked(first, second), paragraphs_of(first), paragraphs_of(second))
+      if before.sorted() != after.sorted() { expect page.contains("[-") or page.contains("\{+") }
+      if before == after { expect not page.contains("@@") }
+    }
+  }
+}
+
 // A mark with the words inside it, or the words between two marks.
 data Segment { mark: Text, words: List<List<u8>> }
 
