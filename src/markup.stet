@@ -130,8 +130,12 @@ fn locate(first: [u8], section: Section, second: [u8], style: Style) -> Located 
 fn Change.is_spacing(self, first: [u8], second: [u8]) -> Bool {
   not prose.has_words(@place.first.of(first))
     and not prose.has_words(@place.second.of(second))
-    and prose.is_at_blank_line(first, @place.first.start)
-      == prose.is_at_blank_line(second, @place.second.start)
+    and not @joins_or_splits(first, second)
+}
+
+// The words on the two sides of such a change share a paragraph in just one of the drafts.
+fn Change.joins_or_splits(self, first: [u8], second: [u8]) -> Bool {
+  prose.parts_paragraphs(first, @place.first) != prose.parts_paragraphs(second, @place.second)
 }
 
 // Returns true if the context at a text's start and the context at its end leave out no word.
@@ -188,18 +192,22 @@ fn Page.end_passage(edit self, after: [u8]) {
 }
 
 fn Page.add_change(edit self, change: Change) {
-  has_move = change.edits.any(step => step is :cut(_) | :paste(_))
+  // The blank lines that only go with a moved paragraph aren't worth a mark of their own.
+  marks_spaces = @layout.style.shows_spaces
+    or not change.edits.any(step => step is :cut(_) | :paste(_))
+    or change.joins_or_splits(@layout.first, @layout.second)
+
   var at = change.place.first.start
   for step in change.edits {
     match step {
       :keep(_) => panic("a change has no kept stretch")
       :delete(text) => {
         @totals.deleted_words += prose.count_words(text)
-        @add_marked(:deleted, text, has_move)
+        @add_marked(:deleted, text, marks_spaces)
       }
       :insert(text) => {
         @totals.inserted_words += prose.count_words(text)
-        @add_marked(:inserted, text, has_move)
+        @add_marked(:inserted, text, marks_spaces)
       }
       :cut(size) => {
         @totals.moved_paragraphs += count_paragraphs(@layout.first[at..at + size])
@@ -223,11 +231,9 @@ fn count_paragraphs(text: [u8]) -> Size {
   paragraphs.size
 }
 
-fn Page.add_marked(edit self, mark: Mark, text: [u8], is_beside_move: Bool) {
+fn Page.add_marked(edit self, mark: Mark, text: [u8], marks_spaces: Bool) {
   has_words = prose.has_words(text)
-
-  // The blank lines that go with a moved paragraph aren't worth a mark of their own.
-  if is_beside_move and not has_words and not @layout.style.shows_spaces {
+  if not (has_words or marks_spaces) {
     @add_text(text)
     return
   }

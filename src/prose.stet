@@ -89,9 +89,11 @@ pub fn are_whole_paragraphs(text: [u8], start: Size, end: Size) -> Bool {
     and ends_paragraph(text, end)
 }
 
-// Returns true if the spaces on the two sides of a position have a blank line.
-pub fn is_at_blank_line(text: [u8], at: Size) -> Bool {
-  has_blank_line(text[skip_spaces_back(text, at)..skip_spaces(text, at)])
+// Returns true if there are words before and after a part of a text, with a blank line between
+// them.
+pub fn parts_paragraphs(text: [u8], part: Span) -> Bool {
+  (start, end) = (skip_spaces_back(text, part.start), skip_spaces(text, part.end))
+  0 < start and end < text.size and before_first_blank_line(text[start..end]) < end - start
 }
 
 // Returns the start of a text, up to the end of its first `count` words.
