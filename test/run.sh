@@ -33,6 +33,14 @@ expect_text out '[-red-]{+blue+}'
 # A pipe that's named twice is both drafts.
 cat second | expect_exit 0 "$PROGRAM" compare /dev/stdin /dev/stdin
 
+# One writer can fill both pipes, however many cores there are.
+mkfifo left right
+for cores in 2 1; do
+  seq 200000 | timeout 20 tee left right > /dev/null &
+  expect_exit 0 env STET_CORES=$cores timeout 10 "$PROGRAM" compare left right
+  wait
+done
+
 # Another name for an input doesn't get it overwritten.
 ln -s first link
 expect_exit 2 "$PROGRAM" compare first second --edits link
