@@ -1,6 +1,6 @@
 // A draft that's read a piece at a time, so that a long one never has to be in memory.
-import cores
 import io
+import tasks
 import ./prose { Span }
 
 // A shorter file is read whole, and so is one in /proc or /sys, whose size is wrong.
@@ -33,8 +33,9 @@ pub fn open_pair(first: Path, second: Path) -> (Input, Input) {
   }
 
   // Drafts that are read whole are read side by side, since one writer may be filling two pipes.
+  // That takes tasks, as there may be only one core.
   var texts: List<List<u8>?> =
-    cores.map([first, second], path => if is_long_file(path) { none } else { some(io.read(path)) })
+    tasks.map([first, second], path => if is_long_file(path) { none } else { some(io.read(path)) })
   (keep_or_open(texts[0].take(), first), keep_or_open(texts[1].take(), second))
 }
 
