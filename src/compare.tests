@@ -109,6 +109,18 @@ test "wrapping moves no paragraph, even one that's shorter than such a line" {
     == "1.\nthe right[ ](\n)to copy this work\n\nAlso\n\n2.\nthe right[\n]( )to copy this work"
 }
 
+test "only the changed words of a line are shown, even if the other draft has it elsewhere" {
+  (line, stays) = ("Ann may copy this work in May.", "This long paragraph stays just where it was.")
+  expect shown(
+    "1. {line}\n\n{stays}\n\n2.",
+    "1. Bob may copy this work in June.\n\n{stays}\n\n2. {line}",
+  ) == "1. [Ann](Bob) may copy this work in [May.](June.)\n\n{stays}\n\n2.( {line})"
+  expect shown(
+    "1. {line}\n\n{stays}\n\n2.",
+    "1. Ann\nmay copy this work in June.\n\n{stays}\n\n2. {line}",
+  ) == "1. Ann[ ](\n)may copy this work in [May.](June.)\n\n{stays}\n\n2.( {line})"
+}
+
 // The places of the edits in one draft.
 data Places { edges: List<Int> = [], changed: List<Span> = [], moved: List<Span> = [] }
 
