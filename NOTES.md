@@ -23,6 +23,8 @@
    number of cores.
 9. If only the spacing differs, as when lines are wrapped anew, no word counts as changed. Rule 4
    comes first, if the spacing makes a paragraph identical to one elsewhere in the other draft.
+10. Unless a paragraph moved there too, the words that a change deletes and those that it inserts
+    never start or end with the same word.
 
 ## Other rules
 - Drafts may have any bytes. They're compared exactly, with no regard for case or Unicode's

@@ -152,11 +152,21 @@ fn Places.check(self, text: [u8], other: [u8]) {
   }
 }
 
+// Checks that no words are replaced by others that start or end the same way.
+fn check_replacements(list: [Edit]) {
+  for change in list.split_where(step => step is :keep(_)) {
+    [:delete(deleted), :insert(inserted)] = change else continue
+    (before, after) = (deleted.words().list(), inserted.words().list())
+    expect before.is_empty() or (before.first() != after.first() and before.last() != after.last())
+  }
+}
+
 fn check_rules(first: [u8], second: [u8]) {
   list = compare(first, second)
   expect edits.apply(first, list) == second
   expect list == plain_compare.compare(first, second)
   expect list == compare(first, second, batch_size: 1)
+  check_replacements(list)
 
   var in_first = Places {}, in_second = Places {}, pasted = List<Span>()
   for step in list {
@@ -208,6 +218,12 @@ test "paragraphs that were only spaced anew have no changed words" (seed: u32) {
     ("Ann\n\n{opening}\n\n{first}{closing}\n\nMay", "Bob\n\n{opening}\n\n{second}{closing}\n\nJune")
   expect changed_words(before, after) == ["Ann", "Bob", "May", "June"]
   check_rules(before, after)
+}
+
+test "in clauses that repeat, just the words that were replaced are changed" (seed: u32) {
+  (first, second, replaced) = drafts.reworded_pair(seed)
+  expect changed_words(first, second).sorted() == replaced.sorted()
+  check_rules(first, second)
 }
 
 test "the rules hold for any bytes" (first: List<u8>, second: List<u8>) {

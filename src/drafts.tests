@@ -55,6 +55,32 @@ pub fn respaced_pair(seed: Int) -> (Text, Text) {
   (first, second)
 }
 
+// None of these words is short enough to match by coincidence.
+const clause = "whereupon everybody concerned purchases worldwide perpetual permission regardless"
+
+// Two drafts that have a clause under each heading, wrapped in various ways. Some of its words are
+// replaced in the second. Also returns those words, and the ones that replace them.
+pub fn reworded_pair(seed: Int) -> (Text, Text, List<Text>) {
+  var rng = random.new(seed), first = "", second = "", replaced = List<Text>()
+  for number in 0..2 + rng.below(4) {
+    // This is long enough to keep each clause in its place.
+    heading = "§{number} {"=".repeat(500)}\n\n{number})"
+    first += heading
+    second += heading
+    for word in clause.words() {
+      new_word = if rng.below(6) == 0 { "new{replaced.size}" } else { "{word}" }
+      if new_word != word { replaced.extend(["{word}", new_word]) }
+      first += if rng.below(3) == 0 { "\n{word}" } else { " {word}" }
+      second += if rng.below(3) == 0 { "\n{new_word}" } else { " {new_word}" }
+    }
+
+    first += "\n\n"
+    second += "\n\n"
+  }
+
+  (first, second, replaced)
+}
+
 fn Writer.below(edit self, limit: Int) -> Int { @rng.below(limit) }
 
 fn Writer.pick(edit self, choices: [Text]) -> Text { choices[@below(choices.size)] }
