@@ -30,17 +30,20 @@ type Search {
   batch_size: Size,
 } where batch_size > 0
 
-// Returns the gaps between the tokens that stay, in order. Fails if a marker doesn't stay.
+// Returns the gaps between the tokens that stay, in order, and may cut some sentences into words
+// to narrow them. Fails if a marker doesn't stay.
 pub fn find_gaps(
-  tokens: Tokens,
+  edit tokens: Tokens,
   first: [u8],
   omitted: Omitted = Omitted {},
   batch_size: Size = usual_batch_size,
 ) -> List<Gap> {
   require batch_size > 0
 
-  coarse = coarse_gaps(tokens, omitted, batch_size)
-  fine = split_each(coarse, batch_size, (gap, edit smaller) => {
+  coarse = tokens.cut_sentences_in(coarse_gaps(tokens, omitted, batch_size))
+  fine = split_each(coarse, batch_size, (wide, edit smaller) => {
+    gap = trimmed(wide, (i, j) => tokens.are_equal(i, j))
+    if gap.is_empty() { return }
     if not may_have_match(tokens, gap) { return smaller.push(gap) }
     search = Search.new(tokens, omitted, gap, tokens.token_numbers(gap), batch_size)
     smaller.append(search.split_around(chain.heaviest(search.unique_runs())))

@@ -92,8 +92,8 @@ fn propose(
 fn find_changes(first: [u8], second: [u8], omitted: Omitted, batch_size: Size) -> List<List<Gap>> {
   require batch_size > 0
 
-  cut = tokens.cut(first, second, tokens.changed_middle(first, second))
-  var gaps = align.find_gaps(cut, first, omitted)
+  var cut = tokens.cut(first, second, tokens.changed_middle(first, second))
+  var gaps = align.find_gaps(edit cut, first, omitted)
 
   // The spaces before the first token and after the last may differ too.
   all = cut.everything()

@@ -43,6 +43,11 @@ test "so do drafts that were only spaced anew" (seed: u32) {
   _ = check_same(first, second, any_settings(seed))
 }
 
+test "so do clauses that repeat, with some words replaced" (seed: u32) {
+  (first, second, _) = drafts.reworded_pair(seed)
+  _ = check_same(first, second, any_settings(seed))
+}
+
 test "a stretch is put back if its words decide whether only the spacing changed" {
   seed = 2_575_489_556
   (first, second) = drafts.respaced_pair(seed)

@@ -1,4 +1,5 @@
 // The tokens that stay, found by trying every pair. This calls none of the program's code.
+import ./gap { Gap }
 import ./plain_prose
 import ./plain_tokens { Token }
 
@@ -12,7 +13,38 @@ fn Keys.match_at(self, pair: Pair) -> Bool { @first[pair.0] == @second[pair.1] }
 // `pairs` is in order. It starts with one before both drafts, and ends with one after them.
 data Alignment { first: [Token], second: [Token], words: read Keys, pairs: List<Pair> }
 
-pub fn kept_pairs(text: [u8], first: [Token], second: [Token]) -> List<Pair> {
+// Each draft's tokens, and those that stay.
+pub data Matched { first: List<Token>, second: List<Token>, pairs: List<Pair> }
+
+pub fn match_drafts(first_text: [u8], second_text: [u8], middle: Gap) -> Matched {
+  coarse = plain_tokens.cut(first_text, second_text, middle)
+  found = phrase_pairs(coarse.0, coarse.1)
+  first = plain_tokens.cut_other_sentences(first_text, coarse.0, found.map(pair => pair.0))
+  second = plain_tokens.cut_other_sentences(second_text, coarse.1, found.map(pair => pair.1))
+
+  var pairs: List<Pair> = [(-1, -1)]
+  for (i, j) in found {
+    pairs.push((index_of(coarse.0[i], first), index_of(coarse.1[j], second)))
+  }
+
+  pairs.push((first.size, second.size))
+
+  words = Keys { first: plain_tokens.token_keys(first), second: plain_tokens.token_keys(second) }
+  var all = Alignment { first, second, words, pairs }
+  all.extend()
+  all.add_unique(words)
+  all.add_nearest(words)
+  paragraph_starts =
+    plain_prose.paragraphs(first_text, plain_prose.whole(first_text)).map(span => span.start)
+  kept = all.inner_pairs().filter(pair => not all.is_coincidence(pair, paragraph_starts))
+  Matched { first, second, pairs: kept }
+}
+
+fn index_of(token: Token, among: [Token]) -> Int {
+  among.find_where(other => other.span == token.span) else panic("a matched token stays whole")
+}
+
+fn phrase_pairs(first: [Token], second: [Token]) -> List<Pair> {
   words = Keys { first: plain_tokens.token_keys(first), second: plain_tokens.token_keys(second) }
   phrases = Keys {
     first: plain_tokens.phrase_keys(first),
@@ -27,11 +59,7 @@ pub fn kept_pairs(text: [u8], first: [Token], second: [Token]) -> List<Pair> {
   best.add_unique(phrases)
   best.add_nearest(phrases)
   if unanchored.kept_size() > best.kept_size() { best = unanchored }
-
-  best.add_unique(words)
-  best.add_nearest(words)
-  paragraph_starts = plain_prose.paragraphs(text, plain_prose.whole(text)).map(span => span.start)
-  best.inner_pairs().filter(pair => not best.is_coincidence(pair, paragraph_starts))
+  copy best.inner_pairs()
 }
 
 fn Alignment.inner_pairs(self) -> [Pair] { @pairs[1..@pairs.size - 1] }

@@ -12,11 +12,10 @@ type Fate = kept | changed | moved(Span)
 
 pub fn compare(first: [u8], second: [u8]) -> List<Edit> {
   middle = plain_tokens.changed_middle(first, second)
-  tokens = plain_tokens.cut(first, second, middle)
-  kept_tokens = plain_align.kept_pairs(first, tokens.0, tokens.1)
+  tokens = plain_align.match_drafts(first, second, middle)
   (of_first, of_second) =
-    (plain_respacing.pieces(first, tokens.0), plain_respacing.pieces(second, tokens.1))
-  pairs = plain_respacing.kept_pairs(tokens.0, tokens.1, kept_tokens, of_first, of_second)
+    (plain_respacing.pieces(first, tokens.first), plain_respacing.pieces(second, tokens.second))
+  pairs = plain_respacing.kept_pairs(tokens.first, tokens.second, tokens.pairs, of_first, of_second)
 
   // Everything stays, apart from what lies between the matched pieces and isn't the same.
   var first_fates = List.filled(first.size, Fate.kept)

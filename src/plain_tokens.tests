@@ -58,6 +58,19 @@ fn cut_finer(text: [u8], own: [Token], other: [Token], grain: Int) -> List<Token
   })
 }
 
+pub fn cut_other_sentences(text: [u8], tokens: [Token], matched: [Int]) -> List<Token> {
+  var finer = List<Token>()
+  for i, token in tokens {
+    if token.grain == 1 and not matched.has(i) {
+      finer.append(tokens_at(text, plain.words(text, token.span), 2))
+    } else {
+      finer.push(token)
+    }
+  }
+
+  finer
+}
+
 fn occurrences(among: [Token], token: Token) -> Int {
   among.count(other => other.grain == token.grain and other.text == token.text)
 }

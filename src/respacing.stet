@@ -1,8 +1,8 @@
 // Finds the gaps in which only the spacing differs. Here, a Gap's spans count tokens.
 //
 // A sentence is one token if both drafts have it equally often, but they may have it in different
-// places, where the other draft has the same words wrapped in another way. The token doesn't match
-// those words, so the search leaves them in a gap, or in several.
+// places, where the other draft has the same words wrapped in another way. If the search matches
+// those two tokens, it leaves the words between the two places in gaps.
 import ./gap { Gap }
 import ./omissions { Needed, Omissions, Omitted }
 import ./prose { Span }

@@ -72,7 +72,7 @@ pub fn cut(first: [u8], second: [u8], middle: Gap, batch_size: Size = usual_batc
     paragraphs(second, middle.second, batch_size),
   )
   tokens.cut_into_sentences(batch_size)
-  tokens.cut_into_words(batch_size)
+  tokens.cut_changed_sentences(batch_size)
   tokens
 }
 
@@ -123,8 +123,7 @@ simd fn Tokens.sentences_of(self, batch: Span, stays_whole: [Bool]) -> List<Toke
   finer
 }
 
-// There are many words, so they're counted first, and then written just once.
-fn Tokens.cut_into_words(edit self, batch_size: Size) {
+fn Tokens.cut_changed_sentences(edit self, batch_size: Size) {
   var stays_whole = @balanced()
   stays_whole.parallel_chunks(
     batch_size,
@@ -134,6 +133,54 @@ fn Tokens.cut_into_words(edit self, batch_size: Size) {
     },
   )
 
+  @cut_into_words(stays_whole, batch_size)
+}
+
+// A sentence that found no match may have been edited, so this cuts it into words if the other side
+// of its gap has any text. Returns the same gaps, counted in the new tokens.
+pub fn Tokens.cut_sentences_in(edit self, gaps: [Gap]) -> List<Gap> {
+  var sentences = List<Size>(), wider = List<Gap>(), first_gain: Size = 0, second_gain: Size = 0
+  for gap in gaps {
+    (first_start, second_start) = (gap.first.start + first_gain, gap.second.start + second_gain)
+    if not gap.is_one_sided() {
+      first_gain += @add_sentences(gap.first, edit sentences)
+      second_gain += @add_sentences(gap.second, edit sentences)
+    }
+
+    wider.push(Gap {
+      first: Span { start: first_start, end: gap.first.end + first_gain },
+      second: Span { start: second_start, end: gap.second.end + second_gain },
+    })
+  }
+
+  if sentences.is_empty() { return wider }
+
+  var stays_whole = List.filled(@list.size, true)
+  for i in sentences { stays_whole[i] = false }
+  @cut_into_words(stays_whole, usual_batch_size)
+
+  // The second draft's tokens come after all of the first's.
+  for edit gap in wider {
+    gap.second = Span { start: gap.second.start + first_gain, end: gap.second.end + first_gain }
+  }
+
+  wider
+}
+
+// Lists the sentences among some tokens. Returns how many more tokens their words would make.
+fn Tokens.add_sentences(self, part: Span, edit sentences: List<Size>) -> Size {
+  var gain: Size = 0
+  for i in part.start..part.end {
+    if not @list[i].is_a(:sentence) { continue }
+    sentences.push(i)
+    gain += prose.count_words(@span(i).of(@text_of(i))) - 1
+  }
+
+  gain
+}
+
+// There are many words, so they're counted first, and then written just once.
+fn Tokens.cut_into_words(edit self, stays_whole: [Bool], batch_size: Size) {
   (of_first, of_second) = @batches(batch_size)
   batches = of_first + of_second
   counts = parallel.map(batches, batch => @count_with_words(batch, stays_whole))
