@@ -75,6 +75,16 @@ if "$PROGRAM" apply wrong list > rebuilt 2> err || [ -s rebuilt ] || ! grep -q d
   exit 1
 fi
 
+# A full disk is ordinary trouble, however much is left to print.
+cat prose prose prose prose > longest
+"$PROGRAM" compare longest longest --edits list > page
+code=0
+"$PROGRAM" apply longest list > /dev/full 2> err || code=$?
+if [ "$code" != 2 ] || ! grep -q 'the disk is full' err; then
+  echo "a full disk gave exit code $code and: $(cat err)"
+  exit 1
+fi
+
 # A pipe keeps its text if the other draft has to be read again, since it's still being written.
 cp prose growing
 timeout 60 sh -c 'while :; do printf " " >> growing; done' &
