@@ -39,6 +39,9 @@ const trouble: u8 = 2
 claim never uses files except [files.read, io.save_or_print]
 claim never uses io.save_or_print except [run_compare, run_apply]
 
+// Apart from the help, all output goes through an `add` that fails as soon as any has been lost.
+claim never uses Stdout except [io.save_or_print, io.with_stdout, cli.read, cli.report]
+
 data OutputIsInput {}
 
 spec fn is_found_to_be_another_file(output: Path?, input_path: Path) -> Bool {
@@ -103,7 +106,6 @@ fn run_apply(first_path: Path, edits_path: Path, options: ApplyOptions) -> u8 {
   claim before io.save_or_print(_, _) { rebuild.check returned _ }
   claim before io.with_stdout(_) { rebuild.check returned _ }
   claim before rebuild.Checked.print(_, _) { rebuild.check returned _ }
-  claim never uses Stdout except [io.save_or_print, io.with_stdout, rebuild.Checked.print]
 
   // The list that's checked is the one in the file.
   claim before edit_file.decode(file, _) {
