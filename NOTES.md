@@ -32,6 +32,8 @@
 - A draft that changes while it's being compared or checked is read again. If the first draft changes
   once `apply` has begun to write, it stops with exit code 2 before the first block that would be
   wrong. `--out` then leaves its file as it was, but what has been printed stays printed.
+- A full disk is trouble like any other, with exit code 2. A reader that closes its pipe ends the
+  command quietly, with 141.
 - The indentation of a paragraph's first line isn't part of its text, so it may change in a move.
 - A paragraph that was both moved and edited is a deletion and an insertion. So is a moved sentence.
 - Paragraphs that moved together are one move. If two passages swap, the shorter one usually moves.

@@ -132,7 +132,7 @@ fn run_apply(first_path: Path, edits_path: Path, options: ApplyOptions) -> u8 {
   if options.out is some(file) {
     io.save_or_print(file.path(), add => { _ = checked.write(first, add) })
   } else {
-    io.with_stdout(_ => { _ = checked.print(first) })
+    _ = checked.print(first)
   }
 
   success

@@ -102,7 +102,7 @@ pub fn Checked.print(self, first: Input) -> Output {
 
   claim never panics
 
-  // A fold writes one block while it builds the next, but it can't call an `add`.
+  // A fold writes one block while it builds the next, but it can't call its caller's `add`.
   output = cores.fold(
     @plan.block_numbers(),
     :in_order,
@@ -122,9 +122,9 @@ pub fn Checked.print(self, first: Input) -> Output {
 }
 
 fn print_block(block: [u8]) -> ProofOnly<List<u8>> {
-  claim io.printed() == block and result == block
+  claim if succeeds { io.printed() == block and result == block }
 
-  Stdout.write(block)
+  io.with_stdout(add => add(block))
   proof_only(block)
 }
 
