@@ -94,9 +94,11 @@ anything (src/comparison.stet).
 **Proved:**
 - The saved text spells that checked list, and reads back as the same edits (src/edit_file.stet).
   That takes each fingerprint to be one line, which is only tested.
-- `apply` writes just what the edits say, and nothing before it has accepted the list. Unless a read
-  fails, it accepts a list just when the edits fit the draft, the pastes are the cuts, and the
-  fingerprints that it works out are the list's (src/rebuild.stet).
+- The blocks that `apply` builds are just what the edits say, and it prints each one once. That
+  `--out` gets each of them is only tested.
+- `apply` writes nothing before it has accepted the list. Unless a read fails, it accepts a list just
+  when the edits fit the draft, the pastes are the cuts, and the fingerprints that it works out are
+  the list's (src/rebuild.stet).
 - `apply` never crashes, short of running out of memory or hashing 2^56 bytes.
 - The vector code finds the words, sentences and paragraphs that a plain scan does
   (src/boundaries.stet), and measures common prefixes and suffixes exactly.

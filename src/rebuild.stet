@@ -95,6 +95,7 @@ fn Checked.block(self, first: Input, number: Size) -> List<u8> {
 pub fn Checked.print(self, first: Input) -> Output {
   require first.size() == @plan.first_size
   claim never uses Stdout except [print_block]
+  claim if succeeds { print_block.calls.size == result.size }
   claim never uses files except [files.read]
   claim every draft: List<u8> {
     if succeeds and first.holds(draft) { joined(result) == edits.written(draft, @plan.list) }
