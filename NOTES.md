@@ -29,9 +29,11 @@
 ## Other rules
 - Drafts may have any bytes. They're compared exactly, with no regard for case or Unicode's
   equivalent forms, and a line ends with LF or CR LF.
-- A draft that changes while it's being compared or checked is read again. If the first draft changes
-  once `apply` has begun to write, it stops with exit code 2 before the first block that would be
-  wrong. `--out` then leaves its file as it was, but what has been printed stays printed.
+- A draft that changes while it's being compared or checked is read again. That goes by the file's
+  size and time, so a change that keeps both, as a write through a mapping may, isn't noticed then.
+- If the first draft changes once `apply` has begun to write, it stops with exit code 2 before the
+  first block that would be wrong. `--out` then leaves its file as it was, but what has been printed
+  stays printed.
 - A full disk is trouble like any other, with exit code 2. A reader that closes its pipe ends the
   command quietly, with 141.
 - The indentation of a paragraph's first line isn't part of its text, so it may change in a move.

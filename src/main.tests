@@ -119,3 +119,46 @@ test "a long draft that's rewritten during a comparison is read again" with scen
     expect ["earlier", "later"].any(word => result.stdout.contains("\n[-{word}-]\{+other+} …\n"))
   })
 }
+
+test "so is a second draft" with scenarios {
+  run_as_written()
+  ending = "word ".repeat(220_000)
+  with_drafts(() => {
+    write_file("a", "other {ending}")
+    write_file("b", "earlier {ending}")
+    operation = each(1..=60)
+    (result, change) = sim.pause_at_file_operation(
+      operation,
+      1m,
+      () => run_command("compare a b -c 0"),
+      _ => write_file("b", "later {ending}"),
+    )
+
+    if operation == 60 { expect change is none }
+    expect result.exit_code == 1
+    expect ["earlier", "later"].any(word => result.stdout.contains("\n[-other-]\{+{word}+} …\n"))
+  })
+}
+
+test "apply judges a list by the old draft or the new, if that's rewritten meanwhile"
+    with scenarios {
+  run_as_written()
+  ending = "word ".repeat(220_000)
+  with_drafts(() => {
+    write_file("a", "later {ending}")
+    write_file("b", "other {ending}")
+    _ = run_command("compare a b -e list")
+    write_file("a", "much earlier {ending}")
+    operation = each(1..=30)
+    (result, change) = sim.pause_at_file_operation(
+      operation,
+      1m,
+      () => run_command("apply a list"),
+      _ => write_file("a", "later {ending}"),
+    )
+
+    if operation == 30 { expect change is none }
+    expect result == CommandResult { stdout: "other {ending}" }
+      or result == refusal("the edit list was made from a different draft")
+  })
+}

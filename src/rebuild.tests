@@ -1,5 +1,6 @@
 import io
 import system { FakeDisk }
+import tasks
 import ./compare
 import ./drafts
 import ./plain_fingerprint
@@ -67,10 +68,12 @@ test "a draft that changes after the check gives no wrong block"
   saved = saved_of(first, [:keep(first.size)], first)
   checked = check(draft, saved)
 
+  _ = tasks.sleep(1s)  // A change that keeps the size only shows in the file's time.
   file = io.open_to_write("first")
   file.write_at(first.size - 5, "bird")
   expect checked.block(draft, 0) == first.bytes[..usual_block_size]
   expect checked.block(draft, 2) fails io.Error { reason: :changed, .. }
+  expect check(draft, saved) fails io.Error { reason: :changed, .. }
 
   file.resize(10)
   expect checked.block(draft, 0) fails io.Error { reason: :changed, .. }
