@@ -10,6 +10,7 @@ import ./plain_fingerprint
 // Checks that abridging changes nothing, and returns how many markers were left in the end.
 fn check_same(first: [u8], second: [u8], settings: Settings) -> Size {
   comparison = Comparison.of(Input.of(first), Input.of(second), settings)
+  expect comparison.are_identical() == (first == second)
   list = compare.compare(first, second)
   prints = plain_fingerprint.of(first, second)
   expect comparison.saved_list().flatten().utf8_lossy()
@@ -88,6 +89,11 @@ fn paragraphs(from: Int, to: Int) -> Text {
 }
 
 const tiny = Settings { context_words: 2, min_size: 1, grain: :paragraph }
+
+test "a draft is identical to itself, even if it's empty" {
+  draft = each("", "\n", paragraphs(0, 9))
+  _ = check_same(draft, draft, tiny)
+}
 
 test "a paragraph is kept if there's a copy of it anywhere" {
   first = "A\n\n{paragraphs(0, 9)}B"

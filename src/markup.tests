@@ -220,3 +220,32 @@ test "passages lose nothing where one core's batch of changes ends" {
     .join("")
   expect check_passages(first, first.replace("old", "new"), Style { context_words: 8 }) == 401
 }
+
+fn line_at(text: [u8], at: Int) -> Int { 1 + text[..at].count(byte => byte == '\n') }
+
+test "each line that the copy names is where its change or its move starts" (seed: u32) {
+  (first, second) = drafts.pair(seed, scale: 2)
+  var headings = List<Text>(), sources = List<Text>(), targets = List<(Int, Text)>()
+  var first_at = 0, second_at = 0, is_in_change = false
+  for step in compare.compare(first, second) {
+    (first_line, second_line) = (line_at(first, first_at), line_at(second, second_at))
+    if not is_in_change and step is not :keep(_) {
+      headings.push("@@ line {first_line} → {second_line} @@")
+    }
+
+    if step is :paste(source) {
+      sources.push("\{~moved from line {line_at(first, source.start)}:")
+      targets.push((source.start, "[~moved to line {second_line}:"))
+    }
+
+    is_in_change = step is not :keep(_)
+    first_at += step.read_size()
+    second_at += step.written_size()
+  }
+
+  page = marked(first, second, Style { context_words: 0 })
+  marks = segments_of(page).map(segment => segment.mark)
+  expect page.lines().all(line => not line.starts_with("@@") or headings.has("{line}"))
+  expect marks.filter(mark => mark.contains("from")) == sources
+  expect marks.filter(mark => mark.contains("to")) == targets.sorted().map(target => target.1)
+}

@@ -64,6 +64,8 @@ fold -s -w 72 prose > narrow
 awk 'NR % 20 == 1 { $7 = "CHANGED" } 1' prose | fold -s -w 72 > narrow-edited
 check narrow narrow-edited '4,000 words deleted, 4,000 words inserted, 0 paragraphs moved'
 check_unabridged narrow narrow-edited
+shown=$(grep -c '{+CHANGED' page)
+[ "$shown" = 4000 ] || { echo "the copy shows $shown of the 4,000 changes"; exit 1; }
 
 # A long draft can be saved, or come from a pipe. If it's the wrong one, nothing is written.
 "$PROGRAM" apply narrow list --out rebuilt
