@@ -5,6 +5,8 @@
   `end.` are one word each. In a script that's written without spaces, a whole run is one word.
 - **What is a paragraph?** Here it's the text between blank lines, from its first word to its last.
   A draft with one paragraph on each line and no blank lines is a single paragraph.
+- **Does a byte-order mark belong to the text?** Here it's part of the first word, so a paragraph
+  that moves to or from the top of such a draft counts as edited.
 - **Where does a phrase have to occur just once?** Here it's in the text that's still in question.
   A copy inside a paragraph or a long sentence that didn't change doesn't count against it.
 - **What is "a plain comparison"?** Here it's the same rules, followed a byte at a time with no
