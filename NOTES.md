@@ -1,17 +1,5 @@
 # Notes
 
-## Open questions about the spec
-- **What is a word?** Here it's a run of bytes between ASCII white space, so `don't`, `3.14` and
-  `end.` are one word each. In a script that's written without spaces, a whole run is one word.
-- **What is a paragraph?** Here it's the text between blank lines, from its first word to its last.
-  A draft with one paragraph on each line and no blank lines is a single paragraph.
-- **Does a byte-order mark belong to the text?** Here it's part of the first word, so a paragraph
-  that moves to or from the top of such a draft counts as edited.
-- **Where does a phrase have to occur just once?** Here it's in the text that's still in question.
-  A copy inside a paragraph or a long sentence that didn't change doesn't count against it.
-- **What is "a plain comparison"?** Here it's the same rules, followed a byte at a time with no
-  vectors or hashing. It's kept in the tests, and isn't an option of the command.
-
 ## Rules that must always hold
 1. Applying the edit list to the first draft gives exactly the second, byte for byte.
 2. A change never starts or ends in the middle of a word.
@@ -29,10 +17,19 @@
     never start or end with the same word.
 
 ## Other rules
+- A word is a run of bytes between ASCII white space, so `don't`, `3.14` and `end.` are one word
+  each. In a script that's written without spaces, a whole run is one word.
+- A paragraph is the text between blank lines, from its first word to its last. A draft with one
+  paragraph on each line and no blank lines is a single paragraph.
+- A phrase has to occur just once in the text that's still in question. A copy inside a paragraph or
+  a long sentence that didn't change doesn't count against it.
+- The plain comparison follows the same rules a byte at a time, with no vectors or hashing. It's kept
+  in the tests, isn't an option of the command, and needn't give the shortest list.
 - Drafts may have any bytes. They're compared exactly, with no regard for case or Unicode's
   equivalent forms, and a line ends with LF or CR LF.
 - A draft that changes while it's being compared or checked is read again. That goes by the file's
-  size and time, so a change that keeps both, as a write through a mapping may, isn't noticed then.
+  size and time, so a change that keeps both, as a write through a mapping may, can go unnoticed.
+- Ctrl-C during a save may leave a hidden temporary file.
 - If the first draft changes once `apply` has begun to write, it stops with exit code 2 before the
   first block that would be wrong. `--out` then leaves its file as it was, but what has been printed
   stays printed.

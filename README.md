@@ -32,6 +32,8 @@ $ ./worddiff apply first.txt changes.edits | cmp - second.txt
 `compare` exits with 0 if the drafts are identical, and with 1 if they differ. Both commands exit
 with 2 for trouble.
 
+Drafts are shown as UTF-8. Convert a draft first if it's in UTF-16, or if its lines end with CR alone.
+
 ## The edit list
 ```
 worddiff edits 1
