@@ -71,6 +71,27 @@ expect marked("a b c", "a x c", Style { context_words: 0 }).contains("\n… [-b-
 expect marked("a", "", Style { context_words: 0, has_color: true })
   .contains("\u{1b}[31m[-a-]\u{1b}[0m")
 
+test "a byte that isn't UTF-8 is shown by its digits" {
+  (pounds, euros) = (concat(["Pay ", [0xa3], "500 now."]), concat(["Pay ", [0x80], "500 now."]))
+  expect marked(pounds, euros).contains("\nPay [-<A3>500-]\{+<80>500+} now.\n")
+}
+
+test "a no-break space or a soft hyphen is shown by its code, but only in a change" {
+  expect marked(
+    "Under §\u{a0}4 of this con\u{ad}tract, payment is due in 30 days from delivery.\n",
+    "Under §\u{a0}4 of this contract, payment is due in 30\u{a0}days from delivery.\n",
+    Style { context_words: 8 },
+  )
+    == "@@ line 1 → 1 @@\nUnder §\u{a0}4 of this [-con<U+00AD>tract,-]\{+contract,+} payment is "
+      + "due in [-30 days-]\{+30<U+00A0>days+} from delivery.\n\n"
+      + "3 words deleted, 2 words inserted, 0 paragraphs moved.\n"
+}
+
+test "a control character or a direction mark is shown by its code" {
+  expect marked("\u{1b}[1m \u{fffd} Acme\u{200e}", "\u{1b}[1m \u{fffd} Acme\u{200f}")
+    .contains("\n<U+001B>[1m \u{fffd} [-Acme<U+200E>-]\{+Acme<U+200F>+}\n")
+}
+
 test "no draft can send a control character to the terminal" (first: List<u8>, second: List<u8>) {
   text = marked(first + [27, '[', 0xc2, 0x9b], second)
   expect text.chars.all(char => char is '\n' | '\t' or not char.is_unsafe_to_print())
