@@ -97,20 +97,92 @@ test "no draft can send a control character to the terminal" (first: List<u8>, s
   expect text.chars.all(char => char is '\n' | '\t' or not char.is_unsafe_to_print())
 }
 
-test "text is cleaned as it would be a character at a time" (pieces: List<(u8, Bool)>) {
-  choices: [u8; 12] = ['a', '\r', '\n', '\t', 11, 27, 127, 0xc2, 0x9b, 0xe2, 0x80, 0xa8]
-  text =
-    concat(["x", pieces.map(((byte, is_any)) => if is_any { byte } else { choices[byte % 12] })])
-  var expected = ""
-  for char in text.replace("\r\n", "\n").into_text_lossy().chars {
-    expected.push_char(match char {
-      '\n' | '\t' => char
-      '\r' | '\u{b}' | '\u{c}' => ' '
-      else => if char.is_unsafe_to_print() { '\u{fffd}' } else { char }
-    })
+// Most of these bytes are spacing, or parts of characters that need a code.
+fn awkward_text(pieces: [(u8, Bool)]) -> List<u8> {
+  choices: [u8; 16] = [
+    'a', '\r', '\n', '\t', 11, 27, 127, 0xc2, 0x9b, 0xa0, 0xe2, 0x80, 0xa8, 0xef, 0xbb, 0xbf,
+  ]
+  concat(["x", pieces.map(((byte, is_any)) => if is_any { byte } else { choices[byte % 16] })])
+}
+
+// Returns what the copy should show for a text, which has no CR LF.
+fn spelled(text: [u8], is_changed: Bool) -> Text {
+  var shown = "", rest = text
+  while not rest.is_empty() {
+    if [1, 2, 3, 4].first_where(size => rest.first_items(size).utf8() is not none) is some(size) {
+      char = rest[..size].utf8_lossy().char_list()[0]
+      is_faint = Int(char) is 0xa0 | 0xad | 0x2000..=0x200d | 0x202f | 0x2060 | 0xfeff
+      if char is '\r' | '\u{b}' | '\u{c}' {
+        shown.push(' ')
+      } else if char is not '\n' | '\t'
+          and (char.is_unsafe_to_print() or (is_faint and is_changed)) {
+        shown += "<U+{Int(char).hex(4).upper_ascii()}>"
+      } else {
+        shown.push_char(char)
+      }
+
+      rest = rest[size..]
+    } else {
+      shown += "<{Int(rest[0]).hex(2).upper_ascii()}>"
+      rest = rest[1..]
+    }
   }
 
+  shown
+}
+
+test "text is cleaned as it would be a character at a time" (pieces: List<(u8, Bool)>) {
+  text = awkward_text(pieces)
+  expected = spelled(text.replace("\r\n", "\n"), is_changed: true)
   expect marked("", text).contains("\{+{expected}+}")
+  expect marked(text, "").contains("[-{expected}-]")
+}
+
+test "each character and stray byte is shown rightly in a change, in context and in a move" {
+  var word = List.filled_by(128, i => u8(0xff - i))
+  for code in 0..0x11_0000 {
+    if Char.of(u32(code)) is some(char) and char is not ' ' | '\t'..='\r' { word.extend("{char}") }
+  }
+
+  (changed, unchanged) = (spelled(word, is_changed: true), spelled(word, is_changed: false))
+  expect marked(word, "").contains("\n[-{changed}-]\n")
+  expect marked("", word).contains("\n\{+{changed}+}\n")
+  expect marked(concat([word, " a ", word]), concat([word, " b ", word]))
+    .contains("\n{unchanged} [-a-]\{+b+} {unchanged}\n")
+
+  stays = "s".repeat(word.size + 1)
+  moved = marked(concat([word, "\n\n", stays]), concat([stays, "\n\n", word]))
+  expect moved.contains("to line 3: {unchanged}~]") and moved.contains("from line 1: {unchanged}~}")
+}
+
+// Turns the codes back into bytes.
+fn read_back(shown: Str) -> List<u8> {
+  var text = List<u8>()
+  for part in shown.split('<') {
+    (code, some(after)) = part.cut('>') else {
+      text.extend(part)
+      continue
+    }
+
+    number = code.trim_prefix("U+").parse_digits(16) else panic("a code has hex digits")
+    if code.starts_with("U+") {
+      text.extend("{Char.of(u32(number)) else panic("a code names a character")}")
+    } else {
+      text.push(u8(number))
+    }
+
+    text.extend(after)
+  }
+
+  text
+}
+
+test "the copy tells just which bytes a changed word has" (pieces: List<(u8, Bool)>) {
+  // A draft's own < or > may look like a part of a code.
+  word =
+    awkward_text(pieces).filter(byte => not plain_prose.is_blank(byte) and byte is not '<' | '>')
+  line = marked(word, word + ['s']).lines()[1]
+  expect read_back(line) == concat(["[-", word, "-]\{+", word, "s+}"])
 }
 
 // Drops the marks, and the text inside the ones that start with `dropped`.
