@@ -15,6 +15,8 @@
    comes first, if the spacing makes a paragraph identical to one elsewhere in the other draft.
 10. Unless a paragraph moved there too, the words that a change deletes and those that it inserts
     never start or end with the same word.
+11. The marked-up copy is valid UTF-8, and no draft can send a control character to the terminal
+    through it, other than a line break or a tab.
 
 ## Other rules
 - A word is a run of bytes between ASCII white space, so `don't`, `3.14` and `end.` are one word
@@ -46,5 +48,9 @@
   only counts it, unless it joins or splits paragraphs. With `--spaces` it's shown as ␣, ⇥, ↵ or ␍.
 - A passage's heading gives the line of its first change in each draft. Its context comes from the
   second draft, and a long moved passage is shown by its first and last words.
-- The marked-up copy shows control characters and invalid UTF-8 as U+FFFD. It doesn't escape text
-  that looks like its own marks, so a program should read the edit list.
+- The marked-up copy shows a byte that isn't part of valid UTF-8 as `<A3>`. It shows a character
+  that isn't safe to print, such as a control character or a direction mark, as `<U+001B>`.
+- In deleted or inserted text, but not in context or moved text, it also shows U+00A0, U+00AD, U+2000
+  to U+200D, U+202F, U+2060 and U+FEFF by their codes. All of these still belong to their words.
+- The copy doesn't escape text that looks like its own marks or codes, so a program should read the
+  edit list.

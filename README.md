@@ -33,6 +33,8 @@ $ ./worddiff apply first.txt changes.edits | cmp - second.txt
 with 2 for trouble.
 
 Drafts are shown as UTF-8. Convert a draft first if it's in UTF-16, or if its lines end with CR alone.
+Bytes that aren't UTF-8 are shown by their codes, as in `[-<A3>500-]{+<80>500+}`. So are control
+characters and, inside a change, ones that are hard to see, as in `{+30<U+00A0>days+}`.
 
 ## The edit list
 ```

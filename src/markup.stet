@@ -21,6 +21,9 @@ const no_color = "\u{1b}[0m"
 // These bytes are shown as they are.
 const printable = ascii_set_where(c => c is ' '..='~' | '\n' | '\t')
 
+// How each byte is shown if it isn't part of valid UTF-8. Some drafts have little else.
+const byte_codes: List<Text> = List.filled_by(256, byte => "<{byte.hex(2).upper_ascii()}>")
+
 // A core writes the passages that start at this many changes at a time.
 const usual_batch_size = 256
 
@@ -239,7 +242,12 @@ fn Page.add_marked(edit self, mark: Mark, text: [u8], marks_spaces: Bool) {
   }
 
   @open(mark)
-  if has_words { @add_text(text) } else { @text.extend(text.map(picture_of).join("")) }
+  if has_words {
+    @add_text(text, is_changed: true)
+  } else {
+    @text.extend(text.map(picture_of).join(""))
+  }
+
   @close(mark)
   if not has_words and mark is :inserted { @text.extend("\n".repeat(prose.count_newlines(text))) }
 }
@@ -276,21 +284,36 @@ fn Page.close(edit self, mark: Mark) {
   if @layout.style.has_color { @text.extend(no_color) }
 }
 
-// A draft mustn't be able to send commands to the reader's terminal.
-fn Page.add_text(edit self, text: [u8]) {
+// A draft mustn't be able to send commands to the reader's terminal, and a change mustn't be hidden
+// from the reader.
+fn Page.add_text(edit self, text: [u8], is_changed: Bool = false) {
   var at: Size = 0
   loop {
     end = text.skip(at, printable)
     @text.extend(text[at..end])
     if end == text.size { return }
-    (char, size) = text.decode_char(end) else return @add_text(text[end..].utf8_lossy())
+    (char, size) = text.decode_char(end) else {
+      @text.extend(byte_codes[text[end]])
+      at = end + 1
+      continue
+    }
+
     at = end + size
     match char {
       '\r' if text.get(at) == '\n' => {}
       '\r' | '\u{b}' | '\u{c}' => @text.push(' ')
-      else => @text.extend(if char.is_unsafe_to_print() { "\u{fffd}".bytes } else { text[end..at] })
+      else => if char.is_unsafe_to_print() or (is_changed and is_hard_to_see(char)) {
+        @text.extend("<U+{Int(char).hex(4).upper_ascii()}>")
+      } else {
+        @text.extend(text[end..at])
+      }
     }
   }
+}
+
+// These look like an ordinary space, or like nothing.
+fn is_hard_to_see(char: Char) -> Bool {
+  char is '\u{a0}' | '\u{ad}' | '\u{2000}'..='\u{200d}' | '\u{202f}' | '\u{2060}' | '\u{feff}'
 }
 
 fn Totals.summary(self, hidden_changes: Size) -> Text {
