@@ -54,6 +54,72 @@ test "apply rebuilds the second draft from a saved list" with scenarios {
   })
 }
 
+const bom = "\u{feff}"
+const thanks = "Thanks to Ann."
+
+test "a paragraph moves away from a byte-order mark" with scenarios {
+  stays = "She wore a red hat to the fair, and lost it there."
+  with_drafts(() => {
+    write_file("a", "{bom}{thanks}\n\n{stays}\n")
+    write_file("b", "{bom}{stays}\n\n{thanks}\n")
+    expect run_command("compare a b") == CommandResult {
+      exit_code: 1,
+      stdout: "@@ line 1 → 1 @@\n[~moved to line 3: {thanks}~]\n\n{stays}\n\n"
+        + "\{~moved from line 1: {thanks}~}\n\n"
+        + "0 words deleted, 0 words inserted, 1 paragraph moved.\n",
+    }
+  })
+}
+
+test "a byte-order mark that's added or removed is a change of spacing" with scenarios {
+  summary = "0 words deleted, 0 words inserted, 0 paragraphs moved.\n"
+  (before, after, shown) = each(("", bom, "\{+<U+FEFF>+}"), (bom, "", "[-<U+FEFF>-]"))
+  with_drafts(() => {
+    write_file("a", "{before}{thanks}\n")
+    write_file("b", "{after}{thanks}\n")
+    expect run_command("compare a b -e list") == CommandResult {
+      exit_code: 1,
+      stdout: "{summary}Only the spacing changed in 1 place. To see where, add --spaces.\n",
+    }
+
+    expect run_command("compare a b --spaces")
+      == CommandResult { exit_code: 1, stdout: "@@ line 1 → 1 @@\n{shown}{thanks}\n\n{summary}" }
+    expect run_command("apply a list") == CommandResult { stdout: "{after}{thanks}\n" }
+    expect run_command("apply a list -o c") == CommandResult {}
+    expect read_file("c") == "{after}{thanks}\n"
+  })
+}
+
+test "only the U+FEFF that starts a draft is a byte-order mark" with scenarios {
+  with_drafts(() => {
+    opening = "{bom}Keep \u{1b}[1m and \u{fffd} beside Acme"
+    write_file("a", "{opening}\u{200e} Ltd today.\n\n{bom}Second part.\n")
+    write_file("b", "{opening}\u{200f} Ltd today.\n\nSecond part.\n")
+    expect run_command("compare a b") == CommandResult {
+      exit_code: 1,
+      stdout: "@@ line 1 → 1 @@\nKeep <U+001B>[1m and \u{fffd} beside "
+        + "[-Acme<U+200E>-]\{+Acme<U+200F>+} Ltd today.\n\n[-<U+FEFF>Second-]\{+Second+} part.\n\n"
+        + "2 words deleted, 2 words inserted, 0 paragraphs moved.\n",
+    }
+  })
+}
+
+test "a list that takes a byte-order mark as part of a word still applies" with scenarios {
+  clauses = List.filled_by(881, i => "Clause {i.zero_pad(4)}.\n\n").join("") + "It is done\n"
+  with_drafts(() => {
+    write_file("a", "{bom}{clauses}")
+    write_file("b", clauses)
+    write_file(
+      "list",
+      "worddiff edits 1\nfirst 12348 78e320b89f516571\nsecond 12345 c5bef8ba99221010\n"
+        + "delete \"{bom}Clause\"\ninsert \"Clause\"\nkeep 12339\n",
+    )
+
+    expect run_command("apply a list --out c") == CommandResult {}
+    expect run_command("compare c b") == CommandResult { stdout: "The drafts are identical.\n" }
+  })
+}
+
 test "a list that's refused writes nothing" with scenarios {
   with_drafts(() => {
     _ = run_command("compare a b -e list")
