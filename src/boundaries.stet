@@ -10,8 +10,15 @@ pub spec fn is_in_word(text: [u8], at: Int) -> Bool {
   0 <= at < text.size and not is_blank(text[at])
 }
 
-pub spec fn splits_word(text: [u8], at: Int) -> Bool {
-  is_in_word(text, at - 1) and is_in_word(text, at)
+// A byte-order mark is spacing if it's a draft's first three bytes. So the functions that take a
+// `draft` need all of one, and those that take a `text` need a part that has no such mark.
+pub spec fn bom_size(draft: [u8]) -> Int {
+  if draft.size >= 3 and draft[0] == 0xef and draft[1] == 0xbb and draft[2] == 0xbf { 3 } else { 0 }
+}
+
+// A place inside a byte-order mark counts too.
+pub spec fn splits_word(draft: [u8], at: Int) -> Bool {
+  is_in_word(draft, at - 1) and is_in_word(draft, at) and at != bom_size(draft)
 }
 
 // Where the spaces that come just before a position start.
@@ -33,10 +40,11 @@ pub spec fn spaces_end(text: [u8], at: Int) -> Int {
   if at < text.size and is_blank(text[at]) { spaces_end(text, at + 1) } else { at }
 }
 
-// A word starts here that's the text's first, or the first after a blank line.
-pub spec fn starts_paragraph(text: [u8], at: Int) -> Bool {
-  is_in_word(text, at)
-    and (spaces_start(text, at) == 0 or newlines_in(text[spaces_start(text, at)..at]) >= 2)
+// A word starts here that's the draft's first, or the first after a blank line.
+pub spec fn starts_paragraph(draft: [u8], at: Int) -> Bool {
+  is_in_word(draft, at)
+    and (spaces_start(draft, at) == bom_size(draft)
+      or newlines_in(draft[spaces_start(draft, at)..at]) >= 2)
 }
 
 // A word ends here that's the text's last, or the last before a blank line.
@@ -45,8 +53,8 @@ pub spec fn ends_paragraph(text: [u8], at: Int) -> Bool {
     and (spaces_end(text, at) == text.size or newlines_in(text[at..spaces_end(text, at)]) >= 2)
 }
 
-pub spec fn are_whole_paragraphs(text: [u8], start: Int, end: Int) -> Bool {
-  start < end and starts_paragraph(text, start) and ends_paragraph(text, end)
+pub spec fn are_whole_paragraphs(draft: [u8], start: Int, end: Int) -> Bool {
+  start < end and starts_paragraph(draft, start) and ends_paragraph(draft, end)
 }
 
 // A word ends here that's the last of the text or of its line, or that ends with . or ! or ?.

@@ -132,17 +132,17 @@ fn Places.add(edit self, size: Size, is_changed: Bool = false, is_moved: Bool = 
 }
 
 fn Places.check(self, text: [u8], other: [u8]) {
-  for word in plain_prose.words(text, plain_prose.whole(text)) {
+  for word in plain_prose.words(text, plain_prose.body(text)) {
     expect not @edges.any(edge => word.start < edge < word.end)
   }
 
-  paragraphs = plain_prose.paragraphs(text, plain_prose.whole(text))
+  paragraphs = plain_prose.paragraphs(text, plain_prose.body(text))
   for span in @moved {
     expect paragraphs.any(paragraph => paragraph.start == span.start)
     expect paragraphs.any(paragraph => paragraph.end == span.end)
   }
 
-  others = plain_prose.paragraphs(other, plain_prose.whole(other))
+  others = plain_prose.paragraphs(other, plain_prose.body(other))
   for paragraph in paragraphs {
     here = paragraphs.count(span => span.of(text) == paragraph.of(text))
     there = others.count(span => span.of(other) == paragraph.of(text))
@@ -166,7 +166,10 @@ fn check_rules(first: [u8], second: [u8]) {
   expect edits.apply(first, list) == second
   expect list == plain_compare.compare(first, second)
   expect list == compare(first, second, batch_size: 1)
-  check_replacements(list)
+
+  // A byte-order mark that's added or removed is an edit by itself, and has no words.
+  bom_edits = Int(plain_prose.body(first).start != plain_prose.body(second).start)
+  check_replacements(list[bom_edits..])
 
   var in_first = Places {}, in_second = Places {}, pasted = List<Span>()
   for step in list {
@@ -224,6 +227,37 @@ test "in clauses that repeat, just the words that were replaced are changed" (se
   (first, second, replaced) = drafts.reworded_pair(seed)
   expect changed_words(first, second).sorted() == replaced.sorted()
   check_rules(first, second)
+}
+
+// Returns the text of each edit that deletes, inserts or moves something.
+fn changed_texts(first: [u8], second: [u8]) -> List<List<u8>> {
+  compare(first, second).filter_map(step => match step {
+    :delete(text) => some(concat(["-", text]))
+    :insert(text) => some(concat(["+", text]))
+    :paste(source) => some(concat(["~", source.of(first)]))
+    :keep(_) | :cut(_) => none
+  })
+}
+
+test "a byte-order mark never changes which words changed or which paragraphs moved" (seed: u32) {
+  (first, second) = drafts.pair(seed)
+  for (ours, theirs) in drafts.pairs_with_boms(first, second) {
+    expect changed_texts(ours, theirs).filter(text => text[1..] != "\u{feff}".bytes)
+      == changed_texts(first, second)
+    check_rules(ours, theirs)
+  }
+}
+
+test "the rules hold wherever a tiny draft has U+FEFF, or the start of one" {
+  pieces: List<List<u8>> = [[0xef, 0xbb, 0xbf], [0xef, 0xbb], ['a'], ['\n', '\n']]
+  var texts: List<List<u8>> = [[]]
+  for i in 0..21 {
+    for piece in pieces { texts.push(texts[i] + piece) }
+  }
+
+  for first in texts {
+    for second in texts { check_rules(first, second) }
+  }
 }
 
 test "the rules hold for any bytes" (first: List<u8>, second: List<u8>) {

@@ -49,6 +49,13 @@ test "so do clauses that repeat, with some words replaced" (seed: u32) {
   _ = check_same(first, second, any_settings(seed))
 }
 
+test "so do drafts with byte-order marks" (seed: u32) {
+  (first, second) = drafts.pair(seed, scale: 4)
+  for (ours, theirs) in drafts.pairs_with_boms(first, second) {
+    _ = check_same(ours, theirs, any_settings(seed))
+  }
+}
+
 test "a stretch is put back if its words decide whether only the spacing changed" {
   seed = 2_575_489_556
   (first, second) = drafts.respaced_pair(seed)
@@ -100,6 +107,11 @@ test "a paragraph is kept if there's a copy of it anywhere" {
   expect check_same(first, "X\n\n{paragraphs(0, 9)}Y", tiny) == 1
   expect check_same(first, "X\n\n{paragraphs(0, 9)}{paragraphs(4, 5)}Y", tiny) == 2
   expect check_same("A\n\n{first}\n\n{first}", "X\n\n{first}\n\n{first}", tiny) == 0
+}
+
+test "a paragraph is kept if its copy comes just after a byte-order mark" {
+  (plain, with_copy) = ("A\n\n{paragraphs(0, 9)}B", "\u{feff}{paragraphs(4, 5)}{paragraphs(0, 9)}Y")
+  expect check_same(plain, with_copy, tiny) == 2 and check_same(with_copy, plain, tiny) == 2
 }
 
 test "a stretch is put back if it turns out to have moved" {

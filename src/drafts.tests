@@ -24,6 +24,12 @@ pub fn pair(seed: Int, scale: Int = 1) -> (List<u8>, List<u8>) {
   (first, writer.text(draft))
 }
 
+// Returns two drafts with a byte-order mark before the first, the second or both.
+pub fn pairs_with_boms(first: [u8], second: [u8]) -> List<(List<u8>, List<u8>)> {
+  (ours, theirs) = (concat(["\u{feff}", first]), concat(["\u{feff}", second]))
+  [(ours, copy second), (copy first, theirs), (ours, theirs)]
+}
+
 const stock_phrases: List<Text> = [
   "notwithstanding",
   "the aforementioned contributor",

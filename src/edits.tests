@@ -67,6 +67,15 @@ test "a sound list moves only whole paragraphs" {
   expect not has_sound_moves("a", [:cut(0), :keep(1), paste(0, 0)], "a")
 }
 
+test "a byte-order mark is no part of a word or a paragraph, but a later U+FEFF is" {
+  bom = "\u{feff}"
+  expect is_sound("{bom}a", [delete(bom), :keep(1)], "a")
+  expect not is_sound("{bom}a", [:keep(2), :keep(2)], "{bom}a")
+  expect not is_sound("{bom}{bom}a", [:keep(3), delete(bom), :keep(1)], "{bom}a")
+  expect has_sound_moves("{bom}a", [:keep(3), :cut(1), paste(3, 4)], "{bom}a")
+  expect not has_sound_moves("{bom}a", [:cut(4), paste(0, 4)], "{bom}a")
+}
+
 test "a sound list pastes each cut once, and nothing else" {
   expect not has_sound_moves("a", [:cut(1)], "")
   expect not has_sound_moves("a", [:keep(1), insert("\n\n"), paste(0, 1)], "a\n\na")

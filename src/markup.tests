@@ -244,6 +244,49 @@ test "the copy has a mark if the paragraphs changed, and no passage if they didn
   }
 }
 
+// Leaves out the count of changes that only affect spacing.
+fn up_to_totals(page: Str) -> Str { page.cut_text("Only the spacing").0 }
+
+fn check_boms_are_hidden(first: [u8], second: [u8], style: Style) {
+  page = marked(first, second, style)
+  for (ours, theirs) in drafts.pairs_with_boms(first, second) {
+    if ours.size - first.size == theirs.size - second.size {
+      expect marked(ours, theirs, style) == page
+    } else if style.shows_spaces {
+      shown = if ours.size > first.size { "[-<U+FEFF>-]" } else { "\{+<U+FEFF>+}" }
+      with_bom = marked(ours, theirs, style)
+      expect with_bom.starts_with("@@ line 1 → 1 @@\n{shown}") and with_bom.count("FEFF") == 1
+      expect not with_bom.contains("\u{feff}")
+      expect first == second or with_bom.lines().last() == page.lines().last()
+    } else if first != second {
+      expect up_to_totals(marked(ours, theirs, style)) == up_to_totals(page)
+    }
+  }
+}
+
+test "a byte-order mark is only shown by --spaces, and only if it came or went" (
+  seed: u32,
+  shows_spaces: Bool,
+) {
+  (first, second) = drafts.pair(seed)
+  check_boms_are_hidden(first, second, Style { context_words: seed % 4, shows_spaces })
+}
+
+test "that's so however the drafts start" {
+  starts = ["", "\n\n", "a", " a", "\n\na", "b", "a b", "a\n\nb", "b\n\na"]
+  style = Style { context_words: each(0, 2), shows_spaces: each(false, true) }
+  for first in starts {
+    for second in starts { check_boms_are_hidden(first, second, style) }
+  }
+}
+
+test "a second U+FEFF at a draft's start is part of a word" {
+  expect marked("\u{feff}a b", "\u{feff}\u{feff}a b").contains("\n[-a-]\{+<U+FEFF>a+} b\n")
+  expect marked("\u{feff}\u{feff}a b", "a b").contains("\n[-<U+FEFF>a-]\{+a+} b\n")
+  expect marked("\u{feff}\u{feff}a b", "\u{feff}\u{feff}a c").contains("\n\u{feff}a [-b-]")
+  expect marked("", "\u{feff}\u{feff}").contains("0 words deleted, 1 word inserted")
+}
+
 // A mark with the words inside it, or the words between two marks.
 data Segment { mark: Text, words: List<List<u8>> }
 

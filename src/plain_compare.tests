@@ -11,6 +11,28 @@ import ./prose { Span }
 type Fate = kept | changed | moved(Span)
 
 pub fn compare(first: [u8], second: [u8]) -> List<Edit> {
+  (ours, theirs) = (plain_prose.body(first).start, plain_prose.body(second).start)
+  var list = compare_bodies(first[ours..], second[theirs..])
+  for edit step in list {
+    if step is :paste(source) {
+      step = :paste(Span { start: ours + source.start, end: ours + source.end })
+    }
+  }
+
+  if ours > theirs {
+    list.insert(0, :delete(copy first[..ours]))
+  } else if ours < theirs {
+    list.insert(0, :insert(copy second[..theirs]))
+  } else if list.first() is some(:keep(size)) {
+    list[0] = :keep(ours + size)
+  } else if ours > 0 {
+    list.insert(0, :keep(ours))
+  }
+
+  list
+}
+
+fn compare_bodies(first: [u8], second: [u8]) -> List<Edit> {
   middle = plain_tokens.changed_middle(first, second)
   tokens = plain_align.match_drafts(first, second, middle)
   (of_first, of_second) =

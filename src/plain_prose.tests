@@ -5,6 +5,11 @@ pub fn is_blank(byte: u8) -> Bool { byte is ' ' | '\t' | '\n' | '\r' | 11 | 12 }
 
 pub fn whole(text: [u8]) -> Span { Span { start: 0, end: text.size } }
 
+// Leaves out a byte-order mark.
+pub fn body(draft: [u8]) -> Span {
+  Span { start: if draft.starts_with("\u{feff}") { 3 } else { 0 }, end: draft.size }
+}
+
 pub fn words(text: [u8], part: Span) -> List<Span> {
   var found = List<Span>()
   for at in part.start..part.end {
