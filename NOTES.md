@@ -1,7 +1,8 @@
 # Notes
 
 ## Rules that must always hold
-1. Applying the edit list to the first draft gives exactly the second, byte for byte.
+1. Applying the edit list to the first draft gives exactly the second, byte for byte, whether
+   it's printed or saved. That includes a byte-order mark.
 2. A change never starts or ends in the middle of a word.
 3. Only whole paragraphs count as moved, and only if their text is identical. Each cut is pasted
    just once, and nothing else is.
@@ -17,12 +18,17 @@
     never start or end with the same word.
 11. The marked-up copy is valid UTF-8, and no draft can send a control character to the terminal
     through it, other than a line break or a tab.
+12. A byte-order mark at the start of either draft, or both, never changes which words changed or
+    which paragraphs moved.
 
 ## Other rules
 - A word is a run of bytes between ASCII white space, so `don't`, `3.14` and `end.` are one word
   each. In a script that's written without spaces, a whole run is one word.
 - A paragraph is the text between blank lines, from its first word to its last. A draft with one
   paragraph on each line and no blank lines is a single paragraph.
+- One byte-order mark, as a draft's first three bytes, is spacing, and is no part of any word or
+  paragraph. Any other U+FEFF is part of a word. A list whose edits take the mark as part of a word
+  still applies.
 - A phrase has to occur just once in the text that's still in question. A copy inside a paragraph or
   a long sentence that didn't change doesn't count against it.
 - The plain comparison follows the same rules a byte at a time, with no vectors or hashing. It's kept
@@ -46,6 +52,9 @@
   in the same stretch of text that repeats itself.
 - A change of spacing is always in the edit list, and makes the drafts differ. The marked-up copy
   only counts it, unless it joins or splits paragraphs. With `--spaces` it's shown as ␣, ⇥, ↵ or ␍.
+- A byte-order mark that's added or removed is an edit by itself, the list's first. The copy never
+  prints the mark, except that `--spaces` shows that edit, as `{+<U+FEFF>+}` or `[-<U+FEFF>-]`. Like
+  other spacing, it isn't counted apart from a change that it touches.
 - A passage's heading gives the line of its first change in each draft. Its context comes from the
   second draft, and a long moved passage is shown by its first and last words.
 - The marked-up copy shows a byte that isn't part of valid UTF-8 as `<A3>`. It shows a character

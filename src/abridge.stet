@@ -238,8 +238,8 @@ fn Drafts.panic_unless_complete(self, first: Input, second: Input) {
 
 // Returns the sketches of the units that were left out, and that come again anywhere.
 fn Drafts.repeated_sketches(self, rules: Rules) -> List<u64> {
-  var kept = sketches.of_text(@text.first, rules.grain, rules.seed)
-  kept.append(sketches.of_text(@text.second, rules.grain, rules.seed))
+  var kept = sketches.of_draft(@text.first, rules.grain, rules.seed)
+  kept.append(sketches.of_draft(@text.second, rules.grain, rules.seed))
   sketches.repeated(@left_out, kept)
 }
 

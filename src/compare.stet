@@ -69,7 +69,15 @@ fn propose(
   })
 
   var list = List<Edit>(), marks = List<Mark>(), at: Size = 0
-  list.reserve(parts.sum(part => part.0.size + 1) + 1)
+  list.reserve(parts.sum(part => part.0.size + 1) + 2)
+
+  // The search leaves out byte-order marks, so one that came or went is an edit by itself.
+  (first_bom, second_bom) = (first[..prose.bom_size(first)], second[..prose.bom_size(second)])
+  if first_bom != second_bom {
+    list.push(if first_bom.is_empty() { :insert(copy second_bom) } else { :delete(copy first_bom) })
+    at = first_bom.size
+  }
+
   for (part, covered) in take parts {
     place = covered else continue
     add_kept(place.first.start - at, edit list)

@@ -27,8 +27,9 @@ const byte_codes: List<Text> = List.filled_by(256, byte => "<{byte.hex(2).upper_
 // A core writes the passages that start at this many changes at a time.
 const usual_batch_size = 256
 
-// The edits between two kept stretches, and the bytes that they cover.
-data Change { edits: [Edit], place: Gap }
+// The edits between two kept stretches, and the bytes that they cover. Those leave out a byte-order
+// mark, and `bom` says if one was deleted or inserted.
+data Change { edits: [Edit], place: Gap, bom: Mark? = none }
 
 data Totals { deleted_words: Size = 0, inserted_words: Size = 0, moved_paragraphs: Size = 0 }
 
@@ -118,7 +119,7 @@ fn locate(first: [u8], section: Section, second: [u8], style: Style) -> Located 
       second: Span { start: second_start, end: second_at },
     }
 
-    change = Change { edits: section.edits[start..next], place }
+    change = Change.of(section.edits[start..next], place, first, second)
     if style.shows_spaces or not change.is_spacing(first, second) {
       found.shown.push(change)
     } else {
@@ -127,6 +128,20 @@ fn locate(first: [u8], section: Section, second: [u8], style: Style) -> Located 
   }
 
   found
+}
+
+// A byte-order mark that came or went has to be the first edit, with no other text.
+fn Change.of(edits: [Edit], place: Gap, first: [u8], second: [u8]) -> Change {
+  (first_start, second_start) = (prose.bom_size(first), prose.bom_size(second))
+  if place.first.start >= first_start and place.second.start >= second_start {
+    return Change { edits, place }
+  }
+
+  Change {
+    edits: edits[1..],
+    place: place.starting_at(first_start, second_start),
+    bom: if edits[0] is :delete(_) { Mark.deleted } else { Mark.inserted },
+  }
 }
 
 // Such a change leaves the words and the paragraphs as they were, as when lines are wrapped anew.
@@ -150,10 +165,9 @@ fn Style.fits_whole(self, text: [u8]) -> Bool {
 // Returns the second draft's text between a change and the one before. There may be only one of
 // them.
 fn Layout.text_before(self, i: Size) -> [u8] {
-  @second[
-    (@shown.get(i - 1)?.place.second.end else 0)..(@shown.get(i)?.place.second.start
-      else @second.size)
-  ]
+  start = @shown.get(i - 1)?.place.second.end else prose.bom_size(@second)
+  end = @shown.get(i)?.place.second.start else @second.size
+  @second[start..end]
 }
 
 fn Layout.continues_passage(self, i: Size) -> Bool {
@@ -199,6 +213,10 @@ fn Page.add_change(edit self, change: Change) {
   marks_spaces = @layout.style.shows_spaces
     or not change.edits.any(step => step is :cut(_) | :paste(_))
     or change.joins_or_splits(@layout.first, @layout.second)
+
+  if @layout.style.shows_spaces and change.bom is some(mark) {
+    @add_marked(mark, "\u{feff}", marks_spaces)
+  }
 
   var at = change.place.first.start
   for step in change.edits {

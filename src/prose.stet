@@ -1,4 +1,5 @@
 // Finds the words, sentences and paragraphs of a text. None of them starts or ends with a space.
+// A function that takes a `draft` needs all of one, to tell its byte-order mark from other U+FEFFs.
 part proofs/words, proofs/units
 
 import masks
@@ -28,10 +29,23 @@ pub fn Span.of(self, text: [u8]) -> [u8] {
 // Bytes outside ASCII always belong to a word, so a UTF-8 character is never cut in two.
 pub inline fn is_space(byte: u8) -> Bool { (byte == ' ') | ((byte -% '\t') <= '\r' - '\t') }
 
-pub fn is_mid_word(text: [u8], at: Size) -> Bool {
-  claim result == boundaries.splits_word(text, at)
+// Returns 3 if a draft starts with a byte-order mark, which is spacing, and otherwise 0.
+pub fn bom_size(draft: [u8]) -> Size {
+  claim result == boundaries.bom_size(draft)
 
-  0 < at < text.size and not is_space(text[at - 1]) and not is_space(text[at])
+  if draft.starts_with("\u{feff}") { 3 } else { 0 }
+}
+
+// All of a draft but its byte-order mark.
+pub fn body(draft: [u8]) -> Span { Span { start: bom_size(draft), end: draft.size } }
+
+pub fn is_mid_word(draft: [u8], at: Size) -> Bool {
+  claim result == boundaries.splits_word(draft, at)
+
+  0 < at < draft.size
+    and not is_space(draft[at - 1])
+    and not is_space(draft[at])
+    and at != bom_size(draft)
 }
 
 // This is quicker than `is_space` for one byte at a time.
@@ -64,11 +78,11 @@ inline fn has_blank_line(spaces: [u8]) -> Bool {
 }
 
 // Takes the position of a byte of a word.
-pub fn starts_paragraph(text: [u8], at: Size) -> Bool {
-  claim if boundaries.is_in_word(text, at) { result == boundaries.starts_paragraph(text, at) }
+pub fn starts_paragraph(draft: [u8], at: Size) -> Bool {
+  claim if boundaries.is_in_word(draft, at) { result == boundaries.starts_paragraph(draft, at) }
 
-  spaces_start = skip_spaces_back(text, at)
-  spaces_start == 0 or has_blank_line(text[spaces_start..at])
+  spaces_start = skip_spaces_back(draft, at)
+  spaces_start == bom_size(draft) or has_blank_line(draft[spaces_start..at])
 }
 
 // Takes the position that follows a byte of a word.
@@ -79,21 +93,23 @@ pub fn ends_paragraph(text: [u8], at: Size) -> Bool {
   spaces_end == text.size or has_blank_line(text[at..spaces_end])
 }
 
-pub fn are_whole_paragraphs(text: [u8], start: Size, end: Size) -> Bool {
-  claim result == boundaries.are_whole_paragraphs(text, start, end)
+pub fn are_whole_paragraphs(draft: [u8], start: Size, end: Size) -> Bool {
+  claim result == boundaries.are_whole_paragraphs(draft, start, end)
 
-  start < end <= text.size
-    and not is_space(text[start])
-    and not is_space(text[end - 1])
-    and starts_paragraph(text, start)
-    and ends_paragraph(text, end)
+  start < end <= draft.size
+    and not is_space(draft[start])
+    and not is_space(draft[end - 1])
+    and starts_paragraph(draft, start)
+    and ends_paragraph(draft, end)
 }
 
-// Returns true if there are words before and after a part of a text, with a blank line between
+// Returns true if there are words before and after a part of a draft, with a blank line between
 // them.
-pub fn parts_paragraphs(text: [u8], part: Span) -> Bool {
-  (start, end) = (skip_spaces_back(text, part.start), skip_spaces(text, part.end))
-  0 < start and end < text.size and before_first_blank_line(text[start..end]) < end - start
+pub fn parts_paragraphs(draft: [u8], part: Span) -> Bool {
+  (start, end) = (skip_spaces_back(draft, part.start), skip_spaces(draft, part.end))
+  bom_size(draft) < start
+    and end < draft.size
+    and before_first_blank_line(draft[start..end]) < end - start
 }
 
 // Returns the start of a text, up to the end of its first `count` words.

@@ -48,11 +48,11 @@ fn Sketches.bucket(self, number: Size) -> [u64] {
   @all[(@ends.get(number - 1) else 0)..@ends[number]]
 }
 
-pub fn of_text(text: [u8], grain: Grain, seed: u64) -> List<Sketches> {
-  parallel.map(grain.sections(text, Span { start: 0, end: text.size }), section => {
+pub fn of_draft(draft: [u8], grain: Grain, seed: u64) -> List<Sketches> {
+  parallel.map(grain.sections(draft, prose.body(draft)), section => {
     var units = List<Span>()
-    grain.add_units(text, section, edit units)
-    Sketches.of(units.map(unit => sketch(text, unit, seed)))
+    grain.add_units(draft, section, edit units)
+    Sketches.of(units.map(unit => sketch(draft, unit, seed)))
   })
 }
 

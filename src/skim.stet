@@ -70,7 +70,8 @@ pub fn Skimmed.has_false_marker(self) -> Bool {
 }
 
 fn Race.run(edit self) {
-  // A chunk may start or end anywhere, so its first and last units may be only parts.
+  // A chunk may start or end anywhere, so its first and last units may be only parts. The
+  // first may also have a byte-order mark.
   var next: Size = 1, offset = 0
   var at = @rules.grain.unit_from(@second, 0)?.end else return
   while next < @units.size and @rules.grain.unit_from(@second, at) is some(unit) {

@@ -37,33 +37,31 @@ inline fn Token.is_a(self, kind: Kind) -> Bool { Int(@bits & 3) == Int(kind) }
 pub type Tokens {
   first: [u8],
   second: [u8],
-  middle_start: Size,
+  middle: Gap,
   seed: u64,
   list: List<Token> = [],
   pub readonly first_count: Size = 0,
 }
 
-// Returns what's left of the drafts without the identical paragraphs at their starts and ends.
+// Returns what's left of the drafts without their byte-order marks, and without the identical
+// paragraphs at their starts and ends.
 pub fn changed_middle(first: [u8], second: [u8]) -> Gap {
-  start = prose.after_last_blank_line(first[..stretches.common_prefix(first, second)])
-  suffix = first.last_items(stretches.common_suffix(first[start..], second[start..]))
-  tail_size = suffix.size - prose.before_first_blank_line(suffix)
-  Gap {
-    first: Span { start, end: first.size - tail_size },
-    second: Span { start, end: second.size - tail_size },
-  }
+  bodies = Gap { first: prose.body(first), second: prose.body(second) }
+  (ours, theirs) = (bodies.first.of(first), bodies.second.of(second))
+  head_size = prose.after_last_blank_line(ours[..stretches.common_prefix(ours, theirs)])
+  suffix = ours.last_items(stretches.common_suffix(ours[head_size..], theirs[head_size..]))
+  bodies.without(head_size, suffix.size - prose.before_first_blank_line(suffix))
 }
 
 pub fn cut(first: [u8], second: [u8], middle: Gap, batch_size: Size = usual_batch_size) -> Tokens {
   require middle.first.end <= first.size, middle.second.end <= second.size, batch_size > 0
-  require middle.first.start == middle.second.start
 
   // With a seed that's known, a draft could be written so that all its words collide.
   seed = u64(Random.below(Int.max_value()))
   var tokens = Tokens {
     first: first[..middle.first.end],
     second: second[..middle.second.end],
-    middle_start: middle.first.start,
+    middle,
     seed,
   }
 
@@ -311,11 +309,15 @@ pub fn Tokens.around(self, gap: Gap) -> Gap {
   (first, second) = (gap.first, gap.second)
   Gap {
     first: Span {
-      start: if first.start > 0 { @span(first.start - 1).end } else { @middle_start },
+      start: if first.start > 0 { @span(first.start - 1).end } else { @middle.first.start },
       end: if first.end < @first_count { @start(first.end) } else { @first.size },
     },
     second: Span {
-      start: if second.start > @first_count { @span(second.start - 1).end } else { @middle_start },
+      start: if second.start > @first_count {
+        @span(second.start - 1).end
+      } else {
+        @middle.second.start
+      },
       end: if second.end < @list.size { @start(second.end) } else { @second.size },
     },
   }

@@ -59,6 +59,14 @@ for draft in prose few-words repeats; do
   check flat flat-revised '40 words deleted, 40 words inserted, 0 paragraphs moved'
 done
 
+# A byte-order mark changes no word, even if the top paragraph moves.
+awk 'NR == 1 { held = $0; getline; next } NR == 9015 { print held "\n" } 1' prose > top-moved
+for draft in prose top-moved; do { printf '\357\273\277'; cat $draft; } > bom-$draft; done
+for pair in 'bom-prose top-moved' 'prose bom-top-moved' 'bom-prose bom-top-moved'; do
+  check $pair '0 words deleted, 0 words inserted, 1 paragraph moved'
+  check_unabridged $pair
+done
+
 # A word changes in one paragraph in ten, and those are wrapped anew.
 fold -s -w 72 prose > narrow
 awk 'NR % 20 == 1 { $7 = "CHANGED" } 1' prose | fold -s -w 72 > narrow-edited

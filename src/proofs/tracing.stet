@@ -162,8 +162,9 @@ proof fn words_split_alike(short: [u8], full: [u8], omissions: Omissions, count:
     0 <= at <= short.size,
     is_in_part(omissions, count, at)
   claim omissions.passed(at) == count
-  claim boundaries.splits_word(short, at)
-    == boundaries.splits_word(full, at + omissions.shift(count))
+  claim boundaries.splits_word(full, at + omissions.shift(count))
+    == (boundaries.splits_word(short, at)
+      and at + omissions.shift(count) != boundaries.bom_size(full))
 }
 
 proof fn paragraphs_stay_whole(
