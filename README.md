@@ -99,8 +99,10 @@ anything (src/comparison.stet).
 **Proved:**
 - The saved text spells that checked list, and reads back as the same edits (src/edit_file.stet).
   That takes each fingerprint to be one line, which is only tested.
-- The blocks that `apply` builds are just what the edits say, and it prints each one once. That
-  `--out` gets each of them is only tested.
+- The blocks that `apply` builds are just what the edits say, and it prints each one once.
+- The code behind `--out` passes on each of those blocks once, whole and in order. That's proved with
+  standard output in the file's place, since a claim can't see what's saved (src/main.stet). That the
+  same calls fill a file is only tested.
 - `apply` writes nothing before it has accepted the list. Unless a read fails, it accepts a list just
   when the edits fit the draft, the pastes are the cuts, and the fingerprints that it works out are
   the list's (src/rebuild.stet).

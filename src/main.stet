@@ -130,12 +130,22 @@ fn run_apply(first_path: Path, edits_path: Path, options: ApplyOptions) -> u8 {
   }
 
   if options.out is some(file) {
-    io.save_or_print(file.path(), add => { _ = checked.write(first, add) })
+    _ = save_draft(checked, first, file.path())
   } else {
     _ = checked.print(first)
   }
 
   success
+}
+
+// A claim can't see what's saved, but it can see what the same calls print if there's no path. So
+// nothing here may treat the two cases differently.
+inline fn save_draft(checked: rebuild.Checked, first: Input, out: Path?) -> rebuild.Output {
+  claim if succeeds and out is none { io.printed() == rebuild.joined(result) }
+
+  var output = rebuild.Output()
+  io.save_or_print(out, add => { output = checked.write(first, add) })
+  output
 }
 
 fn main() -> u8 {
