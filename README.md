@@ -120,8 +120,10 @@ to finish.
   smallest possible.
 - Abridging gives the same list and the same marked-up copy as the full drafts would.
 - A paragraph that each draft has once either stays or moves.
+- A byte-order mark at a draft's start never changes which words changed or which paragraphs moved.
 - A plain comparison with no vectors or hashing (src/plain_*.tests) gives the same list.
 - The fingerprints are right, so a list that's damaged or for another draft is refused even if its
   edits fit.
 - A draft that changes while it's read is noticed, and a file is saved whole or not at all.
-- The marked-up copy is right. Whole or in passages, it has every change and its context.
+- The marked-up copy is right. Whole or in passages, it has every change and its context. It's
+  valid UTF-8, and has a code in place of each control character that could command a terminal.
