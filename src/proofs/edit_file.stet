@@ -97,6 +97,7 @@ proof fn no_escape_is_left(text: [u8]) {
   require every byte in with_escapes(text) { not escaped.has(byte) }
   claim with_escapes(text) == text
 
+  // The first byte that needed an escape would have left a backslash, which needs one too.
   if text.find_where(byte => escaped.has(byte)) is some(first) {
     first_escape(text, first)
     prove escaped.has(with_escapes(text)[first])
@@ -167,17 +168,13 @@ proof fn heading_reads_back(file: [u8]) {
     from_second = second + ['\n'] + from_third
     prove file == header.bytes + ['\n'] + from_second
     line_reads_back(header.bytes, from_second)
-    line_reads_back(third, lines_of(saved.list))
   }
 }
-
-proof fn edit_takes_one_line(step: Edit) { claim list_format.is_one_line(line_of(step)) }
 
 proof fn lines_read_back(list: [Edit]) {
   claim are_lines_of(lines_in(lines_of(list)), list)
 
   if list.size > 0 {
-    edit_takes_one_line(list[0])
     line_reads_back(line_of(list[0]), lines_of(list[1..]))
     lines_read_back(list[1..])
   }

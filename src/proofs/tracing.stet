@@ -118,7 +118,6 @@ proof fn edit_is_traced_truly(text: Excerpts, first_at: Int, step: Edit, second_
   (count, later) = (ours.passed(first_at), ours.passed(first_end))
   words_split_alike(text.first, text.full.first, ours, later, first_end)
   words_split_alike(text.second, text.full.second, theirs, later, second_end)
-  part_is_kept(text.second, text.full.second, theirs, count, second_at, second_at)
   if step is :keep(_) {
     kept_text_is_equal(text, first_at, first_end, second_at - first_at, count, later)
   } else {
