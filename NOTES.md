@@ -31,8 +31,8 @@
   still applies.
 - A phrase has to occur just once in the text that's still in question. A copy inside a paragraph or
   a long sentence that didn't change doesn't count against it.
-- The plain comparison follows the same rules a byte at a time, with no vectors or hashing. It's kept
-  in the tests, isn't an option of the command, and needn't give the shortest list.
+- The plain comparison follows the same rules a byte at a time, with no vectors or hashing. It's
+  kept in the tests, isn't an option of the command, and needn't give the shortest list.
 - Drafts may have any bytes. They're compared exactly, with no regard for case or Unicode's
   equivalent forms, and a line ends with LF or CR LF.
 - A draft that changes while it's being compared or checked is read again. That goes by the file's
@@ -59,7 +59,7 @@
   second draft, and a long moved passage is shown by its first and last words.
 - The marked-up copy shows a byte that isn't part of valid UTF-8 as `<A3>`. It shows a character
   that isn't safe to print, such as a control character or a direction mark, as `<U+001B>`.
-- In deleted or inserted text, but not in context or moved text, it also shows U+00A0, U+00AD, U+2000
-  to U+200D, U+202F, U+2060 and U+FEFF by their codes. All of these still belong to their words.
+- In deleted or inserted text, but not in context or moved text, it also shows U+00A0, U+00AD,
+  U+2000 to U+200D, U+202F, U+2060 and U+FEFF by their codes. They all still belong to their words.
 - The copy doesn't escape text that looks like its own marks or codes, so a program should read the
   edit list.

@@ -32,7 +32,7 @@ $ ./worddiff apply first.txt changes.edits | cmp - second.txt
 `compare` exits with 0 if the drafts are identical, and with 1 if they differ. Both commands exit
 with 2 for trouble.
 
-Drafts are shown as UTF-8. Convert a draft first if it's in UTF-16, or if its lines end with CR alone.
+Drafts are shown as UTF-8. Convert one first if it's in UTF-16, or if its lines end with CR alone.
 Bytes that aren't UTF-8 are shown by their codes, as in `[-<A3>500-]{+<80>500+}`. So are control
 characters and, inside a change, ones that are hard to see, as in `{+30<U+00A0>days+}`. A byte-order
 mark at the start of a draft counts as spacing.
@@ -100,9 +100,9 @@ anything (src/comparison.stet).
 - The saved text spells that checked list, and reads back as the same edits (src/edit_file.stet).
   That takes each fingerprint to be one line, which is only tested.
 - The blocks that `apply` builds are just what the edits say, and it prints each one once.
-- The code behind `--out` passes on each of those blocks once, whole and in order. That's proved with
-  standard output in the file's place, since a claim can't see what's saved (src/main.stet). That the
-  same calls fill a file is only tested.
+- The code behind `--out` passes on each of those blocks once, whole and in order. That's proved
+  with standard output in the file's place, since a claim can't see what's saved (src/main.stet).
+  That the same calls fill a file is only tested.
 - `apply` writes nothing before it has accepted the list. Unless a read fails, it accepts a list just
   when the edits fit the draft, the pastes are the cuts, and the fingerprints that it works out are
   the list's (src/rebuild.stet).
@@ -126,4 +126,4 @@ to finish.
   edits fit.
 - A draft that changes while it's read is noticed, and a file is saved whole or not at all.
 - The marked-up copy is right. Whole or in passages, it has every change and its context. It's
-  valid UTF-8, and has a code in place of each control character that could command a terminal.
+  valid UTF-8, and no draft can send a command to the terminal through it.
