@@ -20,6 +20,11 @@
     through it, other than a line break or a tab.
 12. A byte-order mark at the start of either draft, or both, never changes which words changed or
     which paragraphs moved.
+13. Reuse never hides a change. In each pair, the words that stay and those marked deleted are
+    exactly the old piece's words, and those that stay and those marked inserted are exactly the new
+    piece's, in order.
+14. No piece is in two pairs, and a pair's two marks give each other's lines.
+15. `--reuse` never changes the edit list, the exit code or which paragraphs moved.
 
 ## Other rules
 - A word is a run of bytes between ASCII white space, so `don't`, `3.14` and `end.` are one word
@@ -45,6 +50,7 @@
   command quietly, with 141.
 - The indentation of a paragraph's first line isn't part of its text, so it may change in a move.
 - A paragraph that was both moved and edited is a deletion and an insertion. So is a moved sentence.
+  `--reuse` may show either as a pair, but never counts it as moved.
 - Paragraphs that moved together are one move. If two passages swap, the shorter one usually moves.
 - Copies of a paragraph are paired in order, and any that are left over are deleted or inserted.
 - A short word or two that match in the middle of a rewritten passage count as part of the rewrite.
@@ -63,3 +69,26 @@
   U+2000 to U+200D, U+202F, U+2060 and U+FEFF by their codes. They all still belong to their words.
 - The copy doesn't escape text that looks like its own marks or codes, so a program should read the
   edit list.
+
+## Rules of `--reuse`
+- Each deletion and insertion is cut at its blank lines. A part with at least 8 words is a piece,
+  from its first word to its last. Moved text is never a piece.
+- Here a phrase is 4 words in a row within a piece, whatever the spacing. It ties two pieces if it
+  occurs just once in all the deleted pieces and just once in all the inserted ones. Phrases may
+  overlap, and words must match exactly.
+- Each piece chooses the piece that it has most ties with, and among equals the earliest in its
+  draft. A piece with no ties chooses none.
+- Two pieces that choose each other are compared with each other alone, by the usual rules. They're
+  a pair if at least half of the words of each stay. There's no second choice.
+- A U+FEFF at the start of a piece is part of its first word, and not a byte-order mark.
+- A pair's first mark has the old text, shortened as moved text is. Its second has the new text with
+  its changes in full, and each stretch around them is shortened in the same way. So with
+  `--context 0`, each stretch that has words is a bare `…`. Each mark gives the line of the other
+  piece's first word.
+- Inside the second mark, changes of spacing are hidden, counted and shown like any others.
+  Hard-to-see characters get their codes only in its deleted or inserted text.
+- The rest of a change that has a reused piece is shown as it would be beside a move, and isn't
+  compared again. Headings and context are the same as without the option.
+- On a terminal, both marks have the color of a move, and the changes inside have their usual colors.
+- The summary counts only the words that are still marked as deleted or inserted, including those
+  inside pairs. It ends with the number of pairs, even if that's 0, unless the drafts are identical.
