@@ -135,7 +135,7 @@ fn find_changes(first: [u8], second: [u8], omitted: Omitted, batch_size: Size) -
 }
 
 // Returns the items that start inside a span. They have to be in order.
-fn within<T>(span: Span, items: [T], start_of: fn(T) -> Size) -> [T] {
+pub fn within<T>(span: Span, items: [T], start_of: fn(T) -> Size) -> [T] {
   later = items[items.partition_point(item => start_of(item) < span.start)..]
   later[..later.partition_point(item => start_of(item) < span.end)]
 }

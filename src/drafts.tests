@@ -87,6 +87,40 @@ pub fn reworded_pair(seed: Int) -> (Text, Text, List<Text>) {
   (first, second, replaced)
 }
 
+// Two drafts in which some paragraphs, or their ends, were moved and then edited.
+pub fn reused_pair(seed: Int) -> (List<u8>, List<u8>) {
+  var rng = random.new(seed)
+  rare_percent = 30 + 30 * rng.below(3)
+  var writer = Writer { rng, rare_percent, max_words: 30 }
+
+  var draft = List.filled_by(6 + writer.below(8), _ => writer.paragraph())
+  first = writer.text(draft)
+  for _ in 0..2 + writer.below(6) { writer.reuse(edit draft) }
+  for _ in 0..writer.below(3) { writer.revise(edit draft) }
+  (first, writer.text(draft))
+}
+
+fn Writer.reuse(edit self, edit draft: List<Paragraph>) {
+  at = @below(draft.size)
+  start = if @below(2) == 0 { 0 } else { @below(draft[at].words.size) }
+  var words = draft[at].words.split_off(start)
+  if start == 0 { _ = draft.remove(at) }
+
+  for _ in 0..@below(words.size) {
+    word_at = @below(words.size)
+    match @below(6) {
+      0 => words[word_at] = @word()
+      1 => words.insert(word_at, @word())
+      2 => _ = words.remove(word_at)
+      3 => words[word_at].spaces = @pick(word_spaces)
+      else => {}
+    }
+  }
+
+  spaces = if @below(3) == 0 { @pick(word_spaces) } else { @pick(paragraph_spaces) }
+  draft.insert(@below(draft.size + 1), Paragraph { words, spaces })
+}
+
 fn Writer.below(edit self, limit: Int) -> Int { @rng.below(limit) }
 
 fn Writer.pick(edit self, choices: [Text]) -> Text { choices[@below(choices.size)] }

@@ -1,4 +1,7 @@
 // The rules of --reuse, followed a word at a time. This calls none of the program's code.
+import ./edits { Edit }
+import ./gap { Gap }
+import ./plain_compare
 import ./plain_prose
 import ./prose { Span }
 
@@ -34,3 +37,44 @@ pub fn matches(first: [u8], deleted: [Span], second: [u8], inserted: [Span]) -> 
 
   found
 }
+
+// Returns the place of each pair, and the list that turns one of its pieces into the other. For that
+// list, each piece follows a byte-order mark.
+pub fn pairs(first: [u8], list: [Edit], second: [u8]) -> List<(Gap, List<Edit>)> {
+  var deleted = List<Span>(), inserted = List<Span>(), a = 0, b = 0
+  for step in list {
+    match step {
+      :keep(size) => (a, b) = (a + size, b + size)
+      :cut(size) => a += size
+      :paste(source) => b += source.end - source.start
+      :delete(text) => {
+        deleted.append(pieces(first, Span { start: a, end: a + text.size }))
+        a += text.size
+      }
+      :insert(text) => {
+        inserted.append(pieces(second, Span { start: b, end: b + text.size }))
+        b += text.size
+      }
+    }
+  }
+
+  var found = List<(Gap, List<Edit>)>()
+  for (i, j) in matches(first, deleted, second, inserted) {
+    ours = first[deleted[i].start..deleted[i].end]
+    theirs = second[inserted[j].start..inserted[j].end]
+    steps = plain_compare.compare(concat(["\u{feff}", ours]), concat(["\u{feff}", theirs]))
+    lost = steps.sum(step => if step is :delete(text) { word_count(text) } else { 0 })
+    gained = steps.sum(step => if step is :insert(text) { word_count(text) } else { 0 })
+    if 2 * lost <= word_count(ours) and 2 * gained <= word_count(theirs) {
+      found.push((Gap { first: deleted[i], second: inserted[j] }, steps))
+    }
+  }
+
+  found
+}
+
+fn pieces(draft: [u8], part: Span) -> List<Span> {
+  plain_prose.paragraphs(draft, part).filter(span => plain_prose.words(draft, span).size >= 8)
+}
+
+fn word_count(text: [u8]) -> Int { plain_prose.words(text, plain_prose.whole(text)).size }
