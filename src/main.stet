@@ -19,6 +19,7 @@ type Command =
 data CompareOptions {
   context: Size = 8,  // how many words to show on each side of a change
   spaces: Bool,       // also show changes that only affect spacing
+  reuse: Bool,        // show what changed in deleted text that came back elsewhere
   edits: cli.File?,   // save the edit list in this file
 }
 
@@ -79,6 +80,7 @@ fn run_compare(first_path: Path, second_path: Path, options: CompareOptions) -> 
   style = markup.Style {
     context_words: options.context,
     shows_spaces: options.spaces,
+    shows_reuse: options.reuse,
     has_color: terminal.palette(:output) is not :plain | :no_color,
   }
 

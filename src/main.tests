@@ -228,3 +228,169 @@ test "apply judges a list by the old draft or the new, if that's rewritten meanw
       or result == refusal("the edit list was made from a different draft")
   })
 }
+
+const delivery = "The seller delivers the goods to the warehouse in Leeds, packed and "
+  + "labeled, at its own cost and risk."
+
+const notice = "Either party may end this agreement by giving written notice to the other "
+  + "at its registered office."
+
+const interest = "Late payments carry interest at four percent a year, counted from the day "
+  + "on which they fell due."
+
+// Also checks that the option changes neither the exit code nor the list, and that the list
+// applies.
+fn check_reuse(options: Str, before: Str, after: Str, page: Str) {
+  with_drafts(() => {
+    write_file("a", before)
+    write_file("b", after)
+    expect run_command("compare a b --reuse -e list {options}")
+      == CommandResult { exit_code: 1, stdout: page }
+    expect run_command("compare a b -e usual {options}").exit_code == 1
+    expect read_file("list") == read_file("usual")
+    expect run_command("apply a list") == CommandResult { stdout: after }
+  })
+}
+
+test "--reuse marks just the words that changed in a clause that moved" with scenarios {
+  check_reuse(
+    "",
+    "The buyer pays each invoice within 30 days.\n\n{delivery}\n",
+    "{delivery}\n\nThe buyer pays each invoice within 90 days.\n",
+    "@@ line 1 → 1 @@\n[~reused at line 3: The buyer pays each invoice within 30 days.~]\n\n"
+      + "The seller delivers the goods to the warehouse …\n\n"
+      + "@@ line 4 → 2 @@\n… and labeled, at its own cost and risk.\n\n"
+      + "\{~reused from line 1: The buyer pays each invoice within [-30-]\{+90+} days.~}\n\n"
+      + "1 word deleted, 1 word inserted, 0 paragraphs moved, 1 piece reused.\n",
+  )
+}
+
+test "a clause that was renumbered is reused, and long stretches of it are shortened"
+    with scenarios {
+  check_reuse(
+    "-c 2",
+    "1. {interest}\n\n2. {delivery}\n\n3. {notice}\n",
+    "1. {delivery}\n\n2. {notice}\n\n"
+      + "3. Late payments carry interest at nine percent a year, counted from the day on which "
+      + "they fell due.\n",
+    "@@ line 1 → 1 @@\n1. [~reused at line 5: Late payments … fell due.~][-\n\n"
+      + "2. -]The seller …\n\n"
+      + "@@ line 5 → 3 @@\n… and risk.\n\n[-3.-]\{+2.+} Either party …\n\n"
+      + "@@ line 6 → 4 @@\n… registered office.\n\n"
+      + "\{~reused from line 1: \{+3. +}Late payments … interest at [-four-]\{+nine+} percent a "
+      + "… fell due.~}\n\n"
+      + "3 words deleted, 3 words inserted, 0 paragraphs moved, 1 piece reused.\n",
+  )
+}
+
+test "a moved sentence is reused, and its new spacing is only counted" with scenarios {
+  check_reuse(
+    "-c 3",
+    "Signed in York.\n\n{delivery} Risk passes to the buyer when the goods are unloaded.\n\n"
+      + "{notice} Notice by email is not enough.\n",
+    "{delivery}\n\n{notice} Risk passes to the buyer when\n"
+      + "the goods are unloaded. Notice by email is not enough.\n\nSigned in York.\n",
+    "@@ line 1 → 1 @@\n[~moved to line 6: Signed in York.~]\n\nThe seller delivers …\n\n"
+      + "@@ line 3 → 1 @@\n"
+      + "… cost and risk. [~reused at line 3: Risk passes to … goods are unloaded.~]\n\n"
+      + "Either party may …\n\n"
+      + "@@ line 5 → 3 @@\n"
+      + "… its registered office. \{~reused from line 3: Risk passes to … goods are unloaded.~} "
+      + "Notice by email is not enough.\n\n\{~moved from line 1: Signed in York.~}\n\n"
+      + "0 words deleted, 0 words inserted, 1 paragraph moved, 1 piece reused.\n"
+      + "Only the spacing changed in 1 place. To see where, add --spaces.\n",
+  )
+}
+
+test "a line is reused if it has eight words" with scenarios {
+  check_reuse(
+    "-c 4",
+    "Prices include tax, packing, carriage and insurance.\n{delivery}\n"
+      + "All disputes go to the courts of England.\n{notice}\n{interest}\n",
+    "{delivery}\n{notice}\nPrices include tax, packing, carriage and insurance.\n{interest}\n"
+      + "All disputes go to the courts of England.\n",
+    "@@ line 1 → 1 @@\n[-Prices include tax, packing, carriage and insurance.\n"
+      + "-]The seller delivers the …\n\n"
+      + "@@ line 3 → 2 @@\n… own cost and risk.\n"
+      + "[~reused at line 5: All disputes go to the courts of England.~]\n"
+      + "Either party may end …\n\n"
+      + "@@ line 5 → 3 @@\n… at its registered office.\n"
+      + "\{+Prices include tax, packing, carriage and insurance.\n"
+      + "+}Late payments carry interest …\n\n"
+      + "@@ line 6 → 5 @@\n… which they fell due.\n"
+      + "\{~reused from line 3: All disputes go to the courts of England.~}\n\n"
+      + "7 words deleted, 7 words inserted, 0 paragraphs moved, 1 piece reused.\n",
+  )
+}
+
+test "a piece is reused if half of its words stay" with scenarios {
+  check_reuse(
+    "",
+    "Samples remain our property until someone buys them.\n\n"
+      + "Drawings must be returned when the work is done.\n\n{delivery}\n\n{notice}\n",
+    "{delivery}\n\n{notice}\n\n"
+      + "Samples remain our property unless agreed otherwise beforehand.\n\n"
+      + "Drawings must be returned on request, clean and undamaged.\n",
+    "@@ line 1 → 1 @@\n"
+      + "[~reused at line 5: Samples remain our property until someone buys them.~][-\n\n"
+      + "Drawings must be returned when the work is done.\n\n"
+      + "-]The seller delivers the goods to the warehouse …\n\n"
+      + "@@ line 8 → 4 @@\n… notice to the other at its registered office.\n\n"
+      + "\{~reused from line 1: Samples remain our property [-until someone buys "
+      + "them.-]\{+unless agreed otherwise beforehand.+}~}\{+\n\n"
+      + "Drawings must be returned on request, clean and undamaged.\n+}\n\n"
+      + "13 words deleted, 13 words inserted, 0 paragraphs moved, 1 piece reused.\n",
+  )
+}
+
+test "a piece that was split goes with the part that it has most ties with, or the earlier"
+    with scenarios {
+  check_reuse(
+    "",
+    "The tenant keeps the garden tidy and the gutters clear.\n\n"
+      + "Rent is due on the first day of each month.\n\n{delivery}\n\n{notice}\n\n{interest}\n",
+    "{delivery}\n\n{notice}\n\n{interest}\n\n"
+      + "The tenant keeps the garden tidy all year round.\n\n"
+      + "Someone leaves a garden tidy and the gutters clear.\n\n"
+      + "Rent is due on the agreed date, in cash.\n\nFees fall on the first day of each month.\n",
+    "@@ line 1 → 1 @@\n"
+      + "[~reused at line 7: The tenant keeps the garden tidy and the gutters clear.~]\n\n"
+      + "[~reused at line 13: Rent is due on the first day of each month.~]\n\n"
+      + "The seller delivers the goods to the warehouse …\n\n"
+      + "@@ line 10 → 6 @@\n… from the day on which they fell due.\n\n"
+      + "\{~reused from line 1: The tenant keeps the garden tidy [-and the gutters "
+      + "clear.-]\{+all year round.+}~}\{+\n\n"
+      + "Someone leaves a garden tidy and the gutters clear.\n\n"
+      + "Rent is due on the agreed date, in cash.\n\n"
+      + "+}\{~reused from line 3: [-Rent is due-]\{+Fees fall+} on the first day of each "
+      + "month.~}\n\n"
+      + "7 words deleted, 23 words inserted, 0 paragraphs moved, 2 pieces reused.\n",
+  )
+}
+
+test "--spaces and codes work inside a reused piece" with scenarios {
+  check_reuse(
+    "--spaces",
+    "\u{feff}The fee\u{ad} is 500 pounds, payable by bank transfer within ten days.\n\n"
+      + "{delivery}\n",
+    "\u{feff}{delivery}\n\n"
+      + "The fee\u{ad} is 500\u{a0}pounds, payable by bank transfer  within ten days.\n",
+    "@@ line 1 → 1 @@\n"
+      + "[~reused at line 3: The fee\u{ad} is 500 pounds, payable by bank transfer within ten "
+      + "days.~][-↵↵-]The seller delivers the goods to the warehouse …\n\n"
+      + "@@ line 4 → 2 @@\n… and labeled, at its own cost and risk.\n\{+↵+}\n"
+      + "\{~reused from line 1: The fee\u{ad} is [-500 pounds,-]\{+500<U+00A0>pounds,+} payable "
+      + "by bank transfer \{+␣+}within ten days.~}\{+↵+}\n\n"
+      + "2 words deleted, 1 word inserted, 0 paragraphs moved, 1 piece reused.\n",
+  )
+}
+
+test "--reuse counts the pairs even if there are none, unless the drafts are identical"
+    with scenarios {
+  with_drafts(() => {
+    expect run_command("compare a a --reuse")
+      == CommandResult { stdout: "The drafts are identical.\n" }
+    expect run_command("compare a b --reuse").stdout
+      .ends_with("\n1 word deleted, 1 word inserted, 0 paragraphs moved, 0 pieces reused.\n")
+  })
+}

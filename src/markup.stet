@@ -5,9 +5,15 @@ import ./gap { Gap }
 import ./lines { Lines }
 import ./omissions { Omitted }
 import ./prose { Span }
+import ./reuse { Pair, Reuse }
 import ./sections { Section }
 
-pub data Style { context_words: Size, shows_spaces: Bool = false, has_color: Bool = false }
+pub data Style {
+  context_words: Size,
+  shows_spaces: Bool = false,
+  shows_reuse: Bool = false,
+  has_color: Bool = false,
+}
 
 table Mark   | open: Str | close: Str | color: Str {
   deleted    | "[-"      | "-]"       | "\u{1b}[31m"
@@ -31,7 +37,12 @@ const usual_batch_size = 256
 // mark, and `bom` says if one was deleted or inserted.
 data Change { edits: [Edit], place: Gap, bom: Mark? = none }
 
-data Totals { deleted_words: Size = 0, inserted_words: Size = 0, moved_paragraphs: Size = 0 }
+data Totals {
+  deleted_words: Size = 0,
+  inserted_words: Size = 0,
+  moved_paragraphs: Size = 0,
+  hidden_changes: Size = 0,
+}
 
 // What all the cores read.
 type Layout {
@@ -42,6 +53,7 @@ type Layout {
   style: Style,
   shown: List<Change>,
   arrivals: Map<Size, Size>,  // from where a move starts in the first draft, to where in the second
+  reused: Reuse,
 }
 
 // A part of the copy.
@@ -74,22 +86,25 @@ pub fn render(
   if shown.is_empty() and hidden_count == 0 { return [copy "The drafts are identical.\n".bytes] }
 
   (first_lines, second_lines) = (Lines.of(first, omitted.first), Lines.of(second, omitted.second))
-  layout = Layout { first, second, first_lines, second_lines, style, shown, arrivals }
+  reused = if style.shows_reuse { reuse.find(first, list, second) } else { Reuse.empty() }
+  layout = Layout { first, second, first_lines, second_lines, style, shown, arrivals, reused }
   pages = parallel.filled_by(layout.shown.size.ceil_div(batch_size), batch => {
     var page = Page { layout }
     page.add_passages(batch * batch_size, min((batch + 1) * batch_size, layout.shown.size))
     (take page.text, page.totals)
   })
 
-  var pieces = List<List<u8>>(), totals = Totals {}
+  var pieces = List<List<u8>>(), totals = Totals { hidden_changes: hidden_count }
   for (text, of_page) in take pages {
     pieces.push(text)
     totals.deleted_words += of_page.deleted_words
     totals.inserted_words += of_page.inserted_words
     totals.moved_paragraphs += of_page.moved_paragraphs
+    totals.hidden_changes += of_page.hidden_changes
   }
 
-  pieces.push(totals.summary(hidden_count).into_bytes())
+  pair_count: Size? = if style.shows_reuse { layout.reused.pairs.size } else { none }
+  pieces.push(totals.summary(pair_count).into_bytes())
   pieces
 }
 
@@ -208,42 +223,103 @@ fn Page.end_passage(edit self, after: [u8]) {
   @text.extend("\n\n")
 }
 
+// Returns true if some of a change's text went somewhere else, or came from there.
+fn Layout.has_moved_or_reused(self, change: Change) -> Bool {
+  change.edits.any(step => step is :cut(_) | :paste(_))
+    or not @reused.departures_in(change.place.first).is_empty()
+    or not @reused.arrivals_in(change.place.second).is_empty()
+}
+
 fn Page.add_change(edit self, change: Change) {
-  // The blank lines that only go with a moved paragraph aren't worth a mark of their own.
+  // The spaces that only go with moved or reused text aren't worth a mark of their own.
   marks_spaces = @layout.style.shows_spaces
-    or not change.edits.any(step => step is :cut(_) | :paste(_))
+    or not @layout.has_moved_or_reused(change)
     or change.joins_or_splits(@layout.first, @layout.second)
 
   if @layout.style.shows_spaces and change.bom is some(mark) {
     @add_marked(mark, "\u{feff}", marks_spaces)
   }
 
-  var at = change.place.first.start
+  var first_at = change.place.first.start, second_at = change.place.second.start
   for step in change.edits {
+    passed = Span { start: first_at, end: first_at + step.read_size() }
+    written = Span { start: second_at, end: second_at + step.written_size() }
     match step {
       :keep(_) => panic("a change has no kept stretch")
-      :delete(text) => {
-        @totals.deleted_words += prose.count_words(text)
-        @add_marked(:deleted, text, marks_spaces)
+      :delete(_) => @add_deletion(passed, marks_spaces)
+      :insert(_) => @add_insertion(written, marks_spaces)
+      :cut(_) => {
+        @totals.moved_paragraphs += count_paragraphs(passed.of(@layout.first))
+        line = @layout.second_lines.number_at(@layout.arrivals[first_at])
+        @add_move(:moved_away, "moved to line {line}: ", passed)
       }
-      :insert(text) => {
-        @totals.inserted_words += prose.count_words(text)
-        @add_marked(:inserted, text, marks_spaces)
+      :paste(source) => {
+        line = @layout.first_lines.number_at(source.start)
+        @add_move(:moved_here, "moved from line {line}: ", source)
       }
-      :cut(size) => {
-        @totals.moved_paragraphs += count_paragraphs(@layout.first[at..at + size])
-        @add_move(
-          :moved_away,
-          "to line {@layout.second_lines.number_at(@layout.arrivals[at])}",
-          Span { start: at, end: at + size },
-        )
-      }
-      :paste(source) =>
-        @add_move(:moved_here, "from line {@layout.first_lines.number_at(source.start)}", source)
     }
 
-    at += step.read_size()
+    (first_at, second_at) = (passed.end, written.end)
   }
+}
+
+fn Page.add_deletion(edit self, span: Span, marks_spaces: Bool) {
+  var at = span.start
+  for place in @layout.reused.departures_in(span) {
+    @add_deleted(@layout.first[at..place.first.start], marks_spaces)
+    line = @layout.second_lines.number_at(place.second.start)
+    @add_move(:moved_away, "reused at line {line}: ", place.first)
+    at = place.first.end
+  }
+
+  @add_deleted(@layout.first[at..span.end], marks_spaces)
+}
+
+fn Page.add_insertion(edit self, span: Span, marks_spaces: Bool) {
+  var at = span.start
+  for pair in @layout.reused.arrivals_in(span) {
+    @add_inserted(@layout.second[at..pair.place.second.start], marks_spaces)
+    @add_arrival(pair)
+    at = pair.place.second.end
+  }
+
+  @add_inserted(@layout.second[at..span.end], marks_spaces)
+}
+
+// Adds a pair's new text, with the pair's own changes.
+fn Page.add_arrival(edit self, pair: Pair) {
+  @open(:moved_here)
+  @text.extend("reused from line {@layout.first_lines.number_at(pair.place.first.start)}: ")
+
+  found = locate(pair.first, sections.whole(pair.list), pair.second, @layout.style)
+  @totals.hidden_changes += found.hidden_count
+  var at = prose.bom_size(pair.second)
+  for change in found.shown {
+    @add_shortened(pair.second[at..change.place.second.start])
+    for step in change.edits {
+      match step {
+        :delete(text) => @add_deleted(text, marks_spaces: true)
+        :insert(text) => @add_inserted(text, marks_spaces: true)
+        :keep(_) | :cut(_) | :paste(_) => panic("a pair's changes only delete and insert")
+      }
+    }
+
+    if @layout.style.has_color { @text.extend(Mark.moved_here.color) }
+    at = change.place.second.end
+  }
+
+  @add_shortened(pair.second[at..])
+  @close(:moved_here)
+}
+
+fn Page.add_deleted(edit self, text: [u8], marks_spaces: Bool) {
+  @totals.deleted_words += prose.count_words(text)
+  @add_marked(:deleted, text, marks_spaces)
+}
+
+fn Page.add_inserted(edit self, text: [u8], marks_spaces: Bool) {
+  @totals.inserted_words += prose.count_words(text)
+  @add_marked(:inserted, text, marks_spaces)
 }
 
 fn count_paragraphs(text: [u8]) -> Size {
@@ -253,6 +329,7 @@ fn count_paragraphs(text: [u8]) -> Size {
 }
 
 fn Page.add_marked(edit self, mark: Mark, text: [u8], marks_spaces: Bool) {
+  if text.is_empty() { return }
   has_words = prose.has_words(text)
   if not (has_words or marks_spaces) {
     @add_text(text)
@@ -277,10 +354,14 @@ table picture_of(space: u8) -> Text {
   else => "␣"
 }
 
-fn Page.add_move(edit self, mark: Mark, direction: Str, source: Span) {
-  text = source.of(@layout.first)
+fn Page.add_move(edit self, mark: Mark, label: Str, source: Span) {
   @open(mark)
-  @text.extend("moved {direction}: ")
+  @text.extend(label)
+  @add_shortened(source.of(@layout.first))
+  @close(mark)
+}
+
+fn Page.add_shortened(edit self, text: [u8]) {
   if @layout.style.fits_whole(text) {
     @add_text(text)
   } else {
@@ -288,8 +369,6 @@ fn Page.add_move(edit self, mark: Mark, direction: Str, source: Span) {
     @text.extend(if @layout.style.context_words > 0 { " … " } else { "…" })
     @add_text(prose.last_words(text, @layout.style.context_words))
   }
-
-  @close(mark)
 }
 
 fn Page.open(edit self, mark: Mark) {
@@ -334,12 +413,14 @@ fn is_hard_to_see(char: Char) -> Bool {
   char is '\u{a0}' | '\u{ad}' | '\u{2000}'..='\u{200d}' | '\u{202f}' | '\u{2060}' | '\u{feff}'
 }
 
-fn Totals.summary(self, hidden_changes: Size) -> Text {
+fn Totals.summary(self, pair_count: Size?) -> Text {
   var text = "{@deleted_words.with_noun("word", "words")} deleted, "
   text += "{@inserted_words.with_noun("word", "words")} inserted, "
-  text += "{@moved_paragraphs.with_noun("paragraph", "paragraphs")} moved.\n"
-  if hidden_changes > 0 {
-    text += "Only the spacing changed in {hidden_changes.with_noun("place", "places")}. "
+  text += "{@moved_paragraphs.with_noun("paragraph", "paragraphs")} moved"
+  if pair_count is some(count) { text += ", {count.with_noun("piece", "pieces")} reused" }
+  text += ".\n"
+  if @hidden_changes > 0 {
+    text += "Only the spacing changed in {@hidden_changes.with_noun("place", "places")}. "
     text += "To see where, add --spaces.\n"
   }
 

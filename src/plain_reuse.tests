@@ -38,8 +38,8 @@ pub fn matches(first: [u8], deleted: [Span], second: [u8], inserted: [Span]) -> 
   found
 }
 
-// Returns the place of each pair, and the list that turns one of its pieces into the other. For that
-// list, each piece follows a byte-order mark.
+// Returns the place of each pair, and the list that turns one of its pieces into the other. For
+// that list, each piece follows a byte-order mark.
 pub fn pairs(first: [u8], list: [Edit], second: [u8]) -> List<(Gap, List<Edit>)> {
   var deleted = List<Span>(), inserted = List<Span>(), a = 0, b = 0
   for step in list {

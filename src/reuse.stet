@@ -21,6 +21,8 @@ pub type Reuse {
   departures: List<Gap> = [],           // their places, in the first draft's order
 }
 
+pub fn Reuse.empty() -> Reuse { Reuse {} }
+
 // `list` has to turn `first` into `second`.
 pub fn find(first: [u8], list: [Edit], second: [u8]) -> Reuse {
   (deleted, inserted) = pieces(first, list, second)

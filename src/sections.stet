@@ -46,6 +46,19 @@ pub fn of(list: [Edit], size: Size) -> List<Section> {
   sections
 }
 
+// All of a list, as one section.
+pub fn whole(list: [Edit]) -> Section {
+  (first_size, second_size) = sizes_of(list)
+  Section {
+    range: Span { start: 0, end: list.size },
+    edits: list,
+    place: Gap {
+      first: Span { start: 0, end: first_size },
+      second: Span { start: 0, end: second_size },
+    },
+  }
+}
+
 fn sizes_of(part: [Edit]) -> (Size, Size) {
   claim result.0 == position(part)
 
