@@ -15,8 +15,8 @@ fn check_same(first: [u8], second: [u8], settings: Settings) -> Size {
   prints = plain_fingerprint.of(first, second)
   expect comparison.saved_list().flatten().utf8_lossy()
     == edit_file.encode(prints, list).flatten().utf8_lossy()
-  for shows_spaces in [false, true] {
-    style = Style { context_words: settings.context_words, shows_spaces }
+  for (shows_spaces, shows_reuse) in [(false, false), (true, false), (false, true)] {
+    style = Style { context_words: settings.context_words, shows_spaces, shows_reuse }
     expect comparison.marked_up(style).flatten()
       == markup.render(first, list, second, style).flatten()
   }
@@ -46,6 +46,11 @@ test "so do drafts that were only spaced anew" (seed: u32) {
 
 test "so do clauses that repeat, with some words replaced" (seed: u32) {
   (first, second, _) = drafts.reworded_pair(seed)
+  _ = check_same(first, second, any_settings(seed))
+}
+
+test "so do drafts with reused text" (seed: u32) {
+  (first, second) = drafts.reused_pair(seed)
   _ = check_same(first, second, any_settings(seed))
 }
 

@@ -1,6 +1,7 @@
 import ./compare
 import ./drafts
 import ./plain_prose
+import ./plain_reuse
 
 fn marked(first: [u8], second: [u8], style: Style = Style { context_words: 2 }) -> Text {
   list = compare.compare(first, second)
@@ -384,4 +385,171 @@ test "each line that the copy names is where its change or its move starts" (see
   expect page.lines().all(line => not line.starts_with("@@") or headings.has("{line}"))
   expect marks.filter(mark => mark.contains("from")) == sources
   expect marks.filter(mark => mark.contains("to")) == targets.sorted().map(target => target.1)
+}
+
+const reusing = Style { context_words: 2, shows_reuse: true }
+const long_sentence = "This sentence is longer than the one that goes past it, so it stays."
+const clause = "One two three four five six seven eight."
+
+// The clause goes past some text that stays, and comes back as `revised`.
+fn reused_as(revised: Str, style: Style = reusing) -> Text {
+  marked("{clause}\n\n{long_sentence}", "{long_sentence}\n\n{revised}", style)
+}
+
+test "with no context, only a pair's changes are left of its text" {
+  page = reused_as("One two three four five 6 seven 8.", Style { ..reusing, context_words: 0 })
+  expect page.contains("[~reused at line 3: …~]")
+  expect page.contains("\{~reused from line 1: …[-six-]\{+6+}…[-eight.-]\{+8.+}~}")
+}
+
+test "a pair's marks have the color of a move, even after a change inside" {
+  (red, green, cyan, plain) = ("\u{1b}[31m", "\u{1b}[32m", "\u{1b}[36m", "\u{1b}[0m")
+  page = reused_as(clause.replace("two", "2"), Style { ..reusing, has_color: true })
+  expect page.contains("{cyan}[~reused at line 3: One two … seven eight.~]{plain}\n")
+  expect page.contains(
+    "{cyan}\{~reused from line 1: One {red}[-two-]{plain}{green}\{+2+}{plain}"
+      + "{cyan} three four … seven eight.~}{plain}\n"
+  )
+}
+
+test "spacing inside a pair is counted with the rest, or else shown" {
+  first = "{clause}\n\n{long_sentence}"
+  second =
+    "{long_sentence.replace(", ", ",\n")}\n\n{clause.replace("r f", "r\nf").replace("x s", "x  s")}"
+  expect marked(first, second, reusing)
+    .ends_with("Only the spacing changed in 3 places. To see where, add --spaces.\n")
+  expect marked(first, second, Style { ..reusing, shows_spaces: true }).ends_with(
+    "four[-␣-]\{+↵+}\nfive six \{+␣+}seven eight.~}\n\n"
+      + "0 words deleted, 0 words inserted, 0 paragraphs moved, 1 piece reused.\n"
+  )
+}
+
+test "a join or a split is shown even if a piece was reused from there or to there" {
+  (apart, joined) = ("A.\n\n{clause}\n\n{long_sentence}", "A. {long_sentence} {clause}")
+  expect marked(apart, joined, reusing)
+    .contains("A.[-↵↵-][~reused at line 1: One two … seven eight.~][-↵↵-]\{+␣+}This")
+  expect marked(joined, apart, reusing)
+    .contains("A.[-␣-]\{+↵↵+}\n\n\{~reused from line 1: One two … seven eight.~}\{+↵↵+}\n\nThis")
+}
+
+test "a pair shows unsafe characters by their codes, and faint ones only in its changes" {
+  (before, after) = ("\u{feff}a b c d e f \u{1b} g\u{ad}", "a b c d e f \u{1b} g\u{ad}")
+  page = marked("A\n\n{before}\n\n{long_sentence}", "A\n\n{long_sentence}\n\n{after}", reusing)
+  expect page.contains("[~reused at line 5: \u{feff}a b … <U+001B> g\u{ad}~]")
+  expect page.contains("line 3: [-<U+FEFF>a-]\{+a+} b c … <U+001B> g\u{ad}~}")
+}
+
+// A mark of reused text.
+data ReuseMark { line: Int?, text: Text }
+
+const departure = ("[~reused at line ", "~]")
+const arrival = ("\{~reused from line ", "~}")
+
+// Returns the marks of one kind, and the copy with `replaced` of each one's text in its place.
+fn take_out(kind: (Str, Str), page: Str, replaced: fn(Str) -> Text) -> (List<ReuseMark>, Text) {
+  var marks = List<ReuseMark>(), rest_of_page = "", rest = page
+  while rest.cut_text(kind.0) is (before, some(opened)) {
+    (inside, some(after)) = opened.cut_text(kind.1) else panic("a mark is closed")
+    (line, some(text)) = inside.cut_text(": ") else panic("a mark has a line")
+    marks.push(ReuseMark { line: line.to_int(), text })
+    rest_of_page += "{before}{replaced(text)}"
+    rest = after
+  }
+
+  (marks, rest_of_page + rest)
+}
+
+fn marks_of(kind: (Str, Str), page: Str) -> List<ReuseMark> { take_out(kind, page, _ => "").0 }
+
+fn inner_words_without(dropped: u8, text: Str) -> List<List<u8>> {
+  words_without(dropped, "\n{text}\n\n")
+}
+
+test "reuse hides no change, and a pair's marks give each other's lines" (seed: u32, spaces: Bool) {
+  (first, second) = drafts.reused_pair(seed)
+  page = marked(first, second, Style { ..reusing, context_words: 1_000_000, shows_spaces: spaces })
+  places = plain_reuse.pairs(first, compare.compare(first, second), second).map(pair => pair.0)
+
+  (departures, arrivals) = (marks_of(departure, page), marks_of(arrival, page))
+  expect departures.size == places.size and arrivals.size == places.size
+  for i, place in places {
+    expect arrivals[i].line == line_at(first, place.first.start)
+    expect inner_words_without('\{', arrivals[i].text) == words_of(place.first.of(first))
+    expect inner_words_without('[', arrivals[i].text) == words_of(place.second.of(second))
+  }
+
+  for i, place in places.sorted_by(place => place.first.start) {
+    expect departures[i].line == line_at(second, place.second.start)
+    expect words_of(departures[i].text) == words_of(place.first.of(first))
+  }
+
+  // Nor is any word lost around the pairs.
+  if page.starts_with("@@") {
+    (_, flat) = take_out(arrival, page, text => {
+      "\{+{inner_words_without('[', text).join(" ").utf8_lossy()}+}"
+    })
+
+    expect words_without('\{', flat) == words_of(first)
+    expect words_without('[', flat) == words_of(second)
+  }
+}
+
+fn count_marked(mark: Str, page: Str) -> Text {
+  var text = "{page}"
+  for picture in ["↵", "␍", "⇥", "␣"] { text = text.replace(picture, " ") }
+  segments_of(text)
+    .sum(it => if it.mark == mark { it.words.size } else { 0 })
+    .with_noun("word", "words")
+}
+
+test "the summary counts the pairs, and the words that are still marked" (seed: u32, spaces: Bool) {
+  (first, second) = drafts.reused_pair(seed)
+  if first == second { return }
+  style = Style { context_words: seed % 4, shows_spaces: spaces }
+  (arrivals, page) =
+    take_out(arrival, marked(first, second, Style { ..style, shows_reuse: true }), text => text)
+  (_, some(moved)) = up_to_totals(marked(first, second, style)).cut_text(" inserted, ")
+    else panic("the copy has a summary")
+  expect up_to_totals(page).lines().last()
+    == "{count_marked("[-", page)} deleted, {count_marked("\{+", page)} inserted, "
+      + "{moved.trim_suffix(".\n")}, {arrivals.size.with_noun("piece", "pieces")} reused."
+}
+
+// Returns the headings, the moves and the words of the context.
+fn frame_of(page: Str) -> (List<Text>, List<Segment>) {
+  segments = segments_of(take_out(arrival, page, _ => "\{++}").1)
+    .filter(it => it.mark.contains("moved") or (it.mark.is_empty() and not it.words.is_empty()))
+  (page.lines().filter(line => line.starts_with("@@")).map(line => "{line}"), segments)
+}
+
+test "reuse changes no heading, context or move" (seed: u32, spaces: Bool) {
+  (first, second) = drafts.reused_pair(seed)
+  style = Style { context_words: seed % 4, shows_spaces: spaces }
+  expect frame_of(marked(first, second, Style { ..style, shows_reuse: true }))
+    == frame_of(marked(first, second, style))
+}
+
+test "a pair's marks are shortened like moved text, apart from its changes" (
+  seed: u32,
+  spaces: Bool,
+) {
+  (first, second) = drafts.reused_pair(seed)
+  (context, style) = (Int(seed % 4), Style { ..reusing, shows_spaces: spaces })
+  whole = marked(first, second, Style { ..style, context_words: 1_000_000 })
+  page = marked(first, second, Style { ..style, context_words: context })
+  for kind in [departure, arrival] {
+    var expected = marks_of(kind, whole).flat_map(mark => segments_of("{mark.text}\n\n"))
+    for edit segment in expected {
+      if segment.mark.is_empty() {
+        segment.words = shortened(segment.words, context, "…", context)
+      }
+    }
+
+    expect marks_of(kind, page).flat_map(mark => segments_of("{mark.text}\n\n")) == expected
+  }
+}
+
+test "a byte-order mark changes no pair" (seed: u32, spaces: Bool) {
+  (first, second) = drafts.reused_pair(seed)
+  check_boms_are_hidden(first, second, Style { ..reusing, shows_spaces: spaces })
 }
