@@ -19,6 +19,17 @@ check_unabridged() {
   cmp list full-list
 }
 
+# Takes the drafts of the last check, and the summary that --reuse should give them.
+check_reuse() {
+  code=0
+  timeout 60 "$PROGRAM" compare "$1" "$2" --reuse --edits reuse-list > page || code=$?
+  if [ "$code" != 1 ] || ! tail -n 1 page | grep -qx "$3"; then
+    echo "$1 and $2 with --reuse: expected '$3', but got $code and: $(tail -n 1 page | cut -c -200)"
+    exit 1
+  fi
+  cmp list reuse-list
+}
+
 # Prints 40,000 paragraphs. Takes a seed, the size of the vocabulary, and how many paragraphs come
 # before they start to repeat.
 write() {
@@ -57,6 +68,39 @@ for draft in prose few-words repeats; do
   tr -s '.\n' '  ' < $draft > flat
   tr -s '.\n' '  ' < revised > flat-revised
   check flat flat-revised '40 words deleted, 40 words inserted, 0 paragraphs moved'
+done
+
+# Lines that moved are reused, and their marks count the lines that abridging left out.
+grep . prose > lines
+revise prose | move - | grep . > lines-moved
+check lines lines-moved '360 words deleted, 360 words inserted'
+check_reuse lines lines-moved \
+  '40 words deleted, 40 words inserted, 0 paragraphs moved, 4 pieces reused.'
+grep -q '^\[~reused at line 34507: ' page
+grep -q '^{~reused from line 30501: ' page
+
+# Prints 100,000 clauses. Takes 1 to edit and reorder them, and 1 to put headings between them.
+clauses() {
+  awk -v is_revised="$1" -v has_headings="$2" 'BEGIN {
+    for (p = 0; p < 100000; p++) {
+      if (has_headings && is_revised) printf "Heading-%d-%0150d\n\n", p, 0
+      n = is_revised ? (p + 50000) % 100000 : p
+      for (w = 1; w <= 12; w++) printf "%s%d-%d ", is_revised && w == 6 ? "new" : "c", n, w
+      print "\n"
+      if (has_headings && !is_revised) printf "Heading-%d-%0150d\n\n", p, 0
+    }
+  }'
+}
+
+# They may all be in one change, or each in its own.
+{ clauses 0 0; cat prose; } > block
+{ cat prose; clauses 1 0; } > block-revised
+clauses 0 1 > scattered
+clauses 1 1 > scattered-revised
+for draft in block scattered; do
+  check $draft $draft-revised '1,200,000 words deleted, 1,200,000 words inserted'
+  check_reuse $draft $draft-revised \
+    '100,000 words deleted, 100,000 words inserted, 0 paragraphs moved, 100,000 pieces reused.'
 done
 
 # A byte-order mark changes no word, even if the top paragraph moves.
@@ -115,6 +159,7 @@ check prose wrapped '0 words deleted, 0 words inserted, 0 paragraphs moved'
 
 write 4 50000 40000 | tr w v > unrelated
 check prose unrelated '3,200,000 words deleted, 3,200,000 words inserted, 0 paragraphs moved'
+check_reuse prose unrelated '3,200,000 words deleted, .*, 0 pieces reused.'
 
 head -c 20000000 /dev/zero | tr '\0' a > one-word
 { cat one-word; printf b; } > longer-word
