@@ -26,6 +26,16 @@ type Words {
 
 // Returns the pieces that choose each other, in the order of the inserted ones.
 pub fn matches(first: [u8], deleted: [Span], second: [u8], inserted: [Span]) -> List<Match> {
+  claim every found in result {
+    found.deleted < deleted.size and found.inserted < inserted.size
+  }
+
+  claim every j in 0..result.size {
+    every i in 0..j {
+      result[i].inserted < result[j].inserted and result[i].deleted != result[j].deleted
+    }
+  }
+
   if deleted.is_empty() or inserted.is_empty() { return [] }
 
   var of_deleted = List.filled(deleted.size, Choice {})
@@ -37,6 +47,12 @@ pub fn matches(first: [u8], deleted: [Span], second: [u8], inserted: [Span]) -> 
 
   var found = List<Match>()
   for i, choice in of_inserted {
+    invariant every earlier in found {
+      earlier.inserted < i
+        and earlier.deleted < deleted.size
+        and of_deleted[earlier.deleted].piece == earlier.inserted
+    }
+
     if choice.ties > 0 and of_deleted[choice.piece].piece == i {
       found.push(Match { deleted: choice.piece, inserted: i })
     }
