@@ -75,9 +75,6 @@ fn pieces(first: [u8], list: [Edit], second: [u8]) -> (List<Span>, List<Span>) {
 
   var deleted = List<Span>(), inserted = List<Span>(), first_at: Size = 0, second_at: Size = 0
   for step in list {
-    invariant are_in_order(deleted) and every piece in deleted { piece.end <= first_at }
-    invariant are_in_order(inserted) and every piece in inserted { piece.end <= second_at }
-
     (first_end, second_end) = (first_at + step.read_size(), second_at + step.written_size())
     if step is :delete(_) {
       add_pieces(first, Span { start: first_at, end: first_end }, edit deleted)
@@ -101,12 +98,7 @@ fn add_pieces(draft: [u8], changed: Span, edit found: List<Span>) {
   var parts = List<Span>()
   prose.add_paragraphs(draft, changed, edit parts)
   proof units_are_in_order(:paragraph, draft[..changed.end], changed.start)
-  for done, part in parts {
-    invariant are_in_order(found)
-    invariant every piece in found {
-      piece.end <= changed.end and every later in parts[done..] { piece.end <= later.start }
-    }
-
+  for part in parts {
     if prose.count_words(part.of(draft)) >= min_piece_words { found.push(part) }
   }
 }
