@@ -25,6 +25,7 @@ $ ./worddiff apply first.txt changes.edits | cmp - second.txt
 | `compare FIRST SECOND` | Prints a marked-up copy, in color on a terminal unless `NO_COLOR` is set |
 | `-c`, `--context WORDS` | Shows this many words on each side of a change, 8 by default |
 | `--spaces` | Also marks changes that only affect spacing, such as lines that were wrapped anew |
+| `--reuse` | Finds deleted text that came back elsewhere, and marks only the words that differ |
 | `-e`, `--edits FILE` | Saves the edit list |
 | `apply FIRST EDITS` | Prints the second draft |
 | `-o`, `--out FILE` | Saves it instead |
@@ -36,6 +37,29 @@ Drafts are shown as UTF-8. Convert one first if it's in UTF-16, or if its lines 
 Bytes that aren't UTF-8 are shown by their codes, as in `[-<A3>500-]{+<80>500+}`. So are control
 characters and, inside a change, ones that are hard to see, as in `{+30<U+00A0>days+}`. A byte-order
 mark at the start of a draft counts as spacing.
+
+## Text that was reused
+Only whole, identical paragraphs count as moved. A clause that moved and was reworded, or a sentence
+or a line that moved, is shown as deleted and inserted, unless you add `--reuse`.
+```
+$ ./worddiff compare old-terms.txt new-terms.txt --reuse
+@@ line 1 → 1 @@
+[~reused at line 3: The buyer pays each invoice within 30 days.~]
+
+The seller delivers the goods at its own cost and risk.
+
+{~reused from line 1: The buyer pays each invoice within [-30-]{+90+} days.~}
+
+1 word deleted, 1 word inserted, 0 paragraphs moved, 1 piece reused.
+```
+Each deletion and insertion is cut into pieces at its blank lines. A deleted piece and an inserted
+one are paired if each shares the most four-word phrases with the other. The option only changes the
+marked-up copy. It misses these, which stay deleted and inserted:
+- **Short text.** A piece needs at least 8 words.
+- **Heavy rewrites.** At least half of the words of each piece have to stay, and 4 of them in a row.
+- **A piece that was split,** or several that were joined. At most one of the parts is paired.
+- **A piece that was repeated.** A phrase only counts if the deleted pieces have it just once, and so
+  do the inserted ones.
 
 ## The edit list
 ```
@@ -69,6 +93,8 @@ new place. Quoted text has the escapes `\n`, `\r`, `\t`, `\"`, `\\` and `\xNN`.
    down to words. Text that repeats itself is matched at the nearest phrase (src/align.stet).
 5. Gaps that turn out to have the same words are only changes of spacing (src/respacing.stet).
 6. A whole paragraph that went in one place and came in another is a move (src/moves.stet).
+7. With `--reuse`, phrases tie deleted pieces to inserted ones (src/ties.stet), and steps 2 to 5
+   compare each two that choose each other (src/reuse.stet).
 
 `apply` goes through the first draft twice, to check the list and then to write (src/rebuild.stet).
 
@@ -85,6 +111,9 @@ write the first four pairs and time them. `apply --out` took 40 ms longer, as it
 | The first case as one line, with no punctuation | 0.8 s, 820 MB | 50 ms, 20 MB |
 | Unrelated texts | 3.4 s, 890 MB | 0.4 s, 600 MB |
 
+`--reuse` adds a few milliseconds at most to the first four, and 1 s and 250 MB to the last. With
+100,000 reused pieces, it adds 1 to 2 s.
+
 A draft that comes from a pipe is held in memory. So are both drafts if they repeat themselves, if
 either has the byte 0xFF, which UTF-8 never does, or if `--context` is longer than their paragraphs.
 
@@ -96,7 +125,11 @@ anything (src/comparison.stet).
 - No edit starts or ends inside a word.
 - A move is whole, identical paragraphs, and each cut is pasted just once.
 
+With `--reuse`, each pair's own edits go through the same checks before the copy is printed. They
+turn just the old piece into just the new one, by keeping, deleting and inserting whole words.
+
 **Proved:**
+- No deleted or inserted text is in two of the pairs that `--reuse` finds (src/reuse.stet).
 - The saved text spells that checked list, and reads back as the same edits (src/edit_file.stet).
   That takes each fingerprint to be one line, which is only tested.
 - The blocks that `apply` builds are just what the edits say, and it prints each one once.
@@ -127,3 +160,5 @@ to finish.
 - A draft that changes while it's read is noticed, and a file is saved whole or not at all.
 - The marked-up copy is right. Whole or in passages, it has every change and its context. It's
   valid UTF-8, and no draft can send a command to the terminal through it.
+- `--reuse` finds the pairs that its rules give. The copy shows all of each pair's changes, and its
+  two marks give each other's lines. The edit list, the exit code and the moves stay the same.
