@@ -1,5 +1,11 @@
 # Notes
 
+## Open questions
+- With `-i`, should a paragraph that moved and changed case count as moved? Rule 3 and SPEC.md say
+  that its text has to be identical, so for now it's deleted and inserted, though only case changed.
+- With `-i`, should a paragraph in another case count as a copy for rule 4? For now it doesn't. So if
+  `Notice` becomes `NOTICE` and the only other `NOTICE` goes, it's `Notice` that's shown as deleted.
+
 ## Rules that must always hold
 1. Applying the edit list to the first draft gives exactly the second, byte for byte, whether
    it's printed or saved. That includes a byte-order mark.
@@ -25,6 +31,8 @@
     piece's, in order.
 14. No piece is in two pairs, and a pair's two marks give each other's lines.
 15. `--reuse` never changes the edit list, the exit code or which paragraphs moved.
+16. `-i` hides nothing but the case of the letters A to Z. A word that differs in any other way is
+    still marked.
 
 ## Other rules
 - A word is a run of bytes between ASCII white space, so `don't`, `3.14` and `end.` are one word
@@ -38,8 +46,8 @@
   a long sentence that didn't change doesn't count against it.
 - The plain comparison follows the same rules a byte at a time, with no vectors or hashing. It's
   kept in the tests, isn't an option of the command, and needn't give the shortest list.
-- Drafts may have any bytes. They're compared exactly, with no regard for case or Unicode's
-  equivalent forms, and a line ends with LF or CR LF.
+- Drafts may have any bytes. Unless `-i` is given they're compared exactly, and Unicode's equivalent
+  forms always differ. A line ends with LF or CR LF.
 - A draft that changes while it's being compared or checked is read again. That goes by the file's
   size and time, so a change that keeps both, as a write through a mapping may, can go unnoticed.
 - Ctrl-C during a save may leave a hidden temporary file.
@@ -75,7 +83,7 @@
   from its first word to its last. Moved text is never a piece.
 - Here a phrase is 4 words in a row within a piece, whatever the spacing. It ties two pieces if it
   occurs just once in all the deleted pieces and just once in all the inserted ones. Phrases may
-  overlap, and words must match exactly.
+  overlap, and words must match exactly, or with `-i` in all but case.
 - Each piece chooses the piece that it has most ties with, and among equals the earliest in its
   draft. A piece with no ties chooses none.
 - Two pieces that choose each other are compared with each other alone, by the usual rules. They're
@@ -91,4 +99,20 @@
   compared again. Headings and context are the same as without the option.
 - On a terminal, both marks have the color of a move, and the changes inside have their usual colors.
 - The summary counts only the words that are still marked as deleted or inserted, including those
-  inside pairs. It ends with the number of pairs, even if that's 0, unless the drafts are identical.
+  inside pairs. It ends with the number of pairs, even if that's 0.
+
+## Rules of `-i`
+- A word or a paragraph that only changed case stays, like any other. It isn't marked or counted,
+  and it starts no passage. "The same word", in rules 10 and 13, is the same in all but case, and a
+  paragraph that stays in another case comes before rule 9, as an identical one does.
+- Context is as the second draft has it, deleted text as the first has it, and inserted text as the
+  second has it. That's so inside a pair's second mark too.
+- Drafts that differ in nothing but case get just "The drafts differ only in case.", and exit code 0.
+  A change of spacing or of a byte-order mark still makes them differ.
+- The saved edit list is the same as without the option, so it has every change of case (rule 1).
+- A paragraph that moved and changed case is a deletion and an insertion (rule 3). `--reuse` may show
+  it as a pair with no changes.
+- The drafts are matched as if they were in lower case. That may delete or insert a part of a
+  paragraph that each has once (rule 4), or that they have equally often in lower case. Then they're
+  matched again. Paragraphs that they have equally often, letter for letter, stay or move as they
+  are, and only the others are matched without regard to case.
