@@ -11,7 +11,9 @@ import ./stretches
 import ./tokens
 
 // A core takes this many gaps at a time.
-const usual_batch_size = 256
+pub const usual_batch_size = 256
+
+pub data Drafts { first: [u8], second: [u8] }
 
 // If the drafts are abridged, this keeps every marker, or else fails with `omissions.Needed`.
 pub fn compare(
@@ -25,7 +27,7 @@ pub fn compare(
   claim if succeeds { edits.keeps_the_rules(first, result, second) }
 
   // The search isn't proved, so its answer goes through a check that is.
-  (list, marks) = propose(first, second, omitted, batch_size)
+  (list, marks) = propose(first, second, Drafts { first, second }, omitted, batch_size)
   if not edits.is_sound(first, list, second, marks) {
     panic("the comparison made a wrong edit list")
   }
@@ -34,17 +36,19 @@ pub fn compare(
   list
 }
 
-// Returns the edit list, and the places in it where each batch of changes starts.
-fn propose(
+// Returns the edit list, and the places in it where each batch of changes starts. `own` has
+// the drafts' own letters, which decide what moved. The other two texts may be in another case.
+pub fn propose(
   first: [u8],
   second: [u8],
+  own: Drafts,
   omitted: Omitted,
   batch_size: Size,
 ) -> (List<Edit>, List<Mark>) {
   require batch_size > 0
 
   batches = find_changes(first, second, omitted, batch_size)
-  all_moves = moves.find(first, second, batches)
+  all_moves = moves.find(own.first, own.second, batches)
   all_sources = all_moves.map(move => move.source).sorted_by(source => source.start)
 
   // Each batch gives its edits, and the bytes that they cover.

@@ -1,5 +1,6 @@
 // Makes pairs of drafts for tests. Their words, sentences and paragraphs often repeat.
 import random
+import ./plain_prose
 
 const common_words: List<Text> = ["the", "a", "of", "cat", "cats", "end.", "Zoë,", "nevertheless"]
 const word_spaces: List<Text> = [" ", " ", " ", " ", " ", " ", " ", " ", "  ", "\n", "\t", "\r\n"]
@@ -28,6 +29,30 @@ pub fn pair(seed: Int, scale: Int = 1) -> (List<u8>, List<u8>) {
 pub fn pairs_with_boms(first: [u8], second: [u8]) -> List<(List<u8>, List<u8>)> {
   (ours, theirs) = (concat(["\u{feff}", first]), concat(["\u{feff}", second]))
   [(ours, copy second), (copy first, theirs), (ours, theirs)]
+}
+
+// Puts some words, or some whole paragraphs, in upper case.
+pub fn recased(draft: [u8], seed: Int) -> List<u8> {
+  var rng = random.new(seed), text = copy draft
+  (all, percent) = (plain_prose.whole(draft), [0, 3, 30, 90][rng.below(4)])
+  units = if rng.below(2) == 0 {
+    plain_prose.words(draft, all)
+  } else {
+    plain_prose.paragraphs(draft, all)
+  }
+
+  for unit in units {
+    if rng.below(100) < percent {
+      text[unit.start..unit.end].copy_from(unit.of(draft).upper_ascii())
+    }
+  }
+
+  text
+}
+
+pub fn recased_pair(seed: Int, scale: Int = 1) -> (List<u8>, List<u8>) {
+  (first, second) = pair(seed, scale)
+  (recased(first, seed + 1), recased(second, seed + 2))
 }
 
 const stock_phrases: List<Text> = [

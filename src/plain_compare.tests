@@ -10,9 +10,19 @@ import ./prose { Span }
 // A moved byte has the place, in the first draft, of all that moved with it.
 type Fate = kept | changed | moved(Span)
 
-pub fn compare(first: [u8], second: [u8]) -> List<Edit> {
+// Which text has to match exactly. The case of the rest is ignored.
+type Exact = all | moves
+
+pub fn compare(first: [u8], second: [u8]) -> List<Edit> { compare_drafts(first, second, :all) }
+
+// The list is for the drafts in lower case.
+pub fn compare_ignoring_case(first: [u8], second: [u8]) -> List<Edit> {
+  compare_drafts(first, second, :moves)
+}
+
+fn compare_drafts(first: [u8], second: [u8], exact: Exact) -> List<Edit> {
   (ours, theirs) = (plain_prose.body(first).start, plain_prose.body(second).start)
-  var list = compare_bodies(first[ours..], second[theirs..])
+  var list = compare_bodies(first[ours..], second[theirs..], exact)
   for edit step in list {
     if step is :paste(source) {
       step = :paste(Span { start: ours + source.start, end: ours + source.end })
@@ -32,7 +42,9 @@ pub fn compare(first: [u8], second: [u8]) -> List<Edit> {
   list
 }
 
-fn compare_bodies(first: [u8], second: [u8]) -> List<Edit> {
+fn compare_bodies(own_first: [u8], own_second: [u8], exact: Exact) -> List<Edit> {
+  first = if exact is :all { copy own_first } else { plain_prose.lower(own_first) }
+  second = if exact is :all { copy own_second } else { plain_prose.lower(own_second) }
   middle = plain_tokens.changed_middle(first, second)
   tokens = plain_align.match_drafts(first, second, middle)
   (of_first, of_second) =
@@ -51,7 +63,7 @@ fn compare_bodies(first: [u8], second: [u8]) -> List<Edit> {
     second_fates[start.1..ends[i].1].fill(:changed)
   }
 
-  mark_moves(first, edit first_fates, second, edit second_fates)
+  mark_moves(own_first, edit first_fates, own_second, edit second_fates)
 
   for i, start in starts {
     (first_end, second_end) = ends[i]

@@ -3,6 +3,10 @@ import ./prose { Span }
 
 pub fn is_blank(byte: u8) -> Bool { byte is ' ' | '\t' | '\n' | '\r' | 11 | 12 }
 
+pub fn lower(text: [u8]) -> List<u8> {
+  text.map(byte => if byte is 'A'..='Z' { byte - 'A' + 'a' } else { byte })
+}
+
 pub fn whole(text: [u8]) -> Span { Span { start: 0, end: text.size } }
 
 // Leaves out a byte-order mark.

@@ -1,0 +1,84 @@
+import ./drafts
+import ./plain_compare
+import ./plain_prose { lower }
+
+fn list_of(first: [u8], second: [u8], batch_size: Size = compare.usual_batch_size) -> List<Edit> {
+  require batch_size > 0
+
+  (ours, theirs) = (lower(first), lower(second))
+  find_edits(
+    Drafts { first, second },
+    Drafts { first: ours, second: theirs },
+    batch_size: batch_size,
+  )
+}
+
+// Returns the whole comparison in one string, with what's kept as the second draft has it.
+fn shown(first: Str, second: Str) -> Text {
+  var text = "", first_at = 0, second_at = 0
+  for step in list_of(first, second) {
+    passed = first[first_at..first_at + step.read_size()]
+    written = second[second_at..second_at + step.written_size()]
+    text += match step {
+      :keep(_) => "{written}"
+      :delete(_) => "[{passed}]"
+      :insert(_) => "({written})"
+      :cut(_) => "[~{passed}]"
+      :paste(_) => "(~{written})"
+    }
+
+    (first_at, second_at) = (first_at + passed.size, second_at + written.size)
+  }
+
+  text
+}
+
+test shown {
+  "", ""                               => ""
+  "a Red hat", "A blue HAT"            => "A [Red](blue) HAT"
+  "one two", "ONE\nTWO"                => "ONE[ ](\n)TWO"
+  "Yes\n\nYES\n\nb", "YES\n\nYes\n\nc" => "YES\n\nYes\n\n[b](c)"
+}
+
+test "a paragraph moves only if its case is the same too" {
+  (stays, loud) = ("The long paragraph that stays.", "THE LONG PARAGRAPH THAT STAYS.")
+  expect shown("The ox.\n\n{stays}", "{loud}\n\nThe ox.")
+    == "[~The ox.][\n\n]{loud}(\n\n)(~The ox.)"
+  expect shown("The ox.\n\n{stays}", "{loud}\n\nThe Ox.") == "[The ox.\n\n]{loud}(\n\nThe Ox.)"
+  expect shown("ox\n\nOX\n\n{stays}", "{stays}\n\nOX\n\nox")
+    == "[~ox][\n\n][~OX][\n\n]{stays}(\n\n)(~OX)(\n\n)(~ox)"
+}
+
+fn check_rules(first: [u8], second: [u8]) {
+  list = list_of(first, second)
+  expect edits.apply(lower(first), list) == lower(second)
+  expect list == plain_compare.compare_ignoring_case(first, second)
+  expect list == list_of(first, second, batch_size: 1)
+
+  var at = 0
+  for step in list {
+    if step is :paste(source) { expect second[at..].starts_with(source.of(first)) }
+    at += step.written_size()
+  }
+}
+
+test "the rules hold for revised drafts" (seed: u32) {
+  (first, second) = drafts.recased_pair(seed)
+  check_rules(first, second)
+}
+
+test "the rules hold for any bytes" (first: List<u8>, second: List<u8>) {
+  check_rules(first, second)
+}
+
+test "drafts with no capitals get the usual list" (seed: u32) {
+  (first, second) = drafts.pair(seed)
+  (ours, theirs) = (lower(first), lower(second))
+  expect list_of(ours, theirs) == compare.compare(ours, theirs)
+}
+
+test "case makes no difference, unless a paragraph would have moved" (seed: u32) {
+  (first, second, _) = drafts.reworded_pair(seed)
+  expect list_of(drafts.recased(first, seed), drafts.recased(second, Int(seed) + 1))
+    == compare.compare(first, second)
+}
