@@ -1,7 +1,10 @@
 // Works out what changed between two drafts, apart from the case of the letters A to Z.
+import parallel
 import ./compare { Drafts }
 import ./edits { Edit }
-import ./omissions { Omitted }
+import ./omissions { Needed, Omitted }
+import ./prose { Span }
+import ./tokens { Balanced }
 
 // `lower` has the drafts in lower case, and the list is for those. A paragraph only moves if its
 // `own` letters are the same. Markers are treated as in `compare.compare`.
@@ -14,10 +17,75 @@ pub fn find_edits(
   require batch_size > 0
   claim if succeeds { edits.is_right(lower.first, result, lower.second) }
 
-  (list, marks) = compare.propose(lower.first, lower.second, own, omitted, batch_size)
+  var (list, marks) = compare.propose(lower.first, lower.second, own, omitted, batch_size)
+  if needs_exact_paragraphs(own, lower, list, omitted) is some(whole) {
+    texts = parallel.map(
+      [(lower.first, own.first, whole.first[..]), (lower.second, own.second, whole.second[..])],
+      ((text, own_text, spans)) => with_own_letters(text, own_text, spans),
+    )
+
+    (list, marks) = compare.propose(texts[0], texts[1], own, omitted, batch_size, whole)
+  }
+
   if not edits.is_sound(lower.first, list, lower.second, marks) {
     panic("the comparison made a wrong edit list")
   }
 
   list
+}
+
+// In lower case, a paragraph can be mistaken for a copy in another case. If that has spoiled the
+// list, this returns the paragraphs to match exactly.
+fn needs_exact_paragraphs(own: Drafts, lower: Drafts, list: [Edit], omitted: Omitted) -> Balanced? {
+  if not list.any(step => step is :delete(_) | :insert(_)) { return none }
+  identical = Balanced.of(own.first, own.second)
+
+  // One that was left whole so that it could move, and then couldn't, wasn't searched for words
+  // that stay (rules 9 and 10 of NOTES.md).
+  if not changed_among(Balanced.of(lower.first, lower.second), lower, list).is_empty() {
+    return identical
+  }
+
+  // A copy may have taken the place of one that each draft has once (rule 4).
+  changed = changed_among(identical, own, list)
+  if changed.is_empty() { return none }
+
+  // A marker can stand for more copies of a short paragraph.
+  if not omitted.first.markers.is_empty() { fail Needed { markers: copy omitted.first.markers } }
+
+  var counts = Map<[u8], Int>()
+  for span in identical.first { counts.increment(span.of(own.first)) }
+  if changed.any(paragraph => counts[paragraph] == 1) { identical } else { none }
+}
+
+// Returns the text of those paragraphs that the list deletes or inserts any part of.
+fn changed_among(paragraphs: Balanced, drafts: Drafts, list: [Edit]) -> List<[u8]> {
+  var found = List<[u8]>(), first_at: Size = 0, second_at: Size = 0
+  for step in list {
+    (first_end, second_end) = (first_at + step.read_size(), second_at + step.written_size())
+    if step is :delete(_) {
+      for span in overlapping(paragraphs.first, first_at, first_end) {
+        found.push(span.of(drafts.first))
+      }
+    } else if step is :insert(_) {
+      for span in overlapping(paragraphs.second, second_at, second_end) {
+        found.push(span.of(drafts.second))
+      }
+    }
+
+    (first_at, second_at) = (first_end, second_end)
+  }
+
+  found
+}
+
+fn overlapping(spans: [Span], start: Size, end: Size) -> [Span] {
+  later = spans[spans.partition_point(span => span.end <= start)..]
+  later[..later.partition_point(span => span.start < end)]
+}
+
+fn with_own_letters(lower: [u8], own: [u8], spans: [Span]) -> List<u8> {
+  var text = copy lower
+  for span in spans { text[span.start..span.end].copy_from(span.of(own)) }
+  text
 }

@@ -49,6 +49,27 @@ test "a paragraph moves only if its case is the same too" {
     == "[~ox][\n\n][~OX][\n\n]{stays}(\n\n)(~OX)(\n\n)(~ox)"
 }
 
+test "a paragraph that each draft has once isn't lost to a copy in another case" {
+  expect shown("Notice\n\nNOTICE", "NOTICE") == "[Notice\n\n]NOTICE"
+  expect shown("notice", "NOTICE\n\nnotice") == "(NOTICE\n\n)notice"
+
+  stays = "The long paragraph that stays."
+  expect shown("ox\n\n{stays}\n\nOx\n\nEnd", "Ox\n\n{stays}\n\nEnd")
+    == "[ox](~Ox)\n\n{stays}\n\n[~Ox][\n\n]End"
+
+  // Rule 4 says nothing of one that they have twice.
+  expect shown("ox\n\n{stays}\n\nOx\n\nOx\n\nEnd", "Ox\n\n{stays}\n\nOx\n\nEnd")
+    == "Ox\n\n{stays}\n\nOx\n\n[Ox\n\n]End"
+}
+
+test "a paragraph keeps its words, even if there's a copy in another case elsewhere" {
+  stays = "The long paragraph that stays."
+  expect shown("a b\n\n{stays}\n\nA\nB", "a\nb\n\n{stays}\n\nA B")
+    == "a[ ](\n)b\n\n{stays}\n\nA[\n]( )B"
+  expect shown("The old ox.\n\n{stays}", "A old cow.\n\n{stays}\n\nTHE OLD OX.")
+    == "[The](A) old [ox.](cow.)\n\n{stays}(\n\nTHE OLD OX.)"
+}
+
 fn check_rules(first: [u8], second: [u8]) {
   list = list_of(first, second)
   expect edits.apply(lower(first), list) == lower(second)
@@ -60,11 +81,45 @@ fn check_rules(first: [u8], second: [u8]) {
     if step is :paste(source) { expect second[at..].starts_with(source.of(first)) }
     at += step.written_size()
   }
+
+  // Rules 4 and 10.
+  expect not plain_compare.copies_of_changed(first, list, second).has((1, 1))
+  bom_edits = Int(plain_prose.body(first).start != plain_prose.body(second).start)
+  for change in list[bom_edits..].split_where(step => step is :keep(_)) {
+    [:delete(deleted), :insert(inserted)] = change else continue
+    (before, after) = (deleted.words().list(), inserted.words().list())
+    expect before.is_empty() or (before.first() != after.first() and before.last() != after.last())
+  }
 }
 
 test "the rules hold for revised drafts" (seed: u32) {
   (first, second) = drafts.recased_pair(seed)
   check_rules(first, second)
+}
+
+test "the rules hold with byte-order marks" (seed: u32) {
+  (first, second) = drafts.recased_pair(seed)
+  for (ours, theirs) in drafts.pairs_with_boms(first, second) { check_rules(ours, theirs) }
+}
+
+test "the rules hold for all tiny drafts" {
+  var texts: List<Text> = [""]
+  for i in 0..21 {
+    for piece in ["a\n\n", "A\n\n", "b\n\n", "A "] { texts.push(texts[i] + piece) }
+  }
+
+  for first in texts {
+    for second in texts { check_rules(first, second) }
+  }
+}
+
+test "drafts that were only spaced anew and changed in case have no changed words" (seed: u32) {
+  (first, second) = drafts.respaced_pair(seed)
+  (ours, theirs) = (drafts.recased(first, seed), drafts.recased(second, Int(seed) + 1))
+  for step in list_of(ours, theirs) {
+    expect step is :keep(_)
+      or (step is :delete(text) | :insert(text) and text.all(plain_prose.is_blank))
+  }
 }
 
 test "the rules hold for any bytes" (first: List<u8>, second: List<u8>) {

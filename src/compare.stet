@@ -8,7 +8,7 @@ import ./omissions { Omitted }
 import ./prose { Span }
 import ./respacing
 import ./stretches
-import ./tokens
+import ./tokens { Balanced }
 
 // A core takes this many gaps at a time.
 pub const usual_batch_size = 256
@@ -38,16 +38,18 @@ pub fn compare(
 
 // Returns the edit list, and the places in it where each batch of changes starts. `own` has
 // the drafts' own letters, which decide what moved. The other two texts may be in another case.
+// If `whole` is given, just those paragraphs are tokens.
 pub fn propose(
   first: [u8],
   second: [u8],
   own: Drafts,
   omitted: Omitted,
   batch_size: Size,
+  whole: read Balanced? = none,
 ) -> (List<Edit>, List<Mark>) {
   require batch_size > 0
 
-  batches = find_changes(first, second, omitted, batch_size)
+  batches = find_changes(first, second, own, omitted, batch_size, whole)
   all_moves = moves.find(own.first, own.second, batches)
   all_sources = all_moves.map(move => move.source).sorted_by(source => source.start)
 
@@ -63,6 +65,7 @@ pub fn propose(
       sources = within(wide.first, near_sources, source => source.start)
       arrivals = within(wide.second, near_moves, move => move.target.start)
       change = narrowed(first, second, wide, sources, arrivals)
+      if change.is_empty() { continue }
       if covered is some(earlier) { add_kept(change.first.start - earlier.first.end, edit list) }
       add_removals(first, change.first, sources, edit list)
       add_additions(second, change.second, arrivals, edit list)
@@ -100,11 +103,23 @@ pub fn propose(
 }
 
 // Returns the places where the text differs between one token that stays and the next, in batches.
-// Some of them differ only in their spaces.
-fn find_changes(first: [u8], second: [u8], omitted: Omitted, batch_size: Size) -> List<List<Gap>> {
+// Some of them differ only in their spaces, or in case.
+fn find_changes(
+  first: [u8],
+  second: [u8],
+  own: Drafts,
+  omitted: Omitted,
+  batch_size: Size,
+  whole: read Balanced?,
+) -> List<List<Gap>> {
   require batch_size > 0
 
-  var cut = tokens.cut(first, second, tokens.changed_middle(first, second))
+  var cut = if whole is some(paragraphs) {
+    tokens.cut_except(first, second, paragraphs)
+  } else {
+    tokens.cut(first, second, tokens.changed_middle(first, second))
+  }
+
   var gaps = align.find_gaps(edit cut, first, omitted)
 
   // The spaces before the first token and after the last may differ too.
@@ -121,7 +136,7 @@ fn find_changes(first: [u8], second: [u8], omitted: Omitted, batch_size: Size) -
       (gap, around) = (passage.gap, cut.around(passage.gap))
       if passage.has_same_words {
         respacing.add_changed_spaces(first, second, around, edit changes)
-      } else if around.first.of(first) != around.second.of(second) {
+      } else if around.first.of(own.first) != around.second.of(own.second) {
         changes.push(around)
       }
 

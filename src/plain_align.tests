@@ -16,8 +16,13 @@ data Alignment { first: [Token], second: [Token], words: read Keys, pairs: List<
 // Each draft's tokens, and those that stay.
 pub data Matched { first: List<Token>, second: List<Token>, pairs: List<Pair> }
 
-pub fn match_drafts(first_text: [u8], second_text: [u8], middle: Gap) -> Matched {
-  coarse = plain_tokens.cut(first_text, second_text, middle)
+pub fn match_drafts(
+  first_text: [u8],
+  second_text: [u8],
+  middle: Gap,
+  own: ([u8], [u8])? = none,
+) -> Matched {
+  coarse = plain_tokens.cut(first_text, second_text, middle, own)
   found = phrase_pairs(coarse.0, coarse.1)
   first = plain_tokens.cut_other_sentences(first_text, coarse.0, found.map(pair => pair.0))
   second = plain_tokens.cut_other_sentences(second_text, coarse.1, found.map(pair => pair.1))

@@ -1,6 +1,7 @@
 // The plain comparison, which has to give the same edit list as the program's. It works a byte at a
 // time, with no vectors or hashing, and calls none of the program's code.
 import ./edits { Edit }
+import ./gap { Gap }
 import ./plain_align
 import ./plain_prose { is_blank }
 import ./plain_respacing
@@ -11,13 +12,50 @@ import ./prose { Span }
 type Fate = kept | changed | moved(Span)
 
 // Which text has to match exactly. The case of the rest is ignored.
-type Exact = all | moves
+type Exact = all | paragraphs | moves
 
 pub fn compare(first: [u8], second: [u8]) -> List<Edit> { compare_drafts(first, second, :all) }
 
 // The list is for the drafts in lower case.
 pub fn compare_ignoring_case(first: [u8], second: [u8]) -> List<Edit> {
-  compare_drafts(first, second, :moves)
+  list = compare_drafts(first, second, :moves)
+  (ours, theirs) = (plain_prose.lower(first), plain_prose.lower(second))
+  if copies_of_changed(first, list, second).has((1, 1))
+      or copies_of_changed(ours, list, theirs).any(counts => counts.0 == counts.1) {
+    return compare_drafts(first, second, :paragraphs)
+  }
+
+  list
+}
+
+// For each paragraph that has a deleted or inserted byte, returns how often each draft has it.
+pub fn copies_of_changed(first: [u8], list: [Edit], second: [u8]) -> List<(Int, Int)> {
+  var is_deleted = List<Bool>(), is_inserted = List<Bool>()
+  for step in list {
+    match step {
+      :keep(size) => {
+        is_deleted.grow_by(size, false)
+        is_inserted.grow_by(size, false)
+      }
+      :delete(text) => is_deleted.grow_by(text.size, true)
+      :insert(text) => is_inserted.grow_by(text.size, true)
+      :cut(size) => is_deleted.grow_by(size, false)
+      :paste(source) => is_inserted.grow_by(source.end - source.start, false)
+    }
+  }
+
+  (ours, theirs) = (flagged_paragraphs(first, is_deleted), flagged_paragraphs(second, is_inserted))
+  (ours + theirs)
+    .filter(it => it.1)
+    .map(
+      it => (Int(ours.count(other => other.0 == it.0)), Int(theirs.count(other => other.0 == it.0)))
+    )
+}
+
+// Returns each paragraph, and whether any of its bytes has a flag.
+fn flagged_paragraphs(draft: [u8], flags: [Bool]) -> List<(List<u8>, Bool)> {
+  plain_prose.paragraphs(draft, plain_prose.body(draft))
+    .map(span => (copy draft[span.start..span.end], flags[span.start..span.end].has(true)))
 }
 
 fn compare_drafts(first: [u8], second: [u8], exact: Exact) -> List<Edit> {
@@ -45,8 +83,13 @@ fn compare_drafts(first: [u8], second: [u8], exact: Exact) -> List<Edit> {
 fn compare_bodies(own_first: [u8], own_second: [u8], exact: Exact) -> List<Edit> {
   first = if exact is :all { copy own_first } else { plain_prose.lower(own_first) }
   second = if exact is :all { copy own_second } else { plain_prose.lower(own_second) }
-  middle = plain_tokens.changed_middle(first, second)
-  tokens = plain_align.match_drafts(first, second, middle)
+  var middle = plain_tokens.changed_middle(first, second), own: ([u8], [u8])? = none
+  if exact is :paragraphs {
+    middle = Gap { first: plain_prose.whole(first), second: plain_prose.whole(second) }
+    own = (own_first, own_second)
+  }
+
+  tokens = plain_align.match_drafts(first, second, middle, own)
   (of_first, of_second) =
     (plain_respacing.pieces(first, tokens.first), plain_respacing.pieces(second, tokens.second))
   pairs = plain_respacing.kept_pairs(tokens.first, tokens.second, tokens.pairs, of_first, of_second)

@@ -30,9 +30,16 @@ fn blank_lines(text: [u8]) -> List<Span> {
   found
 }
 
-pub fn cut(first: [u8], second: [u8], middle: Gap) -> (List<Token>, List<Token>) {
-  var of_first = tokens_at(first, plain.paragraphs(first, middle.first), 0)
-  var of_second = tokens_at(second, plain.paragraphs(second, middle.second), 0)
+// If the drafts are given in another case as `own`, whole paragraphs have those letters.
+pub fn cut(
+  first: [u8],
+  second: [u8],
+  middle: Gap,
+  own: ([u8], [u8])? = none,
+) -> (List<Token>, List<Token>) {
+  (ours, theirs) = own else (first, second)
+  var of_first = tokens_at(ours, plain.paragraphs(first, middle.first), 0)
+  var of_second = tokens_at(theirs, plain.paragraphs(second, middle.second), 0)
   for grain in 0..2 {
     finer = cut_finer(first, of_first, of_second, grain)
     of_second = cut_finer(second, of_second, of_first, grain)

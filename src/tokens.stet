@@ -43,10 +43,33 @@ pub type Tokens {
   pub readonly first_count: Size = 0,
 }
 
+// The paragraphs that two drafts have equally often.
+pub type Balanced {
+  pub readonly first: List<Span>,
+  pub readonly second: List<Span>,
+  flags: List<Bool>,  // for every paragraph, with the first draft's before the second's
+}
+
+pub fn Balanced.of(first: [u8], second: [u8]) -> Balanced {
+  tokens = Tokens.of_paragraphs(first, second, bodies_of(first, second), usual_batch_size)
+  flags = tokens.balanced()
+  var ours = List<Span>(), theirs = List<Span>()
+  for i, is_balanced in flags {
+    edit spans = if i < tokens.first_count { ours } else { theirs }
+    if is_balanced { spans.push(tokens.span(i)) }
+  }
+
+  Balanced { first: ours, second: theirs, flags }
+}
+
+fn bodies_of(first: [u8], second: [u8]) -> Gap {
+  Gap { first: prose.body(first), second: prose.body(second) }
+}
+
 // Returns what's left of the drafts without their byte-order marks, and without the identical
 // paragraphs at their starts and ends.
 pub fn changed_middle(first: [u8], second: [u8]) -> Gap {
-  bodies = Gap { first: prose.body(first), second: prose.body(second) }
+  bodies = bodies_of(first, second)
   (ours, theirs) = (bodies.first.of(first), bodies.second.of(second))
   head_size = prose.after_last_blank_line(ours[..stretches.common_prefix(ours, theirs)])
   suffix = ours.last_items(stretches.common_suffix(ours[head_size..], theirs[head_size..]))
@@ -54,6 +77,24 @@ pub fn changed_middle(first: [u8], second: [u8]) -> Gap {
 }
 
 pub fn cut(first: [u8], second: [u8], middle: Gap, batch_size: Size = usual_batch_size) -> Tokens {
+  require middle.first.end <= first.size, middle.second.end <= second.size, batch_size > 0
+
+  var tokens = Tokens.of_paragraphs(first, second, middle, batch_size)
+  tokens.cut_into_sentences(tokens.balanced(), batch_size)
+  tokens.cut_changed_sentences(batch_size)
+  tokens
+}
+
+// Cuts all of both drafts, and leaves just these paragraphs whole. They may have been found in the
+// same text in another case.
+pub fn cut_except(first: [u8], second: [u8], whole: Balanced) -> Tokens {
+  var tokens = Tokens.of_paragraphs(first, second, bodies_of(first, second), usual_batch_size)
+  tokens.cut_into_sentences(whole.flags, usual_batch_size)
+  tokens.cut_changed_sentences(usual_batch_size)
+  tokens
+}
+
+fn Tokens.of_paragraphs(first: [u8], second: [u8], middle: Gap, batch_size: Size) -> Tokens {
   require middle.first.end <= first.size, middle.second.end <= second.size, batch_size > 0
 
   // With a seed that's known, a draft could be written so that all its words collide.
@@ -69,8 +110,6 @@ pub fn cut(first: [u8], second: [u8], middle: Gap, batch_size: Size = usual_batc
     paragraphs(first, middle.first, batch_size),
     paragraphs(second, middle.second, batch_size),
   )
-  tokens.cut_into_sentences(batch_size)
-  tokens.cut_changed_sentences(batch_size)
   tokens
 }
 
@@ -100,8 +139,7 @@ inline fn filled_in_parts(sizes: [Size], fill: pure fn(Int, edit [Token])) -> Li
   list
 }
 
-fn Tokens.cut_into_sentences(edit self, batch_size: Size) {
-  stays_whole = @balanced()
+fn Tokens.cut_into_sentences(edit self, stays_whole: [Bool], batch_size: Size) {
   (of_first, of_second) = @batches(batch_size)
   var batches = parallel.map(of_first + of_second, batch => @sentences_of(batch, stays_whole))
   later = batches.split_off(of_first.size)
