@@ -12,6 +12,7 @@ pub data Style {
   context_words: Size,
   shows_spaces: Bool = false,
   shows_reuse: Bool = false,
+  ignores_case: Bool = false,
   has_color: Bool = false,
 }
 
@@ -59,7 +60,8 @@ type Layout {
 // A part of the copy.
 type Page { layout: read Layout, totals: Totals = Totals {}, text: List<u8> = [] }
 
-// Returns the copy in pieces, which are UTF-8. `list` has to turn `first` into `second`.
+// Returns the copy in pieces, which are UTF-8. `list` has to turn `first` into `second`, or to do
+// so in lower case if the style ignores case.
 pub fn render(
   first: [u8],
   list: [Edit],
@@ -83,10 +85,18 @@ pub fn render(
     for (source, target) in found.arrivals { arrivals[source] = target }
   }
 
-  if shown.is_empty() and hidden_count == 0 { return [copy "The drafts are identical.\n".bytes] }
+  if shown.is_empty() and hidden_count == 0 {
+    verdict = if style.ignores_case and first != second {
+      "differ only in case"
+    } else {
+      "are identical"
+    }
+
+    return ["The drafts {verdict}.\n".into_bytes()]
+  }
 
   (first_lines, second_lines) = (Lines.of(first, omitted.first), Lines.of(second, omitted.second))
-  reused = if style.shows_reuse { reuse.find(first, list, second) } else { Reuse.empty() }
+  reused = find_reuse(first, list, second, style)
   layout = Layout { first, second, first_lines, second_lines, style, shown, arrivals, reused }
   pages = parallel.filled_by(layout.shown.size.ceil_div(batch_size), batch => {
     var page = Page { layout }
@@ -106,6 +116,12 @@ pub fn render(
   pair_count: Size? = if style.shows_reuse { layout.reused.pairs.size } else { none }
   pieces.push(totals.summary(pair_count).into_bytes())
   pieces
+}
+
+fn find_reuse(first: [u8], list: [Edit], second: [u8], style: Style) -> Reuse {
+  if not style.shows_reuse { return Reuse.empty() }
+  if not style.ignores_case { return reuse.find(first, list, second) }
+  reuse.find(first.lower_ascii(), list, second.lower_ascii())
 }
 
 data Located { shown: List<Change> = [], hidden_count: Size = 0, arrivals: List<(Size, Size)> = [] }
@@ -293,22 +309,19 @@ fn Page.add_arrival(edit self, pair: Pair) {
 
   found = locate(pair.first, sections.whole(pair.list), pair.second, @layout.style)
   @totals.hidden_changes += found.hidden_count
-  var at = prose.bom_size(pair.second)
-  for change in found.shown {
-    @add_shortened(pair.second[at..change.place.second.start])
-    for step in change.edits {
-      match step {
-        :delete(text) => @add_deleted(text, marks_spaces: true)
-        :insert(text) => @add_inserted(text, marks_spaces: true)
-        :keep(_) | :cut(_) | :paste(_) => panic("a pair's changes only delete and insert")
-      }
-    }
 
+  // The text comes from the drafts, since the pair's own may be in lower case.
+  var at = pair.place.second.start
+  for change in found.shown {
+    place = pair.in_drafts(change.place)
+    @add_shortened(@layout.second[at..place.second.start])
+    @add_deleted(place.first.of(@layout.first), marks_spaces: true)
+    @add_inserted(place.second.of(@layout.second), marks_spaces: true)
     if @layout.style.has_color { @text.extend(Mark.moved_here.color) }
-    at = change.place.second.end
+    at = place.second.end
   }
 
-  @add_shortened(pair.second[at..])
+  @add_shortened(@layout.second[at..pair.place.second.end])
   @close(:moved_here)
 }
 

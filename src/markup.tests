@@ -1,10 +1,17 @@
-import ./compare
+import ./caseless
+import ./compare { Drafts }
 import ./drafts
 import ./plain_prose
 import ./plain_reuse
 
 fn marked(first: [u8], second: [u8], style: Style = Style { context_words: 2 }) -> Text {
-  list = compare.compare(first, second)
+  list = if style.ignores_case {
+    (ours, theirs) = (plain_prose.lower(first), plain_prose.lower(second))
+    caseless.find_edits(Drafts { first, second }, Drafts { first: ours, second: theirs })
+  } else {
+    compare.compare(first, second)
+  }
+
   page = render(first, list, second, style).flatten()
   expect render(first, list, second, style, batch_size: 1).flatten() == page
   page.into_text() else panic("the copy isn't UTF-8")
@@ -552,4 +559,81 @@ test "a pair's marks are shortened like moved text, apart from its changes" (
 test "a byte-order mark changes no pair" (seed: u32, spaces: Bool) {
   (first, second) = drafts.reused_pair(seed)
   check_boms_are_hidden(first, second, Style { ..reusing, shows_spaces: spaces })
+}
+
+const any_case = Style { context_words: 2, ignores_case: true }
+
+test "only the case of A to Z is ignored" {
+  for one in 0..256 {
+    for other in 0..256 {
+      page = marked(['x', u8(one)], ['x', u8(other)], any_case)
+      is_recased = (one - other).abs() == 32 and 'A' <= min(one, other) <= 'Z'
+      expect (page == "The drafts are identical.\n") == (one == other)
+      expect (page == "The drafts differ only in case.\n") == is_recased
+    }
+  }
+}
+
+test "a change of case hides no change of spacing, and isn't counted as one" {
+  expect marked("a b c", "A B\nC", any_case).contains("Only the spacing changed in 1 place.")
+  expect marked("a", "\u{feff}A", any_case).contains("Only the spacing changed in 1 place.")
+  expect marked("a b\n\nc", "A B C", any_case).contains("\nA B[-↵↵-]\{+␣+}C\n")
+  expect marked("a b", "A  B", Style { ..any_case, shows_spaces: true }).contains("\nA \{+␣+}B\n")
+}
+
+test "a pair ignores case too, and each of its words has its own draft's letters" {
+  style = Style { ..reusing, ignores_case: true }
+  page = reused_as("Uno TWO THREE FOUR FIVE SIX SEVEN EIGHT.", style)
+  expect page.contains("[~reused at line 3: One two … seven eight.~]")
+  expect page.contains("\{~reused from line 1: [-One-]\{+Uno+} TWO THREE … SEVEN EIGHT.~}")
+  expect reused_as(clause.upper_ascii(), style)
+    .ends_with("0 words deleted, 0 words inserted, 0 paragraphs moved, 1 piece reused.\n")
+}
+
+fn in_lower_case(words: [List<u8>]) -> List<List<u8>> { words.map(word => plain_prose.lower(word)) }
+
+test "ignoring case hides nothing else, and the copy has each draft's own letters" (
+  seed: u32,
+  shows_spaces: Bool,
+  shows_reuse: Bool,
+) {
+  (ours, theirs) = drafts.reused_pair(seed)
+  (first, second) = (drafts.recased(ours, seed), drafts.recased(theirs, Int(seed) + 1))
+  page =
+    marked(first, second, Style { ..any_case, context_words: 1_000_000, shows_spaces, shows_reuse })
+  if not page.starts_with("@@") {
+    expect in_lower_case(words_of(first)) == in_lower_case(words_of(second))
+    return
+  }
+
+  (_, flat) = take_out(arrival, page, text => {
+    "\{+{inner_words_without('[', text).join(" ").utf8_lossy()}+}"
+  })
+
+  expect words_without('[', flat) == words_of(second)
+  expect in_lower_case(words_without('\{', flat)) == in_lower_case(words_of(first))
+
+  var rest = words_of(first)[..]
+  for segment in segments_of(flat) {
+    if segment.mark.starts_with("\{") or segment.words.any(word => word[0] == 0xe2) { continue }
+    if segment.mark.starts_with("[") { expect rest.starts_with(segment.words) }
+    rest = rest[segment.words.size..]
+  }
+}
+
+test "the copy is that of the drafts in lower case, if they have no paragraph in common" (
+  seed: u32,
+  shows_reuse: Bool,
+) {
+  // Without blank lines, each draft is one paragraph.
+  (ours, theirs) = drafts.reused_pair(seed)
+  (first, second) = (ours.words().list().join(" "), theirs.words().list().join(" ") + ['.'])
+  style = Style { context_words: seed % 4, shows_reuse }
+  page = marked(drafts.recased(first, seed), drafts.recased(second, Int(seed) + 1), Style {
+    ..style,
+    ignores_case: true,
+  })
+
+  expect page.lower_ascii()
+    == marked(first.lower_ascii(), second.lower_ascii(), style).lower_ascii()
 }

@@ -116,6 +116,19 @@ fn Pair.of(first: [u8], place: Gap, second: [u8]) -> Pair {
 // piece gets a real one.
 fn as_draft(piece: [u8]) -> List<u8> { concat(["\u{feff}", piece]) }
 
+// Takes some bytes of a pair's own drafts, and returns where the drafts that it came from have
+// them.
+pub fn Pair.in_drafts(self, part: Gap) -> Gap {
+  Gap {
+    first: moved_by(part.first, @place.first.end - @first.size),
+    second: moved_by(part.second, @place.second.end - @second.size),
+  }
+}
+
+fn moved_by(span: Span, shift: Int) -> Span {
+  Span { start: span.start + shift, end: span.end + shift }
+}
+
 // Returns true if at least half of the words of each piece stay.
 fn Pair.keeps_half(self) -> Bool {
   var deleted = 0, inserted = 0
