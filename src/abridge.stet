@@ -14,9 +14,10 @@ import ./skim { Rules, Skimmed }
 const sample_size = 1 << 16
 const few_paragraphs = 8
 
-// Only `context_words` has to be right. Tests change the others, to abridge short drafts.
+// Only the first two have to be right. Tests change the others, to abridge short drafts.
 pub data Settings {
   context_words: Size,
+  ignores_case: Bool = false,
   chunk_size: Size = 1 << 18,  // A pair of chunks fits in a core's cache.
   min_size: Size = 512,
   grain: Grain? = none,
@@ -61,6 +62,7 @@ pub fn read(first: Input, second: Input, settings: Settings) -> Abridged {
     margin_words: max(settings.context_words, 1),
     min_size: settings.min_size,
     seed: u64(Random.below(Int.max_value())),
+    ignores_case: settings.ignores_case,
   }
 
   var hashers = fingerprint.new_hashers(keeps_spares: true)
@@ -238,8 +240,8 @@ fn Drafts.panic_unless_complete(self, first: Input, second: Input) {
 
 // Returns the sketches of the units that were left out, and that come again anywhere.
 fn Drafts.repeated_sketches(self, rules: Rules) -> List<u64> {
-  var kept = sketches.of_draft(@text.first, rules.grain, rules.seed)
-  kept.append(sketches.of_draft(@text.second, rules.grain, rules.seed))
+  var kept = sketches.of_draft(@text.first, rules.grain, rules.seed, rules.ignores_case)
+  kept.append(sketches.of_draft(@text.second, rules.grain, rules.seed, rules.ignores_case))
   sketches.repeated(@left_out, kept)
 }
 

@@ -1,6 +1,7 @@
 // Abridged text that's known to be true to the full drafts: around its markers it has just their
 // text, and each marker stands for the same bytes in both. Only proofs can read the full text, so
 // it takes no memory.
+import parallel
 import ./omissions { Extra, Omissions, Omitted }
 
 pub const marker_size = 22
@@ -137,6 +138,18 @@ pub fn Excerpts.full_sizes(self) -> (Size, Size) {
   claim result.0 == @full.first.size and result.1 == @full.second.size
 
   (@omitted.first.full_position(@first.size), @omitted.second.full_position(@second.size))
+}
+
+// The same drafts with the letters A to Z in lower case.
+pub fn Excerpts.in_lower_case(self) -> Excerpts {
+  claim result.full == @full.in_lower_case() and result.omitted == @omitted
+
+  (first, second) = parallel.both_complete(() => @first.lower_ascii(), () => @second.lower_ascii())
+  Excerpts { first, second, omitted: @omitted, full: proof_only(@full.in_lower_case()) }
+}
+
+pub spec fn Texts.in_lower_case(self) -> Texts {
+  Texts { first: @first.lower_ascii(), second: @second.lower_ascii() }
 }
 
 // A part of one text is in another too, `shift` bytes later.

@@ -95,7 +95,7 @@ fn run_compare(first_path: Path, second_path: Path, options: CompareOptions) -> 
   }
 
   io.with_stdout(add => for piece in page { add(piece) })
-  if compared.are_identical() { success } else { drafts_differ }
+  if compared.are_same() { success } else { drafts_differ }
 }
 
 fn run_apply(first_path: Path, edits_path: Path, options: ApplyOptions) -> u8 {

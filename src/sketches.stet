@@ -9,12 +9,16 @@ import ./tokens { phrase_size }
 const bucket_bits = 6
 const bucket_count = 1 << bucket_bits
 
+// The two cases of a letter differ in just one bit. This has it for each of eight bytes.
+const case_bits: u64 = 0x2020_2020_2020_2020
+
 // A hash of a long unit's size, start, middle and end, or 0 for a short one.
-pub inline fn sketch(text: [u8], unit: Span, seed: u64) -> u64 {
+pub inline fn sketch(text: [u8], unit: Span, seed: u64, ignores_case: Bool = false) -> u64 {
   if unit.size() < phrase_size { return 0 }
+  ignored: u64 = if ignores_case { case_bits } else { 0 }
   var state = u64(unit.size())
   for at in [unit.start, unit.start + unit.size() / 2 - 8, unit.end - 16] {
-    (low, high) = (text.load_le64(at), text.load_le64(at + 8))
+    (low, high) = (text.load_le64(at) | ignored, text.load_le64(at + 8) | ignored)
     state = state +% numbering.mix(low ^ seed, high ^ state ^ ~seed)
   }
 
@@ -48,11 +52,11 @@ fn Sketches.bucket(self, number: Size) -> [u64] {
   @all[(@ends.get(number - 1) else 0)..@ends[number]]
 }
 
-pub fn of_draft(draft: [u8], grain: Grain, seed: u64) -> List<Sketches> {
+pub fn of_draft(draft: [u8], grain: Grain, seed: u64, ignores_case: Bool) -> List<Sketches> {
   parallel.map(grain.sections(draft, prose.body(draft)), section => {
     var units = List<Span>()
     grain.add_units(draft, section, edit units)
-    Sketches.of(units.map(unit => sketch(draft, unit, seed)))
+    Sketches.of(units.map(unit => sketch(draft, unit, seed, ignores_case)))
   })
 }
 

@@ -5,7 +5,8 @@
 // the context for the marked-up copy. The comparison then matches everything else just as it would
 // have in the full drafts, on these conditions:
 // - Every phrase that starts in the stretch reaches a long unit of it. That's ensured here.
-// - Each draft has those long units just once. abridge.stet checks that, by their sketches.
+// - Each draft has those long units just once. abridge.stet checks that, by their sketches. If
+//   case is ignored, a unit in another case is a copy too, but a stretch still has to be identical.
 // - The stretch turns out to stay where it is. align.stet checks that.
 // - Its words don't decide whether a gap is only a change of spacing. respacing.stet checks that.
 import ./excerpts { Marker }
@@ -32,6 +33,7 @@ pub data Rules {
   margin_words: Size,  // how many words are kept at each end of a stretch
   min_size: Size,      // the fewest bytes that are worth leaving out
   seed: u64,
+  ignores_case: Bool = false,
   repeated: Set<u64> = Set(),  // the sketches of units that mustn't be left out
 } where margin_words > 0
 
@@ -57,7 +59,7 @@ type Race {
 pub fn skim(first: [u8], second: [u8], position: Size, rules: Rules) -> Skimmed {
   var units = List<Span>()
   rules.grain.add_units(first, Span { start: 0, end: first.size }, edit units)
-  of_units = units.map(unit => sketch(first, unit, rules.seed))
+  of_units = units.map(unit => sketch(first, unit, rules.seed, rules.ignores_case))
   var race = Race { first, second, rules, position, units, sketches: of_units }
   race.run()
   race.copy_up_to(first.size, second.size)
@@ -76,7 +78,7 @@ fn Race.run(edit self) {
   var at = @rules.grain.unit_from(@second, 0)?.end else return
   while next < @units.size and @rules.grain.unit_from(@second, at) is some(unit) {
     at = unit.end
-    wanted = sketch(@second, unit, @rules.seed)
+    wanted = sketch(@second, unit, @rules.seed, @rules.ignores_case)
     if wanted == 0 { continue }
     found = next + (@sketches[next..].first_items(lookahead).find(wanted) else continue)
 
