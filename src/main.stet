@@ -20,6 +20,7 @@ data CompareOptions {
   context: Size = 8,  // how many words to show on each side of a change
   spaces: Bool,       // also show changes that only affect spacing
   reuse: Bool,        // show what changed in deleted text that came back elsewhere
+  ignore_case: Bool,  // treat the letters A to Z as the same in either case
   edits: cli.File?,   // save the edit list in this file
 }
 
@@ -28,7 +29,11 @@ data ApplyOptions {
 }
 
 Command is cli.Cli
-CompareOptions is cli.Cli { context as "-c --context WORDS", edits as "-e --edits FILE" }
+
+CompareOptions is cli.Cli {
+  context as "-c --context WORDS", ignore_case as "-i --ignore-case", edits as "-e --edits FILE"
+}
+
 ApplyOptions is cli.Cli { out as "-o --out FILE" }
 
 // The exit codes are the same as diff's.
@@ -56,6 +61,20 @@ fn refuse_to_overwrite(output: Path?, first_input: Path, second_input: Path) {
   }
 }
 
+// Returns the comparison to show. If that ignores case and a list is to be saved, also returns an
+// exact one.
+fn compare_drafts(
+  first: Input,
+  second: Input,
+  options: CompareOptions,
+) -> (Comparison, Comparison?) {
+  settings = abridge.Settings { context_words: options.context }
+  shown =
+    Comparison.of(first, second, abridge.Settings { ..settings, ignores_case: options.ignore_case })
+  if not options.ignore_case or options.edits is none { return (shown, none) }
+  (shown, Comparison.of(first, second, settings))
+}
+
 fn run_compare(first_path: Path, second_path: Path, options: CompareOptions) -> u8 {
   claim before io.save_or_print(output, _) {
     is_found_to_be_another_file(output, first_path)
@@ -70,25 +89,28 @@ fn run_compare(first_path: Path, second_path: Path, options: CompareOptions) -> 
   refuse_to_overwrite(options.edits?.path(), first_path, second_path)
 
   var (first, second) = input.open_pair(first_path, second_path)
-  settings = abridge.Settings { context_words: options.context }
-  compared = Comparison.of(first, second, settings) catch io.Error { reason: :changed, .. } {
+  (compared, exact) = compare_drafts(
+    first, second, options,
+  ) catch io.Error { reason: :changed, .. } {
     first.load()
     second.load()
-    Comparison.of(first, second, settings)
+    compare_drafts(first, second, options)
   }
 
   style = markup.Style {
     context_words: options.context,
     shows_spaces: options.spaces,
     shows_reuse: options.reuse,
+    ignores_case: options.ignore_case,
     has_color: terminal.palette(:output) is not :plain | :no_color,
   }
 
   // The copy is marked up while the list is on its way to the disk.
   page = if options.edits?.path() is some(path) {
+    to_save = exact else compared
     tasks.all(
       () => compared.marked_up(style),
-      () => io.save_or_print(path, add => for piece in compared.saved_list() { add(piece) }),
+      () => io.save_or_print(path, add => for piece in to_save.saved_list() { add(piece) }),
     ).0
   } else {
     compared.marked_up(style)

@@ -394,3 +394,136 @@ test "--reuse counts the pairs even if there are none, unless the drafts are ide
       .ends_with("\n1 word deleted, 1 word inserted, 0 paragraphs moved, 0 pieces reused.\n")
   })
 }
+
+// Also checks that a saved list changes nothing else, that it's the one without the option, and
+// that it applies.
+fn check_case(options: Str, before: Str, after: Str, exit_code: u8, page: Str) {
+  with_drafts(() => {
+    write_file("a", before)
+    write_file("b", after)
+    for saving in ["", " -e list"] {
+      expect run_command("compare a b {options}{saving}")
+        == CommandResult { exit_code, stdout: page }
+    }
+
+    _ = run_command("compare a b -e usual")
+    expect read_file("list") == read_file("usual")
+    expect run_command("apply a list") == CommandResult { stdout: after }
+  })
+}
+
+test "-i marks just the words that really changed" with scenarios {
+  check_case(
+    "-i",
+    "The buyer pays the seller within 30 days.\n",
+    "The Buyer pays the Seller within 90 days.\n",
+    1,
+    "@@ line 1 → 1 @@\nThe Buyer pays the Seller within [-30-]\{+90+} days.\n\n"
+      + "1 word deleted, 1 word inserted, 0 paragraphs moved.\n",
+  )
+
+  check_case(
+    "--ignore-case",
+    "No Implied warranty is given.\n",
+    "NO EXPRESS WARRANTY IS GIVEN.\n",
+    1,
+    "@@ line 1 → 1 @@\nNO [-Implied-]\{+EXPRESS+} WARRANTY IS GIVEN.\n\n"
+      + "1 word deleted, 1 word inserted, 0 paragraphs moved.\n",
+  )
+}
+
+test "-i exits with 0 if the drafts differ only in case, or not at all" with scenarios {
+  check_case(
+    "-i",
+    "Limitation of liability\n\nThe SELLER is not liable for delay in Zone A.\n",
+    "LIMITATION OF LIABILITY\n\nThe Seller is not liable for delay in zone a.\n",
+    0,
+    "The drafts differ only in case.\n",
+  )
+
+  check_case("-i", "The Buyer pays.\n", "The Buyer pays.\n", 0, "The drafts are identical.\n")
+}
+
+test "-i ignores the case of no letters but A to Z" with scenarios {
+  check_case(
+    "-i",
+    "The école stands beside the café shown in note [a] of the plan.\n",
+    "The École stands beside the Café shown in note \{A} of the Plan.\n",
+    1,
+    "@@ line 1 → 1 @@\n"
+      + "The [-école-]\{+École+} stands beside the Café shown in note [-[a]-]\{+\{A}+} of the Plan.\n"
+      + "\n2 words deleted, 2 words inserted, 0 paragraphs moved.\n",
+  )
+}
+
+test "with -i, a change of spacing still makes the drafts differ" with scenarios {
+  check_case(
+    "-i",
+    "The buyer pays the seller on delivery.\n",
+    "The Buyer pays the Seller\non delivery.\n",
+    1,
+    "0 words deleted, 0 words inserted, 0 paragraphs moved.\n"
+      + "Only the spacing changed in 1 place. To see where, add --spaces.\n",
+  )
+}
+
+test "a change of case starts no passage" with scenarios {
+  check_case(
+    "-i -c 2",
+    "Payment terms\n\n"
+      + "The buyer pays each invoice to the seller within 30 working days of the invoice date.\n",
+    "PAYMENT TERMS\n\n"
+      + "The Buyer pays each Invoice to the Seller within 90 Working Days of the Invoice Date.\n",
+    1,
+    "@@ line 3 → 3 @@\n… Seller within [-30-]\{+90+} Working Days …\n\n"
+      + "1 word deleted, 1 word inserted, 0 paragraphs moved.\n",
+  )
+}
+
+test "a paragraph moves past one that changed case" with scenarios {
+  check_case(
+    "-i",
+    "Thanks to Ann.\n\nShe wore a red hat to the county fair, and lost it there.\n",
+    "She wore a red hat to the County Fair, and lost it there.\n\nThanks to Ann.\n",
+    1,
+    "@@ line 1 → 1 @@\n[~moved to line 3: Thanks to Ann.~]\n\n"
+      + "She wore a red hat to the County Fair, and lost it there.\n\n"
+      + "\{~moved from line 1: Thanks to Ann.~}\n\n"
+      + "0 words deleted, 0 words inserted, 1 paragraph moved.\n",
+  )
+}
+
+test "a paragraph that moved and changed case doesn't count as moved, but may be reused"
+    with scenarios {
+  (before, after) = ("{interest}\n\n{delivery}", "{delivery}\n\n{interest.upper_ascii()}")
+  check_case(
+    "-i -c 0",
+    before,
+    after,
+    1,
+    "@@ line 1 → 1 @@\n[-{interest}\n\n-] …\n\n"
+      + "@@ line 3 → 1 @@\n… \{+\n\n{interest.upper_ascii()}+}\n\n"
+      + "18 words deleted, 18 words inserted, 0 paragraphs moved.\n",
+  )
+
+  check_case(
+    "-i -c 1 --reuse",
+    before,
+    after,
+    1,
+    "@@ line 1 → 1 @@\n[~reused at line 3: Late … due.~]\n\nThe …\n\n"
+      + "@@ line 3 → 1 @@\n… risk.\n\n\{~reused from line 1: LATE … DUE.~}\n\n"
+      + "0 words deleted, 0 words inserted, 0 paragraphs moved, 1 piece reused.\n",
+  )
+}
+
+test "drafts that differ only in case get just one line, whatever the other options"
+    with scenarios {
+  check_case(
+    "-i --reuse --spaces",
+    "Yes\n\nYES",
+    "YES\n\nYes",
+    0,
+    "The drafts differ only in case.\n",
+  )
+}
