@@ -121,7 +121,8 @@ pub fn render(
 fn find_reuse(first: [u8], list: [Edit], second: [u8], style: Style) -> Reuse {
   if not style.shows_reuse { return Reuse.empty() }
   if not style.ignores_case { return reuse.find(first, list, second) }
-  reuse.find(first.lower_ascii(), list, second.lower_ascii())
+  (ours, theirs) = parallel.both_complete(() => first.lower_ascii(), () => second.lower_ascii())
+  reuse.find(ours, list, theirs)
 }
 
 data Located { shown: List<Change> = [], hidden_count: Size = 0, arrivals: List<(Size, Size)> = [] }

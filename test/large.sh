@@ -30,6 +30,16 @@ check_reuse() {
   cmp list reuse-list
 }
 
+# Takes two drafts, the exit code and the last line that -i should give them, and any other options.
+check_case() {
+  code=0
+  timeout 60 "$PROGRAM" compare "$1" "$2" -i $5 > page || code=$?
+  if [ "$code" != "$3" ] || ! tail -n 1 page | grep -qx "$4"; then
+    echo "$1 and $2 with -i $5: expected '$4', but got $code and: $(tail -n 1 page | cut -c -200)"
+    exit 1
+  fi
+}
+
 # Prints 40,000 paragraphs. Takes a seed, the size of the vocabulary, and how many paragraphs come
 # before they start to repeat.
 write() {
@@ -78,6 +88,18 @@ check_reuse lines lines-moved \
   '40 words deleted, 40 words inserted, 0 paragraphs moved, 4 pieces reused.'
 grep -q '^\[~reused at line 34507: ' page
 grep -q '^{~reused from line 30501: ' page
+
+# Case may change everywhere, or in a few places. A paragraph that moves too isn't identical.
+tr a-z A-Z < prose > upper
+revise upper > upper-revised
+move upper-revised > upper-moved
+revise prose | move - | awk 'NR % 200 == 51 { $0 = toupper($0) } 1' > some-upper
+check_case prose upper 0 'The drafts differ only in case.'
+check_case prose upper-revised 1 '40 words deleted, 40 words inserted, 0 paragraphs moved.'
+check_case prose upper-moved 1 '360 words deleted, 360 words inserted, 0 paragraphs moved.'
+check_case prose upper-moved 1 '40 words deleted, 40 words inserted, .*, 4 pieces reused.' --reuse
+check_case prose some-upper 1 '40 words deleted, 40 words inserted, 4 paragraphs moved.' '-e list'
+"$PROGRAM" apply prose list | cmp - some-upper
 
 # Prints 100,000 clauses. Takes 1 to edit and reorder them, and 1 to put headings between them.
 clauses() {
