@@ -113,7 +113,7 @@ pub fn Comparison.are_same(self) -> Bool {
 
 // A list that ignores case wouldn't give the second draft, so it's never saved (rule 1).
 pub fn Comparison.saved_list(self) -> List<List<u8>> {
-  proved require not @ignores_case
+  require not @ignores_case
   claim result.flat_map(piece => piece) == list_format.file_of(@abridged.prints, @full_list())
 
   edit_file.encode(@abridged.prints, @list, @abridged.drafts.text.omitted)

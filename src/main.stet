@@ -63,11 +63,9 @@ fn refuse_to_overwrite(output: Path?, first_input: Path, second_input: Path) {
 
 // Returns the comparison to show. If that ignores case and a list is to be saved, also returns an
 // exact one.
-fn compare_drafts(
-  first: Input,
-  second: Input,
-  options: CompareOptions,
-) -> (Comparison, Comparison?) {
+fn comparisons(first: Input, second: Input, options: CompareOptions) -> (Comparison, Comparison?) {
+  claim if succeeds and options.edits is not none { not (result.1 else result.0).ignores_case }
+
   settings = abridge.Settings { context_words: options.context }
   shown =
     Comparison.of(first, second, abridge.Settings { ..settings, ignores_case: options.ignore_case })
@@ -89,12 +87,10 @@ fn run_compare(first_path: Path, second_path: Path, options: CompareOptions) -> 
   refuse_to_overwrite(options.edits?.path(), first_path, second_path)
 
   var (first, second) = input.open_pair(first_path, second_path)
-  (compared, exact) = compare_drafts(
-    first, second, options,
-  ) catch io.Error { reason: :changed, .. } {
+  (compared, exact) = comparisons(first, second, options) catch io.Error { reason: :changed, .. } {
     first.load()
     second.load()
-    compare_drafts(first, second, options)
+    comparisons(first, second, options)
   }
 
   style = markup.Style {
