@@ -99,7 +99,8 @@
   compared again. Headings and context are the same as without the option.
 - On a terminal, both marks have the color of a move, and the changes inside have their usual colors.
 - The summary counts only the words that are still marked as deleted or inserted, including those
-  inside pairs. It ends with the number of pairs, even if that's 0.
+  inside pairs. It ends with the number of pairs, even if that's 0, unless the drafts are identical
+  or, with `-i`, differ only in case.
 
 ## Rules of `-i`
 - A word or a paragraph that only changed case stays, like any other. It isn't marked or counted,

@@ -26,17 +26,36 @@ $ ./worddiff apply first.txt changes.edits | cmp - second.txt
 | `-c`, `--context WORDS` | Shows this many words on each side of a change, 8 by default |
 | `--spaces` | Also marks changes that only affect spacing, such as lines that were wrapped anew |
 | `--reuse` | Finds deleted text that came back elsewhere, and marks only the words that differ |
+| `-i`, `--ignore-case` | Ignores changes of case in the letters A to Z |
 | `-e`, `--edits FILE` | Saves the edit list |
 | `apply FIRST EDITS` | Prints the second draft |
 | `-o`, `--out FILE` | Saves it instead |
 
-`compare` exits with 0 if the drafts are identical, and with 1 if they differ. Both commands exit
-with 2 for trouble.
+`compare` exits with 0 if the drafts are identical, or with `-i` differ only in case, and otherwise
+with 1. Both commands exit with 2 for trouble.
 
 Drafts are shown as UTF-8. Convert one first if it's in UTF-16, or if its lines end with CR alone.
 Bytes that aren't UTF-8 are shown by their codes, as in `[-<A3>500-]{+<80>500+}`. So are control
 characters and, inside a change, ones that are hard to see, as in `{+30<U+00A0>days+}`. A byte-order
 mark at the start of a draft counts as spacing.
+
+## Ignoring case
+With `-i`, a word that only changed case isn't marked or counted.
+```
+$ printf 'No Implied warranty is given.\n' > first.txt
+$ printf 'NO EXPRESS WARRANTY IS GIVEN.\n' > second.txt
+$ ./worddiff compare first.txt second.txt -i
+@@ line 1 → 1 @@
+NO [-Implied-]{+EXPRESS+} WARRANTY IS GIVEN.
+
+1 word deleted, 1 word inserted, 0 paragraphs moved.
+```
+If nothing else changed, it prints just `The drafts differ only in case.`
+- **Only the letters A to Z.** Every other character has to match exactly, so `É` and `é` still differ.
+- **A move still has to be identical.** A paragraph that moved and changed case is shown as deleted
+  and inserted. Add `--reuse` to see that its words are the same.
+- **The edit list stays exact.** `--edits` saves the same list as without `-i`, with every change of
+  case, so `apply` still gives exactly the second draft.
 
 ## Text that was reused
 Only whole, identical paragraphs count as moved. A clause that moved and was reworded, or a sentence
@@ -96,6 +115,9 @@ new place. Quoted text has the escapes `\n`, `\r`, `\t`, `\"`, `\\` and `\xNN`.
 7. With `--reuse`, phrases tie deleted pieces to inserted ones (src/ties.stet), and steps 2 to 5
    compare each two that choose each other (src/reuse.stet).
 
+With `-i`, steps 2 to 5 and 7 read the abridged drafts in lower case. If that mistakes a paragraph for
+a copy in another case, they're matched again with identical paragraphs kept whole (src/caseless.stet).
+
 `apply` goes through the first draft twice, to check the list and then to write (src/rebuild.stet).
 
 Drafts of 105 MB each took about these times on four cores of a busy Xeon. The scripts in bench/
@@ -114,6 +136,11 @@ write the first four pairs and time them. `apply --out` took 40 ms longer, as it
 `--reuse` adds a few milliseconds at most to the first four, and 1 s and 250 MB to the last. With
 100,000 reused pieces, it adds 1 to 2 s.
 
+`-i` adds little if case changed in only a few places. If it changed throughout, nothing can be left
+out, so the first two cases take 0.3 to 0.6 s and up to 700 MB, and the one-line case takes 0.9 s.
+With `--edits` the drafts are also compared exactly, which takes as long as it does without `-i`.
+That's 3.4 s if every word changed case.
+
 A draft that comes from a pipe is held in memory. So are both drafts if they repeat themselves, if
 either has the byte 0xFF, which UTF-8 never does, or if `--context` is longer than their paragraphs.
 
@@ -125,8 +152,13 @@ anything (src/comparison.stet).
 - No edit starts or ends inside a word.
 - A move is whole, identical paragraphs, and each cut is pasted just once.
 
+With `-i`, the changes that the copy is made from go through those checks for the drafts in lower
+case. So what they keep is whole words and spacing that differ in nothing but the case of A to Z. A
+saved list is checked for the drafts as they are.
+
 With `--reuse`, each pair's own edits go through the same checks before the copy is printed. They
-turn just the old piece into just the new one, by keeping, deleting and inserting whole words.
+turn just the old piece into just the new one, by keeping, deleting and inserting whole words. With
+`-i`, that's the pieces in lower case.
 
 **Proved:**
 - No deleted or inserted text is in two of the pairs that `--reuse` finds (src/reuse.stet).
@@ -162,3 +194,5 @@ to finish.
   valid UTF-8, and no draft can send a command to the terminal through it.
 - `--reuse` finds the pairs that its rules give. The copy shows all of each pair's changes, and its
   two marks give each other's lines. The edit list, the exit code and the moves stay the same.
+- With `-i`, words that only changed case aren't marked, the copy has each draft's own letters, and a
+  paragraph that moved has the same case in both. The saved list is the one without the option.
