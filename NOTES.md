@@ -46,8 +46,8 @@
   a long sentence that didn't change doesn't count against it.
 - The plain comparison follows the same rules a byte at a time, with no vectors or hashing. It's
   kept in the tests, isn't an option of the command, and needn't give the shortest list.
-- Drafts may have any bytes. Unless `-i` is given they're compared exactly, and Unicode's equivalent
-  forms always differ. A line ends with LF or CR LF.
+- Drafts may have any bytes. Unless `-i` is given they're compared exactly, and Unicode's
+  equivalent forms always differ. A line ends with LF or CR LF.
 - A draft that changes while it's being compared or checked is read again. That goes by the file's
   size and time, so a change that keeps both, as a write through a mapping may, can go unnoticed.
 - Ctrl-C during a save may leave a hidden temporary file.

@@ -51,7 +51,8 @@ NO [-Implied-]{+EXPRESS+} WARRANTY IS GIVEN.
 1 word deleted, 1 word inserted, 0 paragraphs moved.
 ```
 If nothing else changed, it prints just `The drafts differ only in case.`
-- **Only the letters A to Z.** Every other character has to match exactly, so `É` and `é` still differ.
+- **Only the letters A to Z.** Every other character has to match exactly, so `É` and `é` still
+  differ.
 - **A move still has to be identical.** A paragraph that moved and changed case is shown as deleted
   and inserted. Add `--reuse` to see that its words are the same.
 - **The edit list stays exact.** `--edits` saves the same list as without `-i`, with every change of
@@ -115,8 +116,9 @@ new place. Quoted text has the escapes `\n`, `\r`, `\t`, `\"`, `\\` and `\xNN`.
 7. With `--reuse`, phrases tie deleted pieces to inserted ones (src/ties.stet), and steps 2 to 5
    compare each two that choose each other (src/reuse.stet).
 
-With `-i`, steps 2 to 5 and 7 read the abridged drafts in lower case. If that mistakes a paragraph for
-a copy in another case, they're matched again with identical paragraphs kept whole (src/caseless.stet).
+With `-i`, steps 2 to 5 and 7 read the abridged drafts in lower case. If that mistakes a paragraph
+for a copy in another case, they're matched again with identical paragraphs kept whole
+(src/caseless.stet).
 
 `apply` goes through the first draft twice, to check the list and then to write (src/rebuild.stet).
 
