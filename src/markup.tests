@@ -597,7 +597,8 @@ test "ignoring case hides nothing else, and the copy has each draft's own letter
   shows_spaces: Bool,
   shows_reuse: Bool,
 ) {
-  (ours, theirs) = drafts.reused_pair(seed)
+  (ours, revised) = drafts.reused_pair(seed)
+  theirs = each(revised, ours, ours.replace("  ", " "))
   (first, second) = (drafts.recased(ours, seed), drafts.recased(theirs, Int(seed) + 1))
   page =
     marked(first, second, Style { ..any_case, context_words: 1_000_000, shows_spaces, shows_reuse })
