@@ -147,50 +147,52 @@ A draft that comes from a pipe is held in memory. So are both drafts if they rep
 either has the byte 0xFF, which UTF-8 never does, or if `--context` is longer than their paragraphs.
 
 ## What's proved, checked and tested
-**Checked on every comparison,** for your full drafts, by checks that are proved to let no wrong list
-through. If the search or the abridging broke one of these, the command would stop before it wrote
-anything (src/comparison.stet).
+**Checked on every comparison,** for your full drafts, by checks that are proved to catch any list
+that breaks one of these rules. The command would then stop before it wrote anything
+(src/comparison.stet).
 - The edit list turns the first draft into exactly the second.
 - No edit starts or ends inside a word.
 - A move is whole, identical paragraphs, and each cut is pasted just once.
 
-With `-i`, the changes that the copy is made from go through those checks for the drafts in lower
-case. So what they keep is whole words and spacing that differ in nothing but the case of A to Z. A
-saved list is checked for the drafts as they are.
+A list can pass those checks and still mark text that stayed, or miss a move. REVIEWS.md has cases
+of both.
 
-With `--reuse`, each pair's own edits go through the same checks before the copy is printed. They
-turn just the old piece into just the new one, by keeping, deleting and inserting whole words. With
-`-i`, that's the pieces in lower case.
+With `-i`, the changes that are shown are checked against the drafts in lower case. So text that
+counts as unchanged differs in nothing but the case of A to Z. A saved list is still checked against
+the drafts as they are.
+
+With `--reuse`, each pair's changes are checked too, before the copy is printed. They turn the old
+piece into the new one, by keeping, deleting and inserting whole words. With `-i`, that's apart from
+case.
 
 **Proved:**
 - No deleted or inserted text is in two of the pairs that `--reuse` finds (src/reuse.stet).
-- The saved text spells that checked list, and reads back as the same edits (src/edit_file.stet).
-  That takes each fingerprint to be one line, which is only tested.
-- The blocks that `apply` builds are just what the edits say, and it prints each one once.
-- The code behind `--out` passes on each of those blocks once, whole and in order. That's proved
-  with standard output in the file's place, since a claim can't see what's saved (src/main.stet).
-  That the same calls fill a file is only tested.
+- The text that's made for `--edits` is the list that was checked, and reads back as the same edits
+  (src/edit_file.stet).
+- The draft that `apply` builds is just what the edits say (src/rebuild.stet). With `--out`, all of
+  it is handed over for saving, once and in order (src/main.stet).
 - `apply` writes nothing before it has accepted the list. Unless a read fails, it accepts a list just
-  when the edits fit the draft, the pastes are the cuts, and the fingerprints that it works out are
-  the list's (src/rebuild.stet).
+  when the edits fit the draft, each cut is pasted once and nothing else is, and the sizes and hashes
+  that it works out are those in the list's header.
 - `apply` never crashes, short of running out of memory or hashing 2^56 bytes.
 - The vector code finds the words, sentences and paragraphs that a plain scan does
   (src/boundaries.stet), and measures common prefixes and suffixes exactly.
 - A file is only saved after the system has said that it's neither of the inputs.
 
-The proofs take a file to stay as it is while it's read. They stop where src/main.stet passes on the
-bytes and picks the exit code. `compare` isn't proved never to crash, and neither command is proved
-to finish.
+The proofs assume that a file stays as it is while it's read. `compare` isn't proved never to crash,
+and neither command is proved to finish.
 
 **Only tested:**
+- What `apply` prints is the draft that it built, a saved file has the bytes that were made for it,
+  and the exit code is right.
 - The search and the abridging pass those checks, and the changes are small. They aren't always the
   smallest possible.
 - Abridging gives the same list and the same marked-up copy as the full drafts would.
 - A paragraph that each draft has once either stays or moves.
 - A byte-order mark at a draft's start never changes which words changed or which paragraphs moved.
 - A plain comparison with no vectors or hashing (src/plain_*.tests) gives the same list.
-- The fingerprints are right, so a list that's damaged or for another draft is refused even if its
-  edits fit.
+- The sizes and hashes in a list's header are right and can be read back, so a list that's damaged
+  or for another draft is refused even if its edits fit.
 - A draft that changes while it's read is noticed, and a file is saved whole or not at all.
 - The marked-up copy is right. Whole or in passages, it has every change and its context. It's
   valid UTF-8, and no draft can send a command to the terminal through it.
