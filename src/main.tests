@@ -527,3 +527,25 @@ test "drafts that differ only in case get just one line, whatever the other opti
     "The drafts differ only in case.\n",
   )
 }
+
+// Also checks that the saved list applies.
+fn check_page(options: Str, before: Str, after: Str, page: Str) {
+  with_drafts(() => {
+    write_file("a", before)
+    write_file("b", after)
+    expect run_command("compare a b -e list {options}")
+      == CommandResult { exit_code: 1, stdout: page }
+    expect run_command("apply a list") == CommandResult { stdout: after }
+  })
+}
+
+test "invisible characters are shown by their codes, but not in context" with scenarios {
+  check_page(
+    "",
+    "We ❤\u{fe0f} you. Pay 30 pounds within ten days of our note\u{fe0f} to you.\n",
+    "We ❤\u{fe0f} you. Pay 3\u{2063}0 pounds within ten days\u{e0048}\u{e0069} of our note to you.\n",
+    "@@ line 1 → 1 @@\nWe ❤\u{fe0f} you. Pay [-30-]\{+3<U+2063>0+} pounds within ten "
+      + "[-days-]\{+days<U+E0048><U+E0069>+} of our [-note<U+FE0F>-]\{+note+} to you.\n\n"
+      + "3 words deleted, 3 words inserted, 0 paragraphs moved.\n",
+  )
+}
