@@ -1,3 +1,4 @@
+import unicode
 import ./caseless
 import ./compare { Drafts }
 import ./drafts
@@ -113,13 +114,14 @@ fn awkward_text(pieces: [(u8, Bool)]) -> List<u8> {
   concat(["x", pieces.map(((byte, is_any)) => if is_any { byte } else { choices[byte % 16] })])
 }
 
-// Returns what the copy should show for a text, which has no CR LF.
+// Returns what the copy should show for a text, which has no CR LF. Unicode's own table says which
+// characters are invisible.
 fn spelled(text: [u8], is_changed: Bool) -> Text {
   var shown = "", rest = text
   while not rest.is_empty() {
     if [1, 2, 3, 4].first_where(size => rest.first_items(size).utf8() is not none) is some(size) {
       char = rest[..size].utf8_lossy().char_list()[0]
-      is_faint = Int(char) is 0xa0 | 0xad | 0x2000..=0x200d | 0x202f | 0x2060 | 0xfeff
+      is_faint = unicode.is_default_ignorable(char) or Int(char) is 0xa0 | 0x2000..=0x200a | 0x202f
       if char is '\r' | '\u{b}' | '\u{c}' {
         shown.push(' ')
       } else if char is not '\n' | '\t'
