@@ -73,8 +73,9 @@
   second draft, and a long moved passage is shown by its first and last words.
 - The marked-up copy shows a byte that isn't part of valid UTF-8 as `<A3>`. It shows a character
   that isn't safe to print, such as a control character or a direction mark, as `<U+001B>`.
-- In deleted or inserted text, but not in context or moved text, it also shows U+00A0, U+00AD,
-  U+2000 to U+200D, U+202F, U+2060 and U+FEFF by their codes. They all still belong to their words.
+- In deleted or inserted text, but not in context or moved text, it also shows U+00A0, U+2000 to
+  U+200A, U+202F and all of Unicode's invisible (default ignorable) characters by their codes. Those
+  include U+00AD, U+FEFF, variation selectors and tags. They all still belong to their words.
 - The copy doesn't escape text that looks like its own marks or codes, so a program should read the
   edit list.
 

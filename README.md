@@ -36,8 +36,8 @@ with 1. Both commands exit with 2 for trouble.
 
 Drafts are shown as UTF-8. Convert one first if it's in UTF-16, or if its lines end with CR alone.
 Bytes that aren't UTF-8 are shown by their codes, as in `[-<A3>500-]{+<80>500+}`. So are control
-characters and, inside a change, ones that are hard to see, as in `{+30<U+00A0>days+}`. A byte-order
-mark at the start of a draft counts as spacing.
+characters and, in deleted or inserted text, ones that are invisible or hard to see, as in
+`{+30<U+00A0>days+}`. A byte-order mark at the start of a draft counts as spacing.
 
 ## Ignoring case
 With `-i`, a word that only changed case isn't marked or counted.

@@ -413,7 +413,7 @@ fn Page.add_text(edit self, text: [u8], is_changed: Bool = false) {
     match char {
       '\r' if text.get(at) == '\n' => {}
       '\r' | '\u{b}' | '\u{c}' => @text.push(' ')
-      else => if char.is_unsafe_to_print() or (is_changed and is_hard_to_see(char)) {
+      else => if char.is_unsafe_to_print() or (is_changed and is_hard_to_see(Int(char))) {
         @text.extend("<U+{Int(char).hex(4).upper_ascii()}>")
       } else {
         @text.extend(text[end..at])
@@ -423,8 +423,15 @@ fn Page.add_text(edit self, text: [u8], is_changed: Bool = false) {
 }
 
 // These look like an ordinary space, or like nothing.
-fn is_hard_to_see(char: Char) -> Bool {
-  char is '\u{a0}' | '\u{ad}' | '\u{2000}'..='\u{200d}' | '\u{202f}' | '\u{2060}' | '\u{feff}'
+table is_hard_to_see(code: Int) -> Bool {
+  0xa0 or 0xad or 0x34f or 0x115f or 0x1160    => true
+  0x17b4 or 0x17b5 or 0x180b..=0x180f          => true
+  0x2000..=0x200d or 0x202f or 0x2060..=0x206f => true
+  0x3164 or 0xfe00..=0xfe0f or 0xfeff          => true
+  0xffa0 or 0xfff0..=0xfff8                    => true
+  0x1_bca0..=0x1_bca3 or 0x1_d173..=0x1_d17a   => true
+  0xe_0000..=0xe_0fff                          => true
+  else                                         => false
 }
 
 fn Totals.summary(self, pair_count: Size?) -> Text {
