@@ -61,9 +61,8 @@ fn coarse_gaps(tokens: Tokens, omitted: Omitted, batch_size: Size) -> List<Gap> 
   search = Search.new(tokens, omitted, whole, tokens.phrase_numbers(whole), batch_size)
 
   // A unique phrase can mislead, if it has moved across a lot of text that repeats.
-  anchors = chain.heaviest(search.unique_runs())
-  anchored = search.split_around(anchors)
-  unanchored = search.split_without(anchors)
+  anchored = search.split_around(chain.heaviest(search.unique_runs()))
+  unanchored = search.split_without_anchors(anchored)
 
   // A marker's weight may be too low, which only matters to a choice that leaves it in a gap.
   search.fail_if_markers_in(anchored)
@@ -183,12 +182,13 @@ fn Search.split_around(self, anchors: [Run]) -> List<Gap> {
   })
 }
 
-// Matches only the nearest keys. That's one walk from start to end, but it's likely to pass through
-// the anchors. So cores walk on from some of those, and each walk is used if it joins up.
-fn Search.split_without(self, anchors: [Run]) -> List<Gap> {
+// Matches only the nearest keys. That's one walk from start to end, but it's likely to come to the
+// gaps that the anchors left. So cores walk on from some of those, and each walk is used if it
+// joins up. They don't start at anchors, since many of those may lead through one long stretch.
+fn Search.split_without_anchors(self, anchored: [Gap]) -> List<Gap> {
   var starts: List<Gap> = [@whole]
-  for i in @batch_size..anchors.size by @batch_size {
-    starts.push(@trimmed(@whole.starting_at(anchors[i].first, anchors[i].second)))
+  for i in @batch_size..anchored.size by @batch_size {
+    starts.push(@trimmed(@whole.starting_at(anchored[i].first.start, anchored[i].second.start)))
   }
 
   ends = starts[1..].map(start => start.first.start) + [@whole.first.end]
