@@ -549,3 +549,59 @@ test "invisible characters are shown by their codes, but not in context" with sc
       + "3 words deleted, 3 words inserted, 0 paragraphs moved.\n",
   )
 }
+
+// Two copies of a contract that has these of its eight clauses.
+fn contract_twice(numbers: [Int], spaces: Str) -> Text {
+  clauses = numbers.map(n => {
+    closing = if n is 2 | 5 {
+      "Witnessed by an officer of the company."
+    } else {
+      "Initialled by the buyer and the seller."
+    }
+
+    "{n}. This clause covers lot {n}.{spaces}{closing}"
+  })
+
+  (clauses + clauses).join(spaces) + "\n"
+}
+
+fn with_last_lot_changed(contract: Str) -> Text {
+  at = contract.find_last_bytes("lot 8.") else panic("the contract has its last clause")
+  "{contract[..at]}lot 99.{contract[at + 6..]}"
+}
+
+test "clauses that are deleted from two copies of a contract mark no others" with scenarios {
+  closing = "Initialled by the buyer and the seller."
+  (third, sixth) = (
+    "… the company.\n\n[-3. This clause covers lot 3.\n\n{closing}\n\n-]4. This …\n\n",
+    "… the company.\n\n[-6. This clause covers lot 6.\n\n{closing}\n\n-]7. This …\n\n",
+  )
+
+  check_page(
+    "-c 2",
+    contract_twice([1, 2, 3, 4, 5, 6, 7, 8], "\n\n"),
+    with_last_lot_changed(contract_twice([1, 2, 4, 5, 7, 8], "\n\n")),
+    "@@ line 9 → 9 @@\n{third}@@ line 21 → 17 @@\n{sixth}"
+      + "@@ line 41 → 33 @@\n{third}@@ line 53 → 41 @@\n{sixth}"
+      + "@@ line 61 → 45 @@\n… covers lot [-8.-]\{+99.+}\n\nInitialled by …\n\n"
+      + "53 words deleted, 1 word inserted, 0 paragraphs moved.\n",
+  )
+}
+
+test "nor do clauses that are added to both copies, with no blank lines" with scenarios {
+  closing = "Initialled by the buyer and the seller."
+  (third, sixth) = (
+    "… the company.\n\{+3. This clause covers lot 3.\n{closing}\n+}4. This …\n\n",
+    "… the company.\n\{+6. This clause covers lot 6.\n{closing}\n+}7. This …\n\n",
+  )
+
+  check_page(
+    "-c 2",
+    contract_twice([1, 2, 4, 5, 7, 8], "\n"),
+    with_last_lot_changed(contract_twice([1, 2, 3, 4, 5, 6, 7, 8], "\n")),
+    "@@ line 5 → 5 @@\n{third}@@ line 9 → 11 @@\n{sixth}"
+      + "@@ line 17 → 21 @@\n{third}@@ line 21 → 27 @@\n{sixth}"
+      + "@@ line 23 → 31 @@\n… covers lot [-8.-]\{+99.+}\nInitialled by …\n\n"
+      + "1 word deleted, 53 words inserted, 0 paragraphs moved.\n",
+  )
+}
