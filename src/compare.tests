@@ -229,6 +229,33 @@ test "in clauses that repeat, just the words that were replaced are changed" (se
   check_rules(first, second)
 }
 
+// Counts the words that are deleted, inserted and moved.
+fn totals(first: Str, second: Str) -> (Int, Int, Int) {
+  var deleted = 0, inserted = 0, moved = 0
+  for step in compare(first, second) {
+    match step {
+      :delete(text) => deleted += text.words().count()
+      :insert(text) => inserted += text.words().count()
+      :paste(source) => moved += source.of(first).words().count()
+      :keep(_) | :cut(_) => {}
+    }
+  }
+
+  (deleted, inserted, moved)
+}
+
+test "in copies of a contract, just the clauses that went or came are marked" (seed: u32) {
+  (first, second, (deleted, inserted)) = drafts.repeated_pair(seed, scale: each(1, 3, 10))
+  expect totals(first, second) == (deleted, inserted, 0)
+  expect totals(second, first) == (inserted, deleted, 0)
+}
+
+test "the rules hold for copies of a contract" (seed: u32) {
+  (first, second, _) = drafts.repeated_pair(seed)
+  check_rules(first, second)
+  check_rules(second, first)
+}
+
 // Returns the text of each edit that deletes, inserts or moves something.
 fn changed_texts(first: [u8], second: [u8]) -> List<List<u8>> {
   compare(first, second).filter_map(step => match step {

@@ -50,6 +50,16 @@ test "so do clauses that repeat, with some words replaced" (seed: u32) {
   _ = check_same(first, second, any_settings(seed))
 }
 
+test "so do copies of a contract, among paragraphs that don't repeat" (seed: u32) {
+  (first, second, _) = drafts.repeated_pair(seed, scale: 2)
+  (before, after) = (paragraphs(0, seed % 7), paragraphs(7, 7 + seed % 5))
+  _ = check_same(
+    "A\n\n{before}{first}\n\n{after}B",
+    "X\n\n{before}{second}\n\n{after}Y",
+    any_settings(seed),
+  )
+}
+
 test "so do drafts with reused text" (seed: u32) {
   (first, second) = drafts.reused_pair(seed)
   _ = check_same(first, second, any_settings(seed))

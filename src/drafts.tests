@@ -112,6 +112,46 @@ pub fn reworded_pair(seed: Int) -> (Text, Text, List<Text>) {
   (first, second, replaced)
 }
 
+const closings: List<Text> = [
+  "Initialled by the buyer and the seller.",
+  "Signed.",
+  "Witnessed by an officer of the company, who has read all of it, and who keeps a copy on file.",
+]
+
+// Two drafts that have several copies of a contract, whose clauses end in a few ways. The second
+// lacks some clauses, in one copy or in all, and may have a word changed at each end. Also returns
+// how many words were deleted and inserted. `scale` multiplies the number of clauses and copies.
+pub fn repeated_pair(seed: Int, scale: Int = 1) -> (Text, Text, (Int, Int)) {
+  var rng = random.new(seed), first = "", second = "", deleted = 0, inserted = 0
+  (spaces, closing_count) = (["\n", "\n\n"][rng.below(2)], 1 + rng.below(3))
+  clauses = List.filled_by(3 + rng.below(4 * scale), n => {
+    "Clause {n} covers lot {n} of the goods.{spaces}{closings[rng.below(closing_count)]}{spaces}"
+  })
+
+  // The first clause always stays, so that something of each copy does.
+  percent = 10 + 30 * rng.below(3)
+  is_gone = List.filled_by(clauses.size, n => n > 0 and rng.below(100) < percent)
+  copy_count = 2 + rng.below(2 * scale)
+  edited = rng.below(3 * copy_count)
+  for number in 0..copy_count {
+    for n, text in clauses {
+      first += text
+      if is_gone[n] and (edited == number or edited >= copy_count) {
+        deleted += text.words().count()
+      } else {
+        second += text
+      }
+    }
+  }
+
+  if rng.below(2) == 0 {
+    (first, second) = ("Draft{spaces}{first}May", "Final{spaces}{second}June")
+    (deleted, inserted) = (deleted + 2, 2)
+  }
+
+  (first, second, (deleted, inserted))
+}
+
 // Two drafts in which some paragraphs, or their ends, were moved and then edited.
 pub fn reused_pair(seed: Int) -> (List<u8>, List<u8>) {
   var rng = random.new(seed)
