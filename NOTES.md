@@ -43,7 +43,8 @@
   paragraph. Any other U+FEFF is part of a word. A list whose edits take the mark as part of a word
   still applies.
 - A phrase has to occur just once in the text that's still in question. A copy inside a paragraph or
-  a long sentence that didn't change doesn't count against it.
+  a long sentence that didn't change doesn't count against it. Phrases that both drafts have
+  equally often are also paired in order, if that keeps more text.
 - The plain comparison follows the same rules a byte at a time, with no vectors or hashing. It's
   kept in the tests, isn't an option of the command, and needn't give the shortest list.
 - Drafts may have any bytes. Unless `-i` is given they're compared exactly, and Unicode's

@@ -39,6 +39,17 @@ Bytes that aren't UTF-8 are shown by their codes, as in `[-<A3>500-]{+<80>500+}`
 characters and, in deleted or inserted text, ones that are invisible or hard to see, as in
 `{+30<U+00A0>days+}`. A byte-order mark at the start of a draft counts as spacing.
 
+## Text that repeats itself
+A draft may have several copies of the same text, with lines that recur inside each. Clauses that go
+or come are found by way of the phrases around them. More may be marked than changed, and some
+paragraphs shown as moved, if those phrases tell nothing:
+- **Nearly every clause went from some copy or came to one,** and not the same ones in each, or the
+  drafts have different numbers of copies and many clauses changed too.
+- **What's left between the changes is very short,** under about 24 letters, or is only lines that
+  recur.
+
+The edit list is still exact.
+
 ## Ignoring case
 With `-i`, a word that only changed case isn't marked or counted.
 ```
@@ -110,7 +121,8 @@ new place. Quoted text has the escapes `\n`, `\r`, `\t`, `\"`, `\\` and `\xNN`.
 3. Only changed paragraphs are cut into sentences, and only changed sentences into words
    (src/tokens.stet). Equal pieces get the same number (src/numbering.stet).
 4. Phrases that both drafts have once tie them together, and the gaps between those are narrowed
-   down to words. Text that repeats itself is matched at the nearest phrase (src/align.stet).
+   down to words. Text that repeats itself is matched at the nearest phrase, or by pairing the copies
+   of its rarer phrases in order, whichever keeps more (src/align.stet).
 5. Gaps that turn out to have the same words are only changes of spacing (src/respacing.stet).
 6. A whole paragraph that went in one place and came in another is a move (src/moves.stet).
 7. With `--reuse`, phrases tie deleted pieces to inserted ones (src/ties.stet), and steps 2 to 5

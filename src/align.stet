@@ -16,19 +16,29 @@ const tokens_per_gap = 64
 // In a gap with more pairs of tokens than this, it's quicker to number them than to try each pair.
 const max_pairs = 256
 
+// Each new search reads both drafts, so they stop once this many have gained less than an eighth.
+const max_poor_searches = 2
+
 // What the second side has of a key, if it isn't the index of just one token.
 const unseen: u32 = 0
 const repeated = u32.max_value()
 
-// A search of one gap, by a key for each of its tokens. Tokens whose keys are equal are too.
+// A search of one gap, by a key for each of its tokens. Tokens whose keys are equal are too. Two
+// tokens are partners if they're the only ones with their key, unless `by_rare_keys` adds more.
 type Search {
   tokens: read Tokens,
   omitted: read Omitted,
   whole: Gap,
-  keys: List<u32>,      // the first side's, and then the second's
+  keys: [u32],          // the first side's, and then the second's
   partners: List<u32>,  // for each of the first side's keys
   batch_size: Size,
 } where batch_size > 0
+
+// How often each side has a key.
+data Copies { first: u32 = 0, second: u32 = 0 }
+
+// Returns the least n such that neither side has more than 2^n copies.
+fn Copies.level(self) -> Size { (Int(max(@first, @second)) - 1).bit_width() }
 
 // Returns the gaps between the tokens that stay, in order, and may cut some sentences into words
 // to narrow them. Fails if a marker doesn't stay.
@@ -45,8 +55,8 @@ pub fn find_gaps(
     gap = trimmed(wide, (i, j) => tokens.are_equal(i, j))
     if gap.is_empty() { return }
     if not may_have_match(tokens, gap) { return smaller.push(gap) }
-    search = Search.new(tokens, omitted, gap, tokens.token_numbers(gap), batch_size)
-    smaller.append(search.split_around(chain.heaviest(search.unique_runs())))
+    keys = tokens.token_numbers(gap)
+    smaller.append(Search.new(tokens, omitted, gap, keys, batch_size).split_at_anchors())
   })
 
   without_coincidences(tokens, first, fine)
@@ -58,17 +68,110 @@ fn coarse_gaps(tokens: Tokens, omitted: Omitted, batch_size: Size) -> List<Gap> 
 
   whole = trimmed(tokens.everything(), (i, j) => tokens.are_equal(i, j))
   if whole.is_empty() { return [] }
-  search = Search.new(tokens, omitted, whole, tokens.phrase_numbers(whole), batch_size)
+  keys = tokens.phrase_numbers(whole)
+  search = Search.new(tokens, omitted, whole, keys, batch_size)
 
   // A unique phrase can mislead, if it has moved across a lot of text that repeats.
-  anchored = search.split_around(chain.heaviest(search.unique_runs()))
+  anchored = search.split_at_anchors()
   unanchored = search.split_without_anchors(anchored)
 
   // A marker's weight may be too low, which only matters to a choice that leaves it in a gap.
   search.fail_if_markers_in(anchored)
-  if search.weight_of(unanchored) >= search.weight_of(anchored) { return anchored }
+  if search.weight_of(unanchored) >= search.weight_of(anchored) { return search.improved(anchored) }
   search.fail_if_markers_in(unanchored)
-  unanchored
+  search.improved(unanchored)
+}
+
+// Where text repeats, the nearest key may be a line that recurs, and lead the search astray. That
+// strands rarer keys in the gaps of both sides. So this searches again by keys as rare as those,
+// and returns the lightest gaps that it finds.
+fn Search.improved(self, take gaps: List<Gap>) -> List<Gap> {
+  var best = gaps, stranded = @stranded(best), tried = List<Size>(), poor_searches = 0
+  if stranded.is_empty() { return best }
+
+  copies = @count_copies()
+  while poor_searches < max_poor_searches {
+    var weights = [0; 33]
+    for token in stranded {
+      weights[copies[@second_key(token)].level()] += @tokens.size(token)
+    }
+
+    for level in tried { weights[level] = 0 }
+    level = weights.find_where(weight => weight > 0 and weight == weights.max()) else break
+    tried.push(level)
+
+    other = @split_at_nearest(@by_rare_keys(copies, level).split_at_anchors())
+    @fail_if_markers_in(other)
+    (before, after) = (@weight_of(best), @weight_of(other))
+    if 8 * after > 7 * before { poor_searches += 1 }
+    if after < before {
+      best = other
+      stranded = @stranded(best)
+    }
+  }
+
+  best
+}
+
+// Returns the second side's tokens in these gaps whose keys repeat, and are in the first side's
+// too.
+fn Search.stranded(self, gaps: [Gap]) -> List<u32> {
+  var is_in_gap = List.filled(@partners.size, false), found = List<u32>()
+  for gap in gaps {
+    for token in gap.first.start..gap.first.end { is_in_gap[@first_key(token)] = true }
+  }
+
+  for gap in gaps {
+    for token in gap.second.start..gap.second.end {
+      key = @second_key(token)
+      if is_in_gap.get(key) == true and @partners[key] == repeated { found.push(u32(token)) }
+    }
+  }
+
+  found
+}
+
+// Counts the keys that the first side has.
+fn Search.count_copies(self) -> List<Copies> {
+  var copies = List.filled(@partners.size, Copies {})
+  for key in @keys[..copies.size] { copies[key].first += 1 }
+  for key in @keys[copies.size..] {
+    if edit copies.get(key) is some(count) { count.second += 1 }
+  }
+
+  copies
+}
+
+// Returns a search that passes over the keys above a level. If both sides have one of the others
+// equally often, its copies are partners in order.
+fn Search.by_rare_keys(self, copies: [Copies], level: Size) -> Search {
+  // The second side's tokens, as a linked list for each key.
+  var heads = List.filled(copies.size, unseen), links = List.filled(@whole.second.size(), unseen)
+  for i, key in reverse @keys[copies.size..] {
+    if edit heads.get(key) is some(head) {
+      links[i] = replace(edit head, u32(@whole.second.start + i))
+    }
+  }
+
+  var partners = List.filled(copies.size, unseen)
+  for i, key in @keys[..copies.size] {
+    if copies[key].second == 0 or copies[key].level() > level { continue }
+    if copies[key].first == copies[key].second {
+      partners[i] = heads[key]
+      heads[key] = links[partners[i] - @whole.second.start]
+    } else {
+      partners[i] = repeated
+    }
+  }
+
+  Search {
+    tokens: @tokens,
+    omitted: @omitted,
+    whole: @whole,
+    keys: @keys,
+    partners,
+    batch_size: @batch_size,
+  }
 }
 
 inline fn split_each(
@@ -104,7 +207,7 @@ fn Search.new(
   tokens: Tokens,
   omitted: Omitted,
   whole: Gap,
-  take keys: List<u32>,
+  keys: [u32],
   batch_size: Size,
 ) -> Search {
   require batch_size > 0
@@ -135,8 +238,8 @@ inline fn Search.may_be_shared(self, key: u32) -> Bool {
   @partners.get(key) is some(partner) and partner != unseen
 }
 
-// Returns the tokens whose keys both sides have just once, in the first draft's order.
-fn Search.unique_runs(self) -> List<Run> {
+// Returns the tokens that have partners, in the first draft's order.
+fn Search.partner_runs(self) -> List<Run> {
   size = @batch_size * tokens_per_gap
   parallel
     .filled_by(@partners.size.ceil_div(size), batch => {
@@ -167,16 +270,21 @@ fn Search.unique_runs(self) -> List<Run> {
     .flatten()
 }
 
-// Matches the anchors, and then the nearest keys between them.
-fn Search.split_around(self, anchors: [Run]) -> List<Gap> {
+// Matches the heaviest chain of partners, which are the anchors, and then the nearest keys between
+// them.
+fn Search.split_at_anchors(self) -> List<Gap> {
   var between = List<Gap>(), rest = @whole
-  for run in anchors {
+  for run in chain.heaviest(@partner_runs()) {
     between.push(rest.up_to(run.first, run.second))
     rest = rest.starting_at(run.first + run.length, run.second + run.length)
   }
 
   between.push(rest)
-  split_each(between, @batch_size, (gap, edit smaller) => {
+  @split_at_nearest(between)
+}
+
+fn Search.split_at_nearest(self, gaps: [Gap]) -> List<Gap> {
+  split_each(gaps, @batch_size, (gap, edit smaller) => {
     rest_of_gap = @walk(@trimmed(gap), gap.first.end, edit smaller)
     if not rest_of_gap.is_empty() { smaller.push(rest_of_gap) }
   })

@@ -56,20 +56,85 @@ fn phrase_pairs(first: [Token], second: [Token]) -> List<Pair> {
     second: plain_tokens.phrase_keys(second),
   }
 
-  var best = Alignment { first, second, words, pairs: [(-1, -1), (first.size, second.size)] }
-  best.extend()
+  var ends = Alignment { first, second, words, pairs: [(-1, -1), (first.size, second.size)] }
+  ends.extend()
 
-  var unanchored = copy best
+  var best = copy ends, unanchored = copy ends
   unanchored.add_nearest(phrases)
   best.add_unique(phrases)
   best.add_nearest(phrases)
   if unanchored.kept_size() > best.kept_size() { best = unanchored }
+
+  (open, all_levels) = (ends.unmatched(), List.filled_by(32, n => n + 1))
+  var tried = List<Int>(), poor_tries = 0
+  while poor_tries < 2 {
+    (ours, theirs) = best.unmatched()
+    stranded = theirs.filter(j => ours.any(i => phrases.match_at((i, j))))
+    levels = stranded.map(j => (phrases.level_of(phrases.second[j], open), second[j].text.size))
+    level = all_levels
+        .filter(n => not tried.has(n) and levels.any(it => it.0 == n))
+        .min_by(n => (-levels.filter(it => it.0 == n).sum(it => it.1), n))
+      else break
+    tried.push(level)
+
+    var other = copy ends
+    rare = phrases.up_to_level(level, open)
+    other.add_copies_in_order(rare)
+    other.add_nearest(rare)
+    other.add_nearest(phrases)
+    if 8 * other.lost_size() > 7 * best.lost_size() { poor_tries += 1 }
+    if other.kept_size() > best.kept_size() { best = other }
+  }
+
   copy best.inner_pairs()
+}
+
+// Some of each draft's tokens.
+type Indexes = (List<Int>, List<Int>)
+
+fn Alignment.unmatched(self) -> Indexes {
+  (
+    List.filled_by(@first.size, i => Int(i)).filter(i => @pairs.all(pair => pair.0 != i)),
+    List.filled_by(@second.size, j => Int(j)).filter(j => @pairs.all(pair => pair.1 != j)),
+  )
+}
+
+fn Keys.copies_of(self, key: [u8], among: Indexes) -> Indexes {
+  (among.0.filter(i => @first[i] == key), among.1.filter(j => @second[j] == key))
+}
+
+// Neither draft has the key more than 2^level times.
+fn Keys.level_of(self, key: [u8], among: Indexes) -> Int {
+  (ours, theirs) = @copies_of(key, among)
+  var level = 0
+  while max(ours.size, theirs.size) > 1 << level { level += 1 }
+  level
+}
+
+// Makes the other keys match nothing.
+fn Keys.up_to_level(self, level: Int, among: Indexes) -> Keys {
+  Keys {
+    first: @first.map(key => if @level_of(key, among) <= level { key } else { concat(["-"]) }),
+    second: @second,
+  }
+}
+
+fn Alignment.add_copies_in_order(edit self, keys: Keys) {
+  open = @unmatched()
+  candidates = open.0.filter_map(i => {
+    (ours, theirs) = keys.copies_of(keys.first[i], open)
+    if ours.size == theirs.size { some((i, theirs[try ours.find(i)])) } else { none }
+  })
+
+  @pairs = (@pairs + @heaviest_chain(candidates)).sorted()
+  @extend()
 }
 
 fn Alignment.inner_pairs(self) -> [Pair] { @pairs[1..@pairs.size - 1] }
 
 fn Alignment.kept_size(self) -> Int { @inner_pairs().sum(pair => @first[pair.0].text.size) }
+
+fn Alignment.lost_size(self) -> Int { size_of(@first) + size_of(@second) - 2 * @kept_size() }
 
 // Matches the equal tokens that follow a match, and then those that come before one.
 fn Alignment.extend(edit self) {
