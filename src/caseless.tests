@@ -85,11 +85,7 @@ fn check_rules(first: [u8], second: [u8]) {
   // Rules 4 and 10.
   expect not plain_compare.copies_of_changed(first, list, second).has((1, 1))
   bom_edits = Int(plain_prose.body(first).start != plain_prose.body(second).start)
-  for change in list[bom_edits..].split_where(step => step is :keep(_)) {
-    [:delete(deleted), :insert(inserted)] = change else continue
-    (before, after) = (deleted.words().list(), inserted.words().list())
-    expect before.is_empty() or (before.first() != after.first() and before.last() != after.last())
-  }
+  expect not plain_compare.replaces_a_word_by_itself(list[bom_edits..])
 }
 
 test "the rules hold for revised drafts" (seed: u32) {

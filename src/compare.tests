@@ -152,15 +152,6 @@ fn Places.check(self, text: [u8], other: [u8]) {
   }
 }
 
-// Checks that no words are replaced by others that start or end the same way.
-fn check_replacements(list: [Edit]) {
-  for change in list.split_where(step => step is :keep(_)) {
-    [:delete(deleted), :insert(inserted)] = change else continue
-    (before, after) = (deleted.words().list(), inserted.words().list())
-    expect before.is_empty() or (before.first() != after.first() and before.last() != after.last())
-  }
-}
-
 fn check_rules(first: [u8], second: [u8]) {
   list = compare(first, second)
   expect edits.apply(first, list) == second
@@ -169,7 +160,7 @@ fn check_rules(first: [u8], second: [u8]) {
 
   // A byte-order mark that's added or removed is an edit by itself, and has no words.
   bom_edits = Int(plain_prose.body(first).start != plain_prose.body(second).start)
-  check_replacements(list[bom_edits..])
+  expect not plain_compare.replaces_a_word_by_itself(list[bom_edits..])
 
   var in_first = Places {}, in_second = Places {}, pasted = List<Span>()
   for step in list {
@@ -290,6 +281,8 @@ test "the rules hold wherever a tiny draft has U+FEFF, or the start of one" {
 test "the rules hold for any bytes" (first: List<u8>, second: List<u8>) {
   check_rules(first, second)
 }
+
+test "a vertical tab is spacing" { check_rules("\u{b}", "\t\u{b}\t") }
 
 test "the rules hold for all tiny drafts" {
   var texts: List<Text> = [""]
