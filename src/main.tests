@@ -605,3 +605,28 @@ test "nor do clauses that are added to both copies, with no blank lines" with sc
       + "1 word deleted, 53 words inserted, 0 paragraphs moved.\n",
   )
 }
+
+test "a heading stays if only stray words are on its other side" with scenarios {
+  (gone, come) = each(
+    ("Risk passes when the buyer collects.", "Every price that a buyer sees includes tax."),
+    ("Written notice goes to the office.", "Any dispute goes to the courts of England."),
+  )
+
+  check_page(
+    each("", "-i"),
+    "{gone}\n\nFees\n\nRent is due monthly.\n",
+    "We ship on Fridays.\n\nFees\n\n{come}\n",
+    "@@ line 1 → 1 @@\n[-{gone}-]\{+We ship on Fridays.+}\n\nFees\n\n"
+      + "[-Rent is due monthly.-]\{+{come}+}\n\n10 words deleted, 12 words inserted, 0 paragraphs moved.\n",
+  )
+}
+
+test "a heading moves if it passed four words in a row" with scenarios {
+  check_page(
+    "",
+    "Fees\n\nRent is paid within 30 days.\n",
+    "Rent is paid within 90 days.\n\nFees\n",
+    "@@ line 1 → 1 @@\n[~moved to line 3: Fees~]\n\nRent is paid within [-30-]\{+90+} days.\n\n"
+      + "\{~moved from line 1: Fees~}\n\n1 word deleted, 1 word inserted, 1 paragraph moved.\n",
+  )
+}
