@@ -1,11 +1,5 @@
 # Notes
 
-## Open questions
-- With `-i`, should a paragraph that moved and changed case count as moved? Rule 3 and SPEC.md say
-  that its text has to be identical, so for now it's deleted and inserted, though only case changed.
-- With `-i`, should a paragraph in another case count as a copy for rule 4? For now it doesn't. So if
-  `Notice` becomes `NOTICE` and the only other `NOTICE` goes, it's `Notice` that's shown as deleted.
-
 ## Rules that must always hold
 1. Applying the edit list to the first draft gives exactly the second, byte for byte, whether
    it's printed or saved. That includes a byte-order mark.
@@ -33,6 +27,8 @@
 15. `--reuse` never changes the edit list, the exit code or which paragraphs moved.
 16. `-i` hides nothing but the case of the letters A to Z. A word that differs in any other way is
     still marked.
+17. With any options, a paragraph is shown as moved only if it passed a whole paragraph, or four
+    words in a row, that stayed.
 
 ## Other rules
 - A word is a run of bytes between ASCII white space, so `don't`, `3.14` and `end.` are one word
@@ -115,6 +111,8 @@
 - The saved edit list is the same as without the option, so it has every change of case (rule 1).
 - A paragraph that moved and changed case is a deletion and an insertion (rule 3). `--reuse` may show
   it as a pair with no changes.
+- A paragraph in another case isn't a copy. So if `Notice` becomes `NOTICE` and the only other
+  `NOTICE` goes, it's `Notice` that's shown as deleted.
 - The drafts are matched as if they were in lower case. That may delete or insert a part of a
   paragraph that each has once (rule 4), or that they have equally often in lower case. Then they're
   matched again. Paragraphs that they have equally often, letter for letter, stay or move as they

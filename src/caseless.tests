@@ -1,4 +1,5 @@
 import ./drafts
+import ./move_rules
 import ./plain_compare
 import ./plain_prose { lower }
 
@@ -75,6 +76,7 @@ fn check_rules(first: [u8], second: [u8]) {
   expect edits.apply(lower(first), list) == lower(second)
   expect list == plain_compare.compare_ignoring_case(first, second)
   expect list == list_of(first, second, batch_size: 1)
+  move_rules.check_moves_pass_something(first, list, second)
 
   var at = 0
   for step in list {
@@ -91,6 +93,14 @@ fn check_rules(first: [u8], second: [u8]) {
 test "the rules hold for revised drafts" (seed: u32) {
   (first, second) = drafts.recased_pair(seed)
   check_rules(first, second)
+}
+
+test "the rules hold for headings among stray words, and for paragraphs that are much alike" (
+  seed: u32,
+) {
+  for (first, second) in [drafts.rewritten_pair(seed), drafts.jumbled_pair(seed)] {
+    check_rules(drafts.recased(first, seed), drafts.recased(second, Int(seed) + 1))
+  }
 }
 
 test "the rules hold with byte-order marks" (seed: u32) {

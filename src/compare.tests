@@ -1,4 +1,5 @@
 import ./drafts
+import ./move_rules
 import ./plain_compare
 import ./plain_prose
 
@@ -157,6 +158,7 @@ fn check_rules(first: [u8], second: [u8]) {
   expect edits.apply(first, list) == second
   expect list == plain_compare.compare(first, second)
   expect list == compare(first, second, batch_size: 1)
+  move_rules.check_moves_pass_something(first, list, second)
 
   // A byte-order mark that's added or removed is an edit by itself, and has no words.
   bom_edits = Int(plain_prose.body(first).start != plain_prose.body(second).start)
@@ -245,6 +247,17 @@ test "the rules hold for copies of a contract" (seed: u32) {
   (first, second, _) = drafts.repeated_pair(seed)
   check_rules(first, second)
   check_rules(second, first)
+}
+
+test "headings stay, whatever stray words the rewritten text around them shares" (seed: u32) {
+  (first, second) = drafts.rewritten_pair(seed)
+  expect totals(first, second).2 == 0
+  check_rules(first, second)
+}
+
+test "the rules hold for short paragraphs that are much alike" (seed: u32) {
+  (first, second) = drafts.jumbled_pair(seed)
+  check_rules(first, second)
 }
 
 // Returns the text of each edit that deletes, inserts or moves something.

@@ -60,6 +60,12 @@ test "so do copies of a contract, among paragraphs that don't repeat" (seed: u32
   )
 }
 
+test "so do headings among stray words, and paragraphs that are much alike" (seed: u32) {
+  ((first, second), (ours, theirs)) = (drafts.rewritten_pair(seed), drafts.jumbled_pair(seed))
+  stays = paragraphs(0, seed % 5)
+  _ = check_same("{first}{stays}{ours}", "{second}{stays}{theirs}", any_settings(seed))
+}
+
 test "so do drafts with reused text" (seed: u32) {
   (first, second) = drafts.reused_pair(seed)
   _ = check_same(first, second, any_settings(seed))

@@ -152,6 +152,57 @@ pub fn repeated_pair(seed: Int, scale: Int = 1) -> (Text, Text, (Int, Int)) {
   (first, second, (deleted, inserted))
 }
 
+const headings: List<Text> = ["Fees", "* * *", "Chapter 2", "Ox"]
+const strays: List<Text> = ["the buyer", "goes to the", "notwithstanding", "of", "to the office"]
+
+// Two drafts with the same headings in the same order. The text between those either stays or is
+// unrelated, apart from some stray words, which never make four in a row or a whole paragraph.
+pub fn rewritten_pair(seed: Int) -> (Text, Text) {
+  var rng = random.new(seed), first = "", second = ""
+  for number in 0..2 + rng.below(5) {
+    if number > 0 {
+      heading = "{headings[rng.below(headings.size)]}\n\n"
+      (first, second) = (first + heading, second + heading)
+    }
+
+    if rng.below(5) == 0 {
+      stays = "Section {number} stays just as it was.\n\n"
+      (first, second) = (first + stays, second + stays)
+    } else {
+      first += with_strays("old{number}", edit rng)
+      second += with_strays("new{number}", edit rng)
+    }
+  }
+
+  (first, second)
+}
+
+fn with_strays(word: Str, edit rng: random.Rng) -> Text {
+  count = rng.below(4)
+  if count == 0 { return "" }
+  List.filled_by(count, _ => "{word} {strays[rng.below(strays.size)]} ").join("") + "{word}.\n\n"
+}
+
+// Two drafts of short paragraphs, made of so few words that they often have copies or match in
+// part.
+pub fn jumbled_pair(seed: Int) -> (Text, Text) {
+  var rng = random.new(seed)
+  (vocabulary, max_words) = (2 + rng.below(12), 1 + rng.below(7))
+  stock = List.filled_by(2 + rng.below(7), _ => {
+    List.filled_by(1 + rng.below(max_words), _ => "w{rng.below(vocabulary)}").join(" ")
+  })
+
+  drafts = List.filled_by(2, _ => {
+    List
+      .filled_by(rng.below(9), _ => {
+        stock[rng.below(stock.size)] + if rng.below(6) == 0 { "\n" } else { "\n\n" }
+      })
+      .join("")
+  })
+
+  (drafts[0], drafts[1])
+}
+
 // Two drafts in which some paragraphs, or their ends, were moved and then edited.
 pub fn reused_pair(seed: Int) -> (List<u8>, List<u8>) {
   var rng = random.new(seed)
