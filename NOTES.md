@@ -57,7 +57,12 @@
 - A paragraph that was both moved and edited is a deletion and an insertion. So is a moved sentence.
   `--reuse` may show either as a pair, but never counts it as moved.
 - Paragraphs that moved together are one move. If two passages swap, the shorter one usually moves.
+- For rule 17, words are in a row if they're neighbors in both drafts, however they're spaced. A
+  paragraph is whole if its words are a paragraph in both, so not if it was joined to another.
+- A paragraph that passed less than that stays, and the stray words that it passed are deleted and
+  inserted. If several such paragraphs changed order, as much of their text stays as can.
 - Copies of a paragraph are paired in order, and any that are left over are deleted or inserted.
+  Those that would pass too little to move are paired first.
 - A short word or two that match in the middle of a rewritten passage count as part of the rewrite.
 - Words that were only spaced anew may count as part of a real change that they touch, or that's
   in the same stretch of text that repeats itself.

@@ -39,6 +39,11 @@ Bytes that aren't UTF-8 are shown by their codes, as in `[-<A3>500-]{+<80>500+}`
 characters and, in deleted or inserted text, ones that are invisible or hard to see, as in
 `{+30<U+00A0>days+}`. A byte-order mark at the start of a draft counts as spacing.
 
+## What counts as a move
+Only whole, identical paragraphs move. The drafts can't always settle which text moved, so there's
+one rule: **a paragraph only moves if it passed something that stayed, either a whole paragraph or
+four words in a row.** Otherwise the paragraph stays, and the stray words are deleted and inserted.
+
 ## Text that repeats itself
 A draft may have several copies of the same text, with lines that recur inside each. Clauses that go
 or come are found by way of the phrases around them. More may be marked than changed, and some
@@ -124,7 +129,8 @@ new place. Quoted text has the escapes `\n`, `\r`, `\t`, `\"`, `\\` and `\xNN`.
    down to words. Text that repeats itself is matched at the nearest phrase, or by pairing the copies
    of its rarer phrases in order, whichever keeps more (src/align.stet).
 5. Gaps that turn out to have the same words are only changes of spacing (src/respacing.stet).
-6. A whole paragraph that went in one place and came in another is a move (src/moves.stet).
+6. A whole paragraph that went in one place and came in another is a move (src/moves.stet). If it
+   passed too little, it stays (src/kept.stet), and steps 3 to 5 search the text on each side again.
 7. With `--reuse`, phrases tie deleted pieces to inserted ones (src/ties.stet), and steps 2 to 5
    compare each two that choose each other (src/reuse.stet).
 

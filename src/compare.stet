@@ -3,12 +3,13 @@ import parallel
 import ./align
 import ./edits { Edit, Mark }
 import ./gap { Gap }
+import ./kept { Kept }
 import ./moves { Move }
 import ./omissions { Omitted }
 import ./prose { Span }
 import ./respacing
 import ./stretches
-import ./tokens { Balanced }
+import ./tokens { Balanced, Tokens }
 
 // A core takes this many gaps at a time.
 pub const usual_batch_size = 256
@@ -49,9 +50,8 @@ pub fn propose(
 ) -> (List<Edit>, List<Mark>) {
   require batch_size > 0
 
-  batches = find_changes(first, second, own, omitted, batch_size, whole)
-  all_moves = moves.find(own.first, own.second, batches)
-  all_sources = all_moves.map(move => move.source).sorted_by(source => source.start)
+  (batches, all_moves) = find_changes_and_moves(first, second, own, omitted, batch_size, whole)
+  all_sources = sources_of(all_moves)
 
   // Each batch gives its edits, and the bytes that they cover.
   parts = parallel.map(batches, changes => {
@@ -102,16 +102,15 @@ pub fn propose(
   (list, marks)
 }
 
-// Returns the places where the text differs between one token that stays and the next, in batches.
-// Some of them differ only in their spaces, or in case.
-fn find_changes(
+// Returns the changes in batches, and the moves, whose paragraphs are inside those changes.
+fn find_changes_and_moves(
   first: [u8],
   second: [u8],
   own: Drafts,
   omitted: Omitted,
   batch_size: Size,
   whole: read Balanced?,
-) -> List<List<Gap>> {
+) -> (List<List<Gap>>, List<Move>) {
   require batch_size > 0
 
   var cut = if whole is some(paragraphs) {
@@ -119,6 +118,48 @@ fn find_changes(
   } else {
     tokens.cut(first, second, tokens.changed_middle(first, second))
   }
+
+  batches = find_changes(edit cut, first, second, own, omitted, batch_size)
+  var kept = Kept.between(own.first, own.second, cut.middle, batches)
+  all_moves = moves.find(edit kept, cut.shared, omitted.first)
+  if not kept.is_revised { return (batches, all_moves) }
+
+  // A change that's new hasn't been searched for words that stay. That's safe unless it has a move.
+  earlier = Kept.between(own.first, own.second, cut.middle, batches).changes()
+  sources = sources_of(all_moves)
+  revised = parallel.map(kept.changes().chunks(batch_size).list(), changes => {
+    changes.flat_map(change => {
+      if not (prose.has_words(change.first.of(first)) and prose.has_words(change.second.of(second)))
+          or within(change.first, earlier, it => it.first.start).first() == change
+          or not within(change.first, sources, source => source.start).is_empty()
+          or not within(change.second, all_moves, move => move.target.start).is_empty() {
+        return [change]
+      }
+
+      var part = cut.cut_again(change)
+      find_changes(edit part, first, second, own, Omitted {}, batch_size).flatten()
+    })
+  })
+
+  (revised, all_moves)
+}
+
+// Returns them in order.
+fn sources_of(all_moves: [Move]) -> List<Span> {
+  all_moves.map(move => move.source).sorted_by(source => source.start)
+}
+
+// Returns the places where the text differs between one token that stays and the next, in batches.
+// Some of them differ only in their spaces, or in case.
+fn find_changes(
+  edit cut: Tokens,
+  first: [u8],
+  second: [u8],
+  own: Drafts,
+  omitted: Omitted,
+  batch_size: Size,
+) -> List<List<Gap>> {
+  require batch_size > 0
 
   var gaps = align.find_gaps(edit cut, first, omitted)
 

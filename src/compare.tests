@@ -77,6 +77,27 @@ test "a paragraph that passes an edited one doesn't hide the edit" {
     == "[~Title][\n\n]{start} [April](May) {end}(\n\n)(~Title)"
 }
 
+test "a paragraph moves past four words in a row or a whole paragraph, and past nothing less" {
+  expect shown("Ox\n\na b c d e", "a b\nc d x\n\nOx") == "[~Ox][\n\n]a b[ ](\n)c d [e](x\n\n)(~Ox)"
+  expect shown("Ox\n\na b c e", "a b c x\n\nOx") == "(a b c x\n\n)Ox[\n\na b c e]"
+  expect shown("Ox\n\na b c d e", "a b x c d e\n\nOx") == "(a b x c d e\n\n)Ox[\n\na b c d e]"
+  expect shown("Ox\n\naa bb", "aa\nbb\n\nOx") == "[~Ox][\n\n]aa[ ](\n)bb(\n\n)(~Ox)"
+  expect shown("Ox\n\naa bb", "aa bb cc\n\nOx") == "(aa bb cc\n\n)Ox[\n\naa bb]"
+}
+
+test "the words beside a paragraph that stays are matched, once stray ones are out of the way" {
+  expect shown("a red hat, notwithstanding\n\nOx\n\nb", "a big red cap\n\nOx\n\nnotwithstanding c")
+    == "a (big )red [hat, notwithstanding](cap)\n\nOx\n\n[b](notwithstanding c)"
+  expect shown("x notwithstanding\n\nOx\n\nb of d", "y\n\nOx\n\nc of notwithstanding e")
+    == "[x notwithstanding](y)\n\nOx\n\n[b](c) of [d](notwithstanding e)"
+}
+
+test "a heading that stayed isn't taken for a copy that went from elsewhere" {
+  stays = "The long paragraph that stays."
+  expect shown("Ox\n\n{stays}\n\nx notwithstanding\n\nOx", "{stays}\n\nOx\n\nnotwithstanding y")
+    == "[Ox\n\n]{stays}\n\n[x notwithstanding\n\n]Ox(\n\nnotwithstanding y)"
+}
+
 test "a paragraph that passes many copies of another is the one that moved" {
   filler = "Nothing to see.\n\n".repeat(20)
   lone = "The only paragraph that's different."
@@ -250,8 +271,10 @@ test "the rules hold for copies of a contract" (seed: u32) {
 }
 
 test "headings stay, whatever stray words the rewritten text around them shares" (seed: u32) {
-  (first, second) = drafts.rewritten_pair(seed)
-  expect totals(first, second).2 == 0
+  // A heading that repeats may be matched with another copy, and so pass a whole paragraph.
+  may_repeat_headings = each(false, true)
+  (first, second) = drafts.rewritten_pair(seed, may_repeat_headings)
+  expect may_repeat_headings or totals(first, second).2 == 0
   check_rules(first, second)
 }
 

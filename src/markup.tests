@@ -65,7 +65,8 @@ test "spacing is shown if it's asked for, or if it joins or splits paragraphs" {
 }
 
 test "a join or a split is shown even if a paragraph moved from there or to there" {
-  (apart, joined) = ("One two.\n\nMoved\n\nThree four.", "One two. Three four.\n\nMoved")
+  (apart, joined) =
+    ("One two.\n\nMoved\n\nThree four five six.", "One two. Three four five six.\n\nMoved")
   expect marked(apart, joined).contains("two.[-↵↵-][~moved to line 3: Moved~][-↵↵-]\{+␣+}Three")
   expect marked(joined, apart)
     .contains("two.[-␣-]\{+↵↵+}\n\n\{~moved from line 3: Moved~}\{+↵↵+}\n\nThree")

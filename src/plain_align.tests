@@ -1,7 +1,7 @@
 // The tokens that stay, found by trying every pair. This calls none of the program's code.
 import ./gap { Gap }
 import ./plain_prose
-import ./plain_tokens { Token }
+import ./plain_tokens { Token, Whole }
 
 // A token of the first draft and one of the second, by their indexes.
 pub type Pair = (Int, Int)
@@ -20,9 +20,9 @@ pub fn match_drafts(
   first_text: [u8],
   second_text: [u8],
   middle: Gap,
-  own: ([u8], [u8])? = none,
+  whole: Whole = :balanced,
 ) -> Matched {
-  coarse = plain_tokens.cut(first_text, second_text, middle, own)
+  coarse = plain_tokens.cut(first_text, second_text, middle, whole)
   found = phrase_pairs(coarse.0, coarse.1)
   first = plain_tokens.cut_other_sentences(first_text, coarse.0, found.map(pair => pair.0))
   second = plain_tokens.cut_other_sentences(second_text, coarse.1, found.map(pair => pair.1))

@@ -3,9 +3,10 @@
 import ./edits { Edit }
 import ./gap { Gap }
 import ./plain_align
+import ./plain_moves { is_inside }
 import ./plain_prose { is_blank }
 import ./plain_respacing
-import ./plain_tokens
+import ./plain_tokens { Whole }
 import ./prose { Span }
 
 // A moved byte has the place, in the first draft, of all that moved with it.
@@ -96,33 +97,38 @@ fn compare_drafts(first: [u8], second: [u8], exact: Exact) -> List<Edit> {
 fn compare_bodies(own_first: [u8], own_second: [u8], exact: Exact) -> List<Edit> {
   first = if exact is :all { copy own_first } else { plain_prose.lower(own_first) }
   second = if exact is :all { copy own_second } else { plain_prose.lower(own_second) }
-  var middle = plain_tokens.changed_middle(first, second), own: ([u8], [u8])? = none
+  var middle = plain_tokens.changed_middle(first, second), whole = Whole.balanced
   if exact is :paragraphs {
     middle = Gap { first: plain_prose.whole(first), second: plain_prose.whole(second) }
-    own = (own_first, own_second)
+    whole = :balanced_in(own_first, own_second)
   }
 
-  tokens = plain_align.match_drafts(first, second, middle, own)
-  (of_first, of_second) =
-    (plain_respacing.pieces(first, tokens.first), plain_respacing.pieces(second, tokens.second))
-  pairs = plain_respacing.kept_pairs(tokens.first, tokens.second, tokens.pairs, of_first, of_second)
+  found = kept_words(first, second, middle, whole)
+  settled = plain_moves.settle(own_first, own_second, middle, found)
 
-  // Everything stays, apart from what lies between the matched pieces and isn't the same.
+  // A change that's new is searched by itself, unless it has a move.
+  earlier = changes_between(found, middle)
+  changes = changes_between(settled.kept, middle).flat_map(change => {
+    has_move = settled.moves.any(
+      move => is_inside(move.first, change.first) or is_inside(move.second, change.second)
+    )
+    if has_move or earlier.has(change) { return [change] }
+    changes_between(kept_words(first, second, change, :nothing), change)
+  })
+
+  // Everything stays, apart from what lies between the matched words and isn't the same.
   var first_fates = List.filled(first.size, Fate.kept)
   var second_fates = List.filled(second.size, Fate.kept)
-  starts = [(middle.first.start, middle.second.start)].list()
-    + pairs.map(pair => (of_first[pair.0].span.end, of_second[pair.1].span.end))
-  ends = pairs.map(pair => (of_first[pair.0].span.start, of_second[pair.1].span.start))
-    + [(middle.first.end, middle.second.end)]
-  for i, start in starts {
-    first_fates[start.0..ends[i].0].fill(:changed)
-    second_fates[start.1..ends[i].1].fill(:changed)
+  for change in changes {
+    first_fates[change.first.start..change.first.end].fill(:changed)
+    second_fates[change.second.start..change.second.end].fill(:changed)
   }
 
-  mark_moves(own_first, edit first_fates, own_second, edit second_fates)
+  mark_moves(settled.moves, first, edit first_fates, second, edit second_fates)
 
-  for i, start in starts {
-    (first_end, second_end) = ends[i]
+  for change in changes {
+    start = (change.first.start, change.second.start)
+    (first_end, second_end) = (change.first.end, change.second.end)
     var prefix = 0, suffix = 0
     room = min(first_end - start.0, second_end - start.1)
     for size in 1..=room {
@@ -149,12 +155,40 @@ fn compare_bodies(own_first: [u8], own_second: [u8], exact: Exact) -> List<Edit>
   list_edits(first, first_fates, second, second_fates)
 }
 
-fn mark_moves(first: [u8], edit first_fates: [Fate], second: [u8], edit second_fates: [Fate]) {
-  var sources = changed_paragraphs(first, first_fates), last: (Span, Span)? = none
-  for paragraph in changed_paragraphs(second, second_fates) {
-    text = second[paragraph.start..paragraph.end]
-    index = sources.find_where(span => first[span.start..span.end] == text) else continue
-    var source = sources.remove(index), target = paragraph
+fn kept_words(first: [u8], second: [u8], part: Gap, whole: Whole) -> List<Gap> {
+  tokens = plain_align.match_drafts(first, second, part, whole)
+  (of_first, of_second) =
+    (plain_respacing.pieces(first, tokens.first), plain_respacing.pieces(second, tokens.second))
+  plain_respacing.kept_pairs(tokens.first, tokens.second, tokens.pairs, of_first, of_second)
+    .flat_map(((i, j)) => plain_moves.word_by_word(first, second, Gap {
+      first: of_first[i].span,
+      second: of_second[j].span,
+    }))
+}
+
+fn changes_between(kept: [Gap], all: Gap) -> List<Gap> {
+  List.filled_by(kept.size + 1, i => Gap {
+    first: Span {
+      start: kept.get(i - 1)?.first.end else all.first.start,
+      end: kept.get(i)?.first.start else all.first.end,
+    },
+    second: Span {
+      start: kept.get(i - 1)?.second.end else all.second.start,
+      end: kept.get(i)?.second.start else all.second.end,
+    },
+  })
+}
+
+fn mark_moves(
+  moves: [Gap],
+  first: [u8],
+  edit first_fates: [Fate],
+  second: [u8],
+  edit second_fates: [Fate],
+) {
+  var last: (Span, Span)? = none
+  for move in moves {
+    var source = move.first, target = move.second
     if last is some((last_source, last_target)) and last_source.end <= source.start {
       between = first[last_source.end..source.start]
       if between.all(is_blank) and between == second[last_target.end..target.start] {
@@ -166,11 +200,6 @@ fn mark_moves(first: [u8], edit first_fates: [Fate], second: [u8], edit second_f
     second_fates[target.start..target.end].fill(:moved(source))
     last = (source, target)
   }
-}
-
-fn changed_paragraphs(text: [u8], fates: [Fate]) -> List<Span> {
-  plain_prose.paragraphs(text, plain_prose.whole(text))
-    .filter(span => { fates[span.start..span.end].all(fate => fate is :changed) })
 }
 
 fn is_moved(first: Fate, second: Fate) -> Bool { first is :moved(_) or second is :moved(_) }

@@ -30,16 +30,24 @@ fn blank_lines(text: [u8]) -> List<Span> {
   found
 }
 
-// If the drafts are given in another case as `own`, whole paragraphs have those letters.
+// Which paragraphs are tokens. If the drafts are given in another case too, they have those
+// letters.
+pub type Whole = balanced | balanced_in([u8], [u8]) | nothing
+
 pub fn cut(
   first: [u8],
   second: [u8],
   middle: Gap,
-  own: ([u8], [u8])? = none,
+  whole: Whole = :balanced,
 ) -> (List<Token>, List<Token>) {
-  (ours, theirs) = own else (first, second)
+  (ours, theirs) = if whole is :balanced_in(one, other) { (one, other) } else { (first, second) }
   var of_first = tokens_at(ours, plain.paragraphs(first, middle.first), 0)
   var of_second = tokens_at(theirs, plain.paragraphs(second, middle.second), 0)
+  if whole is :nothing {
+    of_first = tokens_at(first, plain.sentences(first, middle.first), 1)
+    of_second = tokens_at(second, plain.sentences(second, middle.second), 1)
+  }
+
   for grain in 0..2 {
     finer = cut_finer(first, of_first, of_second, grain)
     of_second = cut_finer(second, of_second, of_first, grain)

@@ -9,6 +9,7 @@
 //   case is ignored, a unit in another case is a copy too, but a stretch still has to be identical.
 // - The stretch turns out to stay where it is. align.stet checks that.
 // - Its words don't decide whether a gap is only a change of spacing. respacing.stet checks that.
+// - Nor do they decide whether a paragraph passed enough to move. kept.stet checks that.
 import ./excerpts { Marker }
 import ./omissions { Extra }
 import ./prose { Grain, Span }

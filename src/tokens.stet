@@ -37,29 +37,36 @@ inline fn Token.is_a(self, kind: Kind) -> Bool { Int(@bits & 3) == Int(kind) }
 pub type Tokens {
   first: [u8],
   second: [u8],
-  middle: Gap,
+  pub readonly middle: Gap,
   seed: u64,
   list: List<Token> = [],
   pub readonly first_count: Size = 0,
+  pub readonly shared: Shared = Shared {},
 }
+
+// The paragraphs that both drafts have, however often.
+pub data Shared { first: List<Span> = [], second: List<Span> = [] }
 
 // The paragraphs that two drafts have equally often.
 pub type Balanced {
   pub readonly first: List<Span>,
   pub readonly second: List<Span>,
   flags: List<Bool>,  // for every paragraph, with the first draft's before the second's
+  shared: Shared,
 }
 
 pub fn Balanced.of(first: [u8], second: [u8]) -> Balanced {
-  tokens = Tokens.of_paragraphs(first, second, bodies_of(first, second), usual_batch_size)
-  flags = tokens.balanced()
+  tokens =
+    Tokens.of_paragraphs(first, second, bodies_of(first, second), new_seed(), usual_batch_size)
+  numbers = tokens.token_numbers(tokens.everything())
+  flags = tokens.balanced(numbers)
   var ours = List<Span>(), theirs = List<Span>()
   for i, is_balanced in flags {
     edit spans = if i < tokens.first_count { ours } else { theirs }
     if is_balanced { spans.push(tokens.span(i)) }
   }
 
-  Balanced { first: ours, second: theirs, flags }
+  Balanced { first: ours, second: theirs, flags, shared: tokens.in_both(numbers) }
 }
 
 fn bodies_of(first: [u8], second: [u8]) -> Gap {
@@ -79,8 +86,10 @@ pub fn changed_middle(first: [u8], second: [u8]) -> Gap {
 pub fn cut(first: [u8], second: [u8], middle: Gap, batch_size: Size = usual_batch_size) -> Tokens {
   require middle.first.end <= first.size, middle.second.end <= second.size, batch_size > 0
 
-  var tokens = Tokens.of_paragraphs(first, second, middle, batch_size)
-  tokens.cut_into_sentences(tokens.balanced(), batch_size)
+  var tokens = Tokens.of_paragraphs(first, second, middle, new_seed(), batch_size)
+  numbers = tokens.token_numbers(tokens.everything())
+  tokens.shared = tokens.in_both(numbers)
+  tokens.cut_into_sentences(tokens.balanced(numbers), batch_size)
   tokens.cut_changed_sentences(batch_size)
   tokens
 }
@@ -88,17 +97,34 @@ pub fn cut(first: [u8], second: [u8], middle: Gap, batch_size: Size = usual_batc
 // Cuts all of both drafts, and leaves just these paragraphs whole. They may have been found in the
 // same text in another case.
 pub fn cut_except(first: [u8], second: [u8], whole: Balanced) -> Tokens {
-  var tokens = Tokens.of_paragraphs(first, second, bodies_of(first, second), usual_batch_size)
+  var tokens =
+    Tokens.of_paragraphs(first, second, bodies_of(first, second), new_seed(), usual_batch_size)
+  tokens.shared = whole.shared
   tokens.cut_into_sentences(whole.flags, usual_batch_size)
   tokens.cut_changed_sentences(usual_batch_size)
   tokens
 }
 
-fn Tokens.of_paragraphs(first: [u8], second: [u8], middle: Gap, batch_size: Size) -> Tokens {
+// Cuts some bytes of the same drafts anew, by themselves, and leaves no paragraph whole.
+pub fn Tokens.cut_again(self, part: Gap) -> Tokens {
+  var tokens = Tokens.of_paragraphs(@first, @second, part, @seed, usual_batch_size)
+  tokens.cut_into_sentences(List.filled(tokens.list.size, false), usual_batch_size)
+  tokens.cut_changed_sentences(usual_batch_size)
+  tokens
+}
+
+// With a seed that's known, a draft could be written so that all its words collide.
+fn new_seed() -> u64 { u64(Random.below(Int.max_value())) }
+
+fn Tokens.of_paragraphs(
+  first: [u8],
+  second: [u8],
+  middle: Gap,
+  seed: u64,
+  batch_size: Size,
+) -> Tokens {
   require middle.first.end <= first.size, middle.second.end <= second.size, batch_size > 0
 
-  // With a seed that's known, a draft could be written so that all its words collide.
-  seed = u64(Random.below(Int.max_value()))
   var tokens = Tokens {
     first: first[..middle.first.end],
     second: second[..middle.second.end],
@@ -160,7 +186,7 @@ simd fn Tokens.sentences_of(self, batch: Span, stays_whole: [Bool]) -> List<Toke
 }
 
 fn Tokens.cut_changed_sentences(edit self, batch_size: Size) {
-  var stays_whole = @balanced()
+  var stays_whole = @balanced(@token_numbers(@everything()))
   stays_whole.parallel_chunks(
     batch_size,
     (start, edit part) => for i in 0..part.size {
@@ -254,9 +280,24 @@ simd fn Tokens.fill_with_words(self, batch: Span, stays_whole: [Bool], edit fine
   })
 }
 
-// Returns true for each token that both drafts have equally often.
-fn Tokens.balanced(self) -> List<Bool> {
-  numbers = @token_numbers(@everything())
+// Takes the numbers of all the tokens, and returns the tokens that both drafts have.
+fn Tokens.in_both(self, numbers: [u32]) -> Shared {
+  var shared = Shared {}, is_in_second = List.filled(@first_count, false)
+  for i in @first_count..numbers.size {
+    if numbers[i] >= @first_count { continue }
+    is_in_second[numbers[i]] = true
+    shared.second.push(@span(i))
+  }
+
+  for i in 0..@first_count {
+    if is_in_second[numbers[i]] { shared.first.push(@span(i)) }
+  }
+
+  shared
+}
+
+// Takes the same, and returns true for each token that both drafts have equally often.
+fn Tokens.balanced(self, numbers: [u32]) -> List<Bool> {
   var surplus = List.filled(@first_count, i32(0))
   for number in numbers[..@first_count] { surplus[number] += 1 }
   for number in numbers[@first_count..] {

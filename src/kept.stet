@@ -1,0 +1,123 @@
+// The text that stays, in a form that's easy to revise. Here, a Gap's spans count bytes.
+import ./gap { Gap }
+import ./omissions { Needed, Omissions }
+import ./prose { Span }
+
+// This many words in a row are no accident.
+const firm_words = 4
+
+// Each stretch has the same text in both drafts, unless that's in another case, and starts and ends
+// with a word. They're in order, and all inside `middle`.
+pub type Kept {
+  pub readonly first: [u8],
+  pub readonly second: [u8],
+  middle: Gap,
+  pub readonly stretches: List<Gap> = [],
+  pub readonly is_revised: Bool = false,
+}
+
+// Takes the changes in batches.
+pub fn Kept.between(first: [u8], second: [u8], middle: Gap, batches: [List<Gap>]) -> Kept {
+  var kept = Kept { first, second, middle }, rest = middle
+  kept.stretches.reserve(batches.sum(changes => changes.size) + 1)
+  for changes in batches {
+    for change in changes {
+      kept.add(rest.up_to(change.first.start, change.second.start))
+      rest = rest.starting_at(change.first.end, change.second.end)
+    }
+  }
+
+  kept.add(rest)
+  kept
+}
+
+// Leaves out the spaces at each end.
+fn Kept.add(edit self, stretch: Gap) {
+  text = stretch.first.of(@first)
+  start = prose.skip_spaces(text, 0)
+  if start < text.size {
+    @stretches.push(stretch.without(start, text.size - prose.skip_spaces_back(text, text.size)))
+  }
+}
+
+// Returns all that's before, between and after the stretches.
+pub fn Kept.changes(self) -> List<Gap> {
+  var changes = List<Gap>(), rest = @middle
+  for stretch in @stretches {
+    changes.push(rest.up_to(stretch.first.start, stretch.second.start))
+    rest = rest.starting_at(stretch.first.end, stretch.second.end)
+  }
+
+  changes.push(rest)
+  changes
+}
+
+// Keeps these paragraphs, and gives up the stretches that one of them passes. They have to be in
+// order in both drafts, and overlap no stretch.
+pub fn Kept.make_way_for(edit self, paragraphs: [Gap]) {
+  if paragraphs.is_empty() { return }
+  @is_revised = true
+
+  var rest = paragraphs, last: Gap? = none
+  for stretch in replace(edit @stretches, []) {
+    while rest.first() is some(next) and next.first.start < stretch.first.start {
+      @stretches.push(next)
+      (last, rest) = (next, rest[1..])
+    }
+
+    if (last?.second.end else 0) <= stretch.second.start
+        and stretch.second.end <= (rest.first()?.second.start else @second.size) {
+      @stretches.push(stretch)
+    }
+  }
+
+  @stretches.extend(rest)
+}
+
+// Returns the runs of words that stay in a row, however they're spaced, if they have `firm_words`
+// or a whole paragraph. Fails if that depends on what has been left out of the first draft.
+pub fn Kept.firm_runs(self, omissions: Omissions) -> List<Gap> {
+  var runs = List<Gap>()
+  for stretch in @stretches {
+    if edit runs.last() is some(run)
+        and not prose.has_words(@first[run.first.end..stretch.first.start])
+        and not prose.has_words(@second[run.second.end..stretch.second.start]) {
+      run = run.up_to(stretch.first.end, stretch.second.end)
+    } else {
+      runs.push(stretch)
+    }
+  }
+
+  var markers = List<Size>()
+  runs.retain(run => {
+    if @is_firm(run) { return true }
+    markers.extend(omissions.markers_in(run.first))
+    false
+  })
+
+  if not markers.is_empty() { fail Needed { markers } }
+  runs
+}
+
+fn Kept.is_firm(self, run: Gap) -> Bool {
+  var rest = run, began_together = false
+  for _ in 1..firm_words {
+    ours = prose.starts_paragraph(@first, rest.first.start)
+    theirs = prose.starts_paragraph(@second, rest.second.start)
+    if ours or theirs { began_together = ours and theirs }
+
+    size = prose.first_words(rest.first.of(@first), 1).size
+    (first_end, second_end) = (rest.first.start + size, rest.second.start + size)
+    if began_together
+        and prose.ends_paragraph(@first, first_end)
+        and prose.ends_paragraph(@second, second_end) {
+      return true
+    }
+
+    if first_end == run.first.end { return false }
+    rest =
+      rest.starting_at(prose.skip_spaces(@first, first_end), prose.skip_spaces(@second, second_end))
+  }
+
+  true
+}

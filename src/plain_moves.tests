@@ -1,0 +1,101 @@
+// Which paragraphs moved, found a word at a time. This calls none of the program's code.
+import ./gap { Gap }
+import ./plain_prose
+import ./prose { Span }
+
+// `kept` has each word that stays, and `moves` each paragraph that doesn't, in the second draft's
+// order.
+pub data Settled { kept: List<Gap>, moves: List<Gap> }
+
+data Drafts { first: [u8], second: [u8], middle: Gap }
+
+pub fn settle(first: [u8], second: [u8], middle: Gap, kept: [Gap]) -> Settled {
+  drafts = Drafts { first, second, middle }
+  drafts.with_some_staying(kept, drafts.paired(kept))
+}
+
+// Takes the same words in each draft.
+pub fn word_by_word(first: [u8], second: [u8], place: Gap) -> List<Gap> {
+  (ours, theirs) = (plain_prose.words(first, place.first), plain_prose.words(second, place.second))
+  List.filled_by(ours.size, i => Gap { first: ours[i], second: theirs[i] })
+}
+
+pub fn is_inside(part: Span, whole: Span) -> Bool {
+  whole.start <= part.start and part.end <= whole.end
+}
+
+fn loose(text: [u8], part: Span, kept: [Span]) -> List<Span> {
+  plain_prose.paragraphs(text, part).filter(span => not kept.any(word => is_inside(word, span)))
+}
+
+fn Drafts.paired(self, kept: [Gap]) -> List<Gap> {
+  var sources = loose(@first, @middle.first, kept.map(word => word.first)), pairs = List<Gap>()
+  targets = loose(@second, @middle.second, kept.map(word => word.second))
+  firm = @firm_ends(kept)
+  for is_near in [true, false] {
+    for target in targets {
+      if pairs.any(pair => pair.second == target) { continue }
+      index = sources.find_where(source => {
+        @first[source.start..source.end] == @second[target.start..target.end]
+          and (not is_near or passes_none(Gap { first: source, second: target }, firm))
+      }) else continue
+
+      pairs.push(Gap { first: sources.remove(index), second: target })
+    }
+  }
+
+  pairs.sorted_by(pair => pair.second.start)
+}
+
+fn passes(one: Gap, other: Gap) -> Bool {
+  (other.first.end <= one.first.end) != (other.second.end <= one.second.end)
+}
+
+fn passes_none(one: Gap, others: [Gap]) -> Bool { not others.any(other => passes(one, other)) }
+
+// Returns the last word of each run that has four words or a whole paragraph.
+fn Drafts.firm_ends(self, kept: [Gap]) -> List<Gap> {
+  var runs = List<List<Gap>>()
+  for i, word in kept {
+    if i == 0
+        or not @first[kept[i - 1].first.end..word.first.start].all(plain_prose.is_blank)
+        or not @second[kept[i - 1].second.end..word.second.start].all(plain_prose.is_blank) {
+      runs.push([])
+    }
+
+    runs[runs.size - 1].push(word)
+  }
+
+  ours = plain_prose.paragraphs(@first, @middle.first)
+  theirs = plain_prose.paragraphs(@second, @middle.second)
+  runs
+    .filter(run => {
+      run.size >= 4 or run.any(low => run.any(high => {
+        low.first.start <= high.first.start
+          and ours.has(Span { start: low.first.start, end: high.first.end })
+          and theirs.has(Span { start: low.second.start, end: high.second.end })
+      }))
+    })
+    .map(run => run[run.size - 1])
+}
+
+fn Drafts.with_some_staying(self, kept: [Gap], pairs: [Gap]) -> Settled {
+  firm = @firm_ends(kept)
+  var chains: List<(Int, List<Gap>)> = [(0, [])]
+  for pair in pairs.filter(pair => passes_none(pair, firm)).sorted_by(pair => pair.first.start) {
+    (weight, chain) = heaviest(chains.filter(it => passes_none(pair, it.1)))
+    chains.push((weight + pair.first.end - pair.first.start, chain + [pair]))
+  }
+
+  staying = heaviest(chains).1
+  words = kept.filter(word => passes_none(word, staying))
+    + staying.flat_map(pair => word_by_word(@first, @second, pair))
+  Settled {
+    kept: words.sorted_by(word => word.first.start),
+    moves: pairs.filter(pair => not staying.has(pair)),
+  }
+}
+
+fn heaviest(chains: [(Int, List<Gap>)]) -> (Int, List<Gap>) {
+  chains.min_by(it => -it.0) else panic("the empty chain is always there")
+}
