@@ -98,6 +98,11 @@ test "a heading that stayed isn't taken for a copy that went from elsewhere" {
     == "[Ox\n\n]{stays}\n\n[x notwithstanding\n\n]Ox(\n\nnotwithstanding y)"
 }
 
+test "a heading doesn't move past a copy of itself, if both are still in their places" {
+  expect shown("a notwithstanding\n\nOx\n\nb\n\nOx\n\nc", "x\n\nOx\n\ny notwithstanding\n\nOx\n\nz")
+    == "[a notwithstanding](x)\n\nOx\n\n[b](y notwithstanding)\n\nOx\n\n[c](z)"
+}
+
 test "a paragraph that passes many copies of another is the one that moved" {
   filler = "Nothing to see.\n\n".repeat(20)
   lone = "The only paragraph that's different."
@@ -271,10 +276,8 @@ test "the rules hold for copies of a contract" (seed: u32) {
 }
 
 test "headings stay, whatever stray words the rewritten text around them shares" (seed: u32) {
-  // A heading that repeats may be matched with another copy, and so pass a whole paragraph.
-  may_repeat_headings = each(false, true)
-  (first, second) = drafts.rewritten_pair(seed, may_repeat_headings)
-  expect may_repeat_headings or totals(first, second).2 == 0
+  (first, second) = drafts.rewritten_pair(seed)
+  expect totals(first, second).2 == 0
   check_rules(first, second)
 }
 

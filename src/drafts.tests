@@ -152,18 +152,16 @@ pub fn repeated_pair(seed: Int, scale: Int = 1) -> (Text, Text, (Int, Int)) {
   (first, second, (deleted, inserted))
 }
 
-const headings: List<Text> = ["Fees", "* * *", "Chapter 2", "Ox", "Notes"]
+const headings: List<Text> = ["Fees", "* * *", "Chapter 2", "Ox", "On to the next part"]
 const strays: List<Text> = ["the buyer", "goes to the", "notwithstanding", "of", "to the office"]
 
 // Two drafts with the same headings in the same order. The text between those either stays or is
 // unrelated, apart from some stray words, which never make four in a row or a whole paragraph.
-pub fn rewritten_pair(seed: Int, may_repeat_headings: Bool = true) -> (Text, Text) {
-  var rng = random.new(seed), first = "", second = "", choices = copy headings
+pub fn rewritten_pair(seed: Int) -> (Text, Text) {
+  var rng = random.new(seed), first = "", second = ""
   for number in 0..2 + rng.below(5) {
     if number > 0 {
-      at = rng.below(choices.size)
-      heading = "{choices[at]}\n\n"
-      if not may_repeat_headings { choices.remove(at) }
+      heading = "{headings[rng.below(headings.size)]}\n\n"
       (first, second) = (first + heading, second + heading)
     }
 
