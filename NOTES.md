@@ -63,6 +63,7 @@
   inserted. If several such paragraphs changed order, as much of their text stays as can.
 - Copies of a paragraph are paired in order, and any that are left over are deleted or inserted.
   Those that would pass too little to move are paired first.
+- Copies that come in the same order in both drafts all stay, if only stray words stayed among them.
 - A short word or two that match in the middle of a rewritten passage count as part of the rewrite.
 - Words that were only spaced anew may count as part of a real change that they touch, or that's
   in the same stretch of text that repeats itself.

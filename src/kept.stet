@@ -52,10 +52,37 @@ pub fn Kept.changes(self) -> List<Gap> {
   changes
 }
 
-// Keeps these paragraphs, and gives up the stretches that one of them passes. They have to be in
-// order in both drafts, and overlap no stretch.
+// Stops keeping the words in some parts of each draft, and those that they were matched with. The
+// parts have to be in order.
+pub fn Kept.give_up(edit self, ours: [Span], theirs: [Span]) {
+  @give_up_on_one_side(ours, stretch => stretch.first)
+  @give_up_on_one_side(theirs, stretch => stretch.second)
+}
+
+inline fn Kept.give_up_on_one_side(edit self, parts: [Span], side: fn(Gap) -> Span) {
+  var later = parts
+  for stretch in replace(edit @stretches, []) {
+    var rest = stretch
+    while later.first() is some(part) and part.start < side(rest).end {
+      if part.end > side(rest).start {
+        @is_revised = true
+        @add(rest.without(0, side(rest).end - max(part.start, side(rest).start)))
+        rest = rest.without(min(part.end, side(rest).end) - side(rest).start, 0)
+      }
+
+      if part.end > side(stretch).end { break }
+      later = later[1..]
+    }
+
+    @add(rest)
+  }
+}
+
+// Keeps these paragraphs, and gives up the words that are in their way. They have to be in order in
+// both drafts.
 pub fn Kept.make_way_for(edit self, paragraphs: [Gap]) {
   if paragraphs.is_empty() { return }
+  @give_up(paragraphs.map(place => place.first), paragraphs.map(place => place.second))
   @is_revised = true
 
   var rest = paragraphs, last: Gap? = none

@@ -4,6 +4,7 @@
 // Four words in a row that stay are firm, and so is a whole paragraph. The firm runs divide the
 // drafts into regions, and a paragraph that's still in the same region has passed only stray words.
 import ./chain { Run }
+import ./copies { Copies, Paragraph }
 import ./gap { Gap }
 import ./kept { Kept }
 import ./omissions { Omissions }
@@ -13,40 +14,15 @@ import ./tokens { Shared }
 // One or more whole paragraphs, and their place in each draft.
 pub data Move { source: Span, target: Span }
 
-// A paragraph that didn't stay. Copies of one paragraph have the same number.
-data Loose { span: Span, number: Int }
-
 // Returns the moves in the second draft's order, and revises what's kept to go with them.
 pub fn find(edit kept: Kept, shared: Shared, omissions: Omissions) -> List<Move> {
-  (sources, targets) = loose_paragraphs(kept, shared)
-  if sources.is_empty() or targets.is_empty() { return [] }
+  var found = copies.of(kept, shared)
+  if found.first.is_empty() { return [] }
+  if keep_those_in_order(found, edit kept, omissions) { found = copies.of(kept, shared) }
+
   firm = kept.firm_runs(omissions)
-  moves = without_those_that_stay(paired(sources, targets, firm), firm, edit kept)
+  moves = without_those_that_stay(paired(found, firm), firm, edit kept)
   joined(moves, kept.first, kept.second)
-}
-
-// Returns those of the first draft, and those of the second that have a copy among them.
-fn loose_paragraphs(kept: Kept, shared: Shared) -> (List<Loose>, List<Loose>) {
-  var numbers = Map<[u8], Int>(), sources = List<Loose>(), targets = List<Loose>()
-  for span in outside(shared.first, kept.stretches, stretch => stretch.first) {
-    sources.push(Loose { span, number: numbers.get_or_insert(span.of(kept.first), sources.size) })
-  }
-
-  for span in outside(shared.second, kept.stretches, stretch => stretch.second) {
-    targets.push(Loose { span, number: numbers.get(span.of(kept.second)) else continue })
-  }
-
-  (sources, targets)
-}
-
-inline fn outside(paragraphs: [Span], stretches: [Gap], side: fn(Gap) -> Span) -> List<Span> {
-  var found = List<Span>(), rest = stretches
-  for span in paragraphs {
-    while rest.first() is some(stretch) and side(stretch).end <= span.start { rest = rest[1..] }
-    if rest.is_empty() or span.end <= side(rest[0]).start { found.push(span) }
-  }
-
-  found
 }
 
 fn first_region(firm: [Gap], span: Span) -> Int {
@@ -57,8 +33,39 @@ fn second_region(firm: [Gap], span: Span) -> Int {
   firm.partition_point(run => run.second.end <= span.end)
 }
 
-// Pairs copies in order: first those that share a region, and then the rest.
-fn paired(sources: [Loose], targets: [Loose], firm: [Gap]) -> List<Move> {
+// Stray words can match a heading with the wrong copy, and leave another to move past it. So this
+// sets aside the paragraphs that may have been mixed up, and wherever a region then has those in
+// the same order in both drafts, they all stay. Returns true if any did.
+fn keep_those_in_order(found: Copies, edit kept: Kept, omissions: Omissions) -> Bool {
+  mixed = found.partly_loose()
+  if mixed.first.is_empty() { return false }
+
+  var others = copy kept
+  others.give_up(mixed.first.map(it => it.span), mixed.second.map(it => it.span))
+  firm = others.firm_runs(omissions)
+
+  var staying = List<Gap>()
+  for ours in mixed.first.chunks_by(it => first_region(firm, it.span)) {
+    if not ours.any(it => it.is_loose) { continue }
+    region = first_region(firm, ours[0].span)
+    later =
+      mixed.second[mixed.second.partition_point(it => second_region(firm, it.span) < region)..]
+    theirs = later[..later.partition_point(it => second_region(firm, it.span) == region)]
+    if ours.map(it => it.number) == theirs.map(it => it.number) {
+      for i, one in ours {
+        staying.push(Gap { first: one.span, second: theirs[i].span })
+      }
+    }
+  }
+
+  kept.make_way_for(staying)
+  not staying.is_empty()
+}
+
+// Pairs loose copies in order: first those that share a region, and then the rest.
+fn paired(found: Copies, firm: [Gap]) -> List<Move> {
+  (sources, targets) =
+    (found.first.filter(it => it.is_loose), found.second.filter(it => it.is_loose))
   var moves = List<Move>()
   (other_sources, other_targets) = pair_in_order(
     sources,
@@ -80,15 +87,15 @@ fn paired(sources: [Loose], targets: [Loose], firm: [Gap]) -> List<Move> {
 
 // Pairs those that have the same key, and returns the others.
 inline fn pair_in_order(
-  sources: [Loose],
-  source_key: fn(Loose) -> (Int, Int),
-  targets: [Loose],
-  target_key: fn(Loose) -> (Int, Int),
+  sources: [Paragraph],
+  source_key: fn(Paragraph) -> (Int, Int),
+  targets: [Paragraph],
+  target_key: fn(Paragraph) -> (Int, Int),
   edit moves: List<Move>,
-) -> (List<Loose>, List<Loose>) {
+) -> (List<Paragraph>, List<Paragraph>) {
   ours = sources.map(it => (source_key(it), it)).sorted_by(it => it.0)
   theirs = targets.map(it => (target_key(it), it)).sorted_by(it => it.0)
-  var other_sources = List<Loose>(), other_targets = List<Loose>(), i = 0, j = 0
+  var other_sources = List<Paragraph>(), other_targets = List<Paragraph>(), i = 0, j = 0
   while i < ours.size or j < theirs.size {
     if j == theirs.size or (i < ours.size and ours[i].0 < theirs[j].0) {
       other_sources.push(ours[i].1)

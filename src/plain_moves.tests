@@ -9,8 +9,9 @@ pub data Settled { kept: List<Gap>, moves: List<Gap> }
 
 data Drafts { first: [u8], second: [u8], middle: Gap }
 
-pub fn settle(first: [u8], second: [u8], middle: Gap, kept: [Gap]) -> Settled {
+pub fn settle(first: [u8], second: [u8], middle: Gap, found: [Gap]) -> Settled {
   drafts = Drafts { first, second, middle }
+  kept = drafts.with_copies_in_order(found)
   drafts.with_some_staying(kept, drafts.paired(kept))
 }
 
@@ -28,6 +29,52 @@ fn loose(text: [u8], part: Span, kept: [Span]) -> List<Span> {
   plain_prose.paragraphs(text, part).filter(span => not kept.any(word => is_inside(word, span)))
 }
 
+fn text_at(span: Span, text: [u8]) -> List<u8> { copy text[span.start..span.end] }
+
+// Leaves out the words in some paragraphs of each draft.
+fn without(kept: [Gap], ours: [Span], theirs: [Span]) -> List<Gap> {
+  kept.filter(word => {
+    not ours.any(span => is_inside(word.first, span))
+      and not theirs.any(span => is_inside(word.second, span))
+  })
+}
+
+fn Drafts.with_copies_in_order(self, kept: [Gap]) -> List<Gap> {
+  sources = loose(@first, @middle.first, kept.map(word => word.first))
+  targets = loose(@second, @middle.second, kept.map(word => word.second))
+  all = plain_prose.paragraphs(@first, @middle.first)
+  mixed = all
+    .filter(span => not sources.has(span))
+    .map(span => text_at(span, @first))
+    .filter(text => {
+      sources.any(span => text_at(span, @first) == text)
+        and targets.any(span => text_at(span, @second) == text)
+    })
+
+  ours = all.filter(span => mixed.has(text_at(span, @first)))
+  theirs = plain_prose.paragraphs(@second, @middle.second)
+    .filter(span => mixed.has(text_at(span, @second)))
+  firm = @firm_ends(without(kept, ours, theirs))
+  var staying = List<Gap>()
+  for region in 0..=firm.size {
+    here = ours.filter(span => firm.count(end => end.first.end <= span.start) == region)
+    there = theirs.filter(span => firm.count(end => end.second.end <= span.start) == region)
+    if here.any(span => sources.has(span))
+        and here.map(span => text_at(span, @first)) == there.map(span => text_at(span, @second)) {
+      for i, span in here { staying.push(Gap { first: span, second: there[i] }) }
+    }
+  }
+
+  @with_paragraphs(kept, staying)
+}
+
+fn Drafts.with_paragraphs(self, kept: [Gap], staying: [Gap]) -> List<Gap> {
+  others = without(kept, staying.map(pair => pair.first), staying.map(pair => pair.second))
+  words = others.filter(word => passes_none(word, staying))
+    + staying.flat_map(pair => word_by_word(@first, @second, pair))
+  words.sorted_by(word => word.first.start)
+}
+
 fn Drafts.paired(self, kept: [Gap]) -> List<Gap> {
   var sources = loose(@first, @middle.first, kept.map(word => word.first)), pairs = List<Gap>()
   targets = loose(@second, @middle.second, kept.map(word => word.second))
@@ -36,7 +83,7 @@ fn Drafts.paired(self, kept: [Gap]) -> List<Gap> {
     for target in targets {
       if pairs.any(pair => pair.second == target) { continue }
       index = sources.find_where(source => {
-        @first[source.start..source.end] == @second[target.start..target.end]
+        text_at(source, @first) == text_at(target, @second)
           and (not is_near or passes_none(Gap { first: source, second: target }, firm))
       }) else continue
 
@@ -88,10 +135,8 @@ fn Drafts.with_some_staying(self, kept: [Gap], pairs: [Gap]) -> Settled {
   }
 
   staying = heaviest(chains).1
-  words = kept.filter(word => passes_none(word, staying))
-    + staying.flat_map(pair => word_by_word(@first, @second, pair))
   Settled {
-    kept: words.sorted_by(word => word.first.start),
+    kept: @with_paragraphs(kept, staying),
     moves: pairs.filter(pair => not staying.has(pair)),
   }
 }
