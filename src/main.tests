@@ -630,3 +630,30 @@ test "a heading moves if it passed four words in a row" with scenarios {
       + "\{~moved from line 1: Fees~}\n\n1 word deleted, 1 word inserted, 1 paragraph moved.\n",
   )
 }
+
+const prices = "All prices are subject to change without notice."
+const risk = "The seller delivers the goods at its own cost and its own risk."
+const payment = "The buyer pays each invoice within thirty days of the delivery."
+
+test "a paragraph moves into the place of other text, though a copy of it went" with scenarios {
+  check_page(
+    each("", "-i"),
+    "{prices}\n\n{risk}\n\n{prices}\n\n{payment}\n\nDisputes go to arbitration.\n",
+    "{risk}\n\n{payment}\n\n{prices}\n",
+    "@@ line 1 → 1 @@\n[~moved to line 5: {prices}~]\n\n{risk}\n\n[-{prices}\n\n-]{payment}\n\n"
+      + "[-Disputes go to arbitration.-]\{~moved from line 1: {prices}~}\n\n"
+      + "12 words deleted, 0 words inserted, 1 paragraph moved.\n",
+  )
+}
+
+test "a paragraph moves to the first of its new places, though a copy of it came" with scenarios {
+  check_page(
+    each("", "-i"),
+    "Disputes go to arbitration.\n\n{risk}\n\n{payment}\n\n{prices}\n",
+    "{prices}\n\n{risk}\n\n{prices}\n\n{payment}\n\nRefunds are made to cards.\n",
+    "@@ line 1 → 1 @@\n[-Disputes go to arbitration.-]\{~moved from line 7: {prices}~}\n\n"
+      + "{risk}\n\n\{+{prices}\n\n+}{payment}\n\n"
+      + "[~moved to line 1: {prices}~]\{+Refunds are made to cards.+}\n\n"
+      + "4 words deleted, 13 words inserted, 1 paragraph moved.\n",
+  )
+}
