@@ -29,6 +29,7 @@
     still marked.
 17. With any options, a paragraph is shown as moved only if it passed a whole paragraph, or four
     words in a row, that stayed.
+18. No paragraph has words deleted while an identical one in the other draft has words inserted.
 
 ## Other rules
 - A word is a run of bytes between ASCII white space, so `don't`, `3.14` and `end.` are one word

@@ -76,7 +76,7 @@ fn check_rules(first: [u8], second: [u8]) {
   expect edits.apply(lower(first), list) == lower(second)
   expect list == plain_compare.compare_ignoring_case(first, second)
   expect list == list_of(first, second, batch_size: 1)
-  move_rules.check_moves_pass_something(first, list, second)
+  move_rules.check(first, list, second)
 
   var at = 0
   for step in list {

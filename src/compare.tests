@@ -184,7 +184,7 @@ fn check_rules(first: [u8], second: [u8]) {
   expect edits.apply(first, list) == second
   expect list == plain_compare.compare(first, second)
   expect list == compare(first, second, batch_size: 1)
-  move_rules.check_moves_pass_something(first, list, second)
+  move_rules.check(first, list, second)
 
   // A byte-order mark that's added or removed is an edit by itself, and has no words.
   bom_edits = Int(plain_prose.body(first).start != plain_prose.body(second).start)

@@ -7,8 +7,13 @@ import ./prose { Span }
 // A word that stayed, by its place among each draft's words.
 type Stayed = (Int, Int)
 
+pub fn check(first: [u8], list: [Edit], second: [u8]) {
+  check_moves_pass_something(first, list, second)
+  check_copies_are_paired(first, list, second)
+}
+
 // Rule 17 of NOTES.md.
-pub fn check_moves_pass_something(first: [u8], list: [Edit], second: [u8]) {
+fn check_moves_pass_something(first: [u8], list: [Edit], second: [u8]) {
   (ours, theirs) = (words_of(first), words_of(second))
   var stayed = List<Stayed>(), moves = List<(Int, Int)>(), first_at = 0, second_at = 0
   for step in list {
@@ -36,6 +41,30 @@ pub fn check_moves_pass_something(first: [u8], list: [Edit], second: [u8]) {
       })
     })
   }
+}
+
+// Rule 18.
+fn check_copies_are_paired(first: [u8], list: [Edit], second: [u8]) {
+  var deleted = List<Span>(), inserted = List<Span>(), first_at = 0, second_at = 0
+  for step in list {
+    (first_end, second_end) = (first_at + step.read_size(), second_at + step.written_size())
+    if step is :delete(_) {
+      deleted.append(plain_prose.words(first, Span { start: first_at, end: first_end }))
+    } else if step is :insert(_) {
+      inserted.append(plain_prose.words(second, Span { start: second_at, end: second_end }))
+    }
+
+    (first_at, second_at) = (first_end, second_end)
+  }
+
+  gaining = paragraphs_with(inserted, second)
+  expect paragraphs_with(deleted, first).filter(text => gaining.has(text)) == []
+}
+
+fn paragraphs_with(words: [Span], draft: [u8]) -> List<List<u8>> {
+  plain_prose.paragraphs(draft, plain_prose.body(draft))
+    .filter(span => words.any(word => span.start <= word.start < span.end))
+    .map(span => copy draft[span.start..span.end])
 }
 
 fn words_of(draft: [u8]) -> List<Span> { plain_prose.words(draft, plain_prose.body(draft)) }
