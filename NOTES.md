@@ -63,7 +63,10 @@
 - A paragraph that passed less than that stays, and the stray words that it passed are deleted and
   inserted. If several such paragraphs changed order, as much of their text stays as can.
 - Copies of a paragraph are paired in order, and any that are left over are deleted or inserted.
-  Those that would pass too little to move are paired first.
+  Those that would pass too little to move are paired first. One that was edited where it is, so that
+  over half of its words stay, is only paired if no other is left.
+- To keep rule 18, a copy may move although some of its words could have stayed. If that takes
+  words from yet another copy, so may one that was only spaced anew, joined or added to.
 - Copies that come in the same order in both drafts all stay, if only stray words stayed among them.
 - A short word or two that match in the middle of a rewritten passage count as part of the rewrite.
 - Words that were only spaced anew may count as part of a real change that they touch, or that's

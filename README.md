@@ -44,6 +44,9 @@ Only whole, identical paragraphs move. The drafts can't always settle which text
 one rule: **a paragraph only moves if it passed something that stayed, either a whole paragraph or
 four words in a row.** Otherwise the paragraph stays, and the stray words are deleted and inserted.
 
+Copies of a paragraph are paired in order, and only those left over are deleted or inserted. A copy
+that was lightly edited where it is comes last, so that the edit still shows if another copy moved.
+
 ## Text that repeats itself
 A draft may have several copies of the same text, with lines that recur inside each. Clauses that go
 or come are found by way of the phrases around them. More may be marked than changed, and some
@@ -172,8 +175,8 @@ that breaks one of these rules. The command would then stop before it wrote anyt
 - No edit starts or ends inside a word.
 - A move is whole, identical paragraphs, and each cut is pasted just once.
 
-A list can pass those checks and still mark text that stayed, or miss a move. REVIEWS.md has cases
-of both.
+A list can pass those checks and still mark text that stayed, or miss a move. That it seldom does is
+only tested.
 
 With `-i`, the changes that are shown are checked against the drafts in lower case. So text that
 counts as unchanged differs in nothing but the case of A to Z. A saved list is still checked against
@@ -206,7 +209,11 @@ and neither command is proved to finish.
 - The search and the abridging pass those checks, and the changes are small. They aren't always the
   smallest possible.
 - Abridging gives the same list and the same marked-up copy as the full drafts would.
-- A paragraph that each draft has once either stays or moves.
+- A paragraph that each draft has once either stays or moves. No paragraph has words deleted while an
+  identical one in the other draft has words inserted.
+- A paragraph only moves if it passed a whole paragraph, or four words in a row, that stayed.
+- In several copies of a contract, just the clauses that went or came are marked.
+- Long drafts with a few changes take no longer than unrelated texts.
 - A byte-order mark at a draft's start never changes which words changed or which paragraphs moved.
 - A plain comparison with no vectors or hashing (src/plain_*.tests) gives the same list.
 - The sizes and hashes in a list's header are right and can be read back, so a list that's damaged

@@ -103,6 +103,21 @@ test "a heading doesn't move past a copy of itself, if both are still in their p
     == "[a notwithstanding](x)\n\nOx\n\n[b](y notwithstanding)\n\nOx\n\n[c](z)"
 }
 
+test "a copy that was edited where it is only moves if no other can" {
+  (stays, notice) = ("The long paragraph that stays.", "Pay in ten days.")
+  expect shown(
+    "{notice}\n\nA\n\n{notice}\n\n{stays}",
+    "Pay in six days.\n\nA\n\n{stays}\n\n{notice}",
+  ) == "Pay in [ten](six) days.\n\nA\n\n[~{notice}][\n\n]{stays}(\n\n)(~{notice})"
+  expect shown("{notice}\n\n{stays}", "Pay in six days.\n\n{stays}\n\n{notice}\n\n{notice}")
+    == "[~{notice}](Pay in six days.)\n\n{stays}(\n\n)(~{notice})(\n\n{notice})"
+}
+
+test "a copy that loses its words to a paragraph that stays is then paired too" {
+  expect shown("f\n\nf\n\nc\n\nc", "c c c\n\nc\n\nf")
+    == "(c c c\n\n)(~c)(\n\n)f[\n\nf\n\n][~c][\n\nc]"
+}
+
 test "a paragraph that passes many copies of another is the one that moved" {
   filler = "Nothing to see.\n\n".repeat(20)
   lone = "The only paragraph that's different."

@@ -146,6 +146,15 @@ test "a stretch is put back if it turns out to have moved" {
   expect check_same(first, second, tiny) == 0
 }
 
+test "a stretch is put back if its words decide whether a paragraph moved" {
+  sentence = "This sentence has more than four words."
+  (first, second) = ("Ox\n\nA. {sentence} B", "X. {sentence} Y\n\nOx")
+  settings = Settings { ..tiny, context_words: 1, grain: :sentence }
+  short = abridge.read(Input.of(first), Input.of(second), settings).drafts.text
+  expect compare.compare(short.first, short.second, short.omitted) fails Needed { .. }
+  expect check_same(first, second, settings) == 0
+}
+
 test "drafts that have a marker's byte aren't abridged" {
   first = "A\n\n{paragraphs(0, 9)}B"
   expect check_same(first, first.bytes + [0xff], tiny) == 0

@@ -12,6 +12,8 @@ pub inline fn Gap.item(self, place: Size) -> Size {
   if place < @first.size() { @first.start + place } else { @second.start + place - @first.size() }
 }
 
+pub fn Gap.swapped(self) -> Gap { Gap { first: @second, second: @first } }
+
 pub fn Gap.starting_at(self, first: Size, second: Size) -> Gap {
   Gap { first: Span { ..@first, start: first }, second: Span { ..@second, start: second } }
 }

@@ -1,4 +1,5 @@
 // The text that stays, in a form that's easy to revise. Here, a Gap's spans count bytes.
+import parallel
 import ./gap { Gap }
 import ./omissions { Needed, Omissions }
 import ./prose { Span }
@@ -53,19 +54,21 @@ pub fn Kept.changes(self) -> List<Gap> {
 }
 
 // Stops keeping the words in some parts of each draft, and those that they were matched with. The
-// parts have to be in order.
-pub fn Kept.give_up(edit self, ours: [Span], theirs: [Span]) {
-  @give_up_on_one_side(ours, stretch => stretch.first)
-  @give_up_on_one_side(theirs, stretch => stretch.second)
+// parts have to be in order. Returns true if there were any.
+pub fn Kept.give_up(edit self, ours: [Span], theirs: [Span]) -> ignorable Bool {
+  of_ours = @give_up_on_one_side(ours, stretch => stretch.first)
+  of_theirs = @give_up_on_one_side(theirs, stretch => stretch.second)
+  if of_ours or of_theirs { @is_revised = true }
+  of_ours or of_theirs
 }
 
-inline fn Kept.give_up_on_one_side(edit self, parts: [Span], side: fn(Gap) -> Span) {
-  var later = parts
+inline fn Kept.give_up_on_one_side(edit self, parts: [Span], side: fn(Gap) -> Span) -> Bool {
+  var later = parts, has_given_up = false
   for stretch in replace(edit @stretches, []) {
     var rest = stretch
     while later.first() is some(part) and part.start < side(rest).end {
       if part.end > side(rest).start {
-        @is_revised = true
+        has_given_up = true
         @add(rest.without(0, side(rest).end - max(part.start, side(rest).start)))
         rest = rest.without(min(part.end, side(rest).end) - side(rest).start, 0)
       }
@@ -74,8 +77,10 @@ inline fn Kept.give_up_on_one_side(edit self, parts: [Span], side: fn(Gap) -> Sp
       later = later[1..]
     }
 
-    @add(rest)
+    if rest == stretch { @stretches.push(stretch) } else { @add(rest) }
   }
+
+  has_given_up
 }
 
 // Keeps these paragraphs, and gives up the words that are in their way. They have to be in order in
@@ -104,31 +109,38 @@ pub fn Kept.make_way_for(edit self, paragraphs: [Gap]) {
 // Returns the runs of words that stay in a row, however they're spaced, if they have `firm_words`
 // or a whole paragraph. Fails if that depends on what has been left out of the first draft.
 pub fn Kept.firm_runs(self, omissions: Omissions) -> List<Gap> {
+  follows_on = parallel.filled_by(@stretches.size, i => {
+    (earlier, later) = (@stretches.get(i - 1) else return false, @stretches[i])
+    not prose.has_words(@first[earlier.first.end..later.first.start])
+      and not prose.has_words(@second[earlier.second.end..later.second.start])
+  })
+
   var runs = List<Gap>()
-  for stretch in @stretches {
-    if edit runs.last() is some(run)
-        and not prose.has_words(@first[run.first.end..stretch.first.start])
-        and not prose.has_words(@second[run.second.end..stretch.second.start]) {
+  for i, stretch in @stretches {
+    if follows_on[i] and edit runs.last() is some(run) {
       run = run.up_to(stretch.first.end, stretch.second.end)
     } else {
       runs.push(stretch)
     }
   }
 
-  var markers = List<Size>()
-  runs.retain(run => {
-    if @is_firm(run) { return true }
-    markers.extend(omissions.markers_in(run.first))
-    false
-  })
+  var firm = List<Gap>(), markers = List<Size>()
+  for i, is_firm in parallel.map(runs, run => @is_firm(run)) {
+    if is_firm { firm.push(runs[i]) } else { markers.extend(omissions.markers_in(runs[i].first)) }
+  }
 
   if not markers.is_empty() { fail Needed { markers } }
-  runs
+  firm
 }
 
 fn Kept.is_firm(self, run: Gap) -> Bool {
+  prose.first_words(run.first.of(@first), firm_words - 1).size < run.first.size()
+    or @has_whole_paragraph(run)
+}
+
+fn Kept.has_whole_paragraph(self, run: Gap) -> Bool {
   var rest = run, began_together = false
-  for _ in 1..firm_words {
+  loop {
     ours = prose.starts_paragraph(@first, rest.first.start)
     theirs = prose.starts_paragraph(@second, rest.second.start)
     if ours or theirs { began_together = ours and theirs }
@@ -145,6 +157,4 @@ fn Kept.is_firm(self, run: Gap) -> Bool {
     rest =
       rest.starting_at(prose.skip_spaces(@first, first_end), prose.skip_spaces(@second, second_end))
   }
-
-  true
 }

@@ -20,9 +20,27 @@ pub fn find(edit kept: Kept, shared: Shared, omissions: Omissions) -> List<Move>
   if found.first.is_empty() { return [] }
   if keep_those_in_order(found, edit kept, omissions) { found = copies.of(kept, shared) }
 
-  firm = kept.firm_runs(omissions)
-  moves = without_those_that_stay(paired(found, firm), firm, edit kept)
+  var moves = settle(found, edit kept, omissions)
+
+  // The words that were given up may have come from other copies, which could start a long chain.
+  // Pairing all that didn't stay whole ends it, since only one draft then has any left over.
+  if kept.is_revised and paired(copies.of(kept, shared), []).size > moves.size {
+    moves = settle(copies.of(kept, shared, is_strict: true), edit kept, omissions)
+  }
+
   joined(moves, kept.first, kept.second)
+}
+
+// Pairs the loose copies, so that each pair either stays whole or moves. Returns those that move.
+fn settle(found: Copies, edit kept: Kept, omissions: Omissions) -> List<Move> {
+  var firm = kept.firm_runs(omissions)
+  pairs = paired(found, firm)
+  (sources, targets) = (pairs.map(pair => pair.source), pairs.map(pair => pair.target))
+  if kept.give_up(sources.sorted_by(span => span.start), targets.sorted_by(span => span.start)) {
+    firm = kept.firm_runs(omissions)
+  }
+
+  without_those_that_stay(pairs, firm, edit kept)
 }
 
 fn first_region(firm: [Gap], span: Span) -> Int {
@@ -46,7 +64,7 @@ fn keep_those_in_order(found: Copies, edit kept: Kept, omissions: Omissions) -> 
 
   var staying = List<Gap>()
   for ours in mixed.first.chunks_by(it => first_region(firm, it.span)) {
-    if not ours.any(it => it.is_loose) { continue }
+    if not ours.any(it => it.is_loose()) { continue }
     region = first_region(firm, ours[0].span)
     later =
       mixed.second[mixed.second.partition_point(it => second_region(firm, it.span) < region)..]
@@ -62,26 +80,26 @@ fn keep_those_in_order(found: Copies, edit kept: Kept, omissions: Omissions) -> 
   not staying.is_empty()
 }
 
-// Pairs loose copies in order: first those that share a region, and then the rest.
+// Pairs copies in order: first those that are gone from the same region, then the others that are
+// gone, and last those that were edited where they are.
 fn paired(found: Copies, firm: [Gap]) -> List<Move> {
-  (sources, targets) =
-    (found.first.filter(it => it.is_loose), found.second.filter(it => it.is_loose))
   var moves = List<Move>()
   (other_sources, other_targets) = pair_in_order(
-    sources,
+    found.first.filter(it => it.fate is :gone),
     source => (source.number, first_region(firm, source.span)),
-    targets,
+    found.second.filter(it => it.fate is :gone),
     target => (target.number, second_region(firm, target.span)),
     edit moves,
   )
 
   _ = pair_in_order(
-    other_sources,
-    it => (it.number, 0),
-    other_targets,
-    it => (it.number, 0),
+    other_sources + found.first.filter(it => it.fate is :edited),
+    source => (source.number, 0),
+    other_targets + found.second.filter(it => it.fate is :edited),
+    target => (target.number, 0),
     edit moves,
   )
+
   moves
 }
 

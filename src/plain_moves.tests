@@ -12,7 +12,9 @@ data Drafts { first: [u8], second: [u8], middle: Gap }
 pub fn settle(first: [u8], second: [u8], middle: Gap, found: [Gap]) -> Settled {
   drafts = Drafts { first, second, middle }
   kept = drafts.with_copies_in_order(found)
-  drafts.with_some_staying(kept, drafts.paired(kept))
+  settled = drafts.with_some_staying(kept, drafts.paired(kept, is_strict: false))
+  if drafts.paired(settled.kept, is_strict: false).size == settled.moves.size { return settled }
+  drafts.with_some_staying(settled.kept, drafts.paired(settled.kept, is_strict: true))
 }
 
 // Takes the same words in each draft.
@@ -25,8 +27,36 @@ pub fn is_inside(part: Span, whole: Span) -> Bool {
   whole.start <= part.start and part.end <= whole.end
 }
 
-fn loose(text: [u8], part: Span, kept: [Span]) -> List<Span> {
-  plain_prose.paragraphs(text, part).filter(span => not kept.any(word => is_inside(word, span)))
+// The paragraphs of one draft that lost at least half of their words, and those that lost fewer.
+data Loose { gone: List<Span> = [], edited: List<Span> = [] }
+
+fn Drafts.loose(self, kept: [Gap], is_strict: Bool) -> (Loose, Loose) {
+  mirror = Drafts { first: @second, second: @first, middle: turned(@middle) }
+  (@loose_in_first(kept, is_strict), mirror.loose_in_first(kept.map(turned), is_strict))
+}
+
+fn turned(gap: Gap) -> Gap { Gap { first: gap.second, second: gap.first } }
+
+fn Drafts.loose_in_first(self, kept: [Gap], is_strict: Bool) -> Loose {
+  var found = Loose {}
+  for span in plain_prose.paragraphs(@first, @middle.first) {
+    (words, staying) =
+      (plain_prose.words(@first, span), kept.filter(word => is_inside(word.first, span)))
+    if 2 * staying.size <= words.size {
+      found.gone.push(span)
+    } else if staying.size < words.size or (is_strict and not @stays_whole(span, staying)) {
+      found.edited.push(span)
+    }
+  }
+
+  found
+}
+
+// Takes a paragraph of the first draft, all of whose words stay.
+fn Drafts.stays_whole(self, span: Span, words: [Gap]) -> Bool {
+  place = Span { start: words[0].second.start, end: words[words.size - 1].second.end }
+  plain_prose.paragraphs(@second, @middle.second).has(place)
+    and plain_prose.lower(text_at(span, @first)) == plain_prose.lower(text_at(place, @second))
 }
 
 fn text_at(span: Span, text: [u8]) -> List<u8> { copy text[span.start..span.end] }
@@ -40,8 +70,8 @@ fn without(kept: [Gap], ours: [Span], theirs: [Span]) -> List<Gap> {
 }
 
 fn Drafts.with_copies_in_order(self, kept: [Gap]) -> List<Gap> {
-  sources = loose(@first, @middle.first, kept.map(word => word.first))
-  targets = loose(@second, @middle.second, kept.map(word => word.second))
+  (of_first, of_second) = @loose(kept, is_strict: false)
+  (sources, targets) = (of_first.gone + of_first.edited, of_second.gone + of_second.edited)
   all = plain_prose.paragraphs(@first, @middle.first)
   mixed = all
     .filter(span => not sources.has(span))
@@ -75,11 +105,15 @@ fn Drafts.with_paragraphs(self, kept: [Gap], staying: [Gap]) -> List<Gap> {
   words.sorted_by(word => word.first.start)
 }
 
-fn Drafts.paired(self, kept: [Gap]) -> List<Gap> {
-  var sources = loose(@first, @middle.first, kept.map(word => word.first)), pairs = List<Gap>()
-  targets = loose(@second, @middle.second, kept.map(word => word.second))
+fn Drafts.paired(self, kept: [Gap], is_strict: Bool) -> List<Gap> {
+  (ours, theirs) = @loose(kept, is_strict)
+  var sources = ours.gone, targets = theirs.gone, pairs = List<Gap>()
   firm = @firm_ends(kept)
   for is_near in [true, false] {
+    if not is_near {
+      (sources, targets) = (sources + ours.edited, targets + theirs.edited)
+    }
+
     for target in targets {
       if pairs.any(pair => pair.second == target) { continue }
       index = sources.find_where(source => {
@@ -126,7 +160,8 @@ fn Drafts.firm_ends(self, kept: [Gap]) -> List<Gap> {
     .map(run => run[run.size - 1])
 }
 
-fn Drafts.with_some_staying(self, kept: [Gap], pairs: [Gap]) -> Settled {
+fn Drafts.with_some_staying(self, found: [Gap], pairs: [Gap]) -> Settled {
+  kept = without(found, pairs.map(pair => pair.first), pairs.map(pair => pair.second))
   firm = @firm_ends(kept)
   var chains: List<(Int, List<Gap>)> = [(0, [])]
   for pair in pairs.filter(pair => passes_none(pair, firm)).sorted_by(pair => pair.first.start) {
