@@ -125,6 +125,39 @@ for draft in block scattered; do
     '100,000 words deleted, 100,000 words inserted, 0 paragraphs moved, 100,000 pieces reused.'
 done
 
+# Prints three copies of a contract. Takes 1 to leave out one clause in a hundred.
+contracts() {
+  awk -v is_revised="$1" 'BEGIN {
+    for (p = 0; p < 240000; p++) {
+      n = p % 80000
+      if (is_revised && n % 100 == 3) continue
+      printf "Clause %d covers lot %d of the goods.\n\nInitialled by the buyer and the seller.\n\n", n, n
+    }
+  }'
+}
+
+contracts 0 > terms
+contracts 1 > fewer-terms
+check terms fewer-terms '36,000 words deleted, 0 words inserted, 0 paragraphs moved'
+grep . terms > lines
+grep . fewer-terms > fewer-lines
+check fewer-lines lines '0 words deleted, 36,000 words inserted, 0 paragraphs moved'
+
+# Prints 100,000 sections. Takes the text before each one's heading, and the text after it.
+sections() {
+  awk -v before="$1" -v after="$2" 'BEGIN {
+    for (p = 0; p < 100000; p++) {
+      printf "Section %d stays just as it was, and where it was.\n\n%s\n\nFees\n\n%s\n\n", p, before, after
+    }
+  }'
+}
+
+# Stray words are on opposite sides of each heading.
+sections 'Notice goes to the office.' 'Pay monthly.' > headed
+sections 'We ship.' 'Any dispute goes to the courts.' > reheaded
+check headed reheaded '700,000 words deleted, 800,000 words inserted, 0 paragraphs moved'
+check_unabridged headed reheaded
+
 # A byte-order mark changes no word, even if the top paragraph moves.
 awk 'NR == 1 { held = $0; getline; next } NR == 9015 { print held "\n" } 1' prose > top-moved
 for draft in prose top-moved; do { printf '\357\273\277'; cat $draft; } > bom-$draft; done
