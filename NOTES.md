@@ -1,5 +1,9 @@
 # Notes
 
+## Open questions
+- Is a paragraph of under four words "whole", for rule 17, if it was joined to another or split from
+  one? For now it isn't, so a paragraph that passed only that stays where it is.
+
 ## Rules that must always hold
 1. Applying the edit list to the first draft gives exactly the second, byte for byte, whether
    it's printed or saved. That includes a byte-order mark.
@@ -63,8 +67,8 @@
 - A paragraph that passed less than that stays, and the stray words that it passed are deleted and
   inserted. If several such paragraphs changed order, as much of their text stays as can.
 - Copies of a paragraph are paired in order, and any that are left over are deleted or inserted.
-  Those that would pass too little to move are paired first. One that was edited where it is, so that
-  over half of its words stay, is only paired if no other is left.
+  Those that would pass too little to move are paired first. One that was edited where it is, so
+  that over half of its words stay, is only paired if no other is left.
 - To keep rule 18, a copy may move although some of its words could have stayed. If that takes
   words from yet another copy, so may one that was only spaced anew, joined or added to.
 - Copies that come in the same order in both drafts all stay, if only stray words stayed among them.

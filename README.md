@@ -49,12 +49,14 @@ that was lightly edited where it is comes last, so that the edit still shows if 
 
 ## Text that repeats itself
 A draft may have several copies of the same text, with lines that recur inside each. Clauses that go
-or come are found by way of the phrases around them. More may be marked than changed, and some
-paragraphs shown as moved, if those phrases tell nothing:
-- **Nearly every clause went from some copy or came to one,** and not the same ones in each, or the
-  drafts have different numbers of copies and many clauses changed too.
-- **What's left between the changes is very short,** under about 24 letters, or is only lines that
+or come are found by way of the phrases around them. Some repetition still defeats that. More is
+then marked than changed, and paragraphs may be shown as moved:
+- **The copies were edited in different ways,** so that few clauses come equally often in the two
+  drafts. A whole copy that went or came has that effect too. It seldom matters unless a third or
+  more of a copy's clauses changed.
+- **What's left between two changes is very short,** under about 24 letters, or is only lines that
   recur.
+- **A word changed right beside a clause that went or came.** It may be matched with that clause.
 
 The edit list is still exact.
 
@@ -129,8 +131,8 @@ new place. Quoted text has the escapes `\n`, `\r`, `\t`, `\"`, `\\` and `\xNN`.
 3. Only changed paragraphs are cut into sentences, and only changed sentences into words
    (src/tokens.stet). Equal pieces get the same number (src/numbering.stet).
 4. Phrases that both drafts have once tie them together, and the gaps between those are narrowed
-   down to words. Text that repeats itself is matched at the nearest phrase, or by pairing the copies
-   of its rarer phrases in order, whichever keeps more (src/align.stet).
+   down to words. Text that repeats itself is matched at the nearest phrase, or by pairing the
+   copies of its rarer phrases in order, whichever keeps more (src/align.stet).
 5. Gaps that turn out to have the same words are only changes of spacing (src/respacing.stet).
 6. A whole paragraph that went in one place and came in another is a move (src/moves.stet). If it
    passed too little, it stays (src/kept.stet), and steps 3 to 5 search the text on each side again.
@@ -154,7 +156,10 @@ write the first four pairs and time them. `apply --out` took 40 ms longer, as it
 | The same, wrapped anew at 72 columns | 135 ms, 80 MB | 80 ms, 40 MB |
 | A word changed in every paragraph | 0.5 s, 380 MB | 80 ms, 40 MB |
 | The first case as one line, with no punctuation | 0.8 s, 820 MB | 50 ms, 20 MB |
+| A catalogue of short lines that recur, changed at each end | 1.4 s, 1.2 GB | 60 ms, 20 MB |
 | Unrelated texts | 3.4 s, 890 MB | 0.4 s, 600 MB |
+
+Unrelated texts that are full of the same few phrases take about twice as long as others.
 
 `--reuse` adds a few milliseconds at most to the first four, and 1 s and 250 MB to the last. With
 100,000 reused pieces, it adds 1 to 2 s.
@@ -209,8 +214,8 @@ and neither command is proved to finish.
 - The search and the abridging pass those checks, and the changes are small. They aren't always the
   smallest possible.
 - Abridging gives the same list and the same marked-up copy as the full drafts would.
-- A paragraph that each draft has once either stays or moves. No paragraph has words deleted while an
-  identical one in the other draft has words inserted.
+- A paragraph that each draft has once either stays or moves. No paragraph has words deleted while
+  an identical one in the other draft has words inserted.
 - A paragraph only moves if it passed a whole paragraph, or four words in a row, that stayed.
 - In several copies of a contract, just the clauses that went or came are marked.
 - Long drafts with a few changes take no longer than unrelated texts.

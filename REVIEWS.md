@@ -1,4 +1,6 @@
 # Reviews
+The four bugs below have since been fixed, and invisible characters now get their codes. The other
+known gaps stay as they are.
 
 ## 2027-01-07, at ebc8873
 Two bugs, both in which paragraphs count as moved. I saw no panic, lost data or wrong `apply`.
