@@ -1,10 +1,14 @@
 # worddiff
 
-Shows which words changed between two drafts of a long document, and which paragraphs merely moved.
-It can also save the changes as an edit list, which turns the first draft into the second.
+worddiff shows which words changed between two drafts of a long document, such as a contract or a
+book, and which paragraphs merely moved. It can also save the changes as an edit list, which turns
+the first draft into the second. Drafts of 100 MB with a few hundred changes take well under a second.
 
-Build it with `stet build -o worddiff`.
-
+## Comparing two drafts
+Build the program, write two short drafts, and compare them.
+```
+$ stet build -o worddiff
+```
 ```
 $ printf 'Thanks to Ann.\n\nShe wore a red hat to the fair, and lost it there.\n' > first.txt
 $ printf 'She wore a blue hat to the fair, and lost it there.\n\nThanks to Ann.\n' > second.txt
@@ -17,12 +21,27 @@ She wore a [-red-]{+blue+} hat to the fair, and lost it there.
 {~moved from line 1: Thanks to Ann.~}
 
 1 word deleted, 1 word inserted, 1 paragraph moved.
-$ ./worddiff apply first.txt changes.edits | cmp - second.txt
 ```
+That's the marked-up copy. It shows each change with a few words around it, under a heading that
+gives its line in each draft. Deleted words are in `[-…-]`, and inserted ones are in `{+…+}`. A
+paragraph that moved is in `[~…~]` where it was, and in `{~…~}` where it is now. On a terminal the
+marks are in color, unless `NO_COLOR` is set.
 
+## Applying the edit list
+The option `--edits` saved the changes in changes.edits. Anyone who has the first draft can rebuild
+the second from that list.
+```
+$ ./worddiff apply first.txt changes.edits
+She wore a blue hat to the fair, and lost it there.
+
+Thanks to Ann.
+```
+`apply` refuses a list that's damaged or that was made from another draft, and then writes nothing.
+
+## Commands and options
 | Command or option | What it does |
 |-|-|
-| `compare FIRST SECOND` | Prints a marked-up copy, in color on a terminal unless `NO_COLOR` is set |
+| `compare FIRST SECOND` | Prints the marked-up copy |
 | `-c`, `--context WORDS` | Shows this many words on each side of a change, 8 by default |
 | `--spaces` | Also marks changes that only affect spacing, such as lines that were wrapped anew |
 | `--reuse` | Finds deleted text that came back elsewhere, and marks only the words that differ |
@@ -34,10 +53,79 @@ $ ./worddiff apply first.txt changes.edits | cmp - second.txt
 `compare` exits with 0 if the drafts are identical, or with `-i` differ only in case, and otherwise
 with 1. Both commands exit with 2 for trouble.
 
+## What's proved, and what's only tested
+You can rely on the edit list, since each one goes through a proved check. The search for the changes
+and the look of the marked-up copy are only tested.
+
+**Three rules are checked on every comparison,** for your full drafts. The checks are proved to catch
+any list that breaks one, and the command would then stop before it wrote anything
+(src/comparison.stet).
+- The edit list turns the first draft into exactly the second.
+- No edit starts or ends inside a word.
+- A move is whole, identical paragraphs, and each one that's taken out is put back just once.
+
+A list can pass those checks and still mark text that stayed, or miss a move. That it seldom does is
+only tested.
+
+With `-i`, the changes that are shown are checked against the drafts in lower case. So text that
+counts as unchanged differs in nothing but the case of A to Z. A saved list is still checked against
+the drafts as they are.
+
+With `--reuse`, each pair's changes are checked too, before the copy is printed. They turn the old
+piece into the new one, by keeping, deleting and inserting whole words. With `-i`, that's apart from
+case.
+
+**These things are proved.**
+- No deleted or inserted text is in two of the pairs that `--reuse` finds (src/reuse.stet).
+- The text that's made for `--edits` is the list that was checked, and reads back as the same edits
+  (src/edit_file.stet).
+- The draft that `apply` builds is just what the edits say (src/rebuild.stet). With `--out`, all of
+  it is handed over for saving, once and in order (src/main.stet).
+- `apply` writes nothing before it has accepted the list. Unless a read fails, it accepts a list just
+  when the edits fit the draft, each cut is pasted once and nothing else is, and the sizes and hashes
+  that it works out are those in the list's header.
+- `apply` never crashes, short of running out of memory or hashing 2^56 bytes.
+- The vector code finds the words, sentences and paragraphs that a plain scan does
+  (src/boundaries.stet), and measures common prefixes and suffixes exactly.
+- A file is only saved after the system has said that it's neither of the inputs.
+
+The proofs assume that a file stays as it is while it's read. `compare` isn't proved never to crash,
+and neither command is proved to finish.
+
+**These things are only tested.**
+- What `apply` prints is the draft that it built, a saved file has the bytes that were made for it,
+  and the exit code is right.
+- The search's lists pass the checks above, and the changes are small. They aren't always the smallest
+  possible.
+- Leaving identical stretches out of memory passes its checks too, and gives the same list and the
+  same marked-up copy as the full drafts would.
+- A paragraph that each draft has once either stays or moves. No paragraph has words deleted while
+  an identical one in the other draft has words inserted.
+- A paragraph only moves if it passed a whole paragraph, or four words in a row, that stayed.
+- In several copies of a contract, just the clauses that went or came are marked.
+- Long drafts with a few changes take no longer than unrelated texts.
+- A byte-order mark at a draft's start never changes which words changed or which paragraphs moved.
+- A plain comparison with no vectors or hashing (src/plain_*.tests) gives the same list.
+- The sizes and hashes in a list's header are right and can be read back, so a list that's damaged
+  or for another draft is refused even if its edits fit.
+- A draft that changes while it's read is noticed, and a file is saved whole or not at all.
+- The marked-up copy is right. Whole or in passages, it has every change and its context. It's
+  valid UTF-8, and no draft can send a command to the terminal through it.
+- `--reuse` finds the pairs that its rules give. The copy shows all of each pair's changes, and its
+  two marks give each other's lines. The edit list, the exit code and the moves stay the same.
+- With `-i`, words that only changed case aren't marked, the copy has each draft's own letters, and a
+  paragraph that moved has the same case in both. The saved list is the one without the option.
+
+## Words, paragraphs and characters
+A word is a run of bytes between ASCII white space, so `don't`, `3.14` and `end.` are one word each.
+In a script that's written without spaces, such as Chinese, one changed character marks the whole
+run. A paragraph is the text between blank lines, so a draft with no blank lines is one paragraph.
+
 Drafts are shown as UTF-8. Convert one first if it's in UTF-16, or if its lines end with CR alone.
 Bytes that aren't UTF-8 are shown by their codes, as in `[-<A3>500-]{+<80>500+}`. So are control
 characters and, in deleted or inserted text, ones that are invisible or hard to see, as in
-`{+30<U+00A0>days+}`. A byte-order mark at the start of a draft counts as spacing.
+`{+30<U+00A0>days+}`. A draft's own text isn't escaped if it looks like a mark or a code, so a program
+should read the edit list and not the copy.
 
 ## What counts as a move
 Only whole, identical paragraphs move. The drafts can't always settle which text moved, so there's
@@ -46,6 +134,16 @@ four words in a row.** Otherwise the paragraph stays, and the stray words are de
 
 Copies of a paragraph are paired in order, and only those left over are deleted or inserted. A copy
 that was lightly edited where it is comes last, so that the edit still shows if another copy moved.
+
+These limits follow from the rules.
+- **An edited paragraph never moves, and nor does a part of a paragraph.** It's shown as deleted and
+  inserted, unless `--reuse` finds it.
+- **An edit can look like a move.** If you edit one copy of a paragraph and add another copy
+  elsewhere, the old text is shown as moved to the new copy, and the edited text as inserted.
+- **A paragraph of several lines isn't a move if its line endings changed too,** as from LF to CR LF,
+  since it's no longer identical.
+- **Wrapping lines anew can count as changed words.** That happens if a paragraph comes twice, and
+  one copy ends up wrapped as the other was, so that it seems to have moved.
 
 ## Text that repeats itself
 A draft may have several copies of the same text, with lines that recur inside each. Clauses that go
@@ -72,17 +170,24 @@ NO [-Implied-]{+EXPRESS+} WARRANTY IS GIVEN.
 1 word deleted, 1 word inserted, 0 paragraphs moved.
 ```
 If nothing else changed, it prints just `The drafts differ only in case.`
-- **Only the letters A to Z.** Every other character has to match exactly, so `É` and `é` still
-  differ.
+- **Only the letters A to Z are affected.** Every other character has to match exactly, so `É` and
+  `é` still differ.
 - **A move still has to be identical.** A paragraph that moved and changed case is shown as deleted
-  and inserted. Add `--reuse` to see that its words are the same.
+  and inserted. Adding `--reuse` shows that its words are the same, but only if it has at least 8.
+- **A paragraph that only changed case is marked if a longer one moved past it.** The longer one is
+  taken to have stayed, so the shorter one is deleted and inserted.
+- **A paragraph in another case isn't a copy.** So if `Notice` becomes `NOTICE` and the only other
+  `NOTICE` goes, `Notice` is shown as deleted and that `NOTICE` as moved.
 - **The edit list stays exact.** `--edits` saves the same list as without `-i`, with every change of
   case, so `apply` still gives exactly the second draft.
 
 ## Text that was reused
-Only whole, identical paragraphs count as moved. A clause that moved and was reworded, or a sentence
-or a line that moved, is shown as deleted and inserted, unless you add `--reuse`.
+With `--reuse`, a clause that moved and was reworded has only its changed words marked. The option
+also finds a sentence or a line that moved.
 ```
+$ stays='The seller delivers the goods at its own cost and risk.'
+$ printf '%s\n' 'The buyer pays each invoice within 30 days.' '' "$stays" > old-terms.txt
+$ printf '%s\n' "$stays" '' 'The buyer pays each invoice within 90 days.' > new-terms.txt
 $ ./worddiff compare old-terms.txt new-terms.txt --reuse
 @@ line 1 → 1 @@
 [~reused at line 3: The buyer pays each invoice within 30 days.~]
@@ -95,15 +200,20 @@ The seller delivers the goods at its own cost and risk.
 ```
 Each deletion and insertion is cut into pieces at its blank lines. A deleted piece and an inserted
 one are paired if each shares the most four-word phrases with the other. The option only changes the
-marked-up copy. It misses these, which stay deleted and inserted:
-- **Short text.** A piece needs at least 8 words.
-- **Heavy rewrites.** At least half of the words of each piece have to stay, and 4 of them in a row.
-- **A piece that was split,** or several that were joined. At most one of the parts is paired.
-- **A piece that was repeated.** A phrase only counts if the deleted pieces have it just once, and so
-  do the inserted ones.
+marked-up copy. Text that it misses stays deleted and inserted.
+- **Short text is missed.** A piece needs at least 8 words.
+- **A heavy rewrite is missed.** At least half of the words of each piece have to stay, and 4 of them
+  in a row.
+- **If a piece was split, or several were joined,** at most one of the parts is paired.
+- **A piece that was repeated is missed.** A phrase only counts if the deleted pieces have it just
+  once, and so do the inserted ones.
+- **A clause that took the place of other text can be missed.** Stray words that the two share may
+  stay, and cut the clause into parts that are too short.
 
 ## The edit list
+This is the list that the first example saved.
 ```
+$ cat changes.edits
 worddiff edits 1
 first 67 d9d27bb59e107d3b
 second 68 cc6a0ff0a8379ad7
@@ -120,6 +230,14 @@ insert "\n"
 The header has each draft's size and xxHash64. The edits then go through the first draft in order,
 counting bytes. `cut SIZE` passes over moved paragraphs, and `paste START SIZE` writes them in their
 new place. Quoted text has the escapes `\n`, `\r`, `\t`, `\"`, `\\` and `\xNN`.
+
+## Files that change, and saves that are interrupted
+A draft that changes while it's read is noticed by its size and time. A change that keeps both, as a
+write through a memory mapping may, can go unnoticed, and the draft is then read as a mix of its two
+versions.
+
+Ctrl-C during a save leaves the output file as it was, but may leave a hidden temporary file that has
+a part of the new text.
 
 ## How it works
 1. All cores read the drafts a chunk at a time. Vector comparisons race through identical stretches
@@ -145,6 +263,7 @@ for a copy in another case, they're matched again with identical paragraphs kept
 
 `apply` goes through the first draft twice, to check the list and then to write (src/rebuild.stet).
 
+## Time and memory
 Drafts of 105 MB each took about these times on four cores of a busy Xeon. The scripts in bench/
 write the first four pairs and time them. `apply --out` took 40 ms longer, as it waits for the disk.
 
@@ -171,62 +290,3 @@ That's 3.4 s if every word changed case.
 
 A draft that comes from a pipe is held in memory. So are both drafts if they repeat themselves, if
 either has the byte 0xFF, which UTF-8 never does, or if `--context` is longer than their paragraphs.
-
-## What's proved, checked and tested
-**Checked on every comparison,** for your full drafts, by checks that are proved to catch any list
-that breaks one of these rules. The command would then stop before it wrote anything
-(src/comparison.stet).
-- The edit list turns the first draft into exactly the second.
-- No edit starts or ends inside a word.
-- A move is whole, identical paragraphs, and each cut is pasted just once.
-
-A list can pass those checks and still mark text that stayed, or miss a move. That it seldom does is
-only tested.
-
-With `-i`, the changes that are shown are checked against the drafts in lower case. So text that
-counts as unchanged differs in nothing but the case of A to Z. A saved list is still checked against
-the drafts as they are.
-
-With `--reuse`, each pair's changes are checked too, before the copy is printed. They turn the old
-piece into the new one, by keeping, deleting and inserting whole words. With `-i`, that's apart from
-case.
-
-**Proved:**
-- No deleted or inserted text is in two of the pairs that `--reuse` finds (src/reuse.stet).
-- The text that's made for `--edits` is the list that was checked, and reads back as the same edits
-  (src/edit_file.stet).
-- The draft that `apply` builds is just what the edits say (src/rebuild.stet). With `--out`, all of
-  it is handed over for saving, once and in order (src/main.stet).
-- `apply` writes nothing before it has accepted the list. Unless a read fails, it accepts a list just
-  when the edits fit the draft, each cut is pasted once and nothing else is, and the sizes and hashes
-  that it works out are those in the list's header.
-- `apply` never crashes, short of running out of memory or hashing 2^56 bytes.
-- The vector code finds the words, sentences and paragraphs that a plain scan does
-  (src/boundaries.stet), and measures common prefixes and suffixes exactly.
-- A file is only saved after the system has said that it's neither of the inputs.
-
-The proofs assume that a file stays as it is while it's read. `compare` isn't proved never to crash,
-and neither command is proved to finish.
-
-**Only tested:**
-- What `apply` prints is the draft that it built, a saved file has the bytes that were made for it,
-  and the exit code is right.
-- The search and the abridging pass those checks, and the changes are small. They aren't always the
-  smallest possible.
-- Abridging gives the same list and the same marked-up copy as the full drafts would.
-- A paragraph that each draft has once either stays or moves. No paragraph has words deleted while
-  an identical one in the other draft has words inserted.
-- A paragraph only moves if it passed a whole paragraph, or four words in a row, that stayed.
-- In several copies of a contract, just the clauses that went or came are marked.
-- Long drafts with a few changes take no longer than unrelated texts.
-- A byte-order mark at a draft's start never changes which words changed or which paragraphs moved.
-- A plain comparison with no vectors or hashing (src/plain_*.tests) gives the same list.
-- The sizes and hashes in a list's header are right and can be read back, so a list that's damaged
-  or for another draft is refused even if its edits fit.
-- A draft that changes while it's read is noticed, and a file is saved whole or not at all.
-- The marked-up copy is right. Whole or in passages, it has every change and its context. It's
-  valid UTF-8, and no draft can send a command to the terminal through it.
-- `--reuse` finds the pairs that its rules give. The copy shows all of each pair's changes, and its
-  two marks give each other's lines. The edit list, the exit code and the moves stay the same.
-- With `-i`, words that only changed case aren't marked, the copy has each draft's own letters, and a
-  paragraph that moved has the same case in both. The saved list is the one without the option.
