@@ -13,6 +13,26 @@ fn refusal(message: Str) -> CommandResult {
   CommandResult { exit_code: 2, stderr: "worddiff: {message}\n" }
 }
 
+// Checks what `compare` prints, whether or not it saves a list. Also checks that --reuse doesn't
+// change the exit code, that no option changes the list, and that the list applies.
+fn check_page(options: Str, before: Str, after: Str, page: Str, exit_code: u8 = 1) {
+  with_drafts(() => {
+    write_file("a", before)
+    write_file("b", after)
+    for saving in ["", " -e list"] {
+      expect run_command("compare a b {options}{saving}")
+        == CommandResult { exit_code, stdout: page }
+    }
+
+    without_reuse = options.replace("--reuse", "")
+    expect run_command("compare a b -e without-reuse {without_reuse}").exit_code == exit_code
+    _ = run_command("compare a b -e usual")
+    expect read_file("list") == read_file("without-reuse")
+    expect read_file("list") == read_file("usual")
+    expect run_command("apply a list") == CommandResult { stdout: after }
+  })
+}
+
 test "compare prints the changes, and exits as diff does" with scenarios {
   with_drafts(() => {
     expect run_command("compare a a") == CommandResult { stdout: "The drafts are identical.\n" }
@@ -238,23 +258,9 @@ const notice = "Either party may end this agreement by giving written notice to 
 const interest = "Late payments carry interest at four percent a year, counted from the day "
   + "on which they fell due."
 
-// Also checks that the option changes neither the exit code nor the list, and that the list
-// applies.
-fn check_reuse(options: Str, before: Str, after: Str, page: Str) {
-  with_drafts(() => {
-    write_file("a", before)
-    write_file("b", after)
-    expect run_command("compare a b --reuse -e list {options}")
-      == CommandResult { exit_code: 1, stdout: page }
-    expect run_command("compare a b -e usual {options}").exit_code == 1
-    expect read_file("list") == read_file("usual")
-    expect run_command("apply a list") == CommandResult { stdout: after }
-  })
-}
-
 test "--reuse marks just the words that changed in a clause that moved" with scenarios {
-  check_reuse(
-    "",
+  check_page(
+    "--reuse",
     "The buyer pays each invoice within 30 days.\n\n{delivery}\n",
     "{delivery}\n\nThe buyer pays each invoice within 90 days.\n",
     "@@ line 1 → 1 @@\n[~reused at line 3: The buyer pays each invoice within 30 days.~]\n\n"
@@ -267,8 +273,8 @@ test "--reuse marks just the words that changed in a clause that moved" with sce
 
 test "a clause that was renumbered is reused, and long stretches of it are shortened"
     with scenarios {
-  check_reuse(
-    "-c 2",
+  check_page(
+    "--reuse -c 2",
     "1. {interest}\n\n2. {delivery}\n\n3. {notice}\n",
     "1. {delivery}\n\n2. {notice}\n\n"
       + "3. Late payments carry interest at nine percent a year, counted from the day on which "
@@ -284,8 +290,8 @@ test "a clause that was renumbered is reused, and long stretches of it are short
 }
 
 test "a moved sentence is reused, and its new spacing is only counted" with scenarios {
-  check_reuse(
-    "-c 3",
+  check_page(
+    "--reuse -c 3",
     "Signed in York.\n\n{delivery} Risk passes to the buyer when the goods are unloaded.\n\n"
       + "{notice} Notice by email is not enough.\n",
     "{delivery}\n\n{notice} Risk passes to the buyer when\n"
@@ -303,8 +309,8 @@ test "a moved sentence is reused, and its new spacing is only counted" with scen
 }
 
 test "a line is reused if it has eight words" with scenarios {
-  check_reuse(
-    "-c 4",
+  check_page(
+    "--reuse -c 4",
     "Prices include tax, packing, carriage and insurance.\n{delivery}\n"
       + "All disputes go to the courts of England.\n{notice}\n{interest}\n",
     "{delivery}\n{notice}\nPrices include tax, packing, carriage and insurance.\n{interest}\n"
@@ -324,8 +330,8 @@ test "a line is reused if it has eight words" with scenarios {
 }
 
 test "a piece is reused if half of its words stay" with scenarios {
-  check_reuse(
-    "",
+  check_page(
+    "--reuse",
     "Samples remain our property until someone buys them.\n\n"
       + "Drawings must be returned when the work is done.\n\n{delivery}\n\n{notice}\n",
     "{delivery}\n\n{notice}\n\n"
@@ -345,8 +351,8 @@ test "a piece is reused if half of its words stay" with scenarios {
 
 test "a piece that was split goes with the part that it has most ties with, or the earlier"
     with scenarios {
-  check_reuse(
-    "",
+  check_page(
+    "--reuse",
     "The tenant keeps the garden tidy and the gutters clear.\n\n"
       + "Rent is due on the first day of each month.\n\n{delivery}\n\n{notice}\n\n{interest}\n",
     "{delivery}\n\n{notice}\n\n{interest}\n\n"
@@ -369,8 +375,8 @@ test "a piece that was split goes with the part that it has most ties with, or t
 }
 
 test "--spaces and codes work inside a reused piece" with scenarios {
-  check_reuse(
-    "--spaces",
+  check_page(
+    "--reuse --spaces",
     "\u{feff}The fee\u{ad} is 500 pounds, payable by bank transfer within ten days.\n\n"
       + "{delivery}\n",
     "\u{feff}{delivery}\n\n"
@@ -395,61 +401,47 @@ test "--reuse counts the pairs even if there are none, unless the drafts are ide
   })
 }
 
-// Also checks that a saved list changes nothing else, that it's the one without the option, and
-// that it applies.
-fn check_case(options: Str, before: Str, after: Str, exit_code: u8, page: Str) {
-  with_drafts(() => {
-    write_file("a", before)
-    write_file("b", after)
-    for saving in ["", " -e list"] {
-      expect run_command("compare a b {options}{saving}")
-        == CommandResult { exit_code, stdout: page }
-    }
-
-    _ = run_command("compare a b -e usual")
-    expect read_file("list") == read_file("usual")
-    expect run_command("apply a list") == CommandResult { stdout: after }
-  })
-}
-
 test "-i marks just the words that really changed" with scenarios {
-  check_case(
+  check_page(
     "-i",
     "The buyer pays the seller within 30 days.\n",
     "The Buyer pays the Seller within 90 days.\n",
-    1,
     "@@ line 1 → 1 @@\nThe Buyer pays the Seller within [-30-]\{+90+} days.\n\n"
       + "1 word deleted, 1 word inserted, 0 paragraphs moved.\n",
   )
 
-  check_case(
+  check_page(
     "--ignore-case",
     "No Implied warranty is given.\n",
     "NO EXPRESS WARRANTY IS GIVEN.\n",
-    1,
     "@@ line 1 → 1 @@\nNO [-Implied-]\{+EXPRESS+} WARRANTY IS GIVEN.\n\n"
       + "1 word deleted, 1 word inserted, 0 paragraphs moved.\n",
   )
 }
 
 test "-i exits with 0 if the drafts differ only in case, or not at all" with scenarios {
-  check_case(
+  check_page(
     "-i",
     "Limitation of liability\n\nThe SELLER is not liable for delay in Zone A.\n",
     "LIMITATION OF LIABILITY\n\nThe Seller is not liable for delay in zone a.\n",
-    0,
     "The drafts differ only in case.\n",
+    exit_code: 0,
   )
 
-  check_case("-i", "The Buyer pays.\n", "The Buyer pays.\n", 0, "The drafts are identical.\n")
+  check_page(
+    "-i",
+    "The Buyer pays.\n",
+    "The Buyer pays.\n",
+    "The drafts are identical.\n",
+    exit_code: 0,
+  )
 }
 
 test "-i ignores the case of no letters but A to Z" with scenarios {
-  check_case(
+  check_page(
     "-i",
     "The école stands beside the café shown in note [a] of the plan.\n",
     "The École stands beside the Café shown in note \{A} of the Plan.\n",
-    1,
     "@@ line 1 → 1 @@\n"
       + "The [-école-]\{+École+} stands beside the Café shown in note [-[a]-]\{+\{A}+} of the Plan.\n"
       + "\n2 words deleted, 2 words inserted, 0 paragraphs moved.\n",
@@ -457,35 +449,32 @@ test "-i ignores the case of no letters but A to Z" with scenarios {
 }
 
 test "with -i, a change of spacing still makes the drafts differ" with scenarios {
-  check_case(
+  check_page(
     "-i",
     "The buyer pays the seller on delivery.\n",
     "The Buyer pays the Seller\non delivery.\n",
-    1,
     "0 words deleted, 0 words inserted, 0 paragraphs moved.\n"
       + "Only the spacing changed in 1 place. To see where, add --spaces.\n",
   )
 }
 
 test "a change of case starts no passage" with scenarios {
-  check_case(
+  check_page(
     "-i -c 2",
     "Payment terms\n\n"
       + "The buyer pays each invoice to the seller within 30 working days of the invoice date.\n",
     "PAYMENT TERMS\n\n"
       + "The Buyer pays each Invoice to the Seller within 90 Working Days of the Invoice Date.\n",
-    1,
     "@@ line 3 → 3 @@\n… Seller within [-30-]\{+90+} Working Days …\n\n"
       + "1 word deleted, 1 word inserted, 0 paragraphs moved.\n",
   )
 }
 
 test "a paragraph moves past one that changed case" with scenarios {
-  check_case(
+  check_page(
     "-i",
     "Thanks to Ann.\n\nShe wore a red hat to the county fair, and lost it there.\n",
     "She wore a red hat to the County Fair, and lost it there.\n\nThanks to Ann.\n",
-    1,
     "@@ line 1 → 1 @@\n[~moved to line 3: Thanks to Ann.~]\n\n"
       + "She wore a red hat to the County Fair, and lost it there.\n\n"
       + "\{~moved from line 1: Thanks to Ann.~}\n\n"
@@ -496,21 +485,19 @@ test "a paragraph moves past one that changed case" with scenarios {
 test "a paragraph that moved and changed case doesn't count as moved, but may be reused"
     with scenarios {
   (before, after) = ("{interest}\n\n{delivery}", "{delivery}\n\n{interest.upper_ascii()}")
-  check_case(
+  check_page(
     "-i -c 0",
     before,
     after,
-    1,
     "@@ line 1 → 1 @@\n[-{interest}\n\n-] …\n\n"
       + "@@ line 3 → 1 @@\n… \{+\n\n{interest.upper_ascii()}+}\n\n"
       + "18 words deleted, 18 words inserted, 0 paragraphs moved.\n",
   )
 
-  check_case(
+  check_page(
     "-i -c 1 --reuse",
     before,
     after,
-    1,
     "@@ line 1 → 1 @@\n[~reused at line 3: Late … due.~]\n\nThe …\n\n"
       + "@@ line 3 → 1 @@\n… risk.\n\n\{~reused from line 1: LATE … DUE.~}\n\n"
       + "0 words deleted, 0 words inserted, 0 paragraphs moved, 1 piece reused.\n",
@@ -519,24 +506,13 @@ test "a paragraph that moved and changed case doesn't count as moved, but may be
 
 test "drafts that differ only in case get just one line, whatever the other options"
     with scenarios {
-  check_case(
+  check_page(
     "-i --reuse --spaces",
     "Yes\n\nYES",
     "YES\n\nYes",
-    0,
     "The drafts differ only in case.\n",
+    exit_code: 0,
   )
-}
-
-// Also checks that the saved list applies.
-fn check_page(options: Str, before: Str, after: Str, page: Str) {
-  with_drafts(() => {
-    write_file("a", before)
-    write_file("b", after)
-    expect run_command("compare a b -e list {options}")
-      == CommandResult { exit_code: 1, stdout: page }
-    expect run_command("apply a list") == CommandResult { stdout: after }
-  })
 }
 
 test "invisible characters are shown by their codes, but not in context" with scenarios {

@@ -2,15 +2,21 @@
 # Compares drafts of about 20 MB, in ordinary and awkward shapes, and applies each edit list.
 set -e
 
-# Takes two drafts, and the start of the summary that they should get.
+# Takes two drafts, a pattern for the whole summary that they should get, and the options, which by
+# default are `-e list`. If that list is saved, it has to apply.
 check() {
+  first=$1 second=$2 expected=$3
+  shift 3
+  options=${*:--e list}
+  case $expected in 'The drafts'*) expected_code=0 ;; *) expected_code=1 ;; esac
   code=0
-  timeout 60 "$PROGRAM" compare "$1" "$2" --edits list > page || code=$?
-  if [ "$code" != 1 ] || ! tail -n 2 page | grep -q "^$3"; then
-    echo "$1 and $2: expected '$3', but got exit code $code and: $(tail -n 2 page | cut -c -200)"
+  timeout 60 "$PROGRAM" compare "$first" "$second" $options > page || code=$?
+  summary=$(tail -n 2 page | grep . | paste -s -d ' ' - | cut -c -200)
+  if [ "$code" != "$expected_code" ] || ! echo "$summary" | grep -qx "$expected"; then
+    echo "$first $second $options: expected '$expected', but got exit code $code and: $summary"
     exit 1
   fi
-  "$PROGRAM" apply "$1" list | cmp - "$2"
+  case $options in *'-e list') "$PROGRAM" apply "$first" list | cmp - "$second" ;; esac
 }
 
 # Takes the drafts of the last check. With so much context, nothing is left out of them.
@@ -19,26 +25,8 @@ check_unabridged() {
   cmp list full-list
 }
 
-# Takes the drafts of the last check, and the summary that --reuse should give them.
-check_reuse() {
-  code=0
-  timeout 60 "$PROGRAM" compare "$1" "$2" --reuse --edits reuse-list > page || code=$?
-  if [ "$code" != 1 ] || ! tail -n 1 page | grep -qx "$3"; then
-    echo "$1 and $2 with --reuse: expected '$3', but got $code and: $(tail -n 1 page | cut -c -200)"
-    exit 1
-  fi
-  cmp list reuse-list
-}
-
-# Takes two drafts, the exit code and the last line that -i should give them, and any other options.
-check_case() {
-  code=0
-  timeout 60 "$PROGRAM" compare "$1" "$2" -i $5 > page || code=$?
-  if [ "$code" != "$3" ] || ! tail -n 1 page | grep -qx "$4"; then
-    echo "$1 and $2 with -i $5: expected '$4', but got $code and: $(tail -n 1 page | cut -c -200)"
-    exit 1
-  fi
-}
+# The summary goes on like this if lines were wrapped anew.
+respaced='Only the spacing changed in .*'
 
 # Prints 40,000 paragraphs. Takes a seed, the size of the vocabulary, and how many paragraphs come
 # before they start to repeat.
@@ -65,27 +53,29 @@ write 3 50000 10 > repeats
 for draft in prose few-words repeats; do
   revise $draft > revised
   move revised > moved
-  check $draft moved '40 words deleted, 40 words inserted, 4 paragraphs moved'
+  check $draft moved '40 words deleted, 40 words inserted, 4 paragraphs moved.'
   check_unabridged $draft moved
 
   # A paragraph on each line, with no blank lines.
   grep . $draft > lines
   grep . moved > lines-moved
-  check lines lines-moved '360 words deleted, 360 words inserted, 0 paragraphs moved'
+  check lines lines-moved '360 words deleted, 360 words inserted, 0 paragraphs moved.'
   check_unabridged lines lines-moved
 
   # The same words, with no paragraphs, lines or sentences to go by.
   tr -s '.\n' '  ' < $draft > flat
   tr -s '.\n' '  ' < revised > flat-revised
-  check flat flat-revised '40 words deleted, 40 words inserted, 0 paragraphs moved'
+  check flat flat-revised '40 words deleted, 40 words inserted, 0 paragraphs moved.'
 done
 
 # Lines that moved are reused, and their marks count the lines that abridging left out.
 grep . prose > lines
 revise prose | move - | grep . > lines-moved
-check lines lines-moved '360 words deleted, 360 words inserted'
-check_reuse lines lines-moved \
-  '40 words deleted, 40 words inserted, 0 paragraphs moved, 4 pieces reused.'
+check lines lines-moved '360 words deleted, 360 words inserted, 0 paragraphs moved.'
+check lines lines-moved \
+  '40 words deleted, 40 words inserted, 0 paragraphs moved, 4 pieces reused.' \
+  --reuse -e reuse-list
+cmp list reuse-list
 grep -q '^\[~reused at line 34507: ' page
 grep -q '^{~reused from line 30501: ' page
 
@@ -94,12 +84,11 @@ tr a-z A-Z < prose > upper
 revise upper > upper-revised
 move upper-revised > upper-moved
 revise prose | move - | awk 'NR % 200 == 51 { $0 = toupper($0) } 1' > some-upper
-check_case prose upper 0 'The drafts differ only in case.'
-check_case prose upper-revised 1 '40 words deleted, 40 words inserted, 0 paragraphs moved.'
-check_case prose upper-moved 1 '360 words deleted, 360 words inserted, 0 paragraphs moved.'
-check_case prose upper-moved 1 '40 words deleted, 40 words inserted, .*, 4 pieces reused.' --reuse
-check_case prose some-upper 1 '40 words deleted, 40 words inserted, 4 paragraphs moved.' '-e list'
-"$PROGRAM" apply prose list | cmp - some-upper
+check prose upper 'The drafts differ only in case.' -i
+check prose upper-revised '40 words deleted, 40 words inserted, 0 paragraphs moved.' -i
+check prose upper-moved '360 words deleted, 360 words inserted, 0 paragraphs moved.' -i
+check prose upper-moved '40 words deleted, 40 words inserted, .*, 4 pieces reused.' -i --reuse
+check prose some-upper '40 words deleted, 40 words inserted, 4 paragraphs moved.' -i -e list
 
 # Prints 100,000 clauses. Takes 1 to edit and reorder them, and 1 to put headings between them.
 clauses() {
@@ -120,9 +109,12 @@ clauses() {
 clauses 0 1 > scattered
 clauses 1 1 > scattered-revised
 for draft in block scattered; do
-  check $draft $draft-revised '1,200,000 words deleted, 1,200,000 words inserted'
-  check_reuse $draft $draft-revised \
-    '100,000 words deleted, 100,000 words inserted, 0 paragraphs moved, 100,000 pieces reused.'
+  check $draft $draft-revised \
+    '1,200,000 words deleted, 1,200,000 words inserted, 0 paragraphs moved.'
+  check $draft $draft-revised \
+    '100,000 words deleted, 100,000 words inserted, 0 paragraphs moved, 100,000 pieces reused.' \
+    --reuse -e reuse-list
+  cmp list reuse-list
 done
 
 # Prints three copies of a contract. Takes 1 to leave out one clause in a hundred.
@@ -138,10 +130,10 @@ contracts() {
 
 contracts 0 > terms
 contracts 1 > fewer-terms
-check terms fewer-terms '36,000 words deleted, 0 words inserted, 0 paragraphs moved'
+check terms fewer-terms '36,000 words deleted, 0 words inserted, 0 paragraphs moved.'
 grep . terms > lines
 grep . fewer-terms > fewer-lines
-check fewer-lines lines '0 words deleted, 36,000 words inserted, 0 paragraphs moved'
+check fewer-lines lines '0 words deleted, 36,000 words inserted, 0 paragraphs moved.'
 
 # Prints 100,000 sections. Takes the text before each one's heading, and the text after it.
 sections() {
@@ -155,21 +147,22 @@ sections() {
 # Stray words are on opposite sides of each heading.
 sections 'Notice goes to the office.' 'Pay monthly.' > headed
 sections 'We ship.' 'Any dispute goes to the courts.' > reheaded
-check headed reheaded '700,000 words deleted, 800,000 words inserted, 0 paragraphs moved'
+check headed reheaded '700,000 words deleted, 800,000 words inserted, 0 paragraphs moved.'
 check_unabridged headed reheaded
 
 # A byte-order mark changes no word, even if the top paragraph moves.
 awk 'NR == 1 { held = $0; getline; next } NR == 9015 { print held "\n" } 1' prose > top-moved
 for draft in prose top-moved; do { printf '\357\273\277'; cat $draft; } > bom-$draft; done
 for pair in 'bom-prose top-moved' 'prose bom-top-moved' 'bom-prose bom-top-moved'; do
-  check $pair '0 words deleted, 0 words inserted, 1 paragraph moved'
+  check $pair '0 words deleted, 0 words inserted, 1 paragraph moved.'
   check_unabridged $pair
 done
 
 # A word changes in one paragraph in ten, and those are wrapped anew.
 fold -s -w 72 prose > narrow
 awk 'NR % 20 == 1 { $7 = "CHANGED" } 1' prose | fold -s -w 72 > narrow-edited
-check narrow narrow-edited '4,000 words deleted, 4,000 words inserted, 0 paragraphs moved'
+check narrow narrow-edited \
+  "4,000 words deleted, 4,000 words inserted, 0 paragraphs moved. $respaced"
 check_unabridged narrow narrow-edited
 shown=$(grep -c '{+CHANGED' page)
 [ "$shown" = 4000 ] || { echo "the copy shows $shown of the 4,000 changes"; exit 1; }
@@ -207,19 +200,20 @@ if ! tail -n 2 page | grep -q '^40 words deleted, 40 words inserted'; then
 fi
 
 awk 'NF { p[n++] = $0 } END { while (n) print p[--n] "\n" }' prose > reversed
-check prose reversed '0 words deleted, 0 words inserted, 39,999 paragraphs moved'
+check prose reversed '0 words deleted, 0 words inserted, 39,999 paragraphs moved.'
 
 fold -s -w 70 prose > wrapped
-check prose wrapped '0 words deleted, 0 words inserted, 0 paragraphs moved'
+check prose wrapped "0 words deleted, 0 words inserted, 0 paragraphs moved. $respaced"
 
 write 4 50000 40000 | tr w v > unrelated
-check prose unrelated '3,200,000 words deleted, 3,200,000 words inserted, 0 paragraphs moved'
-check_reuse prose unrelated '3,200,000 words deleted, .*, 0 pieces reused.'
+check prose unrelated '3,200,000 words deleted, 3,200,000 words inserted, 0 paragraphs moved.'
+check prose unrelated '3,200,000 words deleted, .*, 0 pieces reused.' --reuse -e reuse-list
+cmp list reuse-list
 
 head -c 20000000 /dev/zero | tr '\0' a > one-word
 { cat one-word; printf b; } > longer-word
-check one-word longer-word '1 word deleted, 1 word inserted'
+check one-word longer-word '1 word deleted, 1 word inserted, 0 paragraphs moved.'
 
 tr a '\n' < one-word > blank
 { cat blank; echo word; cat blank; } > nearly-blank
-check blank nearly-blank '0 words deleted, 1 word inserted'
+check blank nearly-blank '0 words deleted, 1 word inserted, 0 paragraphs moved.'
