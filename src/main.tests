@@ -633,3 +633,85 @@ test "a paragraph moves to the first of its new places, though a copy of it came
       + "4 words deleted, 13 words inserted, 1 paragraph moved.\n",
   )
 }
+
+test "paragraphs that moved together are one move, which is shortened" with scenarios {
+  check_page(
+    "-c 2",
+    "Fees\n\nRent is due on the first of each month.\n\n{delivery}\n",
+    "{delivery}\n\nFees\n\nRent is due on the first of each month.\n",
+    "@@ line 1 → 1 @@\n[~moved to line 3: Fees\n\nRent … each month.~]\n\nThe seller …\n\n"
+      + "@@ line 6 → 2 @@\n… and risk.\n\n\{~moved from line 1: Fees\n\n"
+      + "Rent … each month.~}\n\n0 words deleted, 0 words inserted, 2 paragraphs moved.\n",
+  )
+}
+
+test "a join is shown, and other spacing beside it is only counted" with scenarios {
+  check_page(
+    "",
+    "Pay in ten days.\n\nKeep the receipt.\nSign below.\n",
+    "Pay in ten days. Keep the receipt. Sign below.\n",
+    "@@ line 1 → 1 @@\nPay in ten days.[-↵↵-]\{+␣+}Keep the receipt. Sign below.\n\n"
+      + "0 words deleted, 0 words inserted, 0 paragraphs moved.\n"
+      + "Only the spacing changed in 1 place. To see where, add --spaces.\n",
+  )
+}
+
+test "a short paragraph that was joined isn't a whole paragraph to pass" with scenarios {
+  check_page(
+    "",
+    "Fees\n\nPay now.\n\nThanks.\n",
+    "Pay now. Thanks.\n\nFees\n",
+    "@@ line 1 → 1 @@\n\{+Pay now. Thanks.\n\n+}Fees\n[-\nPay now.\n\nThanks.\n-]\n\n"
+      + "3 words deleted, 3 words inserted, 0 paragraphs moved.\n",
+  )
+}
+
+test "editing one copy while another is added is a move and an insertion" with scenarios {
+  check_page(
+    "-c 2",
+    "Pay in ten days.\n\n{delivery}\n\nPay in ten days.\n\n"
+      + "Either party may end this agreement by giving written notice.\n",
+    "Pay in six days.\n\n{delivery}\n\nPay in ten days.\n\n"
+      + "Either party may end this agreement by giving written notice.\n\nPay in ten days.\n",
+    "@@ line 1 → 1 @@\n[~moved to line 9: Pay in ten days.~]\{+Pay in six days.+}\n\n"
+      + "The seller …\n\n@@ line 8 → 8 @@\n… written notice.\n\n"
+      + "\{~moved from line 1: Pay in ten days.~}\n\n"
+      + "0 words deleted, 4 words inserted, 1 paragraph moved.\n",
+  )
+}
+
+test "-i finds a reused piece that changed both its case and a word" with scenarios {
+  check_page(
+    "-i --reuse -c 2",
+    "No warranty is given for goods that were altered.\n\n{delivery}\n",
+    "{delivery}\n\nNO WARRANTY IS GIVEN FOR GOODS THAT WERE RESOLD.\n",
+    "@@ line 1 → 1 @@\n[~reused at line 3: No warranty … were altered.~]\n\n"
+      + "The seller …\n\n@@ line 4 → 2 @@\n… and risk.\n\n"
+      + "\{~reused from line 1: NO WARRANTY … THAT WERE [-altered.-]\{+RESOLD.+}~}\n\n"
+      + "1 word deleted, 1 word inserted, 0 paragraphs moved, 1 piece reused.\n",
+  )
+}
+
+const story = "{thanks}\n\nShe wore a red hat to the fair, and lost it there.\n"
+
+const story_list = "worddiff edits 1\nfirst 67 d9d27bb59e107d3b\nsecond 68 cc6a0ff0a8379ad7\n"
+  + "cut 14\ndelete \"\\n\\n\"\nkeep 11\ndelete \"red\"\ninsert \"blue\"\nkeep 37\n"
+  + "insert \"\\n\"\npaste 0 14\ninsert \"\\n\"\n"
+
+test "a list still applies if its lines end with CR LF" with scenarios {
+  with_drafts(() => {
+    write_file("a", story)
+    write_file("list", story_list.replace("\n", "\r\n"))
+    expect run_command("apply a list") == CommandResult {
+      stdout: "She wore a blue hat to the fair, and lost it there.\n\n{thanks}\n",
+    }
+  })
+}
+
+test "a list is refused for another draft, even if its edits fit" with scenarios {
+  with_drafts(() => {
+    write_file("a", story.replace("Ann", "Bob"))
+    write_file("list", story_list)
+    expect run_command("apply a list") == refusal("the edit list was made from a different draft")
+  })
+}
