@@ -1,25 +1,5 @@
+import ./comparing { check_rules, shown }
 import ./drafts
-import ./move_rules
-import ./plain_compare
-import ./plain_prose
-
-// Returns the whole comparison in one string.
-fn shown(first: Str, second: Str) -> Text {
-  var text = "", at = 0
-  for step in compare(first, second) {
-    text += match step {
-      :keep(size) => "{first[at..at + size]}"
-      :delete(bytes) => "[{bytes.utf8_lossy()}]"
-      :insert(bytes) => "({bytes.utf8_lossy()})"
-      :cut(size) => "[~{first[at..at + size]}]"
-      :paste(source) => "(~{first[source.start..source.end]})"
-    }
-
-    at += step.read_size()
-  }
-
-  text
-}
 
 test shown {
   "", ""                         => ""
@@ -161,70 +141,6 @@ test "only the changed words of a line are shown, even if the other draft has it
     "1. {line}\n\n{stays}\n\n2.",
     "1. Ann\nmay copy this work in June.\n\n{stays}\n\n2. {line}",
   ) == "1. Ann[ ](\n)may copy this work in [May.](June.)\n\n{stays}\n\n2.( {line})"
-}
-
-// The places of the edits in one draft.
-data Places { edges: List<Int> = [], changed: List<Span> = [], moved: List<Span> = [] }
-
-fn Places.add(edit self, size: Size, is_changed: Bool = false, is_moved: Bool = false) {
-  start = @edges.last() else 0
-  @edges.push(start + size)
-  if is_changed { @changed.push(Span { start, end: start + size }) }
-  if is_moved { @moved.push(Span { start, end: start + size }) }
-}
-
-fn Places.check(self, text: [u8], other: [u8]) {
-  for word in plain_prose.words(text, plain_prose.body(text)) {
-    expect not @edges.any(edge => word.start < edge < word.end)
-  }
-
-  paragraphs = plain_prose.paragraphs(text, plain_prose.body(text))
-  for span in @moved {
-    expect paragraphs.any(paragraph => paragraph.start == span.start)
-    expect paragraphs.any(paragraph => paragraph.end == span.end)
-  }
-
-  others = plain_prose.paragraphs(other, plain_prose.body(other))
-  for paragraph in paragraphs {
-    here = paragraphs.count(span => span.of(text) == paragraph.of(text))
-    there = others.count(span => span.of(other) == paragraph.of(text))
-    if here == 1 and there == 1 {
-      expect not @changed.any(span => span.start < paragraph.end and paragraph.start < span.end)
-    }
-  }
-}
-
-fn check_rules(first: [u8], second: [u8]) {
-  list = compare(first, second)
-  expect edits.apply(first, list) == second
-  expect list == plain_compare.compare(first, second)
-  expect list == compare(first, second, batch_size: 1)
-  move_rules.check(first, list, second)
-
-  // A byte-order mark that's added or removed is an edit by itself, and has no words.
-  bom_edits = Int(plain_prose.body(first).start != plain_prose.body(second).start)
-  expect not plain_compare.replaces_a_word_by_itself(list[bom_edits..])
-
-  var in_first = Places {}, in_second = Places {}, pasted = List<Span>()
-  for step in list {
-    match step {
-      :keep(size) => {
-        in_first.add(size)
-        in_second.add(size)
-      }
-      :delete(text) => in_first.add(text.size, is_changed: true)
-      :insert(text) => in_second.add(text.size, is_changed: true)
-      :cut(size) => in_first.add(size, is_moved: true)
-      :paste(source) => {
-        in_second.add(source.size(), is_moved: true)
-        pasted.push(source)
-      }
-    }
-  }
-
-  in_first.check(first, second)
-  in_second.check(second, first)
-  expect pasted.sorted_by(source => source.start) == in_first.moved
 }
 
 test "the rules hold for revised drafts" (seed: u32) {

@@ -29,21 +29,8 @@ pub fn compare_ignoring_case(first: [u8], second: [u8]) -> List<Edit> {
   list
 }
 
-// Returns true if some words are replaced by others that start or end the same way.
-pub fn replaces_a_word_by_itself(list: [Edit]) -> Bool {
-  list.split_where(step => step is :keep(_)).any(change => {
-    [:delete(deleted), :insert(inserted)] = change else return false
-    (before, after) = (words_of(deleted), words_of(inserted))
-    not before.is_empty() and (before.first() == after.first() or before.last() == after.last())
-  })
-}
-
-fn words_of(text: [u8]) -> List<List<u8>> {
-  plain_prose.words(text, plain_prose.whole(text)).map(word => copy text[word.start..word.end])
-}
-
 // For each paragraph that has a deleted or inserted byte, returns how often each draft has it.
-pub fn copies_of_changed(first: [u8], list: [Edit], second: [u8]) -> List<(Int, Int)> {
+fn copies_of_changed(first: [u8], list: [Edit], second: [u8]) -> List<(Int, Int)> {
   var is_deleted = List<Bool>(), is_inserted = List<Bool>()
   for step in list {
     match step {

@@ -30,6 +30,10 @@ pub fn words(text: [u8], part: Span) -> List<Span> {
   found
 }
 
+pub fn words_of(text: [u8]) -> List<List<u8>> {
+  words(text, whole(text)).map(word => copy text[word.start..word.end])
+}
+
 pub fn sentences(text: [u8], part: Span) -> List<Span> {
   group_words(text, part, (last_byte, newlines) => newlines >= 1 or last_byte is '.' | '!' | '?')
 }
