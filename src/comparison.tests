@@ -1,6 +1,7 @@
 import io
 import random
 import system { FakeDisk }
+import ./comparing
 import ./drafts
 import ./omissions { Needed }
 import ./plain_compare
@@ -10,20 +11,27 @@ import ./plain_fingerprint
 
 // Checks that abridging changes nothing, and returns how many markers were left in the end.
 fn check_same(first: [u8], second: [u8], settings: Settings) -> Size {
+  Settings { context_words, ignores_case, .. } = settings
   comparison = Comparison.of(Input.of(first), Input.of(second), settings)
-  expect comparison.are_same() == (first == second)
-  list = compare.compare(first, second)
-  prints = plain_fingerprint.of(first, second)
-  expect comparison.saved_list().flatten().utf8_lossy()
-    == edit_file.encode(prints, list).flatten().utf8_lossy()
+  list = comparing.list_of(first, second, ignores_case)
+  if ignores_case {
+    expect comparison.are_same() == (plain_prose.lower(first) == plain_prose.lower(second))
+  } else {
+    expect comparison.are_same() == (first == second)
+    expect comparison.saved_list().flatten().utf8_lossy()
+      == edit_file.encode(plain_fingerprint.of(first, second), list).flatten().utf8_lossy()
+  }
+
   for (shows_spaces, shows_reuse) in [(false, false), (true, false), (false, true)] {
-    style = Style { context_words: settings.context_words, shows_spaces, shows_reuse }
+    style = Style { context_words, shows_spaces, shows_reuse, ignores_case }
     expect comparison.marked_up(style).flatten()
       == markup.render(first, list, second, style).flatten()
   }
 
   comparison.abridged.drafts.text.omitted.first.markers.size
 }
+
+fn in_any_case(settings: Settings) -> Settings { Settings { ..settings, ignores_case: true } }
 
 fn any_settings(seed: Int) -> Settings {
   var rng = random.new(seed + 1)
@@ -175,38 +183,16 @@ test "drafts that change while they're open aren't compared"
   expect Comparison.of(first, second, tiny) fails io.Error { reason: :changed, .. }
 }
 
-// The same as `check_same`, with case ignored.
-fn check_same_in_any_case(first: [u8], second: [u8], settings: Settings) -> Size {
-  comparison =
-    Comparison.of(Input.of(first), Input.of(second), Settings { ..settings, ignores_case: true })
-  (ours, theirs) = (plain_prose.lower(first), plain_prose.lower(second))
-  expect comparison.are_same() == (ours == theirs)
-  list = caseless.find_edits(Drafts { first, second }, Drafts { first: ours, second: theirs })
-  for (shows_spaces, shows_reuse) in [(false, false), (true, false), (false, true)] {
-    style = Style {
-      context_words: settings.context_words,
-      shows_spaces,
-      shows_reuse,
-      ignores_case: true,
-    }
-
-    expect comparison.marked_up(style).flatten()
-      == markup.render(first, list, second, style).flatten()
-  }
-
-  comparison.abridged.drafts.text.omitted.first.markers.size
-}
-
 test "abridged drafts give the same copy if case is ignored" (seed: u32) {
   (first, second) = drafts.recased_pair(seed, scale: 4)
-  _ = check_same_in_any_case(first, second, any_settings(seed))
-  _ = check_same_in_any_case(first, drafts.recased(first, seed), any_settings(seed))
+  _ = check_same(first, second, in_any_case(any_settings(seed)))
+  _ = check_same(first, drafts.recased(first, seed), in_any_case(any_settings(seed)))
 }
 
 test "many of those do get abridged" {
   abridged = List.filled_by(100, seed => {
     (first, second) = drafts.recased_pair(seed, scale: 4)
-    check_same_in_any_case(first, second, any_settings(seed)) > 0
+    check_same(first, second, in_any_case(any_settings(seed))) > 0
   })
 
   expect abridged.count(it => it) >= 15
@@ -216,10 +202,10 @@ test "if case is ignored, a paragraph is kept if there's a copy of it in another
   first = "A\n\n{paragraphs(0, 9)}B"
   second = "X\n\n{paragraphs(0, 9)}{paragraphs(4, 5).upper_ascii()}Y"
   expect check_same(first, second, tiny) == 1
-  expect check_same_in_any_case(first, second, tiny) == 2
+  expect check_same(first, second, in_any_case(tiny)) == 2
 }
 
 test "stretches are put back to count the copies of a short paragraph" {
   stretch = "{paragraphs(0, 3)}{each("Ox", "Cow")}\n\n{paragraphs(3, 6)}"
-  expect check_same_in_any_case("ox\n\n{stretch}Ox\n\nEnd", "Ox\n\n{stretch}End", tiny) == 0
+  expect check_same("ox\n\n{stretch}Ox\n\nEnd", "Ox\n\n{stretch}End", in_any_case(tiny)) == 0
 }
