@@ -1,18 +1,16 @@
 import unicode
-import ./caseless
-import ./compare { Drafts }
+import ./comparing
+import ./compare
 import ./drafts
-import ./plain_prose
+import ./plain_prose { words_of }
 import ./plain_reuse
+import ./reading {
+  arrival, count_marked, departure, frame_of, inner_words_without, marks_of, read_back, segments_of,
+  take_out, up_to_totals, with_arrivals_inserted, words_without,
+}
 
 fn marked(first: [u8], second: [u8], style: Style = Style { context_words: 2 }) -> Text {
-  list = if style.ignores_case {
-    (ours, theirs) = (plain_prose.lower(first), plain_prose.lower(second))
-    caseless.find_edits(Drafts { first, second }, Drafts { first: ours, second: theirs })
-  } else {
-    compare.compare(first, second)
-  }
-
+  list = comparing.list_of(first, second, style.ignores_case)
   page = render(first, list, second, style).flatten()
   expect render(first, list, second, style, batch_size: 1).flatten() == page
   page.into_text() else panic("the copy isn't UTF-8")
@@ -166,57 +164,12 @@ test "each character and stray byte is shown rightly in a change, in context and
   expect moved.contains("to line 3: {unchanged}~]") and moved.contains("from line 1: {unchanged}~}")
 }
 
-// Turns the codes back into bytes.
-fn read_back(shown: Str) -> List<u8> {
-  var text = List<u8>()
-  for part in shown.split('<') {
-    (code, some(after)) = part.cut('>') else {
-      text.extend(part)
-      continue
-    }
-
-    number = code.trim_prefix("U+").parse_digits(16) else panic("a code has hex digits")
-    if code.starts_with("U+") {
-      text.extend("{Char.of(u32(number)) else panic("a code names a character")}")
-    } else {
-      text.push(u8(number))
-    }
-
-    text.extend(after)
-  }
-
-  text
-}
-
 test "the copy tells just which bytes a changed word has" (pieces: List<(u8, Bool)>) {
   // A draft's own < or > may look like a part of a code.
   word =
     awkward_text(pieces).filter(byte => not plain_prose.is_blank(byte) and byte is not '<' | '>')
   line = marked(word, word + ['s']).lines()[1]
   expect read_back(line) == concat(["[-", word, "-]\{+", word, "s+}"])
-}
-
-// Drops the marks, and the text inside the ones that start with `dropped`.
-fn words_without(dropped: u8, page: Str) -> List<List<u8>> {
-  var rest = page.bytes[page.bytes.find_or_end('\n')..page.find_last_bytes("\n\n") else 0]
-  var text = List<u8>()
-  while rest.find_in(ascii_set("[\{")) is some(start) {
-    end = rest.find_in_or_end(ascii_set("]}"))
-    inside = rest[start + 2..end - 1]
-    text.extend(rest[..start])
-    text.push(' ')
-    if rest[start] != dropped { text.extend(inside.cut(':').1 else inside) }
-    text.push(' ')
-    rest = rest[end + 1..]
-  }
-
-  text.extend(rest)
-  for picture in ["↵", "␍", "⇥", "␣"] { text = text.replace(picture, " ") }
-  words_of(text)
-}
-
-fn words_of(text: [u8]) -> List<List<u8>> {
-  plain_prose.words(text, plain_prose.whole(text)).map(word => copy word.of(text))
 }
 
 test "with enough context, the copy has every word of both drafts" (seed: u32, spaces: Bool) {
@@ -254,9 +207,6 @@ test "the copy has a mark if the paragraphs changed, and no passage if they didn
     }
   }
 }
-
-// Leaves out the count of changes that only affect spacing.
-fn up_to_totals(page: Str) -> Str { page.cut_text("Only the spacing").0 }
 
 fn check_boms_are_hidden(first: [u8], second: [u8], style: Style) {
   page = marked(first, second, style)
@@ -296,29 +246,6 @@ test "a second U+FEFF at a draft's start is part of a word" {
   expect marked("\u{feff}\u{feff}a b", "a b").contains("\n[-<U+FEFF>a-]\{+a+} b\n")
   expect marked("\u{feff}\u{feff}a b", "\u{feff}\u{feff}a c").contains("\n\u{feff}a [-b-]")
   expect marked("", "\u{feff}\u{feff}").contains("0 words deleted, 1 word inserted")
-}
-
-// A mark with the words inside it, or the words between two marks.
-data Segment { mark: Text, words: List<List<u8>> }
-
-fn segments_of(page: Str) -> List<Segment> {
-  lines = page[..page.find_last_bytes("\n\n") else 0].lines()
-  body = lines.filter(line => not line.starts_with("@@")).join("\n")
-  var rest = body.bytes, segments = List<Segment>()
-  while rest.find_in(ascii_set("[\{")) is some(start) {
-    end = rest.find_in_or_end(ascii_set("]}"))
-    inside = (rest[..end].find(':') else (start + 1)) + 1
-    segments.push(Segment { mark: "", words: words_of(rest[..start]) })
-    segments.push(Segment {
-      mark: rest[start..inside].utf8_lossy(),
-      words: words_of(rest[inside..end - 1]),
-    })
-
-    rest = rest[end + 1..]
-  }
-
-  segments.push(Segment { mark: "", words: words_of(rest) })
-  segments
 }
 
 fn shortened(words: [List<u8>], head: Size, gap: Str, tail: Size) -> List<List<u8>> {
@@ -449,32 +376,6 @@ test "a pair shows unsafe characters by their codes, and faint ones only in its 
   expect page.contains("line 3: [-<U+FEFF>a-]\{+a+} b c … <U+001B> g\u{ad}~}")
 }
 
-// A mark of reused text.
-data ReuseMark { line: Int?, text: Text }
-
-const departure = ("[~reused at line ", "~]")
-const arrival = ("\{~reused from line ", "~}")
-
-// Returns the marks of one kind, and the copy with `replaced` of each one's text in its place.
-fn take_out(kind: (Str, Str), page: Str, replaced: fn(Str) -> Text) -> (List<ReuseMark>, Text) {
-  var marks = List<ReuseMark>(), rest_of_page = "", rest = page
-  while rest.cut_text(kind.0) is (before, some(opened)) {
-    (inside, some(after)) = opened.cut_text(kind.1) else panic("a mark is closed")
-    (line, some(text)) = inside.cut_text(": ") else panic("a mark has a line")
-    marks.push(ReuseMark { line: line.to_int(), text })
-    rest_of_page += "{before}{replaced(text)}"
-    rest = after
-  }
-
-  (marks, rest_of_page + rest)
-}
-
-fn marks_of(kind: (Str, Str), page: Str) -> List<ReuseMark> { take_out(kind, page, _ => "").0 }
-
-fn inner_words_without(dropped: u8, text: Str) -> List<List<u8>> {
-  words_without(dropped, "\n{text}\n\n")
-}
-
 test "reuse hides no change, and a pair's marks give each other's lines" (seed: u32, spaces: Bool) {
   (first, second) = drafts.reused_pair(seed)
   page = marked(first, second, Style { ..reusing, context_words: 1_000_000, shows_spaces: spaces })
@@ -495,21 +396,10 @@ test "reuse hides no change, and a pair's marks give each other's lines" (seed: 
 
   // Nor is any word lost around the pairs.
   if page.starts_with("@@") {
-    (_, flat) = take_out(arrival, page, text => {
-      "\{+{inner_words_without('[', text).join(" ").utf8_lossy()}+}"
-    })
-
+    flat = with_arrivals_inserted(page)
     expect words_without('\{', flat) == words_of(first)
     expect words_without('[', flat) == words_of(second)
   }
-}
-
-fn count_marked(mark: Str, page: Str) -> Text {
-  var text = "{page}"
-  for picture in ["↵", "␍", "⇥", "␣"] { text = text.replace(picture, " ") }
-  segments_of(text)
-    .sum(it => if it.mark == mark { it.words.size } else { 0 })
-    .with_noun("word", "words")
 }
 
 test "the summary counts the pairs, and the words that are still marked" (seed: u32, spaces: Bool) {
@@ -523,13 +413,6 @@ test "the summary counts the pairs, and the words that are still marked" (seed: 
   expect up_to_totals(page).lines().last()
     == "{count_marked("[-", page)} deleted, {count_marked("\{+", page)} inserted, "
       + "{moved.trim_suffix(".\n")}, {arrivals.size.with_noun("piece", "pieces")} reused."
-}
-
-// Returns the headings, the moves and the words of the context.
-fn frame_of(page: Str) -> (List<Text>, List<Segment>) {
-  segments = segments_of(take_out(arrival, page, _ => "\{++}").1)
-    .filter(it => it.mark.contains("moved") or (it.mark.is_empty() and not it.words.is_empty()))
-  (page.lines().filter(line => line.starts_with("@@")).map(line => "{line}"), segments)
 }
 
 test "reuse changes no heading, context or move" (seed: u32, spaces: Bool) {
@@ -610,10 +493,7 @@ test "ignoring case hides nothing else, and the copy has each draft's own letter
     return
   }
 
-  (_, flat) = take_out(arrival, page, text => {
-    "\{+{inner_words_without('[', text).join(" ").utf8_lossy()}+}"
-  })
-
+  flat = with_arrivals_inserted(page)
   expect words_without('[', flat) == words_of(second)
   expect in_lower_case(words_without('\{', flat)) == in_lower_case(words_of(first))
 
