@@ -33,11 +33,12 @@ data Chunk {
 }
 
 // A chunk that's yet to be added to the others.
-type Piece { chunk: Chunk, left_out: Sketches, first: List<u8>, second: List<u8> }
+type PendingChunk { chunk: Chunk, left_out: Sketches, first: List<u8>, second: List<u8> }
   claim @chunk.markers.short == Texts { first: @first, second: @second }
   claim @chunk.markers.full.first.size == @chunk.place.first.size()
 
-pub type Drafts {
+// The abridged text, and the chunks that it's made of.
+pub type Chunked {
   pub readonly text: Excerpts,
   chunks: List<Chunk> = [],
   left_out: List<Sketches> = [],  // for each chunk
@@ -52,7 +53,7 @@ pub type Drafts {
   }
 
 // The abridged drafts, and what it takes to put text back in them.
-pub type Abridged { pub readonly drafts: Drafts, pub readonly prints: Fingerprints, rules: Rules }
+pub type Abridged { pub readonly drafts: Chunked, pub readonly prints: Fingerprints, rules: Rules }
 
 pub fn read(first: Input, second: Input, settings: Settings) -> Abridged {
   claim if succeeds { result.drafts.were_read_from(first, second) }
@@ -71,22 +72,22 @@ pub fn read(first: Input, second: Input, settings: Settings) -> Abridged {
       Chunks.new(settings.chunk_size),
       (edit chunks) => chunks.next(first, second),
       :in_order,
-      Drafts.with_room_for(first, second),
+      Chunked.with_room_for(first, second),
       (take job) => {
         (number, place) = job
         var (of_first, of_second) = fingerprint.spare_pieces()
         first.read_over(place.first, edit of_first)
         second.read_over(place.second, edit of_second)
-        piece = Piece.of(
+        pending = PendingChunk.of(
           place,
           of_first,
           of_second,
           skim.skim(of_first, of_second, place.first.start, rules),
         )
         fingerprint.add_pieces(number, of_first, of_second)
-        piece
+        pending
       },
-      (edit drafts, take piece) => drafts.add(piece),
+      (edit drafts, take pending) => drafts.add(pending),
     )
 
     drafts.panic_unless_complete(first, second)
@@ -152,12 +153,12 @@ fn Abridged.read_again(edit self, first: Input, second: Input) {
   @drafts = cores.fold(
     List.filled_by(earlier.chunks.size, number => number),
     :in_order,
-    Drafts.with_room_for(first, second),
+    Chunked.with_room_for(first, second),
     number => {
       (chunk, left_out) = (earlier.chunks[number], earlier.left_out[number])
       has_repeat = left_out.all.any(sketch => rules.repeated.has(sketch))
       if chunk.markers.list.is_empty() or not (chunk.is_needed_whole or has_repeat) {
-        return Piece {
+        return PendingChunk {
           chunk,
           left_out,
           first: chunk.kept.first.of(earlier.text.first),
@@ -166,7 +167,7 @@ fn Abridged.read_again(edit self, first: Input, second: Input) {
       }
 
       (of_first, of_second) = (first.read(chunk.place.first), second.read(chunk.place.second))
-      Piece.of(
+      PendingChunk.of(
         chunk.place,
         of_first,
         of_second,
@@ -177,7 +178,7 @@ fn Abridged.read_again(edit self, first: Input, second: Input) {
         },
       )
     },
-    (edit drafts, take piece) => drafts.add(piece),
+    (edit drafts, take pending) => drafts.add(pending),
   )
 
   @drafts.panic_unless_complete(first, second)
@@ -190,7 +191,7 @@ fn Abridged.read_again(edit self, first: Input, second: Input) {
 
 // Skimming isn't proved, so its answer goes through a check that is, while the full text is at
 // hand.
-fn Piece.of(place: Gap, first: [u8], second: [u8], take skimmed: Skimmed) -> Piece {
+fn PendingChunk.of(place: Gap, first: [u8], second: [u8], take skimmed: Skimmed) -> PendingChunk {
   require first.size == place.first.size()
   claim result.chunk.place == place and result.chunk.markers.full == Texts { first, second }
 
@@ -199,7 +200,7 @@ fn Piece.of(place: Gap, first: [u8], second: [u8], take skimmed: Skimmed) -> Pie
     else panic("abridging would hide or change some text")
   chunk = Chunk { place, kept: place, has_false_marker, markers }
 
-  Piece {
+  PendingChunk {
     chunk,
     left_out: Sketches.of(skimmed.sketches),
     first: take skimmed.first,
@@ -207,53 +208,53 @@ fn Piece.of(place: Gap, first: [u8], second: [u8], take skimmed: Skimmed) -> Pie
   }
 }
 
-fn Drafts.with_room_for(first: Input, second: Input) -> Drafts {
-  Drafts { text: Excerpts.with_room_for(first.size(), second.size()) }
+fn Chunked.with_room_for(first: Input, second: Input) -> Chunked {
+  Chunked { text: Excerpts.with_room_for(first.size(), second.size()) }
 }
 
-fn Drafts.add(edit self, take piece: Piece) {
+fn Chunked.add(edit self, take pending: PendingChunk) {
   claim @chunks.size == old @chunks.size + 1
-    and @chunks == old @chunks + [Chunk { ..piece.chunk, kept: @chunks[@chunks.size - 1].kept }]
+    and @chunks == old @chunks + [Chunk { ..pending.chunk, kept: @chunks[@chunks.size - 1].kept }]
 
-  if @text.full_sizes() != (piece.chunk.place.first.start, piece.chunk.place.second.start) {
+  if @text.full_sizes() != (pending.chunk.place.first.start, pending.chunk.place.second.start) {
     panic("a chunk doesn't start where the last one ended")
   }
 
   (first_at, second_at) = (@text.first.size, @text.second.size)
-  @text.add(piece.first, piece.second, piece.chunk.markers)
+  @text.add(pending.first, pending.second, pending.chunk.markers)
 
-  var chunk = take piece.chunk
+  var chunk = take pending.chunk
   chunk.kept = Gap {
     first: Span { start: first_at, end: @text.first.size },
     second: Span { start: second_at, end: @text.second.size },
   }
 
   @chunks.push(chunk)
-  @left_out.push(take piece.left_out)
+  @left_out.push(take pending.left_out)
 }
 
-fn Drafts.panic_unless_complete(self, first: Input, second: Input) {
+fn Chunked.panic_unless_complete(self, first: Input, second: Input) {
   if @text.full_sizes() != (first.size(), second.size()) {
     panic("the chunks don't reach the drafts' ends")
   }
 }
 
 // Returns the sketches of the units that were left out, and that come again anywhere.
-fn Drafts.repeated_sketches(self, rules: Rules) -> List<u64> {
+fn Chunked.repeated_sketches(self, rules: Rules) -> List<u64> {
   var kept = sketches.of_draft(@text.first, rules.grain, rules.seed, rules.ignores_case)
   kept.append(sketches.of_draft(@text.second, rules.grain, rules.seed, rules.ignores_case))
   sketches.repeated(@left_out, kept)
 }
 
 // Whatever the inputs hold, that's the full text which these drafts abridge.
-pub spec fn Drafts.were_read_from(self, first: Input, second: Input) -> Bool {
+pub spec fn Chunked.were_read_from(self, first: Input, second: Input) -> Bool {
   every full: (List<u8>, List<u8>) {
     if first.holds(full.0) and second.holds(full.1) { @are_from(full.0, full.1) }
   }
 }
 
 // The same, if it was so of the earlier ones.
-pub spec fn Drafts.stay_true_to(self, first: Input, second: Input, earlier: Drafts) -> Bool {
+pub spec fn Chunked.stay_true_to(self, first: Input, second: Input, earlier: Chunked) -> Bool {
   every full: (List<u8>, List<u8>) {
     if first.holds(full.0) and second.holds(full.1) and earlier.are_from(full.0, full.1) {
       @are_from(full.0, full.1)
@@ -261,7 +262,7 @@ pub spec fn Drafts.stay_true_to(self, first: Input, second: Input, earlier: Draf
   }
 }
 
-pub spec fn Drafts.are_from(self, first: [u8], second: [u8]) -> Bool {
+pub spec fn Chunked.are_from(self, first: [u8], second: [u8]) -> Bool {
   @text.full == Texts { first, second } and every chunk in @chunks { chunk.is_from(first, second) }
 }
 

@@ -35,10 +35,10 @@ type Search {
 } where batch_size > 0
 
 // How often each side has a key.
-data Copies { first: u32 = 0, second: u32 = 0 }
+data KeyCount { first: u32 = 0, second: u32 = 0 }
 
 // Returns the least n such that neither side has more than 2^n copies.
-fn Copies.level(self) -> Size { (Int(max(@first, @second)) - 1).bit_width() }
+fn KeyCount.level(self) -> Size { (Int(max(@first, @second)) - 1).bit_width() }
 
 // Returns the gaps between the tokens that stay, in order, and may cut some sentences into words
 // to narrow them. Fails if a marker doesn't stay.
@@ -89,18 +89,18 @@ fn Search.improved(self, take gaps: List<Gap>) -> List<Gap> {
   var best = gaps, stranded = @stranded(best), tried = List<Size>(), poor_searches = 0
   if stranded.is_empty() { return best }
 
-  copies = @count_copies()
+  counts = @count_keys()
   while poor_searches < max_poor_searches {
     var weights = [0; 33]
     for token in stranded {
-      weights[copies[@second_key(token)].level()] += @tokens.size(token)
+      weights[counts[@second_key(token)].level()] += @tokens.size(token)
     }
 
     for level in tried { weights[level] = 0 }
     level = weights.find_where(weight => weight > 0 and weight == weights.max()) else break
     tried.push(level)
 
-    other = @split_at_nearest(@by_rare_keys(copies, level).split_at_anchors())
+    other = @split_at_nearest(@by_rare_keys(counts, level).split_at_anchors())
     @fail_if_markers_in(other)
     (before, after) = (@weight_of(best), @weight_of(other))
     if 8 * after > 7 * before { poor_searches += 1 }
@@ -132,31 +132,31 @@ fn Search.stranded(self, gaps: [Gap]) -> List<u32> {
 }
 
 // Counts the keys that the first side has.
-fn Search.count_copies(self) -> List<Copies> {
-  var copies = List.filled(@partners.size, Copies {})
-  for key in @keys[..copies.size] { copies[key].first += 1 }
-  for key in @keys[copies.size..] {
-    if edit copies.get(key) is some(count) { count.second += 1 }
+fn Search.count_keys(self) -> List<KeyCount> {
+  var counts = List.filled(@partners.size, KeyCount {})
+  for key in @keys[..counts.size] { counts[key].first += 1 }
+  for key in @keys[counts.size..] {
+    if edit counts.get(key) is some(count) { count.second += 1 }
   }
 
-  copies
+  counts
 }
 
 // Returns a search that passes over the keys above a level. If both sides have one of the others
 // equally often, its copies are partners in order.
-fn Search.by_rare_keys(self, copies: [Copies], level: Size) -> Search {
+fn Search.by_rare_keys(self, counts: [KeyCount], level: Size) -> Search {
   // The second side's tokens, as a linked list for each key.
-  var heads = List.filled(copies.size, unseen), links = List.filled(@whole.second.size(), unseen)
-  for i, key in reverse @keys[copies.size..] {
+  var heads = List.filled(counts.size, unseen), links = List.filled(@whole.second.size(), unseen)
+  for i, key in reverse @keys[counts.size..] {
     if edit heads.get(key) is some(head) {
       links[i] = replace(edit head, u32(@whole.second.start + i))
     }
   }
 
-  var partners = List.filled(copies.size, unseen)
-  for i, key in @keys[..copies.size] {
-    if copies[key].second == 0 or copies[key].level() > level { continue }
-    if copies[key].first == copies[key].second {
+  var partners = List.filled(counts.size, unseen)
+  for i, key in @keys[..counts.size] {
+    if counts[key].second == 0 or counts[key].level() > level { continue }
+    if counts[key].first == counts[key].second {
       partners[i] = heads[key]
       heads[key] = links[partners[i] - @whole.second.start]
     } else {

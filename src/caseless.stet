@@ -17,17 +17,17 @@ pub fn find_edits(
   require batch_size > 0
   claim if succeeds { edits.is_right(lower.first, result, lower.second) }
 
-  var (list, marks) = compare.propose(lower.first, lower.second, own, omitted, batch_size)
+  var (list, checkpoints) = compare.propose(lower.first, lower.second, own, omitted, batch_size)
   if needs_exact_paragraphs(own, lower, list, omitted) is some(whole) {
     texts = parallel.map(
       [(lower.first, own.first, whole.first[..]), (lower.second, own.second, whole.second[..])],
       ((text, own_text, spans)) => with_own_letters(text, own_text, spans),
     )
 
-    (list, marks) = compare.propose(texts[0], texts[1], own, omitted, batch_size, whole)
+    (list, checkpoints) = compare.propose(texts[0], texts[1], own, omitted, batch_size, whole)
   }
 
-  if not edits.is_sound(lower.first, list, lower.second, marks) {
+  if not edits.is_sound(lower.first, list, lower.second, checkpoints) {
     panic("the comparison made a wrong edit list")
   }
 

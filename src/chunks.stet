@@ -4,8 +4,9 @@ import ./gap { Gap }
 import ./input { Input }
 import ./prose { Span }
 
-// The second draft is searched for this many bytes from the end of each chunk of the first.
-const phrase_size = 48
+// The second draft is searched for a probe, which is this many bytes from where a chunk of the
+// first ends.
+const probe_size = 48
 
 // It's searched this far on each side of where they're expected.
 const usual_reach = 2048
@@ -15,7 +16,7 @@ pub type Chunks {
   count: Size = 0,
   first_at: Size = 0,
   second_at: Size = 0,
-  offset: Int = 0,   // how much later the second draft had the last phrase that was found
+  offset: Int = 0,   // how much later the second draft had the last probe that was found
   misses: Size = 0,  // how many haven't been found since
 } where chunk_size > 0
 
@@ -47,7 +48,7 @@ pub fn Chunks.next(edit self, first: Input, second: Input) -> (Size, Gap)? {
 }
 
 fn Chunks.find_offset(edit self, first: Input, second: Input, at: Size) {
-  phrase = first.read(Span { start: at, end: min(at + phrase_size, first.size()) })
+  probe = first.read(Span { start: at, end: min(at + probe_size, first.size()) })
 
   // The search goes further after a miss, but less and less often, as the drafts may be unrelated.
   reach = if @misses.is_power_of_two() {
@@ -61,7 +62,7 @@ fn Chunks.find_offset(edit self, first: Input, second: Input, at: Size) {
     end: (at + @offset + reach).clamp(0, second.size()),
   }
 
-  if second.find(phrase, around) is some(found) {
+  if second.find(probe, around) is some(found) {
     (@offset, @misses) = (found - at, 0)
   } else {
     @misses += 1

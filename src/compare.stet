@@ -1,7 +1,7 @@
 // Works out the edit list that turns one draft into another. Here, a Gap's spans count bytes.
 import parallel
 import ./align
-import ./edits { Edit, Mark }
+import ./edits { Edit, Checkpoint }
 import ./gap { Gap }
 import ./kept { Kept }
 import ./moves { Move }
@@ -28,8 +28,8 @@ pub fn compare(
   claim if succeeds { edits.keeps_the_rules(first, result, second) }
 
   // The search isn't proved, so its answer goes through a check that is.
-  (list, marks) = propose(first, second, Drafts { first, second }, omitted, batch_size)
-  if not edits.is_sound(first, list, second, marks) {
+  (list, checkpoints) = propose(first, second, Drafts { first, second }, omitted, batch_size)
+  if not edits.is_sound(first, list, second, checkpoints) {
     panic("the comparison made a wrong edit list")
   }
 
@@ -47,7 +47,7 @@ pub fn propose(
   omitted: Omitted,
   batch_size: Size,
   whole: read Balanced? = none,
-) -> (List<Edit>, List<Mark>) {
+) -> (List<Edit>, List<Checkpoint>) {
   require batch_size > 0
 
   (batches, all_moves) = find_changes_and_moves(first, second, own, omitted, batch_size, whole)
@@ -75,7 +75,7 @@ pub fn propose(
     (list, covered)
   })
 
-  var list = List<Edit>(), marks = List<Mark>(), at: Size = 0
+  var list = List<Edit>(), checkpoints = List<Checkpoint>(), at: Size = 0
   list.reserve(parts.sum(part => part.0.size + 1) + 2)
 
   // The search leaves out byte-order marks, so one that came or went is an edit by itself.
@@ -88,7 +88,7 @@ pub fn propose(
   for (part, covered) in take parts {
     place = covered else continue
     add_kept(place.first.start - at, edit list)
-    marks.push(Mark {
+    checkpoints.push(Checkpoint {
       count: list.size,
       first_at: place.first.start,
       second_at: place.second.start,
@@ -99,7 +99,7 @@ pub fn propose(
   }
 
   add_kept(first.size - at, edit list)
-  (list, marks)
+  (list, checkpoints)
 }
 
 // Returns the changes in batches, and the moves, whose paragraphs are inside those changes.

@@ -72,16 +72,17 @@ pub fn apply(first: [u8], edits: [Edit]) -> List<u8> {
 }
 
 // A place in a list: how many edits come before it, and how much they read and write.
-pub data Mark { count: Size, first_at: Size, second_at: Size }
+pub data Checkpoint { count: Size, first_at: Size, second_at: Size }
 
-// Tests rules 1 to 3 of NOTES.md. Cores share the work at the `marks`, which it also tests.
-pub fn is_sound(first: [u8], edits: [Edit], second: [u8], marks: [Mark] = []) -> Bool {
+// Tests rules 1 to 3 of NOTES.md. Cores share the work at the `checkpoints`, which it also
+// tests.
+pub fn is_sound(first: [u8], edits: [Edit], second: [u8], checkpoints: [Checkpoint] = []) -> Bool {
   claim if result { is_right(first, edits, second) }
 
-  start = Mark { count: 0, first_at: 0, second_at: 0 }
-  end = Mark { count: edits.size, first_at: first.size, second_at: second.size }
-  verdicts = parallel.filled_by(marks.size + 1, i => {
-    leads_to(first, edits, second, marks.get(i - 1) else start, marks.get(i) else end)
+  start = Checkpoint { count: 0, first_at: 0, second_at: 0 }
+  end = Checkpoint { count: edits.size, first_at: first.size, second_at: second.size }
+  verdicts = parallel.filled_by(checkpoints.size + 1, i => {
+    leads_to(first, edits, second, checkpoints.get(i - 1) else start, checkpoints.get(i) else end)
       and (i > 0 or is_balanced(edits, first.size))
   })
 
@@ -90,7 +91,7 @@ pub fn is_sound(first: [u8], edits: [Edit], second: [u8], marks: [Mark] = []) ->
       first,
       edits,
       second,
-      if i > marks.size { end } else { marks.get(i - 1) else start },
+      if i > checkpoints.size { end } else { checkpoints.get(i - 1) else start },
     )
 
     invariant i == 0 or pastes_what_it_cuts(edits)
@@ -122,8 +123,8 @@ pub fn is_balanced(edits: [Edit], first_size: Size) -> Bool {
   at == first_size and pasted == cut
 }
 
-// Tests the edits between two marks.
-fn leads_to(first: [u8], edits: [Edit], second: [u8], from: Mark, to: Mark) -> Bool {
+// Tests the edits between two checkpoints.
+fn leads_to(first: [u8], edits: [Edit], second: [u8], from: Checkpoint, to: Checkpoint) -> Bool {
   claim if result and is_sound_up_to(first, edits, second, from) {
     is_sound_up_to(first, edits, second, to)
   }
@@ -137,7 +138,7 @@ fn leads_to(first: [u8], edits: [Edit], second: [u8], from: Mark, to: Mark) -> B
   var first_at = from.first_at, second_at = from.second_at
   for i in from.count..to.count {
     invariant if is_sound_up_to(first, edits, second, from) {
-      is_sound_up_to(first, edits, second, Mark { count: i, first_at, second_at })
+      is_sound_up_to(first, edits, second, Checkpoint { count: i, first_at, second_at })
     }
 
     output = edits[i].output(first, first_at) else return false
@@ -159,11 +160,11 @@ fn leads_to(first: [u8], edits: [Edit], second: [u8], from: Mark, to: Mark) -> B
   first_at == to.first_at and second_at == to.second_at
 }
 
-spec fn is_sound_up_to(first: [u8], edits: [Edit], second: [u8], mark: Mark) -> Bool {
-  mark.count <= edits.size
-    and mark.first_at == position(edits[..mark.count])
-    and mark.second_at == second_position(edits[..mark.count])
-    and are_right_up_to(first, edits, second, mark.count)
+spec fn is_sound_up_to(first: [u8], edits: [Edit], second: [u8], checkpoint: Checkpoint) -> Bool {
+  checkpoint.count <= edits.size
+    and checkpoint.first_at == position(edits[..checkpoint.count])
+    and checkpoint.second_at == second_position(edits[..checkpoint.count])
+    and are_right_up_to(first, edits, second, checkpoint.count)
 }
 
 // Rules 1, 2 and 3 of NOTES.md.

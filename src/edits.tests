@@ -24,13 +24,15 @@ test "a sound list gives the second draft, and splits no word of either" {
   expect not is_sound("a cats", [:keep(5), delete("s")], "a cat")
 }
 
-test "a wrong mark can't get a list through" {
+test "a wrong checkpoint can't get a list through" {
   list: List<Edit> = [:keep(2), delete("cat"), insert("car")]
-  mark = Mark { count: each(0..5), first_at: each(0..7), second_at: each(0..7) }
-  is_right =
-    (mark.count, mark.first_at, mark.second_at) is (0, 0, 0) | (1, 2, 2) | (2, 5, 2) | (3, 5, 5)
-  expect is_sound("a cat", list, "a car", [mark]) == is_right
-  expect not is_sound("a cat", list, "a cab", [mark])
+  checkpoint = Checkpoint { count: each(0..5), first_at: each(0..7), second_at: each(0..7) }
+  is_right = (checkpoint.count, checkpoint.first_at, checkpoint.second_at) is (0, 0, 0)
+    | (1, 2, 2)
+    | (2, 5, 2)
+    | (3, 5, 5)
+  expect is_sound("a cat", list, "a car", [checkpoint]) == is_right
+  expect not is_sound("a cat", list, "a cab", [checkpoint])
 }
 
 // The list gives this second draft, so only its moves can be at fault.
@@ -67,7 +69,7 @@ test "a sound list moves only whole paragraphs" {
   expect not has_sound_moves("a", [:cut(0), :keep(1), paste(0, 0)], "a")
 }
 
-test "a byte-order mark is no part of a word or a paragraph, but a later U+FEFF is" {
+test "a byte-order checkpoint is no part of a word or a paragraph, but a later U+FEFF is" {
   bom = "\u{feff}"
   expect is_sound("{bom}a", [delete(bom), :keep(1)], "a")
   expect not is_sound("{bom}a", [:keep(2), :keep(2)], "{bom}a")

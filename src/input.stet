@@ -101,11 +101,11 @@ pub fn Input.read_over(self, span: Span, edit piece: List<u8>) {
   }
 }
 
-// Returns where a part of the draft first has a phrase.
-pub fn Input.find(self, phrase: [u8], part: Span) -> Size? {
+// Returns where a part of the draft first has a probe.
+pub fn Input.find(self, probe: [u8], part: Span) -> Size? {
   for start in part.start..part.end by search_size {
-    piece = @read(Span { start, end: min(start + search_size + phrase.size, part.end) })
-    if piece.find_bytes(phrase) is some(at) { return start + at }
+    piece = @read(Span { start, end: min(start + search_size + probe.size, part.end) })
+    if piece.find_bytes(probe) is some(at) { return start + at }
   }
 
   none

@@ -14,7 +14,7 @@ const multiplier: u64 = 0x9e37_79b9_7f4a_7c15
 data Entry { hash: u32 = 0, end: u32 = 0 }
 
 // An item, and the first one that has the same hash.
-data Match { later: u32, earlier: u32 }
+data SameHash { later: u32, earlier: u32 }
 
 // Returns, for each of `count` items, the index of the first item that equals it.
 // - `hash` takes an index and a seed, and fills in the hashes of the items from there on.
@@ -77,7 +77,7 @@ inline fn find_matches(
   batch_size: Size,
   bucket_bits: Int,
   hash: pure fn(Size, edit [u32]),
-) -> List<List<Match>> {
+) -> List<List<SameHash>> {
   require batch_size > 0, 0 <= bucket_bits <= max_bucket_bits
 
   // Each batch's entries are grouped by bucket, and `bounds` says where those start and end.
@@ -118,11 +118,11 @@ fn group(start: Size, hashes: [u32], bucket_bits: Int, edit entries: [Entry], ed
   }
 }
 
-fn matches_among(groups: [[Entry]]) -> List<Match> {
+fn matches_among(groups: [[Entry]]) -> List<SameHash> {
   count = groups.sum(entries => entries.size)
 
   // A hash table with linear probing, which is never half full.
-  var slots = List.filled(2 << count.bit_width(), Entry {}), matches = List<Match>()
+  var slots = List.filled(2 << count.bit_width(), Entry {}), matches = List<SameHash>()
   matches.reserve(count / 2)
   for i, entries in groups {
     if groups.get(i + 3) is some(later) {
@@ -138,7 +138,7 @@ fn matches_among(groups: [[Entry]]) -> List<Match> {
       if slots[at].end == 0 {
         slots[at] = entry
       } else {
-        matches.push(Match { later: entry.end - 1, earlier: slots[at].end - 1 })
+        matches.push(SameHash { later: entry.end - 1, earlier: slots[at].end - 1 })
       }
     }
   }
@@ -147,7 +147,7 @@ fn matches_among(groups: [[Entry]]) -> List<Match> {
 }
 
 // Numbers the items from `start` on, as if equal hashes meant equal items.
-fn fill_in(start: Size, matches: [List<Match>], edit numbers: [u32]) {
+fn fill_in(start: Size, matches: [List<SameHash>], edit numbers: [u32]) {
   for i in 0..numbers.size { numbers[i] = u32(start + i) }
   for bucket in matches {
     for found in bucket[bucket.partition_point(found => found.later < start)..] {

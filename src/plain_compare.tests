@@ -145,7 +145,7 @@ fn compare_bodies(own_first: [u8], own_second: [u8], exact: Exact) -> List<Edit>
 fn kept_words(first: [u8], second: [u8], part: Gap, whole: Whole) -> List<Gap> {
   tokens = plain_align.match_drafts(first, second, part, whole)
   (of_first, of_second) =
-    (plain_respacing.pieces(first, tokens.first), plain_respacing.pieces(second, tokens.second))
+    (plain_respacing.items(first, tokens.first), plain_respacing.items(second, tokens.second))
   plain_respacing.kept_pairs(tokens.first, tokens.second, tokens.pairs, of_first, of_second)
     .flat_map(((i, j)) => plain_moves.word_by_word(first, second, Gap {
       first: of_first[i].span,

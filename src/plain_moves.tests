@@ -7,14 +7,15 @@ import ./prose { Span }
 // order.
 pub data Settled { kept: List<Gap>, moves: List<Gap> }
 
-data Drafts { first: [u8], second: [u8], middle: Gap }
+// Two drafts, and the place in them that's still in question.
+data Middle { first: [u8], second: [u8], place: Gap }
 
 pub fn settle(first: [u8], second: [u8], middle: Gap, found: [Gap]) -> Settled {
-  drafts = Drafts { first, second, middle }
-  kept = drafts.with_copies_in_order(found)
-  settled = drafts.with_some_staying(kept, drafts.paired(kept, is_strict: false))
-  if drafts.paired(settled.kept, is_strict: false).size == settled.moves.size { return settled }
-  drafts.with_some_staying(settled.kept, drafts.paired(settled.kept, is_strict: true))
+  part = Middle { first, second, place: middle }
+  kept = part.with_copies_in_order(found)
+  settled = part.with_some_staying(kept, part.paired(kept, is_strict: false))
+  if part.paired(settled.kept, is_strict: false).size == settled.moves.size { return settled }
+  part.with_some_staying(settled.kept, part.paired(settled.kept, is_strict: true))
 }
 
 // Takes the same words in each draft.
@@ -30,16 +31,16 @@ pub fn is_inside(part: Span, whole: Span) -> Bool {
 // The paragraphs of one draft that lost at least half of their words, and those that lost fewer.
 data Loose { gone: List<Span> = [], edited: List<Span> = [] }
 
-fn Drafts.loose(self, kept: [Gap], is_strict: Bool) -> (Loose, Loose) {
-  mirror = Drafts { first: @second, second: @first, middle: turned(@middle) }
+fn Middle.loose(self, kept: [Gap], is_strict: Bool) -> (Loose, Loose) {
+  mirror = Middle { first: @second, second: @first, place: turned(@place) }
   (@loose_in_first(kept, is_strict), mirror.loose_in_first(kept.map(turned), is_strict))
 }
 
 fn turned(gap: Gap) -> Gap { Gap { first: gap.second, second: gap.first } }
 
-fn Drafts.loose_in_first(self, kept: [Gap], is_strict: Bool) -> Loose {
+fn Middle.loose_in_first(self, kept: [Gap], is_strict: Bool) -> Loose {
   var found = Loose {}
-  for span in plain_prose.paragraphs(@first, @middle.first) {
+  for span in plain_prose.paragraphs(@first, @place.first) {
     (words, staying) =
       (plain_prose.words(@first, span), kept.filter(word => is_inside(word.first, span)))
     if 2 * staying.size <= words.size {
@@ -53,9 +54,9 @@ fn Drafts.loose_in_first(self, kept: [Gap], is_strict: Bool) -> Loose {
 }
 
 // Takes a paragraph of the first draft, all of whose words stay.
-fn Drafts.stays_whole(self, span: Span, words: [Gap]) -> Bool {
+fn Middle.stays_whole(self, span: Span, words: [Gap]) -> Bool {
   place = Span { start: words[0].second.start, end: words[words.size - 1].second.end }
-  plain_prose.paragraphs(@second, @middle.second).has(place)
+  plain_prose.paragraphs(@second, @place.second).has(place)
     and plain_prose.lower(text_at(span, @first)) == plain_prose.lower(text_at(place, @second))
 }
 
@@ -69,10 +70,10 @@ fn without(kept: [Gap], ours: [Span], theirs: [Span]) -> List<Gap> {
   })
 }
 
-fn Drafts.with_copies_in_order(self, kept: [Gap]) -> List<Gap> {
+fn Middle.with_copies_in_order(self, kept: [Gap]) -> List<Gap> {
   (of_first, of_second) = @loose(kept, is_strict: false)
   (sources, targets) = (of_first.gone + of_first.edited, of_second.gone + of_second.edited)
-  all = plain_prose.paragraphs(@first, @middle.first)
+  all = plain_prose.paragraphs(@first, @place.first)
   mixed = all
     .filter(span => not sources.has(span))
     .map(span => text_at(span, @first))
@@ -82,8 +83,8 @@ fn Drafts.with_copies_in_order(self, kept: [Gap]) -> List<Gap> {
     })
 
   ours = all.filter(span => mixed.has(text_at(span, @first)))
-  theirs = plain_prose.paragraphs(@second, @middle.second)
-    .filter(span => mixed.has(text_at(span, @second)))
+  theirs =
+    plain_prose.paragraphs(@second, @place.second).filter(span => mixed.has(text_at(span, @second)))
   firm = @firm_ends(without(kept, ours, theirs))
   var staying = List<Gap>()
   for region in 0..=firm.size {
@@ -98,14 +99,14 @@ fn Drafts.with_copies_in_order(self, kept: [Gap]) -> List<Gap> {
   @with_paragraphs(kept, staying)
 }
 
-fn Drafts.with_paragraphs(self, kept: [Gap], staying: [Gap]) -> List<Gap> {
+fn Middle.with_paragraphs(self, kept: [Gap], staying: [Gap]) -> List<Gap> {
   others = without(kept, staying.map(pair => pair.first), staying.map(pair => pair.second))
   words = others.filter(word => passes_none(word, staying))
     + staying.flat_map(pair => word_by_word(@first, @second, pair))
   words.sorted_by(word => word.first.start)
 }
 
-fn Drafts.paired(self, kept: [Gap], is_strict: Bool) -> List<Gap> {
+fn Middle.paired(self, kept: [Gap], is_strict: Bool) -> List<Gap> {
   (ours, theirs) = @loose(kept, is_strict)
   var sources = ours.gone, targets = theirs.gone, pairs = List<Gap>()
   firm = @firm_ends(kept)
@@ -135,7 +136,7 @@ fn passes(one: Gap, other: Gap) -> Bool {
 fn passes_none(one: Gap, others: [Gap]) -> Bool { not others.any(other => passes(one, other)) }
 
 // Returns the last word of each run that has four words or a whole paragraph.
-fn Drafts.firm_ends(self, kept: [Gap]) -> List<Gap> {
+fn Middle.firm_ends(self, kept: [Gap]) -> List<Gap> {
   var runs = List<List<Gap>>()
   for i, word in kept {
     if i == 0
@@ -147,8 +148,8 @@ fn Drafts.firm_ends(self, kept: [Gap]) -> List<Gap> {
     runs[runs.size - 1].push(word)
   }
 
-  ours = plain_prose.paragraphs(@first, @middle.first)
-  theirs = plain_prose.paragraphs(@second, @middle.second)
+  ours = plain_prose.paragraphs(@first, @place.first)
+  theirs = plain_prose.paragraphs(@second, @place.second)
   runs
     .filter(run => {
       run.size >= 4 or run.any(low => run.any(high => {
@@ -160,7 +161,7 @@ fn Drafts.firm_ends(self, kept: [Gap]) -> List<Gap> {
     .map(run => run[run.size - 1])
 }
 
-fn Drafts.with_some_staying(self, found: [Gap], pairs: [Gap]) -> Settled {
+fn Middle.with_some_staying(self, found: [Gap], pairs: [Gap]) -> Settled {
   kept = without(found, pairs.map(pair => pair.first), pairs.map(pair => pair.second))
   firm = @firm_ends(kept)
   var chains: List<(Int, List<Gap>)> = [(0, [])]

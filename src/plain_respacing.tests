@@ -4,14 +4,14 @@ import ./plain_prose
 import ./plain_tokens { Token }
 
 // Cuts all the tokens into words, apart from the paragraphs.
-pub fn pieces(text: [u8], tokens: [Token]) -> List<Token> {
+pub fn items(text: [u8], tokens: [Token]) -> List<Token> {
   tokens.flat_map(token => {
     if token.grain == 0 { return [token] }
     plain_tokens.tokens_at(text, plain_prose.words(text, token.span), 2)
   })
 }
 
-// Takes the tokens that stay, and returns the pieces that do.
+// Takes the tokens that stay, and returns the items that do.
 pub fn kept_pairs(
   first_tokens: [Token],
   second_tokens: [Token],
@@ -22,12 +22,12 @@ pub fn kept_pairs(
   var pairs: List<Pair> = [(-1, -1)]
   for (i, j) in kept_tokens {
     (ours, theirs) = (inside(first_tokens[i], first), inside(second_tokens[j], second))
-    for k, piece in ours { pairs.push((piece, theirs[k])) }
+    for k, item in ours { pairs.push((item, theirs[k])) }
   }
 
   pairs.push((first.size, second.size))
 
-  // Equal pieces after a pair replace other pairs, if they lead to a later one.
+  // Equal items after a pair replace other pairs, if they lead to a later one.
   var at = 0
   while at + 1 < pairs.size {
     var run = List<Pair>(), next = (pairs[at].0 + 1, pairs[at].1 + 1)

@@ -28,18 +28,22 @@ test "only ASCII white space separates words" {
   for byte in 0..256 { expect is_space(u8(byte)) == plain.is_blank(u8(byte)) }
 }
 
-table Piece | text: Str {
-  letter    | "a"
-  long_word | "abcdefghijklmnopqrstuvwxyzé0123456789abcdefghijklmnopqrstuvwx"
-  space     | " "
-  newline   | "\n"
-  crlf      | "\r\n"
-  stop      | "."
-  question  | "?"
+table Fragment | text: Str {
+  letter       | "a"
+  long_word    | "abcdefghijklmnopqrstuvwxyzé0123456789abcdefghijklmnopqrstuvwx"
+  space        | " "
+  newline      | "\n"
+  crlf         | "\r\n"
+  stop         | "."
+  question     | "?"
 }
 
-test "vectors find what a plain loop does, in any part" (pieces: List<Piece>, head: u8, tail: u8) {
-  joined = pieces.map(piece => piece.text).join("")
+test "vectors find what a plain loop does, in any part" (
+  fragments: List<Fragment>,
+  head: u8,
+  tail: u8,
+) {
+  joined = fragments.map(fragment => fragment.text).join("")
   text = joined.bytes
   start = min(Int(head), text.size)
   for part in [plain.whole(text), Span { start, end: max(start, text.size - tail) }] {

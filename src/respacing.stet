@@ -12,11 +12,11 @@ import ./tokens { Tokens }
 pub data Passage { gap: Gap, has_same_words: Bool }
 
 // Goes through one draft's tokens a word at a time. A paragraph that's one token has to stay or
-// move as it is, so that's read in one piece.
+// move as it is, so that's read all at once.
 type Reader { text: [u8], omissions: read Omissions, token: Size, done: Size = 0 }
 
-// `marker` says which one this word is, if any.
-data Piece { text: [u8], is_paragraph: Bool, marker: Size? }
+// A word, or a whole paragraph. `marker` says which one a word is, if any.
+data Item { text: [u8], is_paragraph: Bool, marker: Size? }
 
 // Fails if the answer depends on text that has been left out.
 pub fn passages(
@@ -74,7 +74,7 @@ fn follow(
   (gaps.size, false)
 }
 
-fn Reader.next(edit self, tokens: Tokens) -> Piece {
+fn Reader.next(edit self, tokens: Tokens) -> Item {
   (whole, is_paragraph) = (tokens.span(@token), tokens.is_paragraph(@token))
   start = whole.start + @done
   var end = whole.end, marker: Size? = none
@@ -86,7 +86,7 @@ fn Reader.next(edit self, tokens: Tokens) -> Piece {
   }
 
   (@token, @done) = if end == whole.end { (@token + 1, 0) } else { (@token, end - whole.start) }
-  Piece { text: @text[prose.skip_spaces(@text, start)..end], is_paragraph, marker }
+  Item { text: @text[prose.skip_spaces(@text, start)..end], is_paragraph, marker }
 }
 
 // Takes some bytes of each draft that have the same words, and adds the spaces that differ.
