@@ -1,7 +1,7 @@
-// Decides which tokens of the first draft stay in the second. Here, a Gap's spans count tokens.
+// Decides which tokens of the first draft stay in the second.
 import parallel
 import ./chain { Run }
-import ./gap { Gap }
+import ./gap { TokenGap }
 import ./omissions { Needed, Omitted }
 import ./prose { Span }
 import ./tokens { Tokens, phrase_size }
@@ -28,7 +28,7 @@ const repeated = u32.max_value()
 type Search {
   tokens: read Tokens,
   omitted: read Omitted,
-  whole: Gap,
+  whole: TokenGap,
   keys: [u32],          // the first side's, and then the second's
   partners: List<u32>,  // for each of the first side's keys
   batch_size: Size,
@@ -47,7 +47,7 @@ pub fn find_gaps(
   first: [u8],
   omitted: Omitted = Omitted {},
   batch_size: Size = usual_batch_size,
-) -> List<Gap> {
+) -> List<TokenGap> {
   require batch_size > 0
 
   coarse = tokens.cut_sentences_in(coarse_gaps(tokens, omitted, batch_size))
@@ -63,7 +63,7 @@ pub fn find_gaps(
 }
 
 // Returns the gaps that are left once phrases have been matched.
-fn coarse_gaps(tokens: Tokens, omitted: Omitted, batch_size: Size) -> List<Gap> {
+fn coarse_gaps(tokens: Tokens, omitted: Omitted, batch_size: Size) -> List<TokenGap> {
   require batch_size > 0
 
   whole = trimmed(tokens.everything(), (i, j) => tokens.are_equal(i, j))
@@ -85,7 +85,7 @@ fn coarse_gaps(tokens: Tokens, omitted: Omitted, batch_size: Size) -> List<Gap> 
 // Where text repeats, the nearest key may be a line that recurs, and lead the search astray. That
 // strands rarer keys in the gaps of both sides. So this searches again by keys as rare as those,
 // and returns the lightest gaps that it finds.
-fn Search.improved(self, take gaps: List<Gap>) -> List<Gap> {
+fn Search.improved(self, take gaps: List<TokenGap>) -> List<TokenGap> {
   var best = gaps, stranded = @stranded(best), tried = List<Size>(), poor_searches = 0
   if stranded.is_empty() { return best }
 
@@ -115,7 +115,7 @@ fn Search.improved(self, take gaps: List<Gap>) -> List<Gap> {
 
 // Returns the second side's tokens in these gaps whose keys repeat, and are in the first side's
 // too.
-fn Search.stranded(self, gaps: [Gap]) -> List<u32> {
+fn Search.stranded(self, gaps: [TokenGap]) -> List<u32> {
   var is_in_gap = List.filled(@partners.size, false), found = List<u32>()
   for gap in gaps {
     for token in gap.first.start..gap.first.end { is_in_gap[@first_key(token)] = true }
@@ -175,22 +175,22 @@ fn Search.by_rare_keys(self, counts: [KeyCount], level: Size) -> Search {
 }
 
 inline fn split_each(
-  gaps: [Gap],
+  gaps: [TokenGap],
   batch_size: Size,
-  split: pure fn(Gap, edit List<Gap>),
-) -> List<Gap> {
+  split: pure fn(TokenGap, edit List<TokenGap>),
+) -> List<TokenGap> {
   require batch_size > 0
 
   parallel
     .map(gaps.chunks(batch_size).list(), batch => {
-      var smaller = List<Gap>()
+      var smaller = List<TokenGap>()
       for gap in batch { split(gap, edit smaller) }
       smaller
     })
     .flatten()
 }
 
-fn may_have_match(tokens: Tokens, gap: Gap) -> Bool {
+fn may_have_match(tokens: Tokens, gap: TokenGap) -> Bool {
   if gap.is_one_sided() { return false }
   if gap.first.size() > max_pairs / gap.second.size() { return true }
   for i in gap.first.start..gap.first.end {
@@ -206,7 +206,7 @@ fn may_have_match(tokens: Tokens, gap: Gap) -> Bool {
 fn Search.new(
   tokens: Tokens,
   omitted: Omitted,
-  whole: Gap,
+  whole: TokenGap,
   keys: [u32],
   batch_size: Size,
 ) -> Search {
@@ -272,8 +272,8 @@ fn Search.partner_runs(self) -> List<Run> {
 
 // Matches the heaviest chain of partners, which are the anchors, and then the nearest keys between
 // them.
-fn Search.split_at_anchors(self) -> List<Gap> {
-  var between = List<Gap>(), rest = @whole
+fn Search.split_at_anchors(self) -> List<TokenGap> {
+  var between = List<TokenGap>(), rest = @whole
   for run in chain.heaviest(@partner_runs()) {
     between.push(rest.up_to(run.first, run.second))
     rest = rest.starting_at(run.first + run.length, run.second + run.length)
@@ -283,7 +283,7 @@ fn Search.split_at_anchors(self) -> List<Gap> {
   @split_at_nearest(between)
 }
 
-fn Search.split_at_nearest(self, gaps: [Gap]) -> List<Gap> {
+fn Search.split_at_nearest(self, gaps: [TokenGap]) -> List<TokenGap> {
   split_each(gaps, @batch_size, (gap, edit smaller) => {
     rest_of_gap = @walk(@trimmed(gap), gap.first.end, edit smaller)
     if not rest_of_gap.is_empty() { smaller.push(rest_of_gap) }
@@ -293,20 +293,20 @@ fn Search.split_at_nearest(self, gaps: [Gap]) -> List<Gap> {
 // Matches only the nearest keys. That's one walk from start to end, but it's likely to come to the
 // gaps that the anchors left. So cores walk on from some of those, and each walk is used if it
 // joins up. They don't start at anchors, since many of those may lead through one long stretch.
-fn Search.split_without_anchors(self, anchored: [Gap]) -> List<Gap> {
-  var starts: List<Gap> = [@whole]
+fn Search.split_without_anchors(self, anchored: [TokenGap]) -> List<TokenGap> {
+  var starts: List<TokenGap> = [@whole]
   for i in @batch_size..anchored.size by @batch_size {
     starts.push(@trimmed(@whole.starting_at(anchored[i].first.start, anchored[i].second.start)))
   }
 
   ends = starts[1..].map(start => start.first.start) + [@whole.first.end]
   walks = parallel.filled_by(starts.size, i => {
-    var gaps = List<Gap>()
+    var gaps = List<TokenGap>()
     rest = @walk(starts[i], ends[i], edit gaps)
     (gaps, rest)
   })
 
-  var gaps = List<Gap>(), rest = @whole
+  var gaps = List<TokenGap>(), rest = @whole
   for i, (gaps_of_walk, rest_of_walk) in walks {
     if rest == starts[i] {
       gaps.extend(gaps_of_walk)
@@ -323,7 +323,7 @@ fn Search.split_without_anchors(self, anchored: [Gap]) -> List<Gap> {
 // Splits a trimmed gap at the nearest key that both sides have, again and again, until it gets to
 // the token `end` of the first draft. This finds the way through text that repeats itself, where no
 // key is unique. Returns what's left of the gap.
-fn Search.walk(self, gap: Gap, end: Size, edit gaps: List<Gap>) -> Gap {
+fn Search.walk(self, gap: TokenGap, end: Size, edit gaps: List<TokenGap>) -> TokenGap {
   var rest = gap, seen = Map<u32, u32>()
   while rest.first.start < min(end, rest.first.end) {
     (first, second) = @nearest_match(rest, edit seen) else (rest.first.end, rest.second.end)
@@ -338,7 +338,7 @@ fn Search.walk(self, gap: Gap, end: Size, edit gaps: List<Gap>) -> Gap {
 // Reads both sides in step until one has a key that the other has had. The time that this takes is
 // in proportion to the distance to the match. That's measured in bytes, since one token may be a
 // word and another a paragraph. `seen` is scratch space, for the first token with each key.
-fn Search.nearest_match(self, gap: Gap, edit seen: Map<u32, u32>) -> (Size, Size)? {
+fn Search.nearest_match(self, gap: TokenGap, edit seen: Map<u32, u32>) -> (Size, Size)? {
   if gap.is_one_sided() { return none }
 
   // Clearing a map takes as long as it has ever been.
@@ -378,12 +378,12 @@ inline fn Search.second_position(self, token: Size) -> Size {
   @omitted.second.full_position(@tokens.start(token))
 }
 
-fn Search.trimmed(self, gap: Gap) -> Gap {
+fn Search.trimmed(self, gap: TokenGap) -> TokenGap {
   trimmed(gap, (i, j) => @first_key(i) == @second_key(j) or @tokens.are_equal(i, j))
 }
 
 // Leaves out the tokens that the two sides have in common at their starts, and then at their ends.
-inline fn trimmed(gap: Gap, are_equal: fn(Size, Size) -> Bool) -> Gap {
+inline fn trimmed(gap: TokenGap, are_equal: fn(Size, Size) -> Bool) -> TokenGap {
   room = min(gap.first.size(), gap.second.size())
   var prefix: Size = 0, suffix: Size = 0
   while prefix < room and are_equal(gap.first.start + prefix, gap.second.start + prefix) {
@@ -404,7 +404,7 @@ fn Search.weight(self, part: Span) -> Int {
   @tokens.text_size(part) + omissions.weight_in(@tokens.covered(part))
 }
 
-fn Search.weight_of(self, gaps: [Gap]) -> Int {
+fn Search.weight_of(self, gaps: [TokenGap]) -> Int {
   parallel
     .map(gaps.chunks(@batch_size).list(), batch => {
       batch.sum(gap => @weight(gap.first) + @weight(gap.second))
@@ -412,7 +412,7 @@ fn Search.weight_of(self, gaps: [Gap]) -> Int {
     .sum()
 }
 
-fn Search.fail_if_markers_in(self, gaps: [Gap]) {
+fn Search.fail_if_markers_in(self, gaps: [TokenGap]) {
   markers = parallel
     .map(gaps.chunks(@batch_size).list(), batch => {
       batch.flat_map(gap => copy @omitted.first.markers_in(@tokens.covered(gap.first)))
@@ -422,8 +422,8 @@ fn Search.fail_if_markers_in(self, gaps: [Gap]) {
 }
 
 // Joins two rewritten passages that have only a short word or two between them.
-fn without_coincidences(tokens: Tokens, first: [u8], gaps: [Gap]) -> List<Gap> {
-  var joined = List<Gap>()
+fn without_coincidences(tokens: Tokens, first: [u8], gaps: [TokenGap]) -> List<TokenGap> {
+  var joined = List<TokenGap>()
   for i, gap in gaps {
     if edit joined.last() is some(last)
         and is_coincidence(tokens, first, Span { start: last.first.end, end: gap.first.start })
@@ -438,7 +438,7 @@ fn without_coincidences(tokens: Tokens, first: [u8], gaps: [Gap]) -> List<Gap> {
   joined
 }
 
-fn is_rewrite(tokens: Tokens, gap: Gap) -> Bool {
+fn is_rewrite(tokens: Tokens, gap: TokenGap) -> Bool {
   not gap.is_one_sided()
     and max(tokens.text_size(gap.first), tokens.text_size(gap.second)) >= phrase_size
 }

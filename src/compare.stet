@@ -1,4 +1,4 @@
-// Works out the edit list that turns one draft into another. Here, a Gap's spans count bytes.
+// Works out the edit list that turns one draft into another.
 import parallel
 import ./align
 import ./edits { Edit, Checkpoint }

@@ -1,4 +1,4 @@
-// Finds the paragraphs that may have moved, and their copies. Here, a Gap's spans count bytes.
+// Finds the paragraphs that may have moved, and their copies.
 import parallel
 import ./gap { Gap }
 import ./kept { Kept }

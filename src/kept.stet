@@ -1,4 +1,4 @@
-// The text that stays, in a form that's easy to revise. Here, a Gap's spans count bytes.
+// The text that stays, in a form that's easy to revise.
 import parallel
 import ./gap { Gap }
 import ./omissions { Needed, Omissions }

@@ -1,5 +1,5 @@
 // Pairs the paragraphs that were taken out in one place and put in, unchanged, at another, and
-// decides which of them moved. Here, a Gap's spans count bytes.
+// decides which of them moved.
 //
 // Four words in a row that stay are firm, and so is a whole paragraph. The firm runs divide the
 // drafts into regions, and a paragraph that's still in the same region has passed only stray words.

@@ -1,15 +1,15 @@
-// Finds the gaps in which only the spacing differs. Here, a Gap's spans count tokens.
+// Finds the gaps in which only the spacing differs.
 //
 // A sentence is one token if both drafts have it equally often, but they may have it in different
 // places, where the other draft has the same words wrapped in another way. If the search matches
 // those two tokens, it leaves the words between the two places in gaps.
-import ./gap { Gap }
+import ./gap { Gap, TokenGap }
 import ./omissions { Needed, Omissions, Omitted }
 import ./prose { Span }
 import ./tokens { Tokens }
 
 // Either one gap, or several along with the tokens between them, which then have the same words.
-pub data Passage { gap: Gap, has_same_words: Bool }
+pub data Passage { gap: TokenGap, has_same_words: Bool }
 
 // Goes through one draft's tokens a word at a time. A paragraph that's one token has to stay or
 // move as it is, so that's read all at once.
@@ -23,7 +23,7 @@ pub fn passages(
   tokens: Tokens,
   first: [u8],
   second: [u8],
-  gaps: [Gap],
+  gaps: [TokenGap],
   omitted: Omitted,
 ) -> List<Passage> {
   var found = List<Passage>(), needed = List<Size>(), rest = gaps
@@ -54,7 +54,7 @@ pub fn passages(
 // and whether they got to the end of the last of those together.
 fn follow(
   tokens: Tokens,
-  gaps: [Gap],
+  gaps: [TokenGap],
   edit ours: Reader,
   edit theirs: Reader,
   edit needed: List<Size>,

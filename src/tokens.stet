@@ -2,7 +2,7 @@
 // equally often is one token. Any other is cut into sentences, and those in turn into words.
 import masks
 import parallel
-import ./gap { Gap }
+import ./gap { Gap, TokenGap }
 import ./numbering
 import ./prose { Grain, Span }
 import ./stretches
@@ -200,8 +200,11 @@ fn Tokens.cut_changed_sentences(edit self, batch_size: Size) {
 
 // A sentence that found no match may have been edited, so this cuts it into words if the other side
 // of its gap has any text. Returns the same gaps, counted in the new tokens.
-pub fn Tokens.cut_sentences_in(edit self, gaps: [Gap]) -> List<Gap> {
-  var sentences = List<Size>(), wider = List<Gap>(), first_gain: Size = 0, second_gain: Size = 0
+pub fn Tokens.cut_sentences_in(edit self, gaps: [TokenGap]) -> List<TokenGap> {
+  var sentences = List<Size>()
+  var wider = List<TokenGap>()
+  var first_gain: Size = 0
+  var second_gain: Size = 0
   for gap in gaps {
     (first_start, second_start) = (gap.first.start + first_gain, gap.second.start + second_gain)
     if not gap.is_one_sided() {
@@ -209,7 +212,7 @@ pub fn Tokens.cut_sentences_in(edit self, gaps: [Gap]) -> List<Gap> {
       second_gain += @add_sentences(gap.second, edit sentences)
     }
 
-    wider.push(Gap {
+    wider.push(TokenGap {
       first: Span { start: first_start, end: gap.first.end + first_gain },
       second: Span { start: second_start, end: gap.second.end + second_gain },
     })
@@ -341,8 +344,8 @@ inline fn Tokens.go_through(self, batch: Span, stays_whole: [Bool], visit: fn(Sp
   }
 }
 
-pub fn Tokens.everything(self) -> Gap {
-  Gap {
+pub fn Tokens.everything(self) -> TokenGap {
+  TokenGap {
     first: Span { start: 0, end: @first_count },
     second: Span { start: @first_count, end: @list.size },
   }
@@ -384,7 +387,7 @@ pub inline fn Tokens.covered(self, part: Span) -> Span {
 }
 
 // Returns the bytes between the tokens before a gap and those after it.
-pub fn Tokens.around(self, gap: Gap) -> Gap {
+pub fn Tokens.around(self, gap: TokenGap) -> Gap {
   (first, second) = (gap.first, gap.second)
   Gap {
     first: Span {
@@ -476,7 +479,7 @@ fn Tokens.hash_tokens(self, start: Size, seed: u64, edit hashes: [u32]) {
 
 // Returns a number for each token of a gap, with the first draft's before the second's. It's the
 // place in that list of the first equal token.
-pub fn Tokens.token_numbers(self, gap: Gap) -> List<u32> {
+pub fn Tokens.token_numbers(self, gap: TokenGap) -> List<u32> {
   @numbers(
     gap,
     (start, seed, edit hashes) => @hash_tokens(start, seed, edit hashes),
@@ -487,7 +490,7 @@ pub fn Tokens.token_numbers(self, gap: Gap) -> List<u32> {
 // The same for the phrase that starts at each token: the fewest tokens that have `phrase_size`
 // bytes, or else the rest of that draft's. Phrases are equal if their tokens are, however they're
 // spaced.
-pub fn Tokens.phrase_numbers(self, gap: Gap) -> List<u32> {
+pub fn Tokens.phrase_numbers(self, gap: TokenGap) -> List<u32> {
   @numbers(
     gap,
     (start, seed, edit hashes) => @hash_phrases(start, seed, edit hashes),
@@ -498,7 +501,7 @@ pub fn Tokens.phrase_numbers(self, gap: Gap) -> List<u32> {
 // The functions are those of `numbering.first_equal`, but each call stays within one draft.
 inline fn Tokens.numbers(
   self,
-  gap: Gap,
+  gap: TokenGap,
   hash: pure fn(Size, u64, edit [u32]),
   agreeing: pure fn(Size, Size, Size) -> Size,
 ) -> List<u32> {
