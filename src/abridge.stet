@@ -6,6 +6,7 @@ import ./excerpts { Excerpts, Markers, Texts }
 import ./fingerprint { Fingerprints, Hashes }
 import ./gap { Gap }
 import ./input { Input }
+import ./ordered { within }
 import ./prose { Grain, Span }
 import ./sketches { Sketches }
 import ./skim { Rules, Skimmed }
@@ -116,8 +117,7 @@ pub fn Abridged.restore(edit self, first: Input, second: Input, markers: [Size])
   claim if succeeds { @drafts.stay_true_to(first, second, old @drafts) }
 
   for edit chunk in @drafts.chunks {
-    later = markers[markers.partition_point(marker => marker < chunk.kept.first.start)..]
-    if later.first() is some(marker) and marker < chunk.kept.first.end {
+    if not within(chunk.kept.first, markers, marker => marker).is_empty() {
       chunk.is_needed_whole = true
     }
   }

@@ -3,6 +3,7 @@ import parallel
 import ./compare { Drafts }
 import ./edits { Edit }
 import ./omissions { Needed, Omitted }
+import ./ordered { overlapping }
 import ./prose { Span }
 import ./tokens { Balanced }
 
@@ -64,11 +65,11 @@ fn changed_among(paragraphs: Balanced, drafts: Drafts, list: [Edit]) -> List<[u8
   for step in list {
     (first_end, second_end) = (first_at + step.read_size(), second_at + step.written_size())
     if step is :delete(_) {
-      for span in overlapping(paragraphs.first, first_at, first_end) {
+      for span in overlapping(Span { start: first_at, end: first_end }, paragraphs.first) {
         found.push(span.of(drafts.first))
       }
     } else if step is :insert(_) {
-      for span in overlapping(paragraphs.second, second_at, second_end) {
+      for span in overlapping(Span { start: second_at, end: second_end }, paragraphs.second) {
         found.push(span.of(drafts.second))
       }
     }
@@ -77,11 +78,6 @@ fn changed_among(paragraphs: Balanced, drafts: Drafts, list: [Edit]) -> List<[u8
   }
 
   found
-}
-
-fn overlapping(spans: [Span], start: Size, end: Size) -> [Span] {
-  later = spans[spans.partition_point(span => span.end <= start)..]
-  later[..later.partition_point(span => span.start < end)]
 }
 
 fn with_own_letters(lower: [u8], own: [u8], spans: [Span]) -> List<u8> {

@@ -6,6 +6,7 @@ import ./gap { Gap }
 import ./kept { Kept }
 import ./moves { Move }
 import ./omissions { Omitted }
+import ./ordered { within }
 import ./prose { Span }
 import ./respacing
 import ./stretches
@@ -192,12 +193,6 @@ fn find_changes(
 
     changes
   })
-}
-
-// Returns the items that start inside a span. They have to be in order.
-pub fn within<T>(span: Span, items: [T], start_of: fn(T) -> Size) -> [T] {
-  later = items[items.partition_point(item => start_of(item) < span.start)..]
-  later[..later.partition_point(item => start_of(item) < span.end)]
 }
 
 // Leaves out what the two sides of a change start and end with, short of cutting into a word or a

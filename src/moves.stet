@@ -8,6 +8,7 @@ import ./copies { Copies, Paragraph }
 import ./gap { Gap }
 import ./kept { Kept }
 import ./omissions { Omissions }
+import ./ordered
 import ./prose { Span }
 import ./tokens { Shared }
 
@@ -66,9 +67,12 @@ fn keep_those_in_order(found: Copies, edit kept: Kept, omissions: Omissions) -> 
   for ours in mixed.first.chunks_by(it => first_region(firm, it.span)) {
     if not ours.any(it => it.is_loose()) { continue }
     region = first_region(firm, ours[0].span)
-    later =
-      mixed.second[mixed.second.partition_point(it => second_region(firm, it.span) < region)..]
-    theirs = later[..later.partition_point(it => second_region(firm, it.span) == region)]
+    theirs = ordered.run_of(
+      mixed.second,
+      it => second_region(firm, it.span) < region,
+      it => second_region(firm, it.span) <= region,
+    )
+
     if ours.map(it => it.number) == theirs.map(it => it.number) {
       for i, one in ours {
         staying.push(Gap { first: one.span, second: theirs[i].span })

@@ -1,9 +1,10 @@
 // Finds deleted text that came back elsewhere, and what changed in it. This only reads the edit
 // list, and only the marked-up copy uses its answer.
 import ./boundaries { units_from }
-import ./compare { within }
+import ./compare
 import ./edits { Edit }
 import ./gap { Gap }
+import ./ordered { within }
 import ./prose { Grain, Span }
 import ./ties
 
