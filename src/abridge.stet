@@ -6,6 +6,7 @@ import ./excerpts { Excerpts, Markers, Texts }
 import ./fingerprint { Fingerprints, Hashes }
 import ./gap { Gap }
 import ./input { Input }
+import ./numbering
 import ./ordered { within }
 import ./prose { Grain, Span }
 import ./sketches { Sketches }
@@ -63,7 +64,7 @@ pub fn read(first: Input, second: Input, settings: Settings) -> Abridged {
     grain: settings.grain else suitable_grain(first),
     margin_words: max(settings.context_words, 1),
     min_size: settings.min_size,
-    seed: u64(Random.below(Int.max_value())),
+    seed: numbering.new_seed(),
     ignores_case: settings.ignores_case,
   }
 

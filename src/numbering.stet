@@ -10,6 +10,9 @@ const max_bucket_bits = 8
 // An odd number whose bits look random: 2^64 divided by the golden ratio.
 const multiplier: u64 = 0x9e37_79b9_7f4a_7c15
 
+// The same idea in 32 bits: a prime that's close to 2^32 divided by the golden ratio.
+const phrase_multiplier: u32 = 0x9e37_79b1
+
 // `end` is an item's index plus one, and 0 in a slot that's empty.
 data Entry { hash: u32 = 0, end: u32 = 0 }
 
@@ -156,6 +159,18 @@ fn fill_in(start: Size, matches: [List<SameHash>], edit numbers: [u32]) {
     }
   }
 }
+
+// With a seed that's known, a draft could be written so that all its words collide.
+pub fn new_seed() -> u64 { u64(Random.below(Int.max_value())) }
+
+// Takes up to 16 bytes, padded with zeros. The caller has to add something for their number.
+pub inline fn hash_short(low: u64, high: u64, seed: u64) -> u32 {
+  u32(mix(low ^ seed, high ^ ~seed.rotate_left(32)) >> 32)
+}
+
+// Takes the hash of a phrase so far, which starts as 0, and that of what comes next. Multiplying
+// makes their order count.
+pub inline fn extend_hash(so_far: u32, next: u32) -> u32 { so_far *% phrase_multiplier +% next }
 
 // Takes at least 16 bytes. A branch on their number would be mispredicted, so most sentences take
 // just one round, which reads the last bytes again and again.

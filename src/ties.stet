@@ -120,7 +120,7 @@ inline fn Words.text(self, i: Size) -> [u8] {
 fn Words.phrase_numbers(self) -> List<u32> {
   numbering.first_equal(
     max(@list.size - (phrase_words - 1), 0),
-    u64(Random.below(Int.max_value())),
+    numbering.new_seed(),
     (start, seed, edit hashes) => @hash_phrases(start, seed, edit hashes),
     (earlier, later, _) => Int(@are_equal_phrases(earlier, later)),
   )
@@ -130,7 +130,7 @@ fn Words.hash_phrases(self, start: Size, seed: u64, edit hashes: [u32]) {
   of_words = List.filled_by(hashes.size + phrase_words - 1, i => hash_word(@text(start + i), seed))
   for i in 0..hashes.size {
     var state: u32 = 0
-    for hash in of_words[i..i + phrase_words] { state = state *% 0x9e37_79b1 +% hash }
+    for hash in of_words[i..i + phrase_words] { state = numbering.extend_hash(state, hash) }
     hashes[i] = state
   }
 }
@@ -138,7 +138,7 @@ fn Words.hash_phrases(self, start: Size, seed: u64, edit hashes: [u32]) {
 fn hash_word(word: [u8], seed: u64) -> u32 {
   if word.size >= 16 { return numbering.hash_text(word, seed) }
   (low, high) = (word.load_le64_padded(), word[min(8, word.size)..].load_le64_padded())
-  u32(numbering.mix(low ^ seed, high ^ ~seed.rotate_left(32)) >> 32) +% u32(word.size)
+  numbering.hash_short(low, high, seed) +% u32(word.size)
 }
 
 fn Words.are_equal_phrases(self, i: Size, j: Size) -> Bool {

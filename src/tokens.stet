@@ -56,8 +56,13 @@ pub type Balanced {
 }
 
 pub fn Balanced.of(first: [u8], second: [u8]) -> Balanced {
-  tokens =
-    Tokens.of_paragraphs(first, second, bodies_of(first, second), new_seed(), usual_batch_size)
+  tokens = Tokens.of_paragraphs(
+    first,
+    second,
+    bodies_of(first, second),
+    numbering.new_seed(),
+    usual_batch_size,
+  )
   numbers = tokens.token_numbers(tokens.everything())
   flags = tokens.balanced(numbers)
   var ours = List<Span>(), theirs = List<Span>()
@@ -86,7 +91,7 @@ pub fn changed_middle(first: [u8], second: [u8]) -> Gap {
 pub fn cut(first: [u8], second: [u8], middle: Gap, batch_size: Size = usual_batch_size) -> Tokens {
   require middle.first.end <= first.size, middle.second.end <= second.size, batch_size > 0
 
-  var tokens = Tokens.of_paragraphs(first, second, middle, new_seed(), batch_size)
+  var tokens = Tokens.of_paragraphs(first, second, middle, numbering.new_seed(), batch_size)
   numbers = tokens.token_numbers(tokens.everything())
   tokens.shared = tokens.in_both(numbers)
   tokens.cut_into_sentences(tokens.balanced(numbers), batch_size)
@@ -97,8 +102,13 @@ pub fn cut(first: [u8], second: [u8], middle: Gap, batch_size: Size = usual_batc
 // Cuts all of both drafts, and leaves just these paragraphs whole. They may have been found in the
 // same text in another case.
 pub fn cut_except(first: [u8], second: [u8], whole: Balanced) -> Tokens {
-  var tokens =
-    Tokens.of_paragraphs(first, second, bodies_of(first, second), new_seed(), usual_batch_size)
+  var tokens = Tokens.of_paragraphs(
+    first,
+    second,
+    bodies_of(first, second),
+    numbering.new_seed(),
+    usual_batch_size,
+  )
   tokens.shared = whole.shared
   tokens.cut_into_sentences(whole.flags, usual_batch_size)
   tokens.cut_changed_sentences(usual_batch_size)
@@ -112,9 +122,6 @@ pub fn Tokens.cut_again(self, part: Gap) -> Tokens {
   tokens.cut_changed_sentences(usual_batch_size)
   tokens
 }
-
-// With a seed that's known, a draft could be written so that all its words collide.
-fn new_seed() -> u64 { u64(Random.below(Int.max_value())) }
 
 fn Tokens.of_paragraphs(
   first: [u8],
@@ -470,7 +477,7 @@ fn Tokens.hash_tokens(self, start: Size, seed: u64, edit hashes: [u32]) {
     text.prefetch(token.start() + prose.prefetch_distance)
     hashes[i] = if token.stored_size() <= short_size {
       (low, high) = short_text(text, token)
-      u32(numbering.mix(low ^ seed, high ^ ~seed.rotate_left(32)) >> 32) +% token.shape()
+      numbering.hash_short(low, high, seed) +% token.shape()
     } else {
       numbering.hash_text(@span(start + i).of(text), seed) +% token.shape()
     }
@@ -548,7 +555,7 @@ simd fn Tokens.hash_phrases(self, start: Size, seed: u64, edit hashes: [u32]) {
       (next_hashes, next_sizes) = (of_tokens[step..step + lanes], sizes[step..step + lanes])
       for k in 0..lanes {
         states[k] = if totals[k] < phrase_size {
-          states[k] *% 0x9e37_79b1 +% next_hashes[k]
+          numbering.extend_hash(states[k], next_hashes[k])
         } else {
           states[k]
         }
