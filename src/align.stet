@@ -2,6 +2,7 @@
 import parallel
 import ./chain { Run }
 import ./gap { TokenGap }
+import ./keys { phrase_keys, token_keys }
 import ./omissions { Needed, Omitted }
 import ./prose { Span }
 import ./tokens { Tokens, phrase_size }
@@ -55,7 +56,7 @@ pub fn find_gaps(
     gap = trimmed(wide, (i, j) => tokens.are_equal(i, j))
     if gap.is_empty() { return }
     if not may_have_match(tokens, gap) { return smaller.push(gap) }
-    keys = tokens.token_numbers(gap)
+    keys = token_keys(tokens, gap)
     smaller.append(Search.new(tokens, omitted, gap, keys, batch_size).split_at_anchors())
   })
 
@@ -68,7 +69,7 @@ fn coarse_gaps(tokens: Tokens, omitted: Omitted, batch_size: Size) -> List<Token
 
   whole = trimmed(tokens.everything(), (i, j) => tokens.are_equal(i, j))
   if whole.is_empty() { return [] }
-  keys = tokens.phrase_numbers(whole)
+  keys = phrase_keys(tokens, whole)
   search = Search.new(tokens, omitted, whole, keys, batch_size)
 
   // A unique phrase can mislead, if it has moved across a lot of text that repeats.

@@ -1,8 +1,8 @@
 // Cuts two drafts into tokens, which are as large as they can be. A paragraph that both drafts have
 // equally often is one token. Any other is cut into sentences, and those in turn into words.
-import masks
 import parallel
 import ./gap { Gap, TokenGap }
+import ./keys { token_keys }
 import ./numbering
 import ./prose { Grain, Span }
 import ./stretches
@@ -17,7 +17,7 @@ type Kind = word | sentence | paragraph
 
 // There can be a token for every word, so it's packed: its start in 48 bits, its size in 14 and its
 // kind in 2. One of `long_size` bytes or more is stored as that long.
-data Token { bits: u64 }
+pub data Token { bits: u64 }
 
 const long_size = (1 << 14) - 1
 
@@ -25,11 +25,11 @@ inline fn Token.new(span: Span, kind: Kind) -> Token {
   Token { bits: (u64(span.start) << 16) | u64((min(span.size(), long_size) << 2) | Int(kind)) }
 }
 
-inline fn Token.start(self) -> Size { Int(@bits >> 16) }
+pub inline fn Token.start(self) -> Size { Int(@bits >> 16) }
 
-inline fn Token.stored_size(self) -> Size { Int(@shape() >> 2) }
+pub inline fn Token.stored_size(self) -> Size { Int(@shape() >> 2) }
 
-inline fn Token.shape(self) -> u16 { u16.wrap(@bits) }
+pub inline fn Token.shape(self) -> u16 { u16.wrap(@bits) }
 
 inline fn Token.is_a(self, kind: Kind) -> Bool { Int(@bits & 3) == Int(kind) }
 
@@ -38,8 +38,8 @@ pub type Tokens {
   first: [u8],
   second: [u8],
   pub readonly middle: Gap,
-  seed: u64,
-  list: List<Token> = [],
+  pub readonly seed: u64,
+  pub readonly list: List<Token> = [],
   pub readonly first_count: Size = 0,
   pub readonly shared: Shared = Shared {},
 }
@@ -63,7 +63,7 @@ pub fn Balanced.of(first: [u8], second: [u8]) -> Balanced {
     numbering.new_seed(),
     usual_batch_size,
   )
-  numbers = tokens.token_numbers(tokens.everything())
+  numbers = token_keys(tokens, tokens.everything())
   flags = tokens.balanced(numbers)
   var ours = List<Span>(), theirs = List<Span>()
   for i, is_balanced in flags {
@@ -92,7 +92,7 @@ pub fn cut(first: [u8], second: [u8], middle: Gap, batch_size: Size = usual_batc
   require middle.first.end <= first.size, middle.second.end <= second.size, batch_size > 0
 
   var tokens = Tokens.of_paragraphs(first, second, middle, numbering.new_seed(), batch_size)
-  numbers = tokens.token_numbers(tokens.everything())
+  numbers = token_keys(tokens, tokens.everything())
   tokens.shared = tokens.in_both(numbers)
   tokens.cut_into_sentences(tokens.balanced(numbers), batch_size)
   tokens.cut_changed_sentences(batch_size)
@@ -193,7 +193,7 @@ simd fn Tokens.sentences_of(self, batch: Span, stays_whole: [Bool]) -> List<Toke
 }
 
 fn Tokens.cut_changed_sentences(edit self, batch_size: Size) {
-  var stays_whole = @balanced(@token_numbers(@everything()))
+  var stays_whole = @balanced(token_keys(self, @everything()))
   stays_whole.parallel_chunks(
     batch_size,
     (start, edit part) => for i in 0..part.size {
@@ -358,11 +358,11 @@ pub fn Tokens.everything(self) -> TokenGap {
   }
 }
 
-inline fn Tokens.text_of(self, i: Size) -> [u8] {
+pub inline fn Tokens.text_of(self, i: Size) -> [u8] {
   if i < @first_count { @first } else { @second }
 }
 
-inline fn Tokens.draft_end(self, i: Size) -> Size {
+pub inline fn Tokens.draft_end(self, i: Size) -> Size {
   if i < @first_count { @first_count } else { @list.size }
 }
 
@@ -449,7 +449,7 @@ pub inline fn Tokens.are_equal(self, i: Size, j: Size) -> Bool {
 }
 
 // Nearly all words fit in two numbers, which takes no branch on their size.
-const short_size = 16
+pub const short_size = 16
 
 const byte_masks: List<(u64, u64)> =
   List.filled_by(short_size + 1, size => { (low_bytes(min(size, 8)), low_bytes(max(size - 8, 0))) })
@@ -458,7 +458,7 @@ fn low_bytes(count: Int) -> u64 {
   if count == 8 { u64.max_value() } else { (u64(1) << (8 * count)) - 1 }
 }
 
-inline fn short_text(text: [u8], token: Token) -> (u64, u64) {
+pub inline fn short_text(text: [u8], token: Token) -> (u64, u64) {
   at = token.start()
   (low, high) = if at + short_size <= text.size {
     (text.load_le64(at), text.load_le64(at + 8))
@@ -468,130 +468,4 @@ inline fn short_text(text: [u8], token: Token) -> (u64, u64) {
 
   masks = byte_masks[token.stored_size()]
   (low & masks.0, high & masks.1)
-}
-
-// Fills in the hashes of one draft's tokens from `start` on.
-fn Tokens.hash_tokens(self, start: Size, seed: u64, edit hashes: [u32]) {
-  text = @text_of(start)
-  for i, token in @list[start..start + hashes.size] {
-    text.prefetch(token.start() + prose.prefetch_distance)
-    hashes[i] = if token.stored_size() <= short_size {
-      (low, high) = short_text(text, token)
-      numbering.hash_short(low, high, seed) +% token.shape()
-    } else {
-      numbering.hash_text(@span(start + i).of(text), seed) +% token.shape()
-    }
-  }
-}
-
-// Returns a number for each token of a gap, with the first draft's before the second's. It's the
-// place in that list of the first equal token.
-pub fn Tokens.token_numbers(self, gap: TokenGap) -> List<u32> {
-  @numbers(
-    gap,
-    (start, seed, edit hashes) => @hash_tokens(start, seed, edit hashes),
-    (earlier, later, _) => Int(@are_equal(earlier, later)),
-  )
-}
-
-// The same for the phrase that starts at each token: the fewest tokens that have `phrase_size`
-// bytes, or else the rest of that draft's. Phrases are equal if their tokens are, however they're
-// spaced.
-pub fn Tokens.phrase_numbers(self, gap: TokenGap) -> List<u32> {
-  @numbers(
-    gap,
-    (start, seed, edit hashes) => @hash_phrases(start, seed, edit hashes),
-    (earlier, later, limit) => @count_equal_phrases(earlier, later, limit),
-  )
-}
-
-// The functions are those of `numbering.first_equal`, but each call stays within one draft.
-inline fn Tokens.numbers(
-  self,
-  gap: TokenGap,
-  hash: pure fn(Size, u64, edit [u32]),
-  agreeing: pure fn(Size, Size, Size) -> Size,
-) -> List<u32> {
-  split = gap.first.size()
-  count = split + gap.second.size()
-  numbering.first_equal(
-    count,
-    @seed,
-    (start, seed, edit hashes) => {
-      in_first = (split - start).clamp(0, hashes.size)
-      if in_first > 0 { hash(gap.item(start), seed, edit hashes[..in_first]) }
-      if in_first < hashes.size {
-        hash(gap.item(start + in_first), seed, edit hashes[in_first..])
-      }
-    },
-    (earlier, later, limit) => {
-      room = if later < split {
-        split - later
-      } else if earlier < split {
-        split - earlier
-      } else {
-        limit
-      }
-
-      agreeing(gap.item(earlier), gap.item(later), min(limit, room))
-    },
-  )
-}
-
-const lanes = 16
-
-// Fills in the hashes of the phrases that start at one draft's tokens from `start` on.
-simd fn Tokens.hash_phrases(self, start: Size, seed: u64, edit hashes: [u32]) {
-  // Past the end of the draft, there are tokens that end every phrase.
-  room = hashes.size + lanes + phrase_size
-  var of_tokens = List.filled(room, u32(0)), sizes = List.filled(room, u32(phrase_size))
-  count = min(room, @draft_end(start) - start)
-  @hash_tokens(start, seed, edit of_tokens[..count])
-  for i, token in @list[start..start + count] { sizes[i] = u32(token.stored_size()) }
-
-  for at in 0..hashes.size by lanes {
-    var states = [u32(0); lanes], totals = [u32(0); lanes]
-    for step in at..at + phrase_size {
-      (next_hashes, next_sizes) = (of_tokens[step..step + lanes], sizes[step..step + lanes])
-      for k in 0..lanes {
-        states[k] = if totals[k] < phrase_size {
-          numbering.extend_hash(states[k], next_hashes[k])
-        } else {
-          states[k]
-        }
-
-        totals[k] = totals[k] +% next_sizes[k]
-      }
-
-      if masks.bitmask_x16(k => totals[k] < phrase_size) == 0 { break }
-    }
-
-    if at + lanes <= hashes.size {
-      hashes[at..at + lanes].copy_from(states)
-    } else {
-      hashes[at..].copy_from(states[..hashes.size - at])
-    }
-  }
-}
-
-// Counts the phrases from these two tokens on that are equal, up to a limit.
-fn Tokens.count_equal_phrases(self, i: Size, j: Size, limit: Size) -> Size {
-  (ours, theirs) = (@draft_end(i) - i, @draft_end(j) - j)
-  room = min(ours, theirs)
-  var length: Size = 0, last_size = 0  // the bytes so far of the last phrase that's asked about
-  while length < room and last_size < phrase_size and @are_equal(i + length, j + length) {
-    if length + 1 >= limit { last_size += @list[i + length].stored_size() }
-    length += 1
-  }
-
-  if length == ours and length == theirs { return min(length, limit) }
-
-  // A phrase is equal if it has enough bytes before the tokens differ.
-  var size = 0
-  for count in reverse 1..=length {
-    size += @list[i + count - 1].stored_size()
-    if size >= phrase_size { return min(count, limit) }
-  }
-
-  0
 }

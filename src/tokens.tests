@@ -36,8 +36,8 @@ fn check_against_plain(first: [u8], second: [u8], batch_size: Size) {
   )
   for gap in [all, inner] {
     items = List.filled_by(gap.first.size() + gap.second.size(), place => gap.item(place))
-    expect are_numbered(items.map(i => words[i]), tokens.token_numbers(gap))
-    expect are_numbered(items.map(i => phrases[i]), tokens.phrase_numbers(gap))
+    expect are_numbered(items.map(i => words[i]), token_keys(tokens, gap))
+    expect are_numbered(items.map(i => phrases[i]), keys.phrase_keys(tokens, gap))
   }
 }
 
@@ -49,20 +49,4 @@ test "tokens and phrases match the plain version's" (seed: u32, batch_size: u8) 
 test "a token may be too long for its size to be stored" {
   long = "a".repeat(long_size + each(-1, 0, 1))
   check_against_plain("x {long}b  {long}c\n\n{long}", "{long}\n\ny {long}c {long}b \n", 100)
-}
-
-// The hashes of different phrases are seldom equal, so nothing else would notice a mistake here.
-test "phrases are counted as equal just if they are" (seed: u32, limit: u8) {
-  (first, second) = drafts.pair(seed)
-  middle = changed_middle(first, second)
-  tokens = cut(first, second, middle)
-  (of_first, of_second) = plain.cut(first, second, middle)
-  keys = plain.phrase_keys(of_first) + plain.phrase_keys(of_second)
-  for j in 0..keys.size {
-    for i in 0..j {
-      most = min(1 + Int(limit), min(tokens.draft_end(i) - i, tokens.draft_end(j) - j))
-      count = tokens.count_equal_phrases(i, j, most)
-      expect (count > 0) == (keys[i] == keys[j]) and keys[i..i + count] == keys[j..j + count]
-    }
-  }
 }
