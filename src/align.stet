@@ -45,7 +45,6 @@ fn KeyCount.level(self) -> Size { (Int(max(@first, @second)) - 1).bit_width() }
 // to narrow them. Fails if a marker doesn't stay.
 pub fn find_gaps(
   edit tokens: Tokens,
-  first: [u8],
   omitted: Omitted = Omitted {},
   batch_size: Size = usual_batch_size,
 ) -> List<TokenGap> {
@@ -60,7 +59,7 @@ pub fn find_gaps(
     smaller.append(Search.new(tokens, omitted, gap, keys, batch_size).split_at_anchors())
   })
 
-  without_coincidences(tokens, first, fine)
+  without_coincidences(tokens, fine)
 }
 
 // Returns the gaps that are left once phrases have been matched.
@@ -423,11 +422,11 @@ fn Search.fail_if_markers_in(self, gaps: [TokenGap]) {
 }
 
 // Joins two rewritten passages that have only a short word or two between them.
-fn without_coincidences(tokens: Tokens, first: [u8], gaps: [TokenGap]) -> List<TokenGap> {
+fn without_coincidences(tokens: Tokens, gaps: [TokenGap]) -> List<TokenGap> {
   var joined = List<TokenGap>()
   for i, gap in gaps {
     if edit joined.last() is some(last)
-        and is_coincidence(tokens, first, Span { start: last.first.end, end: gap.first.start })
+        and is_coincidence(tokens, Span { start: last.first.end, end: gap.first.start })
         and is_rewrite(tokens, gaps[i - 1])
         and is_rewrite(tokens, gap) {
       last = last.up_to(gap.first.end, gap.second.end)
@@ -445,13 +444,13 @@ fn is_rewrite(tokens: Tokens, gap: TokenGap) -> Bool {
 }
 
 // A paragraph that stayed is never a coincidence, however short it is.
-fn is_coincidence(tokens: Tokens, first: [u8], kept: Span) -> Bool {
+fn is_coincidence(tokens: Tokens, kept: Span) -> Bool {
   if kept.size() > max_coincidence_size or tokens.text_size(kept) > max_coincidence_size {
     return false
   }
 
   for i in kept.start..kept.end {
-    if prose.starts_paragraph(first, tokens.start(i)) { return false }
+    if prose.starts_paragraph(tokens.first, tokens.start(i)) { return false }
   }
 
   true

@@ -5,7 +5,7 @@ test "the same tokens stay as in the plain version" (seed: u32, batch_size: u8) 
   (first, second) = drafts.pair(seed)
   middle = tokens.changed_middle(first, second)
   var cut = tokens.cut(first, second, middle)
-  gaps = find_gaps(edit cut, first, batch_size: 1 + batch_size % 4)
+  gaps = find_gaps(edit cut, batch_size: 1 + batch_size % 4)
   kept = List.filled_by(cut.everything().second.end, i => i).filter(i => {
     gaps.all(
       gap => not (gap.first.start <= i < gap.first.end or gap.second.start <= i < gap.second.end)

@@ -120,7 +120,7 @@ fn find_changes_and_moves(
     tokens.cut(first, second, tokens.changed_middle(first, second))
   }
 
-  batches = find_changes(edit cut, first, second, own, omitted, batch_size)
+  batches = find_changes(edit cut, own, omitted, batch_size)
   var kept = Kept.between(own.first, own.second, cut.middle, batches)
   all_moves = moves.find(edit kept, cut.shared, omitted.first)
   if not kept.is_revised { return (batches, all_moves) }
@@ -138,7 +138,7 @@ fn find_changes_and_moves(
       }
 
       var part = cut.cut_again(change)
-      find_changes(edit part, first, second, own, Omitted {}, batch_size).flatten()
+      find_changes(edit part, own, Omitted {}, batch_size).flatten()
     })
   })
 
@@ -154,15 +154,13 @@ fn sources_of(all_moves: [Move]) -> List<Span> {
 // Some of them differ only in their spaces, or in case.
 fn find_changes(
   edit cut: Tokens,
-  first: [u8],
-  second: [u8],
   own: Drafts,
   omitted: Omitted,
   batch_size: Size,
 ) -> List<List<Gap>> {
   require batch_size > 0
 
-  var gaps = align.find_gaps(edit cut, first, omitted)
+  var gaps = align.find_gaps(edit cut, omitted)
 
   // The spaces before the first token and after the last may differ too.
   all = cut.everything()
@@ -171,19 +169,20 @@ fn find_changes(
     gaps.push(all.starting_at(all.first.end, all.second.end))
   }
 
-  passages = respacing.passages(cut, first, second, gaps, omitted)
+  passages = respacing.passages(cut, gaps, omitted)
   parallel.filled_by(passages.size.ceil_div(batch_size), batch => {
     var changes = List<Gap>()
     for i, passage in passages.chunk_up_to(batch, batch_size) {
       (gap, around) = (passage.gap, cut.around(passage.gap))
       if passage.has_same_words {
-        respacing.add_changed_spaces(first, second, around, edit changes)
+        respacing.add_spaces_between_words(cut.first, cut.second, around, edit changes)
       } else if around.first.of(own.first) != around.second.of(own.second) {
         changes.push(around)
       }
 
       next = passages.get(batch * batch_size + i + 1)?.gap else break
-      cut.add_changed_spaces(
+      respacing.add_spaces_between_tokens(
+        cut,
         gap.first.end,
         gap.second.end,
         next.first.start - gap.first.end,

@@ -1,4 +1,4 @@
-// Finds the gaps in which only the spacing differs.
+// Finds the gaps in which only the spacing differs, and the spaces that changed.
 //
 // A sentence is one token if both drafts have it equally often, but they may have it in different
 // places, where the other draft has the same words wrapped in another way. If the search matches
@@ -19,17 +19,16 @@ type Reader { text: [u8], omissions: read Omissions, token: Size, done: Size = 0
 data Item { text: [u8], is_paragraph: Bool, marker: Size? }
 
 // Fails if the answer depends on text that has been left out.
-pub fn passages(
-  tokens: Tokens,
-  first: [u8],
-  second: [u8],
-  gaps: [TokenGap],
-  omitted: Omitted,
-) -> List<Passage> {
+pub fn passages(tokens: Tokens, gaps: [TokenGap], omitted: Omitted) -> List<Passage> {
   var found = List<Passage>(), needed = List<Size>(), rest = gaps
   while rest.first() is some(opening) {
-    var ours = Reader { text: first, omissions: omitted.first, token: opening.first.start }
-    var theirs = Reader { text: second, omissions: omitted.second, token: opening.second.start }
+    var ours = Reader { text: tokens.first, omissions: omitted.first, token: opening.first.start }
+    var theirs = Reader {
+      text: tokens.second,
+      omissions: omitted.second,
+      token: opening.second.start,
+    }
+
     (passed, is_back_in_step) = follow(tokens, rest, edit ours, edit theirs, edit needed)
 
     // Gaps that were passed aren't followed again, or text that repeats would take quadratic time.
@@ -89,9 +88,9 @@ fn Reader.next(edit self, tokens: Tokens) -> Item {
   Item { text: @text[prose.skip_spaces(@text, start)..end], is_paragraph, marker }
 }
 
-// Takes some bytes of each draft that have the same words, and adds the spaces that differ.
-pub fn add_changed_spaces(first: [u8], second: [u8], bytes: Gap, edit changes: List<Gap>) {
-  var rest = bytes
+// Takes a gap whose sides have the same words, and adds the spaces around them that differ.
+pub fn add_spaces_between_words(first: [u8], second: [u8], gap: Gap, edit changes: List<Gap>) {
+  var rest = gap
   loop {
     spaces = rest.up_to(
       prose.skip_spaces(first[..rest.first.end], rest.first.start),
@@ -102,5 +101,27 @@ pub fn add_changed_spaces(first: [u8], second: [u8], bytes: Gap, edit changes: L
     if spaces.first.end == rest.first.end { return }
     size = prose.first_words(first[spaces.first.end..], 1).size
     rest = rest.starting_at(spaces.first.end + size, spaces.second.end + size)
+  }
+}
+
+// Takes `count` equal tokens from these on, and adds the spaces between them that differ.
+pub fn add_spaces_between_tokens(
+  tokens: Tokens,
+  first: Size,
+  second: Size,
+  count: Size,
+  edit changes: List<Gap>,
+) {
+  for i in 1..count {
+    size = tokens.size(first + i - 1)
+    ours = Span { start: tokens.start(first + i - 1) + size, end: tokens.start(first + i) }
+    theirs = Span { start: tokens.start(second + i - 1) + size, end: tokens.start(second + i) }
+    are_same = if (ours.size() == 1) & (theirs.size() == 1) {
+      tokens.first[ours.start] == tokens.second[theirs.start]
+    } else {
+      ours.of(tokens.first) == theirs.of(tokens.second)
+    }
+
+    if not are_same { changes.push(Gap { first: ours, second: theirs }) }
   }
 }

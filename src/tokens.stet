@@ -35,8 +35,8 @@ inline fn Token.is_a(self, kind: Kind) -> Bool { Int(@bits & 3) == Int(kind) }
 
 // The first draft's tokens, followed by the second's. Two are equal if their kinds and texts are.
 pub type Tokens {
-  first: [u8],
-  second: [u8],
+  pub readonly first: [u8],
+  pub readonly second: [u8],
   pub readonly middle: Gap,
   pub readonly seed: u64,
   pub readonly list: List<Token> = [],
@@ -132,12 +132,7 @@ fn Tokens.of_paragraphs(
 ) -> Tokens {
   require middle.first.end <= first.size, middle.second.end <= second.size, batch_size > 0
 
-  var tokens = Tokens {
-    first: first[..middle.first.end],
-    second: second[..middle.second.end],
-    middle,
-    seed,
-  }
+  var tokens = Tokens { first, second, middle, seed }
 
   tokens.join(
     paragraphs(first, middle.first, batch_size),
@@ -378,9 +373,9 @@ pub inline fn Tokens.size(self, i: Size) -> Size {
 
 // Only spaces come between one token and the next.
 fn Tokens.measure(self, i: Size) -> Size {
-  text = @text_of(i)
-  next = if i + 1 < @draft_end(i) { @start(i + 1) } else { text.size }
-  prose.skip_spaces_back(text, next) - @start(i)
+  end = if i < @first_count { @middle.first.end } else { @middle.second.end }
+  next = if i + 1 < @draft_end(i) { @start(i + 1) } else { end }
+  prose.skip_spaces_back(@text_of(i), next) - @start(i)
 }
 
 pub inline fn Tokens.span(self, i: Size) -> Span {
@@ -399,7 +394,7 @@ pub fn Tokens.around(self, gap: TokenGap) -> Gap {
   Gap {
     first: Span {
       start: if first.start > 0 { @span(first.start - 1).end } else { @middle.first.start },
-      end: if first.end < @first_count { @start(first.end) } else { @first.size },
+      end: if first.end < @first_count { @start(first.end) } else { @middle.first.end },
     },
     second: Span {
       start: if second.start > @first_count {
@@ -407,30 +402,8 @@ pub fn Tokens.around(self, gap: TokenGap) -> Gap {
       } else {
         @middle.second.start
       },
-      end: if second.end < @list.size { @start(second.end) } else { @second.size },
+      end: if second.end < @list.size { @start(second.end) } else { @middle.second.end },
     },
-  }
-}
-
-// Takes `count` equal tokens of each draft, and adds the spaces between them that differ.
-pub fn Tokens.add_changed_spaces(
-  self,
-  first: Size,
-  second: Size,
-  count: Size,
-  edit changes: List<Gap>,
-) {
-  for i in 1..count {
-    size = @size(first + i - 1)
-    ours = Span { start: @start(first + i - 1) + size, end: @start(first + i) }
-    theirs = Span { start: @start(second + i - 1) + size, end: @start(second + i) }
-    are_same = if (ours.size() == 1) & (theirs.size() == 1) {
-      @first[ours.start] == @second[theirs.start]
-    } else {
-      ours.of(@first) == theirs.of(@second)
-    }
-
-    if not are_same { changes.push(Gap { first: ours, second: theirs }) }
   }
 }
 
