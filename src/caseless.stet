@@ -1,11 +1,11 @@
 // Works out what changed between two drafts, apart from the case of the letters A to Z.
 import parallel
+import ./census { Census, Shared }
 import ./compare { Drafts }
 import ./edits { Edit }
 import ./omissions { Needed, Omitted }
 import ./ordered { overlapping }
 import ./prose { Span }
-import ./tokens { Balanced }
 
 // `lower` has the drafts in lower case, and the list is for those. A paragraph only moves if its
 // `own` letters are the same. Markers are treated as in `compare.compare`.
@@ -18,14 +18,17 @@ pub fn find_edits(
   require batch_size > 0
   claim if succeeds { edits.is_right(lower.first, result, lower.second) }
 
-  var (list, checkpoints) = compare.propose(lower.first, lower.second, own, omitted, batch_size)
-  if needs_exact_paragraphs(own, lower, list, omitted) is some(whole) {
+  var (list, checkpoints) =
+    compare.propose(Census.of_middle(lower.first, lower.second), own, omitted, batch_size)
+  if needs_exact_paragraphs(own, lower, list, omitted) is some(exact) {
+    whole = exact.balanced()
     texts = parallel.map(
       [(lower.first, own.first, whole.first[..]), (lower.second, own.second, whole.second[..])],
       ((text, own_text, spans)) => with_own_letters(text, own_text, spans),
     )
 
-    (list, checkpoints) = compare.propose(texts[0], texts[1], own, omitted, batch_size, whole)
+    (list, checkpoints) =
+      compare.propose(exact.in_another_case(texts[0], texts[1]), own, omitted, batch_size)
   }
 
   if not edits.is_sound(lower.first, list, lower.second, checkpoints) {
@@ -36,18 +39,20 @@ pub fn find_edits(
 }
 
 // In lower case, a paragraph can be mistaken for a copy in another case. If that has spoiled the
-// list, this returns the paragraphs to match exactly.
-fn needs_exact_paragraphs(own: Drafts, lower: Drafts, list: [Edit], omitted: Omitted) -> Balanced? {
+// list, this returns a census by the drafts' own letters.
+fn needs_exact_paragraphs(own: Drafts, lower: Drafts, list: [Edit], omitted: Omitted) -> Census? {
   if not list.any(step => step is :delete(_) | :insert(_)) { return none }
-  identical = Balanced.of(own.first, own.second)
+  exact = Census.of_all(own.first, own.second)
 
   // One that was left whole so that it could move, and then couldn't, wasn't searched for words
   // that stay (rules 9 and 10 of NOTES.md).
-  if not changed_among(Balanced.of(lower.first, lower.second), lower, list).is_empty() {
-    return identical
+  if not changed_among(Census.of_all(lower.first, lower.second).balanced(), lower, list)
+      .is_empty() {
+    return exact
   }
 
   // A copy may have taken the place of one that each draft has once (rule 4).
+  identical = exact.balanced()
   changed = changed_among(identical, own, list)
   if changed.is_empty() { return none }
 
@@ -56,11 +61,11 @@ fn needs_exact_paragraphs(own: Drafts, lower: Drafts, list: [Edit], omitted: Omi
 
   var counts = Map<[u8], Int>()
   for span in identical.first { counts.increment(span.of(own.first)) }
-  if changed.any(paragraph => counts[paragraph] == 1) { identical } else { none }
+  if changed.any(paragraph => counts[paragraph] == 1) { exact } else { none }
 }
 
 // Returns the text of those paragraphs that the list deletes or inserts any part of.
-fn changed_among(paragraphs: Balanced, drafts: Drafts, list: [Edit]) -> List<[u8]> {
+fn changed_among(paragraphs: Shared, drafts: Drafts, list: [Edit]) -> List<[u8]> {
   var found = List<[u8]>(), first_at: Size = 0, second_at: Size = 0
   for step in list {
     (first_end, second_end) = (first_at + step.read_size(), second_at + step.written_size())

@@ -1,6 +1,7 @@
 // Works out the edit list that turns one draft into another.
 import parallel
 import ./align
+import ./census { Census }
 import ./edits { Edit, Checkpoint }
 import ./gap { Gap }
 import ./kept { Kept }
@@ -10,7 +11,7 @@ import ./ordered { within }
 import ./prose { Span }
 import ./respacing
 import ./stretches
-import ./tokens { Balanced, Tokens }
+import ./tokens { Tokens }
 
 // A core takes this many gaps at a time.
 pub const usual_batch_size = 256
@@ -29,7 +30,8 @@ pub fn compare(
   claim if succeeds { edits.keeps_the_rules(first, result, second) }
 
   // The search isn't proved, so its answer goes through a check that is.
-  (list, checkpoints) = propose(first, second, Drafts { first, second }, omitted, batch_size)
+  (list, checkpoints) =
+    propose(Census.of_middle(first, second), Drafts { first, second }, omitted, batch_size)
   if not edits.is_sound(first, list, second, checkpoints) {
     panic("the comparison made a wrong edit list")
   }
@@ -39,19 +41,17 @@ pub fn compare(
 }
 
 // Returns the edit list, and the places in it where each batch of changes starts. `own` has
-// the drafts' own letters, which decide what moved. The other two texts may be in another case.
-// If `whole` is given, just those paragraphs are tokens.
+// the drafts' own letters, which decide what moved. The census's text may be in another case.
 pub fn propose(
-  first: [u8],
-  second: [u8],
+  take census: Census,
   own: Drafts,
   omitted: Omitted,
   batch_size: Size,
-  whole: read Balanced? = none,
 ) -> (List<Edit>, List<Checkpoint>) {
   require batch_size > 0
 
-  (batches, all_moves) = find_changes_and_moves(first, second, own, omitted, batch_size, whole)
+  (first, second) = (census.paragraphs.first, census.paragraphs.second)
+  (batches, all_moves) = find_changes_and_moves(census, own, omitted, batch_size)
   all_sources = sources_of(all_moves)
 
   // Each batch gives its edits, and the bytes that they cover.
@@ -105,24 +105,18 @@ pub fn propose(
 
 // Returns the changes in batches, and the moves, whose paragraphs are inside those changes.
 fn find_changes_and_moves(
-  first: [u8],
-  second: [u8],
+  take census: Census,
   own: Drafts,
   omitted: Omitted,
   batch_size: Size,
-  whole: read Balanced?,
 ) -> (List<List<Gap>>, List<Move>) {
   require batch_size > 0
 
-  var cut = if whole is some(paragraphs) {
-    tokens.cut_except(first, second, paragraphs)
-  } else {
-    tokens.cut(first, second, tokens.changed_middle(first, second))
-  }
-
+  Census { paragraphs, is_balanced, shared } = take census
+  var cut = tokens.finer(paragraphs, is_balanced)
   batches = find_changes(edit cut, own, omitted, batch_size)
   var kept = Kept.between(own.first, own.second, cut.middle, batches)
-  all_moves = moves.find(edit kept, cut.shared, omitted.first)
+  all_moves = moves.find(edit kept, shared, omitted.first)
   if not kept.is_revised { return (batches, all_moves) }
 
   // A change that's new hasn't been searched for words that stay. That's safe unless it has a move.
@@ -130,14 +124,17 @@ fn find_changes_and_moves(
   sources = sources_of(all_moves)
   revised = parallel.map(kept.changes().chunks(batch_size).list(), changes => {
     changes.flat_map(change => {
-      if not (prose.has_words(change.first.of(first)) and prose.has_words(change.second.of(second)))
+      if not (prose.has_words(change.first.of(own.first))
+            and prose.has_words(change.second.of(own.second)))
           or within(change.first, earlier, it => it.first.start).first() == change
           or not within(change.first, sources, source => source.start).is_empty()
           or not within(change.second, all_moves, move => move.target.start).is_empty() {
         return [change]
       }
 
-      var part = cut.cut_again(change)
+      coarse = Tokens.of_paragraphs(cut.first, cut.second, change, cut.seed)
+      none_whole = List.filled(coarse.list.size, false)
+      var part = tokens.finer(coarse, none_whole)
       find_changes(edit part, own, Omitted {}, batch_size).flatten()
     })
   })

@@ -1,9 +1,9 @@
 // Finds the paragraphs that may have moved, and their copies.
 import parallel
+import ./census { Shared }
 import ./gap { Gap }
 import ./kept { Kept }
 import ./prose { Span }
-import ./tokens { Shared }
 
 // A core looks up this many paragraphs at a time.
 const batch_size = 1024

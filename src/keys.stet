@@ -5,6 +5,9 @@ import ./numbering
 import ./prose
 import ./tokens { Tokens, phrase_size, short_size, short_text }
 
+// A core looks up this many keys at a time.
+const batch_size = 1 << 17
+
 // Returns a key for each token of a gap, with the first draft's before the second's. It's the
 // place in that list of the first equal token.
 pub fn token_keys(tokens: Tokens, gap: TokenGap) -> List<u32> {
@@ -26,6 +29,23 @@ pub fn phrase_keys(tokens: Tokens, gap: TokenGap) -> List<u32> {
     (start, seed, edit hashes) => hash_phrases(tokens, start, seed, edit hashes),
     (earlier, later, limit) => count_equal_phrases(tokens, earlier, later, limit),
   )
+}
+
+// Takes the keys of all the tokens, and returns true for each that both drafts have equally often.
+pub fn are_balanced(keys: [u32], first_count: Size) -> List<Bool> {
+  var surplus = List.filled(first_count, i32(0))
+  for key in keys[..first_count] { surplus[key] += 1 }
+  for key in keys[first_count..] {
+    if key < first_count { surplus[key] -= 1 }
+  }
+
+  var flags = List.filled(keys.size, false)
+  flags.parallel_chunks(
+    batch_size,
+    (start, edit part) => for i in 0..part.size { part[i] = surplus.get(keys[start + i]) == 0 },
+  )
+
+  flags
 }
 
 // The functions are those of `numbering.first_equal`, but each call stays within one draft.

@@ -1,13 +1,14 @@
+import ./census { Census }
 import ./drafts
 import ./plain_tokens as plain
-import ./tokens { changed_middle, cut }
+import ./tokens { finer }
 
 // The hashes of different phrases are seldom equal, so nothing else would notice a mistake here.
 test "phrases are counted as equal just if they are" (seed: u32, limit: u8) {
   (first, second) = drafts.pair(seed)
-  middle = changed_middle(first, second)
-  tokens = cut(first, second, middle)
-  (of_first, of_second) = plain.cut(first, second, middle)
+  counted = Census.of_middle(first, second)
+  tokens = finer(counted.paragraphs, counted.is_balanced)
+  (of_first, of_second) = plain.cut(first, second, tokens.middle)
   keys = plain.phrase_keys(of_first) + plain.phrase_keys(of_second)
   for j in 0..keys.size {
     for i in 0..j {

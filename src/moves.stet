@@ -3,6 +3,7 @@
 //
 // Four words in a row that stay are firm, and so is a whole paragraph. The firm runs divide the
 // drafts into regions, and a paragraph that's still in the same region has passed only stray words.
+import ./census { Shared }
 import ./chain { Run }
 import ./copies { Copies, Paragraph }
 import ./gap { Gap }
@@ -10,7 +11,6 @@ import ./kept { Kept }
 import ./omissions { Omissions }
 import ./ordered
 import ./prose { Span }
-import ./tokens { Shared }
 
 // One or more whole paragraphs, and their place in each draft.
 pub data Move { source: Span, target: Span }

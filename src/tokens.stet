@@ -2,10 +2,8 @@
 // equally often is one token. Any other is cut into sentences, and those in turn into words.
 import parallel
 import ./gap { Gap, TokenGap }
-import ./keys { token_keys }
-import ./numbering
+import ./keys { are_balanced, token_keys }
 import ./prose { Grain, Span }
-import ./stretches
 
 // A phrase needs this many bytes before a match is taken to be more than chance.
 pub const phrase_size = 24
@@ -41,103 +39,39 @@ pub type Tokens {
   pub readonly seed: u64,
   pub readonly list: List<Token> = [],
   pub readonly first_count: Size = 0,
-  pub readonly shared: Shared = Shared {},
 }
 
-// The paragraphs that both drafts have, however often.
-pub data Shared { first: List<Span> = [], second: List<Span> = [] }
-
-// The paragraphs that two drafts have equally often.
-pub type Balanced {
-  pub readonly first: List<Span>,
-  pub readonly second: List<Span>,
-  flags: List<Bool>,  // for every paragraph, with the first draft's before the second's
-  shared: Shared,
-}
-
-pub fn Balanced.of(first: [u8], second: [u8]) -> Balanced {
-  tokens = Tokens.of_paragraphs(
-    first,
-    second,
-    bodies_of(first, second),
-    numbering.new_seed(),
-    usual_batch_size,
-  )
-  numbers = token_keys(tokens, tokens.everything())
-  flags = tokens.balanced(numbers)
-  var ours = List<Span>(), theirs = List<Span>()
-  for i, is_balanced in flags {
-    edit spans = if i < tokens.first_count { ours } else { theirs }
-    if is_balanced { spans.push(tokens.span(i)) }
-  }
-
-  Balanced { first: ours, second: theirs, flags, shared: tokens.in_both(numbers) }
-}
-
-fn bodies_of(first: [u8], second: [u8]) -> Gap {
-  Gap { first: prose.body(first), second: prose.body(second) }
-}
-
-// Returns what's left of the drafts without their byte-order marks, and without the identical
-// paragraphs at their starts and ends.
-pub fn changed_middle(first: [u8], second: [u8]) -> Gap {
-  bodies = bodies_of(first, second)
-  (ours, theirs) = (bodies.first.of(first), bodies.second.of(second))
-  head_size = prose.after_last_blank_line(ours[..stretches.common_prefix(ours, theirs)])
-  suffix = ours.last_items(stretches.common_suffix(ours[head_size..], theirs[head_size..]))
-  bodies.without(head_size, suffix.size - prose.before_first_blank_line(suffix))
-}
-
-pub fn cut(first: [u8], second: [u8], middle: Gap, batch_size: Size = usual_batch_size) -> Tokens {
-  require middle.first.end <= first.size, middle.second.end <= second.size, batch_size > 0
-
-  var tokens = Tokens.of_paragraphs(first, second, middle, numbering.new_seed(), batch_size)
-  numbers = token_keys(tokens, tokens.everything())
-  tokens.shared = tokens.in_both(numbers)
-  tokens.cut_into_sentences(tokens.balanced(numbers), batch_size)
-  tokens.cut_changed_sentences(batch_size)
-  tokens
-}
-
-// Cuts all of both drafts, and leaves just these paragraphs whole. They may have been found in the
-// same text in another case.
-pub fn cut_except(first: [u8], second: [u8], whole: Balanced) -> Tokens {
-  var tokens = Tokens.of_paragraphs(
-    first,
-    second,
-    bodies_of(first, second),
-    numbering.new_seed(),
-    usual_batch_size,
-  )
-  tokens.shared = whole.shared
-  tokens.cut_into_sentences(whole.flags, usual_batch_size)
-  tokens.cut_changed_sentences(usual_batch_size)
-  tokens
-}
-
-// Cuts some bytes of the same drafts anew, by themselves, and leaves no paragraph whole.
-pub fn Tokens.cut_again(self, part: Gap) -> Tokens {
-  var tokens = Tokens.of_paragraphs(@first, @second, part, @seed, usual_batch_size)
-  tokens.cut_into_sentences(List.filled(tokens.list.size, false), usual_batch_size)
-  tokens.cut_changed_sentences(usual_batch_size)
-  tokens
-}
-
-fn Tokens.of_paragraphs(
+// Cuts some bytes of each draft into paragraphs.
+pub fn Tokens.of_paragraphs(
   first: [u8],
   second: [u8],
   middle: Gap,
   seed: u64,
-  batch_size: Size,
+  batch_size: Size = usual_batch_size,
 ) -> Tokens {
   require middle.first.end <= first.size, middle.second.end <= second.size, batch_size > 0
 
   var tokens = Tokens { first, second, middle, seed }
-
   tokens.join(
     paragraphs(first, middle.first, batch_size),
     paragraphs(second, middle.second, batch_size),
   )
+
+  tokens
+}
+
+// Cuts the paragraphs that don't stay whole into sentences, and those in turn into words unless
+// they're long and both drafts have them equally often.
+pub fn finer(
+  take coarse: Tokens,
+  stays_whole: [Bool],
+  batch_size: Size = usual_batch_size,
+) -> Tokens {
+  require stays_whole.size == coarse.list.size, batch_size > 0
+
+  var tokens = coarse
+  tokens.cut_into_sentences(stays_whole, batch_size)
+  tokens.cut_changed_sentences(batch_size)
   tokens
 }
 
@@ -175,20 +109,20 @@ fn Tokens.cut_into_sentences(edit self, stays_whole: [Bool], batch_size: Size) {
 }
 
 simd fn Tokens.sentences_of(self, batch: Span, stays_whole: [Bool]) -> List<Token> {
-  var finer = List<Token>(), text = @text_of(batch.start)
+  var made = List<Token>(), text = @text_of(batch.start)
   @go_through(batch, stays_whole, (uncut, whole) => {
     if uncut is some(part) {
-      Grain.sentence.add_for_each_unit(text, part, span => Token.new(span, :sentence), edit finer)
+      Grain.sentence.add_for_each_unit(text, part, span => Token.new(span, :sentence), edit made)
     }
 
-    if whole is some(token) { finer.push(token) }
+    if whole is some(token) { made.push(token) }
   })
 
-  finer
+  made
 }
 
 fn Tokens.cut_changed_sentences(edit self, batch_size: Size) {
-  var stays_whole = @balanced(token_keys(self, @everything()))
+  var stays_whole = are_balanced(token_keys(self, @everything()), @first_count)
   stays_whole.parallel_chunks(
     batch_size,
     (start, edit part) => for i in 0..part.size {
@@ -266,56 +200,18 @@ simd fn Tokens.count_with_words(self, batch: Span, stays_whole: [Bool]) -> Size 
   count
 }
 
-simd fn Tokens.fill_with_words(self, batch: Span, stays_whole: [Bool], edit finer: [Token]) {
+simd fn Tokens.fill_with_words(self, batch: Span, stays_whole: [Bool], edit made: [Token]) {
   var count: Size = 0, text = @text_of(batch.start)
   @go_through(batch, stays_whole, (uncut, whole) => {
     if uncut is some(part) {
-      count += prose.fill_with_words(
-        text,
-        part,
-        span => Token.new(span, :word),
-        edit finer[count..],
-      )
+      count += prose.fill_with_words(text, part, span => Token.new(span, :word), edit made[count..])
     }
 
     if whole is some(token) {
-      finer[count] = token
+      made[count] = token
       count += 1
     }
   })
-}
-
-// Takes the numbers of all the tokens, and returns the tokens that both drafts have.
-fn Tokens.in_both(self, numbers: [u32]) -> Shared {
-  var shared = Shared {}, is_in_second = List.filled(@first_count, false)
-  for i in @first_count..numbers.size {
-    if numbers[i] >= @first_count { continue }
-    is_in_second[numbers[i]] = true
-    shared.second.push(@span(i))
-  }
-
-  for i in 0..@first_count {
-    if is_in_second[numbers[i]] { shared.first.push(@span(i)) }
-  }
-
-  shared
-}
-
-// Takes the same, and returns true for each token that both drafts have equally often.
-fn Tokens.balanced(self, numbers: [u32]) -> List<Bool> {
-  var surplus = List.filled(@first_count, i32(0))
-  for number in numbers[..@first_count] { surplus[number] += 1 }
-  for number in numbers[@first_count..] {
-    if number < @first_count { surplus[number] -= 1 }
-  }
-
-  var are_balanced = List.filled(numbers.size, false)
-  are_balanced.parallel_chunks(
-    usual_batch_size,
-    (start, edit part) => for i in 0..part.size { part[i] = surplus.get(numbers[start + i]) == 0 },
-  )
-
-  are_balanced
 }
 
 // Divides each draft's tokens into batches of about `size` bytes.
@@ -343,6 +239,20 @@ inline fn Tokens.go_through(self, batch: Span, stays_whole: [Bool], visit: fn(Sp
     uncut: Span? = if from < i { @covered(Span { start: from, end: i }) } else { none }
     visit(uncut, if i < batch.end { @list[i] } else { none })
     from = i + 1
+  }
+}
+
+// Takes the same drafts in another case, which has the same boundaries.
+pub fn Tokens.in_another_case(take self, first: [u8], second: [u8]) -> Tokens {
+  require first.size == @first.size, second.size == @second.size
+
+  Tokens {
+    first,
+    second,
+    middle: @middle,
+    seed: @seed,
+    list: take @list,
+    first_count: @first_count,
   }
 }
 

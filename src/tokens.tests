@@ -1,5 +1,14 @@
+import ./census { Census, changed_middle }
 import ./drafts
+import ./numbering
 import ./plain_tokens as plain
+
+fn cut(first: [u8], second: [u8], middle: Gap, batch_size: Size = usual_batch_size) -> Tokens {
+  require middle.first.end <= first.size, middle.second.end <= second.size, batch_size > 0
+
+  counted = Census.of(Tokens.of_paragraphs(first, second, middle, numbering.new_seed(), batch_size))
+  finer(counted.paragraphs, counted.is_balanced, batch_size)
+}
 
 fn Tokens.spans(self) -> List<Span> { List.filled_by(@list.size, i => @span(i)) }
 
