@@ -1,6 +1,7 @@
 // Decides which tokens of the first draft stay in the second.
 import parallel
 import ./chain { Run }
+import ./cutting
 import ./gap { TokenGap }
 import ./keys { phrase_keys, token_keys }
 import ./omissions { Needed, Omitted }
@@ -50,7 +51,7 @@ pub fn find_gaps(
 ) -> List<TokenGap> {
   require batch_size > 0
 
-  coarse = tokens.cut_sentences_in(coarse_gaps(tokens, omitted, batch_size))
+  coarse = cutting.cut_sentences_in(edit tokens, coarse_gaps(tokens, omitted, batch_size))
   fine = split_each(coarse, batch_size, (wide, edit smaller) => {
     gap = trimmed(wide, (i, j) => tokens.are_equal(i, j))
     if gap.is_empty() { return }

@@ -5,7 +5,7 @@ import ./plain_align
 test "the same tokens stay as in the plain version" (seed: u32, batch_size: u8) {
   (first, second) = drafts.pair(seed)
   counted = Census.of_middle(first, second)
-  var cut = tokens.finer(counted.paragraphs, counted.is_balanced)
+  var cut = cutting.finer(counted.paragraphs, counted.is_balanced)
   gaps = find_gaps(edit cut, batch_size: 1 + batch_size % 4)
   kept = List.filled_by(cut.everything().second.end, i => i).filter(i => {
     gaps.all(

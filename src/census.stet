@@ -1,4 +1,5 @@
 // Counts the copies of each paragraph in two drafts.
+import ./cutting { into_paragraphs }
 import ./gap { Gap }
 import ./keys { are_balanced, token_keys }
 import ./numbering
@@ -17,13 +18,11 @@ pub data Census {
 
 // Counts only the paragraphs that may have changed.
 pub fn Census.of_middle(first: [u8], second: [u8]) -> Census {
-  Census.of(
-    Tokens.of_paragraphs(first, second, changed_middle(first, second), numbering.new_seed())
-  )
+  Census.of(into_paragraphs(first, second, changed_middle(first, second), numbering.new_seed()))
 }
 
 pub fn Census.of_all(first: [u8], second: [u8]) -> Census {
-  Census.of(Tokens.of_paragraphs(first, second, bodies_of(first, second), numbering.new_seed()))
+  Census.of(into_paragraphs(first, second, bodies_of(first, second), numbering.new_seed()))
 }
 
 pub fn Census.of(take paragraphs: Tokens) -> Census {

@@ -2,6 +2,7 @@
 import parallel
 import ./align
 import ./census { Census }
+import ./cutting
 import ./edits { Edit, Checkpoint }
 import ./gap { Gap }
 import ./kept { Kept }
@@ -113,7 +114,7 @@ fn find_changes_and_moves(
   require batch_size > 0
 
   Census { paragraphs, is_balanced, shared } = take census
-  var cut = tokens.finer(paragraphs, is_balanced)
+  var cut = cutting.finer(paragraphs, is_balanced)
   batches = find_changes(edit cut, own, omitted, batch_size)
   var kept = Kept.between(own.first, own.second, cut.middle, batches)
   all_moves = moves.find(edit kept, shared, omitted.first)
@@ -132,9 +133,9 @@ fn find_changes_and_moves(
         return [change]
       }
 
-      coarse = Tokens.of_paragraphs(cut.first, cut.second, change, cut.seed)
+      coarse = cutting.into_paragraphs(cut.first, cut.second, change, cut.seed)
       none_whole = List.filled(coarse.list.size, false)
-      var part = tokens.finer(coarse, none_whole)
+      var part = cutting.finer(coarse, none_whole)
       find_changes(edit part, own, Omitted {}, batch_size).flatten()
     })
   })

@@ -1,7 +1,7 @@
 import ./census { Census }
+import ./cutting { finer }
 import ./drafts
 import ./plain_tokens as plain
-import ./tokens { finer }
 
 // The hashes of different phrases are seldom equal, so nothing else would notice a mistake here.
 test "phrases are counted as equal just if they are" (seed: u32, limit: u8) {

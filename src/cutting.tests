@@ -2,11 +2,12 @@ import ./census { Census, changed_middle }
 import ./drafts
 import ./numbering
 import ./plain_tokens as plain
+import ./tokens { long_size }
 
 fn cut(first: [u8], second: [u8], middle: Gap, batch_size: Size = usual_batch_size) -> Tokens {
   require middle.first.end <= first.size, middle.second.end <= second.size, batch_size > 0
 
-  counted = Census.of(Tokens.of_paragraphs(first, second, middle, numbering.new_seed(), batch_size))
+  counted = Census.of(into_paragraphs(first, second, middle, numbering.new_seed(), batch_size))
   finer(counted.paragraphs, counted.is_balanced, batch_size)
 }
 
@@ -45,7 +46,7 @@ fn check_against_plain(first: [u8], second: [u8], batch_size: Size) {
   )
   for gap in [all, inner] {
     items = List.filled_by(gap.first.size() + gap.second.size(), place => gap.item(place))
-    expect are_numbered(items.map(i => words[i]), token_keys(tokens, gap))
+    expect are_numbered(items.map(i => words[i]), keys.token_keys(tokens, gap))
     expect are_numbered(items.map(i => phrases[i]), keys.phrase_keys(tokens, gap))
   }
 }
