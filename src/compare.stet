@@ -116,18 +116,18 @@ fn find_changes_and_moves(
   Census { paragraphs, is_balanced, shared } = take census
   var cut = cutting.finer(paragraphs, is_balanced)
   batches = find_changes(edit cut, own, omitted, batch_size)
-  var kept = Kept.between(own.first, own.second, cut.middle, batches)
-  all_moves = moves.find(edit kept, shared, omitted.first)
-  if not kept.is_revised { return (batches, all_moves) }
+  searched = Kept.between(own.first, own.second, cut.middle, batches)
+  outcome = moves.find(searched, shared, omitted.first)
+  all_moves = outcome.moves
+  kept = outcome.revised else return (batches, all_moves)
 
   // A change that's new hasn't been searched for words that stay. That's safe unless it has a move.
-  earlier = Kept.between(own.first, own.second, cut.middle, batches).changes()
   sources = sources_of(all_moves)
   revised = parallel.map(kept.changes().chunks(batch_size).list(), changes => {
     changes.flat_map(change => {
       if not (prose.has_words(change.first.of(own.first))
             and prose.has_words(change.second.of(own.second)))
-          or within(change.first, earlier, it => it.first.start).first() == change
+          or searched.has_change(change)
           or not within(change.first, sources, source => source.start).is_empty()
           or not within(change.second, all_moves, move => move.target.start).is_empty() {
         return [change]

@@ -8,55 +8,63 @@ import ./prose { Span }
 // A core looks up this many paragraphs at a time.
 const batch_size = 1024
 
-// A paragraph is gone if at most half of its words stayed, and edited if more did, but not all.
-pub type Fate = gone | edited | stayed
+pub type Fate =
+  | gone      // At most half of its words stayed.
+  | edited    // More did, but not all.
+  | reshaped  // All did, but it was spaced anew, joined to another or added to.
+  | whole     // It stayed as it was.
 
 // Identical paragraphs have the same number.
 pub data Paragraph { span: Span, fate: Fate, number: Size = 0 }
 
-pub fn Paragraph.is_loose(self) -> Bool { @fate is not :stayed }
+pub fn Paragraph.has_lost_words(self) -> Bool { @fate is :gone | :edited }
 
-// In each draft's order, every copy of the paragraphs that are loose somewhere in both drafts.
+// Some paragraphs of each draft, in order.
 pub data Copies { first: List<Paragraph> = [], second: List<Paragraph> = [] }
 
-// If `is_strict`, a paragraph also counts as edited unless it stayed whole, with the same spacing.
-pub fn of(kept: Kept, shared: Shared, is_strict: Bool = false) -> Copies {
+// Returns every copy of the paragraphs that the first draft has somewhere that didn't stay whole.
+// If none of those lost a word, nothing can move, and there are no copies to return.
+pub fn of(kept: Kept, shared: Shared) -> Copies {
   (ours, theirs) = parallel.both_complete(
-    () => judged(shared.first, kept.first, kept.second, kept.stretches, it => it, is_strict),
-    () => judged(
-      shared.second,
-      kept.second,
-      kept.first,
-      kept.stretches,
-      it => it.swapped(),
-      is_strict,
-    ),
+    () => judged(shared.first, kept.first, kept.second, kept.stretches, it => it),
+    () => judged(shared.second, kept.second, kept.first, kept.stretches, it => it.swapped()),
   )
 
+  if not ours.any(it => it.has_lost_words()) { return Copies {} }
+
   var numbers = Map<[u8], Size>()
-  for i, one in ours {
-    if one.is_loose() { _ = numbers.get_or_insert(one.span.of(kept.first), i) }
+  for one in ours {
+    if one.fate is not :whole {
+      _ = numbers.get_or_insert(one.span.of(kept.first), numbers.size)
+    }
   }
 
-  if numbers.is_empty() { return Copies {} }
-  found = Copies {
+  Copies {
     first: numbered(ours, kept.first, numbers),
     second: numbered(theirs, kept.second, numbers),
   }
-
-  found.alike(found.second.filter(it => it.is_loose()))
 }
 
-// Returns just the copies of those that stayed somewhere in the first draft.
-pub fn Copies.partly_loose(self) -> Copies { @alike(@first.filter(it => not it.is_loose())) }
-
-fn Copies.alike(self, wanted: [Paragraph]) -> Copies {
-  numbers = Set.of(wanted.map(it => it.number))
-  Copies {
-    first: @first.filter(it => numbers.has(it.number)),
-    second: @second.filter(it => numbers.has(it.number)),
-  }
+pub inline fn Copies.filter(self, is_wanted: pure fn(Paragraph) -> Bool) -> Copies {
+  Copies { first: @first.filter(is_wanted), second: @second.filter(is_wanted) }
 }
+
+// Returns true if one of the first draft's is identical to one of the second's.
+pub fn Copies.have_a_pair(self) -> Bool {
+  numbers = numbers_of(@first)
+  @second.any(it => numbers.has(it.number))
+}
+
+// Returns every copy of the paragraphs that may have been matched with the wrong one. Those lost
+// words somewhere in each draft, and kept them all somewhere else in the first.
+pub fn Copies.maybe_mixed_up(self) -> Copies {
+  intact = numbers_of(@first.filter(it => not it.has_lost_words()))
+  losing = @filter(it => it.has_lost_words() and intact.has(it.number))
+  mixed = numbers_of(losing.first).intersection(numbers_of(losing.second))
+  @filter(it => mixed.has(it.number))
+}
+
+fn numbers_of(paragraphs: [Paragraph]) -> Set<Size> { Set.of(paragraphs.map(it => it.number)) }
 
 fn numbered(paragraphs: [Paragraph], draft: [u8], numbers: Map<[u8], Size>) -> List<Paragraph> {
   parallel
@@ -76,7 +84,6 @@ inline fn judged(
   other: [u8],
   stretches: [Gap],
   turned: pure fn(Gap) -> Gap,
-  is_strict: Bool,
 ) -> List<Paragraph> {
   var rest = stretches
   spans.map(span => {
@@ -88,8 +95,11 @@ inline fn judged(
       (start, end) = (max(stretch.first.start, span.start), min(stretch.first.end, span.end))
       if (start, end) == (span.start, span.end) {
         shift = stretch.second.start - stretch.first.start
-        has_stayed = not is_strict or prose.are_whole_paragraphs(other, start + shift, end + shift)
-        return Paragraph { span, fate: if has_stayed { :stayed } else { :edited } }
+
+        // Away from its ends, a stretch has the same blank lines in both drafts.
+        is_whole = (stretch.first.start < start and end < stretch.first.end)
+          or prose.are_whole_paragraphs(other, start + shift, end + shift)
+        return Paragraph { span, fate: if is_whole { :whole } else { :reshaped } }
       }
 
       staying_words += prose.count_words(draft[start..end])
@@ -99,10 +109,10 @@ inline fn judged(
     words = prose.count_words(span.of(draft))
     fate: Fate = if 2 * staying_words <= words {
       :gone
-    } else if staying_words < words or is_strict {
+    } else if staying_words < words {
       :edited
     } else {
-      :stayed
+      :reshaped
     }
 
     Paragraph { span, fate }

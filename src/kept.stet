@@ -14,7 +14,6 @@ pub type Kept {
   pub readonly second: [u8],
   middle: Gap,
   pub readonly stretches: List<Gap> = [],
-  pub readonly is_revised: Bool = false,
 }
 
 // Takes the changes in batches.
@@ -43,32 +42,44 @@ fn Kept.add(edit self, stretch: Gap) {
 
 // Returns all that's before, between and after the stretches.
 pub fn Kept.changes(self) -> List<Gap> {
-  var changes = List<Gap>(), rest = @middle
-  for stretch in @stretches {
-    changes.push(rest.up_to(stretch.first.start, stretch.second.start))
-    rest = rest.starting_at(stretch.first.end, stretch.second.end)
+  List.filled_by(@stretches.size + 1, i => @change_before(i))
+}
+
+pub fn Kept.has_change(self, change: Gap) -> Bool {
+  change == @change_before(@stretches.partition_point(it => it.first.start < change.first.start))
+}
+
+fn Kept.change_before(self, i: Size) -> Gap {
+  var change = @middle
+  if @stretches.get(i - 1) is some(last) {
+    change = change.starting_at(last.first.end, last.second.end)
   }
 
-  changes.push(rest)
-  changes
+  if @stretches.get(i) is some(next) {
+    change.up_to(next.first.start, next.second.start)
+  } else {
+    change
+  }
 }
 
-// Stops keeping the words in some parts of each draft, and those that they were matched with. The
-// parts have to be in order. Returns true if there were any.
-pub fn Kept.give_up(edit self, ours: [Span], theirs: [Span]) -> ignorable Bool {
-  of_ours = @give_up_on_one_side(ours, stretch => stretch.first)
-  of_theirs = @give_up_on_one_side(theirs, stretch => stretch.second)
-  if of_ours or of_theirs { @is_revised = true }
-  of_ours or of_theirs
+// Gives up the words in some parts of each draft, and those that they were matched with. The parts
+// have to be in order.
+pub fn Kept.without(self, ours: [Span], theirs: [Span]) -> Kept {
+  from self
+
+  var rest = Kept { first: @first, second: @second, middle: @middle }
+  rest.add_all_but(@stretches, ours, stretch => stretch.first)
+  rest.add_all_but(replace(edit rest.stretches, []), theirs, stretch => stretch.second)
+  rest
 }
 
-inline fn Kept.give_up_on_one_side(edit self, parts: [Span], side: fn(Gap) -> Span) -> Bool {
-  var later = parts, has_given_up = false
-  for stretch in replace(edit @stretches, []) {
+inline fn Kept.add_all_but(edit self, stretches: [Gap], parts: [Span], side: fn(Gap) -> Span) {
+  @stretches.reserve(stretches.size)
+  var later = parts
+  for stretch in stretches {
     var rest = stretch
     while later.first() is some(part) and part.start < side(rest).end {
       if part.end > side(rest).start {
-        has_given_up = true
         @add(rest.without(0, side(rest).end - max(part.start, side(rest).start)))
         rest = rest.without(min(part.end, side(rest).end) - side(rest).start, 0)
       }
@@ -79,31 +90,29 @@ inline fn Kept.give_up_on_one_side(edit self, parts: [Span], side: fn(Gap) -> Sp
 
     if rest == stretch { @stretches.push(stretch) } else { @add(rest) }
   }
-
-  has_given_up
 }
 
-// Keeps these paragraphs, and gives up the words that are in their way. They have to be in order in
-// both drafts.
-pub fn Kept.make_way_for(edit self, paragraphs: [Gap]) {
-  if paragraphs.is_empty() { return }
-  @give_up(paragraphs.map(place => place.first), paragraphs.map(place => place.second))
-  @is_revised = true
+// Keeps these paragraphs too, and gives up the words that are in their way. They have to be in
+// order in both drafts.
+pub fn Kept.with_paragraphs(self, paragraphs: [Gap]) -> Kept {
+  from self
 
+  var kept = @without(paragraphs.map(place => place.first), paragraphs.map(place => place.second))
   var rest = paragraphs, last: Gap? = none
-  for stretch in replace(edit @stretches, []) {
+  for stretch in replace(edit kept.stretches, []) {
     while rest.first() is some(next) and next.first.start < stretch.first.start {
-      @stretches.push(next)
+      kept.stretches.push(next)
       (last, rest) = (next, rest[1..])
     }
 
     if (last?.second.end else 0) <= stretch.second.start
         and stretch.second.end <= (rest.first()?.second.start else @second.size) {
-      @stretches.push(stretch)
+      kept.stretches.push(stretch)
     }
   }
 
-  @stretches.extend(rest)
+  kept.stretches.extend(rest)
+  kept
 }
 
 // Returns the runs of words that stay in a row, however they're spaced, if they have `firm_words`

@@ -15,33 +15,83 @@ import ./prose { Span }
 // One or more whole paragraphs, and their place in each draft.
 pub data Move { source: Span, target: Span }
 
-// Returns the moves in the second draft's order, and revises what's kept to go with them.
-pub fn find(edit kept: Kept, shared: Shared, omissions: Omissions) -> List<Move> {
-  var found = copies.of(kept, shared)
-  if found.first.is_empty() { return [] }
-  if keep_those_in_order(found, edit kept, omissions) { found = copies.of(kept, shared) }
+// The moves are in the second draft's order. If other text has to stay to go with them, `revised`
+// has all that does.
+pub data Outcome { moves: List<Move>, revised: Kept? }
 
-  var moves = settle(found, edit kept, omissions)
-
-  // The words that were given up may have come from other copies, which could start a long chain.
-  // Pairing all that didn't stay whole ends it, since only one draft then has any left over.
-  if kept.is_revised and paired(copies.of(kept, shared), []).size > moves.size {
-    moves = settle(copies.of(kept, shared, is_strict: true), edit kept, omissions)
-  }
-
-  joined(moves, kept.first, kept.second)
+// What stays and what moves so far.
+type Plan {
+  searched: read Kept,  // what the search kept
+  shared: read Shared,
+  omissions: read Omissions,
+  copies: Copies,  // as `kept` leaves them
+  revised: Kept? = none,
+  moves: List<Move> = [],
 }
 
-// Pairs the loose copies, so that each pair either stays whole or moves. Returns those that move.
-fn settle(found: Copies, edit kept: Kept, omissions: Omissions) -> List<Move> {
-  var firm = kept.firm_runs(omissions)
-  pairs = paired(found, firm)
-  (sources, targets) = (pairs.map(pair => pair.source), pairs.map(pair => pair.target))
-  if kept.give_up(sources.sorted_by(span => span.start), targets.sorted_by(span => span.start)) {
-    firm = kept.firm_runs(omissions)
-  }
+// The rules are those of NOTES.md.
+pub fn find(searched: Kept, shared: Shared, omissions: Omissions) -> Outcome {
+  var plan = Plan { searched, shared, omissions, copies: copies.of(searched, shared) }
+  if not plan.has_unpaired_copies() { return Outcome { moves: [], revised: none } }
 
-  without_those_that_stay(pairs, firm, edit kept)
+  // Rule 17: a copy doesn't move past another just because stray words mixed them up.
+  plan.keep_copies_in_order()
+
+  // Rules 4 and 18: copies that lost words are paired. By rule 17, some pairs then stay.
+  plan.pair(it => it.has_lost_words())
+
+  // Rule 18 again: that can take words from other copies, which could start a long chain. Pairing
+  // all that didn't stay whole ends it, since only one draft then has any left over.
+  if plan.has_unpaired_copies() { plan.pair(it => it.fate is not :whole) }
+
+  Outcome {
+    moves: joined(take plan.moves, searched.first, searched.second),
+    revised: take plan.revised,
+  }
+}
+
+fn Plan.kept(self) -> read Kept { @revised else @searched }
+
+fn Plan.revise(edit self, take kept: Kept) {
+  @copies = copies.of(kept, @shared)
+  @revised = kept
+}
+
+// Returns true if the plan breaks rule 18: a paragraph has words deleted, and an identical one has
+// words inserted.
+fn Plan.has_unpaired_copies(self) -> Bool {
+  losing = @copies.filter(it => it.has_lost_words())
+  Copies {
+    first: all_but(losing.first, @moves.map(move => move.source.start)),
+    second: all_but(losing.second, @moves.map(move => move.target.start)),
+  }.have_a_pair()
+}
+
+fn all_but(paragraphs: [Paragraph], starts: [Size]) -> List<Paragraph> {
+  unwanted = Set.of(starts)
+  paragraphs.filter(it => not unwanted.has(it.span.start))
+}
+
+// Pairs the copies that are loose, so that each pair either stays whole or moves.
+inline fn Plan.pair(edit self, is_loose: pure fn(Paragraph) -> Bool) {
+  var firm = @kept().firm_runs(@omissions)
+  pairs = paired(@copies.filter(is_loose), firm)
+
+  // A paired copy gives up the words that were matched with other text.
+  (sources, targets) = (pairs.map(pair => pair.source), pairs.map(pair => pair.target))
+  rest =
+    @kept().without(sources.sorted_by(span => span.start), targets.sorted_by(span => span.start))
+  has_given_up = rest.stretches != @kept().stretches
+  if has_given_up { firm = rest.firm_runs(@omissions) }
+
+  staying = those_that_stay(pairs, firm)
+  starts = Set.of(staying.map(place => place.first.start))
+  @moves = pairs.filter(pair => not starts.has(pair.source.start))
+  if not staying.is_empty() {
+    @revise(rest.with_paragraphs(staying))
+  } else if has_given_up {
+    @revise(rest)
+  }
 }
 
 fn first_region(firm: [Gap], span: Span) -> Int {
@@ -54,18 +104,17 @@ fn second_region(firm: [Gap], span: Span) -> Int {
 
 // Stray words can match a heading with the wrong copy, and leave another to move past it. So this
 // sets aside the paragraphs that may have been mixed up, and wherever a region then has those in
-// the same order in both drafts, they all stay. Returns true if any did.
-fn keep_those_in_order(found: Copies, edit kept: Kept, omissions: Omissions) -> Bool {
-  mixed = found.partly_loose()
-  if mixed.first.is_empty() { return false }
+// the same order in both drafts, they all stay.
+fn Plan.keep_copies_in_order(edit self) {
+  mixed = @copies.maybe_mixed_up()
+  if mixed.first.is_empty() { return }
 
-  var others = copy kept
-  others.give_up(mixed.first.map(it => it.span), mixed.second.map(it => it.span))
-  firm = others.firm_runs(omissions)
+  others = @kept().without(mixed.first.map(it => it.span), mixed.second.map(it => it.span))
+  firm = others.firm_runs(@omissions)
 
   var staying = List<Gap>()
   for ours in mixed.first.chunks_by(it => first_region(firm, it.span)) {
-    if not ours.any(it => it.is_loose()) { continue }
+    if not ours.any(it => it.has_lost_words()) { continue }
     region = first_region(firm, ours[0].span)
     theirs = ordered.run_of(
       mixed.second,
@@ -80,12 +129,11 @@ fn keep_those_in_order(found: Copies, edit kept: Kept, omissions: Omissions) -> 
     }
   }
 
-  kept.make_way_for(staying)
-  not staying.is_empty()
+  if not staying.is_empty() { @revise(@kept().with_paragraphs(staying)) }
 }
 
 // Pairs copies in order: first those that are gone from the same region, then the others that are
-// gone, and last those that were edited where they are.
+// gone, and last those that are still where they were, at least in part.
 fn paired(found: Copies, firm: [Gap]) -> List<Move> {
   var moves = List<Move>()
   (other_sources, other_targets) = pair_in_order(
@@ -97,9 +145,9 @@ fn paired(found: Copies, firm: [Gap]) -> List<Move> {
   )
 
   _ = pair_in_order(
-    other_sources + found.first.filter(it => it.fate is :edited),
+    other_sources + found.first.filter(it => it.fate is not :gone),
     source => (source.number, 0),
-    other_targets + found.second.filter(it => it.fate is :edited),
+    other_targets + found.second.filter(it => it.fate is not :gone),
     target => (target.number, 0),
     edit moves,
   )
@@ -134,9 +182,9 @@ inline fn pair_in_order(
   (other_sources, other_targets)
 }
 
-// Of the paragraphs that passed nothing firm, the heaviest chain stays. So each of the others has
-// passed one of those.
-fn without_those_that_stay(moves: [Move], firm: [Gap], edit kept: Kept) -> List<Move> {
+// Rule 17: of the paragraphs that passed nothing firm, the heaviest chain stays. So each of the
+// others has passed one of those.
+fn those_that_stay(moves: [Move], firm: [Gap]) -> List<Gap> {
   var nearby = moves
     .filter(move => first_region(firm, move.source) == second_region(firm, move.target))
     .map(move => Run {
@@ -148,14 +196,10 @@ fn without_those_that_stay(moves: [Move], firm: [Gap], edit kept: Kept) -> List<
 
   nearby.sort_by_int(run => run.first)
 
-  staying = chain.heaviest(nearby).map(run => Gap {
+  chain.heaviest(nearby).map(run => Gap {
     first: Span { start: run.first, end: run.first + run.length },
     second: Span { start: run.second, end: run.second + run.length },
   })
-
-  kept.make_way_for(staying)
-  starts = Set.of(staying.map(place => place.first.start))
-  moves.filter(move => not starts.has(move.source.start))
 }
 
 // Puts the moves in the second draft's order, and joins those of paragraphs that moved together.
