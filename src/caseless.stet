@@ -1,11 +1,13 @@
 // Works out what changed between two drafts, apart from the case of the letters A to Z.
 import parallel
 import ./census { Census, Shared }
-import ./compare { Drafts }
+import ./compare { Comparer }
 import ./edits { Edit }
 import ./omissions { Needed, Omitted }
 import ./ordered { overlapping }
 import ./prose { Span }
+
+pub data Drafts { first: [u8], second: [u8] }
 
 // `lower` has the drafts in lower case, and the list is for those. A paragraph only moves if its
 // `own` letters are the same. Markers are treated as in `compare.compare`.
@@ -18,24 +20,19 @@ pub fn find_edits(
   require batch_size > 0
   claim if succeeds { edits.is_right(lower.first, result, lower.second) }
 
-  var (list, checkpoints) =
-    compare.propose(Census.of_middle(lower.first, lower.second), own, omitted, batch_size)
-  if needs_exact_paragraphs(own, lower, list, omitted) is some(exact) {
+  comparer = Comparer { first: own.first, second: own.second, omitted, batch_size }
+  var proposal = comparer.propose(Census.of_middle(lower.first, lower.second))
+  if needs_exact_paragraphs(own, lower, proposal.list, omitted) is some(exact) {
     whole = exact.balanced()
     texts = parallel.map(
       [(lower.first, own.first, whole.first[..]), (lower.second, own.second, whole.second[..])],
       ((text, own_text, spans)) => with_own_letters(text, own_text, spans),
     )
 
-    (list, checkpoints) =
-      compare.propose(exact.in_another_case(texts[0], texts[1]), own, omitted, batch_size)
+    proposal = comparer.propose(exact.in_another_case(texts[0], texts[1]))
   }
 
-  if not edits.is_sound(lower.first, list, lower.second, checkpoints) {
-    panic("the comparison made a wrong edit list")
-  }
-
-  list
+  proposal.checked(lower.first, lower.second)
 }
 
 // In lower case, a paragraph can be mistaken for a copy in another case. If that has spoiled the

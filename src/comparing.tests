@@ -1,6 +1,6 @@
 // Compares two drafts for a test, with or without regard to case.
-import ./caseless
-import ./compare { Drafts }
+import ./caseless { Drafts }
+import ./compare
 import ./edits { Edit }
 import ./plain_compare
 import ./plain_prose { lower }

@@ -1,7 +1,7 @@
 // Compares two drafts by way of their abridged forms.
 import ./abridge { Abridged, Settings }
-import ./caseless
-import ./compare { Drafts }
+import ./caseless { Drafts }
+import ./compare
 import ./edits { Edit }
 import ./excerpts { Excerpts, Texts }
 import ./input { Input }

@@ -9,15 +9,32 @@ import ./copies { Copies, Paragraph }
 import ./gap { Gap }
 import ./kept { Kept }
 import ./omissions { Omissions }
-import ./ordered
+import ./ordered { run_of, within }
 import ./prose { Span }
 
 // One or more whole paragraphs, and their place in each draft.
 pub data Move { source: Span, target: Span }
 
-// The moves are in the second draft's order. If other text has to stay to go with them, `revised`
-// has all that does.
-pub data Outcome { moves: List<Move>, revised: Kept? }
+pub type Outcome {
+  moves: List<Move> = [],              // in the second draft's order
+  sources: List<Span> = [],            // in the first draft's order
+  pub readonly revised: Kept? = none,  // all that stays, unless that's just what the search kept
+}
+
+// The paragraphs that left some part of the first draft, and the moves that came to some part of
+// the second. Each are in their draft's order.
+pub data Ends { sources: [Span], arrivals: [Move] }
+
+pub fn Outcome.ends(self) -> Ends { Ends { sources: @sources, arrivals: @moves } }
+
+pub inline fn Ends.inside(self, gap: Gap) -> Ends {
+  Ends {
+    sources: within(gap.first, @sources, source => source.start),
+    arrivals: within(gap.second, @arrivals, move => move.target.start),
+  }
+}
+
+pub fn Ends.is_empty(self) -> Bool { @sources.is_empty() and @arrivals.is_empty() }
 
 // What stays and what moves so far.
 type Plan {
@@ -32,7 +49,7 @@ type Plan {
 // The rules are those of NOTES.md.
 pub fn find(searched: Kept, shared: Shared, omissions: Omissions) -> Outcome {
   var plan = Plan { searched, shared, omissions, copies: copies.of(searched, shared) }
-  if not plan.has_unpaired_copies() { return Outcome { moves: [], revised: none } }
+  if not plan.has_unpaired_copies() { return Outcome {} }
 
   // Rule 17: a copy doesn't move past another just because stray words mixed them up.
   plan.keep_copies_in_order()
@@ -44,10 +61,9 @@ pub fn find(searched: Kept, shared: Shared, omissions: Omissions) -> Outcome {
   // all that didn't stay whole ends it, since only one draft then has any left over.
   if plan.has_unpaired_copies() { plan.pair(it => it.fate is not :whole) }
 
-  Outcome {
-    moves: joined(take plan.moves, searched.first, searched.second),
-    revised: take plan.revised,
-  }
+  moves = joined(take plan.moves, searched.first, searched.second)
+  sources = moves.map(move => move.source).sorted_by(source => source.start)
+  Outcome { moves, sources, revised: take plan.revised }
 }
 
 fn Plan.kept(self) -> read Kept { @revised else @searched }
@@ -116,7 +132,7 @@ fn Plan.keep_copies_in_order(edit self) {
   for ours in mixed.first.chunks_by(it => first_region(firm, it.span)) {
     if not ours.any(it => it.has_lost_words()) { continue }
     region = first_region(firm, ours[0].span)
-    theirs = ordered.run_of(
+    theirs = run_of(
       mixed.second,
       it => second_region(firm, it.span) < region,
       it => second_region(firm, it.span) <= region,
