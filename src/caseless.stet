@@ -6,6 +6,7 @@ import ./edits { Edit }
 import ./omissions { Needed, Omitted }
 import ./ordered { overlapping }
 import ./prose { Span }
+import ./steps
 
 pub data Drafts { first: [u8], second: [u8] }
 
@@ -63,20 +64,15 @@ fn needs_exact_paragraphs(own: Drafts, lower: Drafts, list: [Edit], omitted: Omi
 
 // Returns the text of those paragraphs that the list deletes or inserts any part of.
 fn changed_among(paragraphs: Shared, drafts: Drafts, list: [Edit]) -> List<[u8]> {
-  var found = List<[u8]>(), first_at: Size = 0, second_at: Size = 0
-  for step in list {
-    (first_end, second_end) = (first_at + step.read_size(), second_at + step.written_size())
+  var found = List<[u8]>()
+  for (step, place) in steps.of(list) {
     if step is :delete(_) {
-      for span in overlapping(Span { start: first_at, end: first_end }, paragraphs.first) {
-        found.push(span.of(drafts.first))
-      }
+      for span in overlapping(place.first, paragraphs.first) { found.push(span.of(drafts.first)) }
     } else if step is :insert(_) {
-      for span in overlapping(Span { start: second_at, end: second_end }, paragraphs.second) {
+      for span in overlapping(place.second, paragraphs.second) {
         found.push(span.of(drafts.second))
       }
     }
-
-    (first_at, second_at) = (first_end, second_end)
   }
 
   found

@@ -7,6 +7,7 @@ import ./omissions { Omitted }
 import ./prose { Span }
 import ./reuse { Pair, Reuse }
 import ./sections { Section }
+import ./steps
 
 pub data Style {
   context_words: Size,
@@ -128,34 +129,25 @@ fn find_reuse(first: [u8], list: [Edit], second: [u8], style: Style) -> Reuse {
 data Located { shown: List<Change> = [], hidden_count: Size = 0, arrivals: List<(Size, Size)> = [] }
 
 fn locate(first: [u8], section: Section, second: [u8], style: Style) -> Located {
-  var found = Located {}
-  var first_at = section.place.first.start
-  var second_at = section.place.second.start
-  var next: Size = 0
-  while section.edits.get(next) is some(opening) {
-    if opening is :keep(size) {
-      (first_at, second_at, next) = (first_at + size, second_at + size, next + 1)
+  var found = Located {}, start: Size = 0, covered: Gap? = none
+  for i, (step, place) in steps.of(
+    section.edits, section.place.first.start, section.place.second.start,
+  ) {
+    if step is :keep(_) {
+      (start, covered) = (i + 1, none)
       continue
     }
 
-    (start, first_start, second_start) = (next, first_at, second_at)
-    while section.edits.get(next) is some(step) and step is not :keep(_) {
-      if step is :paste(source) { found.arrivals.push((source.start, second_at)) }
-      first_at += step.read_size()
-      second_at += step.written_size()
-      next += 1
-    }
-
-    place = Gap {
-      first: Span { start: first_start, end: first_at },
-      second: Span { start: second_start, end: second_at },
-    }
-
-    change = Change.of(section.edits[start..next], place, first, second)
-    if style.shows_spaces or not change.is_spacing(first, second) {
-      found.shown.push(change)
-    } else {
-      found.hidden_count += 1
+    if step is :paste(source) { found.arrivals.push((source.start, place.second.start)) }
+    so_far = (covered else place).up_to(place.first.end, place.second.end)
+    covered = so_far
+    if section.edits.get(i + 1) is none | some(:keep(_)) {
+      change = Change.of(section.edits[start..i + 1], so_far, first, second)
+      if style.shows_spaces or not change.is_spacing(first, second) {
+        found.shown.push(change)
+      } else {
+        found.hidden_count += 1
+      }
     }
   }
 
@@ -257,26 +249,21 @@ fn Page.add_change(edit self, change: Change) {
     @add_marked(mark, "\u{feff}", marks_spaces)
   }
 
-  var first_at = change.place.first.start, second_at = change.place.second.start
-  for step in change.edits {
-    passed = Span { start: first_at, end: first_at + step.read_size() }
-    written = Span { start: second_at, end: second_at + step.written_size() }
+  for (step, place) in steps.of(change.edits, change.place.first.start, change.place.second.start) {
     match step {
       :keep(_) => panic("a change has no kept stretch")
-      :delete(_) => @add_deletion(passed, marks_spaces)
-      :insert(_) => @add_insertion(written, marks_spaces)
+      :delete(_) => @add_deletion(place.first, marks_spaces)
+      :insert(_) => @add_insertion(place.second, marks_spaces)
       :cut(_) => {
-        @totals.moved_paragraphs += count_paragraphs(passed.of(@layout.first))
-        line = @layout.second_lines.number_at(@layout.arrivals[first_at])
-        @add_move(:moved_away, "moved to line {line}: ", passed)
+        @totals.moved_paragraphs += count_paragraphs(place.first.of(@layout.first))
+        line = @layout.second_lines.number_at(@layout.arrivals[place.first.start])
+        @add_move(:moved_away, "moved to line {line}: ", place.first)
       }
       :paste(source) => {
         line = @layout.first_lines.number_at(source.start)
         @add_move(:moved_here, "moved from line {line}: ", source)
       }
     }
-
-    (first_at, second_at) = (passed.end, written.end)
   }
 }
 

@@ -6,6 +6,7 @@ import ./edits { Edit }
 import ./gap { Gap }
 import ./ordered { within }
 import ./prose { Grain, Span }
+import ./steps
 import ./ties
 
 const min_piece_words = 8
@@ -74,16 +75,13 @@ pub fn Reuse.arrivals_in(self, span: Span) -> [Pair] {
 fn pieces(first: [u8], list: [Edit], second: [u8]) -> (List<Span>, List<Span>) {
   claim are_in_order(result.0) and are_in_order(result.1)
 
-  var deleted = List<Span>(), inserted = List<Span>(), first_at: Size = 0, second_at: Size = 0
-  for step in list {
-    (first_end, second_end) = (first_at + step.read_size(), second_at + step.written_size())
-    if step is :delete(_) {
-      add_pieces(first, Span { start: first_at, end: first_end }, edit deleted)
-    } else if step is :insert(_) {
-      add_pieces(second, Span { start: second_at, end: second_end }, edit inserted)
-    }
+  var deleted = List<Span>(), inserted = List<Span>()
+  for (step, place) in steps.of(list) {
+    invariant every piece in deleted { piece.end <= _rest.first_at }
+    invariant every piece in inserted { piece.end <= _rest.second_at }
 
-    (first_at, second_at) = (first_end, second_end)
+    if step is :delete(_) { add_pieces(first, place.first, edit deleted) }
+    if step is :insert(_) { add_pieces(second, place.second, edit inserted) }
   }
 
   (deleted, inserted)
