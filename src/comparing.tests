@@ -2,6 +2,7 @@
 import ./caseless { Drafts }
 import ./compare
 import ./edits { Edit }
+import ./markup { Style }
 import ./plain_compare
 import ./plain_prose { lower }
 import ./rules
@@ -56,6 +57,14 @@ pub fn shown(first: Str, second: Str, ignores_case: Bool = false) -> Text {
   }
 
   text
+}
+
+// Returns the marked-up copy.
+pub fn marked(first: [u8], second: [u8], style: Style = Style { context_words: 2 }) -> Text {
+  list = list_of(first, second, style.ignores_case)
+  page = markup.render(first, list, second, style).flatten()
+  expect markup.render(first, list, second, style, batch_size: 1).flatten() == page
+  page.into_text() else panic("the copy isn't UTF-8")
 }
 
 pub fn check_rules(first: [u8], second: [u8], ignores_case: Bool = false) {

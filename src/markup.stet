@@ -1,5 +1,6 @@
 // Writes the marked-up copy: each change, with a few words of the second draft around it.
 import parallel
+import ./codes
 import ./edits { Edit }
 import ./gap { Gap }
 import ./lines { Lines }
@@ -25,12 +26,6 @@ table Mark   | open: Str | close: Str | color: Str {
 }
 
 const no_color = "\u{1b}[0m"
-
-// These bytes are shown as they are.
-const printable = ascii_set_where(c => c is ' '..='~' | '\n' | '\t')
-
-// How each byte is shown if it isn't part of valid UTF-8. Some drafts have little else.
-const byte_codes: List<Text> = List.filled_by(256, byte => "<{byte.hex(2).upper_ascii()}>")
 
 // A core writes the passages that start at this many changes at a time.
 const usual_batch_size = 256
@@ -339,20 +334,13 @@ fn Page.add_marked(edit self, mark: Mark, text: [u8], marks_spaces: Bool) {
 
   @open(mark)
   if has_words {
-    @add_text(text, is_changed: true)
+    codes.add_text(text, edit @text, is_changed: true)
   } else {
-    @text.extend(text.map(picture_of).join(""))
+    @text.extend(codes.pictures_of(text))
   }
 
   @close(mark)
   if not has_words and mark is :inserted { @text.extend("\n".repeat(prose.count_newlines(text))) }
-}
-
-table picture_of(space: u8) -> Text {
-  '\n' => "↵"
-  '\r' => "␍"
-  '\t' => "⇥"
-  else => "␣"
 }
 
 fn Page.add_move(edit self, mark: Mark, label: Str, source: Span) {
@@ -382,44 +370,7 @@ fn Page.close(edit self, mark: Mark) {
   if @layout.style.has_color { @text.extend(no_color) }
 }
 
-// A draft mustn't be able to send commands to the reader's terminal, and a change mustn't be hidden
-// from the reader.
-fn Page.add_text(edit self, text: [u8], is_changed: Bool = false) {
-  var at: Size = 0
-  loop {
-    end = text.skip(at, printable)
-    @text.extend(text[at..end])
-    if end == text.size { return }
-    (char, size) = text.decode_char(end) else {
-      @text.extend(byte_codes[text[end]])
-      at = end + 1
-      continue
-    }
-
-    at = end + size
-    match char {
-      '\r' if text.get(at) == '\n' => {}
-      '\r' | '\u{b}' | '\u{c}' => @text.push(' ')
-      else => if char.is_unsafe_to_print() or (is_changed and is_hard_to_see(Int(char))) {
-        @text.extend("<U+{Int(char).hex(4).upper_ascii()}>")
-      } else {
-        @text.extend(text[end..at])
-      }
-    }
-  }
-}
-
-// These look like an ordinary space, or like nothing.
-table is_hard_to_see(code: Int) -> Bool {
-  0xa0 or 0xad or 0x34f or 0x115f or 0x1160    => true
-  0x17b4 or 0x17b5 or 0x180b..=0x180f          => true
-  0x2000..=0x200d or 0x202f or 0x2060..=0x206f => true
-  0x3164 or 0xfe00..=0xfe0f or 0xfeff          => true
-  0xffa0 or 0xfff0..=0xfff8                    => true
-  0x1_bca0..=0x1_bca3 or 0x1_d173..=0x1_d17a   => true
-  0xe_0000..=0xe_0fff                          => true
-  else                                         => false
-}
+fn Page.add_text(edit self, text: [u8]) { codes.add_text(text, edit @text) }
 
 fn Totals.summary(self, pair_count: Size?) -> Text {
   var text = "{@deleted_words.with_noun("word", "words")} deleted, "
