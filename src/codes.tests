@@ -1,8 +1,8 @@
 import unicode
 import ./comparing { marked }
-import ./markup { Style }
 import ./plain_prose
 import ./reading { read_back }
+import ./style { Style }
 
 test "a byte that isn't UTF-8 is shown by its digits" {
   (pounds, euros) = (concat(["Pay ", [0xa3], "500 now."]), concat(["Pay ", [0x80], "500 now."]))

@@ -2,10 +2,11 @@
 import ./caseless { Drafts }
 import ./compare
 import ./edits { Edit }
-import ./markup { Style }
+import ./markup
 import ./plain_compare
 import ./plain_prose { lower }
 import ./rules
+import ./style { Style }
 
 pub fn list_of(
   first: [u8],

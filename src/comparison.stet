@@ -2,12 +2,13 @@
 import ./abridge { Abridged, Settings }
 import ./caseless { Drafts }
 import ./compare
+import ./edit_file
 import ./edits { Edit }
 import ./excerpts { Excerpts, Texts }
 import ./input { Input }
 import ./list_format
-import ./markup { Style }
-import ./edit_file
+import ./markup
+import ./style { Style }
 import ./tracing
 
 // After this many comparisons that needed text which had been left out, all of it is put back.

@@ -8,8 +8,8 @@ import ./comparison { Comparison }
 import ./edit_file
 import ./fingerprint
 import ./input { Input }
-import ./markup
 import ./rebuild
+import ./style { Style }
 
 // Shows which words changed between two drafts, and which paragraphs moved.
 type Command =
@@ -93,7 +93,7 @@ fn run_compare(first_path: Path, second_path: Path, options: CompareOptions) -> 
     comparisons(first, second, options)
   }
 
-  style = markup.Style {
+  style = Style {
     context_words: options.context,
     shows_spaces: options.spaces,
     shows_reuse: options.reuse,

@@ -1,38 +1,18 @@
 // Writes the marked-up copy: each change, with a few words of the second draft around it.
 import parallel
+import ./changes { Change }
 import ./codes
 import ./edits { Edit }
-import ./gap { Gap }
 import ./lines { Lines }
 import ./omissions { Omitted }
 import ./prose { Span }
 import ./reuse { Pair, Reuse }
-import ./sections { Section }
+import ./sections
 import ./steps
-
-pub data Style {
-  context_words: Size,
-  shows_spaces: Bool = false,
-  shows_reuse: Bool = false,
-  ignores_case: Bool = false,
-  has_color: Bool = false,
-}
-
-table Mark   | open: Str | close: Str | color: Str {
-  deleted    | "[-"      | "-]"       | "\u{1b}[31m"
-  inserted   | "\{+"     | "+}"       | "\u{1b}[32m"
-  moved_away | "[~"      | "~]"       | "\u{1b}[36m"
-  moved_here | "\{~"     | "~}"       | "\u{1b}[36m"
-}
-
-const no_color = "\u{1b}[0m"
+import ./style { Mark, Style, no_color }
 
 // A core writes the passages that start at this many changes at a time.
 const usual_batch_size = 256
-
-// The edits between two kept stretches, and the bytes that they cover. Those leave out a byte-order
-// mark, and `bom` says if one was deleted or inserted.
-data Change { edits: [Edit], place: Gap, bom: Mark? = none }
 
 data Totals {
   deleted_words: Size = 0,
@@ -48,7 +28,7 @@ type Layout {
   first_lines: Lines,
   second_lines: Lines,
   style: Style,
-  shown: List<Change>,
+  shown: [Change],
   arrivals: Map<Size, Size>,  // from where a move starts in the first draft, to where in the second
   reused: Reuse,
 }
@@ -68,20 +48,8 @@ pub fn render(
 ) -> List<List<u8>> {
   require batch_size > 0
 
-  parts = sections.of(list, 8 * batch_size)
-  if (parts.last()?.place.first.end else 0, parts.last()?.place.second.end else 0)
-      != (first.size, second.size) {
-    panic("the edit list doesn't cover the drafts")
-  }
-
-  var shown = List<Change>(), hidden_count: Size = 0, arrivals = Map<Size, Size>()
-  for found in parallel.map(parts, section => { locate(first, section, second, style) }) {
-    shown.extend(found.shown)
-    hidden_count += found.hidden_count
-    for (source, target) in found.arrivals { arrivals[source] = target }
-  }
-
-  if shown.is_empty() and hidden_count == 0 {
+  found = changes.find(first, list, second, style.shows_spaces, section_size: 8 * batch_size)
+  if found.is_empty() {
     verdict = if style.ignores_case and first != second {
       "differ only in case"
     } else {
@@ -93,6 +61,7 @@ pub fn render(
 
   (first_lines, second_lines) = (Lines.of(first, omitted.first), Lines.of(second, omitted.second))
   reused = find_reuse(first, list, second, style)
+  (shown, arrivals) = (found.shown[..], Map.of_pairs(found.arrivals))
   layout = Layout { first, second, first_lines, second_lines, style, shown, arrivals, reused }
   pages = parallel.filled_by(layout.shown.size.ceil_div(batch_size), batch => {
     var page = Page { layout }
@@ -100,7 +69,7 @@ pub fn render(
     (take page.text, page.totals)
   })
 
-  var pieces = List<List<u8>>(), totals = Totals { hidden_changes: hidden_count }
+  var pieces = List<List<u8>>(), totals = Totals { hidden_changes: found.hidden_count }
   for (text, of_page) in take pages {
     pieces.push(text)
     totals.deleted_words += of_page.deleted_words
@@ -119,66 +88,6 @@ fn find_reuse(first: [u8], list: [Edit], second: [u8], style: Style) -> Reuse {
   if not style.ignores_case { return reuse.find(first, list, second) }
   (ours, theirs) = parallel.both_complete(() => first.lower_ascii(), () => second.lower_ascii())
   reuse.find(ours, list, theirs)
-}
-
-data Located { shown: List<Change> = [], hidden_count: Size = 0, arrivals: List<(Size, Size)> = [] }
-
-fn locate(first: [u8], section: Section, second: [u8], style: Style) -> Located {
-  var found = Located {}, start: Size = 0, covered: Gap? = none
-  for i, (step, place) in steps.of(
-    section.edits, section.place.first.start, section.place.second.start,
-  ) {
-    if step is :keep(_) {
-      (start, covered) = (i + 1, none)
-      continue
-    }
-
-    if step is :paste(source) { found.arrivals.push((source.start, place.second.start)) }
-    so_far = (covered else place).up_to(place.first.end, place.second.end)
-    covered = so_far
-    if section.edits.get(i + 1) is none | some(:keep(_)) {
-      change = Change.of(section.edits[start..i + 1], so_far, first, second)
-      if style.shows_spaces or not change.is_spacing(first, second) {
-        found.shown.push(change)
-      } else {
-        found.hidden_count += 1
-      }
-    }
-  }
-
-  found
-}
-
-// A byte-order mark that came or went has to be the first edit, with no other text.
-fn Change.of(edits: [Edit], place: Gap, first: [u8], second: [u8]) -> Change {
-  (first_start, second_start) = (prose.bom_size(first), prose.bom_size(second))
-  if place.first.start >= first_start and place.second.start >= second_start {
-    return Change { edits, place }
-  }
-
-  Change {
-    edits: edits[1..],
-    place: place.starting_at(first_start, second_start),
-    bom: if edits[0] is :delete(_) { Mark.deleted } else { Mark.inserted },
-  }
-}
-
-// Such a change leaves the words and the paragraphs as they were, as when lines are wrapped anew.
-fn Change.is_spacing(self, first: [u8], second: [u8]) -> Bool {
-  not prose.has_words(@place.first.of(first))
-    and not prose.has_words(@place.second.of(second))
-    and not @joins_or_splits(first, second)
-}
-
-// The words on the two sides of such a change share a paragraph in just one of the drafts.
-fn Change.joins_or_splits(self, first: [u8], second: [u8]) -> Bool {
-  prose.parts_paragraphs(first, @place.first) != prose.parts_paragraphs(second, @place.second)
-}
-
-// Returns true if the context at a text's start and the context at its end leave out no word.
-fn Style.fits_whole(self, text: [u8]) -> Bool {
-  rest = text[prose.first_words(text, @context_words).size..]
-  not prose.has_words(rest[prose.first_words(rest, @context_words).size..])
 }
 
 // Returns the second draft's text between a change and the one before. There may be only one of
@@ -290,7 +199,12 @@ fn Page.add_arrival(edit self, pair: Pair) {
   @open(:moved_here)
   @text.extend("reused from line {@layout.first_lines.number_at(pair.place.first.start)}: ")
 
-  found = locate(pair.first, sections.whole(pair.list), pair.second, @layout.style)
+  found = changes.in_section(
+    pair.first,
+    sections.whole(pair.list),
+    pair.second,
+    @layout.style.shows_spaces,
+  )
   @totals.hidden_changes += found.hidden_count
 
   // The text comes from the drafts, since the pair's own may be in lower case.
