@@ -112,7 +112,7 @@ fn run_compare(first_path: Path, second_path: Path, options: CompareOptions) -> 
     compared.marked_up(style)
   }
 
-  io.with_stdout(add => for piece in page { add(piece) })
+  io.with_stdout(add => for part in page { add(part) })
   if compared.are_same() { success } else { drafts_differ }
 }
 

@@ -1,5 +1,6 @@
 // Finds deleted text that came back elsewhere, and what changed in it. This only reads the edit
 // list, and only the marked-up copy uses its answer.
+import parallel
 import ./boundaries { units_from }
 import ./compare
 import ./edits { Edit }
@@ -59,6 +60,12 @@ pub fn find(first: [u8], list: [Edit], second: [u8]) -> Reuse {
 
   departures = pairs.map(pair => pair.place).sorted_by(place => place.first.start)
   Reuse { pairs, departures }
+}
+
+// The same for a list that does so in lower case. The pairs then have their text in lower case too.
+pub fn find_in_any_case(first: [u8], list: [Edit], second: [u8]) -> Reuse {
+  (ours, theirs) = parallel.both_complete(() => first.lower_ascii(), () => second.lower_ascii())
+  find(ours, list, theirs)
 }
 
 // Takes some bytes of the first draft, and returns the places of the pairs that left from there.
