@@ -157,27 +157,29 @@ fn Page.add_change(edit self, change: Change) {
   }
 }
 
+// Adds a whole deletion, which may have pieces that were reused elsewhere.
 fn Page.add_deletion(edit self, span: Span, marks_spaces: Bool) {
   var at = span.start
   for place in @layout.reused.departures_in(span) {
-    @add_deleted(@layout.first[at..place.first.start], marks_spaces)
+    @mark_and_count(:deleted, @layout.first[at..place.first.start], marks_spaces)
     line = @layout.second_lines.number_at(place.second.start)
     @add_move(:moved_away, "reused at line {line}: ", place.first)
     at = place.first.end
   }
 
-  @add_deleted(@layout.first[at..span.end], marks_spaces)
+  @mark_and_count(:deleted, @layout.first[at..span.end], marks_spaces)
 }
 
+// Adds a whole insertion, which may have pieces that were reused from elsewhere.
 fn Page.add_insertion(edit self, span: Span, marks_spaces: Bool) {
   var at = span.start
   for pair in @layout.reused.arrivals_in(span) {
-    @add_inserted(@layout.second[at..pair.place.second.start], marks_spaces)
+    @mark_and_count(:inserted, @layout.second[at..pair.place.second.start], marks_spaces)
     @add_arrival(pair)
     at = pair.place.second.end
   }
 
-  @add_inserted(@layout.second[at..span.end], marks_spaces)
+  @mark_and_count(:inserted, @layout.second[at..span.end], marks_spaces)
 }
 
 // Adds a pair's new text, with the pair's own changes.
@@ -198,8 +200,8 @@ fn Page.add_arrival(edit self, pair: Pair) {
   for change in found.shown {
     place = pair.in_drafts(change.place)
     @add_shortened(@layout.second[at..place.second.start])
-    @add_deleted(place.first.of(@layout.first), marks_spaces: true)
-    @add_inserted(place.second.of(@layout.second), marks_spaces: true)
+    @mark_and_count(:deleted, place.first.of(@layout.first), marks_spaces: true)
+    @mark_and_count(:inserted, place.second.of(@layout.second), marks_spaces: true)
     if @layout.style.has_color { @text.extend(Mark.moved_here.color) }
     at = place.second.end
   }
@@ -208,14 +210,13 @@ fn Page.add_arrival(edit self, pair: Pair) {
   @close(:moved_here)
 }
 
-fn Page.add_deleted(edit self, text: [u8], marks_spaces: Bool) {
-  @totals.deleted_words += prose.count_words(text)
-  @add_marked(:deleted, text, marks_spaces)
-}
+// Marks some text as deleted or inserted, and counts its words.
+fn Page.mark_and_count(edit self, mark: Mark, text: [u8], marks_spaces: Bool) {
+  require mark is :deleted | :inserted
 
-fn Page.add_inserted(edit self, text: [u8], marks_spaces: Bool) {
-  @totals.inserted_words += prose.count_words(text)
-  @add_marked(:inserted, text, marks_spaces)
+  edit total = if mark is :deleted { @totals.deleted_words } else { @totals.inserted_words }
+  total += prose.count_words(text)
+  @add_marked(mark, text, marks_spaces)
 }
 
 fn count_paragraphs(text: [u8]) -> Size {
