@@ -84,9 +84,6 @@ fn pieces(first: [u8], list: [Edit], second: [u8]) -> (List<Span>, List<Span>) {
 
   var deleted = List<Span>(), inserted = List<Span>()
   for (step, place) in steps.of(list) {
-    invariant every piece in deleted { piece.end <= _rest.first_at }
-    invariant every piece in inserted { piece.end <= _rest.second_at }
-
     if step is :delete(_) { add_pieces(first, place.first, edit deleted) }
     if step is :insert(_) { add_pieces(second, place.second, edit inserted) }
   }

@@ -4,7 +4,7 @@ import ./gap { Gap }
 import ./prose { Span }
 
 // Gives each edit, with the bytes that it passes over and those that it writes.
-pub type Steps { rest: [Edit], pub readonly first_at: Size, pub readonly second_at: Size }
+pub type Steps { rest: [Edit], first_at: Size, second_at: Size }
 
 // Takes some edits in a row, and where they start in each draft.
 pub fn of(list: [Edit], first_at: Size = 0, second_at: Size = 0) -> Steps {
