@@ -8,7 +8,8 @@ Comments in the code cite these by their numbers.
 2. A change never starts or ends in the middle of a word.
 3. Only whole paragraphs count as moved, and only if their text is identical. Each cut is pasted
    just once, and nothing else is.
-4. A paragraph that each draft has once is never shown as deleted or inserted. It stayed or it moved.
+4. A paragraph that each draft has once is never shown as deleted or inserted. It stayed or it
+   moved.
 5. A plain comparison, with no vectors or hashing, gives the same edit list as the fast one.
 6. A damaged edit list, or one for another draft, is refused and nothing is written.
 7. No command overwrites a file that it was given to read.
@@ -44,11 +45,11 @@ These are the ones that neither SPEC.md nor README.md gives.
   CR LF.
 - A paragraph's text runs from its first word to its last, so the indentation of its first line may
   change in a move.
-- **A byte-order mark** is a U+FEFF in a draft's first three bytes. Any other is part of a word, even
-  at the start of a reused piece. A mark that's added or removed is a change of spacing, and an edit
-  by itself, the list's first. The copy never prints a mark, except that `--spaces` shows that edit,
-  as `{+<U+FEFF>+}` or `[-<U+FEFF>-]`. `apply` also accepts a list that takes the mark as part of a
-  word.
+- **A byte-order mark** is a U+FEFF in a draft's first three bytes. Any other is part of a word,
+  even at the start of a reused piece. A mark that's added or removed is a change of spacing, and an
+  edit by itself, the list's first. The copy never prints a mark, except that `--spaces` shows that
+  edit, as `{+<U+FEFF>+}` or `[-<U+FEFF>-]`. `apply` also accepts a list that takes the mark as part
+  of a word.
 
 ### What stays and what moves
 - A phrase has to occur just once in the text that's still in question. A copy inside a paragraph or
@@ -97,9 +98,9 @@ These are the ones that neither SPEC.md nor README.md gives.
 - Two pieces that choose each other are compared with each other alone, by the usual rules. If they
   differ too much to be a pair, there's no second choice.
 - A pair's first mark has the old text, shortened as moved text is. Its second has the new text with
-  its changes, which are shown and counted like any others, and each stretch around them is shortened
-  in the same way. So with `--context 0`, each stretch that has words is a bare `…`. Each mark gives
-  the line of the other piece's first word, and on a terminal has the color of a move.
+  its changes, which are shown and counted like any others, and each stretch around them is
+  shortened in the same way. So with `--context 0`, each stretch that has words is a bare `…`. Each
+  mark gives the line of the other piece's first word, and on a terminal has the color of a move.
 - The rest of a change that has a reused piece is shown as it would be beside a move, and isn't
   compared again.
 - The summary counts only the words that are still marked as deleted or inserted, including those
@@ -107,8 +108,8 @@ These are the ones that neither SPEC.md nor README.md gives.
   or, with `-i`, differ only in case.
 
 ### `-i`
-- A word or a paragraph that only changed case stays like any other, and starts no passage. "The same
-  word", in rules 10 and 13, is the same in all but case.
+- A word or a paragraph that only changed case stays like any other, and starts no passage. "The
+  same word", in rules 10 and 13, is the same in all but case.
 - The drafts are matched as if they were in lower case. That may delete or insert a part of a
   paragraph that each has once (rule 4), or that they have equally often in lower case. Then they're
   matched again. Paragraphs that they have equally often, letter for letter, stay or move as they

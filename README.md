@@ -2,7 +2,8 @@
 
 worddiff shows which words changed between two drafts of a long document, such as a contract or a
 book, and which paragraphs merely moved. It can also save the changes as an edit list, which turns
-the first draft into the second. Drafts of 100 MB with a few hundred changes take well under a second.
+the first draft into the second. Drafts of 100 MB with a few hundred changes take well under a
+second.
 
 ## Comparing two drafts
 Build the program, write two short drafts, and compare them.
@@ -54,11 +55,11 @@ Thanks to Ann.
 with 1. Both commands exit with 2 for trouble.
 
 ## What's proved, and what's only tested
-You can rely on the edit list, since each one goes through a proved check. The search for the changes
-and the look of the marked-up copy are only tested.
+You can rely on the edit list, since each one goes through a proved check. The search for the
+changes and the look of the marked-up copy are only tested.
 
-**Three rules are checked on every comparison,** for your full drafts. The checks are proved to catch
-any list that breaks one, and the command would then stop before it wrote anything
+**Three rules are checked on every comparison,** for your full drafts. The checks are proved to
+catch any list that breaks one, and the command would then stop before it wrote anything
 (src/comparison.stet).
 - The edit list turns the first draft into exactly the second.
 - No edit starts or ends inside a word.
@@ -81,9 +82,9 @@ case.
   (src/edit_file.stet).
 - The draft that `apply` builds is just what the edits say (src/rebuild.stet). With `--out`, all of
   it is handed over for saving, once and in order (src/main.stet).
-- `apply` writes nothing before it has accepted the list. Unless a read fails, it accepts a list just
-  when the edits fit the draft, each cut is pasted once and nothing else is, and the sizes and hashes
-  that it works out are those in the list's header.
+- `apply` writes nothing before it has accepted the list. Unless a read fails, it accepts a list
+  just when the edits fit the draft, each cut is pasted once and nothing else is, and the sizes and
+  hashes that it works out are those in the list's header.
 - `apply` never crashes, short of running out of memory or hashing 2^56 bytes.
 - The vector code finds the words, sentences and paragraphs that a plain scan does
   (src/boundaries.stet), and measures common prefixes and suffixes exactly.
@@ -95,8 +96,8 @@ and neither command is proved to finish.
 **These things are only tested.**
 - What `apply` prints is the draft that it built, a saved file has the bytes that were made for it,
   and the exit code is right.
-- The search's lists pass the checks above, and the changes are small. They aren't always the smallest
-  possible.
+- The search's lists pass the checks above, and the changes are small. They aren't always the
+  smallest possible.
 - Leaving identical stretches out of memory passes its checks too, and gives the same list and the
   same marked-up copy as the full drafts would.
 - A paragraph that each draft has once either stays or moves. No paragraph has words deleted while
@@ -113,8 +114,8 @@ and neither command is proved to finish.
   valid UTF-8, and no draft can send a command to the terminal through it.
 - `--reuse` finds the pairs that its rules give. The copy shows all of each pair's changes, and its
   two marks give each other's lines. The edit list, the exit code and the moves stay the same.
-- With `-i`, words that only changed case aren't marked, the copy has each draft's own letters, and a
-  paragraph that moved has the same case in both. The saved list is the one without the option.
+- With `-i`, words that only changed case aren't marked, the copy has each draft's own letters, and
+  a paragraph that moved has the same case in both. The saved list is the one without the option.
 
 ## Words, paragraphs and characters
 A word is a run of bytes between ASCII white space, so `don't`, `3.14` and `end.` are one word each.
@@ -124,8 +125,8 @@ run. A paragraph is the text between blank lines, so a draft with no blank lines
 Drafts are shown as UTF-8. Convert one first if it's in UTF-16, or if its lines end with CR alone.
 Bytes that aren't UTF-8 are shown by their codes, as in `[-<A3>500-]{+<80>500+}`. So are control
 characters and, in deleted or inserted text, ones that are invisible or hard to see, as in
-`{+30<U+00A0>days+}`. A draft's own text isn't escaped if it looks like a mark or a code, so a program
-should read the edit list and not the copy.
+`{+30<U+00A0>days+}`. A draft's own text isn't escaped if it looks like a mark or a code, so a
+program should read the edit list and not the copy.
 
 ## What counts as a move
 Only whole, identical paragraphs move. The drafts can't always settle which text moved, so there's
@@ -140,8 +141,8 @@ These limits follow from the rules.
   inserted, unless `--reuse` finds it.
 - **An edit can look like a move.** If you edit one copy of a paragraph and add another copy
   elsewhere, the old text is shown as moved to the new copy, and the edited text as inserted.
-- **A paragraph of several lines isn't a move if its line endings changed too,** as from LF to CR LF,
-  since it's no longer identical.
+- **A paragraph of several lines isn't a move if its line endings changed too,** as from LF to CR
+  LF, since it's no longer identical.
 - **Wrapping lines anew can count as changed words.** That happens if a paragraph comes twice, and
   one copy ends up wrapped as the other was, so that it seems to have moved.
 
@@ -202,8 +203,8 @@ Each deletion and insertion is cut into pieces at its blank lines. A deleted pie
 one are paired if each shares the most four-word phrases with the other. The option only changes the
 marked-up copy. Text that it misses stays deleted and inserted.
 - **Short text is missed.** A piece needs at least 8 words.
-- **A heavy rewrite is missed.** At least half of the words of each piece have to stay, and 4 of them
-  in a row.
+- **A heavy rewrite is missed.** At least half of the words of each piece have to stay, and 4 of
+  them in a row.
 - **If a piece was split, or several were joined,** at most one of the parts is paired.
 - **A piece that was repeated is missed.** A phrase only counts if the deleted pieces have it just
   once, and so do the inserted ones.
@@ -236,8 +237,8 @@ A draft that changes while it's read is noticed by its size and time. A change t
 write through a memory mapping may, can go unnoticed, and the draft is then read as a mix of its two
 versions.
 
-Ctrl-C during a save leaves the output file as it was, but may leave a hidden temporary file that has
-a part of the new text.
+Ctrl-C during a save leaves the output file as it was, but may leave a hidden temporary file that
+has a part of the new text.
 
 ## How it works
 1. All cores read the drafts a chunk at a time. Vector comparisons race through identical stretches
@@ -246,19 +247,25 @@ a part of the new text.
    the answer that they would for the full ones.
 2. Vector comparisons measure the common prefix and suffix (src/stretches.stet), and mark where
    paragraphs, sentences and words end (src/prose.stet).
-3. Only changed paragraphs are cut into sentences, and only changed sentences into words
-   (src/tokens.stet). Equal pieces get the same number (src/numbering.stet).
+3. The copies of each paragraph are counted (src/census.stet). Only changed paragraphs are cut into
+   sentences, and only changed sentences into words (src/cutting.stet). Each of those is a token,
+   and equal tokens get the same number (src/keys.stet).
 4. Phrases that both drafts have once tie them together, and the gaps between those are narrowed
    down to words. Text that repeats itself is matched at the nearest phrase, or by pairing the
    copies of its rarer phrases in order, whichever keeps more (src/align.stet).
 5. Gaps that turn out to have the same words are only changes of spacing (src/respacing.stet).
 6. A whole paragraph that went in one place and came in another is a move (src/moves.stet). If it
    passed too little, it stays (src/kept.stet), and steps 3 to 5 search the text on each side again.
-7. With `--reuse`, phrases tie deleted pieces to inserted ones (src/ties.stet), and steps 2 to 5
+7. The changes and the moves become an edit list, which is then checked (src/proposal.stet).
+8. With `--reuse`, phrases tie deleted pieces to inserted ones (src/ties.stet), and steps 2 to 7
    compare each two that choose each other (src/reuse.stet).
+9. The edits are grouped into changes (src/changes.stet), which are laid out in passages
+   (src/layout.stet).
 
-With `-i`, steps 2 to 5 and 7 read the abridged drafts in lower case. If that mistakes a paragraph
-for a copy in another case, they're matched again with identical paragraphs kept whole
+src/compare.stet runs steps 2 to 7, and src/markup.stet runs the last two.
+
+With `-i`, steps 2 to 5, 7 and 8 read the abridged drafts in lower case. If that mistakes a
+paragraph for a copy in another case, they're matched again with identical paragraphs kept whole
 (src/caseless.stet).
 
 `apply` goes through the first draft twice, to check the list and then to write (src/rebuild.stet).

@@ -22,8 +22,8 @@ pub fn Paragraph.has_lost_words(self) -> Bool { @fate is :gone | :edited }
 // Some paragraphs of each draft, in order.
 pub data Copies { first: List<Paragraph> = [], second: List<Paragraph> = [] }
 
-// Returns every copy of the paragraphs that the first draft has somewhere that didn't stay whole.
-// If none of those lost a word, nothing can move, and there are no copies to return.
+// Finds the first draft's paragraphs that didn't stay whole, and returns every copy of them in both
+// drafts. If none of them lost a word, nothing can move, so it returns no copies.
 pub fn of(kept: Kept, shared: Shared) -> Copies {
   (ours, theirs) = parallel.both_complete(
     () => judged(shared.first, kept.first, kept.second, kept.stretches, it => it),

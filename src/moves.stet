@@ -22,7 +22,7 @@ pub type Outcome {
 }
 
 // The paragraphs that left some part of the first draft, and the moves that came to some part of
-// the second. Each are in their draft's order.
+// the second. Each list is in its draft's order.
 pub data Ends { sources: [Span], arrivals: [Move] }
 
 pub fn Outcome.ends(self) -> Ends { Ends { sources: @sources, arrivals: @moves } }
